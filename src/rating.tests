@@ -1,0 +1,62 @@
+import ./model { Entrant }
+
+// Ratings may be close, or so far apart that a result is certain. Few places make for many ties.
+type Strength = usual(u8) | wild(i16)
+type Finish = Int where 1 <= it <= 6
+type Entries = List<(Strength, Finish)> where it.size <= 24
+
+fn entrants_of(entries: Entries) -> List<Entrant> {
+  entries.map(((strength, place)) => match strength {
+    :usual(n) => Entrant { rating: 1000 + 7 * Int(n), place }
+    :wild(n) => Entrant { rating: n, place }
+  })
+}
+
+fn rated(entrants: [Entrant]) -> List<Int> {
+  places = entrants.map(own => {
+    first = 1 + entrants.count(rival => rival.place < own.place)
+    HalfPlaces(first + entrants.count(rival => rival.place <= own.place))
+  })
+
+  rate(entrants.map(own => Rating(own.rating)), places).map(rating => Int(rating))
+}
+
+test rate {
+  [], []                        => []
+  [1700], [2]                   => [1700]
+  [1500, 1500], [2, 4]          => [1541, 1459]
+  [1500, 1500, 1500], [4, 4, 4] => [1500, 1500, 1500]
+  [9000, 1500], [2, 4]          => [9000, 1500]
+}
+
+test "it agrees with the plain version" (entries: Entries) {
+  entrants = entrants_of(entries)
+  expect rated(entrants) == model.new_ratings(entrants)
+}
+
+test "a contest that's large enough to split agrees with the plain version" {
+  set_time_limit(120s)
+  entrants = List.filled_by(large_contest, i => {
+    Entrant { rating: 1000 + i * i % 1201, place: i * 7 % 601 }
+  })
+
+  expect rated(entrants) == model.new_ratings(entrants)
+}
+
+test "nobody is treated unfairly" (entries: Entries) {
+  entrants = entrants_of(entries)
+  after = rated(entrants)
+  for i, own in entrants {
+    others = entrants[..i] + entrants[i + 1..]
+    if others.all(rival => own.place < rival.place) { expect after[i] >= own.rating }
+    if others.all(rival => own.place > rival.place) { expect after[i] <= own.rating }
+    for j, rival in entrants {
+      if own.rating == rival.rating and own.place <= rival.place { expect after[i] >= after[j] }
+    }
+  }
+}
+
+test "points are neither made nor lost, apart from rounding" (entries: Entries) {
+  entrants = entrants_of(entries)
+  expect (rated(entrants).sum() - entrants.sum(own => own.rating)).abs() <= entrants.size
+}

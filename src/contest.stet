@@ -1,0 +1,37 @@
+// One contest's standings.
+import time { Date }
+import ./rating { HalfPlaces }
+import ./roster { Student }
+
+// A line of the standings. Only the order of the places matters, and which of them are equal.
+pub data Entry { place: u32, student: Student }
+
+// The entrants are in the order that they finished.
+pub type Contest {
+  pub readonly name: Text,
+  pub date: Date,
+  pub readonly students: List<Student>,
+  pub readonly places: List<HalfPlaces>,
+} where students.size == places.size
+
+// The entries may be in any order.
+pub fn Contest.of(name: Str, date: Date, take entries: List<Entry>) -> Contest {
+  if not entries.is_sorted_by(entry => entry.place) { entries.sort_by_int(entry => entry.place) }
+  var places = List<HalfPlaces>.filled(entries.size, 0), ahead = 0
+  for at, entry in entries {
+    ends_tie = at + 1 == entries.size or entries[at + 1].place != entry.place
+    if ends_tie {
+      places[ahead..at + 1].fill(HalfPlaces((ahead + 1) + (at + 1)))
+      ahead = at + 1
+    }
+  }
+
+  Contest { name, date, students: entries.map(entry => entry.student), places }
+}
+
+// Contests are replayed in this order.
+pub fn Contest.order(self) -> (Date, Str) { (@date, @name[..]) }
+
+fn Contest.entries(self) -> List<Entry> {
+  List.filled_by(@students.size, i => Entry { place: @places[i], student: @students[i] })
+}

@@ -39,7 +39,7 @@ pub fn Roster.find(self, name: [u8]) -> Student? { @find_hashed(name, @hash(name
 
 // Looks up each name in turn. A lookup reads three places that are seldom in the cache, so it goes
 // through a batch once for each, and the fetches overlap.
-pub fn Roster.find_each(self, names: [[u8]], visit: fn([u8], Student?)) {
+pub fn Roster.find_each(self, names: [[u8]], visit: fn(Student?)) {
   var hashes = [u64(0); batch_size], guesses = [Student(0); batch_size]
   for batch in names.chunks(batch_size) {
     for k, name in batch {
@@ -53,7 +53,7 @@ pub fn Roster.find_each(self, names: [[u8]], visit: fn([u8], Student?)) {
     }
 
     for k in 0..batch.size { @text.prefetch(@starts[guesses[k]]) }
-    for k, name in batch { visit(name, @find_hashed(name, hashes[k])) }
+    for k, name in batch { visit(@find_hashed(name, hashes[k])) }
   }
 }
 

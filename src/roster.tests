@@ -17,7 +17,7 @@ test "a rebuilt roster finds the same students, in batches too" (seed: u64) {
 
   var found = List<Student?>()
   Roster.of_text(roster.text, seed)
-    .find_each(names.map(name => name.bytes), (_, student) => { found.push(student) })
+    .find_each(names.map(name => name.bytes), student => { found.push(student) })
 
   expect found == List<Student?>.filled_by(300, i => if i < 200 { Student(i) } else { none })
 }

@@ -47,3 +47,61 @@ pub fn new_ratings(entrants: [Entrant]) -> List<Int> {
     entrants[i].rating + change
   })
 }
+
+// Each line is a place and a student. The dates are days in January 2024.
+pub data PlainContest { name: Text, day: Int, lines: List<(Int, Text)> }
+
+// Replays every contest in date order.
+pub fn replayed(contests: [PlainContest]) -> Map<Text, Int> {
+  var ratings = Map<Text, Int>()
+  for contest in contests.sorted_by(contest => (contest.day, contest.name[..])) {
+    entrants = contest.lines.map(((place, student)) => {
+      Entrant { rating: ratings.get(student) else 1500, place }
+    })
+
+    for i, rating in new_ratings(entrants) { ratings[contest.lines[i].1] = rating }
+  }
+
+  ratings
+}
+
+pub fn ratings_text(contests: [PlainContest]) -> Text {
+  rows = replayed(contests).entry_list().sorted_by(row => (-row.value, row.key[..]))
+  rows.map(row => "{row.key}\t{row.value}\n").join("")
+}
+
+pub fn standings_text(contests: [PlainContest]) -> Text {
+  var text = ""
+  for contest in contests {
+    text.add("contest 2024-01-{contest.day.zero_pad(2)} {contest.name}\n")
+    for (place, student) in contest.lines { text.add("{place} {student}\n") }
+  }
+
+  text
+}
+
+// What tests draw. There are few names, days and places, so that they often coincide.
+pub type Few = Int where 1 <= it <= 6
+pub data Sketch { name: Few, day: Few, lines: List<(Few, Few)> where it.size <= 6 }
+pub type Sketches = List<Sketch> where it.size <= 10
+
+// Some of these differ only after their first eight bytes.
+const students: List<Text> = ["zoë", "student-b", "student-", "Ann Lee", "student-a", "7"]
+
+pub fn student_name(number: Few) -> Text { students[number - 1] }
+
+// Leaves out a repeated contest, and a repeated student in a contest.
+pub fn contests_of(sketches: [Sketch]) -> List<PlainContest> {
+  var contests = List<PlainContest>()
+  for sketch in sketches {
+    var contest = PlainContest { name: "c{sketch.name}", day: sketch.day, lines: [] }
+    for (place, number) in sketch.lines {
+      student = student_name(number)
+      if not contest.lines.any(line => line.1 == student) { contest.lines.push((place, student)) }
+    }
+
+    if not contests.any(other => other.name == contest.name) { contests.push(contest) }
+  }
+
+  contests
+}

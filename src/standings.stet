@@ -21,6 +21,13 @@ pub table Mistake  | message: Str {
 // Lines count from 1. `name` is the one that's repeated, if any.
 pub data BadLine { line: Int, mistake: Mistake, name: Text? = none }
 
+pub BadLine is Shown {
+  fn text(self) -> Text {
+    culprit = if @name is some(name) { ": {name}" } else { "" }
+    "line {@line}: {@mistake.message}{culprit}"
+  }
+}
+
 const batch_bytes = 4 << 20
 const piece_bytes = 64 << 10
 const byte_order_mark = "\u{feff}"

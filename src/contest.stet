@@ -1,4 +1,5 @@
 // One contest's standings.
+import bytes { Bytes }
 import time { Date }
 import ./rating { HalfPlaces }
 import ./roster { Student }
@@ -13,6 +14,8 @@ pub type Contest {
   pub readonly students: List<Student>,
   pub readonly places: List<HalfPlaces>,
 } where students.size == places.size
+
+pub Contest is Bytes
 
 // The entries may be in any order.
 pub fn Contest.of(name: Str, date: Date, take entries: List<Entry>) -> Contest {
@@ -31,6 +34,21 @@ pub fn Contest.of(name: Str, date: Date, take entries: List<Entry>) -> Contest {
 
 // Contests are replayed in this order.
 pub fn Contest.order(self) -> (Date, Str) { (@date, @name[..]) }
+
+// The same contest, with `numbers[s]` in place of each student s.
+pub fn Contest.renumbered(self, numbers: [Student]) -> Contest {
+  Contest { ..self, students: @students.map(student => numbers[student]) }
+}
+
+// The order in which a tie is listed doesn't count.
+pub fn Contest.has_standings_of(self, other: Contest) -> Bool {
+  @places == other.places
+    and (@students == other.students or @sorted_entries() == other.sorted_entries())
+}
+
+fn Contest.sorted_entries(self) -> List<Entry> {
+  @entries().sorted_by(entry => (entry.place, entry.student))
+}
 
 fn Contest.entries(self) -> List<Entry> {
   List.filled_by(@students.size, i => Entry { place: @places[i], student: @students[i] })

@@ -1,22 +1,81 @@
 // A judge's whole history: its students, its contests and the ratings that came of them.
+part ledger_file
+
+import bytes { Bytes }
+import crc
 import ./contest { Contest }
 import ./field { Rating }
 import ./rating
 import ./replay { Record }
 import ./roster { Roster, Student }
+import ./standings { Standings }
 
 pub type Ledger {
   pub readonly roster: Roster,
-  records: List<Record>,  // in date order
-  ratings: List<Rating>,  // each student's, after the last contest
+  records: List<Record> = [],  // in date order, and all rated
+  pub readonly latest: Ratings = Ratings {},
 }
 
-pub fn Ledger.of(take roster: Roster, take contests: List<Contest>) -> Ledger {
-  contests.sort_by(contest => contest.order())
-  var records = List<Record>(), ratings = List.filled(roster.size(), rating.newcomer)
-  for contest in take contests { records.push(Record.new(contest)) }
-  replay.run(edit records, edit ratings)
-  Ledger { roster, records, ratings }
+// Every student's rating, and how many contests it comes from.
+pub type Ratings { values: List<Rating> = [], contest_counts: List<u32> = [] }
+  where values.size == contest_counts.size
+
+// A student who is in no contest has no rating.
+pub fn Ratings.of(self, student: Student) -> Rating? {
+  if student < @values.size and @contest_counts[student] > 0 { @values[student] } else { none }
 }
 
-pub fn Ledger.rating_of(self, student: Student) -> Rating { @ratings[student] }
+// Rates every contest.
+pub fn Ledger.of(take standings: Standings) -> Ledger {
+  Standings { contests, roster } = take standings
+  var ledger = Ledger { roster }
+  _ = ledger.amend(contests)
+  ledger
+}
+
+pub fn Ledger.contest_count(self) -> Int { @records.size }
+
+// Each contest replaces the one with its name, or is added if there's none. Returns how many
+// contests had to be computed.
+pub fn Ledger.correct(edit self, standings: Standings) -> Int {
+  names = standings.roster
+  numbers = List.filled_by(names.size(), student => @roster.enroll(names.name(Student(student))))
+  @amend(standings.contests.map(contest => contest.renumbered(numbers)))
+}
+
+// Rewinds to the first contest that's affected, and replays from there.
+fn Ledger.amend(edit self, take contests: List<Contest>) -> Int {
+  index_of = Map.of_pairs(List.filled_by(@records.size, i => (copy @records[i].contest.name, i)))
+  var first = @records.size
+  for contest in contests {
+    first = min(first, @first_affected(contest, index_of.get(contest.name)))
+  }
+
+  var values = @latest.values, counts = @latest.contest_counts
+  values.grow_to(@roster.size(), rating.newcomer)
+  counts.grow_to(@roster.size(), 0)
+  replay.rewind(@records[first..], edit values)
+  for contest in take contests {
+    for student in contest.students { counts[student] += 1 }
+    if index_of.get(contest.name) is some(index) {
+      for student in @records[index].contest.students { counts[student] -= 1 }
+      @records[index].amend(contest)
+    } else {
+      @records.push(Record.new(contest))
+    }
+  }
+
+  @records[first..].sort_by(record => record.contest.order())
+  computed = replay.run(edit @records[first..], edit values)
+  @latest = Ratings { values, contest_counts: counts }
+  computed
+}
+
+// The index of the first record that this contest could affect, given that of the one it replaces.
+fn Ledger.first_affected(self, contest: Contest, replaced: Int?) -> Int {
+  position = @records.partition_point(record => record.contest.order() < contest.order())
+  index = replaced else return position
+  known = @records[index].contest
+  is_same = known.date == contest.date and known.has_standings_of(contest)
+  if is_same { @records.size } else { min(index, position) }
+}

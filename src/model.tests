@@ -51,22 +51,54 @@ pub fn new_ratings(entrants: [Entrant]) -> List<Int> {
 // Each line is a place and a student. The dates are days in January 2024.
 pub data PlainContest { name: Text, day: Int, lines: List<(Int, Text)> }
 
-// Replays every contest in date order.
-pub fn replayed(contests: [PlainContest]) -> Map<Text, Int> {
-  var ratings = Map<Text, Int>()
+// Everything that a contest's result depends on: each student's rating, and who was ahead or level.
+pub type Inputs = Map<Text, (Int, Int, Int)>
+
+// Replays every contest in date order. Returns the ratings, and each contest's inputs by its name.
+fn replayed(contests: [PlainContest]) -> (Map<Text, Int>, Map<Text, Inputs>) {
+  var ratings = Map<Text, Int>(), inputs = Map<Text, Inputs>()
   for contest in contests.sorted_by(contest => (contest.day, contest.name[..])) {
     entrants = contest.lines.map(((place, student)) => {
       Entrant { rating: ratings.get(student) else 1500, place }
     })
 
-    for i, rating in new_ratings(entrants) { ratings[contest.lines[i].1] = rating }
+    edit used = inputs.get_or_insert(contest.name, Map())
+    for i, rating in new_ratings(entrants) {
+      (place, student) = contest.lines[i]
+      ratings[student] = rating
+      ahead = entrants.count(rival => rival.place < place)
+      used[student] = (entrants[i].rating, ahead, entrants.count(rival => rival.place == place))
+    }
   }
 
-  ratings
+  (ratings, inputs)
+}
+
+pub fn corrected(contests: [PlainContest], corrections: [PlainContest]) -> List<PlainContest> {
+  contests.filter(known => not corrections.any(other => other.name == known.name)) + corrections
+}
+
+// How many contests have new standings, or an entrant with a new incoming rating.
+pub fn affected_count(before: [PlainContest], after: [PlainContest]) -> Int {
+  known = replayed(before).1
+  replayed(after).1.count((name, inputs) => not (known.get(name) is some(was) and was == inputs))
+}
+
+pub fn changes_text(before: [PlainContest], after: [PlainContest]) -> Text {
+  was = replayed(before).0
+  now = replayed(after).0
+  var text = ""
+  for student in Set.of(was.keys() + now.keys()).keys().sorted() {
+    from = was.get(student).map(rating => "{rating}") else "unrated"
+    to = now.get(student).map(rating => "{rating}") else "unrated"
+    if from != to { text.add("{student}\t{from}\t{to}\n") }
+  }
+
+  text
 }
 
 pub fn ratings_text(contests: [PlainContest]) -> Text {
-  rows = replayed(contests).entry_list().sorted_by(row => (-row.value, row.key[..]))
+  rows = replayed(contests).0.entry_list().sorted_by(row => (-row.value, row.key[..]))
   rows.map(row => "{row.key}\t{row.value}\n").join("")
 }
 

@@ -33,12 +33,14 @@ const piece_bytes = 64 << 10
 const byte_order_mark = "\u{feff}"
 const gap = ascii_set(" \t")
 
-// Returns the contests in the input's order, and adds new students to the roster.
-pub fn read_all(take input: io.Reader, edit roster: Roster) -> List<Contest> {
+// The contests are in the input's order, and their names differ. The roster names their students.
+pub data Standings { contests: List<Contest>, roster: Roster }
+
+pub fn read_all(take input: io.Reader, hash_seed: u64) -> Standings {
   _ = input.fill(byte_order_mark.size)
   if input.buffered().starts_with(byte_order_mark) { input.skip(byte_order_mark.size) }
 
-  var parser = Parser {}, wanted = batch_bytes
+  var parser = Parser {}, roster = Roster.new(hash_seed), wanted = batch_bytes
   while input.fill(wanted) >= wanted {
     if input.buffered().find_last('\n') is some(last) {
       parser.add(input.buffered()[..last + 1], edit roster, piece_bytes)
@@ -49,7 +51,7 @@ pub fn read_all(take input: io.Reader, edit roster: Roster) -> List<Contest> {
   }
 
   parser.add(input.buffered(), edit roster, piece_bytes)
-  parser.finish(roster)
+  Standings { contests: parser.finish(roster), roster }
 }
 
 data Header { line: Int, name: Text, date: Date }

@@ -23,9 +23,8 @@ fn parsed(text: [u8], batch_lines: Int = 1000, piece_size: Size = 1000) -> List<
 }
 
 fn from_stdin(text: Str) -> List<Text> {
-  var roster = Roster.new(0)
-  contests = with Stdin = FakeStdin.new(text) { read_all(io.stdin(), edit roster) }
-  described(contests, roster)
+  standings = with Stdin = FakeStdin.new(text) { read_all(io.stdin(), 0) }
+  described(standings.contests, standings.roster)
 }
 
 const sample = "# Two rounds\n\ncontest 2024-02-01  Round 2\r\n 2\tZoë K \r\n1 ann\r\n"

@@ -1,0 +1,32 @@
+// A ledger as a file: a signature, the contents in Stet's binary format, and a CRC-32C of both.
+part of ledger
+
+const signature = "ratings ledger\n"
+
+data Contents { names: List<u8>, records: List<Record>, latest: Ratings }
+
+Contents is Bytes { is_saved = true }
+Ratings is Bytes
+
+pub table Unreadable | message: Str {
+  not_a_ledger       | "that file isn't a ledger"
+  damaged            | "the ledger is damaged"
+}
+
+pub fn Ledger.into_file(take self) -> List<u8> {
+  Ledger { roster, records, latest } = take self
+  var file = copy signature.bytes
+  bytes.encode_to(Contents { names: roster.text, records, latest }, edit file)
+  file.put_le32(crc.crc32c(0, file))
+  file
+}
+
+pub fn Ledger.from_file(file: [u8], hash_seed: u64) -> Ledger {
+  if not file.starts_with(signature) { fail Unreadable.not_a_ledger }
+  end = file.size - 4
+  encoded = file.slice(signature.size, end) else fail Unreadable.damaged
+  if file.le32(end) != crc.crc32c(0, file[..end]) { fail Unreadable.damaged }
+  Contents { names, records, latest } =
+    bytes.try_decode<Contents>(encoded) else fail Unreadable.damaged
+  Ledger { roster: Roster.of_text(names, hash_seed), records, latest }
+}

@@ -35,6 +35,11 @@ pub fn Contest.of(name: Str, date: Date, take entries: List<Entry>) -> Contest {
 // Contests are replayed in this order.
 pub fn Contest.order(self) -> (Date, Str) { (@date, @name[..]) }
 
+// The contest as if these students had never entered. Those behind them move up.
+pub fn Contest.without(self, removed: Set<Student>) -> Contest {
+  Contest.of(@name, @date, @entries().filter(entry => not removed.has(entry.student)))
+}
+
 // The same contest, with `numbers[s]` in place of each student s.
 pub fn Contest.renumbered(self, numbers: [Student]) -> Contest {
   Contest { ..self, students: @students.map(student => numbers[student]) }

@@ -43,6 +43,23 @@ pub fn Ledger.correct(edit self, standings: Standings) -> Int {
   @amend(standings.contests.map(contest => contest.renumbered(numbers)))
 }
 
+pub type Refusal = unknown_contest(Text) | not_an_entrant(Text)
+
+// Removes the students from a contest. Returns how many contests had to be computed.
+pub fn Ledger.disqualify(edit self, contest_name: Str, student_names: [Text]) -> Int {
+  record = @records.first_where(known => known.contest.name == contest_name)
+    else fail Refusal.unknown_contest(contest_name)
+  entrants = Set.of(record.contest.students)
+  var removed = Set<Student>()
+  for name in student_names {
+    student = @roster.find(name) else fail Refusal.not_an_entrant(name)
+    if not entrants.has(student) { fail Refusal.not_an_entrant(name) }
+    removed.add(student)
+  }
+
+  @amend([record.contest.without(removed)])
+}
+
 // Rewinds to the first contest that's affected, and replays from there.
 fn Ledger.amend(edit self, take contests: List<Contest>) -> Int {
   index_of = Map.of_pairs(List.filled_by(@records.size, i => (copy @records[i].contest.name, i)))

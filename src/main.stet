@@ -3,9 +3,9 @@ import cli
 import cores
 import io
 import system
-import ./ledger { Ledger, Unreadable }
+import ./ledger { Ledger, Refusal, Unreadable }
 import ./report
-import ./standings { BadLine }
+import ./standings { BadLine, Standings }
 
 // Recomputes programming contest ratings.
 data Options {
@@ -15,16 +15,24 @@ data Options {
 
 type Command =
   | rate(standings: cli.FileOrDash, Rate)  // replay every contest, and list the ratings
-  | show(ledger: cli.File)                 // list a ledger's ratings
+  // remove entries, and list the changes
+  | disqualify(ledger: cli.File, contest: Text, students: Names)
+  // replace or add contests, and list the changes
+  | correct(ledger: cli.File, standings: cli.FileOrDash)
+  | show(ledger: cli.File)  // list a ledger's ratings
 
 data Rate {
   save: cli.File?,  // also write a new ledger, for later corrections
 }
 
+type Names = List<Text> where it.size > 0
 type Jobs = Int where it >= 1
 
 Options is cli.Cli { jobs as "-j --jobs N", command as "COMMAND" }
 Rate is cli.Cli { save as "--save LEDGER" }
+
+// A ledger was saved, and then the output couldn't be written.
+data ListLost { cause: io.Error }
 
 fn main() -> u8 {
   options = cli.read<Options>("ratings") catch e { return cli.report(e) }
@@ -32,7 +40,10 @@ fn main() -> u8 {
   run(options.command) catch failure {
     return match failure {
       BadLine(bad) => report_error(1, "{bad}")
+      Refusal(:unknown_contest(name)) => report_error(1, "no contest has this name: {name}")
+      Refusal(:not_an_entrant(name)) => report_error(1, "that contest has no entry for {name}")
       Unreadable(why) => report_error(3, why.message)
+      ListLost(lost) => report_error(4, "the ledger is saved, but the list was lost: {lost.cause}")
       io.Error(e) => report_error(3, e.unquoted())
     }
   }
@@ -43,22 +54,51 @@ fn main() -> u8 {
 fn run(command: Command) {
   match command {
     :rate(file, options) => rate(file.path(), options.save?.path())
+    :disqualify(file, contest, students) => {
+      change_ledger(file.path(), (edit ledger) => ledger.disqualify(contest, students))
+    }
+    :correct(file, source) => {
+      corrections = read_standings(source.path())
+      change_ledger(file.path(), (edit ledger) => ledger.correct(corrections))
+    }
     :show(file) => show(file.path())
   }
 }
 
 fn rate(standings_path: Path?, ledger_path: Path?) {
-  ledger = Ledger.of(standings.read_all(io.reader_or_stdin(standings_path), hash_seed()))
+  ledger = Ledger.of(read_standings(standings_path))
   list = report.ratings(ledger.roster, ledger.latest)
+  path = ledger_path else return io.write_stdout(list)
 
   // An existing ledger may hold corrections that these standings lack, so it's never replaced.
-  if ledger_path is some(path) { io.save_new(path, ledger.into_file()) }
-  io.write_stdout(list)
+  io.save_new(path, ledger.into_file())
+  io.write_stdout(list) catch cause { fail ListLost { cause } }
+}
+
+// Other runs wait for their turn at the ledger. `change` returns how many contests it computed.
+fn change_ledger<E>(path: Path, change: pure fn(edit Ledger) -> Int fails E) {
+  seed = hash_seed()
+  var list = List<u8>(), computed = 0, total = 0
+  io.update(path, saved => {
+    var ledger = Ledger.from_file(saved else fail io.error(path, :missing), seed)
+    before = ledger.latest
+    computed = change(edit ledger)
+    total = ledger.contest_count()
+    list = report.changes(ledger.roster, before, ledger.latest)
+    ledger.into_file()
+  })
+
+  io.write_stdout(list) catch cause { fail ListLost { cause } }
+  Log.line("recomputed {computed} of {total} contests")
 }
 
 fn show(path: Path) {
   ledger = Ledger.from_file(io.read(path), hash_seed())
   io.write_stdout(report.ratings(ledger.roster, ledger.latest))
+}
+
+fn read_standings(path: Path?) -> Standings {
+  standings.read_all(io.reader_or_stdin(path), hash_seed())
 }
 
 fn hash_seed() -> u64 { Random.bytes(8).load_le64(0) }

@@ -1,8 +1,9 @@
 // These tests run the real main on a simulated machine.
 import server/scenarios {
-  CommandResult, check_all_or_nothing, read_file_bytes, run_command, write_file,
+  CommandResult, check_all_or_nothing, check_concurrent, start_command, read_file_bytes,
+  run_command, write_file,
 }
-import ./model { Sketches }
+import ./model { Few, PlainContest, Sketches }
 
 const club: [u8] = embed "../examples/club.txt"
 
@@ -64,4 +65,109 @@ test "a damaged ledger is refused" (position: u16, flipped: u8) with scenarios {
 
 test "whatever fails, a new ledger is saved whole or not at all" with scenarios {
   with_tool(() => check_all_or_nothing("rate club --save L", reads: ["show L"]))
+}
+
+fn with_ledger(scene: fn()) {
+  with_tool(() => {
+    expect run_command("rate club --save L").exit_code == 0
+    write_file("fix", "contest 2026-10-10 Juniors 2\n1 dara\n2 farah\n3 emil\n")
+    scene()
+  })
+}
+
+test "a disqualification lists what changed, and can't be repeated" with scenarios {
+  with_ledger(() => {
+    expect run_command("disqualify L 'Seniors 1' mallory") == CommandResult {
+      stdout: "ada\t1574\t1603\nbrian\t1408\t1422\nchen\t1498\t1515\ndara\t1478\t1480\nfarah\t1531\t1534\nmallory\t1564\tunrated\n",
+      stderr: "recomputed 3 of 5 contests\n",
+    }
+
+    expect run_command("disqualify L 'Seniors 1' mallory")
+      == failure(1, "that contest has no entry for mallory")
+  })
+}
+
+test "a correction that's refused changes nothing" with scenarios {
+  with_ledger(() => {
+    before = read_file_bytes("L")
+    expect run_command("disqualify L Finale ada") == failure(1, "no contest has this name: Finale")
+    expect run_command("disqualify L Final ada emil")
+      == failure(1, "that contest has no entry for emil")
+    expect run_command("disqualify L Final ada zed")
+      == failure(1, "that contest has no entry for zed")
+    expect run_command("disqualify L Final").exit_code == 2
+    expect run_command("correct L -", input: "contest 2026-11-14 Final\n1 dara\noops").exit_code
+      == 1
+    expect run_command("correct M fix") == failure(3, "M: no such file or folder")
+    expect run_command("correct club fix") == failure(3, "that file isn't a ledger")
+    expect read_file_bytes("L") == before and read_file_bytes("M") is none
+  })
+}
+
+type Correction = correct(Sketches) | disqualify(contest: Few, Few, Few)
+type Corrections = List<Correction> where it.size <= 4
+
+test "a saved ledger follows a plain replay through corrections" (
+  start: Sketches,
+  corrections: Corrections,
+) with scenarios {
+  with_tool(() => {
+    var plain = model.contests_of(start)
+    expect run_command("rate - --save L", input: model.standings_text(plain)).exit_code == 0
+    for correction in corrections {
+      var wanted = List<PlainContest>(), result = CommandResult {}
+      match correction {
+        :correct(sketches) => {
+          contests = model.contests_of(sketches)
+          wanted = model.corrected(plain, contests)
+          result = run_command("correct L -", input: model.standings_text(contests))
+        }
+        :disqualify(which, one, other) => {
+          entered = plain.filter(contest => not contest.lines.is_empty())
+          if entered.is_empty() { continue }
+          contest = entered[which % entered.size]
+          names = [one, other].map(n => copy contest.lines[n % contest.lines.size].1)
+          lines = contest.lines.filter(line => not names.has(line.1))
+          wanted = model.corrected(plain, [PlainContest { ..contest, lines }])
+          result = run_command("disqualify L {contest.name} '{names[0]}' '{names[1]}'")
+        }
+      }
+
+      expect result == CommandResult {
+        stdout: model.changes_text(plain, wanted),
+        stderr: "recomputed {model.affected_count(plain, wanted)} of {wanted.size} contests\n",
+      }
+
+      expect run_command("show L") == CommandResult { stdout: model.ratings_text(wanted) }
+      plain = wanted
+    }
+  })
+}
+
+table Concurrent | arguments: Str {
+  disqualify     | "disqualify L 'Seniors 1' mallory"
+  correct        | "correct L fix"
+  show           | "show L"
+}
+
+test "two commands at once act as if one ran after the other" (
+  first: Concurrent,
+  second: Concurrent,
+) with scenarios {
+  with_ledger(() => check_concurrent(first.arguments, second.arguments, reads: ["show L"]))
+}
+
+test "whatever fails, a correction is saved whole or not at all" with scenarios {
+  command = each(Concurrent.disqualify, Concurrent.correct).arguments
+  with_ledger(() => check_all_or_nothing(command, reads: ["show L"]))
+}
+
+test "a correction whose list is lost says that it was saved" with scenarios {
+  with_ledger(() => {
+    process = start_command("correct L fix")
+    process.close_output()
+    expect process.wait_for_exit(1m) == 4
+    expect process.stderr().starts_with("ratings: the ledger is saved, but the list was lost")
+    expect run_command("correct L fix") == CommandResult { stderr: "recomputed 0 of 5 contests\n" }
+  })
 }

@@ -1,5 +1,4 @@
 // One contest's standings.
-import bytes { Bytes }
 import time { Date }
 import ./rating { HalfPlaces }
 import ./roster { Student }
@@ -15,8 +14,6 @@ pub type Contest {
   pub readonly places: List<HalfPlaces>,
 } where students.size == places.size
 
-pub Contest is Bytes
-
 // The entries may be in any order.
 pub fn Contest.of(name: Str, date: Date, take entries: List<Entry>) -> Contest {
   if not entries.is_sorted_by(entry => entry.place) { entries.sort_by_int(entry => entry.place) }
@@ -31,9 +28,6 @@ pub fn Contest.of(name: Str, date: Date, take entries: List<Entry>) -> Contest {
 
   Contest { name, date, students: entries.map(entry => entry.student), places }
 }
-
-// Contests are replayed in this order.
-pub fn Contest.order(self) -> (Date, Str) { (@date, @name[..]) }
 
 // The contest as if these students had never entered. Those behind them move up.
 pub fn Contest.without(self, removed: Set<Student>) -> Contest {

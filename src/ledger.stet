@@ -3,8 +3,11 @@ part ledger_file
 
 import bytes { Bytes }
 import crc
+import parallel
+import time { Date }
 import ./contest { Contest }
 import ./field { Rating }
+import ./packed { Packed }
 import ./rating
 import ./replay { Record }
 import ./roster { Roster, Student }
@@ -12,7 +15,7 @@ import ./standings { Standings }
 
 pub type Ledger {
   pub readonly roster: Roster,
-  records: List<Record> = [],  // in date order, and all rated
+  history: List<Packed> = [],  // in the order that they're replayed
   pub readonly latest: Ratings = Ratings {},
 }
 
@@ -33,7 +36,7 @@ pub fn Ledger.of(take standings: Standings) -> Ledger {
   ledger
 }
 
-pub fn Ledger.contest_count(self) -> Int { @records.size }
+pub fn Ledger.contest_count(self) -> Int { @history.size }
 
 // Each contest replaces the one with its name, or is added if there's none. Returns how many
 // contests had to be computed.
@@ -47,9 +50,10 @@ pub type Refusal = unknown_contest(Text) | not_an_entrant(Text)
 
 // Removes the students from a contest. Returns how many contests had to be computed.
 pub fn Ledger.disqualify(edit self, contest_name: Str, student_names: [Text]) -> Int {
-  record = @records.first_where(known => known.contest.name == contest_name)
+  index = @history.find_where(known => known.name == contest_name)
     else fail Refusal.unknown_contest(contest_name)
-  entrants = Set.of(record.contest.students)
+  contest = @record(index).contest
+  entrants = Set.of(contest.students)
   var removed = Set<Student>()
   for name in student_names {
     student = @roster.find(name) else fail Refusal.not_an_entrant(name)
@@ -57,42 +61,54 @@ pub fn Ledger.disqualify(edit self, contest_name: Str, student_names: [Text]) ->
     removed.add(student)
   }
 
-  @amend([record.contest.without(removed)])
+  @amend([contest.without(removed)])
 }
 
 // Rewinds to the first contest that's affected, and replays from there.
 fn Ledger.amend(edit self, take contests: List<Contest>) -> Int {
-  index_of = Map.of_pairs(List.filled_by(@records.size, i => (copy @records[i].contest.name, i)))
-  var first = @records.size
-  for contest in contests {
-    first = min(first, @first_affected(contest, index_of.get(contest.name)))
-  }
+  index_of = Map.of_pairs(List.filled_by(@history.size, i => (copy @history[i].name, i)))
+  starts = parallel.map(contests, contest => @first_affected(contest, index_of.get(contest.name)))
+  first = starts.filter_map(start => start).min() else return 0
 
+  var records = parallel.filled_by(@history.size - first, i => @record(first + i))
   var values = @latest.values, counts = @latest.contest_counts
   values.grow_to(@roster.size(), rating.newcomer)
   counts.grow_to(@roster.size(), 0)
-  replay.rewind(@records[first..], edit values)
-  for contest in take contests {
+  replay.rewind(records, edit values)
+
+  for i, contest in take contests {
+    if starts[i] is none { continue }
     for student in contest.students { counts[student] += 1 }
     if index_of.get(contest.name) is some(index) {
-      for student in @records[index].contest.students { counts[student] -= 1 }
-      @records[index].amend(contest)
+      edit record = records[index - first]
+      for student in record.contest.students { counts[student] -= 1 }
+      record.amend(contest)
     } else {
-      @records.push(Record.new(contest))
+      records.push(Record.new(contest))
     }
   }
 
-  @records[first..].sort_by(record => record.contest.order())
-  computed = replay.run(edit @records[first..], edit values)
+  records.sort_by(record => order(record.contest.date, record.contest.name))
+  computed = replay.run(edit records, edit values)
+  @history.replace_range(first, @history.size, parallel.map(records, record => Packed.of(record)))
   @latest = Ratings { values, contest_counts: counts }
   computed
 }
 
-// The index of the first record that this contest could affect, given that of the one it replaces.
-fn Ledger.first_affected(self, contest: Contest, replaced: Int?) -> Int {
-  position = @records.partition_point(record => record.contest.order() < contest.order())
+// The first index in the history that a contest could affect, given the index of the one that it
+// replaces. Returns none if it's the same as that one.
+fn Ledger.first_affected(self, contest: Contest, replaced: Int?) -> Int? {
+  own = order(contest.date, contest.name)
+  position = @history.partition_point(other => order(other.date, other.name) < own)
   index = replaced else return position
-  known = @records[index].contest
-  is_same = known.date == contest.date and known.has_standings_of(contest)
-  if is_same { @records.size } else { min(index, position) }
+  known = @record(index).contest
+  if known.date == contest.date and known.has_standings_of(contest) { return none }
+  min(index, position)
 }
+
+fn Ledger.record(self, index: Int) -> Record {
+  @history[index].unpack(@roster.size()) else fail Unreadable.damaged
+}
+
+// Contests are replayed by date, and those of one date by name.
+fn order(date: Date, name: Str) -> (Date, Str) { (date, name) }

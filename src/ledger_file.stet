@@ -3,7 +3,7 @@ part of ledger
 
 const signature = "ratings ledger\n"
 
-data Contents { names: List<u8>, records: List<Record>, latest: Ratings }
+data Contents { names: List<u8>, history: List<Packed>, latest: Ratings }
 
 Contents is Bytes { is_saved = true }
 Ratings is Bytes
@@ -14,9 +14,10 @@ pub table Unreadable | message: Str {
 }
 
 pub fn Ledger.into_file(take self) -> List<u8> {
-  Ledger { roster, records, latest } = take self
+  Ledger { roster, history, latest } = take self
   var file = copy signature.bytes
-  bytes.encode_to(Contents { names: roster.text, records, latest }, edit file)
+  file.reserve(roster.text.size + history.sum(contest => contest.entries.size) + 8 * roster.size())
+  bytes.encode_to(Contents { names: roster.text, history, latest }, edit file)
   file.put_le32(crc.crc32c(0, file))
   file
 }
@@ -26,7 +27,7 @@ pub fn Ledger.from_file(file: [u8], hash_seed: u64) -> Ledger {
   end = file.size - 4
   encoded = file.slice(signature.size, end) else fail Unreadable.damaged
   if file.le32(end) != crc.crc32c(0, file[..end]) { fail Unreadable.damaged }
-  Contents { names, records, latest } =
+  Contents { names, history, latest } =
     bytes.try_decode<Contents>(encoded) else fail Unreadable.damaged
-  Ledger { roster: Roster.of_text(names, hash_seed), records, latest }
+  Ledger { roster: Roster.of_text(names, hash_seed), history, latest }
 }

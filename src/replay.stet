@@ -1,5 +1,4 @@
 // Rates a run of contests, with unrelated ones side by side.
-import bytes { Bytes }
 import parallel
 import ./contest { Contest }
 import ./field { Rating }
@@ -12,9 +11,11 @@ pub data Outcome { incoming: List<Rating>, outgoing: List<Rating> }
 // A contest has no outcome until it has been rated.
 pub type Record { pub readonly contest: Contest, pub readonly outcome: Outcome? }
 
-pub Record is Bytes
-
 pub fn Record.new(take contest: Contest) -> Record { Record { contest, outcome: none } }
+
+pub fn Record.rated(take contest: Contest, take outcome: Outcome) -> Record {
+  Record { contest, outcome }
+}
 
 // Replaces the contest. The outcome is kept if only the date has changed.
 pub fn Record.amend(edit self, take contest: Contest) {

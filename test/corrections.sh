@@ -1,0 +1,55 @@
+#!/bin/sh
+# Corrects a large ledger with the built program, and compares it with one-thread replays of
+# standings that awk has edited.
+set -eu
+here=$(dirname "$0")
+export LC_ALL=C
+contests=${CONTESTS:-200}
+
+awk -v contests="$contests" -v students="${STUDENTS:-100000}" -v largest=30000 \
+  -f "$here/standings.awk" > standings
+
+winner_of() { awk -v n="$1" '$1 == "contest" { found = $4 == n; next } found { print $2; exit }' standings; }
+
+# Prints the standings without the winners of these rounds.
+without_winners() {
+  awk -v rounds=" $* " '!skip; { skip = $1 == "contest" && index(rounds, " " $4 " ") }' standings
+}
+
+# Prints the changes from one list of ratings to another.
+changes() {
+  sort "$1" > sorted_before
+  sort "$2" > sorted_after
+  join -t "$(printf '\t')" -a 1 -a 2 -e unrated -o 0,1.2,2.2 sorted_before sorted_after | awk '$2 != $3'
+}
+
+"$PROGRAM" rate standings --save ledger > original
+
+# An old disqualification spreads, and the list has just the ratings that it changed.
+"$PROGRAM" disqualify ledger "round 3" "$(winner_of 3)" > listed
+without_winners 3 | "$PROGRAM" rate - --jobs 1 > expected
+"$PROGRAM" show ledger | cmp expected -
+test -s listed
+changes original expected | cmp listed -
+
+# Nothing comes after the last contest.
+last=$((contests - 1))
+"$PROGRAM" disqualify ledger "round $last" "$(winner_of $last)" > listed 2> summary
+test "$(cat summary)" = "recomputed 1 of $contests contests"
+
+# Three more at the same time are all kept.
+pids=
+for round in 9 50 120; do
+  "$PROGRAM" disqualify ledger "round $round" "$(winner_of $round)" > /dev/null &
+  pids="$pids $!"
+done
+for pid in $pids; do wait "$pid"; done
+without_winners 3 9 50 120 $last | "$PROGRAM" rate - --jobs 1 > expected
+"$PROGRAM" show ledger | cmp expected -
+
+# The first standings put everything back, and then have nothing left to change.
+"$PROGRAM" correct ledger standings > listed
+changes expected original | cmp listed -
+"$PROGRAM" correct ledger standings > listed 2> summary
+test ! -s listed
+test "$(cat summary)" = "recomputed 0 of $contests contests"

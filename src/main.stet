@@ -77,6 +77,9 @@ fn rate(standings_path: Path?, ledger_path: Path?) {
 
 // Other runs wait for their turn at the ledger. `change` returns how many contests it computed.
 fn change_ledger<E>(path: Path, change: pure fn(edit Ledger) -> Int fails E) {
+  // No change is announced until it has been saved.
+  claim before io.write_stdout(_) { io.update returned _ }
+
   seed = hash_seed()
   var list = List<u8>(), computed = 0, total = 0
   io.update(path, saved => {

@@ -14,6 +14,14 @@ const large_contest = 2048
 // Returns each entrant's rating after the contest.
 pub fn rate(incoming: [Rating], places: [HalfPlaces]) -> List<Rating> {
   require incoming.size == places.size
+  claim result.size == incoming.size
+
+  // Students who enter with equal ratings and tie receive equal changes.
+  claim every i in 0..incoming.size {
+    every j in 0..incoming.size {
+      if incoming[i] == incoming[j] and places[i] == places[j] { result[i] == result[j] }
+    }
+  }
 
   field = Field.of(incoming) else return []
   curve = Curve.of(field, incoming.size)
@@ -69,6 +77,8 @@ fn Totals.of(surprises: [Int]) -> Totals {
 // other's, so that ratings don't inflate. Shifting everyone would do that too, but it could take
 // points from the winner.
 fn Totals.change(self, surprise: Int) -> Int {
+  claim if @good >= 0 and @bad >= 0 { min(surprise, 0) <= 2 * result <= max(surprise, 0) }
+
   if surprise == 0 { return 0 }
   own_side = if surprise > 0 { @good } else { @bad }
   surprise * min(@good, @bad) / (2 * own_side)

@@ -56,10 +56,24 @@ pub fn rewind(records: [Record], edit ratings: [Rating]) {
 
 // Returns none if the outcome that the record has still stands.
 fn Record.new_outcome(self, ratings: [Rating]) -> Outcome? {
+  // The contest is computed only if it has no outcome, or an entrant's incoming rating has changed.
+  claim (result is none) == @is_current(ratings)
+  claim if @is_current(ratings) { rating.rate never called }
+  claim if result is some(fresh) {
+    fresh.incoming == @contest.students.map(student => ratings[student])
+      and fresh.outgoing == rating.rate(fresh.incoming, @contest.places)
+  }
+
   incoming = @contest.students.map(student => ratings[student])
   if @outcome is some(known) and known.incoming == incoming { return none }
   outgoing = rating.rate(incoming, @contest.places)
   Outcome { incoming, outgoing }
+}
+
+spec fn Record.is_current(self, ratings: [Rating]) -> Bool {
+  @outcome is some(known)
+    and known.incoming.size == @contest.students.size
+    and every i in 0..known.incoming.size { ratings.get(@contest.students[i]) == known.incoming[i] }
 }
 
 fn Record.write(self, by_entrant: [Rating], edit ratings: [Rating]) {

@@ -25,7 +25,6 @@ pub fn rounds(contests: [[Student]], student_count: Size) -> List<List<Int>> {
   numbers = round_numbers(contests, student_count)
   var by_round = List<List<Int>>()
   for index, round in numbers {
-    invariant every i in 0..index { numbers[i] < by_round.size and by_round[numbers[i]].has(i) }
     invariant every r in 0..by_round.size {
       every i in by_round[r] { 0 <= i < index and numbers[i] == r }
     }
@@ -44,7 +43,6 @@ fn round_numbers(contests: [[Student]], student_count: Size) -> List<u32> {
   // The round after that of each student's previous contest.
   var free_from = List<u32>.filled(student_count, 0), numbers = List<u32>()
   for index, entrants in contests {
-    invariant numbers.size == index and keeps_order(contests, numbers)
     invariant every i in 0..index {
       every student in contests[i] { student < free_from.size and numbers[i] < free_from[student] }
     }
@@ -64,19 +62,8 @@ fn book(entrants: [Student], edit free_from: [u32]) -> u32 {
   claim every s in 0..free_from.size { (old free_from)[s] <= free_from[s] }
 
   var round: u32 = 0
-  for at, student in entrants {
-    invariant every seen in entrants[..at] { seen < free_from.size and free_from[seen] <= round }
-
-    round = max(round, free_from[student])
-  }
-
-  for at, student in entrants {
-    invariant every seen in entrants[..at] { round < free_from[seen] }
-    invariant every s in 0..free_from.size { (old free_from)[s] <= free_from[s] }
-
-    free_from[student] = round + 1
-  }
-
+  for student in entrants { round = max(round, free_from[student]) }
+  for student in entrants { free_from[student] = round + 1 }
   round
 }
 

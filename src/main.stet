@@ -68,7 +68,7 @@ fn run(command: Command) {
 fn rate(standings_path: Path?, ledger_path: Path?) {
   ledger = Ledger.of(read_standings(standings_path))
   list = report.ratings(ledger.roster, ledger.latest)
-  path = ledger_path else return io.write_stdout(list)
+  path = ledger_path else return print(list)
 
   // An existing ledger may hold corrections that these standings lack, so it's never replaced.
   io.save_new(path, ledger.into_file())
@@ -97,8 +97,11 @@ fn change_ledger<E>(path: Path, change: pure fn(edit Ledger) -> Int fails E) {
 
 fn show(path: Path) {
   ledger = Ledger.from_file(io.read(path), hash_seed())
-  io.write_stdout(report.ratings(ledger.roster, ledger.latest))
+  print(report.ratings(ledger.roster, ledger.latest))
 }
+
+// For a command that saves nothing. A closed pipe, as after `| head`, ends the program quietly.
+fn print(list: [u8]) { io.with_stdout(add => add(list)) }
 
 fn read_standings(path: Path?) -> Standings {
   standings.read_all(io.reader_or_stdin(path), hash_seed())

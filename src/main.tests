@@ -171,3 +171,18 @@ test "a correction whose list is lost says that it was saved" with scenarios {
     expect run_command("correct L fix") == CommandResult { stderr: "recomputed 0 of 5 contests\n" }
   })
 }
+
+test "a reader that goes away ends a plain listing quietly" with scenarios {
+  with_ledger(() => {
+    process = start_command(each("show L", "rate club"))
+    process.close_output()
+    expect process.wait_for_exit(1m) == 141 and process.stderr() == ""
+  })
+}
+
+test "a student whose name looks like an option can be disqualified" with scenarios {
+  with_tool(() => {
+    _ = run_command("rate - --save L", input: "contest 2024-01-06 duel\n1 -j\n2 bob\n")
+    expect run_command("disqualify L duel -- -j").stdout == "-j\t1541\tunrated\nbob\t1459\t1500\n"
+  })
+}

@@ -14,9 +14,21 @@
 1. My rating is the one I'd get if every contest were replayed in date order on one thread, however
    many threads ran and however many corrections came before.
 2. If I enter with the same rating as you and we tie, we get the same change.
-3. Winning a contest never costs me rating, and coming last never earns me any.
+3. Winning a contest outright never costs me rating, and coming last alone never earns me any.
 4. A contest is recomputed only if its standings or an entrant's incoming rating changed.
 5. A correction lists every rating that it changed, and no others.
-6. A correction is saved whole or not at all, and never undoes another one.
+6. A correction is saved whole or not at all, and isn't lost to another that runs at the same time.
 
 ## Other rules
+- `correct` replaces a contest whole, so standings that still list a disqualified student reinstate
+  them. `disqualify` changes only the ledger, and never a file of standings.
+- A contest with no entries affects nobody, so `correct` with just its first line voids it.
+- A student who is left in no contest is `unrated` in the changes, and isn't in the list of ratings.
+- `disqualify` changes nothing unless every student that it names is in that contest.
+- `rate --save` refuses to replace a file, since a ledger may hold corrections that the standings lack.
+- Only the order of places counts, so 1, 2, 2, 3 and 1, 2, 2, 4 are the same standings, and so is a tie
+  that's listed in another order. A place is a whole number from 1 to 4294967295.
+- A name is the rest of its line, without the spaces around it. It's UTF-8 with no tabs or control
+  characters, and is compared byte by byte, so `Ann` and `ann` are two students.
+- A contest's name can be in a file only once, and a student can be in a contest only once.
+- Ratings have no floor or ceiling, and may be negative.

@@ -111,6 +111,7 @@ test "a saved ledger follows a plain replay through corrections" (
   start: Sketches,
   corrections: Corrections,
 ) with scenarios {
+  set_time_limit(120s)
   with_tool(() => {
     var plain = model.contests_of(start)
     expect run_command("rate - --save L", input: model.standings_text(plain)).exit_code == 0

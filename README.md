@@ -60,7 +60,7 @@ With 2,000 contests, 950,000 students and 14 million entries, on a shared machin
 |-|-:|-:|-:|
 | `rate --jobs 1`, of 250 MB | 2,000 | 4.1 s | 380 MB |
 | `rate` | 2,000 | 2.1 s | 380 MB |
-| `disqualify`, in the fourth contest | about 700 | 1.2 s | 580 MB |
+| `disqualify`, in the fourth contest | 960 | 1.2 s | 580 MB |
 | `disqualify`, in the last contest | 1 | 0.4 s | 340 MB |
 
 The last is mostly the time to read the 100 MB ledger and save it safely. test/standings.awk makes

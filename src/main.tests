@@ -104,6 +104,19 @@ test "a correction that's refused changes nothing" with scenarios {
   })
 }
 
+// The first release saved this, from the example.
+const first_club_ledger: [u8] = embed "../examples/club-v1.ledger"
+
+test "a ledger of the first release is shown and corrected as a new one is" with scenarios {
+  command = each("disqualify FILE 'Seniors 1' mallory", "correct FILE fix", "correct FILE club")
+  with_ledger(() => {
+    write_file("V1", first_club_ledger)
+    expect run_command("show V1") == CommandResult { stdout: club_ratings }
+    expect run_command(command.replace("FILE", "V1")) == run_command(command.replace("FILE", "L"))
+    expect run_command("show V1") == run_command("show L")
+  })
+}
+
 type Correction = correct(Sketches) | disqualify(contest: Few, Few, Few)
 type Corrections = List<Correction> where it.size <= 4
 

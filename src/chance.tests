@@ -9,9 +9,10 @@ test "two students' chances against each other add up to 1" {
   for lead in 0..=4000 { expect of_winning(lead) + of_winning(-lead) == certain }
 }
 
-test "a run has the chances of consecutive leads, even past the ends of the table" {
-  for lead in -3200..=3200 {
-    expect run_from(lead).map(chance => Int(chance))
-      == List.filled_by(run_size, k => of_winning(lead + k))
+test "a run has the chances of consecutive leads" {
+  for lead in -reach..=reach {
+    size = min(32, reach + 1 - lead)
+    expect run_from(lead, size).map(chance => Int(chance))
+      == List.filled_by(size, k => of_winning(lead + k))
   }
 }

@@ -1,6 +1,6 @@
 // One contest's standings.
 import time { Date }
-import ./rating { HalfPlaces }
+import ./curve { HalfPlaces }
 import ./roster { Student }
 
 // A line of the standings. Only the order of the places matters, and which of them are equal.

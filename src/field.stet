@@ -1,63 +1,110 @@
 // The place that a rating is expected to take in a contest, from a histogram of the entrants'
-// ratings. The work depends on how many different ratings there are, and not on how many entrants.
-import ./chance { run_size }
+// ratings. The work depends on how far apart the ratings are, and not on how many entrants.
+import ./chance { reach }
 
 pub type Rating = i32
 
 // Expected places are fixed-point numbers, and this stands for one place.
 pub const one_place = chance.certain
 
-// About how many multiplications make it worth waking another thread.
-const work_per_pass = 1 << 17
+// Looking up one rating's chance takes about as long as this many bins do in vector registers.
+const bins_per_lookup = 8
 
-data Bin { rating: Rating, count: u32 }
+// counts[k] entrants have the rating `lowest + k`. If nearly all would be 0, the ratings are
+// listed.
+type Histogram = counts(List<u32>) | listed(List<Rating>)
 
-// The entrants of a contest. Only the ratings that somebody has get a bin.
-pub type Field { bins: List<Bin>, pub readonly lowest: Rating, pub readonly highest: Rating }
+// The entrants of a contest.
+pub type Field {
+  histogram: Histogram,
+  pub readonly size: Size,
+  pub readonly lowest: Rating,
+  pub readonly highest: Rating,
+}
 
-// Returns none if there are no entrants.
-pub fn Field.of(ratings: [Rating]) -> Field? {
-  lowest = try ratings.min()
-  highest = try ratings.max()
-  var counts = List<u32>.filled(Int(highest) - lowest + 1, 0)
-  for rating in ratings { counts[Int(rating) - lowest] += 1 }
+pub fn Field.of(ratings: [Rating]) -> Field {
+  require not ratings.is_empty()
 
-  var bins = List<Bin>()
-  for offset, count in counts {
-    if count > 0 { bins.push(Bin { rating: Rating(lowest + offset), count }) }
+  (lowest, highest) = extremes(ratings)
+  span = Int(highest) - lowest + 1
+  if ratings.size * bins_per_lookup < span {
+    return Field { histogram: :listed(ratings), size: ratings.size, lowest, highest }
   }
 
-  Field { bins, lowest, highest }
+  var counts = List<u32>.filled(span, 0)
+  for rating in ratings { counts[Int(rating) - lowest] += 1 }
+  Field { histogram: :counts(counts), size: ratings.size, lowest, highest }
+}
+
+// The field of all the parts' entrants. Threads can count a part each.
+pub fn Field.join(take parts: List<Field>) -> Field {
+  require not parts.is_empty()
+
+  if parts.size == 1 { return parts.remove(0) }
+  var lowest = parts[0].lowest, highest = parts[0].highest
+  for part in parts {
+    (lowest, highest) = (min(lowest, part.lowest), max(highest, part.highest))
+  }
+
+  var counts = List<u32>.filled(Int(highest) - lowest + 1, 0)
+  for part in parts {
+    match part.histogram {
+      :counts(more) => add_counts(edit counts[Int(part.lowest) - lowest..][..more.size], more)
+      :listed(ratings) => for rating in ratings { counts[Int(rating) - lowest] += 1 }
+    }
+  }
+
+  Field { histogram: :counts(counts), size: parts.sum(part => part.size), lowest, highest }
 }
 
 // Half a place, plus each entrant's chance of beating this rating. An entrant has an even chance
 // against their own rating, so for them it comes to 1 plus the rivals who are expected to be ahead.
 pub fn Field.expected_place(self, rating: Int) -> Int {
-  one_place / 2 + @bins.sum(bin => bin.count * chance.of_winning(bin.rating - rating))
+  one_place / 2 + match @histogram {
+    :listed(ratings) => ratings.sum(rival => chance.of_winning(rival - rating))
+    :counts(counts) => {
+      // The bins before these have no chance, and those after them are certain to win.
+      start = (rating - reach - @lowest).clamp(0, counts.size)
+      end = (rating + reach - @lowest).clamp(start, counts.size)
+      certain = counts[end..].sum(count => Int(count)) * chance.certain
+      if start == end { return one_place / 2 + certain }
+      certain
+        + weighted_sum(counts[start..end], chance.run_from(@lowest + start - rating, end - start))
+    }
+  }
 }
 
-// The expected places of `top`, `top - 1` and so on, at least as far as `bottom`. They never fall.
-// A large field is split among threads.
-pub fn Field.expected_places(self, top: Int, bottom: Int) -> List<Int> {
-  require bottom <= top
+// The least and the greatest of some numbers.
+pub simd fn extremes(values: [i32]) -> (i32, i32) {
+  var least = i32.max_value(), greatest = i32.min_value()
+  for value in values {
+    (least, greatest) = (min(least, value), max(greatest, value))
+  }
 
-  var places = List.filled((top - bottom + 1).round_up(run_size), 0)
-  pass_size = work_per_pass.ceil_div(@bins.size).round_up(run_size)
-  places.parallel_chunks(pass_size, (start, edit part) => fill(edit part, @bins, top - start))
-  places
+  (least, greatest)
 }
 
-// The hot loop. A run of ratings is summed side by side, in vector registers.
-simd fn fill(edit places: [Int], bins: [Bin], top: Int) {
-  for start in 0..places.size by run_size {
-    var sums = [u64(one_place / 2); run_size]
-    for bin in bins {
-      chances = chance.run_from(bin.rating - (top - start))
+simd fn add_counts(edit counts: [u32], more: [u32]) {
+  require counts.size == more.size
 
-      // Fewer than 2^32 entrants add at most 2^24 each, so this never wraps.
-      for k in 0..run_size { sums[k] = sums[k] +% u64(bin.count) * u64(chances[k]) }
+  for k in 0..counts.size { counts[k] += more[k] }
+}
+
+// Fewer than 2^32 entrants add at most 2^24 each, so no sum wraps.
+simd fn weighted_sum(counts: [u32], chances: [u32]) -> Int {
+  require counts.size == chances.size
+
+  var sums = [u64(0); 16], at = 0
+  while at + 16 <= counts.size {
+    for k in 0..16 {
+      sums[k] = sums[k] +% u64(counts[at + k]) * u64(chances[at + k])
     }
 
-    for k in 0..run_size { places[start + k] = Int(sums[k]) }
+    at += 16
   }
+
+  var sum: u64 = 0
+  for k in 0..16 { sum = sum +% sums[k] }
+  for k in at..counts.size { sum = sum +% u64(counts[k]) * u64(chances[k]) }
+  Int(sum)
 }

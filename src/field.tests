@@ -3,13 +3,13 @@ fn pairwise_place(ratings: [Rating], rating: Int) -> Int {
   one_place / 2 + ratings.sum(other => chance.of_winning(other - rating))
 }
 
-fn expect_pairwise_places(ratings: [Rating], top: Int, bottom: Int) {
-  field = Field.of(ratings) else panic("there are entrants")
-  places = field.expected_places(top, bottom)
-  expect places.size > top - bottom and places.is_sorted()
-  for k, place in places {
-    expect place == pairwise_place(ratings, top - k)
-    expect place == field.expected_place(top - k)
+fn expect_pairwise_places(ratings: [Rating], part_size: Size, top: Int, bottom: Int) {
+  whole = Field.of(ratings)
+  joined = Field.join(ratings.chunks(part_size).map(part => Field.of(part)))
+  expect (joined.size, joined.lowest, joined.highest) == (whole.size, whole.lowest, whole.highest)
+  for rating in bottom..=top {
+    expect whole.expected_place(rating) == pairwise_place(ratings, rating)
+    expect joined.expected_place(rating) == whole.expected_place(rating)
   }
 }
 
@@ -20,16 +20,16 @@ test "the histogram gives the places that pairwise sums do" (
   count: u8,
 ) {
   ratings = (others + [first]).map(rating => Rating(rating))
-  expect_pairwise_places(ratings, top, Int(top) - count)
+  expect_pairwise_places(ratings, 2, top, Int(top) - count)
 }
 
-test "a field that takes several passes gives those places too" {
+test "a crowded field gives those places too, even at the edges of a rating's reach" {
   ratings = List.filled_by(900, i => Rating(1000 + i * i % 1201))
-  expect_pairwise_places(ratings, 1900, 1200)
+  (top, bottom) = each((1900, 1200), (-2000, -2020), (-800, -820), (4020, 4000), (5220, 5200))
+  expect_pairwise_places(ratings, 400, top, bottom)
 }
 
 test "equals expect the middle place, and a runaway favorite expects to win" {
-  expect Field.of([1500, 1500, 1500])?.expected_place(1500) == 2 * one_place
-  expect Field.of([9000, 1500, -6000])?.expected_place(9000) == one_place
-  expect Field.of([]) is none
+  expect Field.of([1500, 1500, 1500]).expected_place(1500) == 2 * one_place
+  expect Field.of([9000, 1500, -6000]).expected_place(9000) == one_place
 }

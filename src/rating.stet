@@ -1,85 +1,113 @@
 // The rating formula: what one contest does to its entrants' ratings.
 import parallel
-import ./field { Field, Rating, one_place }
+import ./curve { Curve, HalfPlaces, Surprise }
+import ./field { Field, Rating }
 
 pub const newcomer: Rating = 1500
 
-// Twice the place that an entrant took, since a tie shares the mean of the places that it covers.
-// The winner has 2, and two who tie behind the winner each have 5.
-pub type HalfPlaces = u32
+// A larger contest is split among threads, in bands of this many entrants.
+pub const band_size = 4096
 
-// A smaller contest isn't worth splitting among threads.
-const large_contest = 2048
+// A smaller contest isn't worth a curve, or a guide to its curve.
+const least_for_curve = 10
+const least_for_guide = 128
 
 // Returns each entrant's rating after the contest.
 pub fn rate(incoming: [Rating], places: [HalfPlaces]) -> List<Rating> {
   require incoming.size == places.size
-  claim result.size == incoming.size
+  tested claim result.size == incoming.size
 
   // Students who enter with equal ratings and tie receive equal changes.
-  claim every i in 0..incoming.size {
+  tested claim every i in 0..incoming.size {
     every j in 0..incoming.size {
       if incoming[i] == incoming[j] and places[i] == places[j] { result[i] == result[j] }
     }
   }
 
-  field = Field.of(incoming) else return []
-  curve = Curve.of(field, incoming.size)
-  surprises = for_each_entrant(incoming.size, i => curve.surprise(incoming[i], places[i]))
-  totals = Totals.of(surprises)
-  for_each_entrant(incoming.size, i => Rating(incoming[i] + totals.change(surprises[i])))
+  surprises = surprises_of(incoming, places)
+  Totals.of(surprises).outgoing(incoming, surprises)
 }
 
-inline fn for_each_entrant<T>(count: Size, f: pure fn(Int) -> T) -> List<T> {
-  if count < large_contest { List.filled_by(count, f) } else { parallel.filled_by(count, f) }
+pub fn surprises_of(incoming: [Rating], places: [HalfPlaces]) -> List<Surprise> {
+  require incoming.size == places.size
+
+  if incoming.is_empty() { return [] }
+  field = Field.join(parallel.map(incoming.chunks(band_size).list(), band => Field.of(band)))
+  if incoming.size < least_for_curve {
+    return List.filled_by(incoming.size, i => {
+      curve.exact_surprise(field, incoming[i], places[i], incoming[i], 128)
+    })
+  }
+
+  curve = Curve.of(field)
+  guide = if incoming.size < least_for_guide { none } else { some(curve.guide()) }
+  var surprises = List<Surprise>.filled(incoming.size, 0)
+  surprises.parallel_chunks(band_size, (start, edit band) => {
+    end = start + band.size
+    if guide is some(known) {
+      curve.guess(known, incoming[start..end], places[start..end], edit band)
+    }
+
+    curve.settle(incoming[start..end], places[start..end], edit band, (_, _) => {})
+  })
+
+  surprises
 }
-
-// places[k] is the expected place of the rating `top - k`.
-type Curve { top: Int, places: List<Int> }
-
-// The curve covers every performance that's possible, which is from the favorite's if they win to
-// the outsider's if they come last.
-fn Curve.of(field: Field, entrants: Size) -> Curve {
-  best = target(field.expected_place(field.highest), 2)
-  worst = target(field.expected_place(field.lowest), HalfPlaces(2 * entrants))
-  var above = 256, below = 256
-  while not is_ahead(field.expected_place(field.highest + above), best) { above *= 2 }
-  while is_ahead(field.expected_place(field.lowest - below), worst) { below *= 2 }
-  top = field.highest + above
-  Curve { top, places: field.expected_places(top, field.lowest - below) }
-}
-
-// How far an entrant's performance was above their rating. A performance is the highest rating that
-// isn't expected to finish ahead of the entrant's target.
-fn Curve.surprise(self, rating: Rating, place: HalfPlaces) -> Int {
-  aim = target(@places[@top - rating], place)
-  performance = @top - @places.partition_point(expected => is_ahead(expected, aim))
-  performance - rating
-}
-
-// The geometric mean of the expected place and the real one. It's kept squared, so that it's exact.
-type Target { squared: i128 }
-
-fn target(expected: Int, place: HalfPlaces) -> Target {
-  Target { squared: i128(expected) * (Int(place) * (one_place / 2)) }
-}
-
-fn is_ahead(expected: Int, aim: Target) -> Bool { i128(expected) * expected < aim.squared }
 
 // The sums of a contest's good surprises, and of its bad ones.
-type Totals { good: Int, bad: Int }
+pub data Totals { good: Int = 0, bad: Int = 0 }
 
-fn Totals.of(surprises: [Int]) -> Totals {
-  Totals { good: surprises.sum(it => max(it, 0)), bad: surprises.sum(it => max(-it, 0)) }
+// Fewer than 2^32 surprises add at most 2^31 each, so neither sum wraps.
+pub simd fn Totals.of(surprises: [Surprise]) -> Totals {
+  var good = 0, all = 0
+  for surprise in surprises { (good, all) = (good +% max(surprise, 0), all +% surprise) }
+  Totals { good, bad: good - all }
 }
 
 // Half of the surprise, rounded toward 0. Whichever side has the larger total is scaled down to the
 // other's, so that ratings don't inflate. Shifting everyone would do that too, but it could take
 // points from the winner.
-fn Totals.change(self, surprise: Int) -> Int {
+pub fn Totals.change(self, surprise: Int) -> Int {
   claim if @good >= 0 and @bad >= 0 { min(surprise, 0) <= 2 * result <= max(surprise, 0) }
 
-  if surprise == 0 { return 0 }
   own_side = if surprise > 0 { @good } else { @bad }
+  if own_side == 0 { return 0 }
   surprise * min(@good, @bad) / (2 * own_side)
+}
+
+// The change for each surprise from `least` to `greatest`, without a division for each.
+pub fn Totals.changes(self, least: Surprise, greatest: Surprise) -> List<i32> {
+  require least <= 0 <= greatest
+
+  var changes = List<i32>.filled(Int(greatest) - least + 1, 0)
+  zero = -Int(least)
+  scale(min(@good, @bad), 2 * @good, greatest, (k, change) => { changes[zero + k] = change })
+  scale(min(@good, @bad), 2 * @bad, zero, (k, change) => { changes[zero - k] = -change })
+  changes
+}
+
+// Visits each k from 1 to `last`, with k * above / below, which is a fraction of at most a half.
+inline fn scale(above: Int, below: Int, last: Int, visit: fn(Int, i32)) {
+  if below == 0 { return }
+  var whole: i32 = 0, rest = 0
+  for k in 1..=last {
+    rest += above
+    carry = Int(rest >= below)
+    rest -= below & -carry
+    whole += i32(carry)
+    visit(k, whole)
+  }
+}
+
+pub fn Totals.outgoing(self, incoming: [Rating], surprises: [Surprise]) -> List<Rating> {
+  require incoming.size == surprises.size
+
+  if surprises.size < least_for_guide {
+    return List.filled_by(surprises.size, i => Rating(incoming[i] + @change(surprises[i])))
+  }
+
+  (least, greatest) = field.extremes(surprises)
+  first = min(least, 0)
+  changes = @changes(first, max(greatest, 0))
+  List.filled_by(surprises.size, i => incoming[i] + changes[Int(surprises[i]) - first])
 }

@@ -1,3 +1,4 @@
+import random
 import ./model { Entrant }
 
 // Ratings may be close, or so far apart that a result is certain. Few places make for many ties.
@@ -36,11 +37,30 @@ test "it agrees with the plain version" (entries: Entries) {
 
 test "a contest that's large enough to split agrees with the plain version" {
   set_time_limit(120s)
-  entrants = List.filled_by(large_contest, i => {
+  entrants = List.filled_by(band_size + 20, i => {
     Entrant { rating: 1000 + i * i % 1201, place: i * 7 % 601 }
   })
 
   expect rated(entrants) == model.new_ratings(entrants)
+}
+
+test "a contest that's large enough for a guide agrees with the plain version" (
+  entries: Entries,
+  seed: u64,
+) {
+  var rng = random.new(seed), entrants = entrants_of(entries)
+  (spread, places) = (1 + rng.below(2000), 1 + rng.below(300))
+  while entrants.size < least_for_guide {
+    entrants.push(Entrant { rating: 1500 + rng.below(spread), place: rng.below(places) })
+  }
+
+  expect rated(entrants) == model.new_ratings(entrants)
+}
+
+test "a table of changes has those of the formula" (good: u16, bad: u16, below: u8, above: u8) {
+  totals = Totals { good, bad }
+  expect totals.changes(-i32(below), above).map(change => Int(change))
+    == List.filled_by(Int(below) + above + 1, k => totals.change(k - below))
 }
 
 test "nobody is treated unfairly" (entries: Entries) {

@@ -43,7 +43,9 @@ pub fn Ledger.contest_count(self) -> Int { @history.size }
 pub fn Ledger.correct(edit self, standings: Standings) -> Int {
   names = standings.roster
   numbers = List.filled_by(names.size(), student => @roster.enroll(names.name(Student(student))))
-  @amend(standings.contests.map(contest => contest.renumbered(numbers)))
+  var contests = standings.contests
+  for edit contest in contests { contest.renumber(numbers) }
+  @amend(contests)
 }
 
 pub type Refusal = unknown_contest(Text) | not_an_entrant(Text)
@@ -61,7 +63,7 @@ pub fn Ledger.disqualify(edit self, contest_name: Str, student_names: [Text]) ->
     removed.add(student)
   }
 
-  @amend([contest.without(removed)])
+  @amend([contest.without(removed.keys())])
 }
 
 // Rewinds to the first contest that's affected, and replays from there.

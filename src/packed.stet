@@ -17,7 +17,7 @@ pub fn Packed.of(record: Record) -> Packed {
   var entries = List<u8>()
   entries.reserve(7 * contest.students.size)
   for i, student in contest.students {
-    is_tied = i > 0 and contest.places[i] == contest.places[i - 1]
+    is_tied = (contest.ties[i / 8] >> (i % 8)) & 1
     leb128.put(edit entries, u64(2 * Int(student) + Int(is_tied)))
     leb128.put_zigzag(edit entries, outcome.incoming[i])
     leb128.put_zigzag(edit entries, Int(outcome.outgoing[i]) - outcome.incoming[i])

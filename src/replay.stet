@@ -61,12 +61,12 @@ fn Record.new_outcome(self, ratings: [Rating]) -> Outcome? {
   claim if @is_current(ratings) { rating.rate never called }
   claim if result is some(fresh) {
     fresh.incoming == @contest.students.map(student => ratings[student])
-      and fresh.outgoing == rating.rate(fresh.incoming, @contest.places)
+      and fresh.outgoing == rating.rate(fresh.incoming, @contest.places())
   }
 
   incoming = @contest.students.map(student => ratings[student])
   if @outcome is some(known) and known.incoming == incoming { return none }
-  outgoing = rating.rate(incoming, @contest.places)
+  outgoing = rating.rate(incoming, @contest.places())
   Outcome { incoming, outgoing }
 }
 

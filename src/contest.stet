@@ -1,7 +1,7 @@
 // One contest's standings.
 import time { Date }
 import ./curve { HalfPlaces }
-import ./roster { Student }
+import ./names { Student }
 import ./ties
 
 // A line of the standings. Only the order of the places matters, and which of them are equal.

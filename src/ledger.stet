@@ -10,7 +10,9 @@ import ./field { Rating }
 import ./packed { Packed }
 import ./rating
 import ./replay { Record }
-import ./roster { Roster, Student }
+import ./names { Names, Student }
+import ./report
+import ./roster { Roster }
 import ./standings { Standings }
 
 pub type Ledger {
@@ -28,6 +30,22 @@ pub fn Ratings.of(self, student: Student) -> Rating? {
   if student < @values.size and @contest_counts[student] > 0 { @values[student] } else { none }
 }
 
+pub fn Ledger.list(self) -> List<u8> {
+  rated = @roster.names.order().filter(student => @latest.of(student) is not none)
+  report.ratings(@roster.names, rated, @latest.values).flatten()
+}
+
+pub fn Ledger.changes_since(self, before: Ratings) -> List<u8> {
+  var changes = List<report.Change>()
+  for number in 0..@roster.size() {
+    student = Student(number)
+    change = report.Change { student, before: before.of(student), after: @latest.of(student) }
+    if change.before != change.after { changes.push(change) }
+  }
+
+  report.changes(@roster.names, changes)
+}
+
 // Rates every contest.
 pub fn Ledger.of(take standings: Standings) -> Ledger {
   Standings { contests, roster } = take standings
@@ -41,8 +59,7 @@ pub fn Ledger.contest_count(self) -> Int { @history.size }
 // Each contest replaces the one with its name, or is added if there's none. Returns how many
 // contests had to be computed.
 pub fn Ledger.correct(edit self, standings: Standings) -> Int {
-  names = standings.roster
-  numbers = List.filled_by(names.size(), student => @roster.enroll(names.name(Student(student))))
+  numbers = @roster.enroll(standings.roster.names)
   var contests = standings.contests
   for edit contest in contests { contest.renumber(numbers) }
   @amend(contests)

@@ -1,7 +1,6 @@
 import time { Date }
 import ./contest { Entry }
 import ./model { Few, PlainContest, Sketch, Sketches }
-import ./report
 
 // Corrects the ledger and the plain list of contests, and compares all that comes of it. Returns
 // how many contests were computed.
@@ -13,7 +12,7 @@ fn check_correction(
   var roster = Roster.new(0)
   contests = corrections.map(contest => {
     entries = contest.lines.map(((place, name)) => {
-      Entry { place: u32(place), student: roster.enroll(name) }
+      Entry { place: u32(place), student: roster.enroll(Names.of([name]))[0] }
     })
 
     Contest.of(contest.name, Date.of(2024, 1, contest.day) else panic("it's in January"), entries)
@@ -22,9 +21,8 @@ fn check_correction(
   before = ledger.latest
   computed = ledger.correct(Standings { contests, roster })
   wanted = model.corrected(plain, corrections)
-  expect report.ratings(ledger.roster, ledger.latest).utf8_lossy() == model.ratings_text(wanted)
-  expect report.changes(ledger.roster, before, ledger.latest).utf8_lossy()
-    == model.changes_text(plain, wanted)
+  expect ledger.list().utf8_lossy() == model.ratings_text(wanted)
+  expect ledger.changes_since(before).utf8_lossy() == model.changes_text(plain, wanted)
   expect computed == model.affected_count(plain, wanted)
   plain = wanted
   computed

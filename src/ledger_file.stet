@@ -15,9 +15,14 @@ pub table Unreadable | message: Str {
 
 pub fn Ledger.into_file(take self) -> List<u8> {
   Ledger { roster, history, latest } = take self
-  var file = copy signature.bytes
-  file.reserve(roster.text.size + history.sum(contest => contest.entries.size) + 8 * roster.size())
-  bytes.encode_to(Contents { names: roster.text, history, latest }, edit file)
+  var names = List<u8>(), file = copy signature.bytes
+  for student in 0..roster.size() {
+    names.extend(roster.names.name(student))
+    names.push('\n')
+  }
+
+  file.reserve(names.size + history.sum(contest => contest.entries.size) + 8 * roster.size())
+  bytes.encode_to(Contents { names, history, latest }, edit file)
   file.put_le32(crc.crc32c(0, file))
   file
 }
@@ -29,5 +34,8 @@ pub fn Ledger.from_file(file: [u8], hash_seed: u64) -> Ledger {
   if file.le32(end) != crc.crc32c(0, file[..end]) { fail Unreadable.damaged }
   Contents { names, history, latest } =
     bytes.try_decode<Contents>(encoded) else fail Unreadable.damaged
-  Ledger { roster: Roster.of_text(names, hash_seed), history, latest }
+  var roster = Roster.new(hash_seed), list = Names.new()
+  for name in names.lines() { list.push(name) }
+  _ = roster.enroll(list)
+  Ledger { roster, history, latest }
 }

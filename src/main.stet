@@ -4,7 +4,6 @@ import cores
 import io
 import system
 import ./ledger { Ledger, Refusal, Unreadable }
-import ./report
 import ./standings { BadLine, Standings }
 
 // Recomputes programming contest ratings.
@@ -67,7 +66,7 @@ fn run(command: Command) {
 
 fn rate(standings_path: Path?, ledger_path: Path?) {
   ledger = Ledger.of(read_standings(standings_path))
-  list = report.ratings(ledger.roster, ledger.latest)
+  list = ledger.list()
   path = ledger_path else return print(list)
 
   // An existing ledger may hold corrections that these standings lack, so it's never replaced.
@@ -87,7 +86,7 @@ fn change_ledger<E>(path: Path, change: pure fn(edit Ledger) -> Int fails E) {
     before = ledger.latest
     computed = change(edit ledger)
     total = ledger.contest_count()
-    list = report.changes(ledger.roster, before, ledger.latest)
+    list = ledger.changes_since(before)
     ledger.into_file()
   })
 
@@ -97,7 +96,7 @@ fn change_ledger<E>(path: Path, change: pure fn(edit Ledger) -> Int fails E) {
 
 fn show(path: Path) {
   ledger = Ledger.from_file(io.read(path), hash_seed())
-  print(report.ratings(ledger.roster, ledger.latest))
+  print(ledger.list())
 }
 
 // For a command that saves nothing. A closed pipe, as after `| head`, ends the program quietly.

@@ -5,7 +5,7 @@ import time { Date }
 import ./contest { Contest, Entry }
 import ./field { Rating }
 import ./replay { Outcome, Record }
-import ./roster { Student }
+import ./names { Student }
 
 // Each entry is three varints: twice the student's number, plus 1 if they tied with the one before,
 // then their incoming rating, and then its change.

@@ -1,60 +1,63 @@
 // The lists that the commands print, with a tab between columns.
 import parallel
 import ./field { Rating }
-import ./ledger { Ratings }
-import ./roster { Roster, Student }
+import ./names { Names, Student }
 
-// Each student and their rating, from the highest down, and then by name.
-pub fn ratings(roster: Roster, latest: Ratings) -> List<u8> {
-  var students = students_by_name(roster, student => latest.of(student) is not none)
+// How many lines a thread writes at a time.
+const lines_per_part = 4096
 
-  // This sort is stable.
-  students.sort_by_int(student => -Int(latest.of(student) else panic("these students are rated")))
-  lines(students, (student, edit out) => {
-    out.extend(roster.name(student))
-    add_column(edit out, latest.of(student))
-  })
-}
+// Each of these students and their rating, from the highest down, and then by name, which is the
+// order that they come in. The list is in parts.
+pub fn ratings(names: Names, by_name: [Student], latest: [Rating]) -> List<List<u8>> {
+  if by_name.is_empty() { return [] }
+  (lowest, highest) = field.extremes(latest)
 
-// Each student whose rating differs, with the old one and the new one, by name.
-pub fn changes(roster: Roster, before: Ratings, after: Ratings) -> List<u8> {
-  students = students_by_name(roster, student => before.of(student) != after.of(student))
-  lines(students, (student, edit out) => {
-    out.extend(roster.name(student))
-    add_column(edit out, before.of(student))
-    add_column(edit out, after.of(student))
-  })
-}
-
-fn students_by_name(roster: Roster, is_listed: fn(Student) -> Bool) -> List<Student> {
-  // Most comparisons are settled by the names' first eight bytes, without a trip to the roster.
-  var keyed = List<(u64, Student)>()
-  for number in 0..roster.size() {
-    student = Student(number)
-    if is_listed(student) {
-      keyed.push((roster.name(student).load_le64_padded().swap_bytes(), student))
-    }
+  // ends[k] is where the next student goes whose rating is k below the highest.
+  var ends = List<Int>.filled(Int(highest) - lowest + 1, 0)
+  var ranked = List<Student>.filled(by_name.size, 0)
+  for student in by_name { ends[Int(highest) - latest[student]] += 1 }
+  var total = 0
+  for edit end in ends { (end, total) = (total, total + end) }
+  for student in by_name {
+    edit end = ends[Int(highest) - latest[student]]
+    ranked[end] = student
+    end += 1
   }
 
-  parallel.sort_with(edit keyed, (a, b) => {
-    if a.0 != b.0 { a.0 < b.0 } else { roster.name(a.1).less(roster.name(b.1)) }
-  })
-
-  keyed.map(((_, student)) => student)
-}
-
-fn lines(students: [Student], add_line: pure fn(Student, edit List<u8>)) -> List<u8> {
-  parallel
-    .map(students.chunks(4096).list(), batch => {
-      var out = List<u8>()
-      for student in batch {
-        add_line(student, edit out)
-        out.push('\n')
+  parallel.filled_by(ranked.size.ceil_div(lines_per_part), part => {
+    var at = part * lines_per_part, out = List<u8>(), column = List<u8>()
+    var below = ends.partition_point(end => end <= at)
+    picked = names.pick(ranked.chunk_up_to(part, lines_per_part))
+    out.reserve(20 * picked.size())
+    for k in 0..picked.size() {
+      if k == 0 or ends[below] == at + k {
+        while ends[below] <= at + k { below += 1 }
+        column = concat(["\t{Int(highest) - below}\n"])
       }
 
-      out
-    })
-    .flatten()
+      out.extend(picked.name(k))
+      out.extend(column)
+    }
+
+    out
+  })
+}
+
+// A student who is in no contest has no rating.
+pub data Change { student: Student, before: Rating?, after: Rating? }
+
+// Each student, with the old rating and the new one, by name.
+pub fn changes(names: Names, list: [Change]) -> List<u8> {
+  var out = List<u8>()
+  picked = names.pick(list.map(change => change.student))
+  for k in picked.order() {
+    out.extend(picked.name(k))
+    add_column(edit out, list[k].before)
+    add_column(edit out, list[k].after)
+    out.push('\n')
+  }
+
+  out
 }
 
 fn add_column(edit out: List<u8>, rating: Rating?) {

@@ -1,5 +1,5 @@
 // Works out which contests can be rated side by side.
-import ./roster { Student }
+import ./names { Student }
 
 // Takes each contest's entrants, in date order, and groups the contests' indexes into rounds. A
 // round has all the contests whose inputs are ready once the rounds before it have run.

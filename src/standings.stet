@@ -7,7 +7,8 @@ import io
 import parallel
 import time { Date }
 import ./contest { Contest, Entry }
-import ./roster { Roster, Student }
+import ./names { Names, Student }
+import ./roster { Roster }
 
 pub table Mistake  | message: Str {
   bad_header       | "expected `contest YYYY-MM-DD NAME`"
@@ -84,7 +85,9 @@ fn Parser.add_piece(edit self, take piece: Piece, edit roster: Roster) {
     fail BadLine { line: @line_count + line, mistake: :no_contest }
   }
 
-  for (at, name) in piece.strangers { piece.entries[at].student = roster.enroll(name) }
+  var names = Names.new()
+  for (_, name) in piece.strangers { names.push(name) }
+  for k, student in roster.enroll(names) { piece.entries[piece.strangers[k].0].student = student }
 
   var done = 0
   for (start, header) in piece.headers {
@@ -113,7 +116,7 @@ fn Parser.finish(take self, roster: Roster) -> List<Contest> {
   for draft in @drafts {
     for entry in draft.entries {
       if entered[entry.student] {
-        name = roster.name(entry.student).utf8_lossy()
+        name = roster.names.name(entry.student).utf8_lossy()
         fail BadLine { line: draft.header.line, mistake: :repeated_student, name }
       }
 
@@ -147,17 +150,17 @@ fn Piece.parse(text: [u8], roster: Roster) -> Piece {
     piece.add_line(line.trim(), edit names) catch mistake { piece.mistake = mistake }
   }
 
-  var at = 0
-  roster.find_each(names, student => {
-    if student is some(known) {
-      piece.entries[at].student = known
+  var students = List<Student>.filled(names.size, 0), doubts = List<Int>()
+  roster.find_most(names.map(name => roster.probe(name)), edit students, edit doubts)
+  for at in doubts {
+    if roster.find(names[at]) is some(known) {
+      students[at] = known
     } else {
       piece.strangers.push((at, names[at]))
     }
+  }
 
-    at += 1
-  })
-
+  for at, student in students { piece.entries[at].student = student }
   piece
 }
 

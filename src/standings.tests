@@ -5,7 +5,7 @@ fn described(contests: [Contest], roster: Roster) -> List<Text> {
   contests.map(contest => {
     var text = "{contest.date} {contest.name}:"
     for i, student in contest.students {
-      text.add(" {roster.name(student).utf8_lossy()}={contest.places()[i]}")
+      text.add(" {roster.names.name(student).utf8_lossy()}={contest.places()[i]}")
     }
 
     text

@@ -47,8 +47,10 @@ pub fn Ledger.changes_since(self, before: Ratings) -> List<u8> {
 }
 
 // Rates every contest.
-pub fn Ledger.of(take standings: Standings) -> Ledger {
-  Standings { contests, roster } = take standings
+pub fn Ledger.of(take standings: Standings, hash_seed: u64) -> Ledger {
+  Standings { contests, names } = take standings
+  var roster = Roster.new(hash_seed)
+  _ = roster.enroll(names)
   var ledger = Ledger { roster }
   _ = ledger.amend(contests)
   ledger
@@ -59,7 +61,7 @@ pub fn Ledger.contest_count(self) -> Int { @history.size }
 // Each contest replaces the one with its name, or is added if there's none. Returns how many
 // contests had to be computed.
 pub fn Ledger.correct(edit self, standings: Standings) -> Int {
-  numbers = @roster.enroll(standings.roster.names)
+  numbers = @roster.enroll(standings.names)
   var contests = standings.contests
   for edit contest in contests { contest.renumber(numbers) }
   @amend(contests)

@@ -19,7 +19,7 @@ fn check_correction(
   })
 
   before = ledger.latest
-  computed = ledger.correct(Standings { contests, roster })
+  computed = ledger.correct(Standings { contests, names: roster.into_names() })
   wanted = model.corrected(plain, corrections)
   expect ledger.list().utf8_lossy() == model.ratings_text(wanted)
   expect ledger.changes_since(before).utf8_lossy() == model.changes_text(plain, wanted)

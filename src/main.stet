@@ -65,7 +65,7 @@ fn run(command: Command) {
 }
 
 fn rate(standings_path: Path?, ledger_path: Path?) {
-  ledger = Ledger.of(read_standings(standings_path))
+  ledger = Ledger.of(read_standings(standings_path), hash_seed())
   list = ledger.list()
   path = ledger_path else return print(list)
 
@@ -102,9 +102,7 @@ fn show(path: Path) {
 // For a command that saves nothing. A closed pipe, as after `| head`, ends the program quietly.
 fn print(list: [u8]) { io.with_stdout(add => add(list)) }
 
-fn read_standings(path: Path?) -> Standings {
-  standings.read_all(io.reader_or_stdin(path), hash_seed())
-}
+fn read_standings(path: Path?) -> Standings { standings.read(path, hash_seed()) }
 
 fn hash_seed() -> u64 { Random.bytes(8).load_le64(0) }
 

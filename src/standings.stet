@@ -3,12 +3,16 @@
 //     contest 2024-01-06 Winter Open
 //     1 ann
 //     2 bob
+part piece
+
+import cores
 import io
+import masks
 import parallel
 import time { Date }
-import ./contest { Contest, Entry }
-import ./names { Names, Student }
-import ./roster { Roster }
+import ./contest { Contest }
+import ./names { Cell, Names, Student }
+import ./roster { Probe, Roster }
 
 pub table Mistake  | message: Str {
   bad_header       | "expected `contest YYYY-MM-DD NAME`"
@@ -33,167 +37,204 @@ const batch_bytes = 4 << 20
 const piece_bytes = 64 << 10
 const byte_order_mark = "\u{feff}"
 const gap = ascii_set(" \t")
+const printable = ascii_set_where(c => c is ' '..='~')
 
-// The contests are in the input's order, and their names differ. The roster names their students.
-pub data Standings { contests: List<Contest>, roster: Roster }
+// The contests are in the input's order, and their names differ. So do their students'.
+pub data Standings { contests: List<Contest>, names: Names }
 
-pub fn read_all(take input: io.Reader, hash_seed: u64) -> Standings {
+// Reads standard input if there's no path.
+pub fn read(path: Path?, hash_seed: u64) -> Standings {
+  if path is some(file)
+      and io.stat(file) is some(stat)
+      and stat.kind is :file
+      and stat.size > batch_bytes {
+    return read_file(io.open(file), hash_seed)
+  }
+
+  read_all(io.reader_or_stdin(path), hash_seed)
+}
+
+fn read_all(take input: io.Reader, hash_seed: u64) -> Standings {
   _ = input.fill(byte_order_mark.size)
   if input.buffered().starts_with(byte_order_mark) { input.skip(byte_order_mark.size) }
 
-  var parser = Parser {}, roster = Roster.new(hash_seed), wanted = batch_bytes
-  while input.fill(wanted) >= wanted {
-    if input.buffered().find_last('\n') is some(last) {
-      parser.add(input.buffered()[..last + 1], edit roster, piece_bytes)
-      input.skip(last + 1)
-    } else {
-      wanted *= 2
-    }
+  var parser = Parser { roster: Roster.new(hash_seed) }
+  while input.fill(batch_bytes) > 0 {
+    parser.add_text(input.buffered(), piece_bytes)
+    input.skip(input.buffered().size)
   }
 
-  parser.add(input.buffered(), edit roster, piece_bytes)
-  Standings { contests: parser.finish(roster), roster }
+  parser.finish()
+}
+
+// Each thread reads the pieces that it parses.
+fn read_file(file: io.File, hash_seed: u64) -> Standings {
+  size = file.size()
+  has_mark = file.read_exact(0, byte_order_mark.size) is some(top) and top == byte_order_mark.bytes
+  var parser = Parser { roster: Roster.new(hash_seed) }
+  for batch in (if has_mark { byte_order_mark.size } else { 0 })..size by batch_bytes {
+    count = min(size - batch, batch_bytes).ceil_div(piece_bytes)
+    pieces = cores.map(List.filled_by(count, k => batch + k * piece_bytes), start => {
+      // The file has become shorter if there's no such piece.
+      text = file.read_exact(start, min(size - start, piece_bytes)) else fail file.error(:busy)
+      Piece.parse(text, parser.roster)
+    })
+
+    parser.add(pieces)
+  }
+
+  parser.finish()
 }
 
 data Header { line: Int, name: Text, date: Date }
-data Draft { header: Header, entries: List<Entry> = [] }
 
-type Parser { drafts: List<Draft> = [], names: Set<Text> = Set(), line_count: Int = 0 }
+// Some of the entries of one of the parser's pieces.
+data Run { piece: Int, start: Int, end: Int }
 
-// Takes whole lines. The threads only read the roster, which already has most of the students. The
-// rest are enrolled afterward, in order, so their numbers don't depend on timing.
-fn Parser.add(edit self, text: [u8], edit roster: Roster, piece_size: Size) {
-  texts = split_at_lines(text, piece_size)
-  for piece in take parallel.map(texts, lines => Piece.parse(lines, roster)) {
-    @add_piece(piece, edit roster)
+// A contest whose entries are still in pieces.
+data Draft { header: Header, runs: List<Run> = [] }
+
+type Parser {
+  roster: Roster,
+  partial_line: List<u8> = [],
+  line_count: Int = 0,
+  pieces: List<Piece> = [],
+  drafts: List<Draft> = [],
+  contests: List<Contest> = [],
+  contest_names: Set<Text> = Set(),
+  repeat: BadLine? = none,  // A mistake in any line is reported before a repeated student is.
+}
+
+fn Parser.add_text(edit self, text: [u8], piece_size: Size) {
+  @add(parallel.map(text.chunks(piece_size).list(), part => Piece.parse(part, @roster)))
+}
+
+// The threads only read the roster, which already has most of the students. The rest are enrolled
+// here, in order, so their numbers don't depend on timing.
+fn Parser.add(edit self, take pieces: List<Piece>) {
+  for piece in take pieces {
+    @partial_line.extend(piece.before)
+    if piece.before.ends_with("\n") {
+      @end_line()
+      @partial_line.extend(piece.after)
+      @add_piece(piece)
+    }
+  }
+
+  // The last contest may go on in the next batch.
+  if @drafts.size > 1 {
+    var open = @drafts.remove(@drafts.size - 1)
+    @close_drafts()
+    done = open.runs.first()?.piece else @pieces.size
+    @pieces.remove_range(0, done)
+    for edit run in open.runs { run.piece -= done }
+    @drafts.push(open)
   }
 }
 
-fn split_at_lines(text: [u8], piece_size: Size) -> List<[u8]> {
-  var pieces = List<[u8]>(), rest = text
-  while rest.size > piece_size and rest[piece_size..].find('\n') is some(at) {
-    pieces.push(rest[..piece_size + at + 1])
-    rest = rest[piece_size + at + 1..]
-  }
-
-  pieces.push(rest)
-  pieces
+// Parses the line that two pieces share.
+fn Parser.end_line(edit self) {
+  var piece = Piece {}
+  _ = piece.add_lines(@partial_line, 0, @roster)
+  @partial_line.clear()
+  @add_piece(piece)
 }
 
-fn Parser.add_piece(edit self, take piece: Piece, edit roster: Roster) {
-  if @drafts.is_empty() and piece.headless_line is some(line) {
+fn Parser.add_piece(edit self, take piece: Piece) {
+  bad_line = piece.mistake?.line else Int.max_value()
+  if @contest_names.is_empty() and piece.headless_line is some(line) and line < bad_line {
     fail BadLine { line: @line_count + line, mistake: :no_contest }
   }
 
-  var names = Names.new()
-  for (_, name) in piece.strangers { names.push(name) }
-  for k, student in roster.enroll(names) { piece.entries[piece.strangers[k].0].student = student }
-
   var done = 0
   for (start, header) in piece.headers {
-    @add_entries(piece.entries[done..start])
+    if header.line > bad_line { break }
+    @add_run(done, start)
     done = start
     line = @line_count + header.line
-    if @names.has(header.name) {
+    if not @contest_names.add(header.name) {
       fail BadLine { line, mistake: :repeated_contest, name: header.name }
     }
 
-    @names.add(header.name)
     @drafts.push(Draft { header: Header { ..header, line } })
   }
 
-  @add_entries(piece.entries[done..])
+  if piece.mistake is some(bad) { fail BadLine { ..bad, line: @line_count + bad.line } }
+  @add_run(done, piece.students.size)
   @line_count += piece.line_count
-  if piece.mistake is some(mistake) { fail BadLine { line: @line_count, mistake } }
+  for k, student in @roster.enroll(piece.stranger_names) {
+    piece.students[piece.strangers[k]] = student
+  }
+
+  @pieces.push(piece)
 }
 
-fn Parser.add_entries(edit self, entries: [Entry]) {
-  if not entries.is_empty() { @drafts[@drafts.size - 1].entries.extend(entries) }
+// Gives the latest contest these entries of the piece that's about to be added.
+fn Parser.add_run(edit self, start: Int, end: Int) {
+  if start < end {
+    @drafts[@drafts.size - 1].runs.push(Run { piece: @pieces.size, start, end })
+  }
 }
 
-fn Parser.finish(take self, roster: Roster) -> List<Contest> {
-  var entered = List.filled(roster.size(), false)
-  for draft in @drafts {
-    for entry in draft.entries {
-      if entered[entry.student] {
-        name = roster.names.name(entry.student).utf8_lossy()
-        fail BadLine { line: draft.header.line, mistake: :repeated_student, name }
-      }
-
-      entered[entry.student] = true
+fn Parser.close_drafts(edit self) {
+  closed = parallel.map(@drafts, draft => {
+    var places = List<u32>(), students = List<Student>()
+    size = draft.runs.sum(run => run.end - run.start)
+    places.reserve_exact(size)
+    students.reserve_exact(size)
+    for run in draft.runs {
+      places.extend(@pieces[run.piece].places[run.start..run.end])
+      students.extend(@pieces[run.piece].students[run.start..run.end])
     }
 
-    for entry in draft.entries { entered[entry.student] = false }
-  }
+    repeated = first_repeated(students)
+    (Contest.of_columns(draft.header.name, draft.header.date, places, students), repeated)
+  })
 
-  parallel.map(@drafts, draft => Contest.of(draft.header.name, draft.header.date, draft.entries))
-}
-
-// What one thread makes of some lines, which it counts from the start of the piece.
-type Piece {
-  entries: List<Entry> = [],
-  headers: List<(Int, Header)> = [],  // Each has the index of its first entry.
-  strangers: List<(Int, [u8])> = [],  // The entries whose students aren't on the roster yet.
-  headless_line: Int? = none,         // The first entry's line, if no header comes before it.
-  line_count: Int = 0,
-  mistake: Mistake? = none,  // If there's one, it's on the last line that was counted.
-}
-
-fn Piece.parse(text: [u8], roster: Roster) -> Piece {
-  from text
-
-  var piece = Piece {}, names = List<[u8]>(), rest = text
-  while not rest.is_empty() and piece.mistake is none {
-    (line, after) = rest.cut('\n')
-    rest = after else []
-    piece.line_count += 1
-    piece.add_line(line.trim(), edit names) catch mistake { piece.mistake = mistake }
-  }
-
-  var students = List<Student>.filled(names.size, 0), doubts = List<Int>()
-  roster.find_most(names.map(name => roster.probe(name)), edit students, edit doubts)
-  for at in doubts {
-    if roster.find(names[at]) is some(known) {
-      students[at] = known
-    } else {
-      piece.strangers.push((at, names[at]))
+  for k, (contest, repeated) in take closed {
+    @contests.push(contest)
+    if @repeat is none and repeated is some(student) {
+      name = @roster.names.name(student).utf8_lossy()
+      @repeat = BadLine { line: @drafts[k].header.line, mistake: :repeated_student, name }
     }
   }
 
-  for at, student in students { piece.entries[at].student = student }
-  piece
+  @drafts.clear()
 }
 
-// An entry's student is left to be looked up, by the name that's added to `names`.
-inline fn Piece.add_line(edit self, line: [u8], edit names: List<[u8]>) {
-  from line
-
-  if line.is_empty() or line[0] == '#' { return }
-  (word, rest) = first_word(line)
-  if word == "contest".bytes {
-    (day, name) = first_word(rest)
-    date = Date.parse(day) else fail Mistake.bad_header
-    if name.is_empty() { fail Mistake.bad_header }
-    if not is_name(name) { fail Mistake.bad_name }
-    @headers.push((@entries.size, Header { line: @line_count, name: name.utf8_lossy(), date }))
-    return
+fn Parser.finish(take self) -> Standings {
+  if not @partial_line.is_empty() {
+    @partial_line.push('\n')
+    @end_line()
   }
 
-  number = word.parse_digits(10) else fail Mistake.bad_entry
-  place = u32.of(number) else fail Mistake.bad_entry
-  if place == 0 or rest.is_empty() { fail Mistake.bad_entry }
-  if not is_name(rest) { fail Mistake.bad_name }
-  if @entries.is_empty() and @headers.is_empty() { @headless_line = @line_count }
-  @entries.push(Entry { place, student: 0 })
-  names.push(rest)
+  @close_drafts()
+  if @repeat is some(bad) { fail bad }
+  Standings { contests: take @contests, names: (take @roster).into_names() }
 }
 
-inline fn first_word(line: [u8]) -> ([u8], [u8]) {
-  end = line.find_in_or_end(gap)
-  (line[..end], line[line.skip(end, gap)..])
-}
+simd fn first_repeated(students: [Student]) -> Student? {
+  var least = Student.max_value(), greatest: Student = 0
+  for student in students {
+    (least, greatest) = (min(least, student), max(greatest, student))
+  }
 
-inline fn is_name(name: [u8]) -> Bool {
-  name.all(byte => byte is ' '..='~')
-    or (name.utf8() is some(text) and not text.chars.any(c => c.is_unsafe_to_print()))
+  if students.size < 2 { return none }
+
+  // A few students whose numbers are far apart aren't worth a bit for each number.
+  word_count = Int(greatest - least) / 64 + 1
+  if word_count > 64 * students.size {
+    var seen = Set<Student>()
+    return students.first_where(student => not seen.add(student))
+  }
+
+  var seen = List<u64>.filled(word_count, 0)
+  for student in students {
+    offset = student -% least
+    (word, bit) = (Int(offset / 64), u64(1) << (offset % 64))
+    if seen[word] & bit != 0 { return student }
+    seen[word] |= bit
+  }
+
+  none
 }

@@ -1,0 +1,88 @@
+// A list of 32-bit numbers, in as few bits each as their range needs.
+//
+// It has the least of them and the width, and then how far each is above the least. Those go in
+// rows of 16, and each lane has 32-bit words of its own, so that a row is unpacked in one vector.
+// Any that don't fill a row come last, in full.
+import ./field
+
+const lanes = 16
+const word_size = 4 * lanes
+const header_size = 5
+
+type Width = Int where 0 <= it <= 32
+
+pub type Column { pub readonly size: Size, least: u32, width: Width, words: [u8], rest: [u8] }
+
+pub simd fn put(edit out: List<u8>, values: [i32]) {
+  (least, greatest) = if values.is_empty() { (i32(0), i32(0)) } else { field.extremes(values) }
+  width = (Int(greatest) - least).bit_width()
+  out.put_le32(u32.wrap(least))
+  out.push(u8(width))
+
+  rows = values.size / lanes
+  var at = out.size, word = [u32(0); lanes], used = 0
+  out.grow_by(words_size(rows, width), 0)
+  for number in 0..rows {
+    given = values.chunk(number, lanes)
+    var row = [u32(0); lanes]
+    for k in 0..lanes { row[k] = u32.wrap(given[k] -% least) }
+    for k in 0..lanes { word[k] |= row[k] <<% (used & 31) }
+    if used + width >= 32 {
+      store(edit out[at..at + word_size], word)
+      for k in 0..lanes { word[k] = (row[k] >> 1) >> (31 - (used & 31)) }
+      at += word_size
+    }
+
+    used = (used + width) & 31
+  }
+
+  if used > 0 { store(edit out[at..at + word_size], word) }
+  out.put_le32s(values[rows * lanes..], value => u32.wrap(value))
+}
+
+inline fn store(edit bytes: [u8], word: [u32; lanes]) {
+  require bytes.size == word_size
+
+  for k in 0..lanes { bytes.store_le32(4 * k, word[k]) }
+}
+
+fn words_size(rows: Size, width: Int) -> Int { (rows * width).ceil_div(32) * word_size }
+
+// Finds the column of that size at `at`, and moves past it. Returns none if it's malformed.
+pub fn Column.read(bytes: [u8], edit at: Int, size: Size) -> Column? {
+  from bytes
+
+  least = try bytes.le32(at)
+  width = try Width.of(try bytes.get(at + 4))
+  middle = at + header_size + words_size(size / lanes, width)
+  words = try bytes.slice(at + header_size, middle)
+  at = middle + 4 * (size % lanes)
+  Column { size, least, width, words, rest: try bytes.slice(middle, at) }
+}
+
+pub simd fn Column.signed(self) -> List<i32> { @unpacked(bits => i32.wrap(bits)) }
+
+pub simd fn Column.unsigned(self) -> List<u32> { @unpacked(bits => bits) }
+
+inline fn Column.unpacked<T: Plain>(self, of_bits: fn(u32) -> T) -> List<T> {
+  rows = @size / lanes
+  var values = List<T>()
+  values.reserve_exact(@size)
+  if @width == 0 { values.grow_by(rows * lanes, of_bits(@least)) }
+
+  mask = u32((1 << @width) - 1)
+  for bit in 0..rows * @width by max(@width, 1) {
+    low = @words.chunk(bit / 32, word_size)
+    high = @words.chunk((bit + @width - 1) / 32, word_size)
+    var row = [of_bits(0); lanes]
+    for k in 0..lanes {
+      joined = (low.load_le32(4 * k) >> (bit & 31)) | (high.load_le32(4 * k) <<% (-bit & 31))
+      row[k] = of_bits((joined & mask) +% @least)
+    }
+
+    values.extend(row)
+  }
+
+  for at in 0..@rest.size by 4 { values.push(of_bits(@rest.load_le32(at))) }
+  values
+}

@@ -14,6 +14,7 @@ import ./names { Names, Student }
 import ./report
 import ./roster { Roster }
 import ./standings { Standings }
+import ./store { Unreadable }
 
 pub type Ledger {
   pub readonly roster: Roster,

@@ -8,11 +8,6 @@ data Contents { names: List<u8>, history: List<Packed>, latest: Ratings }
 Contents is Bytes { is_saved = true }
 Ratings is Bytes
 
-pub table Unreadable | message: Str {
-  not_a_ledger       | "that file isn't a ledger"
-  damaged            | "the ledger is damaged"
-}
-
 pub fn Ledger.into_file(take self) -> List<u8> {
   Ledger { roster, history, latest } = take self
   var names = List<u8>(), file = copy signature.bytes

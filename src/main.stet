@@ -3,8 +3,9 @@ import cli
 import cores
 import io
 import system
-import ./ledger { Ledger, Refusal, Unreadable }
+import ./ledger { Ledger, Refusal }
 import ./standings { BadLine, Standings }
+import ./store { Unreadable }
 
 // Recomputes programming contest ratings.
 data Options {

@@ -1,0 +1,242 @@
+// A file of numbered parts that only grows, so that a correction writes just what it changes.
+//
+// The file has a header, the parts, and a table of their sizes and checksums. The last part is the
+// root, which says what the others are. A change adds parts and a new table, syncs them, and only
+// then points the header at that table. So it happens whole or not at all, and whatever follows the
+// table is left from a change that didn't finish.
+part store_draft
+
+import bytes { Bytes }
+import cores
+import crc
+import file_changes
+import file_details
+import io
+import parallel
+import system { Disk, FileId, Stat }
+
+pub const signature = "ratings ledger\n"
+
+// The first release's contents can't start with this.
+const layout: [u8; 5] = [0xff, 'v', '2', '\n', 0]
+
+// The signature and the layout, the table's start, size and checksum, and a checksum of all that.
+// It's within one sector, which a disk writes whole.
+pub const header_size = 44
+
+// A thread reads about this much at a time, and parts that are smaller than the second are read
+// together with their neighbors.
+const job_bytes = 128 << 10
+const small_part = 8 << 10
+
+pub table Unreadable | message: Str {
+  not_a_ledger       | "that file isn't a ledger"
+  damaged            | "the ledger is damaged"
+}
+
+pub type Part = Size
+
+// The parts follow each other with no gaps. The file had `first_count` when it was written whole.
+data Table { sizes: List<Size> = [], checksums: List<u32> = [], first_count: Size = 0 }
+
+Table is Bytes { is_saved = true }
+
+// An open file, or all of a file's bytes.
+pub type Source = file(io.File) | image(List<u8>)
+
+pub type Store {
+  source: Source,
+  starts: List<Int>,  // of each part, and then of the table
+  is_checked: List<Bool>,
+  header: List<u8>,
+  pub draft: Draft,  // what a change has added
+}
+
+// A change that's under way holds up only the reading of the header, since no part is ever altered.
+pub fn open_to_read(path: Path) -> Source {
+  if io.stat(path) is not some(Stat { kind: :file, .. }) { return :image(io.read(path)) }
+  file = io.open(path)
+  file.lock(shared: true)
+  :file(file)
+}
+
+// Waits for other changes, which may replace the file.
+pub fn open_to_change(path: Path) -> io.File {
+  loop {
+    file = io.open_to_write(path, create: false)
+    file.lock()
+    if io.stat(path) is some(named) and named.is_same_file(file.stat()) { return file }
+  }
+}
+
+pub fn Source.is_first_release(self) -> Bool {
+  top = @read(0, min(@size(), signature.size + layout.size))
+  rest = top.strip_prefix(signature) else fail Unreadable.not_a_ledger
+  rest != layout[..]
+}
+
+pub fn Source.read_all(self) -> List<u8> { @read(0, @size()) }
+
+fn Source.size(self) -> Size {
+  match self {
+    :file(file) => file.size()
+    :image(image) => image.size
+  }
+}
+
+fn Source.read(self, at: Int, size: Int) -> List<u8> {
+  match self {
+    :file(file) => file.read_exact(at, size) else fail Unreadable.damaged
+    :image(image) => image.slice(at, at + size) else fail Unreadable.damaged
+  }
+}
+
+pub fn Store.of(take source: Source) -> Store {
+  header = source.read(0, header_size)
+  (start, size) = (header.load_le64(20), header.load_le64(28))
+  if header != header_for(start, size, header.load_le32(36)) { fail Unreadable.damaged }
+  if start > u64(source.size()) or size > u64(source.size()) - start { fail Unreadable.damaged }
+
+  encoded = source.read(Int(start), Int(size))
+  if crc.crc32c(0, encoded) != header.load_le32(36) { fail Unreadable.damaged }
+  var table = bytes.try_decode<Table>(encoded) else fail Unreadable.damaged
+  count = table.sizes.size
+  if table.checksums.size != count or not (0 < table.first_count <= count) {
+    fail Unreadable.damaged
+  }
+
+  var starts: List<Int> = [header_size], end = header_size
+  for part_size in table.sizes {
+    end += part_size
+    if end > Int(start) { fail Unreadable.damaged }
+    starts.push(end)
+  }
+
+  if end != Int(start) { fail Unreadable.damaged }
+
+  // Once there's a newer table, this one is a part that nothing refers to.
+  table.sizes.push(encoded.size)
+  table.checksums.push(header.load_le32(36))
+  draft = Draft { table, written: end + encoded.size }
+  Store { source, starts, is_checked: List.filled(count, false), header, draft }
+}
+
+fn header_for(table_start: u64, table_size: u64, table_checksum: u32) -> List<u8> {
+  var header = concat([signature, layout])
+  header.put_le64(table_start)
+  header.put_le64(table_size)
+  header.put_le32(table_checksum)
+  header.put_le32(crc.crc32c(0, header))
+  header
+}
+
+// Lets changes go ahead, for a store that was opened to read.
+pub fn Store.unlock(self) {
+  if @source is :file(file) { file.unlock() }
+}
+
+pub fn Store.root(self) -> Part { @is_checked.size - 1 }
+
+pub fn Store.size_of(self, part: Part) -> Int {
+  if part >= @is_checked.size { fail Unreadable.damaged }
+  @starts[part + 1] - @starts[part]
+}
+
+// Whether the file should be written afresh. That's so if changes have made it half as large again,
+// or if it has another name, as a backup may, that's expected to keep the old contents.
+pub fn Store.is_worn(self) -> Bool {
+  first_size = @starts[@draft.table.first_count]
+  @draft.written > first_size + first_size / 2
+    or (@source is :file(file) and file_details.metadata_of(file).links > 1)
+}
+
+// Returns the parts' bytes, once their checksums have been checked.
+pub fn Store.read(edit self, parts: [Part]) -> List<List<u8>> {
+  wanted = List.filled_by(parts.size, k => (parts[k], k)).sorted_by(it => it.0)
+  var found = List<List<u8>>.filled(parts.size, []), k = 0
+  for bytes in take @read_sorted(wanted.map(it => it.0), true) {
+    found[wanted[k].1] = bytes
+    k += 1
+  }
+
+  found
+}
+
+// Checks every part that hasn't been read, so that damage anywhere in the file is noticed.
+pub fn Store.check_rest(edit self) {
+  _ = @read_sorted(
+    List.filled_by(@is_checked.size, part => Part(part)).filter(part => not @is_checked[part]),
+    false,
+  )
+}
+
+fn Store.read_sorted(edit self, parts: [Part], keeps: Bool) -> List<List<u8>> {
+  var jobs = List<[Part]>(), first = 0, size = 0
+  for k, part in parts {
+    size += @size_of(part)
+    if size >= job_bytes or k == parts.size - 1 {
+      jobs.push(parts[first..k + 1])
+      (first, size) = (k + 1, 0)
+    }
+  }
+
+  var found = List<List<u8>>()
+  for some_found in take cores.map(jobs, job => @read_job(job, keeps)) { found.append(some_found) }
+  for part in parts { @is_checked[part] = true }
+  found
+}
+
+fn Store.read_job(self, parts: [Part], keeps: Bool) -> List<List<u8>> {
+  var found = List<List<u8>>(), first = 0
+  while first < parts.size {
+    // It's quicker to copy a small part out of a larger read, and to skip a small gap.
+    var last = first
+    while last + 1 < parts.size
+        and @starts[parts[last + 1]] - @starts[parts[last] + 1] < small_part
+        and (not keeps or max(@size_of(parts[last]), @size_of(parts[last + 1])) < small_part) {
+      last += 1
+    }
+
+    start = @starts[parts[first]]
+    chunk = @source.read(start, @starts[parts[last] + 1] - start)
+    for part in parts[first..last + 1] {
+      bytes = chunk[@starts[part] - start..@starts[part + 1] - start]
+      if crc.crc32c(0, bytes) != @draft.table.checksums[part] { fail Unreadable.damaged }
+      if keeps and last > first { found.push(bytes) }
+    }
+
+    if keeps and last == first { found.push(chunk) }
+    first = last + 1
+  }
+
+  found
+}
+
+// Makes the store durable, with the parts that were added, of which the last is the new root.
+// The caller has to hold the file that `open_to_change` returned.
+pub fn Store.commit(take self, path: Path) {
+  Store { source, header, draft, .. } = take self
+  var change = draft, new_header = header
+  if change.has_pending() { new_header = change.finish() }
+  pending = change.take_pending()
+  match take source {
+    :image(image) => {
+      var whole = image
+      whole.truncate(pending.at)
+      pending.write((_, bytes) => whole.extend(bytes))
+      whole[..header_size].copy_from(new_header)
+      io.save(path, whole)
+    }
+    :file(file) => {
+      if file.size() > pending.at { file.resize(pending.at) }
+      pending.write((at, bytes) => file.write_at(at, bytes))
+      file.sync()
+
+      // These are done even if nothing was added, as the last run may have been stopped before
+      // them.
+      file.write_at(0, new_header)
+      file.sync()
+      io.sync_parent(path)
+    }
+  }
+}

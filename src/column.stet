@@ -3,7 +3,6 @@
 // It has the least of them and the width, and then how far each is above the least. Those go in
 // rows of 16, and each lane has 32-bit words of its own, so that a row is unpacked in one vector.
 // Any that don't fill a row come last, in full.
-import ./field
 
 const lanes = 16
 const word_size = 4 * lanes
@@ -13,8 +12,18 @@ type Width = Int where 0 <= it <= 32
 
 pub type Column { pub readonly size: Size, least: u32, width: Width, words: [u8], rest: [u8] }
 
-pub simd fn put(edit out: List<u8>, values: [i32]) {
-  (least, greatest) = if values.is_empty() { (i32(0), i32(0)) } else { field.extremes(values) }
+pub simd fn put(edit out: List<u8>, values: [i32]) { pack(edit out, values, value => value) }
+
+pub simd fn put_unsigned(edit out: List<u8>, values: [u32]) {
+  pack(edit out, values, value => i32.wrap(value))
+}
+
+inline fn pack<T: Plain>(edit out: List<u8>, values: [T], signed: fn(T) -> i32) {
+  var least = if values.is_empty() { 0 } else { signed(values[0]) }, greatest = least
+  for value in values {
+    (least, greatest) = (min(least, signed(value)), max(greatest, signed(value)))
+  }
+
   width = (Int(greatest) - least).bit_width()
   out.put_le32(u32.wrap(least))
   out.push(u8(width))
@@ -25,7 +34,7 @@ pub simd fn put(edit out: List<u8>, values: [i32]) {
   for number in 0..rows {
     given = values.chunk(number, lanes)
     var row = [u32(0); lanes]
-    for k in 0..lanes { row[k] = u32.wrap(given[k] -% least) }
+    for k in 0..lanes { row[k] = u32.wrap(signed(given[k]) -% least) }
     for k in 0..lanes { word[k] |= row[k] <<% (used & 31) }
     if used + width >= 32 {
       store(edit out[at..at + word_size], word)
@@ -37,7 +46,7 @@ pub simd fn put(edit out: List<u8>, values: [i32]) {
   }
 
   if used > 0 { store(edit out[at..at + word_size], word) }
-  out.put_le32s(values[rows * lanes..], value => u32.wrap(value))
+  out.put_le32s(values[rows * lanes..], value => u32.wrap(signed(value)))
 }
 
 inline fn store(edit bytes: [u8], word: [u32; lanes]) {

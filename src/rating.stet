@@ -24,11 +24,20 @@ pub fn rate(incoming: [Rating], places: [HalfPlaces]) -> List<Rating> {
     }
   }
 
-  surprises = surprises_of(incoming, places)
-  Totals.of(surprises).outgoing(incoming, surprises)
+  Outcome.of(incoming, places).outgoing()
 }
 
-pub fn surprises_of(incoming: [Rating], places: [HalfPlaces]) -> List<Surprise> {
+// What a contest did to its entrants, in the order of its standings.
+pub data Outcome { incoming: List<Rating>, surprises: List<Surprise>, totals: Totals }
+
+pub fn Outcome.of(take incoming: List<Rating>, places: [HalfPlaces]) -> Outcome {
+  surprises = surprises_of(incoming, places)
+  Outcome { totals: Totals.of(surprises), incoming, surprises }
+}
+
+pub fn Outcome.outgoing(self) -> List<Rating> { @totals.outgoing(@incoming, @surprises) }
+
+fn surprises_of(incoming: [Rating], places: [HalfPlaces]) -> List<Surprise> {
   require incoming.size == places.size
 
   if incoming.is_empty() { return [] }
@@ -99,7 +108,7 @@ inline fn scale(above: Int, below: Int, last: Int, visit: fn(Int, i32)) {
   }
 }
 
-pub fn Totals.outgoing(self, incoming: [Rating], surprises: [Surprise]) -> List<Rating> {
+fn Totals.outgoing(self, incoming: [Rating], surprises: [Surprise]) -> List<Rating> {
   require incoming.size == surprises.size
 
   if surprises.size < least_for_guide {

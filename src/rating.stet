@@ -85,7 +85,7 @@ pub fn Totals.change(self, surprise: Int) -> Int {
 }
 
 // The change for each surprise from `least` to `greatest`, without a division for each.
-pub fn Totals.changes(self, least: Surprise, greatest: Surprise) -> List<i32> {
+fn Totals.changes(self, least: Surprise, greatest: Surprise) -> List<i32> {
   require least <= 0 <= greatest
 
   var changes = List<i32>.filled(Int(greatest) - least + 1, 0)
@@ -93,6 +93,17 @@ pub fn Totals.changes(self, least: Surprise, greatest: Surprise) -> List<i32> {
   scale(min(@good, @bad), 2 * @good, greatest, (k, change) => { changes[zero + k] = change })
   scale(min(@good, @bad), 2 * @bad, zero, (k, change) => { changes[zero - k] = -change })
   changes
+}
+
+// How much more each of those surprises earns than it did with other totals. It's empty if none
+// does.
+pub fn Totals.drifts_from(self, earlier: Totals, least: Surprise, greatest: Surprise) -> List<i32> {
+  if self == earlier { return [] }
+  var drifts = @changes(least, greatest)
+  was = earlier.changes(least, greatest)
+  if drifts == was { return [] }
+  for k, change in was { drifts[k] -= change }
+  drifts
 }
 
 // Visits each k from 1 to `last`, with k * above / below, which is a fraction of at most a half.

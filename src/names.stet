@@ -79,6 +79,40 @@ pub inline fn Names.push(edit self, name: [u8]) {
   @long.extend(name)
 }
 
+// Adds a name that's in two parts.
+pub inline fn Names.push_joined(edit self, start: [u8], rest: [u8]) {
+  size = start.size + rest.size
+  if size >= cell_size { return @push(concat([start, rest])) }
+  at = @cells.size
+  @push_cell(Cell { tail: u64(size) << 56 })
+  @cells[at..at + start.size].copy_from(start)
+  @cells[at + start.size..at + size].copy_from(rest)
+}
+
+// All the parts' names, in turn.
+pub fn Names.join(parts: [Names]) -> Names {
+  var bounds: List<Int> = [0], long_starts = List<Int>(), long = List<u8>()
+  for k, part in parts {
+    bounds.push(bounds[k] + part.cells.size)
+    long_starts.push(long.size)
+    long.extend(part.long)
+  }
+
+  var cells = List<u8>.filled(bounds[parts.size], 0)
+  parallel.parts(edit cells, bounds, (k, edit own) => {
+    own.copy_from(parts[k].cells)
+    if parts[k].long.is_empty() { return }
+    for student in 0..parts[k].size() {
+      cell = parts[k].cell(student)
+      if cell.is_long() {
+        own.store_le64(student * cell_size, cell.head + u64(long_starts[k]))
+      }
+    }
+  })
+
+  Names { cells, long }
+}
+
 // Adds another list's name.
 pub inline fn Names.push_from(edit self, other: Names, student: Int) {
   cell = other.cell(student)

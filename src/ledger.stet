@@ -1,135 +1,184 @@
 // A judge's whole history: its students, its contests and the ratings that came of them.
-part ledger_file
+part correction, first_release, writing
 
 import bytes { Bytes }
 import crc
 import parallel
 import time { Date }
+import sorted/numbers
+import ./column { Column }
 import ./contest { Contest }
+import ./directory { Directory, page_size }
 import ./field { Rating }
-import ./packed { Packed }
-import ./rating
-import ./replay { Record }
+import ./marks { Marks }
 import ./names { Names, Student }
+import ./packed { Packed }
+import ./rating { Outcome }
+import ./replay { Record, Replay }
 import ./report
-import ./roster { Roster }
+import ./revision
+import ./schedule
+import ./sheet { Sheet }
 import ./standings { Standings }
-import ./store { Unreadable }
+import ./store { Draft, Part, Sealed, Source, Store, Unreadable }
 
+// The root of a ledger's store.
+data Catalog {
+  history: List<Slot> = [],  // in date order
+  student_count: Size = 0,
+  name_pages: List<Part> = [],
+
+  // The students who were there when the ledger was written whole, and their ratings at that time.
+  first_count: Size = 0,
+  rating_pages: List<Part> = [],
+  rating_patches: List<Part> = [],  // from the oldest on
+}
+
+Catalog is Bytes { is_saved = true }
+
+// A contest. If it shares a student with an earlier one, it has a later round.
+data Slot { name: Text, date: Date, round: Size, sheet: Part, patches: List<Part> = [] }
+
+// A patch to the ratings has lines of a student, their rating and their count of contests.
+const rating_line_size = 12
+
+// The contests' sheets are read only as a correction reaches them.
 pub type Ledger {
-  pub readonly roster: Roster,
-  history: List<Packed> = [],  // in the order that they're replayed
-  pub readonly latest: Ratings = Ratings {},
+  store: Store,
+  catalog: Catalog,
+  directory: Directory,
+  latest: Ratings,
+  // the file that a rewritten store will replace, which is kept for its lock
+  replaced: Source? = none,
 }
 
 // Every student's rating, and how many contests it comes from.
 pub type Ratings { values: List<Rating> = [], contest_counts: List<u32> = [] }
   where values.size == contest_counts.size
 
-// A student who is in no contest has no rating.
-pub fn Ratings.of(self, student: Student) -> Rating? {
-  if student < @values.size and @contest_counts[student] > 0 { @values[student] } else { none }
+// Takes all of the students, in the order of their names. One who is in no contest has no rating.
+fn Ratings.list(self, names: Names, take order: List<Student>) -> List<List<u8>> {
+  if order.size > @values.size { fail Unreadable.damaged }
+  if @contest_counts.has(0) { order.retain(student => @contest_counts[student] > 0) }
+  report.ratings(names, order, @values)
 }
 
-pub fn Ledger.list(self) -> List<u8> {
-  rated = @roster.names.order().filter(student => @latest.of(student) is not none)
-  report.ratings(@roster.names, rated, @latest.values).flatten()
+// The list of a saved ledger's ratings, in parts.
+pub fn list(path: Path) -> List<List<u8>> {
+  source = store.open_to_read(path)
+  if source.is_first_release() { return Contents.of(source.read_all()).list() }
+  saved = Store.of(source)
+  saved.unlock()
+  var ledger = Ledger.of(saved)
+  ledger.store.check_rest()
+  names = ledger.directory.names_of(directory.everyone(ledger.directory.size))
+  ledger.latest.list(names, ledger.directory.order(names))
 }
 
-pub fn Ledger.changes_since(self, before: Ratings) -> List<u8> {
-  var changes = List<report.Change>()
-  for number in 0..@roster.size() {
-    student = Student(number)
-    change = report.Change { student, before: before.of(student), after: @latest.of(student) }
-    if change.before != change.after { changes.push(change) }
+// Other changes wait until the ledger has been saved or dropped.
+pub fn Ledger.open_to_change(path: Path) -> Ledger {
+  source = Source.file(store.open_to_change(path))
+  if source.is_first_release() {
+    image = Contents.of(source.read_all()).into_image()
+    return Ledger.replacing(source, image)
   }
 
-  report.changes(@roster.names, changes)
+  var ledger = Ledger.of(Store.of(source))
+  if not ledger.store.is_worn() { return ledger }
+  records = ledger.records(List.filled_by(ledger.catalog.history.size, index => index))
+  ledger.store.check_rest()
+  image = image_of(records, ledger.directory.names_of(directory.everyone(ledger.directory.size)))
+  Ledger.replacing((take ledger.store).into_source(), image)
 }
 
-// Rates every contest.
-pub fn Ledger.of(take standings: Standings, hash_seed: u64) -> Ledger {
-  Standings { contests, names } = take standings
-  var roster = Roster.new(hash_seed)
-  _ = roster.enroll(names)
-  var ledger = Ledger { roster }
-  _ = ledger.amend(contests)
+fn Ledger.replacing(take source: Source, take image: List<u8>) -> Ledger {
+  var ledger = Ledger.of(Store.of(:image(image)))
+  ledger.replaced = source
   ledger
 }
 
-pub fn Ledger.contest_count(self) -> Int { @history.size }
-
-// Each contest replaces the one with its name, or is added if there's none. Returns how many
-// contests had to be computed.
-pub fn Ledger.correct(edit self, standings: Standings) -> Int {
-  numbers = @roster.enroll(standings.names)
-  var contests = standings.contests
-  for edit contest in contests { contest.renumber(numbers) }
-  @amend(contests)
-}
-
-pub type Refusal = unknown_contest(Text) | not_an_entrant(Text)
-
-// Removes the students from a contest. Returns how many contests had to be computed.
-pub fn Ledger.disqualify(edit self, contest_name: Str, student_names: [Text]) -> Int {
-  index = @history.find_where(known => known.name == contest_name)
-    else fail Refusal.unknown_contest(contest_name)
-  contest = @record(index).contest
-  entrants = Set.of(contest.students)
-  var removed = Set<Student>()
-  for name in student_names {
-    student = @roster.find(name) else fail Refusal.not_an_entrant(name)
-    if not entrants.has(student) { fail Refusal.not_an_entrant(name) }
-    removed.add(student)
+fn Ledger.of(take store: Store) -> Ledger {
+  catalog = bytes.try_decode<Catalog>(store.read([store.root()])[0]) else fail Unreadable.damaged
+  (size, sorted_count) = (catalog.student_count, catalog.first_count)
+  if sorted_count > size
+      or catalog.name_pages.size != size.ceil_div(page_size)
+      or catalog.rating_pages.size != sorted_count.ceil_div(page_size) {
+    fail Unreadable.damaged
   }
 
-  @amend([contest.without(removed.keys())])
+  var pages = store.read(catalog.name_pages + catalog.rating_pages + catalog.rating_patches)
+  var rating_pages = pages.split_off(catalog.name_pages.size)
+  patches = rating_pages.split_off(catalog.rating_pages.size)
+  latest = Ratings.unpack(size, sorted_count, rating_pages, patches)
+  Ledger { store, catalog, directory: Directory { size, sorted_count, pages }, latest }
 }
 
-// Rewinds to the first contest that's affected, and replays from there.
-fn Ledger.amend(edit self, take contests: List<Contest>) -> Int {
-  index_of = Map.of_pairs(List.filled_by(@history.size, i => (copy @history[i].name, i)))
-  starts = parallel.map(contests, contest => @first_affected(contest, index_of.get(contest.name)))
-  first = starts.filter_map(start => start).min() else return 0
+fn Ratings.unpack(
+  size: Size,
+  first_count: Size,
+  pages: [List<u8>],
+  patches: [List<u8>],
+) -> Ratings {
+  var values = List<Rating>.filled(size, 0), counts = List<u32>.filled(size, 0)
+  parallel.each_index(pages.size, k => {
+    var at = 0
+    count = min(page_size, first_count - k * page_size)
+    own_values = Column.read(pages[k], edit at, count) else fail Unreadable.damaged
+    own_counts = Column.read(pages[k], edit at, count) else fail Unreadable.damaged
+    values.chunk_up_to(k, page_size)[..count].copy_from(own_values.signed())
+    counts.chunk_up_to(k, page_size)[..count].copy_from(own_counts.unsigned())
+  })
 
-  var records = parallel.filled_by(@history.size - first, i => @record(first + i))
-  var values = @latest.values, counts = @latest.contest_counts
-  values.grow_to(@roster.size(), rating.newcomer)
-  counts.grow_to(@roster.size(), 0)
-  replay.rewind(records, edit values)
-
-  for i, contest in take contests {
-    if starts[i] is none { continue }
-    for student in contest.students { counts[student] += 1 }
-    if index_of.get(contest.name) is some(index) {
-      edit record = records[index - first]
-      for student in record.contest.students { counts[student] -= 1 }
-      record.amend(contest)
-    } else {
-      records.push(Record.new(contest))
+  values[first_count..].fill(rating.newcomer)
+  for patch in patches {
+    for line in patch.chunks(rating_line_size) {
+      if line.size < rating_line_size or line.load_le32(0) >= size { fail Unreadable.damaged }
+      student = line.load_le32(0)
+      (values[student], counts[student]) = (i32.wrap(line.load_le32(4)), line.load_le32(8))
     }
   }
 
-  records.sort_by(record => order(record.contest.date, record.contest.name))
-  computed = replay.run(edit records, edit values)
-  @history.replace_range(first, @history.size, parallel.map(records, record => Packed.of(record)))
-  @latest = Ratings { values, contest_counts: counts }
-  computed
+  Ratings { values, contest_counts: counts }
 }
 
-// The first index in the history that a contest could affect, given the index of the one that it
-// replaces. Returns none if it's the same as that one.
-fn Ledger.first_affected(self, contest: Contest, replaced: Int?) -> Int? {
-  own = order(contest.date, contest.name)
-  position = @history.partition_point(other => order(other.date, other.name) < own)
-  index = replaced else return position
-  known = @record(index).contest
-  if known.date == contest.date and known.has_standings_of(contest) { return none }
-  min(index, position)
+// Checks the rest of the file for damage, and makes the corrections durable.
+pub fn Ledger.save(take self, path: Path) {
+  Ledger { store, catalog, replaced, .. } = take self
+  var changed = store
+  changed.check_rest()
+  if changed.draft.has_pending() { _ = changed.draft.add(Sealed.of(bytes.encode(catalog))) }
+  changed.commit(path)
+  _ = take replaced
 }
 
-fn Ledger.record(self, index: Int) -> Record {
-  @history[index].unpack(@roster.size()) else fail Unreadable.damaged
+// The sheets of the contests at these indexes in the history.
+fn Ledger.sheets(edit self, indexes: [Int]) -> List<Sheet> {
+  var parts = List<Part>(), sheets = List<Sheet>(), at = 0
+  for index in indexes {
+    parts.push(@catalog.history[index].sheet)
+    parts.extend(@catalog.history[index].patches)
+  }
+
+  var found = @store.read(parts)
+  for index in indexes {
+    count = @catalog.history[index].patches.size
+    patches = List.filled_by(count, k => found[at + 1 + k].take())
+    sheets.push(Sheet.of(found[at].take(), patches))
+    at += 1 + count
+  }
+
+  sheets
+}
+
+fn Ledger.records(edit self, indexes: [Int]) -> List<Record> {
+  sheets = @sheets(indexes)
+  (history, student_count) = (@catalog.history[..], @directory.size)
+  parallel.filled_by(indexes.size, k => {
+    slot = history[indexes[k]]
+    students = sheets[k].entrants(student_count)
+    contest = Contest { name: slot.name, date: slot.date, students, ties: sheets[k].ties() }
+    Record { contest, outcome: sheets[k].outcome() }
+  })
 }
 
 // Contests are replayed by date, and those of one date by name.

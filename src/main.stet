@@ -3,7 +3,7 @@ import cli
 import cores
 import io
 import system
-import ./ledger { Ledger, Refusal }
+import ./ledger { Ledger, Refusal, Report }
 import ./standings { BadLine, Standings }
 import ./store { Unreadable }
 
@@ -61,47 +61,36 @@ fn run(command: Command) {
       corrections = read_standings(source.path())
       change_ledger(file.path(), (edit ledger) => ledger.correct(corrections))
     }
-    :show(file) => show(file.path())
+    :show(file) => print(ledger.list(file.path()))
   }
 }
 
 fn rate(standings_path: Path?, ledger_path: Path?) {
-  ledger = Ledger.of(read_standings(standings_path), hash_seed())
-  list = ledger.list()
-  path = ledger_path else return print(list)
+  standings = read_standings(standings_path)
+  path = ledger_path else return print(ledger.rate(standings))
 
   // An existing ledger may hold corrections that these standings lack, so it's never replaced.
-  io.save_new(path, ledger.into_file())
-  io.write_stdout(list) catch cause { fail ListLost { cause } }
+  for part in ledger.rate_and_save(standings, path) {
+    io.write_stdout(part) catch cause { fail ListLost { cause } }
+  }
 }
 
-// Other runs wait for their turn at the ledger. `change` returns how many contests it computed.
-fn change_ledger<E>(path: Path, change: pure fn(edit Ledger) -> Int fails E) {
+// Other runs wait for their turn at the ledger.
+fn change_ledger<E>(path: Path, change: fn(edit Ledger) -> Report fails E) {
   // No change is announced until it has been saved.
-  claim before io.write_stdout(_) { io.update returned _ }
+  claim before io.write_stdout(_) { store.Store.commit returned _ }
 
-  seed = hash_seed()
-  var list = List<u8>(), computed = 0, total = 0
-  io.update(path, saved => {
-    var ledger = Ledger.from_file(saved else fail io.error(path, :missing), seed)
-    before = ledger.latest
-    computed = change(edit ledger)
-    total = ledger.contest_count()
-    list = ledger.changes_since(before)
-    ledger.into_file()
-  })
-
-  io.write_stdout(list) catch cause { fail ListLost { cause } }
-  Log.line("recomputed {computed} of {total} contests")
-}
-
-fn show(path: Path) {
-  ledger = Ledger.from_file(io.read(path), hash_seed())
-  print(ledger.list())
+  var ledger = Ledger.open_to_change(path)
+  report = change(edit ledger)
+  ledger.save(path)
+  io.write_stdout(report.changes) catch cause { fail ListLost { cause } }
+  Log.line("recomputed {report.computed} of {report.contest_count} contests")
 }
 
 // For a command that saves nothing. A closed pipe, as after `| head`, ends the program quietly.
-fn print(list: [u8]) { io.with_stdout(add => add(list)) }
+fn print(parts: [List<u8>]) {
+  io.with_stdout(add => for part in parts { add(part) })
+}
 
 fn read_standings(path: Path?) -> Standings { standings.read(path, hash_seed()) }
 

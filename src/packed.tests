@@ -2,15 +2,26 @@ const day = Date { year: 2024, month: 1, day: 6 }
 
 data Line { place: u8, student: Student, incoming: i16, outgoing: i16 }
 
-test "a rated contest unpacks as it was" (lines: List<Line>) {
-  entries = lines.map(line => Entry { place: line.place % 4, student: line.student })
-  outcome = Outcome {
-    incoming: lines.map(line => Rating(line.incoming)),
-    outgoing: lines.map(line => Rating(line.outgoing)),
+// What the first release wrote.
+fn packed(contest: Contest, lines: [Line]) -> Packed {
+  var entries = List<u8>()
+  places = contest.places()
+  for i, student in contest.students {
+    leb128.put(edit entries, u64(2 * Int(student) + Int(i > 0 and places[i] == places[i - 1])))
+    leb128.put_zigzag(edit entries, lines[i].incoming)
+    leb128.put_zigzag(edit entries, Int(lines[i].outgoing) - lines[i].incoming)
   }
 
-  record = Record.rated(Contest.of("round", day, entries), outcome)
-  expect Packed.of(record).unpack(1 << 32) == record
+  Packed { name: contest.name, date: contest.date, entries }
+}
+
+test "a rated contest unpacks as it was" (lines: List<Line>) {
+  entries = lines.map(line => Entry { place: line.place % 4, student: line.student })
+  contest = Contest.of("round", day, entries)
+  record = packed(contest, lines).unpack(1 << 32) else panic("it's well formed")
+  expect record.contest == contest
+  expect record.outcome?.incoming == lines.map(line => Rating(line.incoming))
+  expect record.outcome?.outgoing() == lines.map(line => Rating(line.outgoing))
 }
 
 test "any bytes are refused, or give students who exist" (entries: List<u8>) {

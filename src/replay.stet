@@ -1,81 +1,84 @@
-// Rates a run of contests, with unrelated ones side by side.
+// Rates a whole history, with unrelated contests side by side.
 import parallel
 import ./contest { Contest }
 import ./field { Rating }
-import ./rating
+import ./names { Student }
+import ./rating { Outcome }
 import ./schedule
 
-// The entrants' ratings before and after a contest, in the order of its standings.
-pub data Outcome { incoming: List<Rating>, outgoing: List<Rating> }
-
 // A contest has no outcome until it has been rated.
-pub type Record { pub readonly contest: Contest, pub readonly outcome: Outcome? }
+pub data Record { contest: Contest, outcome: Outcome? = none }
 
-pub fn Record.new(take contest: Contest) -> Record { Record { contest, outcome: none } }
+// `index` is the contest's position in date order.
+pub data Rated { index: Int, round: Int, contest: Contest, outcome: Outcome }
 
-pub fn Record.rated(take contest: Contest, take outcome: Outcome) -> Record {
-  Record { contest, outcome }
+// A record is taken out when its round has run, so that its memory can be freed.
+pub type Replay {
+  records: List<Record?>,
+  rounds: List<List<Int>>,
+  rounds_run: Size = 0,
+  pub readonly ratings: List<Rating>,  // every student's, after those rounds
 }
 
-// Replaces the contest. The outcome is kept if only the date has changed.
-pub fn Record.amend(edit self, take contest: Contest) {
-  if @contest.has_standings_of(contest) {
-    @contest.date = contest.date
-  } else {
-    self = Record.new(contest)
-  }
+// Takes the records in date order, and the rounds for them.
+pub fn Replay.new(
+  take records: List<Record>,
+  take rounds: List<List<Int>>,
+  student_count: Size,
+) -> Replay {
+  var waiting = List<Record?>()
+  for record in take records { waiting.push(record) }
+  Replay { records: waiting, rounds, ratings: List.filled(student_count, rating.newcomer) }
 }
 
-// Takes every student's rating from before the records, which are in date order, to after them.
-// Returns how many contests had to be computed.
-pub fn run(edit records: [Record], edit ratings: [Rating]) -> Int {
-  var computed = 0
-  for round in schedule.rounds(records.map(record => record.contest.students[..]), ratings.size) {
-    // No student is in two contests of a round, so none of them needs another's result.
-    updates = parallel.map(round, index => records[index].new_outcome(ratings))
-    for k, update in take updates {
-      edit record = records[round[k]]
-      if update is not none {
-        record.outcome = update
-        computed += 1
-      }
+pub fn rounds_of(records: [Record], student_count: Size) -> List<List<Int>> {
+  schedule.rounds(records.map(record => record.contest.students[..]), student_count)
+}
 
-      if record.outcome is some(outcome) { record.write(outcome.outgoing, edit ratings) }
+pub fn Replay.is_done(self) -> Bool { @rounds_run == @rounds.size }
+
+// Runs rounds until they've had that many entries, or there are no more.
+pub fn Replay.run(edit self, entry_count: Size) -> List<Rated> {
+  var rated = List<Rated>(), entries = 0
+  while entries < entry_count and not @is_done() {
+    var records = List<Record>()
+    for index in @rounds[@rounds_run] {
+      records.push(@records[index].take() else panic("a contest is in just one round"))
     }
+
+    // No student is in two contests of a round, so none of them needs another's result.
+    bounds = List.filled_by(records.size + 1, k => k)
+    outgoing = parallel.map_parts(edit records, bounds, (_, edit one) => one[0].rate(@ratings))
+    for k, record in take records {
+      Record { contest, outcome } = take record
+      write(contest.students, outgoing[k], edit @ratings)
+      entries += 1 + contest.students.size
+      index = @rounds[@rounds_run][k]
+      rated.push(Rated {
+        index,
+        round: @rounds_run,
+        contest,
+        outcome: take outcome else panic("it was rated"),
+      })
+    }
+
+    @rounds_run += 1
   }
 
-  computed
+  rated
 }
 
-// Undoes `run`, so that a correction needn't look at the contests before these.
-pub fn rewind(records: [Record], edit ratings: [Rating]) {
-  for record in reverse records {
-    if record.outcome is some(outcome) { record.write(outcome.incoming, edit ratings) }
-  }
+// Computes the outcome unless there's one already, and returns the entrants' new ratings.
+fn Record.rate(edit self, ratings: [Rating]) -> List<Rating> {
+  if @outcome is some(known) { return known.outgoing() }
+  outcome = Outcome.of(@contest.students.map(student => ratings[student]), @contest.places())
+  outgoing = outcome.outgoing()
+  @outcome = outcome
+  outgoing
 }
 
-// Returns none if the outcome that the record has still stands.
-fn Record.new_outcome(self, ratings: [Rating]) -> Outcome? {
-  // The contest is computed only if it has no outcome, or an entrant's incoming rating has changed.
-  claim (result is none) == @is_current(ratings)
-  claim if @is_current(ratings) { rating.rate never called }
-  claim if result is some(fresh) {
-    fresh.incoming == @contest.students.map(student => ratings[student])
-      and fresh.outgoing == rating.rate(fresh.incoming, @contest.places())
-  }
+fn write(students: [Student], by_entrant: [Rating], edit ratings: [Rating]) {
+  require students.size == by_entrant.size
 
-  incoming = @contest.students.map(student => ratings[student])
-  if @outcome is some(known) and known.incoming == incoming { return none }
-  outgoing = rating.rate(incoming, @contest.places())
-  Outcome { incoming, outgoing }
-}
-
-spec fn Record.is_current(self, ratings: [Rating]) -> Bool {
-  @outcome is some(known)
-    and known.incoming.size == @contest.students.size
-    and every i in 0..known.incoming.size { ratings.get(@contest.students[i]) == known.incoming[i] }
-}
-
-fn Record.write(self, by_entrant: [Rating], edit ratings: [Rating]) {
-  for i, student in @contest.students { ratings[student] = by_entrant[i] }
+  for i, student in students { ratings[student] = by_entrant[i] }
 }

@@ -44,14 +44,13 @@ pub fn ratings(names: Names, by_name: [Student], latest: [Rating]) -> List<List<
 }
 
 // A student who is in no contest has no rating.
-pub data Change { student: Student, before: Rating?, after: Rating? }
+pub data Change { before: Rating?, after: Rating? }
 
-// Each student, with the old rating and the new one, by name.
+// Each name, with the old rating and the new one that `list` has for it, by name.
 pub fn changes(names: Names, list: [Change]) -> List<u8> {
   var out = List<u8>()
-  picked = names.pick(list.map(change => change.student))
-  for k in picked.order() {
-    out.extend(picked.name(k))
+  for k in names.order() {
+    out.extend(names.name(k))
     add_column(edit out, list[k].before)
     add_column(edit out, list[k].after)
     out.push('\n')

@@ -1,9 +1,10 @@
 // A file of numbered parts that only grows, so that a correction writes just what it changes.
 //
 // The file has a header, the parts, and a table of their sizes and checksums. The last part is the
-// root, which says what the others are. A change adds parts and a new table, syncs them, and only
-// then points the header at that table. So it happens whole or not at all, and whatever follows the
-// table is left from a change that didn't finish.
+// root, which says what the others are. A change adds parts, a new table and a spare copy of the
+// new header, and syncs them. Only then does it overwrite the header, and the spare stands in for
+// that if it's torn. So a change happens whole or not at all. Whatever follows the table is left
+// from one that was interrupted.
 part store_draft
 
 import bytes { Bytes }
@@ -21,7 +22,6 @@ pub const signature = "ratings ledger\n"
 const layout: [u8; 5] = [0xff, 'v', '2', '\n', 0]
 
 // The signature and the layout, the table's start, size and checksum, and a checksum of all that.
-// It's within one sector, which a disk writes whole.
 pub const header_size = 44
 
 // A thread reads about this much at a time, and parts that are smaller than the second are read
@@ -92,9 +92,8 @@ fn Source.read(self, at: Int, size: Int) -> List<u8> {
 }
 
 pub fn Store.of(take source: Source) -> Store {
-  header = source.read(0, header_size)
+  header = source.header()
   (start, size) = (header.load_le64(20), header.load_le64(28))
-  if header != header_for(start, size, header.load_le32(36)) { fail Unreadable.damaged }
   if start > u64(source.size()) or size > u64(source.size()) - start { fail Unreadable.damaged }
 
   encoded = source.read(Int(start), Int(size))
@@ -121,6 +120,19 @@ pub fn Store.of(take source: Source) -> Store {
   Store { source, starts, is_checked: List.filled(count, false), header, draft }
 }
 
+fn Source.header(self) -> List<u8> {
+  header = @read(0, header_size)
+  if is_header(header) { return header }
+  at = @size() - header_size
+  spare = @read(at, header_size)
+  if is_header(spare) and spare.load_le64(20) +% spare.load_le64(28) == u64(at) { return spare }
+  fail Unreadable.damaged
+}
+
+fn is_header(bytes: [u8]) -> Bool {
+  bytes == header_for(bytes.load_le64(20), bytes.load_le64(28), bytes.load_le32(36))
+}
+
 fn header_for(table_start: u64, table_size: u64, table_checksum: u32) -> List<u8> {
   var header = concat([signature, layout])
   header.put_le64(table_start)
@@ -129,6 +141,8 @@ fn header_for(table_start: u64, table_size: u64, table_checksum: u32) -> List<u8
   header.put_le32(crc.crc32c(0, header))
   header
 }
+
+pub fn Store.into_source(take self) -> Source { take @source }
 
 // Lets changes go ahead, for a store that was opened to read.
 pub fn Store.unlock(self) {
@@ -218,7 +232,7 @@ pub fn Store.commit(take self, path: Path) {
   Store { source, header, draft, .. } = take self
   var change = draft, new_header = header
   if change.has_pending() { new_header = change.finish() }
-  pending = change.take_pending()
+  var pending = change.take_pending()
   match take source {
     :image(image) => {
       var whole = image
@@ -228,15 +242,23 @@ pub fn Store.commit(take self, path: Path) {
       io.save(path, whole)
     }
     :file(file) => {
-      if file.size() > pending.at { file.resize(pending.at) }
+      // The last run may have been stopped before its header was whole, or its work durable.
+      if file.size() > pending.at {
+        file.write_at(0, header)
+        file.sync()
+        file.resize(pending.at)
+      }
+
+      io.sync_parent(path)
+      if pending.parts.is_empty() { return file.sync() }
+      pending.parts.push(new_header)
       pending.write((at, bytes) => file.write_at(at, bytes))
       file.sync()
-
-      // These are done even if nothing was added, as the last run may have been stopped before
-      // them.
       file.write_at(0, new_header)
       file.sync()
-      io.sync_parent(path)
+
+      // The change is saved, and a spare that stays does no harm.
+      file.resize(change.written) catch _ {}
     }
   }
 }

@@ -61,6 +61,24 @@ test "damage is noticed at every byte, and so is a cut" {
   }
 }
 
+test "a header that's torn anywhere is made good by the spare" {
+  save_parts([[1, 2]])
+  old_header = io.read("S")[..header_size].list()
+  part = append_part([4, 5])
+  whole = io.read("S")
+  cut = each(signature.size + layout.size + 1..header_size)
+  io.save("S", concat([
+    whole[..cut],
+    old_header[cut..],
+    whole[header_size..],
+    whole[..header_size],
+  ]))
+  _ = append_part([6])
+  var store = Store.of(open_to_read("S"))
+  expect store.read([part, store.root()]) == [[4, 5], [6]]
+  store.check_rest()
+}
+
 fn refusal(image: [u8]) -> Unreadable? {
   checked(image) catch Unreadable(why) { return why }
   none

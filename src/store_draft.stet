@@ -22,7 +22,7 @@ pub fn Draft.add(edit self, take part: Sealed) -> Part {
   @table.sizes.size - 1
 }
 
-fn Draft.has_pending(self) -> Bool { not @pending.is_empty() }
+pub fn Draft.has_pending(self) -> Bool { not @pending.is_empty() }
 
 // Adds the table, and returns the header that points to it.
 fn Draft.finish(edit self) -> List<u8> {

@@ -1,0 +1,147 @@
+// Rates a whole history, and writes a ledger from start to end.
+part of ledger
+
+// About how many entries are rated while the ones before are written.
+const entries_per_step = 1 << 19
+
+// Returns the list of ratings, in parts.
+pub fn rate(take standings: Standings) -> List<List<u8>> {
+  var writer = Writer.of(standings)
+  while not writer.replay.is_done() { _ = writer.replay.run(1) }
+  writer.list()
+}
+
+// The same, and it saves a new ledger.
+pub fn rate_and_save(take standings: Standings, path: Path) -> List<List<u8>> {
+  var job = (Writer.of(standings), List<List<u8>>())
+  store.save_new(path, edit job, (edit state, edit draft) => {
+    has_more = state.0.step(edit draft)
+
+    // This keeps the cores busy while the last contests go to the disk.
+    if not has_more { state.1 = state.0.list() }
+    has_more
+  })
+
+  take job.1
+}
+
+// A ledger of these records, which are in date order.
+fn image_of(take records: List<Record>, take names: Names) -> List<u8> {
+  var writer = Writer.new(records, names)
+  store.build_image(edit writer, Writer.step)
+}
+
+// The replay keeps the students' first numbers, since those who compete at the same time tend to
+// have close ones. The ledger's student k is `order[k]`, and `numbers` maps the other way.
+type Writer {
+  replay: Replay,
+  names: Names,
+  order: List<Student>,
+  numbers: List<Student>,
+  contest_counts: List<u32>,
+  slots: List<(Int, Slot)> = [],  // Each has its index in date order.
+  name_pages: List<Part>? = none,
+}
+
+fn Writer.of(take standings: Standings) -> Writer {
+  Standings { contests, names } = take standings
+  var records = List<Record>()
+  for contest in take contests { records.push(Record { contest }) }
+  records.sort_by(record => order(record.contest.date, record.contest.name))
+  Writer.new(records, names)
+}
+
+fn Writer.new(take records: List<Record>, take names: Names) -> Writer {
+  size = names.size()
+  ((rounds, contest_counts), (by_name, numbers)) = parallel.both_complete(
+    () => parallel.both_complete(
+      () => replay.rounds_of(records, size),
+      () => contest_counts_of(records, size),
+    ),
+    () => {
+      sorted = names.order()
+      var inverse = List<Student>.filled(size, 0)
+      for number, student in sorted { inverse[student] = Student(number) }
+      (sorted, inverse)
+    },
+  )
+
+  Writer {
+    replay: Replay.new(records, rounds, size),
+    names,
+    order: by_name,
+    numbers,
+    contest_counts,
+  }
+}
+
+fn contest_counts_of(records: [Record], student_count: Size) -> List<u32> {
+  var counts = List<u32>.filled(student_count, 0)
+  for record in records {
+    for student in record.contest.students { counts[student] += 1 }
+  }
+
+  counts
+}
+
+// Adds the next parts. Returns false once it has added the catalog.
+fn Writer.step(edit self, edit draft: Draft) -> Bool {
+  if @name_pages is none {
+    @name_pages = add_all(edit draft, directory.pack_pages(@names, @order))
+    return true
+  }
+
+  if not @replay.is_done() {
+    @add_contests(edit draft)
+    return true
+  }
+
+  rating_pages = parallel.map(@order.chunks(page_size).list(), students => {
+    var page = List<u8>()
+    column.put(edit page, students.map(student => @replay.ratings[student]))
+    column.put_unsigned(edit page, students.map(student => @contest_counts[student]))
+    page
+  })
+
+  @slots.sort_by_int(slot => slot.0)
+  catalog = Catalog {
+    history: @slots.map(slot => slot.1),
+    student_count: @order.size,
+    name_pages: @name_pages else [],
+    first_count: @order.size,
+    rating_pages: add_all(edit draft, rating_pages),
+  }
+
+  _ = draft.add(Sealed.of(bytes.encode(catalog)))
+  false
+}
+
+fn Writer.add_contests(edit self, edit draft: Draft) {
+  batch = @replay.run(entries_per_step)
+  numbers = @numbers[..]
+  sheets = parallel.map(batch, rated => {
+    students = rated.contest.students.map(student => numbers[student])
+    Sealed.of(sheet.pack(students, rated.contest.ties, rated.outcome))
+  })
+
+  for k, sealed in take sheets {
+    contest = batch[k].contest
+    slot = Slot {
+      name: contest.name,
+      date: contest.date,
+      round: batch[k].round,
+      sheet: draft.add(sealed),
+    }
+
+    @slots.push((batch[k].index, slot))
+  }
+}
+
+fn add_all(edit draft: Draft, take pages: List<List<u8>>) -> List<Part> {
+  var parts = List<Part>()
+  for page in take pages { parts.push(draft.add(Sealed.of(page))) }
+  parts
+}
+
+// Everyone in the standings has a rating.
+fn Writer.list(self) -> List<List<u8>> { report.ratings(@names, @order, @replay.ratings) }

@@ -17,6 +17,27 @@ pub inline fn run_from(lead: Int, size: Size) -> [u32] {
   chances[reach + lead..reach + lead + size]
 }
 
+// The distance between the ratings whose expected places are summed exactly.
+pub const spacing = 32
+
+// The third differences of the chances, at that spacing, from a lead of -bend_reach on. They fit in
+// 16 bits, and are 0 far from the middle.
+const bend_reach = 2 * reach
+const bends: List<i16> = List.filled_by(2 * bend_reach, k => i16(bend(k - bend_reach)))
+
+// No bend is larger than this.
+pub const greatest_bend = 1 << 14
+
+fn bend(lead: Int) -> Int {
+  (of_winning(lead + 3 * spacing) - of_winning(lead))
+    - 3 * (of_winning(lead + 2 * spacing) - of_winning(lead + spacing))
+}
+
+// The bends for `lead`, `lead + 1` and so on, if the table goes that far.
+pub inline fn bends_from(lead: Int, size: Size) -> [i16]? {
+  bends.slice(bend_reach + lead, bend_reach + lead + size)
+}
+
 // It uses no floats, so that every machine builds the same table.
 fn tabulate() -> List<u32> {
   one: i128 = 1 << 60

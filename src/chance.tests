@@ -16,3 +16,7 @@ test "a run has the chances of consecutive leads" {
       == List.filled_by(size, k => of_winning(lead + k))
   }
 }
+
+test "no bend is larger than the greatest" {
+  expect bends.all(size => Int(size).abs() < greatest_bend)
+}

@@ -5,6 +5,7 @@
 // every surprise, and the few that are too close to call get exact sums.
 part guess
 
+import ./chance { spacing }
 import ./field { Field, Rating, one_place }
 
 // Twice the place that an entrant took, since a tie shares the mean of the places that it covers.
@@ -13,8 +14,7 @@ pub type HalfPlaces = u32
 
 pub type Surprise = i32
 
-// The ratings from one exact sum to the next, and how many sums an estimate is made from.
-const spacing = 32
+// How many sums an estimate is made from.
 const taps = 6
 
 // weights[t][k] is the share of sum t in the estimate that's k ratings past sum 2, in 2^-30ths.
@@ -50,20 +50,10 @@ pub fn Curve.of(take field: Field) -> Curve {
   best = target(field.expected_place(field.highest), 2)
   worst = target(field.expected_place(field.lowest), HalfPlaces(2 * field.size))
 
-  // These go upward from the favorite, and then downward.
-  var sums = List<Int>(), top = Int(field.highest)
-  sums.push(field.expected_place(top))
-  while not is_ahead(sums[sums.size - 1], best) {
-    top += spacing
-    sums.push(field.expected_place(top))
-  }
-
-  for step in 1..=2 { sums.push(field.expected_place(top + step * spacing)) }
-  sums.reverse()
-  while top - (sums.size - taps) * spacing > field.lowest or is_ahead(sums[sums.size - 4], worst) {
-    sums.push(field.expected_place(top - (sums.size - 2) * spacing))
-  }
-
+  var top = field.highest + 4 * spacing, bottom = Int(field.lowest)
+  while not is_ahead(field.expected_place(top), best) { top += 4 * spacing }
+  while is_ahead(field.expected_place(bottom), worst) { bottom -= 4 * spacing }
+  sums = field.expected_places(top + 2 * spacing, (top - bottom) / spacing + taps)
   shift = max(field.size.bit_width() - 7, 0)
   error = u32(((error_per_entrant * field.size) >> shift) + rounding_error)
   estimates = interpolate(sums.map(sum => i32(sum >> shift)))

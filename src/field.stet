@@ -1,6 +1,6 @@
 // The place that a rating is expected to take in a contest, from a histogram of the entrants'
 // ratings. The work depends on how far apart the ratings are, and not on how many entrants.
-import ./chance { reach }
+import ./chance { reach, spacing }
 
 pub type Rating = i32
 
@@ -72,6 +72,51 @@ pub fn Field.expected_place(self, rating: Int) -> Int {
         + weighted_sum(counts[start..end], chance.run_from(@lowest + start - rating, end - start))
     }
   }
+}
+
+// The expected places of that many ratings, from `top` down, with `spacing` between them. Each
+// follows from the three before and a sum of bends, which takes a quarter of the time.
+pub fn Field.expected_places(self, top: Int, count: Size) -> List<Int> {
+  narrow = @narrow_counts()
+  var places = List<Int>()
+  for k in 0..count {
+    lead = @lowest - (top - (k - 3) * spacing)
+    if k >= 3 and not narrow.is_empty() and chance.bends_from(lead, narrow.size) is some(bends) {
+      places.push(places[k - 3] + 3 * (places[k - 1] - places[k - 2]) + bend_sum(narrow, bends))
+    } else {
+      places.push(@expected_place(top - k * spacing))
+    }
+  }
+
+  places
+}
+
+// The counts in 16 bits, and then zeros. It's empty if they or a sum of bends might not fit.
+simd fn Field.narrow_counts(self) -> List<i16> {
+  :counts(counts) = @histogram else return []
+  var narrow = List<i16>.filled(counts.size.round_up(32), 0), greatest: u32 = 0
+  for k, count in counts {
+    (narrow[k], greatest) = (i16.wrap(count), max(greatest, count))
+  }
+
+  if greatest < 1 << 15 and @size * chance.greatest_bend < 1 << 31 { narrow } else { [] }
+}
+
+simd fn bend_sum(counts: [i16], bends: [i16]) -> Int {
+  require counts.size == bends.size
+
+  var sums = [i32(0); 16]
+  for at in 0..counts.size - 31 by 32 {
+    for k in 0..16 {
+      (even, odd) = (at + 2 * k, at + 2 * k + 1)
+      sums[k] =
+        sums[k] +% (i32(counts[even]) *% i32(bends[even]) +% i32(counts[odd]) *% i32(bends[odd]))
+    }
+  }
+
+  var sum: i32 = 0
+  for k in 0..16 { sum = sum +% sums[k] }
+  sum
 }
 
 // The least and the greatest of some numbers.

@@ -7,6 +7,8 @@ fn expect_pairwise_places(ratings: [Rating], part_size: Size, top: Int, bottom: 
   whole = Field.of(ratings)
   joined = Field.join(ratings.chunks(part_size).map(part => Field.of(part)))
   expect (joined.size, joined.lowest, joined.highest) == (whole.size, whole.lowest, whole.highest)
+  expect joined.expected_places(top, 40)
+    == List.filled_by(40, k => pairwise_place(ratings, top - k * spacing))
   for rating in bottom..=top {
     expect whole.expected_place(rating) == pairwise_place(ratings, rating)
     expect joined.expected_place(rating) == whole.expected_place(rating)
@@ -32,4 +34,11 @@ test "a crowded field gives those places too, even at the edges of a rating's re
 test "equals expect the middle place, and a runaway favorite expects to win" {
   expect Field.of([1500, 1500, 1500]).expected_place(1500) == 2 * one_place
   expect Field.of([9000, 1500, -6000]).expected_place(9000) == one_place
+}
+
+test "a field that's too large for 16 bits gives those places too" {
+  (size, spread) = each((40_000, 1), (131_071, 9), (200_000, 9))
+  field = Field.of(List.filled_by(size, i => Rating(1500 + i % spread)))
+  expect field.expected_places(1900, 30)
+    == List.filled_by(30, k => field.expected_place(1900 - k * spacing))
 }

@@ -3,6 +3,7 @@
 // It has the least of them and the width, and then how far each is above the least. Those go in
 // rows of 16, and each lane has 32-bit words of its own, so that a row is unpacked in one vector.
 // Any that don't fill a row come last, in full.
+import masks
 
 const lanes = 16
 const word_size = 4 * lanes
@@ -74,24 +75,72 @@ pub simd fn Column.signed(self) -> List<i32> { @unpacked(bits => i32.wrap(bits))
 pub simd fn Column.unsigned(self) -> List<u32> { @unpacked(bits => bits) }
 
 inline fn Column.unpacked<T: Plain>(self, of_bits: fn(u32) -> T) -> List<T> {
-  rows = @size / lanes
   var values = List<T>()
   values.reserve_exact(@size)
-  if @width == 0 { values.grow_by(rows * lanes, of_bits(@least)) }
-
-  mask = u32((1 << @width) - 1)
-  for bit in 0..rows * @width by max(@width, 1) {
-    low = @words.chunk(bit / 32, word_size)
-    high = @words.chunk((bit + @width - 1) / 32, word_size)
+  for number in 0..@size / lanes {
+    bits = @row(number)
     var row = [of_bits(0); lanes]
-    for k in 0..lanes {
-      joined = (low.load_le32(4 * k) >> (bit & 31)) | (high.load_le32(4 * k) <<% (-bit & 31))
-      row[k] = of_bits((joined & mask) +% @least)
-    }
-
+    for k in 0..lanes { row[k] = of_bits(bits[k]) }
     values.extend(row)
   }
 
   for at in 0..@rest.size by 4 { values.push(of_bits(@rest.load_le32(at))) }
   values
+}
+
+inline fn Column.row(self, number: Size) -> [u32; lanes] {
+  var row = [@least; lanes]
+  if @width == 0 { return row }
+  bit = number * @width
+  (low, high) =
+    (@words.chunk(bit >> 5, word_size), @words.chunk((bit + @width - 1) >> 5, word_size))
+  for k in 0..lanes {
+    row[k] = @joined(low.load_le32(4 * k), high.load_le32(4 * k), bit)
+  }
+
+  row
+}
+
+// The number that starts at that bit of a lane, given the words that it starts and ends in.
+inline fn Column.joined(self, low: u32, high: u32, bit: Size) -> u32 {
+  (((low >> (bit & 31)) | (high <<% (-bit & 31))) & @mask()) +% @least
+}
+
+inline fn Column.mask(self) -> u32 { u32((1 << @width) - 1) }
+
+pub inline fn Column.bits_at(self, index: Size) -> u32 {
+  if index >= @size / lanes * lanes { return @rest.load_le32(4 * (index % lanes)) }
+  if @width == 0 { return @least }
+  (bit, lane) = (index / lanes * @width, 4 * (index % lanes))
+  low = @words.load_le32((bit >> 5) * word_size + lane)
+  @joined(low, @words.load_le32(((bit + @width - 1) >> 5) * word_size + lane), bit)
+}
+
+// A range that has all of a signed column's numbers.
+pub fn Column.bounds(self) -> (i32, i32) {
+  least = i32.wrap(@least)
+  (least, i32(min(Int(least) + @mask(), i32.max_value())))
+}
+
+// Takes pairs of a signed number and a label. Returns the index and the label of each that it has.
+pub simd fn Column.find(self, wanted: [(i32, i32)]) -> List<(Int, i32)> {
+  var found = List<(Int, i32)>()
+  for number in 0..@size / lanes {
+    row = @row(number)
+    for (value, label) in wanted {
+      var matches = masks.bitmask_x16(k => row[k] == u32.wrap(value))
+      while matches != 0 {
+        found.push((number * lanes + matches.trailing_zeros(), label))
+        matches &= matches - 1
+      }
+    }
+  }
+
+  for index in @size / lanes * lanes..@size {
+    for (value, label) in wanted {
+      if @bits_at(index) == u32.wrap(value) { found.push((index, label)) }
+    }
+  }
+
+  found
 }

@@ -9,6 +9,12 @@ test "a column of any width reads back" (drawn: List<u32>, least: i32, bits: u8,
   column = Column.read(bytes, edit at, values.size) else panic("it was just written")
   expect at == bytes.size and column.signed() == values
   expect column.unsigned() == values.map(value => u32.wrap(value))
+  expect List.filled_by(values.size, k => i32.wrap(column.bits_at(k))) == values
+
+  (low, high) = column.bounds()
+  expect values.all(value => low <= value <= high)
+  expect column.find([(least, 7)])
+    == List.filled_by(values.size, k => (k, i32(7))).filter(it => values[it.0] == least)
 }
 
 test "ratings take the bits that their range needs" {

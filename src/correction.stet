@@ -253,19 +253,7 @@ fn Ledger.rewind_saved(edit self, indexes: [Int], edit wanted: Marks) {
   var rest = indexes.reversed()[..]
   while not rest.is_empty() {
     count = @batch_size(rest.size, k => rest[k..k + 1])
-    found = parallel.map(@sheets(rest[..count]), saved => {
-      var ratings = List<(Student, Rating)>()
-      for band in 0..saved.band_count() {
-        students = saved.students(band)
-        marked = wanted.find_in(students)
-        if marked.is_empty() { continue }
-        incoming = saved.numbers(band).0
-        for at in marked { ratings.push((students[at], incoming[at])) }
-      }
-
-      ratings
-    })
-
+    found = parallel.map(@sheets(rest[..count]), saved => saved.incoming_of(wanted))
     for (student, incoming) in found.flatten() { wanted.set(student, incoming) }
     rest = rest[count..]
   }
@@ -311,32 +299,14 @@ fn Ledger.walk_saved(edit self, indexes: [Int], edit walk: Walk) {
 
 // No student is in two contests of a round, so none of them needs another's result.
 fn Ledger.revise_round(edit self, indexes: [Int], sheets: [Sheet], edit walk: Walk) {
-  student_count = @directory.size
-  updates = parallel.map(sheets, saved => Update.of(saved, walk.shifted, student_count))
-  for k, found in take updates {
-    Update { part, is_patch, shifts } = take found else continue
+  for k, found in take parallel.map(sheets, saved => revision.revise(saved, walk.shifted)) {
+    Revision { part, is_patch, shifts } = take found else continue
     for (student, amount) in shifts { walk.shifted.add(student, amount) }
     walk.computed += 1
     edit slot = @catalog.history[indexes[k]]
     number = @store.draft.add(part)
-    if is_patch { slot.patches.push(number) } else { (slot.sheet, slot.patches) = (number, []) }
+    if is_patch { slot.patch = number } else { (slot.sheet, slot.patch) = (number, none) }
   }
-}
-
-// What to save for a revised contest: a patch, or a new sheet if its patches would outgrow the old
-// one.
-type Update { part: Sealed, is_patch: Bool, shifts: List<(Student, i32)> }
-
-fn Update.of(saved: Sheet, shifted: Marks, student_count: Size) -> Update? {
-  revision.Revision { totals, lines, shifts } = try revision.revise(saved, shifted)
-  patch = sheet.patch(totals, lines)
-  if patch.size + saved.patches.sum(earlier => earlier.size) <= saved.bytes.size {
-    return Update { part: Sealed.of(patch), is_patch: true, shifts }
-  }
-
-  outcome = Sheet.of(saved.bytes, saved.patches + [patch]).outcome()
-  whole = sheet.pack(saved.entrants(student_count), saved.ties(), outcome)
-  Update { part: Sealed.of(whole), is_patch: false, shifts }
 }
 
 // Takes a run of steps that remove and add contests.

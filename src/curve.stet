@@ -3,8 +3,9 @@
 // Summing the histogram for every rating would take most of a contest's time. So it's summed for
 // every 32nd, and the rest are interpolated, with a known bound on the error. That decides nearly
 // every surprise, and the few that are too close to call get exact sums.
-part guess
+part leeway, survey
 
+import masks
 import ./chance { spacing }
 import ./field { Field, Rating, one_place }
 
@@ -15,7 +16,7 @@ pub type HalfPlaces = u32
 pub type Surprise = i32
 
 // How many sums an estimate is made from.
-const taps = 6
+pub const taps = 6
 
 // weights[t][k] is the share of sum t in the estimate that's k ratings past sum 2, in 2^-30ths.
 const weight_bits = 30
@@ -28,20 +29,15 @@ const error_per_entrant = 3
 // What scaling the sums down and rounding an estimate can add to that.
 const rounding_error = 4
 
-// Bounds on twice the square of a scaled expected place: the most that it can be for the next
-// higher rating, and the least for this one. A target between them has this rating as its
-// performance.
-data Bracket { after: u64 = 0, up_to: u64 = 0 }
-
 // estimates[k] is within `error` of the expected place of the rating `top - k`, once that has been
-// divided by 2^shift to fit in 31 bits.
+// divided by 2^shift to fit in 31 bits. They're made from `sums`, which are divided likewise.
 pub type Curve {
-  field: Field,
-  top: Int,
+  pub readonly field: Field,
+  pub readonly top: Int,
+  pub readonly sums: List<i32>,
   shift: Int where 0 <= it <= 24,
   error: u32,
   estimates: List<u32>,
-  brackets: List<Bracket>,
 }
 
 // The curve covers every performance that's possible, which is from the favorite's if they win to
@@ -49,15 +45,20 @@ pub type Curve {
 pub fn Curve.of(take field: Field) -> Curve {
   best = target(field.expected_place(field.highest), 2)
   worst = target(field.expected_place(field.lowest), HalfPlaces(2 * field.size))
-
   var top = field.highest + 4 * spacing, bottom = Int(field.lowest)
   while not is_ahead(field.expected_place(top), best) { top += 4 * spacing }
   while is_ahead(field.expected_place(bottom), worst) { bottom -= 4 * spacing }
-  sums = field.expected_places(top + 2 * spacing, (top - bottom) / spacing + taps)
+  Curve.from(field, top, (top - bottom) / spacing + taps)
+}
+
+// A curve with that many sums. It's still right for ratings that it doesn't cover, but slower.
+pub fn Curve.from(take field: Field, top: Int, sum_count: Size) -> Curve {
+  require sum_count >= taps
+
   shift = max(field.size.bit_width() - 7, 0)
   error = u32(((error_per_entrant * field.size) >> shift) + rounding_error)
-  estimates = interpolate(sums.map(sum => i32(sum >> shift)))
-  Curve { field, top, shift, error, brackets: brackets_of(estimates, error), estimates }
+  sums = field.expected_places(top + 2 * spacing, sum_count).map(sum => i32(sum >> shift))
+  Curve { field, top, shift, error, estimates: interpolate(sums), sums }
 }
 
 simd fn interpolate(sums: [i32]) -> List<u32> {
@@ -78,18 +79,6 @@ simd fn interpolate(sums: [i32]) -> List<u32> {
   estimates
 }
 
-// An estimate and its error are less than 2^31.5, so twice their square doesn't wrap.
-simd fn brackets_of(estimates: [u32], error: u32) -> List<Bracket> {
-  var brackets = List.filled(estimates.size, Bracket {})
-  for k in 1..estimates.size {
-    most = u64(estimates[k - 1] +% error)
-    least = u64(max(estimates[k], error) -% error)
-    brackets[k] = Bracket { after: (most * most) <<% 1, up_to: (least * least) <<% 1 }
-  }
-
-  brackets
-}
-
 fn lagrange_weights() -> [[i32; spacing]; taps] {
   var table = [[i32(0); spacing]; taps]
   for t in 0..taps {
@@ -108,63 +97,49 @@ fn lagrange_weights() -> [[i32; spacing]; taps] {
   table
 }
 
-// Takes a guess at each entrant's surprise, and corrects those that are wrong. It tells `on_miss`
-// their indexes, and what the guesses were.
-pub inline fn Curve.settle(
-  self,
-  incoming: [Rating],
-  places: [HalfPlaces],
-  edit surprises: [Surprise],
-  on_miss: fn(Int, Surprise),
-) {
-  var at = @next_doubt(incoming, places, surprises, 0)
-  while at < surprises.size {
-    guess = replace(edit surprises[at], @surprise(incoming[at], places[at]))
-    if guess != surprises[at] { on_miss(at, guess) }
-    at = @next_doubt(incoming, places, surprises, at + 1)
-  }
-}
-
-// The hot loop. Returns the first entrant from `start` on whose surprise may not be the one given.
-simd fn Curve.next_doubt(
-  self,
-  incoming: [Rating],
-  places: [HalfPlaces],
-  surprises: [Surprise],
-  start: Size,
-) -> Size {
-  require incoming.size == surprises.size, places.size == surprises.size
-
-  for at in start..surprises.size {
-    own = @top -% incoming[at]
-    if not @is_sure(own, places[at], own -% surprises[at]) { return at }
+// The surprise of an entrant with this rating and place. It's quickest if `guess` is nearly right.
+pub fn Curve.surprise(self, rating: Rating, place: HalfPlaces, guess: Surprise) -> Surprise {
+  own = @top - rating
+  if not (0 <= own < @estimates.size) {
+    return exact_surprise(@field, rating, place, rating + guess, 1)
   }
 
-  surprises.size
+  k = @nearest(own, place, own - guess)
+  if @is_sure(own, place, k, _ => @error) { return Surprise(own - k) }
+  exact_surprise(@field, rating, place, @top - k, 1)
 }
 
-// Whether the estimates show that the rating at index `own`, with this place, performs at index
-// `k`.
-inline fn Curve.is_sure(self, own: Int, place: HalfPlaces, k: Int) -> Bool {
-  bracket = @brackets.get(k) else return false
-  estimate = @estimates[own]
-  scaled = @scaled(place)
-  (aim, doubt) = (u64(estimate) *% scaled, u64(@error) *% scaled)
+// The index that the estimates give for the performance of the rating at index `own`.
+inline fn Curve.nearest(self, own: Int, place: HalfPlaces, near: Int) -> Int {
+  aim = u64(@estimates[own]) * @scaled(place)
+  if 2 <= near < @estimates.size - 1 {
+    k = near
+      + Int(doubled_square(@estimates[near]) < aim)
+      - Int(doubled_square(@estimates[near - 1]) >= aim)
+    if doubled_square(@estimates[k - 1]) < aim <= doubled_square(@estimates[k]) { return k }
+  }
 
-  // `after` is below 2^63.1 and `doubt` below 2^42, so neither sum wraps.
-  bracket.after +% doubt < aim and aim +% doubt <= bracket.up_to
+  @estimates.partition_point(estimate => doubled_square(estimate) < aim)
+}
+
+// Whether the rating at index `own`, with this place, performs at index `k`, whatever the expected
+// places are within `leeway` of their estimates.
+inline fn Curve.is_sure(self, own: Int, place: HalfPlaces, k: Int, leeway: fn(u32) -> u32) -> Bool {
+  if not (0 < k < @estimates.size) { return false }
+  (ahead, behind, expected) = (@estimates[k - 1], @estimates[k], @estimates[own])
+  (own_leeway, scaled) = (leeway(expected), @scaled(place))
+  (doubled_square(ahead + leeway(ahead)) < u64(less(expected, own_leeway)) * scaled)
+    & (u64(expected + own_leeway) * scaled <= doubled_square(less(behind, leeway(behind))))
 }
 
 // Twice a place, in the units of the estimates. It's less than 2^32.
 inline fn Curve.scaled(self, place: HalfPlaces) -> u64 { u64(place) << (24 - @shift) }
 
-fn Curve.surprise(self, rating: Rating, place: HalfPlaces) -> Surprise {
-  own = @top - rating
-  aim = u64(@estimates[own]) * @scaled(place)
-  k = @brackets.partition_point(bracket => bracket.up_to < aim)
-  if @is_sure(own, place, k) { return Surprise(own - k) }
-  exact_surprise(@field, rating, place, @top - k, 1)
-}
+// An estimate and any leeway are less than 2^31.5, so this doesn't wrap.
+inline fn doubled_square(estimate: u32) -> u64 { (u64(estimate) * u64(estimate)) <<% 1 }
+
+// An expected place is never negative.
+inline fn less(estimate: u32, leeway: u32) -> u32 { max(estimate, leeway) - leeway }
 
 // A performance is the highest rating that isn't expected to finish ahead of the entrant's target.
 // The search for it starts at `near`, with steps of `first_step` that double.

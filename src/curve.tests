@@ -1,3 +1,4 @@
+import random
 import ./chance { reach }
 
 test "interpolating misses no entrant's chance by more than the bound" {
@@ -39,10 +40,32 @@ test "any guess is settled as exact sums would" (ratings: Few, crowd: u8, guess:
     rating = Rating(drawn / 16)
     for place in [2, field.size + 1, 2 * field.size].map(place => HalfPlaces(place)) {
       exact = exact_surprise(field, rating, place, rating, 64)
-      var surprises = [guess, exact - 1, exact, exact + 1], missed = List<Surprise>()
-      wrong = surprises.filter(surprise => surprise != exact)
-      curve.settle([rating; 4], [place; 4], edit surprises, (_, was) => { missed.push(was) })
-      expect surprises == [exact; 4] and missed == wrong
+      for near in [guess % 10_000, exact - 1, exact, exact + 1] {
+        expect curve.surprise(rating, place, near) == exact
+      }
+    }
+  }
+}
+
+test "a surprise stands unless the curve moves by as much as its fragility allows for" (seed: u64) {
+  var rng = random.new(seed)
+  size = 300 + rng.below(3000)
+  incoming = List.filled_by(size, _ => Rating(1000 + rng.below(500) + rng.below(500)))
+  places = List.filled_by(size, _ => HalfPlaces(2 + rng.below(2 * size - 1)))
+  curve = Curve.of(Field.of(incoming))
+  var surprises = List<Surprise>.filled(size, 0), moved = copy incoming
+  fragile = curve.survey(curve.guide(), 0, incoming, places, edit surprises)
+  for at in 0..size by 1 + size / 20 {
+    expect surprises[at] == exact_surprise(curve.field, incoming[at], places[at], incoming[at], 64)
+  }
+
+  for _ in 0..1 << rng.below(6) { moved[rng.below(size)] += Rating(rng.below(4) - 1) }
+  after = Curve.from(Field.of(moved), curve.top, curve.sums.size)
+  level = after.level_from(curve.sums) else return
+  risky = Set.of(at_risk(fragile, level))
+  for at, surprise in surprises {
+    if not risky.has(at) {
+      expect after.surprise(incoming[at], places[at], surprise) == surprise
     }
   }
 }

@@ -57,6 +57,44 @@ pub fn Field.join(take parts: List<Field>) -> Field {
   Field { histogram: :counts(counts), size: parts.sum(part => part.size), lowest, highest }
 }
 
+// counts[k] entrants have the rating `lowest + k`.
+pub fn Field.counts(self) -> List<u32> {
+  match @histogram {
+    :counts(counts) => counts
+    :listed(ratings) => {
+      var counts = List<u32>.filled(Int(@highest) - @lowest + 1, 0)
+      for rating in ratings { counts[Int(rating) - @lowest] += 1 }
+      counts
+    }
+  }
+}
+
+// Returns none if there are no such ratings.
+pub simd fn Field.of_counts(lowest: Rating, take counts: List<u32>) -> Field? {
+  highest = try Rating.of(lowest + counts.size - 1)
+  var size = 0
+  for count in counts { size = size +% count }
+  if counts.is_empty() { return none }
+  Field { histogram: :counts(counts), size: try Size.of(size), lowest, highest }
+}
+
+// The field once an entrant has gone from the first rating of each pair to the second. Nobody may
+// be left at `lowest` or `highest`. Returns none if there's no such entrant.
+pub fn Field.moved(self, moves: [(Rating, Rating)]) -> Field? {
+  var lowest = @lowest, highest = @highest
+  for (_, to) in moves { (lowest, highest) = (min(lowest, to), max(highest, to)) }
+  var counts = List<u32>.filled(Int(@lowest) - lowest, 0)
+  counts.append(@counts())
+  counts.grow_to(Int(highest) - lowest + 1, 0)
+  for (from, to) in moves {
+    edit count = counts.get(Int(from) - lowest) else return none
+    count = try count.checked_sub(1)
+    counts[Int(to) - lowest] += 1
+  }
+
+  Field { histogram: :counts(counts), size: @size, lowest, highest }
+}
+
 // Half a place, plus each entrant's chance of beating this rating. An entrant has an even chance
 // against their own rating, so for them it comes to 1 plus the rivals who are expected to be ahead.
 pub fn Field.expected_place(self, rating: Int) -> Int {

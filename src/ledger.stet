@@ -16,7 +16,7 @@ import ./packed { Packed }
 import ./rating { Outcome }
 import ./replay { Record, Replay }
 import ./report
-import ./revision
+import ./revision { Revision }
 import ./schedule
 import ./sheet { Sheet }
 import ./standings { Standings }
@@ -37,7 +37,7 @@ data Catalog {
 Catalog is Bytes { is_saved = true }
 
 // A contest. If it shares a student with an earlier one, it has a later round.
-data Slot { name: Text, date: Date, round: Size, sheet: Part, patches: List<Part> = [] }
+data Slot { name: Text, date: Date, round: Size, sheet: Part, patch: Part? = none }
 
 // A patch to the ratings has lines of a student, their rating and their count of contests.
 const rating_line_size = 12
@@ -153,18 +153,17 @@ pub fn Ledger.save(take self, path: Path) {
 
 // The sheets of the contests at these indexes in the history.
 fn Ledger.sheets(edit self, indexes: [Int]) -> List<Sheet> {
-  var parts = List<Part>(), sheets = List<Sheet>(), at = 0
-  for index in indexes {
-    parts.push(@catalog.history[index].sheet)
-    parts.extend(@catalog.history[index].patches)
+  var parts = List<Part>(), sheets = List<Sheet>()
+  for index in reverse indexes {
+    slot = @catalog.history[index]
+    parts.push(slot.sheet)
+    if slot.patch is some(patch) { parts.push(patch) }
   }
 
   var found = @store.read(parts)
   for index in indexes {
-    count = @catalog.history[index].patches.size
-    patches = List.filled_by(count, k => found[at + 1 + k].take())
-    sheets.push(Sheet.of(found[at].take(), patches))
-    at += 1 + count
+    patch = if @catalog.history[index].patch is none { [] } else { found.remove(found.size - 1) }
+    sheets.push(Sheet.of(found.remove(found.size - 1), patch))
   }
 
   sheets
@@ -177,7 +176,7 @@ fn Ledger.records(edit self, indexes: [Int]) -> List<Record> {
     slot = history[indexes[k]]
     students = sheets[k].entrants(student_count)
     contest = Contest { name: slot.name, date: slot.date, students, ties: sheets[k].ties() }
-    Record { contest, outcome: sheets[k].outcome() }
+    Record { contest, outcome: sheets[k].watched_outcome() }
   })
 }
 

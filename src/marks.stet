@@ -14,6 +14,8 @@ pub fn Marks.new(student_count: Size) -> Marks {
   Marks { values: List.filled(student_count, 0), flags: List.filled(student_count, 0) }
 }
 
+pub fn Marks.student_count(self) -> Size { @flags.size }
+
 pub inline fn Marks.has(self, student: Student) -> Bool { @flags[student] != 0 }
 
 pub inline fn Marks.of(self, student: Student) -> i32 { @values[student] }

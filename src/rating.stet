@@ -1,6 +1,6 @@
 // The rating formula: what one contest does to its entrants' ratings.
 import parallel
-import ./curve { Curve, HalfPlaces, Surprise }
+import ./curve { Curve, Fragile, HalfPlaces, Surprise }
 import ./field { Field, Rating }
 
 pub const newcomer: Rating = 1500
@@ -8,9 +8,13 @@ pub const newcomer: Rating = 1500
 // A larger contest is split among threads, in bands of this many entrants.
 pub const band_size = 4096
 
-// A smaller contest isn't worth a curve, or a guide to its curve.
+// A smaller contest isn't worth a curve, a survey of its curve, or a watch.
 const least_for_curve = 10
-const least_for_guide = 128
+const least_for_survey = 128
+const least_for_watch = 1024
+
+// A Fragile can't number more entrants than this.
+const most_for_watch = 1 << 28
 
 // Returns each entrant's rating after the contest.
 pub fn rate(incoming: [Rating], places: [HalfPlaces]) -> List<Rating> {
@@ -28,39 +32,60 @@ pub fn rate(incoming: [Rating], places: [HalfPlaces]) -> List<Rating> {
 }
 
 // What a contest did to its entrants, in the order of its standings.
-pub data Outcome { incoming: List<Rating>, surprises: List<Surprise>, totals: Totals }
+pub data Outcome {
+  incoming: List<Rating>,
+  surprises: List<Surprise>,
+  totals: Totals,
+  watch: Watch? = none,
+}
+
+// What lets a correction check just a few entrants of a large contest. It has the curve's top and
+// its sums, and the entrants whose surprises a small move of that curve could change, in order.
+pub data Watch { field: Field, top: Int, sums: List<i32>, fragile: List<Fragile> }
 
 pub fn Outcome.of(take incoming: List<Rating>, places: [HalfPlaces]) -> Outcome {
-  surprises = surprises_of(incoming, places)
-  Outcome { totals: Totals.of(surprises), incoming, surprises }
+  require incoming.size == places.size
+
+  if incoming.size < least_for_survey {
+    few = small_surprises(incoming, places)
+    return Outcome { totals: Totals.of(few), incoming, surprises: few }
+  }
+
+  field = Field.join(parallel.map(incoming.chunks(band_size).list(), band => Field.of(band)))
+  curve = Curve.of(field)
+  guide = curve.guide()
+  var surprises = List<Surprise>.filled(incoming.size, 0)
+  bounds =
+    List.filled_by(incoming.size.ceil_div(band_size) + 1, k => min(k * band_size, incoming.size))
+  bands = parallel.map_parts(edit surprises, bounds, (k, edit band) => {
+    (start, end) = (bounds[k], bounds[k + 1])
+    fragile = curve.survey(guide, start, incoming[start..end], places[start..end], edit band)
+    (fragile, Totals.of(band))
+  })
+
+  totals = Totals { good: bands.sum(band => band.1.good), bad: bands.sum(band => band.1.bad) }
+  if not (least_for_watch <= incoming.size <= most_for_watch) {
+    return Outcome { incoming, surprises, totals }
+  }
+
+  fragile = bands.flat_map(band => copy band.0)
+  watch = Watch { field: curve.field, top: curve.top, sums: curve.sums, fragile }
+  Outcome { incoming, surprises, totals, watch }
 }
 
 pub fn Outcome.outgoing(self) -> List<Rating> { @totals.outgoing(@incoming, @surprises) }
 
-fn surprises_of(incoming: [Rating], places: [HalfPlaces]) -> List<Surprise> {
-  require incoming.size == places.size
-
+fn small_surprises(incoming: [Rating], places: [HalfPlaces]) -> List<Surprise> {
   if incoming.is_empty() { return [] }
-  field = Field.join(parallel.map(incoming.chunks(band_size).list(), band => Field.of(band)))
+  field = Field.of(incoming)
   if incoming.size < least_for_curve {
     return List.filled_by(incoming.size, i => {
       curve.exact_surprise(field, incoming[i], places[i], incoming[i], 128)
     })
   }
 
-  curve = Curve.of(field)
-  guide = if incoming.size < least_for_guide { none } else { some(curve.guide()) }
-  var surprises = List<Surprise>.filled(incoming.size, 0)
-  surprises.parallel_chunks(band_size, (start, edit band) => {
-    end = start + band.size
-    if guide is some(known) {
-      curve.guess(known, incoming[start..end], places[start..end], edit band)
-    }
-
-    curve.settle(incoming[start..end], places[start..end], edit band, (_, _) => {})
-  })
-
-  surprises
+  estimated = Curve.of(field)
+  List.filled_by(incoming.size, i => estimated.surprise(incoming[i], places[i], 0))
 }
 
 // The sums of a contest's good surprises, and of its bad ones.
@@ -71,6 +96,11 @@ pub simd fn Totals.of(surprises: [Surprise]) -> Totals {
   var good = 0, all = 0
   for surprise in surprises { (good, all) = (good +% max(surprise, 0), all +% surprise) }
   Totals { good, bad: good - all }
+}
+
+pub fn Totals.replace(edit self, was: Surprise, now: Surprise) {
+  @good += Int(max(now, 0)) - max(was, 0)
+  @bad += Int(min(was, 0)) - min(now, 0)
 }
 
 // Half of the surprise, rounded toward 0. Whichever side has the larger total is scaled down to the
@@ -95,15 +125,33 @@ fn Totals.changes(self, least: Surprise, greatest: Surprise) -> List<i32> {
   changes
 }
 
-// How much more each of those surprises earns than it did with other totals. It's empty if none
-// does.
-pub fn Totals.drifts_from(self, earlier: Totals, least: Surprise, greatest: Surprise) -> List<i32> {
-  if self == earlier { return [] }
-  var drifts = @changes(least, greatest)
-  was = earlier.changes(least, greatest)
-  if drifts == was { return [] }
-  for k, change in was { drifts[k] -= change }
+// The surprises from `least` to `greatest` that earn another change than they did with the earlier
+// totals, and how much more.
+pub fn Totals.drifts_from(
+  self,
+  earlier: Totals,
+  least: Surprise,
+  greatest: Surprise,
+) -> List<(Surprise, i32)> {
+  var drifts = List<(Surprise, i32)>()
+  for (sign, last) in [(1, Int(greatest)), (-1, -Int(least))] {
+    // Both rates are from `low` up to `high`. Where those give the same whole number, so do they.
+    (now, was) = (@rate(sign), earlier.rate(sign))
+    (low, high) = (min(now, was), max(now, was) + 1)
+    for size in 1..=last {
+      if (size * low) >> 32 == (size * high) >> 32 { continue }
+      drift = @change(sign * size) - earlier.change(sign * size)
+      if drift != 0 { drifts.push((Surprise(sign * size), i32(drift))) }
+    }
+  }
+
   drifts
+}
+
+// What a point of surprise with that sign earns, in 2^-32nds, rounded down.
+fn Totals.rate(self, sign: Int) -> Int {
+  own_side = if sign > 0 { @good } else { @bad }
+  if own_side == 0 { 0 } else { Int((i128(min(@good, @bad)) << 31) / own_side) }
 }
 
 // Visits each k from 1 to `last`, with k * above / below, which is a fraction of at most a half.
@@ -122,7 +170,7 @@ inline fn scale(above: Int, below: Int, last: Int, visit: fn(Int, i32)) {
 fn Totals.outgoing(self, incoming: [Rating], surprises: [Surprise]) -> List<Rating> {
   require incoming.size == surprises.size
 
-  if surprises.size < least_for_guide {
+  if surprises.size < least_for_survey {
     return List.filled_by(surprises.size, i => Rating(incoming[i] + @change(surprises[i])))
   }
 

@@ -44,13 +44,13 @@ test "a contest that's large enough to split agrees with the plain version" {
   expect rated(entrants) == model.new_ratings(entrants)
 }
 
-test "a contest that's large enough for a guide agrees with the plain version" (
+test "a contest that's large enough for a survey agrees with the plain version" (
   entries: Entries,
   seed: u64,
 ) {
   var rng = random.new(seed), entrants = entrants_of(entries)
   (spread, places) = (1 + rng.below(2000), 1 + rng.below(300))
-  while entrants.size < least_for_guide {
+  while entrants.size < least_for_survey {
     entrants.push(Entrant { rating: 1500 + rng.below(spread), place: rng.below(places) })
   }
 
@@ -79,4 +79,14 @@ test "nobody is treated unfairly" (entries: Entries) {
 test "points are neither made nor lost, apart from rounding" (entries: Entries) {
   entrants = entrants_of(entries)
   expect (rated(entrants).sum() - entrants.sum(own => own.rating)).abs() <= entrants.size
+}
+
+test "the drifts are just the changes that differ" (good: u32, bad: u32, step: i8, last: u16) {
+  earlier = Totals { good: good % 900_000, bad: bad % 900_000 }
+  totals = Totals { ..earlier, good: max(earlier.good + step, 0) }
+  greatest = Surprise(last % 900)
+  plain = List
+    .filled_by(2 * greatest + 1, k => Surprise(k - greatest))
+    .map(surprise => (surprise, i32(totals.change(surprise) - earlier.change(surprise))))
+  expect totals.drifts_from(earlier, -greatest, greatest).sorted() == plain.filter(it => it.1 != 0)
 }

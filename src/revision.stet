@@ -1,106 +1,186 @@
 // What a correction does to a saved contest whose standings haven't changed.
 //
-// Few of its entrants come in with a new rating, and that moves few surprises. So the saved ones
-// are checked against the new curve, and only the differences are kept.
+// Usually few of its entrants come in with a new rating, so its curve hardly moves. Then only they
+// and the most fragile entrants need new surprises, and the contest gets a patch. Otherwise it's
+// rated afresh, and gets a new sheet.
 import parallel
 import ./curve { Curve, Surprise }
-import ./field { Field, Rating }
+import ./field { Rating }
 import ./marks { Marks }
 import ./names { Student }
-import ./rating { Totals, band_size }
-import ./sheet { Line, Sheet }
+import ./rating { Outcome, Totals, Watch, band_size }
+import ./sheet { Band, Line, Sheet }
+import ./store { Sealed, Unreadable }
 import ./ties
 
-// `shifts` says how much more, or less, the contest now changes some students' ratings. A student
-// may be there twice.
-pub data Revision { totals: Totals, lines: List<Line>, shifts: List<(Student, i32)> }
+// A patch is for at most one entrant in this many, and for at most this many drifts.
+const entrants_per_line = 8
+const most_drifts = 32
 
-// The entrants that one thread works on. `altered` has the indexes of those with new numbers.
-type Band {
-  students: List<Student>,
-  altered: List<Int>,
-  incoming: List<Rating> = [],
-  surprises: List<Surprise> = [],
-  shifts: List<(Student, i32)> = [],
-}
+// `shifts` says how much more, or less, the contest now changes some students' ratings.
+pub data Revision { part: Sealed, is_patch: Bool, shifts: List<(Student, i32)> }
+
+// An entrant's index, and how far their incoming rating has shifted.
+data Move { index: Size, amount: i32 }
 
 // `shifted` has how far each student's rating is from what it was before the correction. Returns
 // none, with nothing computed, if every entrant's is the same.
-pub fn revise(sheet: Sheet, shifted: Marks) -> Revision? {
-  var bands = parallel.filled_by(sheet.band_count(), k => {
-    students = sheet.students(k)
-    Band { altered: shifted.find_in(students), students }
-  })
+pub fn revise(saved: Sheet, shifted: Marks) -> Revision? {
+  moves = parallel
+    .filled_by(saved.band_count(), number => {
+      students = saved.band(number).students.unsigned()
+      shifted.find_in(students)
+        .map(at => Move { index: number * band_size + at, amount: shifted.of(students[at]) })
+    })
+    .flatten()
 
-  if bands.all(band => band.altered.is_empty()) { return none }
-  field = Field.join(map_bands(edit bands, (k, edit band) => band.load(sheet, k, shifted)))
-  curve = Curve.of(field)
-  sums = map_bands(edit bands, (k, edit band) => band.settle(sheet, k, curve))
-  totals = Totals { good: sums.sum(sum => sum.totals.good), bad: sums.sum(sum => sum.totals.bad) }
+  if moves.is_empty() { return none }
+  patched(saved, moves) else rated_afresh(saved, moves, shifted.student_count())
+}
 
-  // The new totals may round a few surprises' changes the other way.
-  least = sums.map(sum => sum.least).min() else 0
-  drifts = totals.drifts_from(sheet.totals, least, sums.map(sum => sum.greatest).max() else 0)
-  if not drifts.is_empty() {
-    bands.parallel_each((_, edit band) => band.drift(drifts, least))
+fn rated_afresh(saved: Sheet, moves: [Move], student_count: Size) -> Revision {
+  before = saved.outcome()
+  var incoming = copy before.incoming, shifts = List<(Student, i32)>()
+  for move in moves { incoming[move.index] += move.amount }
+  after = Outcome.of(incoming, ties.places(saved.ties(), 0, saved.size))
+
+  students = saved.entrants(student_count)
+  (was, now) = (before.outgoing(), after.outgoing())
+  for at, student in students {
+    shift = (now[at] - after.incoming[at]) - (was[at] - before.incoming[at])
+    if shift != 0 { shifts.push((student, shift)) }
   }
 
-  var revision = Revision { totals, lines: [], shifts: [] }
-  for k, band in bands {
-    revision.shifts.extend(band.shifts)
-    for at in band.altered {
-      index = k * band_size + at
-      revision.lines.push(Line { index, incoming: band.incoming[at], surprise: band.surprises[at] })
+  Revision { part: Sealed.of(sheet.pack(students, saved.ties(), after)), is_patch: false, shifts }
+}
+
+// An entrant who gets a new look. `first` is as the sheet has them, and `last` as its patch does.
+data Suspect { first: Line, last: Line, now: Line }
+
+// Returns none if too much has changed for a patch.
+fn patched(saved: Sheet, moves: [Move]) -> Revision? {
+  lines = saved.lines()
+  if (lines.size + moves.size) * entrants_per_line > saved.size { return none }
+  Watch { field, top, sums, fragile } = try saved.watch()
+  bands = List.filled_by(saved.band_count(), number => saved.band(number))
+  altered = altered_entrants(bands, lines, moves)
+
+  shifts = altered.map(it => (it.first.incoming, it.now.incoming))
+  moved = Curve.from(field.moved(shifts) else fail Unreadable.damaged, top, sums.size)
+  var suspects = with_others(bands, altered, curve.at_risk(fragile, try moved.level_from(sums)))
+
+  var totals = saved.totals
+  places = ties.places_at(saved.ties(), suspects.map(suspect => suspect.now.index))
+  for k, edit suspect in suspects {
+    suspect.now.surprise = moved.surprise(suspect.now.incoming, places[k], suspect.last.surprise)
+    totals.replace(suspect.last.surprise, suspect.now.surprise)
+  }
+
+  var changes = try drifted(bands, suspects, saved.totals, totals)
+  for suspect in suspects {
+    if totals == saved.totals and suspect.now.surprise == suspect.last.surprise { continue }
+    shift = totals.change(suspect.now.surprise) - saved.totals.change(suspect.last.surprise)
+    if shift != 0 {
+      changes.push((student_at(bands, suspect.now.index), i32(shift)))
     }
   }
 
-  revision
+  kept = suspects.filter_map(it => if it.now == it.first { none } else { some(it.now) })
+  Revision { part: Sealed.of(sheet.patch(totals, kept)), is_patch: true, shifts: changes }
 }
 
-inline fn map_bands<T: Owned, E>(
-  edit bands: [Band],
-  f: pure fn(Int, edit Band) -> T fails E,
-) -> List<T> fails E {
-  parallel.map_parts(
-    edit bands,
-    List.filled_by(bands.size + 1, k => k),
-    (k, edit one) => f(k, edit one[0]),
-  )
-}
+// The entrants who are in the patch or have moved, in order.
+fn altered_entrants(bands: [Band], lines: [Line], moves: [Move]) -> List<Suspect> {
+  var suspects = List<Suspect>(), next = 0
+  suspects.reserve(lines.size + moves.size)
+  for move in moves {
+    while next < lines.size and lines[next].index <= move.index {
+      suspects.push(Suspect {
+        first: line_at(bands, lines[next].index),
+        last: lines[next],
+        now: lines[next],
+      })
 
-fn Band.load(edit self, sheet: Sheet, number: Size, shifted: Marks) -> Field {
-  (@incoming, @surprises) = sheet.numbers(number)
-  for at in @altered { @incoming[at] += shifted.of(@students[at]) }
-  Field.of(@incoming)
-}
-
-// A band's part of the totals, and a range that has its surprises and 0.
-data Sums { totals: Totals, least: Surprise, greatest: Surprise }
-
-fn Band.settle(edit self, sheet: Sheet, number: Size, curve: Curve) -> Sums {
-  first = number * band_size
-  places = ties.places(sheet.ties(), first, first + @students.size)
-  var misses = List<(Int, Surprise)>()
-  curve.settle(@incoming, places, edit @surprises, (at, was) => { misses.push((at, was)) })
-
-  moved = @altered.size
-  for (at, was) in misses {
-    if @altered[..moved].get(@altered[..moved].partition_point(other => other < at)) != at {
-      @altered.push(at)
+      next += 1
     }
 
-    shift = sheet.totals.change(@surprises[at]) - sheet.totals.change(was)
-    if shift != 0 { @shifts.push((@students[at], i32(shift))) }
+    if suspects.last()?.now.index != move.index { suspects.push(unpatched(bands, move.index)) }
+    suspects[suspects.size - 1].now.incoming += move.amount
   }
 
-  (least, greatest) = field.extremes(@surprises)
-  Sums { totals: Totals.of(@surprises), least: min(least, 0), greatest: max(greatest, 0) }
+  for line in lines[next..] {
+    suspects.push(Suspect { first: line_at(bands, line.index), last: line, now: line })
+  }
+
+  suspects
 }
 
-// drifts[k] is how much more the surprise `least + k` now earns.
-fn Band.drift(edit self, drifts: [i32], least: Surprise) {
-  for at, surprise in @surprises {
-    shift = drifts[Int(surprise) - least]
-    if shift != 0 { @shifts.push((@students[at], shift)) }
+// Those entrants and the ones at these indexes, in order.
+fn with_others(bands: [Band], altered: [Suspect], indexes: [Int]) -> List<Suspect> {
+  var suspects = List<Suspect>(), next = 0
+  suspects.reserve(altered.size + indexes.size)
+  for index in indexes {
+    while next < altered.size and altered[next].now.index <= index {
+      suspects.push(altered[next])
+      next += 1
+    }
+
+    if suspects.last()?.now.index != index { suspects.push(unpatched(bands, index)) }
   }
+
+  suspects.extend(altered[next..])
+  suspects
+}
+
+// New totals may round a few surprises' changes the other way. Returns the shifts of the other
+// entrants who have those surprises, or none if there are too many to look for.
+fn drifted(
+  bands: [Band],
+  suspects: [Suspect],
+  earlier: Totals,
+  totals: Totals,
+) -> List<(Student, i32)>? {
+  var least: Surprise = 0, greatest: Surprise = 0
+  if totals == earlier { return [] }
+  for band in bands {
+    (low, high) = band.surprises.bounds()
+    (least, greatest) = (min(least, low), max(greatest, high))
+  }
+
+  drifts = totals.drifts_from(earlier, least, greatest)
+  if drifts.is_empty() { return [] }
+  if drifts.size > most_drifts { return none }
+  parallel
+    .filled_by(bands.size, number => {
+      var shifts = List<(Student, i32)>()
+      for (at, amount) in bands[number].surprises.find(drifts) {
+        index = number * band_size + at
+        if suspects.get(suspects.partition_point(it => it.now.index < index))?.now.index != index {
+          shifts.push((student_at(bands, index), amount))
+        }
+      }
+
+      shifts
+    })
+    .flatten()
+}
+
+inline fn unpatched(bands: [Band], index: Size) -> Suspect {
+  line = line_at(bands, index)
+  Suspect { first: line, last: line, now: line }
+}
+
+inline fn line_at(bands: [Band], index: Size) -> Line {
+  band = bands.get(index / band_size) else fail Unreadable.damaged
+  at = index % band_size
+  if at >= band.incoming.size { fail Unreadable.damaged }
+  Line {
+    index,
+    incoming: i32.wrap(band.incoming.bits_at(at)),
+    surprise: i32.wrap(band.surprises.bits_at(at)),
+  }
+}
+
+fn student_at(bands: [Band], index: Size) -> Student {
+  bands[index / band_size].students.bits_at(index % band_size)
 }

@@ -1,13 +1,15 @@
 // A rated contest as the ledger keeps it, in about five bytes an entry.
 //
-// A sheet has the number of entrants, the totals, the ties and where each band starts. A band has
-// columns of its students, their incoming ratings and their surprises. A correction seldom changes
-// more than a few of those, so it saves a patch, which has new totals and then the changed lines.
+// A sheet has the totals, the number of entrants, the ties, and where each band and the watch
+// start. A band has columns of its students, their incoming ratings and their surprises.
+// Corrections seldom change more than a few of those, so they save a patch, with new totals and the
+// lines that differ.
 import ./column { Column }
-import ./curve { Surprise }
-import ./field { Rating }
+import ./curve { Fragile, Surprise }
+import ./field { Field, Rating }
+import ./marks { Marks }
 import ./names { Student }
-import ./rating { Outcome, Totals, band_size }
+import ./rating { Outcome, Totals, Watch, band_size }
 import ./store { Unreadable }
 import ./ties
 
@@ -15,15 +17,18 @@ const totals_size = 16
 const ties_start = totals_size + 4
 const line_size = 12
 
+// `patch` is empty if there's none.
 pub type Sheet {
   pub readonly size: Size,
   pub readonly totals: Totals,
-  pub readonly bytes: List<u8>,
-  pub readonly patches: List<List<u8>>,  // from the oldest on
+  bytes: List<u8>,
+  patch: List<u8>,
 }
 
-// An entrant's new numbers, by their index in the contest.
+// An entrant's numbers, by their index in the contest.
 pub data Line { index: Size, incoming: Rating, surprise: Surprise }
+
+pub data Band { students: Column, incoming: Column, surprises: Column }
 
 pub fn pack(students: [Student], tie_bits: [u8], outcome: Outcome) -> List<u8> {
   var bytes = List<u8>()
@@ -32,7 +37,7 @@ pub fn pack(students: [Student], tie_bits: [u8], outcome: Outcome) -> List<u8> {
   bytes.put_le32(u32(students.size))
   bytes.extend(tie_bits)
   (starts, band_count) = (bytes.size, students.size.ceil_div(band_size))
-  bytes.grow_by(8 * band_count, 0)
+  bytes.grow_by(8 * (band_count + 1), 0)
   for k in 0..band_count {
     bytes.store_le64(starts + 8 * k, u64(bytes.size))
     column.put_unsigned(edit bytes, students.chunk_up_to(k, band_size))
@@ -40,10 +45,28 @@ pub fn pack(students: [Student], tie_bits: [u8], outcome: Outcome) -> List<u8> {
     column.put(edit bytes, outcome.surprises.chunk_up_to(k, band_size))
   }
 
+  bytes.store_le64(starts + 8 * band_count, u64(bytes.size))
+  if outcome.watch is some(watch) {
+    counts = watch.field.counts()
+    for number in [
+      watch.top,
+      Int(watch.field.lowest),
+      counts.size,
+      watch.sums.size,
+      watch.fragile.size,
+    ] {
+      bytes.put_le32(u32.wrap(i32(number)))
+    }
+
+    column.put_unsigned(edit bytes, counts)
+    column.put(edit bytes, watch.sums)
+    column.put_unsigned(edit bytes, watch.fragile)
+  }
+
   bytes
 }
 
-// The lines have to be in the order of their bands.
+// Takes the lines in order.
 pub fn patch(totals: Totals, lines: [Line]) -> List<u8> {
   var bytes = List<u8>()
   bytes.reserve(totals_size + lines.size * line_size)
@@ -62,77 +85,141 @@ fn put_totals(edit bytes: List<u8>, totals: Totals) {
   bytes.put_le_i64(totals.bad)
 }
 
-pub fn Sheet.of(take bytes: List<u8>, take patches: List<List<u8>>) -> Sheet {
+pub fn Sheet.of(take bytes: List<u8>, take patch: List<u8>) -> Sheet {
   size = bytes.le32(totals_size) else fail Unreadable.damaged
-  newest = (patches.last() else bytes)[..]
+  newest = if patch.is_empty() { bytes[..] } else { patch[..] }
   good = newest.le_i64(0) else fail Unreadable.damaged
   bad = newest.le_i64(8) else fail Unreadable.damaged
   if good < 0 or bad < 0 or ties_start + ties.byte_count(size) > bytes.size {
     fail Unreadable.damaged
   }
 
-  Sheet { size, totals: Totals { good, bad }, bytes, patches }
+  Sheet { size, totals: Totals { good, bad }, bytes, patch }
 }
 
 pub fn Sheet.band_count(self) -> Size { @size.ceil_div(band_size) }
 
 pub fn Sheet.ties(self) -> [u8] { @bytes[ties_start..][..ties.byte_count(@size)] }
 
-// One of a band's three columns.
-fn Sheet.column(self, band: Size, which: Int) -> Column {
-  var at = @bytes.le_i64(ties_start + @ties().size + 8 * band) else fail Unreadable.damaged
-  size = min(band_size, @size - band * band_size)
-  for _ in 0..which {
-    _ = Column.read(@bytes, edit at, size) else fail Unreadable.damaged
-  }
+// Where a band starts, or after the last of those, the watch.
+fn Sheet.start(self, number: Size) -> Int {
+  start = @bytes.le_i64(ties_start + @ties().size + 8 * number) else fail Unreadable.damaged
+  if 0 <= start <= @bytes.size { start } else { fail Unreadable.damaged }
+}
 
+fn Sheet.column(self, edit at: Int, size: Int) -> Column {
+  if size < 0 { fail Unreadable.damaged }
   Column.read(@bytes, edit at, size) else fail Unreadable.damaged
 }
 
-pub fn Sheet.students(self, band: Size) -> List<Student> { @column(band, 0).unsigned() }
-
-// A band's incoming ratings and surprises.
-pub fn Sheet.numbers(self, band: Size) -> (List<Rating>, List<Surprise>) {
-  var incoming = @column(band, 1).signed(), surprises = @column(band, 2).signed()
-  first = band * band_size
-  for bytes in @patches {
-    lines = bytes.slice(totals_size, bytes.size) else fail Unreadable.damaged
-    for number in first_line_from(lines, first)..lines.size / line_size {
-      line = lines.chunk(number, line_size)
-      at = Int(line.load_le32(0)) - first
-      if not (0 <= at < incoming.size) { break }
-      (incoming[at], surprises[at]) = (i32.wrap(line.load_le32(4)), i32.wrap(line.load_le32(8)))
-    }
-  }
-
-  (incoming, surprises)
+// A band as it is without the patch.
+pub fn Sheet.band(self, number: Size) -> Band {
+  var at = @start(number)
+  size = min(band_size, @size - number * band_size)
+  students = @column(edit at, size)
+  incoming = @column(edit at, size)
+  Band { students, incoming, surprises: @column(edit at, size) }
 }
 
-fn first_line_from(lines: [u8], index: Size) -> Int {
-  var low = 0, high = if index == 0 { 0 } else { lines.size / line_size }
-  while low < high {
-    middle = (low + high) / 2
-    if lines.load_le32(middle * line_size) < index { low = middle + 1 } else { high = middle }
+// The patch's lines, in order.
+pub fn Sheet.lines(self) -> List<Line> {
+  var lines = List<Line>(), next = 0
+  lines.reserve(@patch.size / line_size)
+  for at in totals_size..=@patch.size - line_size by line_size {
+    line = @patch[at..at + line_size]
+    index = line.load_le32(0)
+    if not (next <= index < @size) { fail Unreadable.damaged }
+    lines.push(Line {
+      index,
+      incoming: i32.wrap(line.load_le32(4)),
+      surprise: i32.wrap(line.load_le32(8)),
+    })
+
+    next = Int(index) + 1
   }
 
-  low
+  lines
+}
+
+// The watch as it is without the patch.
+pub fn Sheet.watch(self) -> Watch? {
+  var at = @start(@band_count()), numbers = [i32(0); 5]
+  if at == @bytes.size { return none }
+  for edit number in numbers {
+    number = i32.wrap(@bytes.le32(at) else fail Unreadable.damaged)
+    at += 4
+  }
+
+  [top, lowest, count_size, sum_count, fragile_count] = numbers
+  field =
+    Field.of_counts(lowest, @column(edit at, count_size).unsigned()) else fail Unreadable.damaged
+  sums = @column(edit at, sum_count).signed()
+  if field.size != @size or sums.size < curve.taps or fragile_count > @size {
+    fail Unreadable.damaged
+  }
+
+  Watch { field, top, sums, fragile: @column(edit at, fragile_count).unsigned() }
 }
 
 // All of the entrants, who have to be among that many students.
 pub fn Sheet.entrants(self, student_count: Size) -> List<Student> {
   var students = List<Student>()
-  for band in 0..@band_count() { students.append(@students(band)) }
+  students.reserve_exact(@size)
+  for number in 0..@band_count() { students.append(@band(number).students.unsigned()) }
   if students.max() is some(last) and last >= student_count { fail Unreadable.damaged }
   students
 }
 
-pub fn Sheet.outcome(self) -> Outcome {
-  var outcome = Outcome { incoming: [], surprises: [], totals: @totals }
-  for band in 0..@band_count() {
-    (incoming, surprises) = @numbers(band)
-    outcome.incoming.append(incoming)
-    outcome.surprises.append(surprises)
+// The marked entrants, and their incoming ratings.
+pub fn Sheet.incoming_of(self, wanted: Marks) -> List<(Student, Rating)> {
+  var found = List<(Student, Rating)>()
+  lines = @lines()
+  for number in 0..@band_count() {
+    band = @band(number)
+    students = band.students.unsigned()
+    for at in wanted.find_in(students) {
+      index = number * band_size + at
+      rating = match lines.get(lines.partition_point(line => line.index < index)) {
+        some(line) if line.index == index => line.incoming
+        else => i32.wrap(band.incoming.bits_at(at))
+      }
+
+      found.push((students[at], rating))
+    }
   }
 
+  found
+}
+
+// The outcome with the patch applied, and no watch.
+pub fn Sheet.outcome(self) -> Outcome {
+  var incoming = List<Rating>(), surprises = List<Surprise>()
+  incoming.reserve_exact(@size)
+  surprises.reserve_exact(@size)
+  for number in 0..@band_count() {
+    band = @band(number)
+    incoming.append(band.incoming.signed())
+    surprises.append(band.surprises.signed())
+  }
+
+  for line in @lines() {
+    (incoming[line.index], surprises[line.index]) = (line.incoming, line.surprise)
+  }
+
+  Outcome { incoming, surprises, totals: @totals }
+}
+
+// The same, with a watch if the sheet has one. The watch's sums know nothing of the patched
+// entrants, so those are as fragile as can be.
+pub fn Sheet.watched_outcome(self) -> Outcome {
+  var outcome = @outcome(), watch = @watch() else return outcome
+  if not @patch.is_empty() {
+    watch.field = Field.of(outcome.incoming)
+    watch.fragile.append(@lines().map(line => curve.fragile_at(line.index)))
+    watch.fragile.sort_by_int(entrant => 8 * curve.index_of(entrant) - entrant % 8)
+    watch.fragile.dedup_by(entrant => curve.index_of(entrant))
+  }
+
+  outcome.watch = watch
   outcome
 }

@@ -12,32 +12,34 @@ fn sheet_of(drawn: [Drawn], is_large: Bool) -> (List<Student>, List<u8>, Outcome
   )
 }
 
-test "a rated contest unpacks as it was, with its patches" (
+test "a rated contest unpacks as it was, with its patch" (
   drawn: List<Drawn>,
   is_large: Bool,
   edits: List<(u16, i16)>,
 ) {
   (students, tie_bits, first) = sheet_of(drawn, is_large)
-  var outcome = copy first, patches = List<List<u8>>()
-  for changes in edits.first_items(min(students.size, 12)).chunks(4) {
-    lines = changes
-      .map(((at, n)) => Line {
-        index: students.size - 1 - Int(at) % students.size,
-        incoming: n,
-        surprise: n / 2,
-      })
-      .sorted_by(line => line.index / band_size)
-    for line in lines {
-      (outcome.incoming[line.index], outcome.surprises[line.index]) = (line.incoming, line.surprise)
+  var outcome = copy first, lines = List<Line>(), marks = Marks.new(1 << 16)
+  for (at, n) in edits.first_items(students.size) {
+    index = students.size - 1 - Int(at) % students.size
+    if lines.all(line => line.index != index) {
+      lines.push(Line { index, incoming: n, surprise: n / 2 })
+      (outcome.incoming[index], outcome.surprises[index]) = (n, n / 2)
     }
 
-    outcome.totals = Totals.of(outcome.surprises)
-    patches.push(patch(outcome.totals, lines))
+    if n % 2 == 0 { marks.set(students[index], 0) }
   }
 
-  sheet = Sheet.of(pack(students, tie_bits, first), patches)
+  outcome.totals = Totals.of(outcome.surprises)
+  sheet = Sheet.of(
+    pack(students, tie_bits, first),
+    patch(outcome.totals, lines.sorted_by(it => it.index)),
+  )
   expect (sheet.entrants(1 << 16), sheet.outcome()) == (students, outcome)
   expect sheet.ties() == tie_bits
+  expect sheet.incoming_of(marks)
+    == List
+      .filled_by(students.size, k => (students[k], outcome.incoming[k]))
+      .filter(it => marks.has(it.0))
 }
 
 test "any bytes are refused, or give students who exist" (drawn: List<Drawn>, at: u16, byte: u8) {
@@ -46,6 +48,6 @@ test "any bytes are refused, or give students who exist" (drawn: List<Drawn>, at
   bytes[Int(at) % bytes.size] = byte
   sheet = Sheet.of(bytes, []) catch Unreadable(_) { return }
   entrants = sheet.entrants(60_000) catch Unreadable(_) { return }
-  found = sheet.outcome() catch Unreadable(_) { return }
+  found = sheet.watched_outcome() catch Unreadable(_) { return }
   expect entrants.all(student => student < 60_000) and found.incoming.size == entrants.size
 }

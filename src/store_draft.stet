@@ -5,7 +5,7 @@ part of store
 const write_bytes = 512 << 10
 
 // A part with its checksum, which any thread can work out.
-pub type Sealed { bytes: List<u8>, checksum: u32 }
+pub type Sealed { pub readonly bytes: List<u8>, checksum: u32 }
 
 pub fn Sealed.of(take bytes: List<u8>) -> Sealed {
   Sealed { checksum: crc.crc32c(0, bytes), bytes }

@@ -61,6 +61,27 @@ pub simd fn places(ties: [u8], start: Size, end: Size) -> List<HalfPlaces> {
   places
 }
 
+// The places of the entrants at these indexes, which rise.
+pub fn places_at(ties: [u8], indexes: [Size]) -> List<HalfPlaces> {
+  var end = 0, place: HalfPlaces = 0
+  indexes.map(index => {
+    if index >= end {
+      (at, k) = (index / 8, index % 8)
+      (own, next) = (own_starts[ties[at]][k], next_starts[ties[at]][k])
+      start = if own == elsewhere { last_start(ties[..at]) } else { 8 * at + own }
+      end = if next == elsewhere {
+        8 * (at + 1) + first_start(ties[at + 1..])
+      } else {
+        8 * at + next
+      }
+
+      place = HalfPlaces(start + 1 + end)
+    }
+
+    place
+  })
+}
+
 fn last_start(ties: [u8]) -> Int {
   at = ties.find_last_where(byte => byte != 0xff) else return 0
   8 * at + 7 - (~ties[at]).leading_zeros()

@@ -21,4 +21,7 @@ test "any stretch of places depends only on who is ahead and who is level" (
   start = Int(from) % (ranks.size + 1) / 8 * 8
   end = min(start + count, ranks.size)
   expect places(of(ranks), start, end) == plain[start..end]
+
+  indexes = List.filled_by(ranks.size, k => Size(k)).filter(k => k % (1 + count % 9) == 0)
+  expect places_at(of(ranks), indexes) == indexes.map(k => plain[k])
 }

@@ -144,3 +144,50 @@ pub simd fn Column.find(self, wanted: [(i32, i32)]) -> List<(Int, i32)> {
 
   found
 }
+
+// How many numbers go through each pass of `find_in_set` together.
+const block_size = 8 * lanes
+
+// The indexes of the numbers whose bits are set in `set`. Returns none unless all are below
+// `limit`.
+pub simd fn Column.find_in_set(self, set: [u32], limit: Size) -> List<Int>? {
+  require limit <= 32 * set.size
+
+  var found = List<Int>(), numbers = [u32(0); block_size], words = [u32(0); block_size]
+  var offsets = [u32(0); block_size], greatest = [u32(0); lanes]
+  (rows, last_word) = (@size / lanes, u32.wrap(max(set.size - 1, 0)))
+  if set.is_empty() and @size > 0 { return none }
+  for first in 0..rows by block_size / lanes {
+    count = min(block_size / lanes, rows - first)
+    for ahead in 0..count * @width by 32 { @words.prefetch(((first + 32) * @width + ahead) * 2) }
+    for r in 0..count {
+      row = @row(first + r)
+      for k in 0..lanes {
+        greatest[k] = max(greatest[k], row[k])
+        (numbers[r * lanes + k], offsets[r * lanes + k]) = (row[k], min(row[k] / 32, last_word))
+      }
+    }
+
+    for r in 0..count {
+      for k in 0..lanes { words[r * lanes + k] = set[offsets[r * lanes + k]] }
+    }
+
+    for r in 0..count {
+      var matches =
+        masks.bitmask_x16(k => (words[r * lanes + k] >> (numbers[r * lanes + k] % 32)) & 1 != 0)
+      while matches != 0 {
+        found.push((first + r) * lanes + matches.trailing_zeros())
+        matches &= matches - 1
+      }
+    }
+  }
+
+  if rows > 0 and greatest.any(number => number >= limit) { return none }
+  for index in rows * lanes..@size {
+    number = @bits_at(index)
+    if number >= limit { return none }
+    if (set[number / 32] >> (number % 32)) & 1 != 0 { found.push(index) }
+  }
+
+  found
+}

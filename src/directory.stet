@@ -33,10 +33,14 @@ fn pack_page(names: Names) -> List<u8> {
 // The rest of name k is text[bounds[k]..bounds[k + 1]].
 type Page { shared: [u8], bounds: List<Int>, text: [u8] }
 
+fn Directory.shared_start(self, number: Size) -> [u8] {
+  size = @pages[number].le32(0) else fail Unreadable.damaged
+  @pages[number].slice(4, 4 + Int(size)) else fail Unreadable.damaged
+}
+
 fn Directory.page(self, number: Size) -> Page {
-  bytes = @pages[number][..]
-  var at = 4 + Int(bytes.le32(0) else fail Unreadable.damaged)
-  shared = bytes.slice(4, at) else fail Unreadable.damaged
+  (bytes, shared) = (@pages[number][..], @shared_start(number))
+  var at = 4 + shared.size
   count = min(page_size, @size - number * page_size)
   sizes = (Column.read(bytes, edit at, count) else fail Unreadable.damaged).unsigned()
   var bounds = List.filled(count + 1, 0), end = 0
@@ -85,11 +89,14 @@ pub fn Directory.find(self, names: Names) -> List<Student?> {
 
 // Takes names in order. Returns the index of each that's on the page, and its index there.
 fn Directory.find_on_page(self, number: Size, wanted: Names) -> List<(Int, Int)> {
+  shared = @shared_start(number)
+  first = first_where(0, wanted.size(), index => not wanted.name(index).less(shared))
+  end = first_where(first, wanted.size(), index => not wanted.name(index).starts_with(shared))
+  if first == end { return [] }
+
   page = @page(number)
   count = page.bounds.size - 1
   var pairs = List<(Int, Int)>()
-  first = first_where(0, wanted.size(), index => not wanted.name(index).less(page.shared))
-  end = first_where(first, wanted.size(), index => not wanted.name(index).starts_with(page.shared))
   skipped = page.shared.size
   if number * page_size + count > @sorted_count {
     for k in 0..count {
@@ -104,14 +111,7 @@ fn Directory.find_on_page(self, number: Size, wanted: Names) -> List<(Int, Int)>
   var k = 0
   for index in start..end {
     rest = wanted.name(index)[skipped..]
-
-    // The next name is usually not far after the last.
-    var reach = 16
-    while k + reach < count and page.rest(k + reach).less(rest) {
-      (k, reach) = (k + reach, 2 * reach)
-    }
-
-    k = first_where(k, min(k + reach, count), other => not page.rest(other).less(rest))
+    k = gallop(k, count, other => not page.rest(other).less(rest))
     if k == count { break }
     if page.rest(k) == rest { pairs.push((index, k)) }
   }
@@ -128,6 +128,13 @@ inline fn first_where(start: Int, end: Int, test: fn(Int) -> Bool) -> Int {
   }
 
   low
+}
+
+// The same, for an answer that's usually near the start.
+pub inline fn gallop(start: Int, end: Int, test: fn(Int) -> Bool) -> Int {
+  var low = start, reach = 1
+  while low + reach < end and not test(low + reach) { (low, reach) = (low + reach, 2 * reach) }
+  first_where(low, min(low + reach, end), test)
 }
 
 // Adds students. Returns the first page that has changed.

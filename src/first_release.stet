@@ -4,6 +4,10 @@ part of ledger
 
 data Contents { names: List<u8>, history: List<Packed>, latest: Ratings }
 
+// Every student's rating, and how many contests it comes from.
+pub type Ratings { values: List<Rating> = [], contest_counts: List<u32> = [] }
+  where values.size == contest_counts.size
+
 Contents is Bytes { is_saved = true }
 Ratings is Bytes
 
@@ -27,7 +31,13 @@ fn Contents.student_names(self) -> Names {
 
 fn Contents.list(self) -> List<List<u8>> {
   names = @student_names()
-  @latest.list(names, names.order())
+  if names.size() != @latest.values.size { fail Unreadable.damaged }
+  standings = List.filled_by(names.size(), k => Standing {
+    rating: @latest.values[k],
+    contest_count: @latest.contest_counts[k],
+  })
+
+  list_of(names, names.order(), standings)
 }
 
 fn Contents.into_image(take self) -> List<u8> {

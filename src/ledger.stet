@@ -1,15 +1,15 @@
 // A judge's whole history: its students, its contests and the ratings that came of them.
-part correction, first_release, writing
+part correction, edits, first_release, writing
 
 import bytes { Bytes }
 import crc
 import parallel
 import time { Date }
 import sorted/numbers
-import ./column { Column }
 import ./contest { Contest }
 import ./directory { Directory, page_size }
 import ./field { Rating }
+import ./latest { Latest, Standing }
 import ./marks { Marks }
 import ./names { Names, Student }
 import ./packed { Packed }
@@ -39,28 +39,14 @@ Catalog is Bytes { is_saved = true }
 // A contest. If it shares a student with an earlier one, it has a later round.
 data Slot { name: Text, date: Date, round: Size, sheet: Part, patch: Part? = none }
 
-// A patch to the ratings has lines of a student, their rating and their count of contests.
-const rating_line_size = 12
-
 // The contests' sheets are read only as a correction reaches them.
 pub type Ledger {
   store: Store,
   catalog: Catalog,
   directory: Directory,
-  latest: Ratings,
+  latest: Latest,
   // the file that a rewritten store will replace, which is kept for its lock
   replaced: Source? = none,
-}
-
-// Every student's rating, and how many contests it comes from.
-pub type Ratings { values: List<Rating> = [], contest_counts: List<u32> = [] }
-  where values.size == contest_counts.size
-
-// Takes all of the students, in the order of their names. One who is in no contest has no rating.
-fn Ratings.list(self, names: Names, take order: List<Student>) -> List<List<u8>> {
-  if order.size > @values.size { fail Unreadable.damaged }
-  if @contest_counts.has(0) { order.retain(student => @contest_counts[student] > 0) }
-  report.ratings(names, order, @values)
 }
 
 // The list of a saved ledger's ratings, in parts.
@@ -71,8 +57,15 @@ pub fn list(path: Path) -> List<List<u8>> {
   saved.unlock()
   var ledger = Ledger.of(saved)
   ledger.store.check_rest()
-  names = ledger.directory.names_of(directory.everyone(ledger.directory.size))
-  ledger.latest.list(names, ledger.directory.order(names))
+  everyone = directory.everyone(ledger.directory.size)
+  names = ledger.directory.names_of(everyone)
+  list_of(names, ledger.directory.order(names), ledger.latest.of(everyone))
+}
+
+// Takes all of the students, in the order of their names, and leaves out those who have no rating.
+fn list_of(names: Names, take order: List<Student>, standings: [Standing]) -> List<List<u8>> {
+  order.retain(student => standings[student].shown() is not none)
+  report.ratings(names, order, standings.map(standing => standing.rating))
 }
 
 // Other changes wait until the ledger has been saved or dropped.
@@ -109,36 +102,8 @@ fn Ledger.of(take store: Store) -> Ledger {
   var pages = store.read(catalog.name_pages + catalog.rating_pages + catalog.rating_patches)
   var rating_pages = pages.split_off(catalog.name_pages.size)
   patches = rating_pages.split_off(catalog.rating_pages.size)
-  latest = Ratings.unpack(size, sorted_count, rating_pages, patches)
+  latest = Latest { paged_count: sorted_count, pages: rating_pages, patches }
   Ledger { store, catalog, directory: Directory { size, sorted_count, pages }, latest }
-}
-
-fn Ratings.unpack(
-  size: Size,
-  first_count: Size,
-  pages: [List<u8>],
-  patches: [List<u8>],
-) -> Ratings {
-  var values = List<Rating>.filled(size, 0), counts = List<u32>.filled(size, 0)
-  parallel.each_index(pages.size, k => {
-    var at = 0
-    count = min(page_size, first_count - k * page_size)
-    own_values = Column.read(pages[k], edit at, count) else fail Unreadable.damaged
-    own_counts = Column.read(pages[k], edit at, count) else fail Unreadable.damaged
-    values.chunk_up_to(k, page_size)[..count].copy_from(own_values.signed())
-    counts.chunk_up_to(k, page_size)[..count].copy_from(own_counts.unsigned())
-  })
-
-  values[first_count..].fill(rating.newcomer)
-  for patch in patches {
-    for line in patch.chunks(rating_line_size) {
-      if line.size < rating_line_size or line.load_le32(0) >= size { fail Unreadable.damaged }
-      student = line.load_le32(0)
-      (values[student], counts[student]) = (i32.wrap(line.load_le32(4)), line.load_le32(8))
-    }
-  }
-
-  Ratings { values, contest_counts: counts }
 }
 
 // Checks the rest of the file for damage, and makes the corrections durable.
@@ -153,20 +118,28 @@ pub fn Ledger.save(take self, path: Path) {
 
 // The sheets of the contests at these indexes in the history.
 fn Ledger.sheets(edit self, indexes: [Int]) -> List<Sheet> {
-  var parts = List<Part>(), sheets = List<Sheet>()
-  for index in reverse indexes {
-    slot = @catalog.history[index]
-    parts.push(slot.sheet)
-    if slot.patch is some(patch) { parts.push(patch) }
-  }
+  @sheets_of(indexes, @store.read(@parts_of(indexes)))
+}
 
-  var found = @store.read(parts)
+fn Ledger.parts_of(self, indexes: [Int]) -> List<Part> {
+  var parts = List<Part>()
   for index in indexes {
-    patch = if @catalog.history[index].patch is none { [] } else { found.remove(found.size - 1) }
-    sheets.push(Sheet.of(found.remove(found.size - 1), patch))
+    parts.push(@catalog.history[index].sheet)
+    if @catalog.history[index].patch is some(patch) { parts.push(patch) }
   }
 
-  sheets
+  parts
+}
+
+// Takes the bytes of those parts.
+fn Ledger.sheets_of(self, indexes: [Int], take parts: List<List<u8>>) -> List<Sheet> {
+  var at = 0
+  indexes.map(index => {
+    bytes = parts[at].take()
+    has_patch = @catalog.history[index].patch is not none
+    at += 1 + Int(has_patch)
+    Sheet.of(bytes, if has_patch { parts[at - 1].take() } else { [] })
+  })
 }
 
 fn Ledger.records(edit self, indexes: [Int]) -> List<Record> {

@@ -58,15 +58,13 @@ pub simd fn Curve.level_from(self, earlier_sums: [i32]) -> Level? {
   require earlier_sums.size == @sums.size
 
   earlier = interpolate(earlier_sums)
-  for level in reverse 0..level_count {
-    var excess: u32 = 0
-    for k in 0..earlier.size {
-      (was, now) = (earlier[k], @estimates[k])
-      excess |= less(max(was, now) - min(was, now), @play(was, level))
-    }
-
-    if excess == 0 { return level }
+  var level = level_count - 1, row = 0
+  while row < earlier.size / lanes {
+    (was, now) = (earlier.chunk(row, lanes), @estimates.chunk(row, lanes))
+    too_far =
+      masks.bitmask_x16(k => max(was[k], now[k]) - min(was[k], now[k]) > @play(was[k], level))
+    if too_far == 0 { row += 1 } else if level == 0 { return none } else { level -= 1 }
   }
 
-  none
+  level
 }

@@ -1,82 +1,93 @@
 // A number for each of some students, with a quick way to find those among a contest's entrants.
-import masks
+import ./column { Column }
 import ./names { Student }
 import ./store { Unreadable }
 
-// How many entrants are tested with one branch.
-const group_size = 16
+// An empty slot has the key 0, and any other has 1 more than a student.
+data Slot { key: u32 = 0, value: i32 = 0 }
 
-// A student who isn't marked has the value 0. The flags are a quarter of the values' size, so
-// they're likelier to be in the cache.
-pub type Marks { values: List<i32>, flags: List<u8>, pub readonly count: Int = 0 }
+// `bits` has one for each student, which is set if they're marked. The slots are a hash table with
+// open addressing, which is at least half empty. A student keeps their slot, with the value 0, once
+// they're no longer marked. It's all small enough to stay in the cache.
+pub type Marks {
+  bits: List<u32>,
+  slots: List<Slot> = List.filled(64, Slot {}),
+  used: Size = 0,
+  pub readonly student_count: Size,
+  pub readonly count: Int = 0,
+}
 
 pub fn Marks.new(student_count: Size) -> Marks {
-  Marks { values: List.filled(student_count, 0), flags: List.filled(student_count, 0) }
+  Marks { bits: List.filled(student_count.ceil_div(32), 0), student_count }
 }
 
-pub fn Marks.student_count(self) -> Size { @flags.size }
+pub inline fn Marks.has(self, student: Student) -> Bool {
+  (@bits[student / 32] >> (student % 32)) & 1 != 0
+}
 
-pub inline fn Marks.has(self, student: Student) -> Bool { @flags[student] != 0 }
+// It's 0 for a student who isn't marked.
+pub inline fn Marks.of(self, student: Student) -> i32 {
+  if @has(student) { @slots[@slot_of(student)].value } else { 0 }
+}
 
-pub inline fn Marks.of(self, student: Student) -> i32 { @values[student] }
-
-pub inline fn Marks.set(edit self, student: Student, value: i32) { @put(student, value, 1) }
-
-pub inline fn Marks.clear(edit self, student: Student) { @put(student, 0, 0) }
+pub fn Marks.set(edit self, student: Student, value: i32) {
+  @slots[@claim_slot(student)].value = value
+  @flag(student, true)
+}
 
 // The student is then marked if their value isn't 0.
-pub inline fn Marks.add(edit self, student: Student, amount: i32) {
-  value = @values[student] + amount
-  @put(student, value, u8(value != 0))
+pub fn Marks.add(edit self, student: Student, amount: i32) {
+  at = @claim_slot(student)
+  @slots[at].value += amount
+  @flag(student, @slots[at].value != 0)
 }
 
-inline fn Marks.put(edit self, student: Student, value: i32, flag: u8) {
-  @count += Int(flag) - @flags[student]
-  (@values[student], @flags[student]) = (value, flag)
+inline fn Marks.flag(edit self, student: Student, is_marked: Bool) {
+  flipped = u32(is_marked != @has(student))
+  @count += Int(is_marked) - Int(@has(student))
+  @bits[student / 32] ^= flipped << (student % 32)
 }
 
-// The indexes of the marked entrants. They come from a ledger, so they may not be students at all.
-pub fn Marks.find_in(self, entrants: [Student]) -> List<Int> {
-  var found = List<Int>(), at = 0
-  flags = @flags[..]
-  while at < entrants.size {
-    if at + group_size <= entrants.size {
-      group = entrants[at..at + group_size]
-      var any_flag: u8 = 0
-      for k in 0..group_size { any_flag |= flags.get(group[k]) else fail Unreadable.damaged }
-      if any_flag == 0 {
-        at += group_size
-        continue
-      }
-    }
-
-    end = min(at + group_size, entrants.size)
-    for k in at..end {
-      if (flags.get(entrants[k]) else fail Unreadable.damaged) != 0 { found.push(k) }
-    }
-
-    at = end
+// The student's slot, or else the empty one where they belong.
+inline fn Marks.slot_of(self, student: Student) -> Int {
+  var at = Int((u64(student) *% 0x9e37_79b9_7f4a_7c15).mul_high(u64(@slots.size)))
+  while (@slots[at].key != 0) & (@slots[at].key != student + 1) {
+    at = (at + 1) & (@slots.size - 1)
   }
 
-  found
+  at
 }
 
-// The students who are marked here or there, in order.
-pub simd fn Marks.union(self, other: Marks) -> List<Student> {
-  var students = List<Student>(), at = 0
-  while at + 32 <= @flags.size {
-    (own, others) = (@flags[at..at + 32], other.flags[at..at + 32])
-    var marked = masks.bitmask_x32(k => own[k] | others[k] != 0)
+inline fn Marks.claim_slot(edit self, student: Student) -> Int {
+  if 2 * @used >= @slots.size { @reserve(@used) }
+  at = @slot_of(student)
+  @used += Int(@slots[at].key == 0)
+  @slots[at].key = student + 1
+  at
+}
+
+// Makes room for that many more students.
+pub fn Marks.reserve(edit self, more: Size) {
+  if 2 * (@used + more) <= @slots.size { return }
+  for slot in take replace(edit @slots, List.filled(2 << (@used + more).bit_width(), Slot {})) {
+    if slot.key != 0 { @slots[@slot_of(slot.key - 1)] = slot }
+  }
+}
+
+// The indexes of the marked entrants.
+pub fn Marks.find_in(self, entrants: Column) -> List<Int> {
+  entrants.find_in_set(@bits, @student_count) else fail Unreadable.damaged
+}
+
+// The marked students, in order.
+pub fn Marks.students(self) -> List<Student> {
+  var students = List<Student>()
+  for at, word in @bits {
+    var marked = word
     while marked != 0 {
-      students.push(Student(at + marked.trailing_zeros()))
+      students.push(Student(32 * at + marked.trailing_zeros()))
       marked &= marked - 1
     }
-
-    at += 32
-  }
-
-  for student in at..@flags.size {
-    if @flags[student] | other.flags[student] != 0 { students.push(Student(student)) }
   }
 
   students

@@ -2,22 +2,31 @@ test "the marked students are those whose amounts don't add up to 0" (
   amounts: List<(u8, Bool)>,
   entrants: List<u8>,
 ) {
-  var marks = Marks.new(100), other = Marks.new(100), plain = List.filled(100, 0)
+  var marks = Marks.new(100), plain = List.filled(100, 0)
   for (student, is_gain) in amounts {
     marks.add(student % 100, if is_gain { 1 } else { -1 })
     plain[student % 100] += if is_gain { 1 } else { -1 }
   }
 
-  other.set(99, 0)
   everyone = List.filled_by(100, k => Student(k))
   expect marks.count == plain.count(sum => sum != 0)
-  expect marks.union(other) == everyone.filter(student => plain[student] != 0 or student == 99)
+  expect marks.students() == everyone.filter(student => plain[student] != 0)
 
-  students = entrants.map(student => Student(student % 100)).repeat(3)
-  expect marks.find_in(students)
+  students = entrants.map(student => Student(student % 100)).repeat(7)
+  expect found_in(marks, students)
     == List.filled_by(students.size, k => k).filter(k => plain[students[k]] != 0)
+  expect everyone.map(student => Int(marks.of(student))) == plain
+}
+
+fn found_in(marks: Marks, students: [Student]) -> List<Int> {
+  var bytes = List<u8>(), at = 0
+  column.put_unsigned(edit bytes, students)
+  marks.find_in(Column.read(bytes, edit at, students.size) else panic("it was just written"))
 }
 
 test "an entrant who doesn't exist is damage" {
-  expect Marks.new(9).find_in(List.filled(each(1, 16), 9)) fails Unreadable.damaged
+  expect found_in(
+    Marks.new(each(0, 9)),
+    List.filled(each(1, 16), each(9, 99)),
+  ) fails Unreadable.damaged
 }

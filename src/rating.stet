@@ -73,7 +73,11 @@ pub fn Outcome.of(take incoming: List<Rating>, places: [HalfPlaces]) -> Outcome 
   Outcome { incoming, surprises, totals, watch }
 }
 
-pub fn Outcome.outgoing(self) -> List<Rating> { @totals.outgoing(@incoming, @surprises) }
+pub fn Outcome.outgoing(self) -> List<Rating> {
+  var ratings = copy @incoming
+  @each_change((at, change) => { ratings[at] += change })
+  ratings
+}
 
 fn small_surprises(incoming: [Rating], places: [HalfPlaces]) -> List<Surprise> {
   if incoming.is_empty() { return [] }
@@ -167,15 +171,21 @@ inline fn scale(above: Int, below: Int, last: Int, visit: fn(Int, i32)) {
   }
 }
 
-fn Totals.outgoing(self, incoming: [Rating], surprises: [Surprise]) -> List<Rating> {
-  require incoming.size == surprises.size
+pub fn Outcome.changes(self) -> List<i32> {
+  var changes = List<i32>.filled(@surprises.size, 0)
+  @each_change((at, change) => { changes[at] = change })
+  changes
+}
 
-  if surprises.size < least_for_survey {
-    return List.filled_by(surprises.size, i => Rating(incoming[i] + @change(surprises[i])))
+// Visits each entrant's index, and how far their rating moves.
+pub inline fn Outcome.each_change(self, visit: fn(Int, i32)) {
+  if @surprises.size < least_for_survey {
+    for at, surprise in @surprises { visit(at, i32(@totals.change(surprise))) }
+    return
   }
 
-  (least, greatest) = field.extremes(surprises)
+  (least, greatest) = field.extremes(@surprises)
   first = min(least, 0)
-  changes = @changes(first, max(greatest, 0))
-  List.filled_by(surprises.size, i => incoming[i] + changes[Int(surprises[i]) - first])
+  changes = @totals.changes(first, max(greatest, 0))
+  for at, surprise in @surprises { visit(at, changes[Int(surprise) - first]) }
 }

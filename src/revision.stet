@@ -28,14 +28,16 @@ data Move { index: Size, amount: i32 }
 pub fn revise(saved: Sheet, shifted: Marks) -> Revision? {
   moves = parallel
     .filled_by(saved.band_count(), number => {
-      students = saved.band(number).students.unsigned()
-      shifted.find_in(students)
-        .map(at => Move { index: number * band_size + at, amount: shifted.of(students[at]) })
+      students = saved.band(number).students
+      shifted.find_in(students).map(at => Move {
+        index: number * band_size + at,
+        amount: shifted.of(students.bits_at(at)),
+      })
     })
     .flatten()
 
   if moves.is_empty() { return none }
-  patched(saved, moves) else rated_afresh(saved, moves, shifted.student_count())
+  patched(saved, moves) else rated_afresh(saved, moves, shifted.student_count)
 }
 
 fn rated_afresh(saved: Sheet, moves: [Move], student_count: Size) -> Revision {
@@ -45,11 +47,10 @@ fn rated_afresh(saved: Sheet, moves: [Move], student_count: Size) -> Revision {
   after = Outcome.of(incoming, ties.places(saved.ties(), 0, saved.size))
 
   students = saved.entrants(student_count)
-  (was, now) = (before.outgoing(), after.outgoing())
-  for at, student in students {
-    shift = (now[at] - after.incoming[at]) - (was[at] - before.incoming[at])
-    if shift != 0 { shifts.push((student, shift)) }
-  }
+  was = before.changes()
+  after.each_change((at, change) => {
+    if change != was[at] { shifts.push((students[at], change - was[at])) }
+  })
 
   Revision { part: Sealed.of(sheet.pack(students, saved.ties(), after)), is_patch: false, shifts }
 }

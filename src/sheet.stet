@@ -176,15 +176,14 @@ pub fn Sheet.incoming_of(self, wanted: Marks) -> List<(Student, Rating)> {
   lines = @lines()
   for number in 0..@band_count() {
     band = @band(number)
-    students = band.students.unsigned()
-    for at in wanted.find_in(students) {
+    for at in wanted.find_in(band.students) {
       index = number * band_size + at
       rating = match lines.get(lines.partition_point(line => line.index < index)) {
         some(line) if line.index == index => line.incoming
         else => i32.wrap(band.incoming.bits_at(at))
       }
 
-      found.push((students[at], rating))
+      found.push((band.students.bits_at(at), rating))
     }
   }
 

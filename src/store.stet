@@ -91,6 +91,13 @@ fn Source.read(self, at: Int, size: Int) -> List<u8> {
   }
 }
 
+fn Source.read_into(self, at: Int, edit bytes: [u8]) {
+  match self {
+    :file(file) => if file.read_at(at, edit bytes) < bytes.size { fail Unreadable.damaged }
+    :image(image) => bytes.copy_from(image[at..at + bytes.size])
+  }
+}
+
 pub fn Store.of(take source: Source) -> Store {
   header = source.header()
   (start, size) = (header.load_le64(20), header.load_le64(28))
@@ -164,50 +171,91 @@ pub fn Store.is_worn(self) -> Bool {
     or (@source is :file(file) and file_details.metadata_of(file).links > 1)
 }
 
-// Returns the parts' bytes, once their checksums have been checked.
+// Returns the parts' bytes, once their checksums have been checked. It reads them on all cores.
 pub fn Store.read(edit self, parts: [Part]) -> List<List<u8>> {
-  wanted = List.filled_by(parts.size, k => (parts[k], k)).sorted_by(it => it.0)
-  var found = List<List<u8>>.filled(parts.size, []), k = 0
-  for bytes in take @read_sorted(wanted.map(it => it.0), true) {
-    found[wanted[k].1] = bytes
-    k += 1
+  sorted = @mark_checked(parts)
+  var found = List<List<u8>>()
+  for some_found in take cores.map(@jobs(sorted, job_bytes), job => @read_job(job)) {
+    found.append(some_found)
   }
 
+  in_order_of(parts, found)
+}
+
+// The same, on this thread alone.
+pub fn Store.read_here(edit self, parts: [Part]) -> List<List<u8>> {
+  sorted = @mark_checked(parts)
+  in_order_of(parts, @read_job(sorted))
+}
+
+// Returns the parts in order. If one then turns out to be damaged, the whole command fails.
+fn Store.mark_checked(edit self, parts: [Part]) -> List<Part> {
+  for part in parts {
+    edit is_checked = @is_checked.get(part) else fail Unreadable.damaged
+    is_checked = true
+  }
+
+  parts.sorted()
+}
+
+// Takes the bytes of the parts, sorted by their numbers.
+fn in_order_of(parts: [Part], take sorted: List<List<u8>>) -> List<List<u8>> {
+  var found = List<List<u8>>.filled(parts.size, [])
+  for k, index in parts.sorted_indexes((a, b) => a < b) { found[index] = sorted[k].take() }
   found
 }
 
-// Checks every part that hasn't been read, so that damage anywhere in the file is noticed.
-pub fn Store.check_rest(edit self) {
-  _ = @read_sorted(
-    List.filled_by(@is_checked.size, part => Part(part)).filter(part => not @is_checked[part]),
-    false,
-  )
-}
+// Cuts the parts into groups of about that many bytes.
+fn Store.jobs(self, parts: [Part], wanted: Int) -> List<[Part]> {
+  from parts
 
-fn Store.read_sorted(edit self, parts: [Part], keeps: Bool) -> List<List<u8>> {
   var jobs = List<[Part]>(), first = 0, size = 0
   for k, part in parts {
-    size += @size_of(part)
-    if size >= job_bytes or k == parts.size - 1 {
+    size += @starts[part + 1] - @starts[part]
+    if size >= wanted or k == parts.size - 1 {
       jobs.push(parts[first..k + 1])
       (first, size) = (k + 1, 0)
     }
   }
 
-  var found = List<List<u8>>()
-  for some_found in take cores.map(jobs, job => @read_job(job, keeps)) { found.append(some_found) }
-  for part in parts { @is_checked[part] = true }
-  found
+  jobs
 }
 
-fn Store.read_job(self, parts: [Part], keeps: Bool) -> List<List<u8>> {
+// Checks every part that hasn't been read, so that damage anywhere in the file is noticed.
+pub fn Store.check_rest(edit self) {
+  rest = List.filled_by(@is_checked.size, part => Part(part)).filter(part => not @is_checked[part])
+  _ = cores.map(@jobs(rest, 8 * job_bytes), job => @check_job(job))
+  @is_checked.fill(true)
+}
+
+// The file goes through a buffer that stays in the cache.
+fn Store.check_job(self, parts: [Part]) {
+  end = @starts[parts[parts.size - 1] + 1]
+  var buffer = List<u8>.filled(min(job_bytes, end - @starts[parts[0]]), 0), held = (0, 0)
+  for part in parts {
+    var at = @starts[part], checksum: u32 = 0
+    while at < @starts[part + 1] {
+      if at >= held.1 {
+        held = (at, min(at + buffer.size, end))
+        @source.read_into(at, edit buffer[..held.1 - at])
+      }
+
+      upto = min(held.1, @starts[part + 1])
+      (checksum, at) = (crc.crc32c(checksum, buffer[at - held.0..upto - held.0]), upto)
+    }
+
+    if checksum != @draft.table.checksums[part] { fail Unreadable.damaged }
+  }
+}
+
+fn Store.read_job(self, parts: [Part]) -> List<List<u8>> {
   var found = List<List<u8>>(), first = 0
   while first < parts.size {
     // It's quicker to copy a small part out of a larger read, and to skip a small gap.
     var last = first
     while last + 1 < parts.size
         and @starts[parts[last + 1]] - @starts[parts[last] + 1] < small_part
-        and (not keeps or max(@size_of(parts[last]), @size_of(parts[last + 1])) < small_part) {
+        and max(@size_of(parts[last]), @size_of(parts[last + 1])) < small_part {
       last += 1
     }
 
@@ -216,10 +264,10 @@ fn Store.read_job(self, parts: [Part], keeps: Bool) -> List<List<u8>> {
     for part in parts[first..last + 1] {
       bytes = chunk[@starts[part] - start..@starts[part + 1] - start]
       if crc.crc32c(0, bytes) != @draft.table.checksums[part] { fail Unreadable.damaged }
-      if keeps and last > first { found.push(bytes) }
+      if last > first { found.push(bytes) }
     }
 
-    if keeps and last == first { found.push(chunk) }
+    if last == first { found.push(chunk) }
     first = last + 1
   }
 

@@ -97,10 +97,8 @@ fn Writer.step(edit self, edit draft: Draft) -> Bool {
   }
 
   rating_pages = parallel.map(@order.chunks(page_size).list(), students => {
-    var page = List<u8>()
-    column.put(edit page, students.map(student => @replay.ratings[student]))
-    column.put_unsigned(edit page, students.map(student => @contest_counts[student]))
-    page
+    ratings = students.map(student => @replay.ratings[student])
+    latest.pack_page(ratings, students.map(student => @contest_counts[student]))
   })
 
   @slots.sort_by_int(slot => slot.0)

@@ -1,0 +1,235 @@
+// Turns a command into edits of the history, and finds the ratings that they start from.
+part of ledger
+
+pub type Refusal = unknown_contest(Text) | not_an_entrant(Text)
+
+// Each contest replaces the one with its name, or is added if there's none.
+pub fn Ledger.correct(edit self, take standings: Standings) -> Report {
+  Standings { contests, names } = take standings
+  numbers = @enroll(names)
+  history = @catalog.history[..]
+  index_of = Map.of_pairs(List.filled_by(history.size, i => (history[i].name[..], i)))
+  indexes = contests.map(contest => index_of.get(contest.name))
+
+  var known = @replaced(indexes.filter_map(index => index).reversed()), edits = List<Edit>()
+  for k, given in take contests {
+    var contest = given
+    contest.renumber(numbers)
+    edits.append(edits_for(contest, if indexes[k] is none { none } else { known.pop() }))
+  }
+
+  @apply(edits)
+}
+
+// Removes the students from a contest.
+pub fn Ledger.disqualify(edit self, contest_name: Str, student_names: [Text]) -> Report {
+  edits = @disqualification(contest_name, student_names) catch Refusal(refusal) {
+    @store.check_rest()
+    fail refusal
+  }
+
+  @apply(edits)
+}
+
+fn Ledger.disqualification(edit self, contest_name: Str, student_names: [Text]) -> List<Edit> {
+  index = @catalog.history.find_where(slot => slot.name == contest_name)
+    else fail Refusal.unknown_contest(contest_name)
+  replaced = @replaced([index]).remove(0)
+  names = Set.of(student_names).keys()
+  var removed = List<Student>()
+  for k, found in @directory.find(Names.of(names)) {
+    student = found else fail Refusal.not_an_entrant(names[k])
+    if not replaced.contest.students.has(student) { fail Refusal.not_an_entrant(names[k]) }
+    removed.push(student)
+  }
+
+  edits_for(replaced.contest.without(removed), replaced)
+}
+
+// Returns each name's student, who is added if there's none.
+fn Ledger.enroll(edit self, names: Names) -> List<Student> {
+  var added = Names.new(), students = List<Student>()
+  for k, found in @directory.find(names) {
+    students.push(found else Student(@directory.size + added.size()))
+    if found is none { added.push_from(names, k) }
+  }
+
+  if added.size() == 0 { return students }
+  first = @directory.extend(added)
+  pages = add_all(edit @store.draft, @directory.pages[first..])
+  @catalog.name_pages.replace_range(first, @catalog.name_pages.size, pages)
+  @catalog.student_count = @directory.size
+  students
+}
+
+// A saved contest that's being replaced, and its index in the history.
+type Replaced { index: Int, contest: Contest, outcome: Outcome }
+
+fn Ledger.replaced(edit self, indexes: [Int]) -> List<Replaced> {
+  var found = List<Replaced>()
+  for k, record in take @records(indexes) {
+    Record { contest, outcome } = take record
+    found.push(Replaced {
+      index: indexes[k],
+      contest,
+      outcome: take outcome else panic("it was rated"),
+    })
+  }
+
+  found
+}
+
+// What happens at one point in the history: a saved contest goes, a new one comes, or both.
+type Edit {
+  replaced: Replaced? = none,
+  contest: Contest? = none,
+  moved_outcome: Outcome? = none,  // the saved one, if the contest has only changed its date
+
+  // What the history had at this point before the correction.
+  earlier: List<Rating> = [],          // the new contest's entrants' ratings
+  earlier_changes: List<i32> = [],     // what the saved contest did to those, if anything
+  joined: List<Int> = [],              // the indexes of the entrants who weren't in it
+  dropped: List<(Student, i32)> = [],  // its other entrants, and what it did to theirs
+}
+
+// A contest that keeps its date is one edit, or none if its standings are the same.
+fn edits_for(take contest: Contest, take replaced: Replaced?) -> List<Edit> {
+  known = take replaced else return [Edit { contest }]
+  is_same = known.contest.has_standings_of(contest)
+  if known.contest.date == contest.date {
+    return if is_same { [] } else { [Edit { replaced: known, contest }] }
+  }
+
+  // A tie stays in its saved order, which is that of the outcome.
+  arrival = if is_same {
+    Edit { contest: Contest { ..known.contest, date: contest.date }, moved_outcome: known.outcome }
+  } else {
+    Edit { contest }
+  }
+
+  [Edit { replaced: known }, arrival]
+}
+
+fn Edit.entrants(self) -> [Student] {
+  if @contest is some(contest) { contest.students } else { [] }
+}
+
+// Matches the new entrants with the saved ones. That leaves `earlier` unknown for those who joined.
+fn Edit.compare(edit self, student_count: Size) {
+  size = @entrants().size
+  (@earlier, @earlier_changes) = (List.filled(size, rating.newcomer), List.filled(size, 0))
+  known = @replaced else {
+    @joined = List.filled_by(size, at => at)
+    return
+  }
+
+  var indexes = Marks.new(student_count), stays = List.filled(known.contest.students.size, false)
+  indexes.reserve(stays.size)
+  for at, student in known.contest.students { indexes.set(student, i32(at)) }
+  changes = known.outcome.changes()
+  for at in 0..size {
+    student = @entrants()[at]
+    if indexes.has(student) {
+      was = indexes.of(student)
+      (@earlier[at], @earlier_changes[at], stays[was]) =
+        (known.outcome.incoming[was], changes[was], true)
+    } else {
+      @joined.push(at)
+    }
+  }
+
+  for at, student in known.contest.students {
+    if not stays[at] { @dropped.push((student, changes[at])) }
+  }
+}
+
+// The old history and the new one, merged in date order. A step has the index of a saved contest
+// that stays, or of an edit.
+type Step = keep(Int) | change(Int)
+
+fn steps_for(history: [Slot], edits: [Edit]) -> List<Step> {
+  var saved = List.filled_by(history.size, index => Step.keep(index))
+  var arrivals = List<((Date, Str), Int)>()
+  for k, change in edits {
+    if change.replaced is some(known) {
+      saved[known.index] = :change(k)
+    } else if change.contest is some(contest) {
+      arrivals.push((order(contest.date, contest.name), k))
+    }
+  }
+
+  var steps = List<Step>(), done = 0
+  for (own, k) in arrivals.sorted() {
+    position = history.partition_point(slot => order(slot.date, slot.name) < own)
+    steps.extend(saved[done..position])
+    steps.push(:change(k))
+    done = position
+  }
+
+  steps.extend(saved[done..])
+  steps
+}
+
+// Cuts the steps into runs of one kind, and gives each run's indexes.
+fn runs_of(steps: [Step]) -> List<Run> {
+  steps.chunks_by(step => step is :keep(_)).map(run => {
+    indexes = run.map(step => match step {
+      :keep(index) | :change(index) => index
+    })
+
+    Run { is_saved: run[0] is :keep(_), indexes }
+  })
+}
+
+data Run { is_saved: Bool, indexes: List<Int> }
+
+// Fills in `earlier` for the entrants who joined, by going back from their latest ratings.
+fn Ledger.rewind(edit self, steps: [Step], edit edits: [Edit]) {
+  first =
+    steps.find_where(step => step is :change(k) and not edits[k].joined.is_empty()) else return
+  var students = List<Student>(), wanted = Marks.new(@directory.size)
+  for change in edits {
+    students.extend(change.joined.map(at => change.entrants()[at]))
+  }
+
+  numbers.sort_u32s(edit students)
+  students.dedup()
+
+  // A student who is in no contest yet has never had another rating.
+  wanted.reserve(students.size)
+  for k, standing in @latest.of(students) {
+    if standing.shown() is some(value) { wanted.set(students[k], value) }
+  }
+
+  if wanted.count == 0 { return }
+  for run in reverse runs_of(steps[first..]) {
+    if run.is_saved {
+      @rewind_saved(run.indexes.reversed(), edit wanted)
+    } else {
+      for k in reverse run.indexes { edits[k].rewind(edit wanted) }
+    }
+  }
+}
+
+fn Edit.rewind(edit self, edit wanted: Marks) {
+  for at in @joined {
+    student = @entrants()[at]
+    if wanted.has(student) { @earlier[at] = wanted.of(student) }
+  }
+
+  known = @replaced else return
+  for at, student in known.contest.students {
+    if wanted.has(student) { wanted.set(student, known.outcome.incoming[at]) }
+  }
+}
+
+// Takes saved contests from the latest back.
+fn Ledger.rewind_saved(edit self, indexes: [Int], edit wanted: Marks) {
+  var rest = indexes
+  while not rest.is_empty() {
+    count = @batch_size(rest.size, k => rest[k..k + 1], 4 * batch_bytes)
+    found = parallel.map(@sheets(rest[..count]), saved => saved.incoming_of(wanted))
+    for (student, incoming) in found.flatten() { wanted.set(student, incoming) }
+    rest = rest[count..]
+  }
+}

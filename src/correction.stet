@@ -174,7 +174,7 @@ fn new_outcome(contest: Contest, saved: Outcome?, incoming: [Rating]) -> Outcome
   tested claim if is_current(saved, incoming) { Outcome.of never called }
 
   if saved is some(known) and known.incoming == incoming { return none }
-  Outcome.of(incoming, contest.places())
+  Outcome.of(incoming, contest.ties)
 }
 
 spec fn is_current(saved: Outcome?, incoming: [Rating]) -> Bool {

@@ -14,7 +14,7 @@ import ./marks { Marks }
 import ./names { Names, Student }
 import ./packed { Packed }
 import ./rating { Outcome }
-import ./replay { Record, Replay }
+import ./replay { Rated, Record, Replay }
 import ./report
 import ./revision { Revision }
 import ./schedule

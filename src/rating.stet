@@ -2,6 +2,7 @@
 import parallel
 import ./curve { Curve, Fragile, HalfPlaces, Surprise }
 import ./field { Field, Rating }
+import ./ties
 
 pub const newcomer: Rating = 1500
 
@@ -16,21 +17,6 @@ const least_for_watch = 1024
 // A Fragile can't number more entrants than this.
 const most_for_watch = 1 << 28
 
-// Returns each entrant's rating after the contest.
-pub fn rate(incoming: [Rating], places: [HalfPlaces]) -> List<Rating> {
-  require incoming.size == places.size
-  tested claim result.size == incoming.size
-
-  // Students who enter with equal ratings and tie receive equal changes.
-  tested claim every i in 0..incoming.size {
-    every j in 0..incoming.size {
-      if incoming[i] == incoming[j] and places[i] == places[j] { result[i] == result[j] }
-    }
-  }
-
-  Outcome.of(incoming, places).outgoing()
-}
-
 // What a contest did to its entrants, in the order of its standings.
 pub data Outcome {
   incoming: List<Rating>,
@@ -43,11 +29,16 @@ pub data Outcome {
 // its sums, and the entrants whose surprises a small move of that curve could change, in order.
 pub data Watch { field: Field, top: Int, sums: List<i32>, fragile: List<Fragile> }
 
-pub fn Outcome.of(take incoming: List<Rating>, places: [HalfPlaces]) -> Outcome {
-  require incoming.size == places.size
+// Takes the entrants' ratings in the order that they finished, and their ties.
+pub fn Outcome.of(take incoming: List<Rating>, tie_bits: [u8]) -> Outcome {
+  require tie_bits.size == incoming.size / 8 + 1
+  tested claim result.incoming == old incoming and result.surprises.size == result.incoming.size
+
+  // Students who enter with equal ratings and tie receive equal changes.
+  tested claim is_fair(result, ties.places(tie_bits, 0, result.incoming.size))
 
   if incoming.size < least_for_survey {
-    few = small_surprises(incoming, places)
+    few = small_surprises(incoming, ties.places(tie_bits, 0, incoming.size))
     return Outcome { totals: Totals.of(few), incoming, surprises: few }
   }
 
@@ -59,7 +50,8 @@ pub fn Outcome.of(take incoming: List<Rating>, places: [HalfPlaces]) -> Outcome 
     List.filled_by(incoming.size.ceil_div(band_size) + 1, k => min(k * band_size, incoming.size))
   bands = parallel.map_parts(edit surprises, bounds, (k, edit band) => {
     (start, end) = (bounds[k], bounds[k + 1])
-    fragile = curve.survey(guide, start, incoming[start..end], places[start..end], edit band)
+    fragile =
+      curve.survey(guide, start, incoming[start..end], ties.places(tie_bits, start, end), edit band)
     (fragile, Totals.of(band))
   })
 
@@ -73,10 +65,14 @@ pub fn Outcome.of(take incoming: List<Rating>, places: [HalfPlaces]) -> Outcome 
   Outcome { incoming, surprises, totals, watch }
 }
 
-pub fn Outcome.outgoing(self) -> List<Rating> {
-  var ratings = copy @incoming
-  @each_change((at, change) => { ratings[at] += change })
-  ratings
+spec fn is_fair(outcome: Outcome, places: [HalfPlaces]) -> Bool {
+  every i in 0..places.size {
+    every j in 0..places.size {
+      if outcome.incoming[i] == outcome.incoming[j] and places[i] == places[j] {
+        outcome.totals.change(outcome.surprises[i]) == outcome.totals.change(outcome.surprises[j])
+      }
+    }
+  }
 }
 
 fn small_surprises(incoming: [Rating], places: [HalfPlaces]) -> List<Surprise> {

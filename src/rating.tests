@@ -14,12 +14,19 @@ fn entrants_of(entries: Entries) -> List<Entrant> {
 }
 
 fn rated(entrants: [Entrant]) -> List<Int> {
-  places = entrants.map(own => {
-    first = 1 + entrants.count(rival => rival.place < own.place)
-    HalfPlaces(first + entrants.count(rival => rival.place <= own.place))
-  })
+  order = entrants.sorted_indexes((a, b) => a.place < b.place)
+  incoming = order.map(k => Rating(entrants[k].rating))
+  var after = entrants.map(own => own.rating)
+  for at, change in Outcome.of(incoming, ties.of(order.map(k => u32(entrants[k].place))))
+      .changes() {
+    after[order[at]] += change
+  }
 
-  rate(entrants.map(own => Rating(own.rating)), places).map(rating => Int(rating))
+  after
+}
+
+fn rate(ratings: [Int], places: [Int]) -> List<Int> {
+  rated(List.filled_by(ratings.size, k => Entrant { rating: ratings[k], place: places[k] }))
 }
 
 test rate {

@@ -1,5 +1,4 @@
 // Rates a whole history, with unrelated contests side by side.
-import parallel
 import ./contest { Contest }
 import ./field { Rating }
 import ./names { Student }
@@ -46,19 +45,29 @@ pub fn Replay.run(edit self, entry_count: Size) -> List<Rated> {
       records.push(@records[index].take() else panic("a contest is in just one round"))
     }
 
+    // Only this thread touches the ratings, so that they stay in its cache.
+    var jobs = List<Job>()
+    for record in take records {
+      jobs.push(Job { incoming: record.incoming(@ratings), record })
+    }
+
     // No student is in two contests of a round, so none of them needs another's result.
-    bounds = List.filled_by(records.size + 1, k => k)
-    outgoing = parallel.map_parts(edit records, bounds, (_, edit one) => one[0].rate(@ratings))
-    for k, record in take records {
-      Record { contest, outcome } = take record
-      write(contest.students, outgoing[k], edit @ratings)
+    jobs.parallel_each((_, edit job) => {
+      if job.record.outcome is none {
+        job.record.outcome = Outcome.of(job.incoming.take(), job.record.contest.ties)
+      }
+    })
+
+    for k, job in take jobs {
+      Record { contest, outcome } = take job.record
+      result = take outcome else panic("it was rated")
+      write(contest.students, result, edit @ratings)
       entries += 1 + contest.students.size
-      index = @rounds[@rounds_run][k]
       rated.push(Rated {
-        index,
+        index: @rounds[@rounds_run][k],
         round: @rounds_run,
         contest,
-        outcome: take outcome else panic("it was rated"),
+        outcome: result,
       })
     }
 
@@ -68,17 +77,14 @@ pub fn Replay.run(edit self, entry_count: Size) -> List<Rated> {
   rated
 }
 
-// Computes the outcome unless there's one already, and returns the entrants' new ratings.
-fn Record.rate(edit self, ratings: [Rating]) -> List<Rating> {
-  if @outcome is some(known) { return known.outgoing() }
-  outcome = Outcome.of(@contest.students.map(student => ratings[student]), @contest.places())
-  outgoing = outcome.outgoing()
-  @outcome = outcome
-  outgoing
+type Job { record: Record, incoming: List<Rating> }
+
+// It's empty if there's an outcome already.
+fn Record.incoming(self, ratings: [Rating]) -> List<Rating> {
+  if @outcome is none { @contest.students.map(student => ratings[student]) } else { [] }
 }
 
-fn write(students: [Student], by_entrant: [Rating], edit ratings: [Rating]) {
-  require students.size == by_entrant.size
-
-  for i, student in students { ratings[student] = by_entrant[i] }
+fn write(students: [Student], outcome: Outcome, edit ratings: [Rating]) {
+  incoming = outcome.incoming[..]
+  outcome.each_change((at, change) => { ratings[students[at]] = incoming[at] + change })
 }

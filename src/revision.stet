@@ -44,7 +44,7 @@ fn rated_afresh(saved: Sheet, moves: [Move], student_count: Size) -> Revision {
   before = saved.outcome()
   var incoming = copy before.incoming, shifts = List<(Student, i32)>()
   for move in moves { incoming[move.index] += move.amount }
-  after = Outcome.of(incoming, ties.places(saved.ties(), 0, saved.size))
+  after = Outcome.of(incoming, saved.ties())
 
   students = saved.entrants(student_count)
   was = before.changes()

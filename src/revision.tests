@@ -7,9 +7,8 @@ fn check_revisions(size: Size, seed: u64, groups: [List<(u16, i8)>], repacks: Bo
   var rng = random.new(seed), patch_count = 0
   students = List.filled_by(size, i => Student(size - i))
   tie_bits = ties.of(List.filled_by(size, _ => u32(rng.below(size))).sorted())
-  places = ties.places(tie_bits, 0, size)
   var before =
-    Outcome.of(List.filled_by(size, i => Rating(1700 - 500 * i / size + rng.below(400))), places)
+    Outcome.of(List.filled_by(size, i => Rating(1700 - 500 * i / size + rng.below(400))), tie_bits)
   var bytes = sheet.pack(students, tie_bits, before), patch = List<u8>()
   for moves in groups {
     var shifted = Marks.new(size + 3)
@@ -30,11 +29,14 @@ fn check_revisions(size: Size, seed: u64, groups: [List<(u16, i8)>], repacks: Bo
     }
 
     after =
-      Outcome.of(List.filled_by(size, i => before.incoming[i] + shifted.of(students[i])), places)
+      Outcome.of(List.filled_by(size, i => before.incoming[i] + shifted.of(students[i])), tie_bits)
     expect Sheet.of(bytes, patch).outcome() == Outcome { ..after, watch: none }
     for (student, amount) in revision.shifts { shifted.add(student, amount) }
-    (was, now) = (before.outgoing(), after.outgoing())
-    for i, student in students { expect was[i] + shifted.of(student) == now[i] }
+    (was, now) = (before.changes(), after.changes())
+    for i, student in students {
+      expect before.incoming[i] + was[i] + shifted.of(student) == after.incoming[i] + now[i]
+    }
+
     before = after
   }
 

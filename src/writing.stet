@@ -41,6 +41,7 @@ type Writer {
   contest_counts: List<u32>,
   slots: List<(Int, Slot)> = [],  // Each has its index in date order.
   name_pages: List<Part>? = none,
+  rated: List<Rated> = [],  // the contests that the next step packs
 }
 
 fn Writer.of(take standings: Standings) -> Writer {
@@ -91,7 +92,7 @@ fn Writer.step(edit self, edit draft: Draft) -> Bool {
     return true
   }
 
-  if not @replay.is_done() {
+  if not (@replay.is_done() and @rated.is_empty()) {
     @add_contests(edit draft)
     return true
   }
@@ -114,14 +115,18 @@ fn Writer.step(edit self, edit draft: Draft) -> Bool {
   false
 }
 
+// One thread does much of a replay's work, so the others pack the batch before.
 fn Writer.add_contests(edit self, edit draft: Draft) {
-  batch = @replay.run(entries_per_step)
-  numbers = @numbers[..]
-  sheets = parallel.map(batch, rated => {
-    students = rated.contest.students.map(student => numbers[student])
-    Sealed.of(sheet.pack(students, rated.contest.ties, rated.outcome))
-  })
+  (batch, numbers) = (@rated.take(), @numbers[..])
+  (next, sheets) = parallel.both_complete(
+    () => @replay.run(entries_per_step),
+    () => parallel.map(batch, rated => {
+      students = rated.contest.students.map(student => numbers[student])
+      Sealed.of(sheet.pack(students, rated.contest.ties, rated.outcome))
+    }),
+  )
 
+  @rated = next
   for k, sealed in take sheets {
     contest = batch[k].contest
     slot = Slot {

@@ -3,7 +3,7 @@
 part of standings
 
 // About how many lines are looked up together.
-const lookup_size = 128
+const lookup_size = 256
 const block_size = 64
 const most_lines = lookup_size + block_size
 

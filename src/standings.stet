@@ -34,7 +34,7 @@ pub BadLine is Shown {
 }
 
 const batch_bytes = 4 << 20
-const piece_bytes = 64 << 10
+const piece_bytes = 128 << 10
 const byte_order_mark = "\u{feff}"
 const gap = ascii_set(" \t")
 const printable = ascii_set_where(c => c is ' '..='~')
@@ -112,6 +112,8 @@ fn Parser.add_text(edit self, text: [u8], piece_size: Size) {
 // The threads only read the roster, which already has most of the students. The rest are enrolled
 // here, in order, so their numbers don't depend on timing.
 fn Parser.add(edit self, take pieces: List<Piece>) {
+  // The last contest may go on in these pieces.
+  (first, ended) = (@pieces.size, max(@drafts.size - 1, 0))
   for piece in take pieces {
     @partial_line.extend(piece.before)
     if piece.before.ends_with("\n") {
@@ -121,14 +123,45 @@ fn Parser.add(edit self, take pieces: List<Piece>) {
     }
   }
 
-  // The last contest may go on in the next batch.
-  if @drafts.size > 1 {
-    var open = @drafts.remove(@drafts.size - 1)
-    @close_drafts()
-    done = open.runs.first()?.piece else @pieces.size
-    @pieces.remove_range(0, done)
-    for edit run in open.runs { run.piece -= done }
-    @drafts.push(open)
+  @enroll_and_close(first, ended)
+}
+
+// Enrolls the strangers of the pieces from `first` on. Meanwhile, other threads make contests of
+// that many drafts, which have to end before those pieces.
+fn Parser.enroll_and_close(edit self, first: Size, ended: Size) {
+  strangers = Names.join(
+    List.filled_by(
+      @pieces.size - first,
+      k => replace(edit @pieces[first + k].stranger_names, Names.new()),
+    )
+  )
+  (drafts, pieces) = (@drafts[..ended], @pieces[..])
+  (students, closed) = parallel.both_complete(
+    () => @roster.enroll(strangers),
+    () => parallel.map(drafts, draft => draft.close(pieces)),
+  )
+
+  var starts: List<Int> = [0]
+  for k, piece in @pieces[first..] { starts.push(starts[k] + piece.strangers.size) }
+  @pieces[first..].parallel_each((k, edit piece) => {
+    for n, at in piece.strangers { piece.students[at] = students[starts[k] + n] }
+  })
+
+  for k, (contest, repeated) in take closed {
+    @contests.push(contest)
+    if @repeat is none and repeated is some(student) {
+      name = @roster.names.name(student).utf8_lossy()
+      @repeat = BadLine { line: @drafts[k].header.line, mistake: :repeated_student, name }
+    }
+  }
+
+  @drafts.remove_range(0, ended)
+  done =
+    @drafts.first_where(draft => not draft.runs.is_empty())?.runs.first()?.piece else @pieces.size
+  if done == 0 { return }
+  @pieces.remove_range(0, done)
+  for edit draft in @drafts {
+    for edit run in draft.runs { run.piece -= done }
   }
 }
 
@@ -162,10 +195,6 @@ fn Parser.add_piece(edit self, take piece: Piece) {
   if piece.mistake is some(bad) { fail BadLine { ..bad, line: @line_count + bad.line } }
   @add_run(done, piece.students.size)
   @line_count += piece.line_count
-  for k, student in @roster.enroll(piece.stranger_names) {
-    piece.students[piece.strangers[k]] = student
-  }
-
   @pieces.push(piece)
 }
 
@@ -176,39 +205,24 @@ fn Parser.add_run(edit self, start: Int, end: Int) {
   }
 }
 
-fn Parser.close_drafts(edit self) {
-  closed = parallel.map(@drafts, draft => {
-    var places = List<u32>(), students = List<Student>()
-    size = draft.runs.sum(run => run.end - run.start)
-    places.reserve_exact(size)
-    students.reserve_exact(size)
-    for run in draft.runs {
-      places.extend(@pieces[run.piece].places[run.start..run.end])
-      students.extend(@pieces[run.piece].students[run.start..run.end])
-    }
-
-    repeated = first_repeated(students)
-    (Contest.of_columns(draft.header.name, draft.header.date, places, students), repeated)
-  })
-
-  for k, (contest, repeated) in take closed {
-    @contests.push(contest)
-    if @repeat is none and repeated is some(student) {
-      name = @roster.names.name(student).utf8_lossy()
-      @repeat = BadLine { line: @drafts[k].header.line, mistake: :repeated_student, name }
-    }
+// Returns the contest, and the first student who is in it twice.
+fn Draft.close(self, pieces: [Piece]) -> (Contest, Student?) {
+  var places = List<u32>(), students = List<Student>()
+  size = @runs.sum(run => run.end - run.start)
+  places.reserve_exact(size)
+  students.reserve_exact(size)
+  for run in @runs {
+    places.extend(pieces[run.piece].places[run.start..run.end])
+    students.extend(pieces[run.piece].students[run.start..run.end])
   }
 
-  @drafts.clear()
+  repeated = first_repeated(students)
+  (Contest.of_columns(@header.name, @header.date, places, students), repeated)
 }
 
 fn Parser.finish(take self) -> Standings {
-  if not @partial_line.is_empty() {
-    @partial_line.push('\n')
-    @end_line()
-  }
-
-  @close_drafts()
+  if not @partial_line.is_empty() { @add([Piece { before: ['\n'] }]) }
+  @enroll_and_close(@pieces.size, @drafts.size)
   if @repeat is some(bad) { fail bad }
   Standings { contests: take @contests, names: (take @roster).into_names() }
 }

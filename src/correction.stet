@@ -12,7 +12,7 @@ pub data Report { changes: List<u8>, computed: Int, contest_count: Int }
 // Where a walk through the steps has got to.
 type Walk {
   shifted: Marks,
-  recounts: List<(Student, i32)> = [],  // how many more contests some students are in
+  recounted: Marks,  // how many more contests each student is in
   history: List<Slot> = [],
   round_count: Size = 0,
   computed: Int = 0,
@@ -29,7 +29,7 @@ fn Ledger.apply(edit self, take edits: List<Edit>) -> Report {
   @rewind(steps, edit edits)
 
   // The saved rounds say nothing about an edit's entrants, so edits get rounds of their own.
-  var walk = Walk { shifted: Marks.new(student_count) }
+  var walk = Walk { shifted: Marks.new(student_count), recounted: Marks.new(student_count) }
   for run in runs_of(steps) {
     if run.is_saved {
       @walk_saved(run.indexes, edit walk)
@@ -39,7 +39,7 @@ fn Ledger.apply(edit self, take edits: List<Edit>) -> Report {
   }
 
   @catalog.history = take walk.history
-  changes = @shift_ratings(walk.shifted, take walk.recounts)
+  changes = @shift_ratings(walk.shifted, walk.recounted)
   Report { changes, computed: walk.computed, contest_count: @catalog.history.size }
 }
 
@@ -126,18 +126,19 @@ fn Ledger.walk_edits(edit self, indexes: [Int], edits: [Edit], edit walk: Walk) 
       change = edits[indexes[round[r]]]
       for (student, amount) in change.dropped {
         walk.shifted.add(student, -amount)
-        walk.recounts.push((student, -1))
+        walk.recounted.add(student, -1)
       }
 
       contest = change.contest else continue
       Added { changes, sheet, is_computed } = take result else panic("a new contest is rated")
       walk.shifted.reserve(change.joined.size)
+      walk.recounted.reserve(change.joined.size)
       for at, student in contest.students {
         amount = changes[at] - change.earlier_changes[at]
         if amount != 0 { walk.shifted.add(student, amount) }
       }
 
-      for at in change.joined { walk.recounts.push((contest.students[at], 1)) }
+      for at in change.joined { walk.recounted.add(contest.students[at], 1) }
       walk.computed += Int(is_computed)
       part = @store.draft.add(sheet)
       slots[round[r]] = Slot {
@@ -184,19 +185,11 @@ spec fn is_current(saved: Outcome?, incoming: [Rating]) -> Bool {
 }
 
 // Brings the latest ratings up to date, and returns the list of those that have changed.
-fn Ledger.shift_ratings(
-  edit self,
-  shifted: Marks,
-  take recounts: List<(Student, i32)>,
-) -> List<u8> {
-  recounts.append(shifted.students().map(student => (student, i32(0))))
-  recounts.sort_by_int(it => it.0)
-  groups = recounts.chunks_by(it => it.0)
-  students = groups.map(group => group[0].0)
-
+fn Ledger.shift_ratings(edit self, shifted: Marks, recounted: Marks) -> List<u8> {
+  students = shifted.union(recounted)
   var patch = List<u8>(), listed = List<Student>(), changes = List<report.Change>()
   for k, was in @latest.of(students) {
-    count = u32.of(was.contest_count + groups[k].sum(it => Int(it.1))) else fail Unreadable.damaged
+    count = u32.of(was.contest_count + Int(recounted.of(students[k]))) else fail Unreadable.damaged
     now = Standing { rating: was.rating + shifted.of(students[k]), contest_count: count }
     latest.add_line(edit patch, students[k], now)
     if was.shown() != now.shown() {

@@ -187,13 +187,12 @@ data Run { is_saved: Bool, indexes: List<Int> }
 fn Ledger.rewind(edit self, steps: [Step], edit edits: [Edit]) {
   first =
     steps.find_where(step => step is :change(k) and not edits[k].joined.is_empty()) else return
-  var students = List<Student>(), wanted = Marks.new(@directory.size)
+  var joined = Marks.new(@directory.size), wanted = Marks.new(@directory.size)
   for change in edits {
-    students.extend(change.joined.map(at => change.entrants()[at]))
+    for at in change.joined { joined.mark(change.entrants()[at]) }
   }
 
-  numbers.sort_u32s(edit students)
-  students.dedup()
+  students = joined.union(wanted)
 
   // A student who is in no contest yet has never had another rating.
   wanted.reserve(students.size)

@@ -5,7 +5,6 @@ import bytes { Bytes }
 import crc
 import parallel
 import time { Date }
-import sorted/numbers
 import ./contest { Contest }
 import ./directory { Directory, page_size }
 import ./field { Rating }

@@ -30,6 +30,9 @@ pub inline fn Marks.of(self, student: Student) -> i32 {
   if @has(student) { @slots[@slot_of(student)].value } else { 0 }
 }
 
+// An empty slot has the value 0, so this needs none.
+pub inline fn Marks.mark(edit self, student: Student) { @flag(student, true) }
+
 pub fn Marks.set(edit self, student: Student, value: i32) {
   @slots[@claim_slot(student)].value = value
   @flag(student, true)
@@ -50,6 +53,8 @@ inline fn Marks.flag(edit self, student: Student, is_marked: Bool) {
 
 // The student's slot, or else the empty one where they belong.
 inline fn Marks.slot_of(self, student: Student) -> Int {
+  // A table with a slot for everyone needs no hash, and keeps close numbers together.
+  if @slots.size >= @student_count { return student }
   var at = Int((u64(student) *% 0x9e37_79b9_7f4a_7c15).mul_high(u64(@slots.size)))
   while (@slots[at].key != 0) & (@slots[at].key != student + 1) {
     at = (at + 1) & (@slots.size - 1)
@@ -59,7 +64,7 @@ inline fn Marks.slot_of(self, student: Student) -> Int {
 }
 
 inline fn Marks.claim_slot(edit self, student: Student) -> Int {
-  if 2 * @used >= @slots.size { @reserve(@used) }
+  if 2 * @used >= @slots.size and @slots.size < @student_count { @reserve(@used) }
   at = @slot_of(student)
   @used += Int(@slots[at].key == 0)
   @slots[at].key = student + 1
@@ -68,8 +73,11 @@ inline fn Marks.claim_slot(edit self, student: Student) -> Int {
 
 // Makes room for that many more students.
 pub fn Marks.reserve(edit self, more: Size) {
-  if 2 * (@used + more) <= @slots.size { return }
-  for slot in take replace(edit @slots, List.filled(2 << (@used + more).bit_width(), Slot {})) {
+  if min(2 * (@used + more), @student_count) <= @slots.size { return }
+  for slot in take replace(
+    edit @slots,
+    List.filled(min(2 << (@used + more).bit_width(), @student_count), Slot {}),
+  ) {
     if slot.key != 0 { @slots[@slot_of(slot.key - 1)] = slot }
   }
 }
@@ -79,11 +87,11 @@ pub fn Marks.find_in(self, entrants: Column) -> List<Int> {
   entrants.find_in_set(@bits, @student_count) else fail Unreadable.damaged
 }
 
-// The marked students, in order.
-pub fn Marks.students(self) -> List<Student> {
+// The students who are marked here or there, in order.
+pub fn Marks.union(self, other: Marks) -> List<Student> {
   var students = List<Student>()
   for at, word in @bits {
-    var marked = word
+    var marked = word | other.bits[at]
     while marked != 0 {
       students.push(Student(32 * at + marked.trailing_zeros()))
       marked &= marked - 1

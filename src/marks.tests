@@ -2,15 +2,16 @@ test "the marked students are those whose amounts don't add up to 0" (
   amounts: List<(u8, Bool)>,
   entrants: List<u8>,
 ) {
-  var marks = Marks.new(100), plain = List.filled(100, 0)
+  var marks = Marks.new(100), other = Marks.new(100), plain = List.filled(100, 0)
   for (student, is_gain) in amounts {
     marks.add(student % 100, if is_gain { 1 } else { -1 })
     plain[student % 100] += if is_gain { 1 } else { -1 }
   }
 
+  other.mark(99)
   everyone = List.filled_by(100, k => Student(k))
   expect marks.count == plain.count(sum => sum != 0)
-  expect marks.students() == everyone.filter(student => plain[student] != 0)
+  expect marks.union(other) == everyone.filter(student => plain[student] != 0 or student == 99)
 
   students = entrants.map(student => Student(student % 100)).repeat(7)
   expect found_in(marks, students)

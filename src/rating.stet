@@ -22,7 +22,7 @@ pub data Outcome {
   incoming: List<Rating>,
   surprises: List<Surprise>,
   totals: Totals,
-  watch: Watch? = none,
+  watch: Box<Watch>? = none,
 }
 
 // What lets a correction check just a few entrants of a large contest. It has the curve's top and
@@ -62,7 +62,7 @@ pub fn Outcome.of(take incoming: List<Rating>, tie_bits: [u8]) -> Outcome {
 
   fragile = bands.flat_map(band => copy band.0)
   watch = Watch { field: curve.field, top: curve.top, sums: curve.sums, fragile }
-  Outcome { incoming, surprises, totals, watch }
+  Outcome { incoming, surprises, totals, watch: Box.of(watch) }
 }
 
 spec fn is_fair(outcome: Outcome, places: [HalfPlaces]) -> Bool {

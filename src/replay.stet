@@ -5,6 +5,9 @@ import ./names { Student }
 import ./rating { Outcome }
 import ./schedule
 
+// A contest takes about as much time and memory as this many more entries.
+const contest_weight = 32
+
 // A contest has no outcome until it has been rated.
 pub data Record { contest: Contest, outcome: Outcome? = none }
 
@@ -62,7 +65,7 @@ pub fn Replay.run(edit self, entry_count: Size) -> List<Rated> {
       Record { contest, outcome } = take job.record
       result = take outcome else panic("it was rated")
       write(contest.students, result, edit @ratings)
-      entries += 1 + contest.students.size
+      entries += contest_weight + contest.students.size
       rated.push(Rated {
         index: @rounds[@rounds_run][k],
         round: @rounds_run,

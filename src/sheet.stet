@@ -219,6 +219,6 @@ pub fn Sheet.watched_outcome(self) -> Outcome {
     watch.fragile.dedup_by(entrant => curve.index_of(entrant))
   }
 
-  outcome.watch = watch
+  outcome.watch = Box.of(watch)
   outcome
 }

@@ -69,11 +69,7 @@ fn Ledger.replaced(edit self, indexes: [Int]) -> List<Replaced> {
   var found = List<Replaced>()
   for k, record in take @records(indexes) {
     Record { contest, outcome } = take record
-    found.push(Replaced {
-      index: indexes[k],
-      contest,
-      outcome: take outcome else panic("it was rated"),
-    })
+    found.push(Replaced { index: indexes[k], contest, outcome })
   }
 
   found

@@ -20,8 +20,8 @@ test "a rated contest unpacks as it was" (lines: List<Line>) {
   contest = Contest.of("round", day, entries)
   record = packed(contest, lines).unpack(1 << 32) else panic("it's well formed")
   expect record.contest == contest
-  expect record.outcome?.incoming == lines.map(line => Rating(line.incoming))
-  expect record.outcome?.changes() == lines.map(line => Rating(line.outgoing) - line.incoming)
+  expect record.outcome.incoming == lines.map(line => Rating(line.incoming))
+  expect record.outcome.changes() == lines.map(line => Rating(line.outgoing) - line.incoming)
 }
 
 test "any bytes are refused, or give students who exist" (entries: List<u8>) {

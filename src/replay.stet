@@ -1,90 +1,84 @@
 // Rates a whole history, with unrelated contests side by side.
+import parallel
 import ./contest { Contest }
 import ./field { Rating }
 import ./names { Student }
 import ./rating { Outcome }
-import ./schedule
 
 // A contest takes about as much time and memory as this many more entries.
 const contest_weight = 32
 
-// A contest has no outcome until it has been rated.
-pub data Record { contest: Contest, outcome: Outcome? = none }
+// A round of very many contests is cut up, so that their work stays in the cache.
+const most_at_once = 1024
+
+// A saved contest.
+pub data Record { contest: Contest, outcome: Outcome }
 
 // `index` is the contest's position in date order.
 pub data Rated { index: Int, round: Int, contest: Contest, outcome: Outcome }
 
-// A record is taken out when its round has run, so that its memory can be freed.
+// A contest is taken out when it has been rated, so that its memory can be freed.
 pub type Replay {
-  records: List<Record?>,
+  contests: List<Contest?>,
+  known: List<Outcome?>,  // the contests' outcomes, or nothing if they have to be computed
   rounds: List<List<Int>>,
-  rounds_run: Size = 0,
-  pub readonly ratings: List<Rating>,  // every student's, after those rounds
+  round: Size = 0,
+  done: Size = 0,                      // how many of that round's contests have been rated
+  pub readonly ratings: List<Rating>,  // every student's, after those
 }
 
-// Takes the records in date order, and the rounds for them.
+// Takes the contests in date order, and the rounds for them.
 pub fn Replay.new(
-  take records: List<Record>,
+  take contests: List<Contest>,
+  take known: List<Outcome?>,
   take rounds: List<List<Int>>,
   student_count: Size,
 ) -> Replay {
-  var waiting = List<Record?>()
-  for record in take records { waiting.push(record) }
-  Replay { records: waiting, rounds, ratings: List.filled(student_count, rating.newcomer) }
+  var waiting = List<Contest?>()
+  waiting.reserve_exact(contests.size)
+  for contest in take contests { waiting.push(contest) }
+  Replay { contests: waiting, known, rounds, ratings: List.filled(student_count, rating.newcomer) }
 }
 
-pub fn rounds_of(records: [Record], student_count: Size) -> List<List<Int>> {
-  schedule.rounds(records.map(record => record.contest.students[..]), student_count)
-}
+pub fn Replay.is_done(self) -> Bool { @round == @rounds.size }
 
-pub fn Replay.is_done(self) -> Bool { @rounds_run == @rounds.size }
-
-// Runs rounds until they've had that many entries, or there are no more.
+// Rates contests until they've had that many entries, or there are no more.
 pub fn Replay.run(edit self, entry_count: Size) -> List<Rated> {
   var rated = List<Rated>(), entries = 0
   while entries < entry_count and not @is_done() {
-    var records = List<Record>()
-    for index in @rounds[@rounds_run] {
-      records.push(@records[index].take() else panic("a contest is in just one round"))
+    indexes = @rounds[@round][@done..].first_items(most_at_once).list()
+    outcomes = if @known.is_empty() {
+      @compute(indexes)
+    } else {
+      indexes.map(index => @known[index].take())
     }
 
-    // Only this thread touches the ratings, so that they stay in its cache.
-    var jobs = List<Job>()
-    for record in take records {
-      jobs.push(Job { incoming: record.incoming(@ratings), record })
-    }
-
-    // No student is in two contests of a round, so none of them needs another's result.
-    jobs.parallel_each((_, edit job) => {
-      if job.record.outcome is none {
-        job.record.outcome = Outcome.of(job.incoming.take(), job.record.contest.ties)
-      }
-    })
-
-    for k, job in take jobs {
-      Record { contest, outcome } = take job.record
+    for k, outcome in take outcomes {
+      contest = @contests[indexes[k]].take() else panic("a contest is in just one round")
       result = take outcome else panic("it was rated")
       write(contest.students, result, edit @ratings)
       entries += contest_weight + contest.students.size
-      rated.push(Rated {
-        index: @rounds[@rounds_run][k],
-        round: @rounds_run,
-        contest,
-        outcome: result,
-      })
+      rated.push(Rated { index: indexes[k], round: @round, contest, outcome: result })
     }
 
-    @rounds_run += 1
+    @done += indexes.size
+    if @done == @rounds[@round].size { (@round, @done) = (@round + 1, 0) }
   }
 
   rated
 }
 
-type Job { record: Record, incoming: List<Rating> }
+// No student is in two contests of a round, so none of them needs another's result.
+fn Replay.compute(self, indexes: [Int]) -> List<Outcome?> {
+  // Only this thread touches the ratings, so that they stay in its cache.
+  var incoming = indexes.map(index => @waiting(index).students.map(student => @ratings[student]))
+  parallel.map_parts(edit incoming, List.filled_by(indexes.size + 1, k => k), (k, edit own) => {
+    some(Outcome.of(own[0].take(), @waiting(indexes[k]).ties))
+  })
+}
 
-// It's empty if there's an outcome already.
-fn Record.incoming(self, ratings: [Rating]) -> List<Rating> {
-  if @outcome is none { @contest.students.map(student => ratings[student]) } else { [] }
+fn Replay.waiting(self, index: Int) -> read Contest {
+  @contests[index] else panic("a contest is in just one round")
 }
 
 fn write(students: [Student], outcome: Outcome, edit ratings: [Rating]) {

@@ -14,12 +14,12 @@ pub fn ratings(names: Names, by_name: [Student], latest: [Rating]) -> List<List<
 
   // ends[k] is where the next student goes whose rating is k below the highest.
   var ends = List<Int>.filled(Int(highest) - lowest + 1, 0)
-  var ranked = List<Student>.filled(by_name.size, 0)
-  for student in by_name { ends[Int(highest) - latest[student]] += 1 }
-  var total = 0
+  var ranked = List<Student>.filled(by_name.size, 0), total = 0
+  gaps = parallel.map(by_name, student => u32(Int(highest) - latest[student]))
+  for gap in gaps { ends[gap] += 1 }
   for edit end in ends { (end, total) = (total, total + end) }
-  for student in by_name {
-    edit end = ends[Int(highest) - latest[student]]
+  for k, student in by_name {
+    edit end = ends[gaps[k]]
     ranked[end] = student
     end += 1
   }

@@ -2,7 +2,7 @@
 part of ledger
 
 // About how many entries are rated while the ones before are written.
-const entries_per_step = 1 << 19
+const entries_per_step = 1 << 18
 
 // Returns the list of ratings, in parts.
 pub fn rate(take standings: Standings) -> List<List<u8>> {
@@ -27,7 +27,14 @@ pub fn rate_and_save(take standings: Standings, path: Path) -> List<List<u8>> {
 
 // A ledger of these records, which are in date order.
 fn image_of(take records: List<Record>, take names: Names) -> List<u8> {
-  var writer = Writer.new(records, names)
+  var contests = List<Contest>(), known = List<Outcome?>()
+  for record in take records {
+    Record { contest, outcome } = take record
+    contests.push(contest)
+    known.push(outcome)
+  }
+
+  var writer = Writer.new(contests, known, names)
   store.build_image(edit writer, Writer.step)
 }
 
@@ -39,25 +46,30 @@ type Writer {
   order: List<Student>,
   numbers: List<Student>,
   contest_counts: List<u32>,
-  slots: List<(Int, Slot)> = [],  // Each has its index in date order.
+  slots: List<Slot>,  // in date order
   name_pages: List<Part>? = none,
   rated: List<Rated> = [],  // the contests that the next step packs
 }
 
 fn Writer.of(take standings: Standings) -> Writer {
   Standings { contests, names } = take standings
-  var records = List<Record>()
-  for contest in take contests { records.push(Record { contest }) }
-  records.sort_by(record => order(record.contest.date, record.contest.name))
-  Writer.new(records, names)
+  var sorted = contests
+  sorted.sort_by(contest => order(contest.date, contest.name))
+  Writer.new(sorted, [], names)
 }
 
-fn Writer.new(take records: List<Record>, take names: Names) -> Writer {
+fn Writer.new(
+  take contests: List<Contest>,
+  take known: List<Outcome?>,
+  take names: Names,
+) -> Writer {
   size = names.size()
+  slots =
+    contests.map(contest => Slot { name: contest.name, date: contest.date, round: 0, sheet: 0 })
   ((rounds, contest_counts), (by_name, numbers)) = parallel.both_complete(
     () => parallel.both_complete(
-      () => replay.rounds_of(records, size),
-      () => contest_counts_of(records, size),
+      () => schedule.rounds(contests.map(contest => contest.students[..]), size),
+      () => contest_counts_of(contests, size),
     ),
     () => {
       sorted = names.order()
@@ -68,18 +80,19 @@ fn Writer.new(take records: List<Record>, take names: Names) -> Writer {
   )
 
   Writer {
-    replay: Replay.new(records, rounds, size),
+    replay: Replay.new(contests, known, rounds, size),
     names,
     order: by_name,
     numbers,
     contest_counts,
+    slots,
   }
 }
 
-fn contest_counts_of(records: [Record], student_count: Size) -> List<u32> {
+fn contest_counts_of(contests: [Contest], student_count: Size) -> List<u32> {
   var counts = List<u32>.filled(student_count, 0)
-  for record in records {
-    for student in record.contest.students { counts[student] += 1 }
+  for contest in contests {
+    for student in contest.students { counts[student] += 1 }
   }
 
   counts
@@ -102,9 +115,8 @@ fn Writer.step(edit self, edit draft: Draft) -> Bool {
     latest.pack_page(ratings, students.map(student => @contest_counts[student]))
   })
 
-  @slots.sort_by_int(slot => slot.0)
   catalog = Catalog {
-    history: @slots.map(slot => slot.1),
+    history: @slots.take(),
     student_count: @order.size,
     name_pages: @name_pages else [],
     first_count: @order.size,
@@ -128,15 +140,8 @@ fn Writer.add_contests(edit self, edit draft: Draft) {
 
   @rated = next
   for k, sealed in take sheets {
-    contest = batch[k].contest
-    slot = Slot {
-      name: contest.name,
-      date: contest.date,
-      round: batch[k].round,
-      sheet: draft.add(sealed),
-    }
-
-    @slots.push((batch[k].index, slot))
+    edit slot = @slots[batch[k].index]
+    (slot.round, slot.sheet) = (batch[k].round, draft.add(sealed))
   }
 }
 

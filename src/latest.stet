@@ -55,6 +55,15 @@ fn Latest.read_pages(self, students: [Student], edit found: [Standing]) {
     var at = 0
     ratings = Column.read(page, edit at, size) else fail Unreadable.damaged
     counts = Column.read(page, edit at, size) else fail Unreadable.damaged
+    if students.get(k + size - 1) == Student(first + size - 1) {
+      (all_ratings, all_counts) = (ratings.signed(), counts.unsigned())
+      for index in 0..size {
+        found[k + index] = Standing { rating: all_ratings[index], contest_count: all_counts[index] }
+      }
+
+      k += size
+    }
+
     while k < students.size and students[k] < first + size {
       index = Int(students[k]) - first
       found[k] = Standing {

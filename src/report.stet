@@ -1,7 +1,7 @@
 // The lists that the commands print, with a tab between columns.
 import parallel
 import ./field { Rating }
-import ./names { Names, Student }
+import ./names { Names, Student, cell_size }
 
 // How many lines a thread writes at a time.
 const lines_per_part = 4096
@@ -25,22 +25,41 @@ pub fn ratings(names: Names, by_name: [Student], latest: [Rating]) -> List<List<
   }
 
   parallel.filled_by(ranked.size.ceil_div(lines_per_part), part => {
-    var at = part * lines_per_part, out = List<u8>(), column = List<u8>()
-    var below = ends.partition_point(end => end <= at)
+    first = part * lines_per_part
     picked = names.pick(ranked.chunk_up_to(part, lines_per_part))
-    out.reserve(20 * picked.size())
-    for k in 0..picked.size() {
-      if k == 0 or ends[below] == at + k {
-        while ends[below] <= at + k { below += 1 }
-        column = concat(["\t{Int(highest) - below}\n"])
+    var out = List<u8>(), gap = ends.partition_point(end => end <= first), done = 0
+    out.reserve(24 * picked.size())
+    while done < picked.size() {
+      end = min(ends[gap] - first, picked.size())
+      if end > done {
+        add_lines(edit out, picked, done, end, "\t{Int(highest) - gap}\n")
       }
 
-      out.extend(picked.name(k))
-      out.extend(column)
+      (done, gap) = (end, gap + 1)
     }
 
     out
   })
+}
+
+// Adds these names, each with the same ending, which is shorter than a cell. Copying a whole cell
+// and then cutting it short is quicker than copying a name.
+fn add_lines(edit out: List<u8>, names: Names, start: Int, end: Int, ending: [u8]) {
+  var padded = [u8(0); cell_size]
+  padded[..ending.size].copy_from(ending)
+  for k in start..end {
+    (cell, size) = (names.cell(k), out.size + names.name(k).size)
+    if cell.is_long() {
+      out.extend(names.name(k))
+    } else {
+      out.put_le64(cell.head)
+      out.put_le64(cell.tail)
+      out.truncate(size)
+    }
+
+    out.extend(padded)
+    out.truncate(size + ending.size)
+  }
 }
 
 // A student who is in no contest has no rating.

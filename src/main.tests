@@ -42,6 +42,18 @@ test "each kind of failure has its exit code" with scenarios {
   })
 }
 
+test "a damaged ledger of the first release is refused" (position: u16, flipped: u8)
+    with scenarios {
+  with_tool(() => {
+    var file = copy first_club_ledger
+    at = 15 + Int(position) % (file.size - 15)
+    if flipped == 0 { file.truncate(at) } else { file[at] ^= flipped }
+    write_file("L", file)
+    expect run_command("show L") == failure(3, "the ledger is damaged")
+    expect run_command("correct L club") == failure(3, "the ledger is damaged")
+  })
+}
+
 test "a saved ledger shows the same ratings, and isn't overwritten" with scenarios {
   with_tool(() => {
     expect run_command("rate club --save L") == CommandResult { stdout: club_ratings }
@@ -65,6 +77,10 @@ test "a damaged ledger is refused" (position: u16, flipped: u8) with scenarios {
 
 test "whatever fails, a new ledger is saved whole or not at all" with scenarios {
   with_tool(() => check_all_or_nothing("rate club --save L", reads: ["show L"]))
+}
+
+test "of two runs that save under one name, one waits and is refused" with scenarios {
+  with_tool(() => check_concurrent("rate club --save L", "rate - --save L", reads: ["show L"]))
 }
 
 fn with_ledger(scene: fn()) {
@@ -174,6 +190,61 @@ test "two commands at once act as if one ran after the other" (
 test "whatever fails, a correction is saved whole or not at all" with scenarios {
   command = each(Concurrent.disqualify, Concurrent.correct).arguments
   with_ledger(() => check_all_or_nothing(command, reads: ["show L"]))
+}
+
+// Leaves a ledger that the next correction writes afresh: one of the first release, or one that has
+// grown by half.
+fn with_worn_ledger(is_first_release: Bool, scene: fn()) {
+  with_ledger(() => {
+    if is_first_release {
+      write_file("L", first_club_ledger)
+    } else {
+      size = ledger_size()
+      while ledger_size() <= size * 3 / 2 {
+        expect run_command(
+          "correct L -",
+          input: "contest 2026-01-01 Early {ledger_size()}\n1 ada\n2 x",
+        ).exit_code == 0
+      }
+    }
+
+    scene()
+  })
+}
+
+fn ledger_size() -> Int { (read_file_bytes("L") else panic("it was saved")).size }
+
+test "so is one that writes the ledger afresh" with scenarios {
+  with_worn_ledger(each(false, true), () => check_all_or_nothing("correct L fix", reads: [
+    "show L",
+  ]))
+}
+
+test "a command that waits while the ledger is written afresh finds the new one" with scenarios {
+  other = each(Concurrent.disqualify, Concurrent.show).arguments
+  with_worn_ledger(each(false, true), () => check_concurrent("correct L fix", other, reads: [
+    "show L",
+  ]))
+}
+
+test "a corrected ledger that's damaged is refused by every command" (position: u16, flipped: u8)
+    with scenarios {
+  with_ledger(() => {
+    _ = run_command("disqualify L Final ada")
+    var file = read_file_bytes("L") else panic("it was saved")
+    file[15 + Int(position) % (file.size - 15)] ^= max(flipped, 1)
+    write_file("L", file)
+    for command in [
+      "show L",
+      "correct L fix",
+      "disqualify L Final dara",
+      "disqualify L Final zed",
+    ] {
+      expect run_command(command) == failure(3, "the ledger is damaged")
+    }
+
+    expect read_file_bytes("L") == file
+  })
 }
 
 test "a correction whose list is lost says that it was saved" with scenarios {

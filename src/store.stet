@@ -14,7 +14,8 @@ import file_changes
 import file_details
 import io
 import parallel
-import system { Disk, FileId, Stat }
+import system { Disk, FileId, FsError, Stat }
+import tasks
 
 pub const signature = "ratings ledger\n"
 
@@ -64,6 +65,7 @@ pub fn open_to_read(path: Path) -> Source {
 pub fn open_to_change(path: Path) -> io.File {
   loop {
     file = io.open_to_write(path, create: false)
+    if file.stat().kind is not :file { fail file.error(:invalid) }
     file.lock()
     if io.stat(path) is some(named) and named.is_same_file(file.stat()) { return file }
   }

@@ -53,3 +53,30 @@ changes expected original | cmp listed -
 "$PROGRAM" correct ledger standings > listed 2> summary
 test ! -s listed
 test "$(cat summary)" = "recomputed 0 of $contests contests"
+
+# Prints one round of the standings, or with a second argument the others.
+round() { awk -v n="$1" -v others="${2:-}" '$1 == "contest" { found = $4 == n } found != (others != "")' standings; }
+
+# Replaces a round with the one in the file `fix`, and compares the list with that of fresh replays.
+check_fix() {
+  "$PROGRAM" correct ledger fix > listed
+  round "$1" others | cat - fix > fixed
+  mv fixed standings
+  mv original before
+  "$PROGRAM" rate standings --jobs 1 > original
+  changes before original | cmp listed -
+}
+
+# A hard link keeps the old contents, so the first of these writes the ledger afresh, with its patches.
+ln ledger backup
+cp original backed_up
+
+# A round moves to a later date. Another gains students from other years. A third is turned upside down.
+round 19 | sed '1s/ 2015-[0-9-]* / 2015-11-02 /' > fix
+check_fix 19
+{ round 40; round $last | awk 'NR > 1 && NR % 100 == 0 { print 7, $2 }'; } | awk '!seen[$2]++' > fix
+check_fix 40
+round 29 | awk 'NR > 1 { $1 = 100000 - $1 } 1' > fix
+check_fix 29
+"$PROGRAM" show ledger | cmp original -
+"$PROGRAM" show backup | cmp backed_up -

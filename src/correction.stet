@@ -171,8 +171,8 @@ fn Edit.rate(self, shifted: Marks) -> Added? {
 // Returns none if the saved outcome still stands.
 fn new_outcome(contest: Contest, saved: Outcome?, incoming: [Rating]) -> Outcome? {
   // A contest that has only moved is computed just when an entrant's incoming rating has changed.
-  tested claim (result is none) == is_current(saved, incoming)
-  tested claim if is_current(saved, incoming) { Outcome.of never called }
+  claim (result is none) == is_current(saved, incoming)
+  claim if is_current(saved, incoming) { Outcome.of never called }
 
   if saved is some(known) and known.incoming == incoming { return none }
   Outcome.of(incoming, contest.ties)

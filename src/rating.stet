@@ -32,7 +32,7 @@ pub data Watch { field: Field, top: Int, sums: List<i32>, fragile: List<Fragile>
 // Takes the entrants' ratings in the order that they finished, and their ties.
 pub fn Outcome.of(take incoming: List<Rating>, tie_bits: [u8]) -> Outcome {
   require tie_bits.size == incoming.size / 8 + 1
-  tested claim result.incoming == old incoming and result.surprises.size == result.incoming.size
+  claim result.incoming == old incoming and result.surprises.size == result.incoming.size
 
   // Students who enter with equal ratings and tie receive equal changes.
   tested claim is_fair(result, ties.places(tie_bits, 0, result.incoming.size))

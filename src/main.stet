@@ -1,4 +1,4 @@
-// The command line, and all of the program's input and output.
+// The command line, and what the program prints.
 import cli
 import cores
 import io

@@ -41,8 +41,6 @@ pub inline fn Roster.probe_cell(self, cell: Cell) -> Probe {
 
 pub inline fn Roster.prefetch(self, probe: Probe) { @slots.prefetch(@home(probe.hash)) }
 
-pub fn Roster.find(self, name: [u8]) -> Student? { @find_probed(name, @probe(name)) }
-
 pub simd fn Roster.find_probed(self, name: [u8], probe: Probe) -> Student? {
   @search(probe, student => @names.name(student) == name).0
 }

@@ -3,11 +3,13 @@ fn name_of(number: Int) -> Text {
   if number % 3 == 0 { "a student with the number {number}" } else { "s{number}" }
 }
 
+fn find(roster: Roster, name: [u8]) -> Student? { roster.find_probed(name, roster.probe(name)) }
+
 test "it numbers names as a plain list does" (numbers: List<u8>, seed: u64) {
   var roster = Roster.new(seed), plain = List<Text>()
   for number in numbers {
     name = name_of(number)
-    expect roster.find(name).map(student => Int(student)) == plain.find(name)
+    expect find(roster, name).map(student => Int(student)) == plain.find(name)
     plain.push_unique(name)
     [student, again] = roster.enroll(Names.of([name, name])) else panic("there are two names")
     expect plain[student] == name and roster.names.name(student) == name.bytes and again == student
@@ -21,7 +23,7 @@ test "a batch of lookups finds the same students, or leaves them in doubt" (seed
   _ = roster.enroll(Names.of(names[..200]))
   roster.find_most(names.map(name => roster.probe(name)), edit students, edit doubts)
   for i, name in names {
-    found = if doubts.has(i) { roster.find(name) } else { some(students[i]) }
+    found = if doubts.has(i) { find(roster, name) } else { some(students[i]) }
     expect found == if i < 200 { some(Student(i)) } else { none }
   }
 

@@ -26,6 +26,12 @@
 - A student who is left in no contest is `unrated` in the changes, and isn't in the list of ratings.
 - `disqualify` changes nothing unless every student that it names is in that contest.
 - `rate --save` refuses to replace a file, since a ledger may hold corrections that the standings lack.
+- A correction changes the ledger's file in place. If the file has another hard link, it's replaced
+  instead, so that the link keeps the old contents.
+- `show` waits for a correction that's running.
+- A ledger from the first release can be shown and corrected. A correction saves it in the new
+  layout, which that release can't read.
+- Bytes after a ledger's end are taken to be left from an interrupted correction, and are ignored.
 - Only the order of places counts, so 1, 2, 2, 3 and 1, 2, 2, 4 are the same standings, and so is a tie
   that's listed in another order. A place is a whole number from 1 to 4294967295.
 - A name is the rest of its line, without the spaces around it. It's UTF-8 with no tabs or control

@@ -43,7 +43,7 @@ order, and equal places tie.
     2 chen
 
 ## The formula
-Everyone starts at 1500. All of the arithmetic is in integers, with chances rounded to 2^-24ths.
+Everyone starts at 1500. Every result is exact in integers, with chances rounded to 2^-24ths.
 1. A student who leads by d points finishes ahead with a chance of 1 / (1 + 10^(-d / 400)).
 2. A rating's *expected place* is 1/2, plus each entrant's chance of beating that rating.
 3. A student's *target* is the geometric mean of their expected place and their real one. A tie shares
@@ -56,34 +56,52 @@ Everyone starts at 1500. All of the arithmetic is in integers, with chances roun
 ## Speed
 With 2,000 contests, 950,000 students and 14 million entries, on a shared machine with four cores:
 
-| Job | Contests computed | Time | Memory |
-|-|-:|-:|-:|
-| `rate --jobs 1`, of 250 MB | 2,000 | 4.1 s | 380 MB |
-| `rate` | 2,000 | 2.1 s | 380 MB |
-| `disqualify`, in the fourth contest | 960 | 1.2 s | 580 MB |
-| `disqualify`, in the last contest | 1 | 0.4 s | 340 MB |
+| Job | Time | Memory |
+|-|-:|-:|
+| `rate --save`, of 250 MB | 660 ms | 117 MB |
+| `rate --jobs 1` | 1,200 ms | 103 MB |
+| `disqualify`, in the first years | 45 ms | 18 MB |
+| `disqualify`, in the middle years | 32 ms | 18 MB |
+| `disqualify`, in one of the last contests | 14 ms | 18 MB |
+| `correct`, with an old contest rejudged | 68 ms | 21 MB |
+| `correct`, with a new contest | 20 ms | 21 MB |
+| `show` | 51 ms | 68 MB |
 
-The last is mostly the time to read the 100 MB ledger and save it safely. test/standings.awk makes
-such standings.
+slow/load.py makes such standings and times these jobs. The ledger takes 80 MB, and every command
+checks all of it for damage. The speed comes from three things:
+- Expected places are summed exactly at every 32nd rating, and interpolated between, with a known bound
+  on the error. Wherever that leaves a surprise in doubt, it's summed exactly (src/curve.stet).
+- A large contest is saved with a list of the entrants whose surprises were close calls. When a
+  correction hardly moves its curve, only they and those whose ratings changed are checked again
+  (src/revision.stet).
+- A correction appends what it changed to the ledger (src/store.stet). Once that has grown by half, the
+  next correction writes it afresh, which takes 0.6 s and 300 MB at this size.
 
 ## What's proved
-- Students who enter a contest with equal ratings and equal places leave it with equal ratings. That a
-  tie in the file gives them equal places is only tested.
 - The schedule leaves no contest out, and puts two that share a student in different rounds, in the
-  order that it was given. Sorting them by date and running the rounds are only tested.
-- A contest with a saved result is computed again just when an entrant's incoming rating differs from
-  the saved one. That the result is dropped just when the standings change is only tested.
-- A correction prints its list only after the ledger has been saved.
+  order that it was given. Sorting them by date, running the rounds, and reusing a ledger's saved rounds
+  in a correction are only tested.
+- When a correction only moves a contest to another date, that contest is computed again just when an
+  entrant's incoming rating differs from the saved one. Finding those ratings, and noticing that the
+  standings are the same, are only tested.
+- A correction prints its list only after the ledger has been saved. That the save is durable is only
+  tested.
 
 ## What's only tested
 - The ratings, the list of changes and the count of recomputed contests equal those of a plain replay in
-  date order (src/model.tests), over generated histories and corrections.
+  date order (src/model.tests), over generated histories and corrections. So a saved contest is
+  recomputed just when its standings or an incoming rating changed.
 - The built program gives the same ratings on any number of threads, and after corrections the same as a
   fresh replay. slow/full-size.sh checks that at the size above.
-- The histogram gives the same expected places as comparing every pair.
+- Students who enter a contest with equal ratings and tie leave it with equal ratings.
+- The histogram gives the same expected places as comparing every pair, and interpolating gives the same
+  surprises as exact sums. The bound on its error is tried for every lead.
+- Checking only the close calls gives the same result as rating the contest afresh.
 - An outright winner never loses rating, someone who is last alone never gains any, and a contest's
   changes add up to 0, apart from rounding.
-- A ledger is saved whole or not at all through a kill, a power cut or a failing disk. Corrections that
-  run at once are all kept, and a ledger that's damaged is refused.
+- The parser gives the same contests and mistakes as a plain one, wherever the text is split.
+- A ledger is saved whole or not at all through a kill, a power cut or a failing disk, whether it's
+  appended to or written afresh. Corrections that run at once are all kept, a ledger that's damaged is
+  refused, and one from the first release still opens.
 
 Indexes and sums that aren't proved safe are checked at run time.

@@ -1,5 +1,6 @@
+import random
 import system { FakeDisk }
-import ./model { Few, PlainContest, Sketch, Sketches }
+import ./model { Few, PlainContest, Replayed, Sketch, Sketches }
 import ./roster { Roster }
 
 with Fs, Disk, FileInfo, FileControl = FakeDisk.new()
@@ -15,11 +16,16 @@ fn standings_of(plain: [PlainContest]) -> Standings {
   Standings { contests, names: roster.into_names() }
 }
 
-// Saves a ledger of these contests as L, and returns them.
-fn saved(contests: [PlainContest]) -> List<PlainContest> {
+// What the ledger L should hold, and the model's replay of that.
+data Expected { contests: List<PlainContest>, replayed: Replayed }
+
+// Saves a ledger of these contests as L.
+fn saved(contests: [PlainContest]) -> Expected {
   listed = rate_and_save(standings_of(contests), "L")
-  expect listed.flatten().utf8_lossy() == model.ratings_text(contests)
-  contests
+  replayed = model.replayed(contests)
+  expect listed.flatten().utf8_lossy() == replayed.ratings_text()
+  check_rounds()
+  Expected { contests, replayed }
 }
 
 fn corrected(corrections: [PlainContest]) -> Report {
@@ -31,14 +37,32 @@ fn corrected(corrections: [PlainContest]) -> Report {
 
 // Corrects the ledger and the plain list of contests, and compares all that comes of it. Returns
 // how many contests were computed.
-fn check_correction(edit plain: List<PlainContest>, corrections: [PlainContest]) -> Int {
+fn check_correction(edit plain: Expected, corrections: [PlainContest]) -> Int {
   found = corrected(corrections)
-  wanted = model.corrected(plain, corrections)
-  expect list("L").flatten().utf8_lossy() == model.ratings_text(wanted)
-  expect found.changes.utf8_lossy() == model.changes_text(plain, wanted)
-  expect found.computed == model.affected_count(plain, wanted)
-  plain = wanted
+  contests = model.corrected(plain.contests, corrections)
+  replayed = model.replayed(contests)
+  expect list("L").flatten().utf8_lossy() == replayed.ratings_text()
+  expect found.changes.utf8_lossy() == model.changes_text(plain.replayed, replayed)
+  expect found.computed == model.affected_count(plain.replayed, replayed)
+  check_rounds()
+  plain = Expected { contests, replayed }
   found.computed
+}
+
+fn opened() -> Ledger { Ledger.of(Store.of(store.open_to_read("L"))) }
+
+// The next correction will run a saved round's contests side by side, so each student's contests
+// have to be in rising rounds. A wrong round may not change any rating until much later.
+fn check_rounds() {
+  var ledger = opened(), last_round = List.filled(ledger.directory.size, -1)
+  history = copy ledger.catalog.history
+  expect history.map(slot => order(slot.date, slot.name)).is_sorted()
+  for index, sheet in ledger.sheets(List.filled_by(history.size, index => index)) {
+    for student in sheet.entrants(last_round.size) {
+      expect last_round[student] < history[index].round
+      last_round[student] = history[index].round
+    }
+  }
 }
 
 // Freshly drawn standings seldom resemble the old ones, so the other steps keep most of a contest.
@@ -54,11 +78,11 @@ test "corrections give a full replay's ratings, and compute just what's affected
   for step in steps {
     corrections: List<PlainContest> = match step {
       :replace(sketches) => model.contests_of(sketches)
-      :move(which, day) => one_of(plain, which).map(known => PlainContest { ..known, day })
-      :relist(which) => one_of(plain, which).map(known => {
+      :move(which, day) => one_of(plain.contests, which).map(known => PlainContest { ..known, day })
+      :relist(which) => one_of(plain.contests, which).map(known => {
         PlainContest { ..known, lines: known.lines.reversed().map(line => (3 * line.0, line.1)) }
       })
-      :drop_line(which) => one_of(plain, which).map(known => {
+      :drop_line(which) => one_of(plain.contests, which).map(known => {
         PlainContest { ..known, lines: known.lines.first_items(max(known.lines.size - 1, 0)) }
       })
     }
@@ -103,4 +127,111 @@ test "swapping students between two ties changes the standings" {
   expect check_correction(edit plain, [ties]) == 1
   expect check_correction(edit plain, [relisted]) == 0
   expect check_correction(edit plain, [swapped]) == 1
+}
+
+// Only a contest of 1,024 or more is patched, so these tests have ledgers of that size.
+const league_size = 1300
+
+fn member(number: Int) -> Text { "s{number}" }
+
+// The lower numbers tend to finish ahead. `spread` is the number of places, so a small one makes
+// for large ties.
+fn drawn_contest(edit rng: random.Rng, name: Str, day: Int, size: Size) -> PlainContest {
+  var numbers = List.filled_by(league_size, number => number)
+  rng.shuffle(edit numbers)
+  spread = [5, 100, 10_000][rng.below(3)]
+  lines = numbers[..size].map(number => {
+    (1 + number * spread / league_size + rng.below(spread), member(number))
+  })
+
+  PlainContest { name, day, lines }
+}
+
+// Small contests come between the large ones, since a correction of one shifts only a few ratings.
+// The large ones are on both sides of the least size for a patch.
+fn large_history(edit rng: random.Rng) -> List<PlainContest> {
+  var history = List<PlainContest>()
+  for k in 0..3 {
+    history.push(drawn_contest(edit rng, "small {k}", 2 + 4 * k, 2 + rng.below(6)))
+    size = if rng.below(4) == 0 { 1023 + rng.below(3) } else { 1024 + rng.below(200) }
+    history.push(drawn_contest(edit rng, "large {k}", 4 + 4 * k, size))
+  }
+
+  history
+}
+
+type Tweak =
+  | swap_neighbors
+  | swap_any
+  | join_tie
+  | disqualify
+  | add_entrant
+  | add_newcomer
+  | move_date
+  | add_contest
+  | undo
+
+fn tweaked(
+  edit rng: random.Rng,
+  tweak: Tweak,
+  known: PlainContest,
+  first: PlainContest,
+) -> PlainContest {
+  var lines = known.lines.sorted()
+  if lines.size < 2 { return first }
+  at = rng.below(lines.size - 1)
+  match tweak {
+    :swap_neighbors | :swap_any => {
+      other = if tweak is :swap_any { rng.below(lines.size) } else { at + 1 }
+      (lines[at].0, lines[other].0) = (lines[other].0, lines[at].0)
+    }
+    :join_tie => lines[at + 1].0 = lines[at].0
+    :disqualify => _ = lines.remove(at)
+    :add_entrant | :add_newcomer => {
+      student =
+        member(rng.below(league_size) + if tweak is :add_newcomer { league_size } else { 0 })
+      if lines.all(line => line.1 != student) { lines.push((lines[at].0, student)) }
+    }
+    :move_date => return PlainContest { ..known, day: 1 + rng.below(14) }
+    :add_contest => return drawn_contest(edit rng, "extra {rng.below(3)}", 1 + rng.below(14), 3)
+    :undo => return first
+  }
+
+  PlainContest { ..known, lines }
+}
+
+// Each step is one correction, with a tweak for each of some contests. Returns how many contests
+// had a patch after each step.
+fn check_large_ledger(seed: u64, steps: [List<(Few, Tweak)>]) -> List<Int> {
+  var rng = random.new(seed)
+  history = large_history(edit rng)
+  var plain = saved(history), patch_counts = List<Int>()
+  for step in steps {
+    var corrections = List<PlainContest>()
+    for (which, tweak) in step {
+      first = history[which - 1]
+      known = plain.contests.first_where(it => it.name == first.name) else panic("none is removed")
+      corrections = model.corrected(corrections, [tweaked(edit rng, tweak, known, first)])
+    }
+
+    _ = check_correction(edit plain, corrections)
+    patch_counts.push(opened().catalog.history.count(slot => slot.patch is not none))
+  }
+
+  patch_counts
+}
+
+type Tweaks = List<(Few, Tweak)> where 1 <= it.size <= 2
+type Series = List<Tweaks> where 3 <= it.size <= 6
+
+test "so do corrections of a ledger with large contests" (seed: u64, series: Series) {
+  set_time_limit(120s)
+  _ = check_large_ledger(seed, series)
+}
+
+test "so does each kind of correction, to a contest that has a patch and to one before it" {
+  set_time_limit(120s)
+  tweak = each(Tweak.all)
+  counts = check_large_ledger(0, [[(3, :swap_neighbors)], [(3, tweak)], [(4, tweak)], [(3, :undo)]])
+  expect counts[0] == 2
 }

@@ -25,7 +25,7 @@ test "the ratings are those of a plain replay in date order" (sketches: Sketches
   contests = model.contests_of(sketches)
   with_tool(() => {
     expect run_command("rate -", input: model.standings_text(contests))
-      == CommandResult { stdout: model.ratings_text(contests) }
+      == CommandResult { stdout: model.replayed(contests).ratings_text() }
   })
 }
 
@@ -163,12 +163,13 @@ test "a saved ledger follows a plain replay through corrections" (
         }
       }
 
+      (before, after) = (model.replayed(plain), model.replayed(wanted))
       expect result == CommandResult {
-        stdout: model.changes_text(plain, wanted),
-        stderr: "recomputed {model.affected_count(plain, wanted)} of {wanted.size} contests\n",
+        stdout: model.changes_text(before, after),
+        stderr: "recomputed {model.affected_count(before, after)} of {wanted.size} contests\n",
       }
 
-      expect run_command("show L") == CommandResult { stdout: model.ratings_text(wanted) }
+      expect run_command("show L") == CommandResult { stdout: after.ratings_text() }
       plain = wanted
     }
   })

@@ -1,5 +1,6 @@
 // The plain version, written from README.md. It shares no code with the program: it has no
-// histograms, no links between contests, no threads and nothing saved.
+// histograms, no links between contests, no threads and nothing saved. Its only shortcut is to
+// remember sums that it has made, so that it can rate contests of thousands.
 
 // A lower place is better, and equal places tie.
 pub data Entrant { rating: Int, place: Int }
@@ -11,19 +12,48 @@ fn chance_to_beat(rating: Int, rival: Int) -> Int {
   exact.round().to_int() else panic("a chance is small")
 }
 
-fn expected_place(entrants: [Entrant], rating: Int) -> Int {
-  unit / 2 + entrants.sum(rival => chance_to_beat(rival.rating, rating))
+// The chance for each lead from -widest_lead to widest_lead.
+const widest_lead = 4000
+const chances = List.filled_by(2 * widest_lead + 1, k => chance_to_beat(k, widest_lead))
+
+fn expected_place(entrants: [Entrant], rating: Int, edit known: Map<Int, Int>) -> Int {
+  if known.get(rating) is some(place) { return place }
+  var place = unit / 2
+  for rival in entrants {
+    lead = rival.rating - rating
+    place += if -widest_lead <= lead <= widest_lead {
+      chances[widest_lead + lead]
+    } else {
+      chance_to_beat(lead, 0)
+    }
+  }
+
+  known[rating] = place
+  place
 }
 
-fn performance(entrants: [Entrant], own: Entrant) -> Int {
-  ahead = entrants.count(rival => rival.place < own.place)
-  level = entrants.count(rival => rival.place == own.place)
+// For each entrant, how many finished ahead of them, and how many level, counting themselves.
+fn ranks(entrants: [Entrant]) -> List<(Int, Int)> {
+  places = entrants.map(own => own.place).sorted()
+  entrants.map(own => {
+    ahead = places.partition_point(place => place < own.place)
+    (ahead, places.partition_point(place => place <= own.place) - ahead)
+  })
+}
+
+fn performance(
+  entrants: [Entrant],
+  rating: Int,
+  rank: (Int, Int),
+  edit known: Map<Int, Int>,
+) -> Int {
+  (ahead, level) = rank
   place = unit * ahead + unit * (level + 1) / 2
-  product = i128(expected_place(entrants, own.rating)) * place
+  product = i128(expected_place(entrants, rating, edit known)) * place
   var low = -100_000, high = 100_000
   while high - low > 1 {
     middle = low + (high - low) / 2
-    expected = i128(expected_place(entrants, middle))
+    expected = i128(expected_place(entrants, middle, edit known))
     if expected * expected >= product { low = middle } else { high = middle }
   }
 
@@ -31,7 +61,12 @@ fn performance(entrants: [Entrant], own: Entrant) -> Int {
 }
 
 pub fn new_ratings(entrants: [Entrant]) -> List<Int> {
-  surprises = entrants.map(own => performance(entrants, own) - own.rating)
+  var surprises = List<Int>(), known = Map<Int, Int>()
+  for i, rank in ranks(entrants) {
+    rating = entrants[i].rating
+    surprises.push(performance(entrants, rating, rank, edit known) - rating)
+  }
+
   good = surprises.filter(surprise => surprise > 0).sum()
   bad = -surprises.filter(surprise => surprise < 0).sum()
   List.filled_by(entrants.size, i => {
@@ -54,24 +89,27 @@ pub data PlainContest { name: Text, day: Int, lines: List<(Int, Text)> }
 // Everything that a contest's result depends on: each student's rating, and who was ahead or level.
 pub type Inputs = Map<Text, (Int, Int, Int)>
 
-// Replays every contest in date order. Returns the ratings, and each contest's inputs by its name.
-fn replayed(contests: [PlainContest]) -> (Map<Text, Int>, Map<Text, Inputs>) {
+// The latest ratings, and each contest's inputs by its name.
+pub type Replayed { ratings: Map<Text, Int>, inputs: Map<Text, Inputs> }
+
+// Replays every contest in date order.
+pub fn replayed(contests: [PlainContest]) -> Replayed {
   var ratings = Map<Text, Int>(), inputs = Map<Text, Inputs>()
   for contest in contests.sorted_by(contest => (contest.day, contest.name[..])) {
     entrants = contest.lines.map(((place, student)) => {
       Entrant { rating: ratings.get(student) else 1500, place }
     })
 
+    after = new_ratings(entrants)
     edit used = inputs.get_or_insert(contest.name, Map())
-    for i, rating in new_ratings(entrants) {
-      (place, student) = contest.lines[i]
-      ratings[student] = rating
-      ahead = entrants.count(rival => rival.place < place)
-      used[student] = (entrants[i].rating, ahead, entrants.count(rival => rival.place == place))
+    for i, (ahead, level) in ranks(entrants) {
+      student = contest.lines[i].1
+      ratings[student] = after[i]
+      used[student] = (entrants[i].rating, ahead, level)
     }
   }
 
-  (ratings, inputs)
+  Replayed { ratings, inputs }
 }
 
 pub fn corrected(contests: [PlainContest], corrections: [PlainContest]) -> List<PlainContest> {
@@ -79,26 +117,23 @@ pub fn corrected(contests: [PlainContest], corrections: [PlainContest]) -> List<
 }
 
 // How many contests have new standings, or an entrant with a new incoming rating.
-pub fn affected_count(before: [PlainContest], after: [PlainContest]) -> Int {
-  known = replayed(before).1
-  replayed(after).1.count((name, inputs) => not (known.get(name) is some(was) and was == inputs))
+pub fn affected_count(before: Replayed, after: Replayed) -> Int {
+  after.inputs.count((name, inputs) => not (before.inputs.get(name) is some(was) and was == inputs))
 }
 
-pub fn changes_text(before: [PlainContest], after: [PlainContest]) -> Text {
-  was = replayed(before).0
-  now = replayed(after).0
+pub fn changes_text(before: Replayed, after: Replayed) -> Text {
   var text = ""
-  for student in Set.of(was.keys() + now.keys()).keys().sorted() {
-    from = was.get(student).map(rating => "{rating}") else "unrated"
-    to = now.get(student).map(rating => "{rating}") else "unrated"
+  for student in Set.of(before.ratings.keys() + after.ratings.keys()).keys().sorted() {
+    from = before.ratings.get(student).map(rating => "{rating}") else "unrated"
+    to = after.ratings.get(student).map(rating => "{rating}") else "unrated"
     if from != to { text.add("{student}\t{from}\t{to}\n") }
   }
 
   text
 }
 
-pub fn ratings_text(contests: [PlainContest]) -> Text {
-  rows = replayed(contests).0.entry_list().sorted_by(row => (-row.value, row.key[..]))
+pub fn Replayed.ratings_text(self) -> Text {
+  rows = @ratings.entry_list().sorted_by(row => (-row.value, row.key[..]))
   rows.map(row => "{row.key}\t{row.value}\n").join("")
 }
 

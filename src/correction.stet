@@ -56,9 +56,9 @@ inline fn Ledger.batch_size(self, group_count: Int, group: fn(Int) -> [Int], wan
 
 // Takes a run of saved contests, and revises those that have a shifted entrant.
 fn Ledger.walk_saved(edit self, indexes: [Int], edit walk: Walk) {
-  var by_round = copy indexes
-  by_round.sort_by_int(index => @catalog.history[index].round)
-  rounds = by_round.chunks_by(index => @catalog.history[index].round)
+  positions = schedule.regroup(indexes.map(index => @catalog.history[index].round))
+  numbers = walk.number_rounds(positions, indexes.size)
+  rounds = positions.map(round => round.map(k => indexes[k]))
 
   // Each batch of rounds is read while the one before runs.
   var rest = rounds[..], batch = rounds[..0], sheets = List<Sheet>()
@@ -74,16 +74,28 @@ fn Ledger.walk_saved(edit self, indexes: [Int], edit walk: Walk) {
     (rest, batch, sheets) = (rest[next.size..], next, @sheets_of(wanted, found))
   }
 
-  for round in rounds {
-    for index in round { @catalog.history[index].round = walk.round_count }
-    walk.round_count += 1
+  for k, index in indexes {
+    walk.history.push(Slot { ..@catalog.history[index], round: numbers[k] })
   }
+}
 
-  for index in indexes { walk.history.push(@catalog.history[index]) }
+// Returns the numbers to save for a run's contests, which come after those of the runs before.
+fn Walk.number_rounds(edit self, rounds: [List<Int>], count: Size) -> List<Size> {
+  proved require schedule.has_each_once(rounds, count)
+  claim result == schedule.numbers_of(rounds, count, old @round_count)
+  claim @round_count == old @round_count + rounds.size
+
+  numbers = schedule.numbers_of(rounds, count, @round_count)
+  @round_count += rounds.size
+  numbers
 }
 
 // Takes the rounds' sheets in the same order, and returns the indexes of those that it revised.
-fn revise_rounds(rounds: [[Int]], sheets: [Sheet], edit shifted: Marks) -> List<(Int, Revision)> {
+fn revise_rounds(
+  rounds: [List<Int>],
+  sheets: [Sheet],
+  edit shifted: Marks,
+) -> List<(Int, Revision)> {
   var revised = List<(Int, Revision)>(), done = 0
   for round in rounds {
     if shifted.count == 0 { break }
@@ -120,6 +132,7 @@ fn Ledger.walk_edits(edit self, indexes: [Int], edits: [Edit], edit walk: Walk) 
     schedule.rounds(touched.map(it => it[..]), @directory.size)
   }
 
+  numbers = walk.number_rounds(rounds, indexes.size)
   var slots = List<Slot?>.filled(indexes.size, none)
   for round in rounds {
     for r, result in take parallel.map(round, k => edits[indexes[k]].rate(walk.shifted)) {
@@ -144,12 +157,10 @@ fn Ledger.walk_edits(edit self, indexes: [Int], edits: [Edit], edit walk: Walk) 
       slots[round[r]] = Slot {
         name: contest.name,
         date: contest.date,
-        round: walk.round_count,
+        round: numbers[round[r]],
         sheet: part,
       }
     }
-
-    walk.round_count += 1
   }
 
   walk.history.extend(slots.filter_map(slot => slot))

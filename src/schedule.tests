@@ -21,3 +21,8 @@ test "each contest runs once, as soon as its inputs are ready" (drawn: List<List
 
   expect waiting.is_empty()
 }
+
+test regroup {
+  []              => []
+  [7, 2, 7, 9, 2] => [[1, 4], [0, 2], [3]]
+}

@@ -18,5 +18,5 @@ test "a run has the chances of consecutive leads" {
 }
 
 test "no bend is larger than the greatest" {
-  expect bends.all(size => Int(size).abs() < greatest_bend)
+  expect bends.by_lead.all(size => Int(size).abs() < greatest_bend)
 }

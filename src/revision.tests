@@ -30,7 +30,9 @@ fn check_revisions(size: Size, seed: u64, groups: [List<(u16, i8)>], repacks: Bo
 
     after =
       Outcome.of(List.filled_by(size, i => before.incoming[i] + shifted.of(students[i])), tie_bits)
-    expect Sheet.of(bytes, patch).outcome() == Outcome { ..after, watch: none }
+    revised = Sheet.of(bytes, patch).outcome()
+    expect (revised.incoming, revised.surprises) == (after.incoming, after.surprises)
+    expect revised.totals == after.totals and revised.watch is none
     for (student, amount) in revision.shifts { shifted.add(student, amount) }
     (was, now) = (before.changes(), after.changes())
     for i, student in students {

@@ -34,7 +34,10 @@ test "a rated contest unpacks as it was, with its patch" (
     pack(students, tie_bits, first),
     patch(outcome.totals, lines.sorted_by(it => it.index)),
   )
-  expect (sheet.entrants(1 << 16), sheet.outcome()) == (students, outcome)
+  found = sheet.outcome()
+  expect sheet.entrants(1 << 16) == students
+  expect (found.incoming, found.surprises) == (outcome.incoming, outcome.surprises)
+  expect found.totals == outcome.totals and found.watch is none
   expect sheet.ties() == tie_bits
   expect sheet.incoming_of(marks)
     == List

@@ -3,17 +3,29 @@
 // Summing the histogram for every rating would take most of a contest's time. So it's summed for
 // every 32nd, and the rest are interpolated, with a known bound on the error. That decides nearly
 // every surprise, and the few that are too close to call get exact sums.
-part leeway, survey
+part leeway, survey, proofs/curve
 
 import masks
 import ./chance { spacing }
-import ./field { Field, Rating, one_place }
+import ./field { Field, Rating, one_place, place_among }
 
 // Twice the place that an entrant took, since a tie shares the mean of the places that it covers.
 // The winner has 2, and two who tie behind the winner each have 5.
 pub type HalfPlaces = u32
 
 pub type Surprise = i32
+
+// Steps 3 and 4 of the formula. With this surprise, the rating is the highest that isn't expected
+// to finish ahead of the target, which is the geometric mean of the expected place and the real
+// one.
+pub spec fn is_surprise(entrants: [Rating], rating: Int, place: Int, surprise: Int) -> Bool {
+  opaque
+
+  squared_target = place_among(entrants, rating) * place * (one_place / 2)
+  (own, next) =
+    (place_among(entrants, rating + surprise), place_among(entrants, rating + surprise + 1))
+  next * next < squared_target <= own * own
+}
 
 // How many sums an estimate is made from.
 pub const taps = 6
@@ -22,8 +34,9 @@ pub const taps = 6
 const weight_bits = 30
 const weights: [[i32; spacing]; taps] = lagrange_weights()
 
-// The most that interpolating misses one entrant's chance by, in 2^-24ths. A test tries every case.
-// An estimate is linear in the histogram, so a field's error is at most its entrants' together.
+// The most that interpolating misses one entrant's chance by, in 2^-24ths. The build tries every
+// case. An estimate is linear in the histogram, so a field's error is at most its entrants'
+// together.
 const error_per_entrant = 3
 
 // What scaling the sums down and rounding an estimate can add to that.
@@ -39,10 +52,24 @@ pub type Curve {
   error: u32,
   estimates: List<u32>,
 }
+  claim @shift == shift_for(@field.size) and @error == error_for(@field.size)
+  claim @sums.size >= taps and @estimates.size == estimate_count(@sums) <= Surprise.max_value()
+  claim every k in 0..@estimates.size { @estimates[k] == estimate_at(@sums, k) }
+  claim every k in 0..@estimates.size { is_near(@field.entrants, @top - k, @estimates[k], @error) }
+
+// Whether a rating's expected place is within `leeway` of the estimate, in the estimates' units.
+spec fn is_near(entrants: [Rating], rating: Int, estimate: Int, leeway: Int) -> Bool {
+  opaque
+
+  unit = unit_for(entrants.size)
+  (estimate - leeway) * unit <= place_among(entrants, rating) <= (estimate + leeway) * unit
+}
 
 // The curve covers every performance that's possible, which is from the favorite's if they win to
 // the outsider's if they come last.
 pub fn Curve.of(take field: Field) -> Curve {
+  claim result.field.entrants == (old field).entrants
+
   best = target(field.expected_place(field.highest), 2)
   worst = target(field.expected_place(field.lowest), HalfPlaces(2 * field.size))
   var top = field.highest + 4 * spacing, bottom = Int(field.lowest)
@@ -53,25 +80,57 @@ pub fn Curve.of(take field: Field) -> Curve {
 
 // A curve with that many sums. It's still right for ratings that it doesn't cover, but slower.
 pub fn Curve.from(take field: Field, top: Int, sum_count: Size) -> Curve {
-  require sum_count >= taps
+  require sum_count >= taps, sum_count * spacing <= Surprise.max_value()
+  claim result.field.entrants == (old field).entrants
+  claim result.top == top and result.sums.size == sum_count
 
   shift = max(field.size.bit_width() - 7, 0)
   error = u32(((error_per_entrant * field.size) >> shift) + rounding_error)
-  sums = field.expected_places(top + 2 * spacing, sum_count).map(sum => i32(sum >> shift))
+  places = field.expected_places(top + 2 * spacing, sum_count)
+  sums = places.map(sum => i32(sum >> shift))
+  proof scale_fits(field.size)
+  prove every j in 0..sum_count {
+    sums[j] == place_among(field.entrants, top + 2 * spacing - j * spacing) >> shift
+  }
+
+  prove every k in 0..estimate_count(sums) {
+    is_near(field.entrants, top - k, estimate_at(sums, k), error)
+  } by {
+    estimate_is_near(field.entrants, top, sums, k)
+  }
+
   Curve { field, top, shift, error, estimates: interpolate(sums), sums }
 }
 
 simd fn interpolate(sums: [i32]) -> List<u32> {
+  proved require sums.size >= taps
+  claim result.size == estimate_count(sums)
+  claim every k in 0..result.size { result[k] == estimate_at(sums, k) }
+
   var estimates = List<u32>.filled((sums.size - taps + 1) * spacing, 0)
   for start in 0..=sums.size - taps {
-    // The weights' sizes add up to less than 2^31, so no total wraps.
+    invariant estimates.size == estimate_count(sums)
+    invariant every k in 0..start * spacing { estimates[k] == estimate_at(sums, k) }
+
     var totals = [0; spacing]
     for t in 0..taps {
+      invariant every k in 0..spacing { totals[k] == blend(sums, start, k, t) }
+
       sum = sums[start + t]
-      for k in 0..spacing { totals[k] = totals[k] +% Int(sum) * Int(weights[t][k]) }
+      for k in 0..spacing {
+        invariant every j in 0..spacing { totals[j] == blend(sums, start, j, t + Int(j < k)) }
+
+        proof blend_step(sums, start, k, t)
+        totals[k] = totals[k] +% Int(sum) * Int(weights[t][k])
+      }
     }
 
-    // A place is never negative, and its estimate is less than 2^31 + error.
+    prove every k in 0..spacing {
+      u32.wrap(max(totals[k], 0) >> weight_bits) == estimate_at(sums, start * spacing + k)
+    } by {
+      blend_step(sums, start, k, taps - 1)
+    }
+
     edit run = estimates.chunk(start, spacing)
     for k in 0..spacing { run[k] = u32.wrap(max(totals[k], 0) >> weight_bits) }
   }
@@ -99,13 +158,30 @@ fn lagrange_weights() -> [[i32; spacing]; taps] {
 
 // The surprise of an entrant with this rating and place. It's quickest if `guess` is nearly right.
 pub fn Curve.surprise(self, rating: Rating, place: HalfPlaces, guess: Surprise) -> Surprise {
+  claim is_surprise(@field.entrants, rating, place, result)
+
   own = @top - rating
   if not (0 <= own < @estimates.size) {
     return exact_surprise(@field, rating, place, rating + guess, 1)
   }
 
   k = @nearest(own, place, own - guess)
-  if @is_sure(own, place, k, _ => @error) { return Surprise(own - k) }
+  if @is_sure(own, place, k, _ => @error) {
+    proof decided_is_exact(
+      @field.entrants,
+      rating,
+      place,
+      own - k,
+      @estimates[k - 1],
+      @error,
+      @estimates[k],
+      @error,
+      @estimates[own],
+      @error,
+    )
+    return Surprise(own - k)
+  }
+
   exact_surprise(@field, rating, place, @top - k, 1)
 }
 
@@ -125,24 +201,48 @@ inline fn Curve.nearest(self, own: Int, place: HalfPlaces, near: Int) -> Int {
 // Whether the rating at index `own`, with this place, performs at index `k`, whatever the expected
 // places are within `leeway` of their estimates.
 inline fn Curve.is_sure(self, own: Int, place: HalfPlaces, k: Int, leeway: fn(u32) -> u32) -> Bool {
+  proved require 0 <= own < @estimates.size
+  claim if result { 0 < k < @estimates.size }
+  claim if result and leeway(@estimates[k - 1]) <= most_leeway {
+    is_decided(
+      @estimates[k - 1] + leeway(@estimates[k - 1]),
+      @estimates[k] - leeway(@estimates[k]),
+      @estimates[own] - leeway(@estimates[own]),
+      @estimates[own] + leeway(@estimates[own]),
+      place * per_half_place(@field.size),
+    )
+  }
+
   if not (0 < k < @estimates.size) { return false }
   (ahead, behind, expected) = (@estimates[k - 1], @estimates[k], @estimates[own])
   (own_leeway, scaled) = (leeway(expected), @scaled(place))
+  proof estimate_is_small(@field.entrants, @top - (k - 1), ahead)
+  proof estimate_is_small(@field.entrants, @top - k, behind)
   (doubled_square(ahead + leeway(ahead)) < u64(less(expected, own_leeway)) * scaled)
     & (u64(expected + own_leeway) * scaled <= doubled_square(less(behind, leeway(behind))))
 }
 
-// Twice a place, in the units of the estimates. It's less than 2^32.
-inline fn Curve.scaled(self, place: HalfPlaces) -> u64 { u64(place) << (24 - @shift) }
+// Twice a place, in the units of the estimates.
+inline fn Curve.scaled(self, place: HalfPlaces) -> u64 {
+  claim result == place * per_half_place(@field.size)
 
-// An estimate and any leeway are less than 2^31.5, so this doesn't wrap.
-inline fn doubled_square(estimate: u32) -> u64 { (u64(estimate) * u64(estimate)) <<% 1 }
+  u64(place) << (24 - @shift)
+}
+
+// No estimate is more than `most_estimate`, and no leeway is more than `most_leeway`.
+const most_estimate = (1 << 31) + (1 << 9)
+const most_leeway = 1 << 17
+
+inline fn doubled_square(estimate: u32) -> u64 {
+  claim if estimate <= most_estimate + most_leeway { result == 2 * estimate * estimate }
+
+  (u64(estimate) * u64(estimate)) <<% 1
+}
 
 // An expected place is never negative.
 inline fn less(estimate: u32, leeway: u32) -> u32 { max(estimate, leeway) - leeway }
 
-// A performance is the highest rating that isn't expected to finish ahead of the entrant's target.
-// The search for it starts at `near`, with steps of `first_step` that double.
+// The search for the performance starts at `near`, with steps of `first_step` that double.
 pub fn exact_surprise(
   field: Field,
   rating: Rating,
@@ -150,21 +250,31 @@ pub fn exact_surprise(
   near: Int,
   first_step: Int,
 ) -> Surprise {
+  proved require first_step > 0
+  claim is_surprise(field.entrants, rating, place, result)
+
   aim = target(field.expected_place(rating), place)
   var low = near, high = near, step = first_step
   if is_ahead(field.expected_place(near), aim) {
     low -= step
     while is_ahead(field.expected_place(low), aim) {
+      invariant low < high and step > 0 and aims_ahead(field.entrants, high, aim)
+
       (high, low, step) = (low, low - step, 2 * step)
     }
   } else {
     high += step
     while not is_ahead(field.expected_place(high), aim) {
+      invariant low < high and step > 0 and not aims_ahead(field.entrants, low, aim)
+
       (low, high, step) = (high, high + step, 2 * step)
     }
   }
 
   while high - low > 1 {
+    invariant low < high
+    invariant aims_ahead(field.entrants, high, aim) and not aims_ahead(field.entrants, low, aim)
+
     middle = low + (high - low) / 2
     if is_ahead(field.expected_place(middle), aim) { high = middle } else { low = middle }
   }
@@ -177,6 +287,10 @@ type Target { squared: i128 }
 
 fn target(expected: Int, place: HalfPlaces) -> Target {
   Target { squared: i128(expected) * (Int(place) * (one_place / 2)) }
+}
+
+spec fn aims_ahead(entrants: [Rating], rating: Int, aim: Target) -> Bool {
+  place_among(entrants, rating) * place_among(entrants, rating) < aim.squared
 }
 
 fn is_ahead(expected: Int, aim: Target) -> Bool { i128(expected) * expected < aim.squared }

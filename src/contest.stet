@@ -9,13 +9,38 @@ pub data Entry { place: u32, student: Student }
 
 // The entrants are in the order that they finished.
 pub data Contest { name: Text, date: Date, students: List<Student>, ties: List<u8> }
-  where ties.size == students.size / 8 + 1
+  where has_ties_for(ties, students.size)
+
+fn has_ties_for(tie_bits: [u8], size: Size) -> Bool { ties.are_for(tie_bits, size) }
+
+// Whether the contest has just these entries, each with a place that depends only on how many of
+// them are ahead of it and how many are level. So equal places tie, and no others do.
+pub spec fn Contest.has_entries(self, entries: [Entry]) -> Bool {
+  @students.size == entries.size and every entry in entries {
+    any i in 0..@students.size {
+      @students[i] == entry.student and ties.place_at(@ties, i) == half_place(entries, entry.place)
+    }
+  }
+}
+
+spec fn half_place(entries: [Entry], place: u32) -> Int {
+  entries.count(other => other.place < place) + 1 + entries.count(other => other.place <= place)
+}
 
 // The entries may be in any order.
 pub fn Contest.of(name: Str, date: Date, take entries: List<Entry>) -> Contest {
+  claim result.has_entries(old entries)
+
   if not entries.is_sorted_by(entry => entry.place) { entries.sort_by_int(entry => entry.place) }
   students = entries.map(entry => entry.student)
-  Contest { name, date, students, ties: ties.of(entries.map(entry => entry.place)) }
+  places = entries.map(entry => entry.place)
+  tie_bits = ties.of(places)
+  proof places_are_right(entries, places, tie_bits)
+  prove every entry in old entries {
+    entries.has(entry) and half_place(entries, entry.place) == half_place(old entries, entry.place)
+  }
+
+  Contest { name, date, students, ties: tie_bits }
 }
 
 // The same, for entries whose places and students are in separate lists.
@@ -26,9 +51,12 @@ pub fn Contest.of_columns(
   take students: List<Student>,
 ) -> Contest {
   require places.size == students.size
+  claim result.has_entries(paired(places, old students))
 
   if is_sorted(places) {
-    return Contest { name, date, students, ties: ties.of(places) }
+    tie_bits = ties.of(places)
+    proof places_are_right(paired(places, students), places, tie_bits)
+    return Contest { name, date, students, ties: tie_bits }
   }
 
   Contest.of(name, date, entries_of(places, students))
@@ -72,11 +100,37 @@ fn Contest.has_ties_of(self, other: Contest) -> Bool {
 fn Contest.entries(self) -> List<Entry> { entries_of(@places(), @students) }
 
 fn entries_of(places: [u32], students: [Student]) -> List<Entry> {
+  require places.size == students.size
+  claim result == paired(places, students)
+
   List.filled_by(students.size, i => Entry { place: places[i], student: students[i] })
 }
 
+pub spec fn paired(places: [u32], students: [Student]) -> [Entry] {
+  range_list(0, min(places.size, students.size))
+    .map(i => Entry { place: places[i], student: students[i] })
+}
+
 simd fn is_sorted(places: [u32]) -> Bool {
+  claim if result { places.is_sorted() }
+
   var falls: u32 = 0
-  for at in 1..places.size { falls |= u32(places[at] < places[at - 1]) }
+  for at in 1..places.size {
+    invariant if falls == 0 { places[..min(at, places.size)].is_sorted() }
+
+    falls |= u32(places[at] < places[at - 1])
+  }
+
   falls == 0
+}
+
+proof fn places_are_right(entries: [Entry], places: [u32], tie_bits: [u8]) {
+  require places == entries.map(entry => entry.place),
+    places.is_sorted(),
+    ties.are_of(tie_bits, places)
+  claim every i, entry in entries {
+    ties.place_at(tie_bits, i) == half_place(entries, entry.place)
+  } by {
+    ties.place_counts_rivals(tie_bits, places, i)
+  }
 }

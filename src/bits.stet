@@ -1,0 +1,64 @@
+// What proofs need to know about rows of bits. Nothing here is built.
+
+// Bit 0 is the lowest of the first byte, and any past the last byte is clear.
+pub spec fn is_set(bytes: [u8], index: Int) -> Bool {
+  opaque
+
+  claim if result { 0 <= index < 8 * bytes.size }
+
+  0 <= index < 8 * bytes.size and has_bit(bytes[index / 8], index % 8)
+}
+
+pub proof fn of_byte(bytes: [u8], at: Int) {
+  require 0 <= at < bytes.size
+  claim every index in 8 * at..8 * at + 8 {
+    is_set(bytes, index) == has_bit(bytes[at], index - 8 * at)
+  }
+}
+
+pub proof fn of_word(bytes: [u8], at: Int) {
+  require 0 <= at, at + 8 <= bytes.size
+  claim every index in 8 * at..8 * at + 64 {
+    is_set(bytes, index) == has_bit(bytes.load_le64(at), index - 8 * at)
+  }
+
+  loaded_word_has_bytes(bytes, at)
+  prove every k in 0..64 { is_set(bytes, 8 * at + k) == has_bit(bytes.load_le64(at), k) } by {
+    in_word(bytes.load_le64(at), k)
+  }
+}
+
+proof fn in_word(word: u64, k: Int) {
+  require 0 <= k < 64
+  claim has_bit(word, k) == has_bit(byte_of(word, k / 8), k % 8) by { cases k }
+}
+
+// After a store of 16 bits at byte `at`.
+pub proof fn of_store(before: [u8], after: [u8], at: Int, mask: u16) {
+  require 0 <= at, at + 2 <= before.size, after.size == before.size
+  require after[at] == u8.wrap(mask), after[at + 1] == u8.wrap(mask >> 8)
+  require every k in 0..before.size { k == at or k == at + 1 or after[k] == before[k] }
+  claim every index in 0..8 * before.size {
+    is_set(after, index)
+      == if 8 * at <= index < 8 * at + 16 {
+        has_bit(mask, index - 8 * at)
+      } else {
+        is_set(before, index)
+      }
+  }
+
+  prove every k in 0..16 { is_set(after, 8 * at + k) == has_bit(mask, k) } by { cases k }
+}
+
+// One step of a loop over a word's set bits, which takes the lowest.
+pub proof fn take_lowest(word: u64) {
+  require word != 0
+  claim word.trailing_zeros() < 64 and has_bit(word, word.trailing_zeros())
+  claim every k in 0..64 {
+    if has_bit(word, k) { k >= word.trailing_zeros() }
+  }
+
+  claim every k in 0..64 {
+    has_bit(word & (word - 1), k) == (has_bit(word, k) and k != word.trailing_zeros())
+  }
+}

@@ -1,0 +1,166 @@
+// Why the tables and the scans find where each tie starts, and what that says about places.
+part of ties
+
+spec fn are_all_set(byte: u8, from: Int, to: Int) -> Bool {
+  every bit in from..to { has_bit(byte, bit) }
+}
+
+spec fn is_own_start(byte: u8, k: Int, start: Int) -> Bool {
+  if start == elsewhere { return are_all_set(byte, 0, k + 1) }
+  0 <= start <= k and not has_bit(byte, start) and are_all_set(byte, start + 1, k + 1)
+}
+
+spec fn is_next_start(byte: u8, k: Int, start: Int) -> Bool {
+  if start == elsewhere { return are_all_set(byte, k + 1, 8) }
+  k < start < 8 and not has_bit(byte, start) and are_all_set(byte, k + 1, start)
+}
+
+// Both searches pass over a run of set bits.
+proof fn run_is_skipped(ties: [u8], from: Int, to: Int) {
+  require 0 <= from <= to, every i in from..to { bits.is_set(ties, i) }
+  claim tie_start(ties, to - 1) == tie_start(ties, from - 1)
+  claim next_start(ties, from) == next_start(ties, to)
+  decreases to - from
+
+  if from < to { run_is_skipped(ties, from, to - 1) }
+}
+
+proof fn own_start_is_right(ties: [u8], at: Int, k: Int, start: Int) {
+  require 0 <= at < ties.size, 0 <= k < 8, is_own_start(ties[at], k, start)
+  claim tie_start(ties, 8 * at + k)
+    == if start == elsewhere { tie_start(ties, 8 * at - 1) } else { 8 * at + start }
+
+  bits.of_byte(ties, at)
+  run_is_skipped(ties, if start == elsewhere { 8 * at } else { 8 * at + start + 1 }, 8 * at + k + 1)
+}
+
+proof fn next_start_is_right(ties: [u8], at: Int, k: Int, start: Int) {
+  require 0 <= at < ties.size, -1 <= k < 8, is_next_start(ties[at], k, start)
+  claim next_start(ties, 8 * at + k + 1)
+    == if start == elsewhere { next_start(ties, 8 * at + 8) } else { 8 * at + start }
+
+  bits.of_byte(ties, at)
+  run_is_skipped(ties, 8 * at + k + 1, 8 * at + start)
+}
+
+proof fn first_clear_bit(ties: [u8], at: Int) {
+  require 0 <= at < ties.size
+  claim next_start(ties, 8 * at)
+    == if ties[at] == 0xff {
+      next_start(ties, 8 * at + 8)
+    } else {
+      8 * at + (~ties[at]).trailing_zeros()
+    }
+
+  clear_bits_of(ties[at])
+  next_start_is_right(ties, at, -1, if ties[at] == 0xff { 8 } else { (~ties[at]).trailing_zeros() })
+}
+
+proof fn last_clear_bit(ties: [u8], at: Int) {
+  require 0 <= at < ties.size
+  claim tie_start(ties, 8 * at + 7)
+    == if ties[at] == 0xff {
+      tie_start(ties, 8 * at - 1)
+    } else {
+      8 * at + 7 - (~ties[at]).leading_zeros()
+    }
+
+  clear_bits_of(ties[at])
+  own_start_is_right(
+    ties,
+    at,
+    7,
+    if ties[at] == 0xff { 8 } else { 7 - (~ties[at]).leading_zeros() },
+  )
+}
+
+proof fn clear_bits_of(byte: u8) {
+  claim is_next_start(byte, -1, if byte == 0xff { 8 } else { (~byte).trailing_zeros() }) by {
+    cases byte
+  }
+
+  claim is_own_start(byte, 7, if byte == 0xff { 8 } else { 7 - (~byte).leading_zeros() }) by {
+    cases byte
+  }
+}
+
+proof fn one_bit_is_added(before: [u8], after: [u8], at: Int, is_tied: Bool) {
+  require 0 <= at < 8 * before.size
+  require after == before.with_item_at(at / 8, before[at / 8] | (u8(is_tied) << (at % 8)))
+  claim every i in 0..8 * before.size {
+    bits.is_set(after, i) == (bits.is_set(before, i) or (i == at and is_tied))
+  }
+
+  prove every k in 0..8 {
+    has_bit(after[at / 8], k) == (has_bit(before[at / 8], k) or (k == at % 8 and is_tied))
+  }
+}
+
+// The bits inside a tie are set, and those at its two ends aren't.
+pub proof fn tie_is_a_run(ties: [u8], index: Int) {
+  require index >= 0
+  claim tie_start(ties, index) == 0 or not bits.is_set(ties, tie_start(ties, index))
+  claim not bits.is_set(ties, next_start(ties, index + 1))
+  claim every i in tie_start(ties, index) + 1..next_start(ties, index + 1) { bits.is_set(ties, i) }
+
+  run_before(ties, index)
+  run_from(ties, index + 1)
+}
+
+proof fn run_before(ties: [u8], index: Int) {
+  require index >= 0
+  claim tie_start(ties, index) == 0 or not bits.is_set(ties, tie_start(ties, index))
+  claim every i in tie_start(ties, index) + 1..index + 1 { bits.is_set(ties, i) }
+
+  if index > 0 { run_before(ties, index - 1) }
+}
+
+proof fn run_from(ties: [u8], index: Int) {
+  claim not bits.is_set(ties, next_start(ties, index))
+  claim every i in index..next_start(ties, index) { bits.is_set(ties, i) }
+  decreases 8 * ties.size - index
+
+  if bits.is_set(ties, index) { run_from(ties, index + 1) }
+}
+
+pub proof fn same_tie(ties: [u8], index: Int, later: Int) {
+  require 0 <= index <= later < next_start(ties, index + 1)
+  claim tie_start(ties, later) == tie_start(ties, index)
+  claim next_start(ties, later + 1) == next_start(ties, index + 1)
+
+  run_from(ties, index + 1)
+  run_is_skipped(ties, index + 1, later + 1)
+}
+
+pub proof fn tie_ends_in_time(ties: [u8], entrants: Int, index: Int) {
+  require fit(ties, entrants), 0 <= index < entrants
+  claim next_start(ties, index + 1) <= entrants and 2 <= place_at(ties, index) <= 2 * entrants
+
+  run_from(ties, index + 1)
+}
+
+// However the judge numbered the places, an entrant's depends only on who is ahead and who is
+// level.
+pub proof fn place_counts_rivals(ties: [u8], places: [u32], index: Int) {
+  require are_of(ties, places), places.is_sorted(), 0 <= index < places.size
+  claim place_at(ties, index)
+    == places.count(it => it < places[index]) + 1 + places.count(it => it <= places[index])
+
+  (start, end, own) = (tie_start(ties, index), next_start(ties, index + 1), places[index])
+  tie_is_a_run(ties, index)
+  tie_ends_in_time(ties, places.size, index)
+  prove every i in start..end { places[i] == places[start] }
+  prove every i in 0..places.size { (places[i] < own) == (i < start) }
+  prove every i in 0..places.size { (places[i] <= own) == (i < end) }
+  count_of_prefix(places, start, it => it < own)
+  count_of_prefix(places, end, it => it <= own)
+}
+
+proof fn count_of_prefix(places: [u32], end: Int, test: fn(u32) -> Bool) {
+  require 0 <= end <= places.size, every i in 0..places.size { test(places[i]) == (i < end) }
+  claim places.count(test) == end
+
+  if places.size > 0 {
+    count_of_prefix(places[..places.size - 1], min(end, places.size - 1), test)
+  }
+}

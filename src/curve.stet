@@ -3,7 +3,7 @@
 // Summing the histogram for every rating would take most of a contest's time. So it's summed for
 // every 32nd, and the rest are interpolated, with a known bound on the error. That decides nearly
 // every surprise, and the few that are too close to call get exact sums.
-part leeway, survey, proofs/curve
+part leeway, survey, proofs/curve, proofs/leeway
 
 import masks
 import ./chance { spacing }
@@ -54,7 +54,7 @@ pub type Curve {
 }
   claim @shift == shift_for(@field.size) and @error == error_for(@field.size)
   claim @sums.size >= taps and @estimates.size == estimate_count(@sums) <= Surprise.max_value()
-  claim every k in 0..@estimates.size { @estimates[k] == estimate_at(@sums, k) }
+  claim every k in 0..@estimates.size { @estimates[k] == estimate_at(@sums, k) <= most_estimate }
   claim every k in 0..@estimates.size { is_near(@field.entrants, @top - k, @estimates[k], @error) }
 
 // Whether a rating's expected place is within `leeway` of the estimate, in the estimates' units.
@@ -97,6 +97,10 @@ pub fn Curve.from(take field: Field, top: Int, sum_count: Size) -> Curve {
     is_near(field.entrants, top - k, estimate_at(sums, k), error)
   } by {
     estimate_is_near(field.entrants, top, sums, k)
+  }
+
+  prove every k in 0..estimate_count(sums) { estimate_at(sums, k) <= most_estimate } by {
+    estimate_is_small(field.entrants, top - k, estimate_at(sums, k))
   }
 
   Curve { field, top, shift, error, estimates: interpolate(sums), sums }
@@ -166,6 +170,7 @@ pub fn Curve.surprise(self, rating: Rating, place: HalfPlaces, guess: Surprise) 
   }
 
   k = @nearest(own, place, own - guess)
+  proof scale_fits(@field.size)
   if @is_sure(own, place, k, _ => @error) {
     proof decided_is_exact(
       @field.entrants,
@@ -201,25 +206,33 @@ inline fn Curve.nearest(self, own: Int, place: HalfPlaces, near: Int) -> Int {
 // Whether the rating at index `own`, with this place, performs at index `k`, whatever the expected
 // places are within `leeway` of their estimates.
 inline fn Curve.is_sure(self, own: Int, place: HalfPlaces, k: Int, leeway: fn(u32) -> u32) -> Bool {
-  proved require 0 <= own < @estimates.size
-  claim if result { 0 < k < @estimates.size }
-  claim if result and leeway(@estimates[k - 1]) <= most_leeway {
-    is_decided(
-      @estimates[k - 1] + leeway(@estimates[k - 1]),
-      @estimates[k] - leeway(@estimates[k]),
-      @estimates[own] - leeway(@estimates[own]),
-      @estimates[own] + leeway(@estimates[own]),
-      place * per_half_place(@field.size),
-    )
-  }
-
   if not (0 < k < @estimates.size) { return false }
   (ahead, behind, expected) = (@estimates[k - 1], @estimates[k], @estimates[own])
   (own_leeway, scaled) = (leeway(expected), @scaled(place))
-  proof estimate_is_small(@field.entrants, @top - (k - 1), ahead)
-  proof estimate_is_small(@field.entrants, @top - k, behind)
-  (doubled_square(ahead + leeway(ahead)) < u64(less(expected, own_leeway)) * scaled)
-    & (u64(expected + own_leeway) * scaled <= doubled_square(less(behind, leeway(behind))))
+  decides(
+    ahead + leeway(ahead),
+    less(behind, leeway(behind)),
+    less(expected, own_leeway),
+    expected + own_leeway,
+    scaled,
+  )
+}
+
+// Whether the target is between two ratings' expected places, given the most that the better one
+// can be, the least for the other, and the range of the entrant's own.
+inline fn decides(
+  ahead_most: u32,
+  behind_least: u32,
+  own_least: u32,
+  own_most: u32,
+  scaled: u64,
+) -> Bool {
+  claim if result and max(ahead_most, behind_least) <= most_estimate + most_leeway {
+    is_decided(ahead_most, behind_least, own_least, own_most, scaled)
+  }
+
+  (doubled_square(ahead_most) < u64(own_least) * scaled)
+    & (u64(own_most) * scaled <= doubled_square(behind_least))
 }
 
 // Twice a place, in the units of the estimates.

@@ -1,6 +1,6 @@
 // The rating formula: what one contest does to its entrants' ratings.
 import parallel
-import ./curve { Curve, Fragile, HalfPlaces, Surprise }
+import ./curve { Curve, Fragile, HalfPlaces, Surprise, most_for_watch }
 import ./field { Field, Rating }
 import ./ties
 
@@ -13,9 +13,6 @@ pub const band_size = 4096
 const least_for_curve = 10
 const least_for_survey = 128
 const least_for_watch = 1024
-
-// A Fragile can't number more entrants than this.
-const most_for_watch = 1 << 28
 
 // What a contest did to its entrants, in the order of its standings.
 pub data Outcome {

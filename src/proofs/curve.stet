@@ -342,8 +342,6 @@ proof fn estimate_is_small(entrants: [Rating], rating: Int, estimate: Int) {
     <= (1 << 31) * unit_for(entrants.size)
 }
 
-// Whether the target is between two ratings' expected places, given the most that the better one
-// can be, the least for the other, and the range of the entrant's own.
 spec fn is_decided(
   ahead_most: Int,
   behind_least: Int,
@@ -351,8 +349,10 @@ spec fn is_decided(
   own_most: Int,
   scaled: Int,
 ) -> Bool {
-  2 * ahead_most * ahead_most < max(own_least, 0) * scaled
-    and own_most * scaled <= 2 * max(behind_least, 0) * max(behind_least, 0)
+  opaque
+
+  2 * ahead_most * ahead_most < own_least * scaled
+    and own_most * scaled <= 2 * behind_least * behind_least
 }
 
 proof fn square_rises(low: Int, high: Int) {
@@ -425,8 +425,8 @@ proof fn decided_is_exact(
   require is_near(entrants, rating, own, own_leeway)
   require is_decided(
     ahead + ahead_leeway,
-    behind - behind_leeway,
-    own - own_leeway,
+    max(behind - behind_leeway, 0),
+    max(own - own_leeway, 0),
     own + own_leeway,
     place * per_half_place(entrants.size),
   )

@@ -3,9 +3,10 @@
 // Summing the histogram for every rating would take most of a contest's time. So it's summed for
 // every 32nd, and the rest are interpolated, with a known bound on the error. That decides nearly
 // every surprise, and the few that are too close to call get exact sums.
-part leeway, survey, proofs/curve, proofs/leeway
+part leeway, survey, proofs/curve, proofs/leeway, proofs/survey
 
 import masks
+import ./bits
 import ./chance { spacing }
 import ./field { Field, Rating, one_place, place_among }
 

@@ -43,6 +43,18 @@ pub spec fn Chart.is_sure(self, level: Int, rating: Int, place: Int, surprise: I
     )
 }
 
+pub spec fn Chart.is_sure_at(
+  self,
+  level: Int,
+  incoming: [Rating],
+  places: [HalfPlaces],
+  surprises: [Surprise],
+  at: Int,
+) -> Bool {
+  0 <= at < min(incoming.size, min(places.size, surprises.size))
+    and @is_sure(level, incoming[at], places[at], surprises[at])
+}
+
 // Whether the list is right for the entrants from `start` up to `end`. It's in order, each entrant
 // in it is sure at the level that it gives, and the others are sure at level 0.
 pub spec fn lists_fragile(
@@ -111,7 +123,6 @@ inline fn Curve.leeway(self, estimate: u32, level: Int) -> u32 {
 
 // The first level at which a performance is sure, or `level_count`.
 inline fn Curve.first_sure_level(self, own: Int, place: HalfPlaces, k: Int) -> Int {
-  proved require 0 <= own < @estimates.size
   claim 0 <= result <= level_count
   claim result == level_count or @chart().is_sure(result, @top - own, place, own - k)
 

@@ -1,6 +1,10 @@
 // The rating formula: what one contest does to its entrants' ratings.
+part proofs/rating
+
 import parallel
-import ./curve { Curve, Fragile, HalfPlaces, Surprise, most_for_watch }
+import ./curve {
+  Chart, Curve, Fragile, Guide, HalfPlaces, Surprise, is_surprise, lists_fragile, most_for_watch,
+}
 import ./field { Field, Rating }
 import ./ties
 
@@ -26,53 +30,144 @@ pub data Outcome {
 // its sums, and the entrants whose surprises a small move of that curve could change, in order.
 pub data Watch { field: Field, top: Int, sums: List<i32>, fragile: List<Fragile> }
 
+pub spec fn Watch.is_for(self, incoming: [Rating], tie_bits: [u8], surprises: [Surprise]) -> Bool {
+  is_permutation(@field.entrants, incoming)
+    and is_watched(@chart(), @fragile, incoming, tie_bits, surprises, incoming.size)
+}
+
+pub spec fn Watch.chart(self) -> Chart { Chart { size: @field.size, top: @top, sums: @sums } }
+
 // Takes the entrants' ratings in the order that they finished, and their ties.
 pub fn Outcome.of(take incoming: List<Rating>, tie_bits: [u8]) -> Outcome {
-  require tie_bits.size == incoming.size / 8 + 1
-  claim result.incoming == old incoming and result.surprises.size == result.incoming.size
+  require ties.are_for(tie_bits, incoming.size)
+  claim result.incoming == old incoming
+  claim result.is_exact(tie_bits)
+  claim if result.watch is some(watch) { watch.is_for(result.incoming, tie_bits, result.surprises) }
 
   // Students who enter with equal ratings and tie receive equal changes.
-  tested claim is_fair(result, ties.places(tie_bits, 0, result.incoming.size))
+  claim result.is_fair(tie_bits) by { exact_is_fair(result, tie_bits) }
 
   if incoming.size < least_for_survey {
     few = small_surprises(incoming, ties.places(tie_bits, 0, incoming.size))
     return Outcome { totals: Totals.of(few), incoming, surprises: few }
   }
 
-  field = Field.join(parallel.map(incoming.chunks(band_size).list(), band => Field.of(band)))
-  curve = Curve.of(field)
+  curve = Curve.of(field_of(incoming))
   guide = curve.guide()
   var surprises = List<Surprise>.filled(incoming.size, 0)
   bounds =
     List.filled_by(incoming.size.ceil_div(band_size) + 1, k => min(k * band_size, incoming.size))
   bands = parallel.map_parts(edit surprises, bounds, (k, edit band) => {
-    (start, end) = (bounds[k], bounds[k + 1])
-    fragile =
-      curve.survey(guide, start, incoming[start..end], ties.places(tie_bits, start, end), edit band)
-    (fragile, Totals.of(band))
+    survey_band(curve, guide, incoming, tie_bits, bounds[k], edit band)
   })
 
-  totals = Totals { good: bands.sum(band => band.1.good), bad: bands.sum(band => band.1.bad) }
+  prove every k in 0..bands.size {
+    bands[k].is_for(curve, incoming, tie_bits, bounds[k], surprises[bounds[k]..bounds[k + 1]])
+  }
+
+  totals = Totals {
+    good: bands.sum(band => band.totals.good),
+    bad: bands.sum(band => band.totals.bad),
+  }
+
+  proof bands_add_up(bands, bands.size, curve, incoming, tie_bits, surprises)
   if not (least_for_watch <= incoming.size <= most_for_watch) {
     return Outcome { incoming, surprises, totals }
   }
 
-  fragile = bands.flat_map(band => copy band.0)
+  fragile = bands.flat_map(band => copy band.fragile)
   watch = Watch { field: curve.field, top: curve.top, sums: curve.sums, fragile }
   Outcome { incoming, surprises, totals, watch: Box.of(watch) }
 }
 
-spec fn is_fair(outcome: Outcome, places: [HalfPlaces]) -> Bool {
-  every i in 0..places.size {
-    every j in 0..places.size {
-      if outcome.incoming[i] == outcome.incoming[j] and places[i] == places[j] {
-        outcome.totals.change(outcome.surprises[i]) == outcome.totals.change(outcome.surprises[j])
+// Whether each surprise is the formula's, and the totals are theirs.
+pub spec fn Outcome.is_exact(self, tie_bits: [u8]) -> Bool {
+  @surprises.size == @incoming.size
+    and @totals.are_of(@surprises)
+    and every i in 0..@incoming.size {
+      is_surprise(@incoming, @incoming[i], ties.place_at(tie_bits, i), @surprises[i])
+    }
+}
+
+pub spec fn Outcome.is_fair(self, tie_bits: [u8]) -> Bool {
+  @surprises.size == @incoming.size and every i in 0..@incoming.size {
+    every j in 0..@incoming.size {
+      if @incoming[i] == @incoming[j] and ties.place_at(tie_bits, i) == ties.place_at(tie_bits, j) {
+        @totals.earned(@surprises[i]) == @totals.earned(@surprises[j])
       }
     }
   }
 }
 
+pub proof fn exact_is_fair(outcome: Outcome, tie_bits: [u8]) {
+  require outcome.is_exact(tie_bits)
+  claim outcome.is_fair(tie_bits)
+
+  (incoming, surprises) = (outcome.incoming, outcome.surprises)
+  prove every i in 0..incoming.size {
+    every j in 0..incoming.size {
+      if incoming[i] == incoming[j] and ties.place_at(tie_bits, i) == ties.place_at(tie_bits, j) {
+        surprises[i] == surprises[j]
+      }
+    }
+  } by {
+    curve.surprise_is_unique(
+      incoming,
+      incoming[i],
+      ties.place_at(tie_bits, i),
+      surprises[i],
+      surprises[j],
+    )
+  }
+}
+
+// Threads count a band each.
+fn field_of(incoming: [Rating]) -> Field {
+  claim result.entrants == incoming
+
+  parts = parallel.filled_by(
+    incoming.size.ceil_div(band_size),
+    k => Field.of(incoming.chunk_up_to(k, band_size)),
+  )
+  prove every k in 0..parts.size + 1 {
+    parts[..k].flat_map(part => part.entrants) == incoming[..min(k * band_size, incoming.size)]
+  }
+
+  Field.join(parts)
+}
+
+data Band { fragile: List<Fragile>, totals: Totals }
+
+// Fills in the surprises of the entrants from `start` on.
+fn survey_band(
+  curve: Curve,
+  guide: Guide,
+  incoming: [Rating],
+  tie_bits: [u8],
+  start: Size,
+  edit surprises: [Surprise],
+) -> Band {
+  proved require curve.has_guide(guide) and curve.field.entrants == incoming
+  proved require ties.fit(tie_bits, incoming.size)
+  claim result.is_for(curve, incoming, tie_bits, start, surprises)
+
+  end = start + surprises.size
+  (own, places) = (incoming[start..end], ties.places(tie_bits, start, end))
+  prove every i in 0..places.size { places[i] <= 2 * incoming.size } by {
+    ties.tie_ends_in_time(tie_bits, incoming.size, start + i)
+  }
+
+  Band {
+    fragile: curve.survey(guide, start, own, places, edit surprises),
+    totals: Totals.of(surprises),
+  }
+}
+
 fn small_surprises(incoming: [Rating], places: [HalfPlaces]) -> List<Surprise> {
+  proved require places.size == incoming.size
+  claim result.size == incoming.size
+  claim every i in 0..incoming.size { is_surprise(incoming, incoming[i], places[i], result[i]) }
+
   if incoming.is_empty() { return [] }
   field = Field.of(incoming)
   if incoming.size < least_for_curve {
@@ -86,12 +181,26 @@ fn small_surprises(incoming: [Rating], places: [HalfPlaces]) -> List<Surprise> {
 }
 
 // The sums of a contest's good surprises, and of its bad ones.
-pub data Totals { good: Int = 0, bad: Int = 0 }
+pub data Totals { good: Int where it >= 0 = 0, bad: Int where it >= 0 = 0 }
 
-// Fewer than 2^32 surprises add at most 2^31 each, so neither sum wraps.
+pub spec fn Totals.are_of(self, surprises: [Surprise]) -> Bool {
+  @good == surprises.sum(surprise => max(surprise, 0))
+    and @bad == surprises.sum(surprise => max(-surprise, 0))
+}
+
 pub simd fn Totals.of(surprises: [Surprise]) -> Totals {
+  require surprises.size <= field.most_entrants
+  claim result.are_of(surprises)
+
   var good = 0, all = 0
-  for surprise in surprises { (good, all) = (good +% max(surprise, 0), all +% surprise) }
+  for at, surprise in surprises {
+    invariant good == surprises[..at].sum(it => max(it, 0))
+      and good - all == surprises[..at].sum(it => max(-it, 0))
+    invariant 0 <= good <= at << 31 and 0 <= good - all <= at << 31
+
+    (good, all) = (good +% max(surprise, 0), all +% surprise)
+  }
+
   Totals { good, bad: good - all }
 }
 
@@ -104,11 +213,25 @@ pub fn Totals.replace(edit self, was: Surprise, now: Surprise) {
 // other's, so that ratings don't inflate. Shifting everyone would do that too, but it could take
 // points from the winner.
 pub fn Totals.change(self, surprise: Int) -> Int {
-  claim if @good >= 0 and @bad >= 0 { min(surprise, 0) <= 2 * result <= max(surprise, 0) }
+  claim result == @earned(surprise)
+  claim min(surprise, 0) <= 2 * result <= max(surprise, 0)
 
   own_side = if surprise > 0 { @good } else { @bad }
   if own_side == 0 { return 0 }
   surprise * min(@good, @bad) / (2 * own_side)
+}
+
+// Step 5 of the formula.
+pub spec fn Totals.earned(self, surprise: Int) -> Int {
+  opaque
+
+  if surprise > 0 and @good > 0 {
+    surprise * min(@good, @bad) / (2 * @good)
+  } else if surprise < 0 and @bad > 0 {
+    -(-surprise * min(@good, @bad) / (2 * @bad))
+  } else {
+    0
+  }
 }
 
 // The change for each surprise from `least` to `greatest`, without a division for each.

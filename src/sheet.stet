@@ -90,10 +90,9 @@ pub fn Sheet.of(take bytes: List<u8>, take patch: List<u8>) -> Sheet {
   newest = if patch.is_empty() { bytes[..] } else { patch[..] }
   good = newest.le_i64(0) else fail Unreadable.damaged
   bad = newest.le_i64(8) else fail Unreadable.damaged
-  if good < 0 or bad < 0 or ties_start + ties.byte_count(size) > bytes.size {
-    fail Unreadable.damaged
-  }
-
+  tie_bits =
+    bytes.slice(ties_start, ties_start + ties.byte_count(size)) else fail Unreadable.damaged
+  if good < 0 or bad < 0 or not ties.are_for(tie_bits, size) { fail Unreadable.damaged }
   Sheet { size, totals: Totals { good, bad }, bytes, patch }
 }
 

@@ -95,3 +95,13 @@ proof fn is_still_near(moved: Curve, sums: [i32], level: Int, sure_level: Int, k
     leeway_for(moved.field.size, earlier, sure_level),
   )
 }
+
+// A curve is within every level of itself.
+proof fn sure_is_exact(curve: Curve, level: Int, rating: Int, place: Int, surprise: Int) {
+  require 0 <= level < level_count,
+    place >= 0,
+    curve.chart().is_sure(level, rating, place, surprise)
+  claim is_surprise(curve.field.entrants, rating, place, surprise)
+
+  surprise_stands(curve, curve.chart(), level, level, rating, place, surprise)
+}

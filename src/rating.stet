@@ -47,6 +47,9 @@ pub fn Outcome.of(take incoming: List<Rating>, tie_bits: [u8]) -> Outcome {
   // Students who enter with equal ratings and tie receive equal changes.
   claim result.is_fair(tie_bits) by { exact_is_fair(result, tie_bits) }
 
+  // Winning outright never costs rating, and coming last alone never earns any.
+  claim result.is_just(tie_bits) by { exact_is_just(result, tie_bits) }
+
   if incoming.size < least_for_survey {
     few = small_surprises(incoming, ties.places(tie_bits, 0, incoming.size))
     return Outcome { totals: Totals.of(few), incoming, surprises: few }
@@ -118,6 +121,25 @@ pub proof fn exact_is_fair(outcome: Outcome, tie_bits: [u8]) {
       surprises[i],
       surprises[j],
     )
+  }
+}
+
+pub spec fn Outcome.is_just(self, tie_bits: [u8]) -> Bool {
+  every i, surprise in @surprises {
+    (if ties.place_at(tie_bits, i) == 2 { @totals.earned(surprise) >= 0 })
+      and (if ties.place_at(tie_bits, i) == 2 * @surprises.size { @totals.earned(surprise) <= 0 })
+  }
+}
+
+pub proof fn exact_is_just(outcome: Outcome, tie_bits: [u8]) {
+  require outcome.is_exact(tie_bits)
+  claim outcome.is_just(tie_bits)
+
+  prove every i, surprise in outcome.surprises {
+    (if ties.place_at(tie_bits, i) == 2 { surprise >= 0 })
+      and (if ties.place_at(tie_bits, i) == 2 * outcome.surprises.size { surprise <= 0 })
+  } by {
+    curve.ends_are_no_surprise(outcome.incoming, i, ties.place_at(tie_bits, i), surprise)
   }
 }
 
@@ -225,6 +247,8 @@ pub fn Totals.change(self, surprise: Int) -> Int {
 pub spec fn Totals.earned(self, surprise: Int) -> Int {
   opaque
 
+  claim min(surprise, 0) <= 2 * result <= max(surprise, 0)
+
   if surprise > 0 and @good > 0 {
     surprise * min(@good, @bad) / (2 * @good)
   } else if surprise < 0 and @bad > 0 {
@@ -237,11 +261,17 @@ pub spec fn Totals.earned(self, surprise: Int) -> Int {
 // The change for each surprise from `least` to `greatest`, without a division for each.
 fn Totals.changes(self, least: Surprise, greatest: Surprise) -> List<i32> {
   require least <= 0 <= greatest
+  claim result.size == greatest - least + 1
+  claim every k in 0..result.size { result[k] == @earned(least + k) }
 
   var changes = List<i32>.filled(Int(greatest) - least + 1, 0)
   zero = -Int(least)
-  scale(min(@good, @bad), 2 * @good, greatest, (k, change) => { changes[zero + k] = change })
-  scale(min(@good, @bad), 2 * @bad, zero, (k, change) => { changes[zero - k] = -change })
+  scale(min(@good, @bad), 2 * @good, greatest, edit changes, zero, 1)
+  scale(min(@good, @bad), 2 * @bad, zero, edit changes, zero, -1)
+  prove every k in 0..changes.size { changes[k] == @earned(least + k) } by {
+    unfold @earned(least + k)
+  }
+
   changes
 }
 
@@ -253,16 +283,62 @@ pub fn Totals.drifts_from(
   least: Surprise,
   greatest: Surprise,
 ) -> List<(Surprise, i32)> {
+  claim result.all_distinct(drift => drift.0)
+  claim every drift in result {
+    drift.1 != 0 and drift.1 == @earned(drift.0) - earlier.earned(drift.0)
+  }
+
+  claim every surprise in Int(least)..greatest + 1 {
+    @earned(surprise) == earlier.earned(surprise) or any drift in result { drift.0 == surprise }
+  }
+
+  (good, bad) = (@side_drifts(earlier, 1, greatest), @side_drifts(earlier, -1, -Int(least)))
+  prove every surprise in Int(least)..greatest + 1 {
+    @earned(surprise) == earlier.earned(surprise)
+      or (any drift in good { drift.0 == surprise })
+      or any drift in bad { drift.0 == surprise }
+  }
+
+  good + bad
+}
+
+// The same, for the surprises with that sign whose sizes are from 1 to `last`.
+inline fn Totals.side_drifts(self, earlier: Totals, sign: Int, last: Int) -> List<(Surprise, i32)> {
+  proved require sign == 1 or sign == -1
+  claim result.all_distinct(drift => drift.0)
+  claim every drift in result {
+    sign * drift.0 > 0 and drift.1 != 0 and drift.1 == @earned(drift.0) - earlier.earned(drift.0)
+  }
+
+  claim every surprise in -last..last + 1 {
+    sign * surprise <= 0
+      or @earned(surprise) == earlier.earned(surprise)
+      or any drift in result { drift.0 == surprise }
+  }
+
+  // Both rates are from `low` up to `high`. Where those give the same whole number, so do they.
+  (now, was) = (@rate(sign), earlier.rate(sign))
+  (low, high) = (min(now, was), max(now, was) + 1)
   var drifts = List<(Surprise, i32)>()
-  for (sign, last) in [(1, Int(greatest)), (-1, -Int(least))] {
-    // Both rates are from `low` up to `high`. Where those give the same whole number, so do they.
-    (now, was) = (@rate(sign), earlier.rate(sign))
-    (low, high) = (min(now, was), max(now, was) + 1)
-    for size in 1..=last {
-      if (size * low) >> 32 == (size * high) >> 32 { continue }
-      drift = @change(sign * size) - earlier.change(sign * size)
-      if drift != 0 { drifts.push((Surprise(sign * size), i32(drift))) }
+  for size in 1..last + 1 {
+    invariant drifts.all_distinct(drift => drift.0)
+    invariant every drift in drifts {
+      0 < sign * drift.0 < size
+        and drift.1 != 0
+        and drift.1 == @earned(drift.0) - earlier.earned(drift.0)
     }
+
+    invariant every surprise in 1 - size..size {
+      sign * surprise <= 0
+        or @earned(surprise) == earlier.earned(surprise)
+        or any drift in drifts { drift.0 == surprise }
+    }
+
+    proof rate_brackets(self, sign, size, low, high)
+    proof rate_brackets(earlier, sign, size, low, high)
+    if (size * low) >> 32 == (size * high) >> 32 { continue }
+    drift = @change(sign * size) - earlier.change(sign * size)
+    if drift != 0 { drifts.push((Surprise(sign * size), i32(drift))) }
   }
 
   drifts
@@ -270,26 +346,55 @@ pub fn Totals.drifts_from(
 
 // What a point of surprise with that sign earns, in 2^-32nds, rounded down.
 fn Totals.rate(self, sign: Int) -> Int {
+  claim result == @rate_of(sign)
+
   own_side = if sign > 0 { @good } else { @bad }
   if own_side == 0 { 0 } else { Int((i128(min(@good, @bad)) << 31) / own_side) }
 }
 
-// Visits each k from 1 to `last`, with k * above / below, which is a fraction of at most a half.
-inline fn scale(above: Int, below: Int, last: Int, visit: fn(Int, i32)) {
+// For each k from 1 to `last`, puts k * above / below that far from `zero`, with that sign and on
+// that side. The fraction is at most a half.
+inline fn scale(above: Int, below: Int, last: Int, edit changes: [i32], zero: Int, sign: i32) {
+  proved require 0 <= 2 * above <= below and (sign == 1 or sign == -1) and last >= 0
+  claim every at in 0..changes.size {
+    k = sign * (at - zero)
+    changes[at]
+      == if below > 0 and 1 <= k <= last { sign * (k * above / below) } else { (old changes)[at] }
+  }
+
   if below == 0 { return }
   var whole: i32 = 0, rest = 0
-  for k in 1..=last {
+  for k in 1..last + 1 {
+    invariant 0 <= rest < below and whole * below + rest == (k - 1) * above
+    invariant every at in 0..changes.size {
+      j = sign * (at - zero)
+      changes[at] == if 1 <= j < k { sign * (j * above / below) } else { (old changes)[at] }
+    }
+
     rest += above
     carry = Int(rest >= below)
     rest -= below & -carry
     whole += i32(carry)
-    visit(k, whole)
+    prove 0 <= rest < below and whole * below + rest == k * above
+    prove whole == k * above / below
+    changes[zero + sign * k] = sign * whole
   }
 }
 
 pub fn Outcome.changes(self) -> List<i32> {
+  claim result.size == @surprises.size
+  claim every at in 0..result.size { result[at] == @totals.earned(@surprises[at]) }
+
   var changes = List<i32>.filled(@surprises.size, 0)
-  @each_change((at, change) => { changes[at] = change })
+  spec var done = 0
+  @each_change((at, change) => {
+    invariant changes.size == @surprises.size and 0 <= done <= changes.size
+    invariant every k in 0..done { changes[k] == @totals.earned(@surprises[k]) }
+
+    changes[at] = change
+    spec done += 1
+  })
+
   changes
 }
 

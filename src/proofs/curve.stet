@@ -470,3 +470,30 @@ pub proof fn surprise_is_unique(entrants: [Rating], rating: Int, place: Int, one
     square_rises(place_among(entrants, rating + high), place_among(entrants, rating + low + 1))
   }
 }
+
+// Whoever wins outright did at least as well as expected, and whoever is last alone did no better.
+pub proof fn ends_are_no_surprise(entrants: [Rating], index: Int, place: Int, surprise: Int) {
+  require 0 <= index < entrants.size, is_surprise(entrants, entrants[index], place, surprise)
+  claim if place == 2 { surprise >= 0 }
+  claim if place == 2 * entrants.size { surprise <= 0 }
+
+  rating = Int(entrants[index])
+  (expected, own, next) = (
+    place_among(entrants, rating),
+    place_among(entrants, rating + surprise),
+    place_among(entrants, rating + surprise + 1),
+  )
+  field.own_place(entrants, index)
+  if place == 2 and surprise < 0 {
+    field.place_falls(entrants, rating + surprise + 1, rating)
+    square_rises(expected, next)
+    scaling_keeps_order(one_place, expected, expected)
+  }
+
+  if place == 2 * entrants.size and surprise > 0 {
+    field.place_falls(entrants, rating + 1, rating + surprise)
+    field.place_is_bounded(entrants, rating + surprise)
+    square_rises(own, expected - 1)
+    scaling_keeps_order(expected, entrants.size * one_place, expected)
+  }
+}

@@ -245,3 +245,17 @@ pub proof fn place_falls(entrants: [Rating], rating: Int, higher: Int) {
 pub proof fn place_is_bounded(entrants: [Rating], rating: Int) {
   claim one_place / 2 <= place_among(entrants, rating) <= one_place / 2 + entrants.size * one_place
 }
+
+// An entrant expects a real place, and with one more point would expect a better one.
+pub proof fn own_place(entrants: [Rating], index: Int) {
+  require 0 <= index < entrants.size
+  claim one_place <= place_among(entrants, entrants[index]) <= entrants.size * one_place
+  claim place_among(entrants, entrants[index] + 1) < place_among(entrants, entrants[index])
+
+  (rating, others) = (Int(entrants[index]), entrants.without(index))
+  chance.is_even()
+  sum_without(entrants, index, rival => chance.at(rival - rating))
+  sum_without(entrants, index, rival => chance.at(rival - (rating + 1)))
+  place_is_bounded(others, rating)
+  place_falls(others, rating, rating + 1)
+}

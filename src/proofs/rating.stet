@@ -118,3 +118,38 @@ proof fn one_more_band(
 
   prove every entrant in band.fragile { (fragile + band.fragile).has(entrant) }
 }
+
+spec fn Totals.side(self, sign: Int) -> Int {
+  if sign > 0 { @good } else { @bad }
+}
+
+spec fn Totals.rate_of(self, sign: Int) -> Int {
+  if @side(sign) == 0 { 0 } else { (min(@good, @bad) << 31) / @side(sign) }
+}
+
+proof fn rate_brackets(totals: Totals, sign: Int, size: Int, low: Int, high: Int) {
+  require sign == 1 or sign == -1, size > 0, 0 <= low <= totals.rate_of(sign) < high
+  claim (size * low) >> 32 <= sign * totals.earned(sign * size) <= (size * high) >> 32
+
+  if totals.side(sign) > 0 {
+    prove sign * totals.earned(sign * size)
+      == size * min(totals.good, totals.bad) / (2 * totals.side(sign))
+    fraction_is_between(min(totals.good, totals.bad), totals.side(sign), size, low, high)
+  }
+}
+
+proof fn fraction_is_between(shared: Int, side: Int, size: Int, low: Int, high: Int) {
+  require shared >= 0, side > 0, size > 0, 0 <= low <= (shared << 31) / side < high
+  claim (size * low) >> 32 <= size * shared / (2 * side) <= (size * high) >> 32
+
+  (rate, whole) = ((shared << 31) / side, size * shared / (2 * side))
+  scaling_keeps_order(low, rate, side)
+  scaling_keeps_order(rate, high, side)
+  prove low * side <= shared << 31 <= high * side
+  scaling_keeps_order(low * side, shared << 31, size)
+  scaling_keeps_order(shared << 31, high * side, size)
+  prove 2 * side * whole <= size * shared < 2 * side * (whole + 1)
+  scaling_keeps_order(size * low, (whole + 1) << 32, side)
+  scaling_keeps_order(size * high, whole << 32, side)
+  prove size * low < (whole + 1) << 32 and whole << 32 <= size * high
+}

@@ -62,3 +62,22 @@ pub proof fn take_lowest(word: u64) {
     has_bit(word & (word - 1), k) == (has_bit(word, k) and k != word.trailing_zeros())
   }
 }
+
+pub proof fn take_lowest_of_16(word: u16) {
+  require word != 0
+  claim word.trailing_zeros() < 16 and has_bit(word, word.trailing_zeros())
+  claim every k in 0..64 {
+    if has_bit(word, k) { word.trailing_zeros() <= k < 16 }
+  }
+
+  claim every k in 0..64 {
+    has_bit(word & (word - 1), k) == (has_bit(word, k) and k != word.trailing_zeros())
+  }
+}
+
+// Whether each index is greater than those before it.
+pub spec fn rise(indexes: [Int]) -> Bool {
+  every j in 0..indexes.size {
+    every i in 0..j { indexes[i] < indexes[j] }
+  }
+}

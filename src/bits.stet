@@ -75,6 +75,18 @@ pub proof fn take_lowest_of_16(word: u16) {
   }
 }
 
+pub proof fn take_lowest_of_32(word: u32) {
+  require word != 0
+  claim word.trailing_zeros() < 32 and has_bit(word, word.trailing_zeros())
+  claim every k in 0..64 {
+    if has_bit(word, k) { word.trailing_zeros() <= k < 32 }
+  }
+
+  claim every k in 0..64 {
+    has_bit(word & (word - 1), k) == (has_bit(word, k) and k != word.trailing_zeros())
+  }
+}
+
 // Whether each index is greater than those before it.
 pub spec fn rise(indexes: [Int]) -> Bool {
   every j in 0..indexes.size {

@@ -365,6 +365,8 @@ pub simd fn Column.find_in_set(self, set: [u32], limit: Size) -> List<Int>? {
 pub spec fn is_member(set: [u32], number: Int) -> Bool {
   opaque
 
+  claim if result { 0 <= number < 32 * set.size }
+
   0 <= number < 32 * set.size and (set[number / 32] >> (number % 32)) & 1 != 0
 }
 

@@ -31,3 +31,16 @@ test "an entrant who doesn't exist is damage" {
     List.filled(each(1, 16), each(9, 99)),
   ) fails Unreadable.damaged
 }
+
+// The proofs don't say that a search ends, which depends on the table never filling up.
+test "a table keeps every value as it grows, with a hash and then without" {
+  student_count = each(65, 1000, 100_000)
+  var marks = Marks.new(student_count), plain = List.filled(student_count, 0)
+  for k in 0..3000 {
+    student = k * 7919 % student_count
+    marks.add(Student(student), i32(k % 7 - 3))
+    plain[student] += k % 7 - 3
+  }
+
+  expect List.filled_by(student_count, k => Int(marks.of(Student(k)))) == plain
+}

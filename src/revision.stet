@@ -37,7 +37,7 @@ pub fn revise(saved: Sheet, shifted: Marks) -> Revision? {
     .flatten()
 
   if moves.is_empty() { return none }
-  patched(saved, moves) else rated_afresh(saved, moves, shifted.student_count)
+  patched(saved, moves) else rated_afresh(saved, moves, shifted.student_count())
 }
 
 fn rated_afresh(saved: Sheet, moves: [Move], student_count: Size) -> Revision {

@@ -3,13 +3,16 @@
 // Usually few of its entrants come in with a new rating, so its curve hardly moves. Then only they
 // and the most fragile entrants need new surprises, and the contest gets a patch. Otherwise it's
 // rated afresh, and gets a new sheet.
+part proofs/revision
+
 import parallel
+import ./bits
 import ./curve { Curve, Surprise }
 import ./field { Rating }
 import ./marks { Marks }
 import ./names { Student }
 import ./rating { Outcome, Totals, Watch, band_size }
-import ./sheet { Band, Line, Sheet }
+import ./sheet { Band, Bands, Line, Sheet }
 import ./store { Sealed, Unreadable }
 import ./ties
 
@@ -26,18 +29,58 @@ data Move { index: Size, amount: i32 }
 // `shifted` has how far each student's rating is from what it was before the correction. Returns
 // none, with nothing computed, if every entrant's is the same.
 pub fn revise(saved: Sheet, shifted: Marks) -> Revision? {
-  moves = parallel
-    .filled_by(saved.band_count(), number => {
-      students = saved.band(number).students
-      shifted.find_in(students).map(at => Move {
-        index: number * band_size + at,
-        amount: shifted.of(students.bits_at(at)),
-      })
-    })
-    .flatten()
+  // A contest is computed again just when an entrant's incoming rating has changed.
+  claim if succeeds and saved.bands() returns found {
+    (result is none) == is_unshifted(found, shifted)
+  }
 
+  claim if saved.bands() returns found and is_unshifted(found, shifted) {
+    patched never called and Outcome.of never called
+  }
+
+  bands = saved.bands()
+  moves = moves_in(bands, shifted)
   if moves.is_empty() { return none }
-  patched(saved, moves) else rated_afresh(saved, moves, shifted.student_count())
+  patched(saved, bands.list, moves) else rated_afresh(saved, moves, shifted.student_count())
+}
+
+spec fn is_unshifted(bands: Bands, shifted: Marks) -> Bool {
+  every index in 0..bands.size { shifted.value(bands.student(index)) == 0 }
+}
+
+fn moves_in(bands: Bands, shifted: Marks) -> List<Move> {
+  claim if succeeds { are_moves(result, bands, shifted, 0, bands.size) }
+
+  by_band = parallel.filled_by(bands.list.size, number => moves_in_band(bands, number, shifted))
+  proof bands_join(by_band, by_band.size, bands, shifted)
+  by_band.flatten()
+}
+
+fn moves_in_band(bands: Bands, number: Size, shifted: Marks) -> List<Move> {
+  claim if succeeds {
+    are_moves(result, bands, shifted, number * band_size, min((number + 1) * band_size, bands.size))
+  }
+
+  students = bands.list[number].students
+  marked = shifted.find_in(students)
+  var moves = List<Move>()
+  moves.reserve_exact(marked.size)
+  spec start = number * band_size
+  prove every index in start..start + students.size {
+    bands.student(index) == students.at(index - start)
+  }
+
+  for k, at in marked {
+    invariant are_moves(moves, bands, shifted, start, start + (marked.get(k) else students.size))
+
+    amount = shifted.of(students.bits_at(at))
+    if amount != 0 { moves.push(Move { index: number * band_size + at, amount }) }
+    prove every index in start + at + 1..start + (marked.get(k + 1) else students.size) {
+      not marked.has(index - start) and shifted.value(bands.student(index)) == 0
+    }
+  }
+
+  moves
 }
 
 fn rated_afresh(saved: Sheet, moves: [Move], student_count: Size) -> Revision {
@@ -59,11 +102,10 @@ fn rated_afresh(saved: Sheet, moves: [Move], student_count: Size) -> Revision {
 data Suspect { first: Line, last: Line, now: Line }
 
 // Returns none if too much has changed for a patch.
-fn patched(saved: Sheet, moves: [Move]) -> Revision? {
+fn patched(saved: Sheet, bands: [Band], moves: [Move]) -> Revision? {
   lines = saved.lines()
   if (lines.size + moves.size) * entrants_per_line > saved.size { return none }
   Watch { field, top, sums, fragile } = try saved.watch()
-  bands = List.filled_by(saved.band_count(), number => saved.band(number))
   altered = altered_entrants(bands, lines, moves)
 
   shifts = altered.map(it => (it.first.incoming, it.now.incoming))

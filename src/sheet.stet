@@ -30,6 +30,24 @@ pub data Line { index: Size, incoming: Rating, surprise: Surprise }
 
 pub data Band { students: Column, incoming: Column, surprises: Column }
 
+// A sheet's entrants as they are without the patch.
+pub type Bands { pub readonly size: Size, pub readonly list: List<Band> }
+  claim @list.size == @size.ceil_div(band_size) and every number, band in @list {
+    band.students.size == min(band_size, @size - number * band_size)
+      and band.incoming.size == band.students.size
+      and band.surprises.size == band.students.size
+  }
+
+pub spec fn Bands.student(self, index: Int) -> Student {
+  if 0 <= index < @size { @list[index / band_size].students.at(index % band_size) } else { 0 }
+}
+
+pub inline fn Bands.student_at(self, index: Size) -> Student {
+  claim if index < @size { result == @student(index) }
+
+  @list[index / band_size].students.bits_at(index % band_size)
+}
+
 pub fn pack(students: [Student], tie_bits: [u8], outcome: Outcome) -> List<u8> {
   var bytes = List<u8>()
   bytes.reserve(6 * students.size + 64)
@@ -96,7 +114,7 @@ pub fn Sheet.of(take bytes: List<u8>, take patch: List<u8>) -> Sheet {
   Sheet { size, totals: Totals { good, bad }, bytes, patch }
 }
 
-pub fn Sheet.band_count(self) -> Size { @size.ceil_div(band_size) }
+fn Sheet.band_count(self) -> Size { @size.ceil_div(band_size) }
 
 pub fn Sheet.ties(self) -> [u8] { @bytes[ties_start..][..ties.byte_count(@size)] }
 
@@ -107,17 +125,26 @@ fn Sheet.start(self, number: Size) -> Int {
 }
 
 fn Sheet.column(self, edit at: Int, size: Int) -> Column {
+  claim if succeeds { result.size == size }
+
   if size < 0 { fail Unreadable.damaged }
   Column.read(@bytes, edit at, size) else fail Unreadable.damaged
 }
 
-// A band as it is without the patch.
-pub fn Sheet.band(self, number: Size) -> Band {
-  var at = @start(number)
-  size = min(band_size, @size - number * band_size)
-  students = @column(edit at, size)
-  incoming = @column(edit at, size)
-  Band { students, incoming, surprises: @column(edit at, size) }
+pub fn Sheet.bands(self) -> Bands {
+  claim if succeeds { result.size == @size }
+
+  var list = List<Band>()
+  list.reserve_exact(@band_count())
+  for number in 0..@band_count() {
+    var at = @start(number)
+    size = min(band_size, @size - number * band_size)
+    students = @column(edit at, size)
+    incoming = @column(edit at, size)
+    list.push(Band { students, incoming, surprises: @column(edit at, size) })
+  }
+
+  Bands { size: @size, list }
 }
 
 // The patch's lines, in order.
@@ -164,7 +191,7 @@ pub fn Sheet.watch(self) -> Watch? {
 pub fn Sheet.entrants(self, student_count: Size) -> List<Student> {
   var students = List<Student>()
   students.reserve_exact(@size)
-  for number in 0..@band_count() { students.append(@band(number).students.unsigned()) }
+  for band in @bands().list { students.append(band.students.unsigned()) }
   if students.max() is some(last) and last >= student_count { fail Unreadable.damaged }
   students
 }
@@ -173,8 +200,7 @@ pub fn Sheet.entrants(self, student_count: Size) -> List<Student> {
 pub fn Sheet.incoming_of(self, wanted: Marks) -> List<(Student, Rating)> {
   var found = List<(Student, Rating)>()
   lines = @lines()
-  for number in 0..@band_count() {
-    band = @band(number)
+  for number, band in @bands().list {
     for at in wanted.find_in(band.students) {
       index = number * band_size + at
       rating = match lines.get(lines.partition_point(line => line.index < index)) {
@@ -194,8 +220,7 @@ pub fn Sheet.outcome(self) -> Outcome {
   var incoming = List<Rating>(), surprises = List<Surprise>()
   incoming.reserve_exact(@size)
   surprises.reserve_exact(@size)
-  for number in 0..@band_count() {
-    band = @band(number)
+  for band in @bands().list {
     incoming.append(band.incoming.signed())
     surprises.append(band.surprises.signed())
   }

@@ -227,6 +227,9 @@ pub simd fn Totals.of(surprises: [Surprise]) -> Totals {
 }
 
 pub fn Totals.replace(edit self, was: Surprise, now: Surprise) {
+  claim @good == old @good + max(now, 0) - max(was, 0)
+  claim @bad == old @bad + max(-now, 0) - max(-was, 0)
+
   @good += Int(max(now, 0)) - max(was, 0)
   @bad += Int(min(was, 0)) - min(now, 0)
 }

@@ -3,28 +3,27 @@
 // Usually few of its entrants come in with a new rating, so its curve hardly moves. Then only they
 // and the most fragile entrants need new surprises, and the contest gets a patch. Otherwise it's
 // rated afresh, and gets a new sheet.
-part proofs/revision
+part patching, proofs/revision, proofs/patching
 
 import parallel
 import ./bits
-import ./curve { Curve, Surprise }
-import ./field { Rating }
+import ./curve { Curve, Fragile, Level, Surprise, is_surprise }
+import ./field { Rating, how_many }
 import ./marks { Marks }
 import ./names { Student }
 import ./rating { Outcome, Totals, Watch, band_size }
-import ./sheet { Band, Bands, Line, Sheet }
+import ./sheet { Bands, Line, Sheet, are_lines }
 import ./store { Sealed, Unreadable }
 import ./ties
-
-// A patch is for at most one entrant in this many, and for at most this many drifts.
-const entrants_per_line = 8
-const most_drifts = 32
 
 // `shifts` says how much more, or less, the contest now changes some students' ratings.
 pub data Revision { part: Sealed, is_patch: Bool, shifts: List<(Student, i32)> }
 
 // An entrant's index, and how far their incoming rating has shifted.
 data Move { index: Size, amount: i32 }
+
+// An entrant's index, and how much more the contest now changes their rating.
+data Shift { index: u32, amount: i32 }
 
 // `shifted` has how far each student's rating is from what it was before the correction. Returns
 // none, with nothing computed, if every entrant's is the same.
@@ -35,13 +34,29 @@ pub fn revise(saved: Sheet, shifted: Marks) -> Revision? {
   }
 
   claim if saved.bands() returns found and is_unshifted(found, shifted) {
-    patched never called and Outcome.of never called
+    patch_for never called and Outcome.of never called
   }
 
   bands = saved.bands()
   moves = moves_in(bands, shifted)
+  prove moves.is_empty() == is_unshifted(bands, shifted)
   if moves.is_empty() { return none }
-  patched(saved, bands.list, moves) else rated_afresh(saved, moves, shifted.student_count())
+  lines = saved.lines()
+  if is_worth_patching(bands.size, lines.size + moves.size)
+      and saved.watch() is some(watch)
+      and patch_for(bands, saved.ties(), watch, lines, saved.totals, moves) is some(patch) {
+    shifts = patch.shifts.map(shift => (bands.student_at(shift.index), shift.amount))
+    return Revision {
+      part: Sealed.of(sheet.patch(patch.totals, patch.lines)),
+      is_patch: true,
+      shifts,
+    }
+  }
+
+  (after, found) = rated_afresh(bands.unpack(lines, saved.totals), saved.ties(), moves)
+  students = saved.entrants(shifted.student_count())
+  shifts = found.map(shift => (students[shift.index], shift.amount))
+  Revision { part: Sealed.of(sheet.pack(students, saved.ties(), after)), is_patch: false, shifts }
 }
 
 spec fn is_unshifted(bands: Bands, shifted: Marks) -> Bool {
@@ -49,7 +64,15 @@ spec fn is_unshifted(bands: Bands, shifted: Marks) -> Bool {
 }
 
 fn moves_in(bands: Bands, shifted: Marks) -> List<Move> {
-  claim if succeeds { are_moves(result, bands, shifted, 0, bands.size) }
+  claim if succeeds {
+    are_moves(result, bands, shifted, 0, bands.size) and are_in_order(result, bands.size)
+  }
+
+  claim if succeeds {
+    every index in 0..bands.size {
+      amount_at(result, index) == shifted.value(bands.student(index))
+    }
+  }
 
   by_band = parallel.filled_by(bands.list.size, number => moves_in_band(bands, number, shifted))
   proof bands_join(by_band, by_band.size, bands, shifted)
@@ -83,147 +106,59 @@ fn moves_in_band(bands: Bands, number: Size, shifted: Marks) -> List<Move> {
   moves
 }
 
-fn rated_afresh(saved: Sheet, moves: [Move], student_count: Size) -> Revision {
-  before = saved.outcome()
-  var incoming = copy before.incoming, shifts = List<(Student, i32)>()
-  for move in moves { incoming[move.index] += move.amount }
-  after = Outcome.of(incoming, saved.ties())
+fn rated_afresh(before: Outcome, tie_bits: [u8], moves: [Move]) -> (Outcome, List<Shift>) {
+  proved require before.surprises.size == before.incoming.size
+    and are_in_order(moves, before.incoming.size)
+  claim has_moved(before, result.0, moves) and result.0.is_exact(tie_bits)
+  claim are_shifts(result.1, before, result.0)
 
-  students = saved.entrants(student_count)
-  was = before.changes()
-  after.each_change((at, change) => {
-    if change != was[at] { shifts.push((students[at], change - was[at])) }
-  })
+  var incoming = copy before.incoming
+  for done, move in moves {
+    invariant incoming.size == before.incoming.size
+    invariant every i in 0..incoming.size {
+      incoming[i]
+        == before.incoming[i]
+          + if done == moves.size or i < moves[done].index { amount_at(moves, i) } else { 0 }
+    }
 
-  Revision { part: Sealed.of(sheet.pack(students, saved.ties(), after)), is_patch: false, shifts }
-}
-
-// An entrant who gets a new look. `first` is as the sheet has them, and `last` as its patch does.
-data Suspect { first: Line, last: Line, now: Line }
-
-// Returns none if too much has changed for a patch.
-fn patched(saved: Sheet, bands: [Band], moves: [Move]) -> Revision? {
-  lines = saved.lines()
-  if (lines.size + moves.size) * entrants_per_line > saved.size { return none }
-  Watch { field, top, sums, fragile } = try saved.watch()
-  altered = altered_entrants(bands, lines, moves)
-
-  shifts = altered.map(it => (it.first.incoming, it.now.incoming))
-  moved = Curve.from(field.moved(shifts) else fail Unreadable.damaged, top, sums.size)
-  var suspects = with_others(bands, altered, curve.at_risk(fragile, try moved.level_from(sums)))
-
-  var totals = saved.totals
-  places = ties.places_at(saved.ties(), suspects.map(suspect => suspect.now.index))
-  for k, edit suspect in suspects {
-    suspect.now.surprise = moved.surprise(suspect.now.incoming, places[k], suspect.last.surprise)
-    totals.replace(suspect.last.surprise, suspect.now.surprise)
+    incoming[move.index] += move.amount
   }
 
-  var changes = try drifted(bands, suspects, saved.totals, totals)
-  for suspect in suspects {
-    if totals == saved.totals and suspect.now.surprise == suspect.last.surprise { continue }
-    shift = totals.change(suspect.now.surprise) - saved.totals.change(suspect.last.surprise)
-    if shift != 0 {
-      changes.push((student_at(bands, suspect.now.index), i32(shift)))
+  after = Outcome.of(incoming, tie_bits)
+  (after, shifts_between(before, after))
+}
+
+fn shifts_between(before: Outcome, after: Outcome) -> List<Shift> {
+  require before.surprises.size == after.surprises.size
+  claim are_shifts(result, before, after)
+
+  (was, now) = (before.changes(), after.changes())
+  prove every i in 0..now.size { now[i] - was[i] == shift_at(before, after, i) }
+  var shifts = List<Shift>()
+  for at, change in now {
+    invariant lists_shifts(shifts, now.size, i => i < at, i => shift_at(before, after, i))
+
+    if change != was[at] {
+      shifts.push(Shift { index: u32(at), amount: change - was[at] })
     }
   }
 
-  kept = suspects.filter_map(it => if it.now == it.first { none } else { some(it.now) })
-  Revision { part: Sealed.of(sheet.patch(totals, kept)), is_patch: true, shifts: changes }
+  shifts
 }
 
-// The entrants who are in the patch or have moved, in order.
-fn altered_entrants(bands: [Band], lines: [Line], moves: [Move]) -> List<Suspect> {
-  var suspects = List<Suspect>(), next = 0
-  suspects.reserve(lines.size + moves.size)
-  for move in moves {
-    while next < lines.size and lines[next].index <= move.index {
-      suspects.push(Suspect {
-        first: line_at(bands, lines[next].index),
-        last: lines[next],
-        now: lines[next],
-      })
-
-      next += 1
-    }
-
-    if suspects.last()?.now.index != move.index { suspects.push(unpatched(bands, move.index)) }
-    suspects[suspects.size - 1].now.incoming += move.amount
-  }
-
-  for line in lines[next..] {
-    suspects.push(Suspect { first: line_at(bands, line.index), last: line, now: line })
-  }
-
-  suspects
-}
-
-// Those entrants and the ones at these indexes, in order.
-fn with_others(bands: [Band], altered: [Suspect], indexes: [Int]) -> List<Suspect> {
-  var suspects = List<Suspect>(), next = 0
-  suspects.reserve(altered.size + indexes.size)
-  for index in indexes {
-    while next < altered.size and altered[next].now.index <= index {
-      suspects.push(altered[next])
-      next += 1
-    }
-
-    if suspects.last()?.now.index != index { suspects.push(unpatched(bands, index)) }
-  }
-
-  suspects.extend(altered[next..])
-  suspects
-}
-
-// New totals may round a few surprises' changes the other way. Returns the shifts of the other
-// entrants who have those surprises, or none if there are too many to look for.
-fn drifted(
-  bands: [Band],
-  suspects: [Suspect],
-  earlier: Totals,
-  totals: Totals,
-) -> List<(Student, i32)>? {
-  var least: Surprise = 0, greatest: Surprise = 0
-  if totals == earlier { return [] }
-  for band in bands {
-    (low, high) = band.surprises.bounds()
-    (least, greatest) = (min(least, low), max(greatest, high))
-  }
-
-  drifts = totals.drifts_from(earlier, least, greatest)
-  if drifts.is_empty() { return [] }
-  if drifts.size > most_drifts { return none }
-  parallel
-    .filled_by(bands.size, number => {
-      var shifts = List<(Student, i32)>()
-      for (at, amount) in bands[number].surprises.find(drifts) {
-        index = number * band_size + at
-        if suspects.get(suspects.partition_point(it => it.now.index < index))?.now.index != index {
-          shifts.push((student_at(bands, index), amount))
-        }
-      }
-
-      shifts
-    })
-    .flatten()
-}
-
-inline fn unpatched(bands: [Band], index: Size) -> Suspect {
-  line = line_at(bands, index)
-  Suspect { first: line, last: line, now: line }
-}
-
-inline fn line_at(bands: [Band], index: Size) -> Line {
-  band = bands.get(index / band_size) else fail Unreadable.damaged
-  at = index % band_size
-  if at >= band.incoming.size { fail Unreadable.damaged }
-  Line {
-    index,
-    incoming: i32.wrap(band.incoming.bits_at(at)),
-    surprise: i32.wrap(band.surprises.bits_at(at)),
+// Whether each entrant comes in with their old rating plus their move, if they have one.
+spec fn has_moved(before: Outcome, after: Outcome, moves: [Move]) -> Bool {
+  after.incoming.size == before.incoming.size and every i in 0..after.incoming.size {
+    after.incoming[i] == before.incoming[i] + amount_at(moves, i)
   }
 }
 
-fn student_at(bands: [Band], index: Size) -> Student {
-  bands[index / band_size].students.bits_at(index % band_size)
+// Whether these are just the entrants whose changes differ, once each, with the differences.
+spec fn are_shifts(shifts: [Shift], before: Outcome, after: Outcome) -> Bool {
+  lists_shifts(shifts, before.surprises.size, _ => true, i => shift_at(before, after, i))
+}
+
+spec fn shift_at(before: Outcome, after: Outcome, index: Int) -> Int {
+  after.totals.earned(after.surprises.get(index) else 0)
+    - before.totals.earned(before.surprises.get(index) else 0)
 }

@@ -31,7 +31,7 @@ pub data Line { index: Size, incoming: Rating, surprise: Surprise }
 pub data Band { students: Column, incoming: Column, surprises: Column }
 
 // A sheet's entrants as they are without the patch.
-pub type Bands { pub readonly size: Size, pub readonly list: List<Band> }
+pub type Bands { pub readonly size: Int where 0 <= it < 1 << 32, pub readonly list: List<Band> }
   claim @list.size == @size.ceil_div(band_size) and every number, band in @list {
     band.students.size == min(band_size, @size - number * band_size)
       and band.incoming.size == band.students.size
@@ -40,6 +40,62 @@ pub type Bands { pub readonly size: Size, pub readonly list: List<Band> }
 
 pub spec fn Bands.student(self, index: Int) -> Student {
   if 0 <= index < @size { @list[index / band_size].students.at(index % band_size) } else { 0 }
+}
+
+pub spec fn Bands.line(self, index: Size) -> Line {
+  opaque
+
+  claim result.index == index
+
+  if index >= @size { return Line { index, incoming: 0, surprise: 0 } }
+  (band, at) = (@list[index / band_size], index % band_size)
+  Line { index, incoming: band.incoming.signed_at(at), surprise: band.surprises.signed_at(at) }
+}
+
+// An entrant's line once a patch with these lines has been applied.
+pub spec fn Bands.patched_line(self, lines: [Line], index: Size) -> Line {
+  opaque
+
+  claim result.index == index
+  claim lines.has(result) or (result == @line(index) and lines.all(line => line.index != index))
+
+  lines.first_where(line => line.index == index) else @line(index)
+}
+
+// The whole contest, likewise.
+pub spec fn Bands.outcome(self, lines: [Line], totals: Totals) -> Outcome {
+  opaque
+
+  claim result.totals == totals and result.incoming.size == @size and result.surprises.size == @size
+  claim every index in 0..@size {
+    result.incoming[index] == @patched_line(lines, index).incoming
+      and result.surprises[index] == @patched_line(lines, index).surprise
+  }
+
+  Outcome {
+    incoming: range_list(0, @size).map(index => @patched_line(lines, index).incoming),
+    surprises: range_list(0, @size).map(index => @patched_line(lines, index).surprise),
+    totals,
+  }
+}
+
+// Whether these can be the lines of a patch for that many entrants.
+pub spec fn are_lines(lines: [Line], size: Int) -> Bool {
+  every j in 0..lines.size {
+    lines[j].index < size and every i in 0..j { lines[i].index < lines[j].index }
+  }
+}
+
+pub inline fn Bands.line_at(self, index: Size) -> Line {
+  claim if succeeds { index < @size and result == @line(index) }
+
+  if index >= @size { fail Unreadable.damaged }
+  (band, at) = (@list[index / band_size], index % band_size)
+  Line {
+    index,
+    incoming: i32.wrap(band.incoming.bits_at(at)),
+    surprise: i32.wrap(band.surprises.bits_at(at)),
+  }
 }
 
 pub inline fn Bands.student_at(self, index: Size) -> Student {
@@ -149,9 +205,13 @@ pub fn Sheet.bands(self) -> Bands {
 
 // The patch's lines, in order.
 pub fn Sheet.lines(self) -> List<Line> {
+  claim if succeeds { are_lines(result, @size) }
+
   var lines = List<Line>(), next = 0
   lines.reserve(@patch.size / line_size)
   for at in totals_size..=@patch.size - line_size by line_size {
+    invariant are_lines(lines, @size) and lines.all(it => it.index < next)
+
     line = @patch[at..at + line_size]
     index = line.load_le32(0)
     if not (next <= index < @size) { fail Unreadable.damaged }
@@ -216,20 +276,41 @@ pub fn Sheet.incoming_of(self, wanted: Marks) -> List<(Student, Rating)> {
 }
 
 // The outcome with the patch applied, and no watch.
-pub fn Sheet.outcome(self) -> Outcome {
+pub fn Sheet.outcome(self) -> Outcome { @bands().unpack(@lines(), @totals) }
+
+pub fn Bands.unpack(self, lines: [Line], totals: Totals) -> Outcome {
+  proved require are_lines(lines, @size)
+  claim result.incoming == @outcome(lines, totals).incoming
+  claim result.surprises == @outcome(lines, totals).surprises and result.totals == totals
+
   var incoming = List<Rating>(), surprises = List<Surprise>()
   incoming.reserve_exact(@size)
   surprises.reserve_exact(@size)
-  for band in @bands().list {
+  for number, band in @list {
+    invariant incoming.size == min(number * band_size, @size) and surprises.size == incoming.size
+    invariant every i in 0..incoming.size {
+      incoming[i] == @line(i).incoming and surprises[i] == @line(i).surprise
+    }
+
     incoming.append(band.incoming.signed())
     surprises.append(band.surprises.signed())
   }
 
-  for line in @lines() {
+  for done, line in lines {
+    invariant incoming.size == @size and surprises.size == @size
+    invariant every it in lines[..done] {
+      incoming[it.index] == it.incoming and surprises[it.index] == it.surprise
+    }
+
+    invariant every i in 0..@size {
+      lines.any(it => it.index == i)
+        or (incoming[i] == @line(i).incoming and surprises[i] == @line(i).surprise)
+    }
+
     (incoming[line.index], surprises[line.index]) = (line.incoming, line.surprise)
   }
 
-  Outcome { incoming, surprises, totals: @totals }
+  Outcome { incoming, surprises, totals }
 }
 
 // The same, with a watch if the sheet has one. The watch's sums know nothing of the patched

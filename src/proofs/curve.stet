@@ -497,3 +497,18 @@ pub proof fn ends_are_no_surprise(entrants: [Rating], index: Int, place: Int, su
     scaling_keeps_order(expected, entrants.size * one_place, expected)
   }
 }
+
+pub proof fn order_is_ignored(
+  entrants: [Rating],
+  reordered: [Rating],
+  rating: Int,
+  place: Int,
+  surprise: Int,
+) {
+  require is_permutation(entrants, reordered), is_surprise(entrants, rating, place, surprise)
+  claim is_surprise(reordered, rating, place, surprise)
+
+  permutation_sum(entrants, reordered, rival => chance.at(rival - rating))
+  permutation_sum(entrants, reordered, rival => chance.at(rival - (rating + surprise)))
+  permutation_sum(entrants, reordered, rival => chance.at(rival - (rating + surprise + 1)))
+}

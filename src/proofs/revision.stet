@@ -51,3 +51,39 @@ proof fn bands_join(by_band: [List<Move>], count: Int, bands: Bands, shifted: Ma
     )
   }
 }
+
+spec fn are_in_order(moves: [Move], size: Int) -> Bool {
+  every j in 0..moves.size {
+    moves[j].index < size and every i in 0..j { moves[i].index < moves[j].index }
+  }
+}
+
+spec fn amount_at(moves: [Move], index: Int) -> Int {
+  opaque
+
+  claim (any move in moves { move.index == index and move.amount == result })
+    or (result == 0 and moves.all(move => move.index != index))
+
+  moves.first_where(move => move.index == index)?.amount else 0
+}
+
+// Whether the list has each entrant that's done once, with their amount, unless that's 0.
+spec fn lists_shifts(
+  shifts: [Shift],
+  size: Int,
+  is_done: fn(Int) -> Bool,
+  amount: fn(Int) -> Int,
+) -> Bool {
+  shifts.all_distinct(shift => shift.index)
+    and (every shift in shifts {
+      shift.index < size
+        and is_done(shift.index)
+        and shift.amount != 0
+        and shift.amount == amount(shift.index)
+    })
+    and every i in 0..size {
+      if is_done(i) and amount(i) != 0 {
+        any shift in shifts { shift.index == i }
+      }
+    }
+}

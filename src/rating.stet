@@ -31,7 +31,8 @@ pub data Outcome {
 pub data Watch { field: Field, top: Int, sums: List<i32>, fragile: List<Fragile> }
 
 pub spec fn Watch.is_for(self, incoming: [Rating], tie_bits: [u8], surprises: [Surprise]) -> Bool {
-  is_permutation(@field.entrants, incoming)
+  incoming.size <= most_for_watch
+    and is_permutation(@field.entrants, incoming)
     and is_watched(@chart(), @fragile, incoming, tie_bits, surprises, incoming.size)
 }
 

@@ -4,6 +4,8 @@
 // start. A band has columns of its students, their incoming ratings and their surprises.
 // Corrections seldom change more than a few of those, so they save a patch, with new totals and the
 // lines that differ.
+part proofs/sheet
+
 import ./column { Column }
 import ./curve { Fragile, Surprise }
 import ./field { Field, Rating }
@@ -313,17 +315,42 @@ pub fn Bands.unpack(self, lines: [Line], totals: Totals) -> Outcome {
   Outcome { incoming, surprises, totals }
 }
 
-// The same, with a watch if the sheet has one. The watch's sums know nothing of the patched
-// entrants, so those are as fragile as can be.
+// The same, with a watch if the sheet has one.
 pub fn Sheet.watched_outcome(self) -> Outcome {
-  var outcome = @outcome(), watch = @watch() else return outcome
-  if not @patch.is_empty() {
-    watch.field = Field.of(outcome.incoming)
-    watch.fragile.append(@lines().map(line => curve.fragile_at(line.index)))
-    watch.fragile.sort_by_int(entrant => 8 * curve.index_of(entrant) - entrant % 8)
-    watch.fragile.dedup_by(entrant => curve.index_of(entrant))
+  (bands, lines) = (@bands(), @lines())
+  var outcome = bands.unpack(lines, @totals), watch = @watch() else return outcome
+  if not lines.is_empty() {
+    watch = with_patch(watch, bands, proof_only(@ties()), lines, outcome)
   }
 
   outcome.watch = Box.of(watch)
   outcome
+}
+
+// A watch for a sheet that has its patch folded in. The sums know nothing of the patched entrants,
+// so those are as fragile as can be.
+fn with_patch(
+  watch: Watch,
+  bands: Bands,
+  tie_bits: ProofOnly<List<u8>>,
+  lines: [Line],
+  outcome: Outcome,
+) -> Watch {
+  spec sheet = bands.outcome([], outcome.totals)
+  proved require are_lines(lines, bands.size)
+  proved require outcome.incoming == bands.outcome(lines, outcome.totals).incoming
+  proved require outcome.surprises == bands.outcome(lines, outcome.totals).surprises
+  claim if watch.is_for(sheet.incoming, tie_bits, sheet.surprises) {
+    result.is_for(outcome.incoming, tie_bits, outcome.surprises)
+  }
+
+  patched = Set.of(lines.map(line => Int(line.index)))
+  others = watch.fragile.filter(entrant => not patched.has(curve.index_of(entrant)))
+  fragile = (others[..] + lines.map(line => curve.fragile_at(line.index))).sorted()
+  prove every i in 0..bands.size { patched.has(i) == lines.any(line => line.index == i) }
+  proof if watch.is_for(sheet.incoming, tie_bits, sheet.surprises) {
+    patched_are_fragile(watch, fragile, others, lines, tie_bits, sheet, outcome)
+  }
+
+  Watch { field: Field.of(outcome.incoming), top: watch.top, sums: watch.sums, fragile }
 }

@@ -1,4 +1,6 @@
 // One contest's standings.
+part proofs/contest
+
 import time { Date }
 import ./curve { HalfPlaces }
 import ./names { Student }
@@ -62,7 +64,12 @@ pub fn Contest.of_columns(
   Contest.of(name, date, entries_of(places, students))
 }
 
-pub fn Contest.places(self) -> List<HalfPlaces> { ties.places(@ties, 0, @students.size) }
+pub fn Contest.places(self) -> List<HalfPlaces> {
+  claim result.size == @students.size
+    and every i in 0..result.size { result[i] == ties.place_at(@ties, i) }
+
+  ties.places(@ties, 0, @students.size)
+}
 
 // The contest as if these students had never entered. Those behind them move up.
 pub fn Contest.without(self, removed: [Student]) -> Contest {
@@ -79,18 +86,48 @@ pub fn Contest.renumber(edit self, numbers: [Student]) {
   for edit student in @students { student = numbers[student] }
 }
 
-// The order in which a tie is listed doesn't count.
+// Whether both have the same places, with the same students at each. The order in which a tie is
+// listed doesn't count.
+pub spec fn Contest.is_ranked_like(self, other: Contest) -> Bool {
+  @students.size == other.students.size and every i in 0..@students.size {
+    ties.place_at(@ties, i) == ties.place_at(other.ties, i)
+      and is_permutation(@tie_at(i), other.tie_at(i))
+  }
+}
+
+// The students who share this entrant's place.
+spec fn Contest.tie_at(self, index: Int) -> [Student] {
+  end = min(ties.next_start(@ties, max(index, 0) + 1), @students.size)
+  @students[min(ties.tie_start(@ties, index), end)..end]
+}
+
 pub fn Contest.has_standings_of(self, other: Contest) -> Bool {
+  claim result == @is_ranked_like(other)
+
+  proof if @is_ranked_like(other) { ties.places_decide_bits(@ties, other.ties, @students.size) }
   @students.size == other.students.size
     and @ties == other.ties
     and (@students == other.students or @has_ties_of(other))
 }
 
 fn Contest.has_ties_of(self, other: Contest) -> Bool {
+  proved require @students.size == other.students.size and @ties == other.ties
+  claim result == @is_ranked_like(other)
+
   var start = 0
-  for tie in @places().chunks_by(place => place) {
-    end = start + tie.size
-    if @students[start..end].sorted() != other.students[start..end].sorted() { return false }
+  places = @places()
+  while start < places.size {
+    invariant 0 <= start <= places.size
+      and (start == places.size or ties.tie_start(@ties, start) == start)
+    invariant every i in 0..start { is_permutation(@tie_at(i), other.tie_at(i)) }
+
+    // A place is the sum of its tie's first place and its last.
+    end = Int(places[start]) - (start + 1)
+    proof one_tie(self, start, end)
+    proof one_tie(other, start, end)
+    (own, others) = (@students[start..end], other.students[start..end])
+    proof same_when_sorted(own, others)
+    if own.sorted() != others.sorted() { return false }
     start = end
   }
 
@@ -122,15 +159,4 @@ simd fn is_sorted(places: [u32]) -> Bool {
   }
 
   falls == 0
-}
-
-proof fn places_are_right(entries: [Entry], places: [u32], tie_bits: [u8]) {
-  require places == entries.map(entry => entry.place),
-    places.is_sorted(),
-    ties.are_of(tie_bits, places)
-  claim every i, entry in entries {
-    ties.place_at(tie_bits, i) == half_place(entries, entry.place)
-  } by {
-    ties.place_counts_rivals(tie_bits, places, i)
-  }
 }

@@ -90,6 +90,32 @@ type Edit {
 
 // A contest that keeps its date is one edit, or none if its standings are the same.
 fn edits_for(take contest: Contest, take replaced: Replaced?) -> List<Edit> {
+  // A saved result is dropped just when the standings change.
+  claim if old replaced is some(saved) {
+    (result.is_empty() or result.any(change => change.moved_outcome is not none))
+      == saved.contest.is_ranked_like(old contest)
+  }
+
+  // No correction is ignored, unless it changes nothing.
+  claim if result.is_empty() {
+    old replaced is some(saved) and saved.contest.date == (old contest).date
+  } else {
+    result[result.size - 1].contest is some(given)
+      and given.date == (old contest).date
+      and given.is_ranked_like(old contest)
+  }
+
+  // A result that's kept stays with the order of entrants that it was made for.
+  claim every change in result {
+    if change.moved_outcome is some(outcome) {
+      old replaced is some(saved)
+        and identical(outcome, saved.outcome)
+        and change.contest is some(moved)
+        and moved.students == saved.contest.students
+        and moved.ties == saved.contest.ties
+    }
+  }
+
   known = take replaced else return [Edit { contest }]
   is_same = known.contest.has_standings_of(contest)
   if known.contest.date == contest.date {

@@ -37,18 +37,24 @@ pub spec fn next_start(ties: [u8], index: Int) -> Int {
   if bits.is_set(ties, index) { next_start(ties, index + 1) } else { index }
 }
 
-// There's always a clear bit after the last entrant's.
+// There's always a bit after the last entrant's. Those past the end are clear, and so is the first.
 pub fn byte_count(entrants: Size) -> Size { entrants / 8 + 1 }
 
 // Whether these can be the ties of that many entrants.
 pub fn are_for(ties: [u8], entrants: Size) -> Bool {
   claim result == fit(ties, entrants)
 
-  ties.size == byte_count(entrants) and (ties[entrants / 8] >> (entrants % 8)) & 1 == 0
+  proof if ties.size == entrants / 8 + 1 { ends_are_clear(ties, entrants) }
+  ties.size == byte_count(entrants)
+    and ties[0] & 1 == 0
+    and ties[entrants / 8] >> (entrants % 8) == 0
 }
 
 pub spec fn fit(ties: [u8], entrants: Int) -> Bool {
-  entrants >= 0 and ties.size == entrants / 8 + 1 and not bits.is_set(ties, entrants)
+  entrants >= 0
+    and ties.size == entrants / 8 + 1
+    and not bits.is_set(ties, 0)
+    and every i in entrants..8 * ties.size { not bits.is_set(ties, i) }
 }
 
 // Whether a bit is set just where a place is the same as the one before.

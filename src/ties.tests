@@ -25,3 +25,11 @@ test "any stretch of places depends only on who is ahead and who is level" (
   indexes = List.filled_by(ranks.size, k => Size(k)).filter(k => k % (1 + count % 9) == 0)
   expect places_at(of(ranks), indexes) == indexes.map(k => plain[k])
 }
+
+test are_for {
+  [0b0110], 3    => true
+  [0b1110], 3    => false
+  [0b10_0110], 3 => false
+  [0b0111], 3    => false
+  [0b0110], 8    => false
+}

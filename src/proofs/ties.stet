@@ -164,3 +164,50 @@ proof fn count_of_prefix(places: [u32], end: Int, test: fn(u32) -> Bool) {
     count_of_prefix(places[..places.size - 1], min(end, places.size - 1), test)
   }
 }
+
+proof fn ends_are_clear(ties: [u8], entrants: Int) {
+  require entrants >= 0, ties.size == entrants / 8 + 1
+  claim (ties[0] & 1 == 0) == not bits.is_set(ties, 0)
+  claim (ties[entrants / 8] >> (entrants % 8) == 0)
+    == every i in entrants..8 * ties.size { not bits.is_set(ties, i) }
+
+  (at, byte, k) = (entrants / 8, ties[entrants / 8], entrants % 8)
+  bits.of_byte(ties, 0)
+  bits.of_byte(ties, at)
+  if byte >> k != 0 {
+    top = 7 - byte.leading_zeros()
+    prove k <= top < 8 and has_bit(byte, top) by bits
+    prove bits.is_set(ties, 8 * at + top)
+  } else {
+    prove every j in k..8 { not has_bit(byte, j) }
+  }
+}
+
+// The same places always have the same bits, so it's enough to compare those.
+pub proof fn places_decide_bits(a: [u8], b: [u8], entrants: Int) {
+  require fit(a, entrants), fit(b, entrants)
+  require every i in 0..entrants { place_at(a, i) == place_at(b, i) }
+  claim a == b
+
+  prove every i in 1..entrants { bits.is_set(a, i) == bits.is_set(b, i) } by {
+    bit_is_a_tie(a, i)
+    bit_is_a_tie(b, i)
+  }
+
+  prove every at in 0..a.size { a[at] == b[at] } by {
+    bits.of_byte(a, at)
+    bits.of_byte(b, at)
+    prove every k in 0..8 { bits.is_set(a, 8 * at + k) == bits.is_set(b, 8 * at + k) }
+    same_bits(a[at], b[at])
+  }
+}
+
+proof fn bit_is_a_tie(ties: [u8], index: Int) {
+  require index > 0
+  claim bits.is_set(ties, index) == (place_at(ties, index - 1) == place_at(ties, index))
+}
+
+proof fn same_bits(a: u8, b: u8) {
+  require every k in 0..8 { has_bit(a, k) == has_bit(b, k) }
+  claim a == b by bits
+}

@@ -198,18 +198,75 @@ spec fn is_current(saved: Outcome?, incoming: [Rating]) -> Bool {
 // Brings the latest ratings up to date, and returns the list of those that have changed.
 fn Ledger.shift_ratings(edit self, shifted: Marks, recounted: Marks) -> List<u8> {
   students = shifted.union(recounted)
-  var patch = List<u8>(), listed = List<Student>(), changes = List<report.Change>()
-  for k, was in @latest.of(students) {
-    count = u32.of(was.contest_count + Int(recounted.of(students[k]))) else fail Unreadable.damaged
-    now = Standing { rating: was.rating + shifted.of(students[k]), contest_count: count }
-    latest.add_line(edit patch, students[k], now)
-    if was.shown() != now.shown() {
-      listed.push(students[k])
-      changes.push(report.Change { before: was.shown(), after: now.shown() })
-    }
-  }
-
+  Update { patch, listed, changes } = update_of(students, @latest.of(students), shifted, recounted)
   @catalog.rating_patches.push(@store.draft.add(Sealed.of(patch)))
   @latest.patches.push(patch)
   report.changes(@directory.names_of(listed), changes)
+}
+
+// A patch for the latest ratings, and the students to list, with a change for each.
+data Update { patch: List<u8> = [], listed: List<Student> = [], changes: List<report.Change> = [] }
+
+// Takes the marked students, and how they stood before the correction.
+fn update_of(students: [Student], before: [Standing], shifted: Marks, recounted: Marks) -> Update {
+  require before.size == students.size
+  proved require students.all_distinct(student => student)
+
+  // No change is passed over.
+  proved require every student: Student {
+    students.has(student) or (shifted.value(student) == 0 and recounted.value(student) == 0)
+  }
+
+  // A student is listed, once, just when the rating that they're shown has changed.
+  claim if succeeds {
+    result.lists_changes(students, before, shifted, recounted, students.size)
+  }
+
+  var update = Update {}
+  for k, was in before {
+    invariant update.lists_changes(students, before, shifted, recounted, k)
+
+    count = u32.of(was.contest_count + Int(recounted.of(students[k]))) else fail Unreadable.damaged
+    now = Standing { rating: was.rating + shifted.of(students[k]), contest_count: count }
+    latest.add_line(edit update.patch, students[k], now)
+    if was.shown() != now.shown() {
+      update.listed.push(students[k])
+      update.changes.push(report.Change { before: was.shown(), after: now.shown() })
+    }
+  }
+
+  update
+}
+
+// Whether the list is right for that many of the students.
+spec fn Update.lists_changes(
+  self,
+  students: [Student],
+  before: [Standing],
+  shifted: Marks,
+  recounted: Marks,
+  count: Int,
+) -> Bool {
+  count <= min(students.size, before.size)
+    and @changes.size == @listed.size
+    and @listed.all_distinct(student => student)
+    and (every student in @listed {
+      any k in 0..count { students[k] == student }
+    })
+    and every k in 0..count {
+      (was, student) = (before[k], students[k])
+      (was_rated, is_rated) =
+        (was.contest_count > 0, was.contest_count + recounted.value(student) > 0)
+      @listed.has(student) == (was_rated != is_rated or (is_rated and shifted.value(student) != 0))
+        and every at in 0..@listed.size {
+          if @listed[at] == student {
+            shows(@changes[at].before, was_rated, was.rating)
+              and shows(@changes[at].after, is_rated, was.rating + shifted.value(student))
+          }
+        }
+    }
+}
+
+spec fn shows(column: Rating?, is_rated: Bool, rating: Int) -> Bool {
+  if column is some(shown) { is_rated and shown == rating } else { not is_rated }
 }

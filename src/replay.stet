@@ -70,6 +70,15 @@ pub fn Replay.run(edit self, entry_count: Size) -> List<Rated> {
 
 // No student is in two contests of a round, so none of them needs another's result.
 fn Replay.compute(self, indexes: [Int]) -> List<Outcome?> {
+  // Each contest is rated by the formula, from its own entrants' latest ratings.
+  claim result.size == indexes.size and every k, index in indexes {
+    result[k] is some(outcome)
+      and @contests.get(index) is some(some(contest))
+      and outcome.is_exact(contest.ties)
+      and outcome.incoming.size == contest.students.size
+      and every at, student in contest.students { @ratings.get(student) == outcome.incoming[at] }
+  }
+
   // Only this thread touches the ratings, so that they stay in its cache.
   var incoming = indexes.map(index => @waiting(index).students.map(student => @ratings[student]))
   parallel.map_parts(edit incoming, List.filled_by(indexes.size + 1, k => k), (k, edit own) => {

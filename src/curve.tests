@@ -69,3 +69,10 @@ test "a surprise stands unless the curve moves by as much as its fragility allow
     }
   }
 }
+
+test "a curve is still right for ratings and performances that it doesn't cover" {
+  field = Field.of(List.filled_by(50, i => Rating(1000 + 20 * i)))
+  curve = Curve.from(field, 1520, taps + 1)
+  (rating, place) = (Rating(each(1000, 1456, 1457, 1520, 1521, 1980)), HalfPlaces(each(2, 51, 100)))
+  expect curve.surprise(rating, place, 0) == exact_surprise(field, rating, place, rating, 64)
+}

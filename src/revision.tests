@@ -64,3 +64,46 @@ test "so are those of a contest with several bands" {
   groups = small_moves(1, 6) + [[(1, -90), (5000, 1), (8200, 127)]]
   expect check_revisions(2 * band_size + 20, 7, groups, each(false, true)) >= 6
 }
+
+// The ratings are so far apart that the field is listed, and not counted.
+fn sparse_contest() -> (List<Student>, List<u8>, Outcome) {
+  tie_bits = ties.of(List.filled_by(1100, i => u32(i / 3)))
+  incoming = List.filled_by(1100, i => Rating(if i == 0 { 12_000 } else { 1800 - i / 2 }))
+  (List.filled_by(1100, i => Student(i)), tie_bits, Outcome.of(incoming, tie_bits))
+}
+
+fn one_shifted(student: Student, amount: i32) -> Marks {
+  var shifted = Marks.new(1100)
+  shifted.set(student, amount)
+  shifted
+}
+
+test "a contest with a runaway favorite is patched too" {
+  (students, tie_bits, before) = sparse_contest()
+  bytes = sheet.pack(students, tie_bits, before)
+  revision = revise(Sheet.of(bytes, []), one_shifted(500, 1)) else panic("an entrant has shifted")
+  expect revision.is_patch
+
+  var incoming = copy before.incoming
+  incoming[500] += 1
+  expect Sheet.of(bytes, revision.part.bytes).outcome().surprises
+    == Outcome.of(incoming, tie_bits).surprises
+}
+
+test "an entrant who is marked but hasn't shifted changes nothing" {
+  (students, tie_bits, outcome) = sparse_contest()
+  expect revise(Sheet.of(sheet.pack(students, tie_bits, outcome), []), one_shifted(7, 0)) is none
+}
+
+test "a watch that's out of order is damage, and so are ties past the last entrant" {
+  (students, tie_bits, first) = sparse_contest()
+  var outcome = copy first, watch = copy (first.watch else panic("it's large enough")).value
+  watch.fragile = [curve.fragile_at(9), curve.fragile_at(each(8, 9))]
+  outcome.watch = Box.of(watch)
+  saved = Sheet.of(sheet.pack(students, tie_bits, outcome), [])
+  expect revise(saved, one_shifted(7, 1)) fails Unreadable.damaged
+
+  var overlong = copy tie_bits
+  overlong[overlong.size - 1] = 0xff
+  expect Sheet.of(sheet.pack(students, overlong, first), []) fails Unreadable.damaged
+}

@@ -275,8 +275,25 @@ fn drifted(bands: Bands, suspects: [Suspect], earlier: Totals, totals: Totals) -
     are_drifts(shifts, bands, suspects, earlier, totals, 0, bands.size)
   }
 
-  var least: Surprise = 0, greatest: Surprise = 0
   if totals == earlier { return [] }
+  (least, greatest) = surprise_bounds(bands)
+  drifts = totals.drifts_from(earlier, least, greatest)
+  proof no_drifts(drifts, bands, suspects, earlier, totals)
+  if drifts.is_empty() { return [] }
+  if drifts.size > most_drifts { return none }
+  both: ProofOnly<(Totals, Totals)> = proof_only((earlier, totals))
+  by_band = parallel.filled_by(
+    bands.list.size,
+    number => drifted_in_band(bands, number, suspects, drifts, both),
+  )
+  proof all_drifts_join(by_band, bands, suspects, earlier, totals)
+  by_band.flatten()
+}
+
+fn surprise_bounds(bands: Bands) -> (Surprise, Surprise) {
+  claim every i in 0..bands.size { result.0 <= bands.line(i).surprise <= result.1 }
+
+  var least: Surprise = 0, greatest: Surprise = 0
   for number, band in bands.list {
     invariant every i in 0..min(number * band_size, bands.size) {
       least <= bands.line(i).surprise <= greatest
@@ -286,17 +303,7 @@ fn drifted(bands: Bands, suspects: [Suspect], earlier: Totals, totals: Totals) -
     (least, greatest) = (min(least, low), max(greatest, high))
   }
 
-  drifts = totals.drifts_from(earlier, least, greatest)
-  prove has_drifts(drifts, bands, earlier, totals)
-  if drifts.is_empty() { return [] }
-  if drifts.size > most_drifts { return none }
-  both: ProofOnly<(Totals, Totals)> = proof_only((earlier, totals))
-  by_band = parallel.filled_by(
-    bands.list.size,
-    number => drifted_in_band(bands, number, suspects, drifts, both),
-  )
-  proof drifts_join(by_band, by_band.size, bands, suspects, earlier, totals)
-  by_band.flatten()
+  (least, greatest)
 }
 
 fn drifted_in_band(

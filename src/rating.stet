@@ -152,10 +152,7 @@ fn field_of(incoming: [Rating]) -> Field {
     incoming.size.ceil_div(band_size),
     k => Field.of(incoming.chunk_up_to(k, band_size)),
   )
-  prove every k in 0..parts.size + 1 {
-    parts[..k].flat_map(part => part.entrants) == incoming[..min(k * band_size, incoming.size)]
-  }
-
+  proof parts_cover(parts, parts.size, incoming)
   Field.join(parts)
 }
 

@@ -180,6 +180,8 @@ spec fn has_drifts(
   earlier: Totals,
   totals: Totals,
 ) -> Bool {
+  opaque
+
   drifts.all_distinct(drift => drift.0)
     and (every drift in drifts {
       drift.1 != 0 and drift.1 == totals.earned(drift.0) - earlier.earned(drift.0)
@@ -208,6 +210,19 @@ spec fn are_drifts(
     i => start <= i < end and not is_suspected(suspects, i),
     i => drift_at(bands, earlier, totals, i),
   )
+}
+
+proof fn no_drifts(
+  drifts: [(Surprise, i32)],
+  bands: Bands,
+  suspects: [Suspect],
+  earlier: Totals,
+  totals: Totals,
+) {
+  require has_drifts(drifts, bands, earlier, totals)
+  claim if drifts.is_empty() {
+    are_drifts([], bands, suspects, earlier, totals, 0, bands.size)
+  }
 }
 
 proof fn two_drifts_join(
@@ -272,6 +287,40 @@ proof fn drifts_join(
       count * band_size,
     )
   }
+}
+
+proof fn all_drifts_join(
+  by_band: [List<Shift>],
+  bands: Bands,
+  suspects: [Suspect],
+  earlier: Totals,
+  totals: Totals,
+) {
+  require by_band.size == bands.list.size
+  require every number, shifts in by_band {
+    are_drifts(
+      shifts,
+      bands,
+      suspects,
+      earlier,
+      totals,
+      number * band_size,
+      (number + 1) * band_size,
+    )
+  }
+
+  claim are_drifts(
+    by_band.flat_map(shifts => shifts),
+    bands,
+    suspects,
+    earlier,
+    totals,
+    0,
+    bands.size,
+  )
+
+  drifts_join(by_band, by_band.size, bands, suspects, earlier, totals)
+  prove by_band[..by_band.size] == by_band and bands.size <= by_band.size * band_size
 }
 
 proof fn drifts_are_shifts(

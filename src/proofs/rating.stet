@@ -42,6 +42,21 @@ pub spec fn is_watched(
 
 spec fn bound(number: Int, size: Int) -> Int { min(number * band_size, size) }
 
+proof fn parts_cover(parts: [Field], count: Int, incoming: [Rating]) {
+  require 0 <= count <= parts.size
+  require every k, part in parts {
+    part.entrants == incoming[bound(k, incoming.size)..bound(k + 1, incoming.size)]
+  }
+
+  claim parts[..count].flat_map(part => part.entrants) == incoming[..bound(count, incoming.size)]
+
+  if count > 0 {
+    parts_cover(parts, count - 1, incoming)
+    prove parts[..count].flat_map(part => part.entrants)
+      == parts[..count - 1].flat_map(part => part.entrants) + parts[count - 1].entrants
+  }
+}
+
 proof fn bands_add_up(
   bands: [Band],
   count: Int,

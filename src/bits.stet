@@ -22,15 +22,7 @@ pub proof fn of_word(bytes: [u8], at: Int) {
     is_set(bytes, index) == has_bit(bytes.load_le64(at), index - 8 * at)
   }
 
-  loaded_word_has_bytes(bytes, at)
-  prove every k in 0..64 { is_set(bytes, 8 * at + k) == has_bit(bytes.load_le64(at), k) } by {
-    in_word(bytes.load_le64(at), k)
-  }
-}
-
-proof fn in_word(word: u64, k: Int) {
-  require 0 <= k < 64
-  claim has_bit(word, k) == has_bit(byte_of(word, k / 8), k % 8) by { cases k }
+  prove every k in 0..64 { is_set(bytes, 8 * at + k) == has_bit(bytes.load_le64(at), k) }
 }
 
 // After a store of 16 bits at byte `at`.
@@ -47,7 +39,7 @@ pub proof fn of_store(before: [u8], after: [u8], at: Int, mask: u16) {
       }
   }
 
-  prove every k in 0..16 { is_set(after, 8 * at + k) == has_bit(mask, k) } by { cases k }
+  prove every k in 0..16 { is_set(after, 8 * at + k) == has_bit(mask, k) }
 }
 
 // One step of a loop over a word's set bits, which takes the lowest.

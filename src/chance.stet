@@ -113,10 +113,7 @@ pub proof fn rises(lead: Int, greater: Int) {
   claim at(lead) <= at(greater)
   decreases greater - lead
 
-  if lead < greater {
-    rises(lead, greater - 1)
-    prove at(greater - 1) <= at(greater)
-  }
+  if lead < greater { rises(lead, greater - 1) }
 }
 
 // Equals have even chances, and one point makes a difference.

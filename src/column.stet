@@ -114,9 +114,6 @@ inline fn Column.unpacked<T: Plain>(self, of_bits: fn(u32) -> T) -> List<T> {
   var values = List<T>()
   values.reserve_exact(@size)
   for number in 0..@size / lanes {
-    invariant values.size == number * lanes
-    invariant every index in 0..values.size { identical(values[index], of_bits(@at(index))) }
-
     numbers = @row(number)
     var row = [of_bits(0); lanes]
     for k in 0..lanes { row[k] = of_bits(numbers[k]) }
@@ -174,23 +171,14 @@ pub fn Column.bounds(self) -> (i32, i32) {
 
   var least = i32.wrap(@least)
   var greatest = i32.of(Int(least) + @mask()) else return (i32.min_value(), i32.max_value())
-  prove every index in 0..@size / lanes * lanes { least <= @signed_at(index) <= greatest } by {
-    is_within_mask(self, index)
-  }
+  prove every index in 0..@size / lanes * lanes { least <= @signed_at(index) <= greatest }
 
   for index in @size / lanes * lanes..@size {
-    invariant every other in 0..index { least <= @signed_at(other) <= greatest }
-
     number = i32.wrap(@bits_at(index))
     (least, greatest) = (min(least, number), max(greatest, number))
   }
 
   (least, greatest)
-}
-
-proof fn is_within_mask(column: Column, index: Int) {
-  require 0 <= index < column.size / lanes * lanes
-  claim column.at(index) -% column.least <= (1 << column.width) - 1
 }
 
 // Takes pairs of a signed number and a label. Returns the index and the label of each that it has.
@@ -200,8 +188,6 @@ pub simd fn Column.find(self, wanted: [(i32, i32)]) -> List<(Int, i32)> {
 
   var found = List<(Int, i32)>()
   for number in 0..@size / lanes {
-    invariant @has_found(found, wanted, index => index < number * lanes)
-
     row = @row(number)
     spec start = number * lanes
     for w, (value, label) in wanted {
@@ -224,7 +210,6 @@ pub simd fn Column.find(self, wanted: [(i32, i32)]) -> List<(Int, i32)> {
                 or (@signed_at(index) == value and not has_bit(matches, index - start))))
         })
 
-        proof bits.take_lowest_of_16(matches)
         found.push((number * lanes + matches.trailing_zeros(), label))
         matches &= matches - 1
       }
@@ -293,13 +278,6 @@ pub simd fn Column.find_in_set(self, set: [u32], limit: Size) -> List<Int>? {
     spec earlier = greatest
     for ahead in 0..count * @width by 32 { @words.prefetch(((first + 32) * @width + ahead) * 2) }
     for r in 0..count {
-      invariant every k in 0..lanes { earlier[k] <= greatest[k] }
-      invariant every i in 0..r * lanes {
-        numbers[i] == @at(first * lanes + i)
-          and numbers[i] <= greatest[i % lanes]
-          and offsets[i] == min(numbers[i] / 32, last_word)
-      }
-
       row = @row(first + r)
       for k in 0..lanes {
         invariant every j in 0..lanes { earlier[j] <= greatest[j] }
@@ -315,8 +293,6 @@ pub simd fn Column.find_in_set(self, set: [u32], limit: Size) -> List<Int>? {
     }
 
     for r in 0..count {
-      invariant every i in 0..r * lanes { offsets[i] < set.size and words[i] == set[offsets[i]] }
-
       for k in 0..lanes {
         invariant every i in 0..r * lanes + k {
           offsets[i] < set.size and words[i] == set[offsets[i]]
@@ -327,24 +303,12 @@ pub simd fn Column.find_in_set(self, set: [u32], limit: Size) -> List<Int>? {
     }
 
     spec is_in_range = greatest.all(it => it < limit)
-    prove if is_in_range { earlier.all(it => it < limit) }
-    prove every i in 0..count * lanes {
-      if is_in_range {
-        ((words[i] >> (numbers[i] % 32)) & 1 != 0) == is_member(set, @at(first * lanes + i))
-      }
-    }
 
     for r in 0..count {
       invariant if is_in_range { @lists_members(found, set, (first + r) * lanes) }
 
       matches =
         masks.bitmask_x16(k => (words[r * lanes + k] >> (numbers[r * lanes + k] % 32)) & 1 != 0)
-      spec start = (first + r) * lanes
-      prove every index in start..start + lanes {
-        if is_in_range {
-          has_bit(matches, index - start) == is_member(set, @at(index))
-        }
-      }
 
       add_indexes(edit found, (first + r) * lanes, matches)
     }
@@ -352,8 +316,6 @@ pub simd fn Column.find_in_set(self, set: [u32], limit: Size) -> List<Int>? {
 
   if rows > 0 and greatest.any(number => number >= limit) { return none }
   for index in rows * lanes..@size {
-    invariant @lists_members(found, set, index)
-
     number = @bits_at(index)
     if number >= limit { return none }
     if (set[number / 32] >> (number % 32)) & 1 != 0 { found.push(index) }
@@ -396,11 +358,7 @@ inline fn add_indexes(edit found: List<Int>, start: Int, mask: u16) {
   while rest != 0 {
     invariant 0 <= done <= lanes
       and every k in 0..64 { has_bit(rest, k) == (k >= done and has_bit(mask, k)) }
-    invariant if bits.rise(old found) and (old found).all(index => index < start) {
-      bits.rise(found)
-    }
 
-    invariant every index in old found { found.has(index) }
     invariant every index in found {
       (old found).has(index) or (index < start + done and has_bit(mask, index - start))
     }
@@ -409,7 +367,6 @@ inline fn add_indexes(edit found: List<Int>, start: Int, mask: u16) {
       if has_bit(mask, index - start) { found.has(index) }
     }
 
-    proof bits.take_lowest_of_16(rest)
     found.push(start + rest.trailing_zeros())
     spec done = rest.trailing_zeros() + 1
     rest &= rest - 1

@@ -117,8 +117,6 @@ fn Contest.has_ties_of(self, other: Contest) -> Bool {
   var start = 0
   places = @places()
   while start < places.size {
-    invariant 0 <= start <= places.size
-      and (start == places.size or ties.tie_start(@ties, start) == start)
     invariant every i in 0..start { is_permutation(@tie_at(i), other.tie_at(i)) }
 
     // A place is the sum of its tie's first place and its last.
@@ -126,7 +124,6 @@ fn Contest.has_ties_of(self, other: Contest) -> Bool {
     proof one_tie(self, start, end)
     proof one_tie(other, start, end)
     (own, others) = (@students[start..end], other.students[start..end])
-    proof same_when_sorted(own, others)
     if own.sorted() != others.sorted() { return false }
     start = end
   }
@@ -152,11 +149,7 @@ simd fn is_sorted(places: [u32]) -> Bool {
   claim if result { places.is_sorted() }
 
   var falls: u32 = 0
-  for at in 1..places.size {
-    invariant if falls == 0 { places[..min(at, places.size)].is_sorted() }
-
-    falls |= u32(places[at] < places[at - 1])
-  }
+  for at in 1..places.size { falls |= u32(places[at] < places[at - 1]) }
 
   falls == 0
 }

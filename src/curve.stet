@@ -89,10 +89,6 @@ pub fn Curve.from(take field: Field, top: Int, sum_count: Size) -> Curve {
   error = u32(((error_per_entrant * field.size) >> shift) + rounding_error)
   places = field.expected_places(top + 2 * spacing, sum_count)
   sums = places.map(sum => i32(sum >> shift))
-  proof scale_fits(field.size)
-  prove every j in 0..sum_count {
-    sums[j] == place_among(field.entrants, top + 2 * spacing - j * spacing) >> shift
-  }
 
   prove every k in 0..estimate_count(sums) {
     is_near(field.entrants, top - k, estimate_at(sums, k), error)
@@ -114,9 +110,6 @@ simd fn interpolate(sums: [i32]) -> List<u32> {
 
   var estimates = List<u32>.filled((sums.size - taps + 1) * spacing, 0)
   for start in 0..=sums.size - taps {
-    invariant estimates.size == estimate_count(sums)
-    invariant every k in 0..start * spacing { estimates[k] == estimate_at(sums, k) }
-
     var totals = [0; spacing]
     for t in 0..taps {
       invariant every k in 0..spacing { totals[k] == blend(sums, start, k, t) }
@@ -286,7 +279,6 @@ pub fn exact_surprise(
   }
 
   while high - low > 1 {
-    invariant low < high
     invariant aims_ahead(field.entrants, high, aim) and not aims_ahead(field.entrants, low, aim)
 
     middle = low + (high - low) / 2

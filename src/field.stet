@@ -79,13 +79,7 @@ pub fn Field.of(ratings: [Rating]) -> Field {
 inline fn count_in(edit counts: [u32], lowest: Rating, ratings: [Rating]) {
   claim every k in 0..counts.size { counts[k] == (old counts)[k] + how_many(ratings, lowest + k) }
 
-  for at, rating in ratings {
-    invariant every k in 0..counts.size {
-      counts[k] == (old counts)[k] + how_many(ratings[..at], lowest + k)
-    }
-
-    counts[Int(rating) - lowest] += 1
-  }
+  for rating in ratings { counts[Int(rating) - lowest] += 1 }
 }
 
 // The field of all the parts' entrants. Threads can count a part each.
@@ -101,22 +95,12 @@ pub fn Field.join(take parts: List<Field>) -> Field {
 
   var counts = List<u32>.filled(Int(highest) - lowest + 1, 0)
   for at, part in parts {
-    invariant counts.size == highest - lowest + 1
-    invariant is_tally(counts, lowest, parts[..at].flat_map(it => it.entrants))
     invariant parts[..at].flat_map(it => it.entrants).size == parts[..at].sum(it => it.size)
-    invariant every rating in parts[..at].flat_map(it => it.entrants) {
-      lowest <= rating <= highest
-    }
 
-    spec before = counts
     match part.histogram {
       :counts(more) => add_counts(edit counts[Int(part.lowest) - lowest..][..more.size], more)
       :listed(ratings) => count_in(edit counts, lowest, ratings)
     }
-
-    prove every k in 0..counts.size { counts[k] == before[k] + how_many(part.entrants, lowest + k) }
-    prove parts[..at + 1].flat_map(it => it.entrants)
-      == parts[..at].flat_map(it => it.entrants) + part.entrants
   }
 
   spec entrants = parts.flat_map(part => part.entrants)
@@ -204,8 +188,6 @@ pub fn Field.moved(self, moves: [(Rating, Rating)]) -> Field? {
   proof spread_is_tallied(counts, lowest)
   prove every rating: Rating {
     how_many(entrants, rating) == how_many(@entrants, rating) + gain(moves, rating)
-  } by {
-    cases lowest <= rating <= highest
   }
 
   Field { histogram: :counts(counts), size: @size, lowest, highest, entrants: proof_only(entrants) }
@@ -247,7 +229,6 @@ pub fn Field.expected_places(self, top: Int, count: Size) -> List<Int> {
   var places = List<Int>()
   for k in 0..count {
     invariant places.size == k
-    invariant every j in 0..k { places[j] == place_among(@entrants, top - j * spacing) }
 
     lead = @lowest - (top - (k - 3) * spacing)
     if k >= 3 and not narrow.is_empty() and chance.bends_from(lead, narrow.size) is some(bends) {
@@ -269,7 +250,6 @@ simd fn Field.narrow_counts(self) -> List<i16> {
   var narrow = List<i16>.filled(counts.size.round_up(32), 0), greatest: u32 = 0
   for k, count in counts {
     invariant every j in 0..k { counts[j] <= greatest and narrow[j] == i16.wrap(counts[j]) }
-    invariant every j in k..narrow.size { narrow[j] == 0 }
 
     (narrow[k], greatest) = (i16.wrap(count), max(greatest, count))
   }
@@ -343,9 +323,6 @@ simd fn weighted_sum(counts: [u32], chances: [u32]) -> Int {
     for k in 0..16 {
       invariant sums.sum() == products(counts, chances, at + k)
 
-      prove sums[k] <= sums.sum()
-      prove products(counts, chances, at + k + 1)
-        == products(counts, chances, at + k) + counts[at + k] * chances[at + k]
       sums[k] = sums[k] +% u64(counts[at + k]) * u64(chances[at + k])
     }
 
@@ -356,14 +333,12 @@ simd fn weighted_sum(counts: [u32], chances: [u32]) -> Int {
   for k in 0..16 {
     invariant sum == sums[..k].sum()
 
-    prove sums[..k + 1].sum() <= sums.sum()
     sum = sum +% sums[k]
   }
 
   for k in at..counts.size {
     invariant sum == products(counts, chances, k)
 
-    prove products(counts, chances, k + 1) == products(counts, chances, k) + counts[k] * chances[k]
     sum = sum +% u64(counts[k]) * u64(chances[k])
   }
 

@@ -84,11 +84,7 @@ pub fn at_risk(fragile: [Fragile], level: Level) -> List<Int> {
   claim result == fragile.filter(entrant => entrant % 8 > level).map(entrant => index_of(entrant))
 
   var indexes = List.filled(fragile.size, 0), count = 0
-  for done, entrant in fragile {
-    invariant indexes.size == fragile.size and 0 <= count <= done
-    invariant indexes[..count]
-      == fragile[..done].filter(it => it % 8 > level).map(it => index_of(it))
-
+  for entrant in fragile {
     indexes[count] = index_of(entrant)
     count += Int(entrant % 8 > level)
   }
@@ -143,6 +139,8 @@ pub simd fn Curve.level_from(self, earlier_sums: [i32]) -> Level? {
   var level = level_count - 1, row = 0
   while row < earlier.size / lanes {
     invariant 0 <= level < level_count and 0 <= row <= earlier.size / lanes
+
+    // The rows that are done stay within the level as it drops, since a lower one has more play.
     invariant every k in 0..row * lanes {
       gap(@estimates[k], earlier[k]) <= play_for(@field.size, earlier[k], level)
     }
@@ -150,8 +148,6 @@ pub simd fn Curve.level_from(self, earlier_sums: [i32]) -> Level? {
     prove every k in 0..row * lanes {
       play_for(@field.size, earlier[k], level)
         <= play_for(@field.size, earlier[k], max(level - 1, 0))
-    } by {
-      play_shrinks(@field.size, earlier[k], max(level - 1, 0), level)
     }
 
     (was, now) = (earlier.chunk(row, lanes), @estimates.chunk(row, lanes))

@@ -42,7 +42,6 @@ pub fn Marks.new(student_count: Size) -> Marks {
 
   flags = List<u32>.filled(student_count.ceil_div(32), 0)
   table = Table { student_count }
-  prove every student in 0..32 * flags.size { not is_member(flags, student) }
   Marks { flags, table }
 }
 
@@ -131,9 +130,7 @@ inline fn slot_of(slots: [Slot], student_count: Size, student: Student) -> Int {
   if slots.size >= student_count { return student }
   var at = home_of(student, slots.size)
   spec first = at
-  prove first == home(student, slots.size)
   while (slots[at].key != 0) & (slots[at].key != student + 1) {
-    invariant 0 <= at < slots.size
     invariant every j in 0..slots.size {
       if is_between(first, j, at) { slots[j].key != 0 and slots[j].key != student + 1 }
     }
@@ -164,12 +161,10 @@ fn Table.reserve(edit self, more: Size) {
   if min(2 * (@used + more), @student_count) <= @slots.size { return }
   var slots = List.filled(min(2 << (@used + more).bit_width(), @student_count), Slot {})
   for done, slot in @slots {
-    invariant is_table(slots, @student_count)
     invariant every student: Student {
       value_in(slots, student) == value_in(@slots[..done], student)
     }
 
-    proof one_more_slot(@slots, @student_count, done)
     if slot.key == 0 { continue }
     at = slot_of(slots, @student_count, slot.key - 1)
     proof if at < slots.size {
@@ -205,11 +200,8 @@ pub fn Marks.union(self, other: Marks) -> List<Student> {
 
   var students = List<Student>()
   for at, word in @flags {
-    invariant lists_union(students, @flags, other.flags, 32 * at)
-
     var marked = word | other.flags[at]
     spec var done = 0
-    proof word_of_union(@flags, other.flags, at)
     while marked != 0 {
       invariant 0 <= done <= 32 and lists_union(students, @flags, other.flags, 32 * at + done)
       invariant every k in 0..64 {
@@ -217,17 +209,10 @@ pub fn Marks.union(self, other: Marks) -> List<Student> {
       }
 
       proof bits.take_lowest_of_32(marked)
-      prove every number in 32 * at + done..32 * at + marked.trailing_zeros() {
-        not has_bit(marked, number - 32 * at) and not is_in_either(@flags, other.flags, number)
-      }
 
       students.push(Student(32 * at + marked.trailing_zeros()))
       spec done = marked.trailing_zeros() + 1
       marked &= marked - 1
-    }
-
-    prove every number in 32 * at + done..32 * at + 32 {
-      not has_bit(marked, number - 32 * at) and not is_in_either(@flags, other.flags, number)
     }
   }
 
@@ -240,7 +225,4 @@ pub proof fn none_is_marked(marks: Marks) {
   claim every student: Student { not marks.is_marked(student) }
 
   count_range(range_list(0, 32 * marks.flags.size), number => is_member(marks.flags, number))
-  prove every number in 0..32 * marks.flags.size {
-    range_list(0, 32 * marks.flags.size)[number] == number and not is_member(marks.flags, number)
-  }
 }

@@ -61,7 +61,6 @@ fn patch_for(
   spec after = bands.outcome(kept, new_totals)
   proof kept_lines_are_right(suspects, kept, bands, lines, moves, totals, new_totals)
   var shifts = try drifted(bands, suspects, totals, new_totals)
-  proof drifts_are_shifts(shifts, suspects, bands, before, after)
   add_shifts(edit shifts, suspects, proof_only(before), proof_only(after), totals, new_totals)
 
   proof if is_sound {
@@ -91,13 +90,11 @@ fn altered_entrants(bands: Bands, lines: [Line], moves: [Move]) -> List<Suspect>
   var suspects = List<Suspect>(), next = 0
   suspects.reserve(lines.size + moves.size)
   for done, move in moves {
+    // It's a merge, with one suspect for an entrant who is in both lists.
     invariant has_merged(suspects, bands, lines, moves, next, done)
 
     while next < lines.size and lines[next].index < move.index {
-      invariant has_merged(suspects, bands, lines, moves, next, done)
-
       suspect = in_patch(bands, lines[next])
-      proof merge_step(suspects, suspect, bands, lines, moves, next, done, true, false)
       suspects.push(suspect)
       next += 1
     }
@@ -119,7 +116,6 @@ fn altered_entrants(bands: Bands, lines: [Line], moves: [Move]) -> List<Suspect>
     invariant has_merged(suspects, bands, lines, moves, rest, moves.size)
 
     suspect = in_patch(bands, lines[rest])
-    proof merge_step(suspects, suspect, bands, lines, moves, rest, moves.size, true, false)
     suspects.push(suspect)
   }
 
@@ -142,18 +138,11 @@ fn with_others(
 
   var suspects = List<Suspect>(), next = 0, last = -1
   suspects.reserve(altered.size + indexes.size)
-  for done, index in indexes {
+  for index in indexes {
     invariant 0 <= next <= altered.size and are_rising(suspects)
-    invariant every it in suspects { it.is_for(bands, lines, moves) and it.now.index <= last }
-    invariant every k in 0..altered.size {
-      if k < next { suspects.has(altered[k]) } else { altered[k].now.index > last }
-    }
-
-    invariant every k in 0..done { is_suspected(suspects, indexes[k]) }
 
     if index <= last { fail Unreadable.damaged }
     while next < altered.size and altered[next].now.index <= index {
-      invariant 0 <= next <= altered.size and are_rising(suspects)
       invariant every it in suspects { it.is_for(bands, lines, moves) and it.now.index <= last }
       invariant every k in 0..altered.size {
         if k < next {
@@ -163,7 +152,6 @@ fn with_others(
         }
       }
 
-      invariant every k in 0..done { is_suspected(suspects, indexes[k]) }
       invariant last < index or (last == index and is_suspected(suspects, index))
 
       suspects.push(altered[next])
@@ -172,7 +160,6 @@ fn with_others(
 
     if last != index {
       suspect = unpatched(bands, index)
-      prove not is_suspected(altered, index) and suspect.is_for(bands, lines, moves)
       suspects.push(suspect)
     }
 
@@ -180,7 +167,6 @@ fn with_others(
   }
 
   suspects.extend(altered[next..])
-  prove every it in altered { suspects.has(it) }
   suspects
 }
 
@@ -223,9 +209,7 @@ fn changed_lines(suspects: [Suspect]) -> List<Line> {
   claim are_changed_lines(result, suspects)
 
   var lines = List<Line>()
-  for done, suspect in suspects {
-    invariant are_changed_lines(lines, suspects[..done])
-
+  for suspect in suspects {
     if suspect.now != suspect.first { lines.push(suspect.now) }
   }
 
@@ -278,7 +262,6 @@ fn drifted(bands: Bands, suspects: [Suspect], earlier: Totals, totals: Totals) -
   if totals == earlier { return [] }
   (least, greatest) = surprise_bounds(bands)
   drifts = totals.drifts_from(earlier, least, greatest)
-  proof no_drifts(drifts, bands, suspects, earlier, totals)
   if drifts.is_empty() { return [] }
   if drifts.size > most_drifts { return none }
   both: ProofOnly<(Totals, Totals)> = proof_only((earlier, totals))

@@ -214,8 +214,7 @@ pub simd fn Totals.of(surprises: [Surprise]) -> Totals {
 
   var good = 0, all = 0
   for at, surprise in surprises {
-    invariant good == surprises[..at].sum(it => max(it, 0))
-      and good - all == surprises[..at].sum(it => max(-it, 0))
+    // Neither sum wraps.
     invariant 0 <= good <= at << 31 and 0 <= good - all <= at << 31
 
     (good, all) = (good +% max(surprise, 0), all +% surprise)
@@ -269,10 +268,6 @@ fn Totals.changes(self, least: Surprise, greatest: Surprise) -> List<i32> {
   zero = -Int(least)
   scale(min(@good, @bad), 2 * @good, greatest, edit changes, zero, 1)
   scale(min(@good, @bad), 2 * @bad, zero, edit changes, zero, -1)
-  prove every k in 0..changes.size { changes[k] == @earned(least + k) } by {
-    unfold @earned(least + k)
-  }
-
   changes
 }
 
@@ -294,12 +289,6 @@ pub fn Totals.drifts_from(
   }
 
   (good, bad) = (@side_drifts(earlier, 1, greatest), @side_drifts(earlier, -1, -Int(least)))
-  prove every surprise in Int(least)..greatest + 1 {
-    @earned(surprise) == earlier.earned(surprise)
-      or (any drift in good { drift.0 == surprise })
-      or any drift in bad { drift.0 == surprise }
-  }
-
   good + bad
 }
 
@@ -322,7 +311,6 @@ inline fn Totals.side_drifts(self, earlier: Totals, sign: Int, last: Int) -> Lis
   (low, high) = (min(now, was), max(now, was) + 1)
   var drifts = List<(Surprise, i32)>()
   for size in 1..last + 1 {
-    invariant drifts.all_distinct(drift => drift.0)
     invariant every drift in drifts {
       0 < sign * drift.0 < size
         and drift.1 != 0
@@ -376,7 +364,6 @@ inline fn scale(above: Int, below: Int, last: Int, edit changes: [i32], zero: In
     carry = Int(rest >= below)
     rest -= below & -carry
     whole += i32(carry)
-    prove 0 <= rest < below and whole * below + rest == k * above
     prove whole == k * above / below
     changes[zero + sign * k] = sign * whole
   }
@@ -387,15 +374,7 @@ pub fn Outcome.changes(self) -> List<i32> {
   claim every at in 0..result.size { result[at] == @totals.earned(@surprises[at]) }
 
   var changes = List<i32>.filled(@surprises.size, 0)
-  spec var done = 0
-  @each_change((at, change) => {
-    invariant changes.size == @surprises.size and 0 <= done <= changes.size
-    invariant every k in 0..done { changes[k] == @totals.earned(@surprises[k]) }
-
-    changes[at] = change
-    spec done += 1
-  })
-
+  @each_change((at, change) => { changes[at] = change })
   changes
 }
 

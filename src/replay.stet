@@ -105,21 +105,5 @@ fn write(students: [Student], outcome: Outcome, edit ratings: [Rating]) {
   }
 
   incoming = outcome.incoming[..]
-  spec var done = 0
-  outcome.each_change((at, change) => {
-    invariant 0 <= done <= min(min(students.size, incoming.size), outcome.surprises.size)
-    invariant if students.all_distinct(student => student) {
-      every k in 0..done {
-        students[k] < ratings.size
-          and ratings[students[k]] == incoming[k] + outcome.totals.earned(outcome.surprises[k])
-      }
-    }
-
-    invariant every student in 0..ratings.size {
-      ratings[student] == (old ratings)[student] or students.any(it => it == student)
-    }
-
-    ratings[students[at]] = incoming[at] + change
-    spec done += 1
-  })
+  outcome.each_change((at, change) => { ratings[students[at]] = incoming[at] + change })
 }

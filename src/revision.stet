@@ -114,7 +114,6 @@ fn rated_afresh(before: Outcome, tie_bits: [u8], moves: [Move]) -> (Outcome, Lis
 
   var incoming = copy before.incoming
   for done, move in moves {
-    invariant incoming.size == before.incoming.size
     invariant every i in 0..incoming.size {
       incoming[i]
         == before.incoming[i]
@@ -133,11 +132,8 @@ fn shifts_between(before: Outcome, after: Outcome) -> List<Shift> {
   claim are_shifts(result, before, after)
 
   (was, now) = (before.changes(), after.changes())
-  prove every i in 0..now.size { now[i] - was[i] == shift_at(before, after, i) }
   var shifts = List<Shift>()
   for at, change in now {
-    invariant lists_shifts(shifts, now.size, i => i < at, i => shift_at(before, after, i))
-
     if change != was[at] {
       shifts.push(Shift { index: u32(at), amount: change - was[at] })
     }

@@ -45,8 +45,6 @@ pub fn rounds(contests: [[Student]], student_count: Size) -> List<List<Int>> {
       every i in by_round[r] { 0 <= i < index and numbers[i] == r }
     }
 
-    invariant every round in by_round { round.all_distinct(i => i) }
-
     by_round.grow_to(Int(round) + 1, [])
     by_round[round].push(index)
   }
@@ -116,7 +114,6 @@ pub fn regroup(numbers: [Size]) -> List<List<Int>> {
     }
 
     invariant at == 0 or starts[starts.size - 1] + by_round[starts.size - 1].size == at
-    invariant at == 0 or numbers[order[starts[starts.size - 1]]] == numbers[order[at - 1]]
     invariant every s in 0..starts.size {
       every r in 0..s { numbers[order[starts[r]]] < numbers[order[starts[s]]] }
     }
@@ -150,15 +147,7 @@ pub fn numbers_of(by_round: [List<Int>], count: Size, first: Size) -> List<Size>
       every index in by_round[s] { numbers[index] == first + s }
     }
 
-    for k, index in round {
-      invariant every s in 0..r {
-        every other in by_round[s] { numbers[other] == first + s }
-      }
-
-      invariant every l in 0..k { numbers[round[l]] == first + r }
-
-      numbers[index] = first + r
-    }
+    for index in round { numbers[index] = first + r }
   }
 
   numbers
@@ -190,16 +179,7 @@ pub proof fn new_numbers_are_right(
     prove every i in 0..run.size {
       first <= added[i] < first + by_round.size and by_round[added[i] - first].has(i)
     }
-
-    prove keeps_order(run, added.map(n => Int(n)))
-    joined_in_order(done, numbers, run, added.map(n => Int(n)), first)
   }
-}
-
-proof fn joined_in_order(a: [[Student]], low: [Int], b: [[Student]], high: [Int], first: Int) {
-  require low.size == a.size, keeps_order(a, low), low.all(n => n < first)
-  require high.size == b.size, keeps_order(b, high), high.all(n => n >= first)
-  claim keeps_order(a + b, low + high)
 }
 
 spec fn overlap(a: [Student], b: [Student]) -> Bool {

@@ -299,7 +299,6 @@ pub fn Bands.unpack(self, lines: [Line], totals: Totals) -> Outcome {
   }
 
   for done, line in lines {
-    invariant incoming.size == @size and surprises.size == @size
     invariant every it in lines[..done] {
       incoming[it.index] == it.incoming and surprises[it.index] == it.surprise
     }
@@ -347,7 +346,6 @@ fn with_patch(
   patched = Set.of(lines.map(line => Int(line.index)))
   others = watch.fragile.filter(entrant => not patched.has(curve.index_of(entrant)))
   fragile = (others[..] + lines.map(line => curve.fragile_at(line.index))).sorted()
-  prove every i in 0..bands.size { patched.has(i) == lines.any(line => line.index == i) }
   proof if watch.is_for(sheet.incoming, tie_bits, sheet.surprises) {
     patched_are_fragile(watch, fragile, others, lines, tie_bits, sheet, outcome)
   }

@@ -34,10 +34,8 @@ pub simd fn Curve.guide(self) -> Guide {
 
   var bounds = List<u8>.filled(8 * @estimates.size + 4, 0)
   for start in 0..@estimates.size / lanes {
-    invariant bounds.size == 8 * @estimates.size + 4
     invariant every k in 0..start * lanes { @has_bounds(bounds, k) }
 
-    spec before = bounds
     (row, out) = (@estimates.chunk(start, lanes), 4 + 8 * lanes * start)
     var pairs = [u64(0); lanes]
     for k in 0..lanes {
@@ -52,12 +50,6 @@ pub simd fn Curve.guide(self) -> Guide {
 
     edit own = bounds[out..out + 8 * lanes]
     store_pairs(edit own, pairs)
-    prove every k in 0..start * lanes { @has_bounds(bounds, k) } by {
-      same_bounds(before, bounds, 8 * k + 4)
-    }
-
-    prove every k in 0..lanes { bounds.load_le64(8 * (start * lanes + k) + 4) == pairs[k] }
-    prove every k in start * lanes..start * lanes + lanes { @has_bounds(bounds, k) }
   }
 
   // Nothing is known of the rating above the top, so no performance there is sure.
@@ -78,11 +70,7 @@ inline fn store_pairs(edit bytes: [u8], pairs: [u64; lanes]) {
   require bytes.size == 8 * lanes
   claim every k in 0..lanes { bytes.load_le64(8 * k) == pairs[k] }
 
-  for k in 0..lanes {
-    invariant every j in 0..k { bytes.load_le64(8 * j) == pairs[j] }
-
-    bytes.store_le64(8 * k, pairs[k])
-  }
+  for k in 0..lanes { bytes.store_le64(8 * k, pairs[k]) }
 }
 
 // Takes the entrants from index `first` on, fills in their surprises, and returns the fragile ones.
@@ -121,7 +109,6 @@ pub simd fn Curve.survey(
       min(number * block_size, surprises.size),
     )
 
-    spec before = surprises
     start = number * block_size
     size = min(block_size, surprises.size - start)
     whole = start + size / lanes * lanes
@@ -137,13 +124,6 @@ pub simd fn Curve.survey(
       rest = u16((1 << (size % lanes)) - 1)
       block.doubts.store_le16(2 * (size / lanes), rest)
       proof bits.of_store(checked, block.doubts, 2 * (size / lanes), rest)
-      proof low_bits_are_set(size % lanes)
-    }
-
-    proof sure_run(self, first, incoming, places, before, surprises, fragile, start, start)
-    prove every at in start..start + size {
-      bits.is_set(block.doubts, at - start)
-        or @chart().is_sure_at(0, incoming, places, surprises, at)
     }
 
     @settle_doubts(block.doubts, start, first, incoming, places, edit surprises, edit fragile)
@@ -180,13 +160,10 @@ inline fn Curve.settle_doubts(
   spec var done = start
   for word in 0..block_size / 64 {
     invariant done == min(start + 64 * word, surprises.size)
-    invariant @has_surveyed(first, incoming, places, surprises, fragile, done)
-    invariant every at in done..surprises.size { surprises[at] == (old surprises)[at] }
 
     var doubts = doubt_bits.load_le64(8 * word)
     spec base = start + 64 * word
     spec end = min(base + 64, surprises.size)
-    proof bits.of_word(doubt_bits, 8 * word)
     while doubts != 0 {
       invariant min(base, end) <= done <= end
       invariant @has_surveyed(first, incoming, places, surprises, fragile, done)
@@ -215,7 +192,6 @@ inline fn Curve.settle_doubts(
       not has_bit(doubts, i - base) and @chart().is_sure_at(0, incoming, places, surprises, i)
     }
 
-    proof sure_run(self, first, incoming, places, surprises, surprises, fragile, done, end)
     spec done = end
   }
 }
@@ -319,7 +295,6 @@ inline fn Curve.check_guesses(
         @chart().is_sure(0, incoming[i], places[i], surprises[i])
       }
     } by {
-      prove has_bit(sure, i - start)
       confirmed_is_sure(
         self,
         guide,

@@ -44,7 +44,6 @@ pub fn byte_count(entrants: Size) -> Size { entrants / 8 + 1 }
 pub fn are_for(ties: [u8], entrants: Size) -> Bool {
   claim result == fit(ties, entrants)
 
-  proof if ties.size == entrants / 8 + 1 { ends_are_clear(ties, entrants) }
   ties.size == byte_count(entrants)
     and ties[0] & 1 == 0
     and ties[entrants / 8] >> (entrants % 8) == 0
@@ -70,21 +69,17 @@ pub simd fn of(places: [u32]) -> List<u8> {
 
   var ties = List<u8>.filled(byte_count(places.size), 0), at = 1
   while at < places.size {
-    invariant ties.size == places.size / 8 + 1 and 1 <= at <= max(places.size, 1)
     invariant every i in 0..8 * ties.size {
       bits.is_set(ties, i) == (0 < i < at and places[i - 1] == places[i])
     }
 
-    spec before = ties
     if at % 16 == 0 and at + 16 <= places.size {
       run = places[at - 1..at + 16]
       tied = masks.bitmask_x16(k => run[k] == run[k + 1])
       ties.store_le16(at / 8, tied)
-      proof bits.of_store(before, ties, at / 8, tied)
       at += 16
     } else {
       ties[at / 8] |= u8(places[at - 1] == places[at]) << (at % 8)
-      proof one_bit_is_added(before, ties, at, places[at - 1] == places[at])
       at += 1
     }
   }
@@ -166,7 +161,6 @@ pub fn places_at(ties: [u8], indexes: [Size]) -> List<HalfPlaces> {
 
   var places = List<HalfPlaces>.filled(indexes.size, 0), end = 0, place: HalfPlaces = 0
   for done, index in indexes {
-    invariant places.size == indexes.size
     invariant if indexes.is_sorted() {
       every k in 0..done { places[k] == place_at(ties, indexes[k]) }
     }
@@ -203,8 +197,6 @@ fn last_start(ties: [u8], end: Size) -> Int {
   claim result == tie_start(ties, 8 * end - 1)
 
   for at in reverse 0..end {
-    invariant tie_start(ties, 8 * end - 1) == tie_start(ties, 8 * at - 1)
-
     proof last_clear_bit(ties, at)
     if ties[at] != 0xff { return 8 * at + 7 - (~ties[at]).leading_zeros() }
   }
@@ -218,8 +210,6 @@ fn first_start(ties: [u8], start: Size) -> Int {
   claim result == next_start(ties, 8 * start)
 
   for at in start..ties.size {
-    invariant next_start(ties, 8 * start) == next_start(ties, 8 * at)
-
     proof first_clear_bit(ties, at)
     if ties[at] != 0xff { return 8 * at + (~ties[at]).trailing_zeros() }
   }

@@ -16,15 +16,7 @@ proof fn one_tie(contest: Contest, start: Int, end: Int) {
   require 0 <= start < contest.students.size, ties.tie_start(contest.ties, start) == start
   require end == ties.next_start(contest.ties, start + 1)
   claim start < end <= contest.students.size and ties.tie_start(contest.ties, end) == end
-  claim every i in start..end { contest.tie_at(i) == contest.students[start..end] } by {
-    ties.same_tie(contest.ties, start, i)
-  }
+  claim every i in start..end { contest.tie_at(i) == contest.students[start..end] }
 
   ties.tie_is_a_run(contest.ties, start)
-  ties.tie_ends_in_time(contest.ties, contest.students.size, start)
-}
-
-proof fn same_when_sorted(a: [Student], b: [Student]) {
-  require a.size < 1 << 32, b.size < 1 << 32
-  claim (a.sorted() == b.sorted()) == is_permutation(a, b)
 }

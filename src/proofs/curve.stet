@@ -72,8 +72,8 @@ spec fn weight_sum(k: Int) -> Int {
 
 proof fn weights_are_light(k: Int) {
   require 0 <= k < spacing
-  claim heft(k, taps) < 3 << (weight_bits - 1) by { cases k }
-  claim (weight_sum(k) - (1 << weight_bits)).abs() <= 8 by { cases k }
+  claim heft(k, taps) < 3 << (weight_bits - 1)
+  claim (weight_sum(k) - (1 << weight_bits)).abs() <= 8
 }
 
 proof fn term_is_small(value: Int, limit: Int, factor: Int) {
@@ -84,10 +84,7 @@ proof fn term_is_small(value: Int, limit: Int, factor: Int) {
 proof fn blend_is_small(sums: [i32], start: Int, k: Int, count: Int) {
   claim blend(sums, start, k, count).abs() <= (1 << 31) * heft(k, count)
 
-  if count > 0 {
-    blend_is_small(sums, start, k, count - 1)
-    term_is_small(sums.get(start + count - 1) else 0, 1 << 31, weight(count - 1, k))
-  }
+  if count > 0 { blend_is_small(sums, start, k, count - 1) }
 }
 
 // No total wraps, whatever the sums are.
@@ -98,7 +95,6 @@ proof fn blend_step(sums: [i32], start: Int, k: Int, t: Int) {
 
   weights_are_light(k)
   blend_is_small(sums, start, k, t + 1)
-  prove heft(k, t + 1) <= heft(k, taps) by { cases t }
 }
 
 // How far interpolating one entrant's chances is from the chance itself, in 2^-54ths.
@@ -139,12 +135,6 @@ fn misses_are_small() -> Bool {
   }
 
   for k in 0..spacing {
-    invariant every j in 0..k {
-      every lead in -farthest_lead..farthest_lead {
-        miss(lead, j).abs() <= error_per_entrant << weight_bits
-      }
-    }
-
     for lead in -farthest_lead..farthest_lead {
       invariant every other in -farthest_lead..lead {
         miss(other, k).abs() <= error_per_entrant << weight_bits
@@ -177,9 +167,6 @@ proof fn miss_is_small(lead: Int, k: Int) {
 
   weights_are_light(k)
   prove if lead <= -farthest_lead { miss(lead, k) == 0 }
-  prove if lead >= farthest_lead {
-    miss(lead, k) == chance.certain * (weight_sum(k) - (1 << weight_bits))
-  }
 }
 
 // The estimate that exact sums would give for the rating `base - k`, in 2^-54ths.
@@ -192,39 +179,18 @@ spec fn exact_blend(entrants: [Rating], base: Int, k: Int) -> Int {
     + weight(5, k) * place_among(entrants, base - 3 * spacing)
 }
 
-proof fn one_more_entrant(entrants: [Rating], rating: Int) {
-  require entrants.size > 0
-  claim place_among(entrants, rating)
-    == place_among(entrants[..entrants.size - 1], rating)
-      + chance.at(entrants[entrants.size - 1] - rating)
-}
-
 proof fn misses_add_up(entrants: [Rating], base: Int, k: Int) {
   require 0 <= k < spacing
   claim (
     exact_blend(entrants, base, k) - (1 << weight_bits) * place_among(entrants, base - k)
   ).abs() <= entrants.size * (error_per_entrant << weight_bits) + 4 * one_place
 
-  if entrants.size == 0 {
-    weights_are_light(k)
-    prove exact_blend(entrants, base, k) == weight_sum(k) * (one_place / 2)
-  } else {
+  if entrants.size == 0 {} else {
     (rest, lead) = (entrants[..entrants.size - 1], entrants[entrants.size - 1] - base)
     misses_add_up(rest, base, k)
     miss_is_small(lead, k)
-    one_more_entrant(entrants, base - k)
-    one_more_entrant(entrants, base + 2 * spacing)
-    one_more_entrant(entrants, base + spacing)
-    one_more_entrant(entrants, base)
-    one_more_entrant(entrants, base - spacing)
-    one_more_entrant(entrants, base - 2 * spacing)
-    one_more_entrant(entrants, base - 3 * spacing)
     prove exact_blend(entrants, base, k)
-        == exact_blend(rest, base, k)
-          + miss(lead, k)
-          + (1 << weight_bits) * chance.at(lead + k) by {
-      unfold miss(lead, k)
-    }
+      == exact_blend(rest, base, k) + miss(lead, k) + (1 << weight_bits) * chance.at(lead + k)
   }
 }
 
@@ -263,13 +229,6 @@ proof fn scaling_loses_little(
   }
 }
 
-proof fn shifting_rounds_down(value: Int, size: Int) {
-  require 0 <= size <= field.most_entrants, value >= 0
-  claim 0 <= value - unit_for(size) * (value >> shift_for(size)) <= unit_for(size) by {
-    cases shift_for(size)
-  }
-}
-
 proof fn errors_add_up(
   exact: Int,
   blended: Int,
@@ -286,11 +245,6 @@ proof fn errors_add_up(
   claim ((max(total, 0) >> weight_bits) - error) * unit
     <= exact
     <= ((max(total, 0) >> weight_bits) + error) * unit
-
-  estimate = max(total, 0) >> weight_bits
-  prove unit * weight <= unit * (3 << (weight_bits - 1))
-  prove unit * total <= unit * (estimate + 1) * (1 << weight_bits)
-  prove if total >= 0 { unit * estimate * (1 << weight_bits) <= unit * total }
 }
 
 proof fn estimate_is_near(entrants: [Rating], top: Int, sums: [i32], index: Int) {
@@ -304,12 +258,6 @@ proof fn estimate_is_near(entrants: [Rating], top: Int, sums: [i32], index: Int)
   (start, k, unit) = (index / spacing, index % spacing, unit_for(entrants.size))
   base = top - start * spacing
   first = base + 2 * spacing
-  prove every t in 0..taps {
-    0 <= place_among(entrants, first - t * spacing) - unit * sums[start + t] <= unit
-  } by {
-    field.place_is_bounded(entrants, first - t * spacing)
-    shifting_rounds_down(place_among(entrants, first - t * spacing), entrants.size)
-  }
 
   scaling_loses_little(entrants, first, sums, start, k, taps, unit)
   prove exact_terms(entrants, first, k, taps) == exact_blend(entrants, base, k) by {
@@ -318,8 +266,6 @@ proof fn estimate_is_near(entrants: [Rating], top: Int, sums: [i32], index: Int)
 
   misses_add_up(entrants, base, k)
   weights_are_light(k)
-  scale_fits(entrants.size)
-  field.place_is_bounded(entrants, top - index)
   errors_add_up(
     place_among(entrants, top - index),
     exact_blend(entrants, base, k),
@@ -337,9 +283,6 @@ proof fn estimate_is_small(entrants: [Rating], rating: Int, estimate: Int) {
   claim estimate <= most_estimate
 
   scale_fits(entrants.size)
-  field.place_is_bounded(entrants, rating)
-  prove (estimate - error_for(entrants.size)) * unit_for(entrants.size)
-    <= (1 << 31) * unit_for(entrants.size)
 }
 
 spec fn is_decided(
@@ -377,10 +320,7 @@ proof fn below_target(
   require 2 * most * most < least * (place * per_half)
   claim next * next < own * place * (one_place / 2)
 
-  square_rises(next, most * unit)
   scaling_keeps_order(2 * most * most, least * (place * per_half), unit * unit)
-  prove least * (place * per_half) * (unit * unit) == least * unit * place * one_place
-  scaling_keeps_order(least * unit, own, place)
 }
 
 proof fn reaches_target(
@@ -401,10 +341,7 @@ proof fn reaches_target(
   require most * (place * per_half) <= 2 * least * least
   claim own * place * (one_place / 2) <= found * found
 
-  square_rises(least * unit, found)
   scaling_keeps_order(most * (place * per_half), 2 * least * least, unit * unit)
-  prove most * (place * per_half) * (unit * unit) == most * unit * place * one_place
-  scaling_keeps_order(own, most * unit, place)
 }
 
 proof fn decided_is_exact(
@@ -435,9 +372,6 @@ proof fn decided_is_exact(
   (unit, per_half, expected) =
     (unit_for(entrants.size), per_half_place(entrants.size), place_among(entrants, rating))
   scale_fits(entrants.size)
-  field.place_is_bounded(entrants, rating)
-  field.place_is_bounded(entrants, rating + surprise)
-  field.place_is_bounded(entrants, rating + surprise + 1)
   below_target(
     place_among(entrants, rating + surprise + 1),
     ahead + ahead_leeway,
@@ -465,8 +399,6 @@ pub proof fn surprise_is_unique(entrants: [Rating], rating: Int, place: Int, one
 
   (low, high) = (min(one, other), max(one, other))
   if low < high {
-    field.place_falls(entrants, rating + low + 1, rating + high)
-    field.place_is_bounded(entrants, rating + high)
     square_rises(place_among(entrants, rating + high), place_among(entrants, rating + low + 1))
   }
 }
@@ -484,17 +416,11 @@ pub proof fn ends_are_no_surprise(entrants: [Rating], index: Int, place: Int, su
     place_among(entrants, rating + surprise + 1),
   )
   field.own_place(entrants, index)
-  if place == 2 and surprise < 0 {
-    field.place_falls(entrants, rating + surprise + 1, rating)
-    square_rises(expected, next)
-    scaling_keeps_order(one_place, expected, expected)
-  }
+  if place == 2 and surprise < 0 { field.place_falls(entrants, rating + surprise + 1, rating) }
 
   if place == 2 * entrants.size and surprise > 0 {
     field.place_falls(entrants, rating + 1, rating + surprise)
-    field.place_is_bounded(entrants, rating + surprise)
     square_rises(own, expected - 1)
-    scaling_keeps_order(expected, entrants.size * one_place, expected)
   }
 }
 
@@ -507,8 +433,4 @@ pub proof fn order_is_ignored(
 ) {
   require is_permutation(entrants, reordered), is_surprise(entrants, rating, place, surprise)
   claim is_surprise(reordered, rating, place, surprise)
-
-  permutation_sum(entrants, reordered, rival => chance.at(rival - rating))
-  permutation_sum(entrants, reordered, rival => chance.at(rival - (rating + surprise)))
-  permutation_sum(entrants, reordered, rival => chance.at(rival - (rating + surprise + 1)))
 }

@@ -24,11 +24,8 @@ proof fn spread_is_tallied(counts: [u32], lowest: Rating) {
     last = counts.size - 1
     spread_is_tallied(counts[..last], lowest)
     (before, added) = (spread(counts[..last], lowest), copies(Rating(lowest + last), counts[last]))
-    prove spread(counts, lowest) == before + added
     prove every k in 0..counts.size {
       counts[k] == how_many(before, lowest + k) + how_many(added, lowest + k)
-    } by {
-      cases k == last
     }
   }
 }
@@ -51,16 +48,7 @@ proof fn bins_size(counts: [u32], lowest: Int, ratings: [Rating], start: Int, en
   claim counts[start..end].sum() == ratings.count(r => lowest + start <= r < lowest + end)
   decreases end
 
-  if start < end {
-    bins_size(counts, lowest, ratings, start, end - 1)
-    one_more_bin(ratings, lowest + start, lowest + end - 1)
-  }
-}
-
-proof fn one_more_bin(ratings: [Rating], low: Int, bin: Int) {
-  require low <= bin
-  claim ratings.count(r => low <= r < bin + 1)
-    == ratings.count(r => low <= r < bin) + how_many(ratings, bin)
+  if start < end { bins_size(counts, lowest, ratings, start, end - 1) }
 }
 
 proof fn tally_size(counts: [u32], lowest: Int, ratings: [Rating]) {
@@ -85,8 +73,6 @@ proof fn products_are_small(counts: [u32], chances: [u32]) {
   prove every end in 0..counts.size + 1 {
     0 <= products(counts, chances, end) <= counts[..end].sum() * chance.certain
   }
-
-  prove every end in 0..counts.size + 1 { counts[..end].sum() <= counts.sum() }
 }
 
 // The chances of the entrants in the bins from `start` up to `end`, where bin 0 has this lead.
@@ -99,10 +85,6 @@ proof fn products_of_run(counts: [u32], chances: [u32], lead: Int, start: Int, e
   require 0 <= start <= end <= counts.size, chances.size == end - start
   require every k in 0..chances.size { chances[k] == chance.at(lead + start + k) }
   claim products(counts[start..end], chances, end - start) == bin_chances(counts, lead, start, end)
-
-  prove every k in 0..chances.size + 1 {
-    products(counts[start..end], chances, k) == bin_chances(counts, lead, start, start + k)
-  }
 }
 
 proof fn chances_by_bins(
@@ -121,21 +103,6 @@ proof fn chances_by_bins(
   if start < end {
     chances_by_bins(counts, lowest, ratings, rating, start, end - 1)
     one_bin(ratings, lowest + end - 1, lowest + start, r => chance.at(r - rating))
-  }
-}
-
-proof fn three_parts(ratings: [Rating], rating: Int, low: Int, high: Int, last: Int) {
-  require low <= high
-  require every r in ratings {
-    r < last and (r >= low or r - rating <= -reach) and (r < high or r - rating >= reach)
-  }
-
-  claim ratings.sum(r => chance.at(r - rating))
-    == within(ratings, low, high, r => chance.at(r - rating))
-      + ratings.count(r => high <= r < last) * chance.certain
-
-  if ratings.size > 0 {
-    three_parts(ratings[..ratings.size - 1], rating, low, high, last)
   }
 }
 
@@ -160,7 +127,6 @@ proof fn place_by_bins(
   chances_by_bins(counts, lowest, ratings, rating, start, end)
   bins_size(counts, lowest, ratings, start, end)
   bins_size(counts, lowest, ratings, end, counts.size)
-  three_parts(ratings, rating, lowest + start, lowest + end, lowest + counts.size)
 }
 
 spec fn is_narrow_tally(counts: [i16], lowest: Int, ratings: [Rating]) -> Bool {
@@ -203,7 +169,6 @@ proof fn bends_by_bins(
   if end > 0 {
     bends_by_bins(counts, lowest, ratings, base, bends, end - 1)
     one_bin(ratings, lowest + end - 1, lowest, r => chance.bend_at(r - base))
-    one_more_bin(ratings, lowest, lowest + end - 1)
   }
 }
 
@@ -236,10 +201,6 @@ proof fn place_by_bends(counts: [i16], lowest: Int, ratings: [Rating], rating: I
 pub proof fn place_falls(entrants: [Rating], rating: Int, higher: Int) {
   require rating <= higher
   claim place_among(entrants, higher) <= place_among(entrants, rating)
-
-  prove every rival in entrants { chance.at(rival - higher) <= chance.at(rival - rating) } by {
-    chance.rises(rival - higher, rival - rating)
-  }
 }
 
 pub proof fn place_is_bounded(entrants: [Rating], rating: Int) {
@@ -251,11 +212,4 @@ pub proof fn own_place(entrants: [Rating], index: Int) {
   require 0 <= index < entrants.size
   claim one_place <= place_among(entrants, entrants[index]) <= entrants.size * one_place
   claim place_among(entrants, entrants[index] + 1) < place_among(entrants, entrants[index])
-
-  (rating, others) = (Int(entrants[index]), entrants.without(index))
-  chance.is_even()
-  sum_without(entrants, index, rival => chance.at(rival - rating))
-  sum_without(entrants, index, rival => chance.at(rival - (rating + 1)))
-  place_is_bounded(others, rating)
-  place_falls(others, rating, rating + 1)
 }

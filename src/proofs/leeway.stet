@@ -36,13 +36,12 @@ proof fn slope_is_small(size: Int, estimate: Int) {
   if rest > 0 {
     scaling_keeps_order(rest, (1 << 31) - estimate, estimate)
     square_rises(0, (estimate - (1 << 30)).abs())
-    prove estimate * rest <= 1 << 60
   }
 }
 
 proof fn leeway_is_small(size: Int, estimate: Int, level: Int) {
   require 0 <= size <= field.most_entrants, estimate >= 0, 0 <= level < level_count
-  claim 0 <= leeway_for(size, estimate, level) <= most_leeway by { cases level }
+  claim 0 <= leeway_for(size, estimate, level) <= most_leeway
 
   scale_fits(size)
   slope_is_small(size, estimate)
@@ -53,10 +52,7 @@ proof fn play_shrinks(size: Int, estimate: Int, level: Int, later: Int) {
   claim play_for(size, estimate, later) <= play_for(size, estimate, level)
   decreases later
 
-  if level < later {
-    play_shrinks(size, estimate, level, later - 1)
-    prove play_for(size, estimate, later) <= play_for(size, estimate, later - 1) by { cases later }
-  }
+  if level < later { play_shrinks(size, estimate, level, later - 1) }
 }
 
 proof fn near_is_wider(
@@ -69,9 +65,6 @@ proof fn near_is_wider(
 ) {
   require is_near(entrants, rating, estimate, leeway), leeway + (estimate - other).abs() <= wider
   claim is_near(entrants, rating, other, wider)
-
-  scaling_keeps_order(other - wider, estimate - leeway, unit_for(entrants.size))
-  scaling_keeps_order(estimate + leeway, other + wider, unit_for(entrants.size))
 }
 
 proof fn is_still_near(moved: Curve, sums: [i32], level: Int, sure_level: Int, k: Int) {

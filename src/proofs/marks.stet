@@ -64,19 +64,6 @@ proof fn slot_has_value(slots: [Slot], student_count: Int, student: Student, at:
   if slots[at].key != 0 { only_slot_has_value(slots, student, at) }
 }
 
-proof fn other_value_stays(slots: [Slot], at: Int, slot: Slot, student: Student) {
-  require 0 <= at < slots.size, slots[at].key != student + 1, slot.key != student + 1
-  claim value_in(slots.with_item_at(at, slot), student) == value_in(slots, student)
-
-  if at < slots.size - 1 {
-    other_value_stays(slots[..slots.size - 1], at, slot, student)
-    prove slots.with_item_at(at, slot)[..slots.size - 1]
-      == slots[..slots.size - 1].with_item_at(at, slot)
-  } else {
-    prove slots.with_item_at(at, slot)[..at] == slots[..at]
-  }
-}
-
 proof fn slot_is_filled(slots: [Slot], student_count: Int, student: Student, at: Int, slot: Slot) {
   require is_table(slots, student_count),
     is_slot_for(slots, student_count, student, at),
@@ -87,18 +74,6 @@ proof fn slot_is_filled(slots: [Slot], student_count: Int, student: Student, at:
     if other != student {
       value_in(slots.with_item_at(at, slot), other) == value_in(slots, other)
     }
-  } by {
-    other_value_stays(slots, at, slot, other)
-  }
-
-  only_slot_has_value(slots.with_item_at(at, slot), student, at)
-}
-
-proof fn one_more_slot(slots: [Slot], student_count: Int, at: Int) {
-  require 0 <= at < slots.size
-  claim every student: Student {
-    value_in(slots[..at + 1], student)
-      == if slots[at].key == student + 1 { slots[at].value } else { value_in(slots[..at], student) }
   }
 }
 
@@ -120,10 +95,6 @@ proof fn one_flag_flips(before: [u32], after: [u32], student: Student, flips: Bo
   prove every k in 0..32 {
     has_bit(after[student / 32], k)
       == (has_bit(before[student / 32], k) != (flips and k == student % 32))
-  }
-
-  prove every other in 0..32 * before.size {
-    is_member(after, other) == (is_member(before, other) != (flips and other == student))
   }
 
   count_differs_at(
@@ -149,11 +120,4 @@ spec fn lists_union(students: [Student], a: [u32], b: [u32], end: Int) -> Bool {
         any student in students { student == number }
       }
     }
-}
-
-proof fn word_of_union(a: [u32], b: [u32], at: Int) {
-  require 0 <= at < a.size, b.size == a.size
-  claim every k in 0..64 {
-    has_bit(a[at] | b[at], k) == (k < 32 and is_in_either(a, b, 32 * at + k))
-  }
 }

@@ -77,12 +77,6 @@ proof fn merge_step(
   }
 
   claim has_merged(suspects + [added], bands, lines, moves, l + Int(has_line), m + Int(has_move))
-
-  prove every it in suspects { it.now.index < added.now.index }
-  prove every k in 0..l { lines[k].index < added.now.index }
-  prove every k in 0..m { moves[k].index < added.now.index }
-  prove added.is_for(bands, lines, moves)
-  prove is_suspected(suspects + [added], added.now.index)
 }
 
 spec fn Suspect.is_like(self, other: Suspect) -> Bool {
@@ -159,14 +153,6 @@ proof fn kept_lines_are_right(
   claim are_lines(kept, bands.size)
   claim differ_by(suspects, bands, bands.outcome(lines, earlier), bands.outcome(kept, totals))
   claim has_moved(bands.outcome(lines, earlier), bands.outcome(kept, totals), moves)
-
-  prove every it in suspects { bands.patched_line(kept, it.now.index) == it.now }
-  prove every i in 0..bands.size {
-    is_suspected(suspects, i)
-      or (bands.patched_line(kept, i) == bands.line(i)
-        and bands.patched_line(lines, i) == bands.line(i)
-        and amount_at(moves, i) == 0)
-  }
 }
 
 spec fn drift_at(bands: Bands, earlier: Totals, totals: Totals, index: Int) -> Int {
@@ -212,35 +198,6 @@ spec fn are_drifts(
   )
 }
 
-proof fn no_drifts(
-  drifts: [(Surprise, i32)],
-  bands: Bands,
-  suspects: [Suspect],
-  earlier: Totals,
-  totals: Totals,
-) {
-  require has_drifts(drifts, bands, earlier, totals)
-  claim if drifts.is_empty() {
-    are_drifts([], bands, suspects, earlier, totals, 0, bands.size)
-  }
-}
-
-proof fn two_drifts_join(
-  a: [Shift],
-  b: [Shift],
-  bands: Bands,
-  suspects: [Suspect],
-  earlier: Totals,
-  totals: Totals,
-  middle: Int,
-  end: Int,
-) {
-  require 0 <= middle <= end,
-    are_drifts(a, bands, suspects, earlier, totals, 0, middle),
-    are_drifts(b, bands, suspects, earlier, totals, middle, end)
-  claim are_drifts(a + b, bands, suspects, earlier, totals, 0, end)
-}
-
 proof fn drifts_join(
   by_band: [List<Shift>],
   count: Int,
@@ -273,19 +230,7 @@ proof fn drifts_join(
   )
 
   if count > 0 {
-    (done, last) = (by_band[..count - 1].flat_map(shifts => shifts), by_band[count - 1])
     drifts_join(by_band, count - 1, bands, suspects, earlier, totals)
-    prove by_band[..count].flat_map(shifts => shifts) == done + last
-    two_drifts_join(
-      done,
-      last,
-      bands,
-      suspects,
-      earlier,
-      totals,
-      (count - 1) * band_size,
-      count * band_size,
-    )
   }
 }
 
@@ -320,29 +265,6 @@ proof fn all_drifts_join(
   )
 
   drifts_join(by_band, by_band.size, bands, suspects, earlier, totals)
-  prove by_band[..by_band.size] == by_band and bands.size <= by_band.size * band_size
-}
-
-proof fn drifts_are_shifts(
-  shifts: [Shift],
-  suspects: [Suspect],
-  bands: Bands,
-  before: Outcome,
-  after: Outcome,
-) {
-  require differ_by(suspects, bands, before, after)
-  require are_drifts(shifts, bands, suspects, before.totals, after.totals, 0, bands.size)
-  claim lists_shifts(
-    shifts,
-    before.surprises.size,
-    i => not is_suspected(suspects, i),
-    i => shift_at(before, after, i),
-  )
-
-  prove every i in 0..bands.size {
-    is_suspected(suspects, i)
-      or shift_at(before, after, i) == drift_at(bands, before.totals, after.totals, i)
-  }
 }
 
 // Two lists that differ only at the suspects have sums that differ by the suspects' terms.
@@ -365,11 +287,7 @@ proof fn sparse_sum(
 
   if suspects.last() is some(last) {
     (rest, undone) = (suspects[..suspects.size - 1], b.with_item_at(last.now.index, was(last)))
-    prove every i in 0..a.size { a[i] == undone[i] or is_suspected(rest, i) }
     sparse_sum(rest, a, undone, was, now, f)
-    sum_with(b, last.now.index, was(last), f)
-  } else {
-    prove a == b
   }
 }
 
@@ -403,10 +321,7 @@ proof fn count_is_sum(ratings: [Rating], wanted: Rating) {
   claim how_many(ratings, wanted) == ratings.sum(rating => Int(rating == wanted))
   claim how_many(ratings, wanted) == ratings.count_of(wanted)
 
-  if ratings.size > 0 {
-    count_is_sum(ratings[..ratings.size - 1], wanted)
-    count_of_last(ratings, wanted)
-  }
+  if ratings.size > 0 { count_is_sum(ratings[..ratings.size - 1], wanted) }
 }
 
 proof fn gain_is_sum(altered: [Suspect], wanted: Rating) {
@@ -440,7 +355,6 @@ proof fn moved_field_is_right(
   first = bands.outcome([], totals).incoming
   prove every i in 0..bands.size { first[i] == bands.line(i).incoming }
   prove every i in 0..bands.size { first[i] == after.incoming[i] or is_suspected(altered, i) }
-  prove every it in altered { after.incoming[it.now.index] == it.now.incoming }
   prove every wanted: Rating { moved.count_of(wanted) == after.incoming.count_of(wanted) } by {
     sparse_sum(
       altered,
@@ -452,9 +366,6 @@ proof fn moved_field_is_right(
     )
     gain_is_sum(altered, wanted)
     permutation_count_of(watched, first, wanted)
-    count_is_sum(moved, wanted)
-    count_is_sum(watched, wanted)
-    count_is_sum(first, wanted)
     count_is_sum(after.incoming, wanted)
   }
 }
@@ -492,7 +403,6 @@ proof fn surprises_are_exact(
     if not is_suspected(suspects, i) {
       prove bands.patched_line([], i) == bands.line(i)
       sure_level = (watch.fragile.first_where(entrant => entrant / 8 == i) else 0) % 8
-      prove watch.chart().is_sure(sure_level, rating, place, surprise)
       curve.surprise_stands(moved, watch.chart(), level, sure_level, rating, place, surprise)
     }
 

@@ -50,11 +50,7 @@ proof fn parts_cover(parts: [Field], count: Int, incoming: [Rating]) {
 
   claim parts[..count].flat_map(part => part.entrants) == incoming[..bound(count, incoming.size)]
 
-  if count > 0 {
-    parts_cover(parts, count - 1, incoming)
-    prove parts[..count].flat_map(part => part.entrants)
-      == parts[..count - 1].flat_map(part => part.entrants) + parts[count - 1].entrants
-  }
+  if count > 0 { parts_cover(parts, count - 1, incoming) }
 }
 
 proof fn bands_add_up(
@@ -98,40 +94,7 @@ proof fn bands_add_up(
     (last, start) = (bands[count - 1], bound(count - 1, incoming.size))
     bands_add_up(bands, count - 1, curve, incoming, tie_bits, surprises)
     prove last.is_for(curve, incoming, tie_bits, start, surprises[start..end])
-    prove surprises[..end] == surprises[..start] + surprises[start..end]
-    prove bands[..count].flat_map(band => band.fragile)
-      == bands[..count - 1].flat_map(band => band.fragile) + last.fragile
-    if incoming.size <= most_for_watch {
-      one_more_band(
-        bands[..count - 1].flat_map(band => band.fragile),
-        last,
-        curve,
-        incoming,
-        tie_bits,
-        surprises,
-        start,
-        end,
-      )
-    }
   }
-}
-
-proof fn one_more_band(
-  fragile: [Fragile],
-  band: Band,
-  curve: Curve,
-  incoming: [Rating],
-  tie_bits: [u8],
-  surprises: [Surprise],
-  start: Int,
-  end: Int,
-) {
-  require 0 <= start <= end <= surprises.size, surprises.size == incoming.size <= most_for_watch
-  require is_watched(curve.chart(), fragile, incoming, tie_bits, surprises, start)
-  require band.is_for(curve, incoming, tie_bits, start, surprises[start..end])
-  claim is_watched(curve.chart(), fragile + band.fragile, incoming, tie_bits, surprises, end)
-
-  prove every entrant in band.fragile { (fragile + band.fragile).has(entrant) }
 }
 
 spec fn Totals.side(self, sign: Int) -> Int {
@@ -147,8 +110,6 @@ proof fn rate_brackets(totals: Totals, sign: Int, size: Int, low: Int, high: Int
   claim (size * low) >> 32 <= sign * totals.earned(sign * size) <= (size * high) >> 32
 
   if totals.side(sign) > 0 {
-    prove sign * totals.earned(sign * size)
-      == size * min(totals.good, totals.bad) / (2 * totals.side(sign))
     fraction_is_between(min(totals.good, totals.bad), totals.side(sign), size, low, high)
   }
 }
@@ -158,13 +119,6 @@ proof fn fraction_is_between(shared: Int, side: Int, size: Int, low: Int, high: 
   claim (size * low) >> 32 <= size * shared / (2 * side) <= (size * high) >> 32
 
   (rate, whole) = ((shared << 31) / side, size * shared / (2 * side))
-  scaling_keeps_order(low, rate, side)
-  scaling_keeps_order(rate, high, side)
   prove low * side <= shared << 31 <= high * side
-  scaling_keeps_order(low * side, shared << 31, size)
-  scaling_keeps_order(shared << 31, high * side, size)
-  prove 2 * side * whole <= size * shared < 2 * side * (whole + 1)
-  scaling_keeps_order(size * low, (whole + 1) << 32, side)
   scaling_keeps_order(size * high, whole << 32, side)
-  prove size * low < (whole + 1) << 32 and whole << 32 <= size * high
 }

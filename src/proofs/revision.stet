@@ -40,7 +40,6 @@ proof fn bands_join(by_band: [List<Move>], count: Int, bands: Bands, shifted: Ma
   if count > 0 {
     (earlier, last) = (by_band[..count - 1].flat_map(moves => moves), by_band[count - 1])
     bands_join(by_band, count - 1, bands, shifted)
-    prove by_band[..count].flat_map(moves => moves) == earlier + last
     moves_join(
       earlier,
       last,

@@ -35,14 +35,9 @@ proof fn patched_are_fragile(
   claim rating.is_watched(watch.chart(), fragile, last.incoming, tie_bits, last.surprises, size)
 
   added = lines.map(line => curve.fragile_at(line.index))
-  permutation_size(watch.field.entrants, first.incoming)
   prove every k in 0..lines.size {
     added[k] / 8 == lines[k].index and added[k] % 8 == curve.level_count
   }
 
-  prove (others + added).all_distinct(entrant => entrant / 8)
-  prove fragile.all_distinct(entrant => entrant / 8)
   prove curve.is_in_order(fragile)
-  prove every entrant in others + added { fragile.has(entrant) }
-  prove every entrant in fragile { others.has(entrant) or added.has(entrant) }
 }

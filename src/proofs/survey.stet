@@ -26,12 +26,6 @@ spec fn Curve.has_halves(self, bounds: [u8]) -> Bool {
   }
 }
 
-proof fn same_bounds(before: [u8], after: [u8], at: Int) {
-  require 0 <= at, at + 8 <= before.size, after.size == before.size
-  require every i in at..at + 8 { after[i] == before[i] }
-  claim after.load_le64(at) == before.load_le64(at)
-}
-
 proof fn halves(bytes: [u8], at: Int) {
   require 0 <= at, at + 8 <= bytes.size
   claim bytes.load_le64(at) == bytes.load_le32(at) + (bytes.load_le32(at + 4) << 32)
@@ -49,26 +43,11 @@ proof fn top_is_cleared(curve: Curve, before: [u8], after: [u8]) {
   require every k in 0..curve.estimates.size { curve.has_bounds(before, k) }
   require after.load_le32(4) == 0, every i in 8..after.size { after[i] == before[i] }
   claim curve.has_halves(after)
-
-  prove every k in 0..curve.estimates.size {
-    before.load_le32(8 * k + 4) == curve.chart().least(k, 0)
-      and before.load_le32(8 * k + 8) == curve.chart().most(k, 0)
-  } by {
-    prove curve.has_bounds(before, k)
-    halves(before, 8 * k + 4)
-    bounds_are_small(curve, k)
-  }
 }
 
 proof fn place_fits(curve: Curve, place: HalfPlaces) {
   require place <= 2 * curve.field.size
-  claim place <<% (24 - curve.shift) == place * per_half_place(curve.field.size) by {
-    cases curve.shift
-  }
-
-  scale_fits(curve.field.size)
-  scaling_keeps_order(place, 2 * curve.field.size + 1, per_half_place(curve.field.size))
-  prove place * per_half_place(curve.field.size) < 1 << 32
+  claim place <<% (24 - curve.shift) == place * per_half_place(curve.field.size)
 }
 
 proof fn confirmed_is_sure(
@@ -92,20 +71,13 @@ proof fn confirmed_is_sure(
   halves(guide.bounds, 8 * at + 4)
   halves(guide.bounds, 8 * guess)
   place_fits(curve, place)
-  bounds_are_small(curve, at)
   bounds_are_small(curve, guess)
   prove u32(own >> 32) == chart.most(at, 0)
     and u32.wrap(own) == if at == 0 { 0 } else { chart.least(at, 0) }
   prove u32(found >> 32) == if guess == 0 { 0 } else { chart.least(guess, 0) }
-  scaling_keeps_order(u32.wrap(own), chart.most(at, 0), scaled)
   prove guess > 0 and at > 0
   bounds_are_small(curve, guess - 1)
   prove u32.wrap(found) == chart.most(guess - 1, 0)
-}
-
-proof fn low_bits_are_set(count: Int) {
-  require 0 < count < lanes
-  claim every k in 0..count { has_bit(u16((1 << count) - 1), k) } by { cases count }
 }
 
 // What's true of the entrants before `done`.
@@ -186,8 +158,4 @@ proof fn one_is_settled(
   require fragile
     == if level > 0 { before + [Fragile.wrap(8 * (first + at) + level)] } else { before }
   claim curve.has_surveyed(first, incoming, places, surprises, fragile, at + 1)
-
-  if first + surprises.size <= most_for_watch and level > 0 {
-    prove fragile[before.size] / 8 == first + at and fragile[before.size] % 8 == level
-  }
 }

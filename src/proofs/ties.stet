@@ -30,7 +30,6 @@ proof fn own_start_is_right(ties: [u8], at: Int, k: Int, start: Int) {
   claim tie_start(ties, 8 * at + k)
     == if start == elsewhere { tie_start(ties, 8 * at - 1) } else { 8 * at + start }
 
-  bits.of_byte(ties, at)
   run_is_skipped(ties, if start == elsewhere { 8 * at } else { 8 * at + start + 1 }, 8 * at + k + 1)
 }
 
@@ -39,7 +38,6 @@ proof fn next_start_is_right(ties: [u8], at: Int, k: Int, start: Int) {
   claim next_start(ties, 8 * at + k + 1)
     == if start == elsewhere { next_start(ties, 8 * at + 8) } else { 8 * at + start }
 
-  bits.of_byte(ties, at)
   run_is_skipped(ties, 8 * at + k + 1, 8 * at + start)
 }
 
@@ -52,7 +50,6 @@ proof fn first_clear_bit(ties: [u8], at: Int) {
       8 * at + (~ties[at]).trailing_zeros()
     }
 
-  clear_bits_of(ties[at])
   next_start_is_right(ties, at, -1, if ties[at] == 0xff { 8 } else { (~ties[at]).trailing_zeros() })
 }
 
@@ -65,35 +62,12 @@ proof fn last_clear_bit(ties: [u8], at: Int) {
       8 * at + 7 - (~ties[at]).leading_zeros()
     }
 
-  clear_bits_of(ties[at])
   own_start_is_right(
     ties,
     at,
     7,
     if ties[at] == 0xff { 8 } else { 7 - (~ties[at]).leading_zeros() },
   )
-}
-
-proof fn clear_bits_of(byte: u8) {
-  claim is_next_start(byte, -1, if byte == 0xff { 8 } else { (~byte).trailing_zeros() }) by {
-    cases byte
-  }
-
-  claim is_own_start(byte, 7, if byte == 0xff { 8 } else { 7 - (~byte).leading_zeros() }) by {
-    cases byte
-  }
-}
-
-proof fn one_bit_is_added(before: [u8], after: [u8], at: Int, is_tied: Bool) {
-  require 0 <= at < 8 * before.size
-  require after == before.with_item_at(at / 8, before[at / 8] | (u8(is_tied) << (at % 8)))
-  claim every i in 0..8 * before.size {
-    bits.is_set(after, i) == (bits.is_set(before, i) or (i == at and is_tied))
-  }
-
-  prove every k in 0..8 {
-    has_bit(after[at / 8], k) == (has_bit(before[at / 8], k) or (k == at % 8 and is_tied))
-  }
 }
 
 // The bits inside a tie are set, and those at its two ends aren't.
@@ -103,16 +77,7 @@ pub proof fn tie_is_a_run(ties: [u8], index: Int) {
   claim not bits.is_set(ties, next_start(ties, index + 1))
   claim every i in tie_start(ties, index) + 1..next_start(ties, index + 1) { bits.is_set(ties, i) }
 
-  run_before(ties, index)
   run_from(ties, index + 1)
-}
-
-proof fn run_before(ties: [u8], index: Int) {
-  require index >= 0
-  claim tie_start(ties, index) == 0 or not bits.is_set(ties, tie_start(ties, index))
-  claim every i in tie_start(ties, index) + 1..index + 1 { bits.is_set(ties, i) }
-
-  if index > 0 { run_before(ties, index - 1) }
 }
 
 proof fn run_from(ties: [u8], index: Int) {
@@ -129,14 +94,11 @@ pub proof fn same_tie(ties: [u8], index: Int, later: Int) {
   claim next_start(ties, later + 1) == next_start(ties, index + 1)
 
   run_from(ties, index + 1)
-  run_is_skipped(ties, index + 1, later + 1)
 }
 
 pub proof fn tie_ends_in_time(ties: [u8], entrants: Int, index: Int) {
   require fit(ties, entrants), 0 <= index < entrants
   claim next_start(ties, index + 1) <= entrants and 2 <= place_at(ties, index) <= 2 * entrants
-
-  run_from(ties, index + 1)
 }
 
 // However the judge numbered the places, an entrant's depends only on who is ahead and who is
@@ -148,10 +110,7 @@ pub proof fn place_counts_rivals(ties: [u8], places: [u32], index: Int) {
 
   (start, end, own) = (tie_start(ties, index), next_start(ties, index + 1), places[index])
   tie_is_a_run(ties, index)
-  tie_ends_in_time(ties, places.size, index)
   prove every i in start..end { places[i] == places[start] }
-  prove every i in 0..places.size { (places[i] < own) == (i < start) }
-  prove every i in 0..places.size { (places[i] <= own) == (i < end) }
   count_of_prefix(places, start, it => it < own)
   count_of_prefix(places, end, it => it <= own)
 }
@@ -165,39 +124,17 @@ proof fn count_of_prefix(places: [u32], end: Int, test: fn(u32) -> Bool) {
   }
 }
 
-proof fn ends_are_clear(ties: [u8], entrants: Int) {
-  require entrants >= 0, ties.size == entrants / 8 + 1
-  claim (ties[0] & 1 == 0) == not bits.is_set(ties, 0)
-  claim (ties[entrants / 8] >> (entrants % 8) == 0)
-    == every i in entrants..8 * ties.size { not bits.is_set(ties, i) }
-
-  (at, byte, k) = (entrants / 8, ties[entrants / 8], entrants % 8)
-  bits.of_byte(ties, 0)
-  bits.of_byte(ties, at)
-  if byte >> k != 0 {
-    top = 7 - byte.leading_zeros()
-    prove k <= top < 8 and has_bit(byte, top) by bits
-    prove bits.is_set(ties, 8 * at + top)
-  } else {
-    prove every j in k..8 { not has_bit(byte, j) }
-  }
-}
-
 // The same places always have the same bits, so it's enough to compare those.
 pub proof fn places_decide_bits(a: [u8], b: [u8], entrants: Int) {
   require fit(a, entrants), fit(b, entrants)
   require every i in 0..entrants { place_at(a, i) == place_at(b, i) }
   claim a == b
 
-  prove every i in 1..entrants { bits.is_set(a, i) == bits.is_set(b, i) } by {
-    bit_is_a_tie(a, i)
-    bit_is_a_tie(b, i)
-  }
+  prove every i in 1..entrants { bits.is_set(a, i) == bits.is_set(b, i) } by { bit_is_a_tie(a, i) }
 
   prove every at in 0..a.size { a[at] == b[at] } by {
     bits.of_byte(a, at)
     bits.of_byte(b, at)
-    prove every k in 0..8 { bits.is_set(a, 8 * at + k) == bits.is_set(b, 8 * at + k) }
     same_bits(a[at], b[at])
   }
 }

@@ -1,3 +1,5 @@
+import crc
+
 data Drawn { place: u8, student: u16, incoming: i16, surprise: i16 }
 
 // Repeats the lines, so that some contests have several bands.
@@ -53,4 +55,28 @@ test "any bytes are refused, or give students who exist" (drawn: List<Drawn>, at
   entrants = sheet.entrants(60_000) catch Unreadable(_) { return }
   found = sheet.watched_outcome() catch Unreadable(_) { return }
   expect entrants.all(student => student < 60_000) and found.incoming.size == entrants.size
+}
+
+// A contest that's large enough for a watch.
+fn watched_contest(size: Size, spread: Int) -> (List<Student>, List<u8>, Outcome) {
+  tie_bits = ties.of(List.filled_by(size, i => u32(i * 2 / 3)))
+  incoming = List.filled_by(size, i => Rating(1900 - 600 * i / size + i * i % spread))
+  (List.filled_by(size, i => Student(i * 7 % size)), tie_bits, Outcome.of(incoming, tie_bits))
+}
+
+// The proof of a patch starts from the watch that was packed.
+test "a watch unpacks as it was" (more: u16, spread: u16) {
+  (students, tie_bits, outcome) = watched_contest(1024 + more % 4000, 1 + spread % 10_000)
+  packed = outcome.watch else panic("it's large enough")
+  found = Sheet.of(pack(students, tie_bits, outcome), []).watch() else panic("it was packed")
+  expect (found.top, found.sums, found.fragile) == (packed.top, packed.sums, packed.fragile)
+  expect (found.field.lowest, found.field.counts()) == (packed.field.lowest, packed.field.counts())
+}
+
+// A saved watch only means what it did if the curve, its leeways and the layout are as they were.
+// The proofs would follow a change to those, but users' ledgers wouldn't. So if this fails, saved
+// watches may need to be dropped, or the layout given a new version.
+test "a large contest is saved with the same bytes as in the last release" {
+  (students, tie_bits, outcome) = watched_contest(5000, 401)
+  expect crc.crc32c(0, pack(students, tie_bits, outcome)) == 586_353_385
 }

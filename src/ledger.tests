@@ -215,7 +215,13 @@ fn check_large_ledger(seed: u64, steps: [List<(Few, Tweak)>]) -> List<Int> {
     }
 
     _ = check_correction(edit plain, corrections)
-    patch_counts.push(opened().catalog.history.count(slot => slot.patch is not none))
+    var ledger = opened()
+    patch_counts.push(ledger.catalog.history.count(slot => slot.patch is not none))
+
+    // A contest that lost its watch would still be right, but could never be patched again.
+    for sheet in ledger.sheets(List.filled_by(ledger.catalog.history.size, index => index)) {
+      expect (sheet.watch() is not none) == (sheet.size >= 1024)
+    }
   }
 
   patch_counts

@@ -73,35 +73,59 @@ checks all of it for damage. The speed comes from three things:
   on the error. Wherever that leaves a surprise in doubt, it's summed exactly (src/curve.stet).
 - A large contest is saved with a list of the entrants whose surprises were close calls. When a
   correction hardly moves its curve, only they and those whose ratings changed are checked again
-  (src/revision.stet).
+  (src/patching.stet).
 - A correction appends what it changed to the ledger (src/store.stet). Once that has grown by half, the
   next correction writes it afresh, which takes 0.6 s and 300 MB at this size.
 
 ## What's proved
-- The schedule leaves no contest out, and puts two that share a student in different rounds, in the
-  order that it was given. Sorting them by date, running the rounds, and reusing a ledger's saved rounds
-  in a correction are only tested.
-- When a correction only moves a contest to another date, that contest is computed again just when an
-  entrant's incoming rating differs from the saved one. Finding those ratings, and noticing that the
-  standings are the same, are only tested.
+The proofs are about calls that return. They don't show that a search ends, and indexes and sums that
+aren't proved safe are checked at run time. The lemmas are in src/proofs/.
+
+**Rating one contest**
+- Every surprise and change is the one that the formula gives, for any ratings and ties. That covers
+  the histograms, the interpolation's error bound, the vector code and the split among threads, so no
+  wrapping sum there changes a result. The build checks that bound for every lead. That the table of
+  chances is step 1 of the formula is only tested, at every lead.
+- Students who enter with equal ratings and tie get equal changes.
+- An outright winner never loses rating, and someone who is last alone never gains any.
+- Entries with equal places tie, and no others do, whatever their order. Reading the places from the
+  text, and taking out a disqualified entry, are only tested.
+
+**A correction**
+- A contest that a correction replaces keeps its saved result just when it has the same students at
+  the same places. If its date has moved, it's then computed again just when an incoming rating differs
+  from the saved one.
+- Any other saved contest that a correction looks at is computed again just when one of its entrants'
+  ratings has shifted. Keeping track of those shifts through the history is only tested.
+- Checking only the close calls gives the same surprises and totals as rating the contest afresh, so the
+  rules about ties, winners and last places hold after a patch too. Either way, the shifts that come
+  of it are just the differences in the entrants' changes. The proof of a patch takes the saved list of
+  close calls and the saved totals to be right. They're proved right where they're made and where a
+  patch is folded in, but that they come back from the ledger's bytes unaltered is only tested.
+- Given each student's old rating and shift, the list of changes has a student once just when their
+  rating changed, with the right numbers. Looking up the old ratings and printing the list are only
+  tested.
 - A correction prints its list only after the ledger has been saved. That the save is durable is only
   tested.
 
+**Running contests side by side**
+- The schedule has each contest exactly once, and puts two that share a student in different rounds, in
+  the order that it was given. A round's contests are rated from their own entrants' latest ratings.
+- If a ledger's saved rounds have that order, so do the rounds that a correction makes of them, and the
+  numbers that it works out for the next correction. Sorting by date, going through the rounds, and
+  saving those numbers are only tested.
+
 ## What's only tested
 - The ratings, the list of changes and the count of recomputed contests equal those of a plain replay in
-  date order (src/model.tests), over generated histories and corrections. So a saved contest is
-  recomputed just when its standings or an incoming rating changed.
-- The built program gives the same ratings on any number of threads, and after corrections the same as a
-  fresh replay. slow/full-size.sh checks that at the size above.
-- Students who enter a contest with equal ratings and tie leave it with equal ratings.
-- The histogram gives the same expected places as comparing every pair, and interpolating gives the same
-  surprises as exact sums. The bound on its error is tried for every lead.
-- Checking only the close calls gives the same result as rating the contest afresh.
-- An outright winner never loses rating, someone who is last alone never gains any, and a contest's
-  changes add up to 0, apart from rounding.
+  date order (src/model.tests), over generated histories and series of corrections. Some of those ledgers
+  have contests that are large enough for patches. After each correction, the saved rounds are checked
+  against the entrants.
+- The built program gives the same ratings on any number of threads. After corrections it gives the same
+  ratings, list and count as fresh replays (test/series.py). slow/full-size.sh checks the ratings and
+  the lists at the size above.
+- A contest unpacks as it was packed, and a large one keeps the bytes that the last release gave it.
+- Small corrections do get patches, and a contest's changes add up to 0, apart from rounding.
 - The parser gives the same contests and mistakes as a plain one, wherever the text is split.
 - A ledger is saved whole or not at all through a kill, a power cut or a failing disk, whether it's
   appended to or written afresh. Corrections that run at once are all kept, a ledger that's damaged is
   refused, and one from the first release still opens.
-
-Indexes and sums that aren't proved safe are checked at run time.

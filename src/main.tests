@@ -1,4 +1,5 @@
 // These tests run the real main on a simulated machine.
+import sim
 import server/scenarios {
   CommandResult, check_all_or_nothing, check_concurrent, start_command, read_file_bytes,
   run_command, write_file,
@@ -226,6 +227,26 @@ test "a command that waits while the ledger is written afresh finds the new one"
   with_worn_ledger(each(false, true), () => check_concurrent("correct L fix", other, reads: [
     "show L",
   ]))
+}
+
+test "`show` lists the new ratings after waiting for a correction that writes the ledger afresh"
+    with scenarios {
+  with_worn_ledger(false, () => {
+    (_, paused) = sim.pause_at_file_operation(
+      15,
+      1m,
+      () => run_command("correct L fix"),
+      _ => {
+        process = start_command("show L")
+        expect process.wait_for_exit(1s) is none
+        process
+      },
+    )
+
+    show = paused else panic("the correction was paused")
+    expect show.wait_for_exit(1m) == 0
+    expect show.stdout() == run_command("show L").stdout
+  })
 }
 
 test "a corrected ledger that's damaged is refused by every command" (position: u16, flipped: u8)

@@ -249,6 +249,48 @@ test "`show` lists the new ratings after waiting for a correction that writes th
   })
 }
 
+// Pauses a correction before each of its file operations in turn, and starts the other command.
+// `check_concurrent` would let that one come first even after it had waited.
+fn check_waiting(other: Str) {
+  before = read_file_bytes("L") else panic("it was saved")
+  expect run_command("correct L fix").exit_code == 0
+  (afterward, ratings) = (run_command(other), run_command("show L"))
+
+  var wait_count = 0, operation = 0
+  loop {
+    operation += 1
+    write_file("L", before)
+    (_, paused) = sim.pause_at_file_operation(
+      operation,
+      1m,
+      () => run_command("correct L fix"),
+      _ => {
+        process = start_command(other)
+        (process, process.wait_for_exit(1s) is none)
+      },
+    )
+
+    (process, has_waited) = paused else break
+    expect process.wait_for_exit(1m) == 0
+    if not has_waited { continue }
+    wait_count += 1
+    expect (process.stdout(), process.stderr()) == (afterward.stdout, afterward.stderr)
+    expect run_command("show L") == ratings
+  }
+
+  expect wait_count > 0
+}
+
+test "any command that waits for a correction acts on its result, however that was saved"
+    with scenarios {
+  other = each(Concurrent.all).arguments
+  if each(false, true) {
+    with_worn_ledger(each(false, true), () => check_waiting(other))
+  } else {
+    with_ledger(() => check_waiting(other))
+  }
+}
+
 test "a corrected ledger that's damaged is refused by every command" (position: u16, flipped: u8)
     with scenarios {
   with_ledger(() => {

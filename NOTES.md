@@ -28,7 +28,7 @@
 - `rate --save` refuses to replace a file, since a ledger may hold corrections that the standings lack.
 - A correction changes the ledger's file in place. If the file has another hard link, it's replaced
   instead, so that the link keeps the old contents.
-- `show` waits for a correction that's running.
+- `show` waits for a correction that's running, and lists the ratings after it.
 - A ledger from the first release can be shown and corrected. A correction saves it in the new
   layout, which that release can't read.
 - Bytes after a ledger's end are taken to be left from an interrupted correction, and are ignored.

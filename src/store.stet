@@ -53,20 +53,24 @@ pub type Store {
   pub draft: Draft,  // what a change has added
 }
 
-// A change that's under way holds up only the reading of the header, since no part is ever altered.
+// Waits for a change that's under way. The caller can `unlock` once it has read the header, since
+// no part is ever altered.
 pub fn open_to_read(path: Path) -> Source {
   if io.stat(path) is not some(Stat { kind: :file, .. }) { return :image(io.read(path)) }
-  file = io.open(path)
-  file.lock(shared: true)
-  :file(file)
+  :file(open_locked(path, :read))
 }
 
-// Waits for other changes, which may replace the file.
-pub fn open_to_change(path: Path) -> io.File {
+// Waits for other changes.
+pub fn open_to_change(path: Path) -> io.File { open_locked(path, :change) }
+
+type Purpose = read | change
+
+// The change that it waits for may replace the file, and then it starts again with the new one.
+fn open_locked(path: Path, purpose: Purpose) -> io.File {
   loop {
-    file = io.open_to_write(path, create: false)
+    file = if purpose is :read { io.open(path) } else { io.open_to_write(path, create: false) }
     if file.stat().kind is not :file { fail file.error(:invalid) }
-    file.lock()
+    file.lock(shared: purpose is :read)
     if io.stat(path) is some(named) and named.is_same_file(file.stat()) { return file }
   }
 }

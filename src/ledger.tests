@@ -1,4 +1,6 @@
+import io
 import random
+import sim
 import system { FakeDisk }
 import ./model { Few, PlainContest, Replayed, Sketch, Sketches }
 import ./roster { Roster }
@@ -127,6 +129,54 @@ test "swapping students between two ties changes the standings" {
   expect check_correction(edit plain, [ties]) == 1
   expect check_correction(edit plain, [relisted]) == 0
   expect check_correction(edit plain, [swapped]) == 1
+}
+
+// What a correction does with one of many duels.
+type Fate = stays | reversed | moved | voided | new_rival | known_rival | rematch
+
+// It's repeated through the duels.
+type Fates = List<Fate> where 1 <= it.size <= 5
+
+const duel_count = 500
+
+fn numbered_duel(number: Int) -> PlainContest {
+  duel("duel {number.zero_pad(3)}", 2, "a{number}", "b{number}")
+}
+
+fn with_fate(number: Int, fate: Fate) -> PlainContest {
+  known = numbered_duel(number)
+  match fate {
+    :stays => known
+    :reversed => duel(known.name, known.day, "b{number}", "a{number}")
+    :moved => PlainContest { ..known, day: 3 }
+    :voided => PlainContest { ..known, lines: [] }
+    :new_rival => duel(known.name, known.day, "a{number}", "c{number}")
+    :known_rival => duel(known.name, known.day, "a{number}", "b{(number + 1) % duel_count}")
+    :rematch => PlainContest { ..known, name: "{known.name} again" }
+  }
+}
+
+// The bytes that the correction allocates, in a ledger with that many students who are in no duel.
+fn cost_among(bystander_count: Size, fates: Fates) -> Int {
+  lines = List.filled_by(bystander_count, number => (1, member(number)))
+  history =
+    List.filled_by(duel_count, numbered_duel) + [PlainContest { name: "crowd", day: 1, lines }]
+  io.remove("L")
+  _ = rate_and_save(standings_of(history), "L")
+
+  corrections = List.filled_by(duel_count, number => with_fate(number, fates[number % fates.size]))
+  standings = standings_of(corrections)
+  var ledger = Ledger.open_to_change("L")
+  sim.bytes_allocated(() => { _ = ledger.correct(standings) })
+}
+
+// Whatever is allocated has to be filled, so this stands for time, and it's the same on every run.
+// Even a bit for each student would be too much, if each corrected contest took one.
+test "a bystander costs a correction a few bytes, however many contests it corrects" (
+  fates: Fates,
+) {
+  set_time_limit(120s)
+  expect cost_among(3 * page_size, fates) - cost_among(2 * page_size, fates) <= 8 * page_size
 }
 
 // Only a contest of 1,024 or more is patched, so these tests have ledgers of that size.

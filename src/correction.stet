@@ -24,11 +24,11 @@ fn Ledger.apply(edit self, take edits: List<Edit>) -> Report {
   }
 
   student_count = @directory.size
-  edits.parallel_each((_, edit change) => change.compare(student_count))
+  edits.parallel_each((_, edit change) => change.compare())
   steps = steps_for(@catalog.history, edits)
   @rewind(steps, edit edits)
+  assign_rounds(steps, edit edits, student_count)
 
-  // The saved rounds say nothing about an edit's entrants, so edits get rounds of their own.
   var walk = Walk { shifted: Marks.new(student_count), recounted: Marks.new(student_count) }
   for run in runs_of(steps) {
     if run.is_saved {
@@ -125,13 +125,7 @@ fn Ledger.add_revision(edit self, index: Int, take revision: Revision, edit walk
 
 // Takes the indexes of a run of edits.
 fn Ledger.walk_edits(edit self, indexes: [Int], edits: [Edit], edit walk: Walk) {
-  touched = indexes.map(k => edits[k].entrants() + edits[k].dropped.map(it => it.0))
-  rounds: List<List<Int>> = if indexes.size == 1 {
-    [[0]]
-  } else {
-    schedule.rounds(touched.map(it => it[..]), @directory.size)
-  }
-
+  rounds = schedule.regroup(indexes.map(k => edits[k].round))
   numbers = walk.number_rounds(rounds, indexes.size)
   var slots = List<Slot?>.filled(indexes.size, none)
   for round in rounds {

@@ -80,6 +80,7 @@ type Edit {
   replaced: Replaced? = none,
   contest: Contest? = none,
   moved_outcome: Outcome? = none,  // the saved one, if the contest has only changed its date
+  round: Size = 0,  // It's later than that of any earlier edit that shares a student.
 
   // What the history had at this point before the correction.
   earlier: List<Rating> = [],          // the new contest's entrants' ratings
@@ -137,7 +138,7 @@ fn Edit.entrants(self) -> [Student] {
 }
 
 // Matches the new entrants with the saved ones. That leaves `earlier` unknown for those who joined.
-fn Edit.compare(edit self, student_count: Size) {
+fn Edit.compare(edit self) {
   size = @entrants().size
   (@earlier, @earlier_changes) = (List.filled(size, rating.newcomer), List.filled(size, 0))
   known = @replaced else {
@@ -145,14 +146,12 @@ fn Edit.compare(edit self, student_count: Size) {
     return
   }
 
-  var indexes = Marks.new(student_count), stays = List.filled(known.contest.students.size, false)
+  var indexes = Map<Student, u32>(), stays = List.filled(known.contest.students.size, false)
   indexes.reserve(stays.size)
-  for at, student in known.contest.students { indexes.set(student, i32(at)) }
+  for at, student in known.contest.students { indexes[student] = u32(at) }
   changes = known.outcome.changes()
   for at in 0..size {
-    student = @entrants()[at]
-    if indexes.has(student) {
-      was = indexes.of(student)
+    if indexes.get(@entrants()[at]) is some(was) {
       (@earlier[at], @earlier_changes[at], stays[was]) =
         (known.outcome.incoming[was], changes[was], true)
     } else {
@@ -190,6 +189,17 @@ fn steps_for(history: [Slot], edits: [Edit]) -> List<Step> {
 
   steps.extend(saved[done..])
   steps
+}
+
+// The saved rounds say nothing about an edit's entrants, so edits get rounds of their own. That
+// takes a table of all the students, so it's done once, and not for each run.
+fn assign_rounds(steps: [Step], edit edits: [Edit], student_count: Size) {
+  if edits.size == 1 { return }
+  indexes = steps.filter_map(step => if step is :change(k) { some(k) } else { none })
+  touched = indexes.map(k => edits[k].entrants() + edits[k].dropped.map(it => it.0))
+  for at, round in schedule.round_numbers(touched.map(it => it[..]), student_count) {
+    edits[indexes[at]].round = round
+  }
 }
 
 // Cuts the steps into runs of one kind, and gives each run's indexes.

@@ -53,7 +53,7 @@ pub fn rounds(contests: [[Student]], student_count: Size) -> List<List<Int>> {
 }
 
 // Links each contest to its entrants' previous ones: it goes in the round after the last of those.
-fn round_numbers(contests: [[Student]], student_count: Size) -> List<u32> {
+pub fn round_numbers(contests: [[Student]], student_count: Size) -> List<u32> {
   claim result.size == contests.size and keeps_order(contests, result.map(n => Int(n)))
 
   // The round after that of each student's previous contest.
@@ -83,8 +83,8 @@ fn book(entrants: [Student], edit free_from: [u32]) -> u32 {
   round
 }
 
-// Takes the numbers of the rounds that a ledger has for some of its contests, in date order, and
-// groups those contests' indexes into rounds again. It doesn't need to read their entrants.
+// Takes the round numbers of some of the contests, in date order, and groups those contests'
+// indexes into rounds again. It doesn't need to read their entrants.
 pub fn regroup(numbers: [Size]) -> List<List<Int>> {
   claim has_each_once(result, numbers.size)
   claim every r in 0..result.size {

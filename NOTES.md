@@ -9,6 +9,15 @@
 - **Which ratings are "the changed ratings"?** We list each student whose latest rating changed.
 - **What happens to a disqualified entry?** It's removed, as if the student had never entered, and
   those behind it move up. It isn't ranked last.
+- **Should a disqualification outlast a later `correct`?** It doesn't. Rejudged standings that still
+  list the student reinstate them, and only the list of changes shows it. The ledger could remember
+  disqualifications, but would then need a command to lift one.
+- **Should `correct` ask before it adds a contest or drops entrants?** It doesn't. So a misspelled
+  name counts a contest twice, and a file that's cut off between lines drops the entrants after the
+  cut. Adding or dropping could need an option.
+- **May a backup be restored while a correction runs?** We assume not, since `cp` and `mv` ignore the
+  ledger's lock. A correction that's writing the ledger afresh replaces the restored file without
+  warning. A `restore` command could take the lock.
 
 ## Rules that must always hold
 1. My rating is the one I'd get if every contest were replayed in date order on one thread, however
@@ -34,7 +43,9 @@
 - Bytes after a ledger's end are taken to be left from an interrupted correction, and are ignored.
 - Only the order of places counts, so 1, 2, 2, 3 and 1, 2, 2, 4 are the same standings, and so is a tie
   that's listed in another order. A place is a whole number from 1 to 4294967295.
-- A name is the rest of its line, without the spaces around it. It's UTF-8 with no tabs or control
-  characters, and is compared byte by byte, so `Ann` and `ann` are two students.
+- A line ends with LF or CR LF, and not with a CR alone.
+- A name is the rest of its line, without the spaces around it. It's UTF-8 with no tabs, control
+  characters, line separators or marks that change the text's direction. It's compared byte by byte, so
+  `Ann` and `ann` are two students.
 - A contest's name can be in a file only once, and a student can be in a contest only once.
 - Ratings have no floor or ceiling, and may be negative.

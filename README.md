@@ -92,11 +92,14 @@ aren't proved safe are checked at run time. The lemmas are in src/proofs/.
   text, and taking out a disqualified entry, are only tested.
 
 **A correction**
+
+Finding the ledger's contest or student that a name stands for is only tested.
 - A contest that a correction replaces keeps its saved result just when it has the same students at
   the same places. If its date has moved, it's then computed again just when an incoming rating differs
   from the saved one.
 - Any other saved contest that a correction looks at is computed again just when one of its entrants'
-  ratings has shifted. Keeping track of those shifts through the history is only tested.
+  ratings has shifted. Crediting each shift to its student, and keeping track of the shifts through the
+  history, are only tested.
 - Checking only the close calls gives the same surprises and totals as rating the contest afresh, so the
   rules about ties, winners and last places hold after a patch too. Either way, the shifts that come
   of it are just the differences in the entrants' changes. The proof of a patch takes the saved list of
@@ -105,15 +108,15 @@ aren't proved safe are checked at run time. The lemmas are in src/proofs/.
 - Given each student's old rating and shift, the list of changes has a student once just when their
   rating changed, with the right numbers. Looking up the old ratings and printing the list are only
   tested.
-- A correction prints its list only after the ledger has been saved. That the save is durable is only
-  tested.
+- A correction prints its list only after the ledger has been saved. That the save has the whole
+  correction, and is durable, is only tested.
 
 **Running contests side by side**
 - The schedule has each contest exactly once, and puts two that share a student in different rounds, in
   the order that it was given. A round's contests are rated from their own entrants' latest ratings.
 - If a ledger's saved rounds have that order, so do the rounds that a correction makes of them, and the
-  numbers that it works out for the next correction. Sorting by date, going through the rounds, and
-  saving those numbers are only tested.
+  numbers that it works out for the next correction. Sorting by date, giving the corrected contests their
+  rounds, going through the rounds, and saving those numbers are only tested.
 
 ## What's only tested
 - The ratings, the list of changes and the count of recomputed contests equal those of a plain replay in
@@ -129,3 +132,6 @@ aren't proved safe are checked at run time. The lemmas are in src/proofs/.
 - A ledger is saved whole or not at all through a kill, a power cut or a failing disk, whether it's
   appended to or written afresh. Corrections that run at once are all kept, a ledger that's damaged is
   refused, and one from the first release still opens.
+- A command that has waited for a correction acts on its result.
+- Correcting many small contests at once costs a few replays at most (test/many_contests.py), and no
+  corrected contest adds work for every student in the ledger.

@@ -43,6 +43,18 @@ test "each kind of failure has its exit code" with scenarios {
   })
 }
 
+test "standings whose lines end with a CR alone are refused, though they start with a comment"
+    with scenarios {
+  refusal = failure(1, "line 1: a comment has a CR inside it (lines end with LF or CR LF)")
+  with_ledger(() => {
+    before = read_file_bytes("L")
+    expect run_command("rate -", input: "# A club\rcontest 2026-09-12 Seniors 1\r1 ada\r2 brian\r")
+      == refusal
+    expect run_command("correct L -", input: club.replace("\n", "\r")) == refusal
+    expect read_file_bytes("L") == before
+  })
+}
+
 test "a damaged ledger of the first release is refused" (position: u16, flipped: u8)
     with scenarios {
   with_tool(() => {

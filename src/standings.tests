@@ -172,6 +172,43 @@ test "it gives the plain version's contests or mistake" (seed: u64, size: u8, pi
   expect found == expected
 }
 
+// Whether the parser takes a CR for a line's end or not, it mustn't pass over what follows one.
+table Ending | text: Str {
+  lf         | "\n"
+  cr_lf      | "\r\n"
+  cr         | "\r"
+  cr_space   | "\r "
+  lf_cr      | "\n\r"
+}
+
+type LineKind = header | entry | comment | indented_comment | blank
+
+test "no line is lost in silence, however the lines end" (
+  lines: List<(LineKind, Ending)>,
+  piece_size: u8,
+) {
+  var text = "contest 2024-01-01 first\n", with_lf = copy text
+  for k, (kind, ending) in lines {
+    line = match kind {
+      :header => "contest 2024-01-01 round {k}"
+      :entry => "{1 + k} s{k}"
+      :comment => "# note"
+      :indented_comment => " \t#"
+      :blank => ""
+    }
+
+    text.add("{line}{ending.text}")
+    with_lf.add("{line}\n")
+  }
+
+  found = parsed(text, 1000, 1 + Int(piece_size)) catch _ {
+    expect lines.any(line => line.1 is not :lf | :cr_lf)
+    return
+  }
+
+  expect found == parsed(with_lf)
+}
+
 test "a repeated student is found among numbers that are far apart" {
   expect first_repeated([9, 4_000_000, 7, 4_000_000, 9]) == 4_000_000
   expect first_repeated([9, 4_000_000, 7]) is none

@@ -159,9 +159,16 @@ fn Piece.add_line(
   edit lookup: Lookup,
   roster: Roster,
 ) {
-  unpadded = text[start..lookup.ends[index]].trim_end()
+  whole = text[start..lookup.ends[index]]
+  unpadded = whole.trim_end()
   line = unpadded.trim_start()
-  if line.is_empty() or line[0] == '#' { return }
+  if line.is_empty() { return }
+  if line[0] == '#' {
+    // What follows a CR may look like more lines in an editor.
+    if whole[..whole.size - 1].has('\r') { fail Mistake.bad_comment }
+    return
+  }
+
   (word, rest) = first_word(line)
   if word == "contest".bytes {
     (day, name) = first_word(rest)

@@ -18,6 +18,7 @@ pub table Mistake  | message: Str {
   bad_header       | "expected `contest YYYY-MM-DD NAME`"
   bad_entry        | "expected `PLACE STUDENT`, with a place from 1 to 4294967295"
   bad_name         | "a name has to be UTF-8, with no tabs or other control characters"
+  bad_comment      | "a comment has a CR inside it (lines end with LF or CR LF)"
   no_contest       | "an entry comes before the first `contest` line"
   repeated_contest | "an earlier contest has this name"
   repeated_student | "a student is in this contest twice"

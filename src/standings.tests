@@ -45,6 +45,11 @@ test "a mistake is reported with its line, wherever the text is split" {
     ("contest 2023-02-29 b", 4, Mistake.bad_header),
     ("contest 2024-02-29", 4, Mistake.bad_header),
     ("contest 2024-02-29 b\u{1b}[2J", 4, Mistake.bad_name),
+    ("# note\r2 bob", 4, Mistake.bad_comment),
+    ("# note\r ", 4, Mistake.bad_comment),
+    ("#\r\r", 4, Mistake.bad_comment),
+    ("\r# note", 4, Mistake.bad_comment),
+    ("# note\r\n0 bob", 5, Mistake.bad_entry),
     ("0 bob", 4, Mistake.bad_entry),
     ("-1 bob", 4, Mistake.bad_entry),
     ("4294967296 bob", 4, Mistake.bad_entry),
@@ -96,7 +101,12 @@ fn plainly_parsed(text: [u8]) -> List<Text> {
   var headers = List<Header>(), entries = List<List<Entry>>(), students = List<Text>()
   for index, padded in text.split('\n').list() {
     line = index + 1
-    if padded.trim().is_empty() or padded.trim().starts_with("#") { continue }
+    is_comment = padded.trim().starts_with("#")
+    if is_comment and padded.find('\r') is some(at) and at != padded.size - 1 {
+      fail BadLine { line, mistake: :bad_comment }
+    }
+
+    if padded.trim().is_empty() or is_comment { continue }
     (word, rest) = plain_first_word(padded.trim())
     if word == "contest".bytes {
       (day, title) = plain_first_word(rest)
@@ -155,7 +165,11 @@ fn any_line(edit rng: random.Rng) -> Text {
     ["s", "zoë K", "thirteen bytes", "a rather longer name"],
     ["a\tb", "\u{7f}", "\u{85}"],
   )
-  end = pick(edit rng, ["", "", "", "\r", " ", " \r", "\n", "\n# note"], ["\u{0}", "\r\r", "\u{b}"])
+  end = pick(
+    edit rng,
+    ["", "", "", "\r", " ", " \r", "\n", "\n# note", "\n# note\r"],
+    ["\u{0}", "\r\r", "\u{b}", "\n# note\r1 s"],
+  )
   "{pick(edit rng, ["", "", "", " "], ["-"])}{place}{gap}{name}{rng.below(150)}{end}"
 }
 

@@ -46,7 +46,7 @@ def make_inputs():
     for k, n in enumerate([1990, 1989, 1993]):
         lines = [line if random.random() > 0.03 else line.replace("coder", f"new{k}") for line in contests[n][1:]]
         save(f"added{k}", [f"contest 2026-01-0{k + 1} round {2000 + k}"] + lines)
-        runs.append(f"added\tcorrect\tledger\tadded{k}")
+        runs.append(f"added\tcorrect\tledger\tadded{k}\t--add")
     save("runs", runs + ["show\tshow\tledger"])
 
 

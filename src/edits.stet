@@ -1,24 +1,87 @@
 // Turns a command into edits of the history, and finds the ratings that they start from.
 part of ledger
 
-pub type Refusal = unknown_contest(Text) | not_an_entrant(Text)
+pub type Refusal =
+  | unknown_contest(Text)
+  | not_an_entrant(Text)
+  | would_add(contest: Text)
+  | would_drop(contest: Text, student: Text)
+
+// What a correction may do that could also be a slip in its standings.
+pub data Allowed { add: Bool, drop: Bool }
 
 // Each contest replaces the one with its name, or is added if there's none.
-pub fn Ledger.correct(edit self, take standings: Standings) -> Report {
+pub fn Ledger.correct(edit self, take standings: Standings, allowed: Allowed) -> Report {
+  edits = @correction(standings, allowed) catch Refusal(refusal) {
+    @store.check_rest()
+    fail refusal
+  }
+
+  @apply(edits)
+}
+
+fn Ledger.correction(edit self, take standings: Standings, allowed: Allowed) -> List<Edit> {
+  proposals = @proposals(standings)
+  if not allowed.add { refuse_additions(proposals) }
+  if not allowed.drop { refuse_drops(proposals, @directory) }
+
+  var edits = List<Edit>()
+  for proposal in take proposals {
+    Proposal { contest, replaced } = take proposal
+    edits.append(edits_for(contest, replaced))
+  }
+
+  edits
+}
+
+// One of a correction's contests, with the ledger's numbers for its students.
+type Proposal { contest: Contest, replaced: Replaced? }
+
+fn Ledger.proposals(edit self, take standings: Standings) -> List<Proposal> {
   Standings { contests, names } = take standings
   numbers = @enroll(names)
   history = @catalog.history[..]
   index_of = Map.of_pairs(List.filled_by(history.size, i => (history[i].name[..], i)))
   indexes = contests.map(contest => index_of.get(contest.name))
 
-  var known = @replaced(indexes.filter_map(index => index).reversed()), edits = List<Edit>()
+  var known = @replaced(indexes.filter_map(index => index).reversed()), proposals = List<Proposal>()
+  proposals.reserve_exact(contests.size)
   for k, given in take contests {
     var contest = given
     contest.renumber(numbers)
-    edits.append(edits_for(contest, if indexes[k] is none { none } else { known.pop() }))
+    proposals.push(Proposal {
+      contest,
+      replaced: if indexes[k] is none { none } else { known.pop() },
+    })
   }
 
-  @apply(edits)
+  proposals
+}
+
+fn refuse_additions(proposals: [Proposal]) {
+  first = first_by_name(proposals, proposals.map(proposal => proposal.replaced is none)) else return
+  fail Refusal.would_add(proposals[first].contest.name)
+}
+
+fn refuse_drops(proposals: [Proposal], students: Directory) {
+  drops = parallel.map(proposals, proposal => not proposal.omitted().is_empty())
+  first = first_by_name(proposals, drops) else return
+  names = students.names_of(proposals[first].omitted().sorted())
+  fail Refusal.would_drop(proposals[first].contest.name, names.name(names.order()[0]).utf8_lossy())
+}
+
+// Of the proposals that are at fault, the index of the one whose name sorts first.
+fn first_by_name(proposals: [Proposal], is_at_fault: [Bool]) -> Int? {
+  at_fault = List.filled_by(proposals.size, k => k).filter(k => is_at_fault[k])
+  at_fault.min_by(k => proposals[k].contest.name[..])
+}
+
+// The saved contest's entrants who aren't in the new one.
+fn Proposal.omitted(self) -> List<Student> {
+  known = @replaced else return []
+  if known.contest.students == @contest.students { return [] }
+  listed = Set.of(@contest.students)
+  known.contest.students.filter(student => not listed.has(student))
 }
 
 // Removes the students from a contest.

@@ -30,9 +30,11 @@ fn saved(contests: [PlainContest]) -> Expected {
   Expected { contests, replayed }
 }
 
+const anything = Allowed { add: true, drop: true }
+
 fn corrected(corrections: [PlainContest]) -> Report {
   var ledger = Ledger.open_to_change("L")
-  found = ledger.correct(standings_of(corrections))
+  found = ledger.correct(standings_of(corrections), anything)
   ledger.save("L")
   found
 }
@@ -167,7 +169,7 @@ fn cost_among(bystander_count: Size, fates: Fates) -> Int {
   corrections = List.filled_by(duel_count, number => with_fate(number, fates[number % fates.size]))
   standings = standings_of(corrections)
   var ledger = Ledger.open_to_change("L")
-  sim.bytes_allocated(() => { _ = ledger.correct(standings) })
+  sim.bytes_allocated(() => { _ = ledger.correct(standings, anything) })
 }
 
 // Whatever is allocated has to be filled, so this stands for time, and it's the same on every run.

@@ -3,7 +3,7 @@ import cli
 import cores
 import io
 import system
-import ./ledger { Ledger, Refusal, Report }
+import ./ledger { Allowed, Ledger, Refusal, Report }
 import ./standings { BadLine, Standings }
 import ./store { Unreadable }
 
@@ -18,11 +18,16 @@ type Command =
   // remove entries, and list the changes
   | disqualify(ledger: cli.File, contest: Text, students: Names)
   // replace or add contests, and list the changes
-  | correct(ledger: cli.File, standings: cli.FileOrDash)
+  | correct(ledger: cli.File, standings: cli.FileOrDash, Correct)
   | show(ledger: cli.File)  // list a ledger's ratings
 
 data Rate {
   save: cli.File?,  // also write a new ledger, for later corrections
+}
+
+data Correct {
+  add: Bool,   // allow contests that the ledger lacks
+  drop: Bool,  // allow standings that omit a contest's entrants
 }
 
 type Names = List<Text> where it.size > 0
@@ -30,6 +35,7 @@ type Jobs = Int where it >= 1
 
 Options is cli.Cli { jobs as "-j --jobs N", command as "COMMAND" }
 Rate is cli.Cli { save as "--save LEDGER" }
+Correct is cli.Cli
 
 // A ledger was saved, and then the output couldn't be written.
 data ListLost { cause: io.Error }
@@ -40,8 +46,7 @@ fn main() -> u8 {
   run(options.command) catch failure {
     return match failure {
       BadLine(bad) => report_error(1, "{bad}")
-      Refusal(:unknown_contest(name)) => report_error(1, "no contest has this name: {name}")
-      Refusal(:not_an_entrant(name)) => report_error(1, "that contest has no entry for {name}")
+      Refusal(refusal) => report_error(1, message_for(refusal))
       Unreadable(why) => report_error(3, why.message)
       ListLost(lost) => report_error(4, "the ledger is saved, but the list was lost: {lost.cause}")
       io.Error(e) => report_error(3, e.unquoted())
@@ -51,15 +56,25 @@ fn main() -> u8 {
   0
 }
 
+fn message_for(refusal: Refusal) -> Text {
+  match refusal {
+    :unknown_contest(contest) => "no contest has this name: {contest}"
+    :not_an_entrant(student) => "that contest has no entry for {student}"
+    :would_add(contest) => "no contest has this name: {contest} (--add adds it)"
+    :would_drop(contest, student) => "{contest} would lose {student} (--drop allows it)"
+  }
+}
+
 fn run(command: Command) {
   match command {
     :rate(file, options) => rate(file.path(), options.save?.path())
     :disqualify(file, contest, students) => {
       change_ledger(file.path(), (edit ledger) => ledger.disqualify(contest, students))
     }
-    :correct(file, source) => {
+    :correct(file, source, options) => {
       corrections = read_standings(source.path())
-      change_ledger(file.path(), (edit ledger) => ledger.correct(corrections))
+      allowed = Allowed { add: options.add, drop: options.drop }
+      change_ledger(file.path(), (edit ledger) => ledger.correct(corrections, allowed))
     }
     :show(file) => print(ledger.list(file.path()))
   }

@@ -4,7 +4,7 @@ import server/scenarios {
   CommandResult, check_all_or_nothing, check_concurrent, start_command, read_file_bytes,
   run_command, write_file,
 }
-import ./model { Few, PlainContest, Sketches }
+import ./model { Few, PlainContest, PlainLedger, PlainOptions, Refused, Sketches }
 
 const club: [u8] = embed "../examples/club.txt"
 
@@ -146,6 +146,55 @@ test "a ledger of the first release is shown and corrected as a new one is" with
   })
 }
 
+// Runs a command on the ledger L, makes the same change to the plain one, and compares all that
+// comes of it.
+fn check_command(
+  edit plain: PlainLedger,
+  command: Str,
+  input: Str,
+  change: fn(edit PlainLedger) fails Refused,
+) {
+  (file, before) = (read_file_bytes("L"), model.replayed(plain.contests))
+  result = run_command(command, input)
+  change(edit plain) catch refused {
+    expect result == failure(1, refused.message)
+    expect read_file_bytes("L") == file
+    return
+  }
+
+  after = model.replayed(plain.contests)
+  expect result == CommandResult {
+    stdout: model.changes_text(before, after),
+    stderr: "recomputed {model.affected_count(before, after)} of {plain.contests.size} contests\n",
+  }
+
+  expect run_command("show L") == CommandResult { stdout: after.ratings_text() }
+}
+
+fn check_correct(edit plain: PlainLedger, file: [PlainContest], options: PlainOptions) {
+  var command = "correct L -"
+  if options.add { command.add(" --add") }
+  if options.drop { command.add(" --drop") }
+  check_command(
+    edit plain,
+    command,
+    model.standings_text(file),
+    (edit it) => it.correct(file, options),
+  )
+}
+
+fn check_disqualify(edit plain: PlainLedger, contest: Str, students: [Text]) {
+  command = "disqualify L {contest} {students.map(student => "'{student}'").join(" ")}"
+  check_command(edit plain, command, "", (edit it) => it.disqualify(contest, students))
+}
+
+fn saved(contests: [PlainContest]) -> PlainLedger {
+  expect run_command("rate - --save L", input: model.standings_text(contests)).exit_code == 0
+  PlainLedger { contests }
+}
+
+const anything = PlainOptions { add: true, drop: true }
+
 type Correction = correct(Sketches) | disqualify(contest: Few, Few, Few)
 type Corrections = List<Correction> where it.size <= 4
 
@@ -155,36 +204,71 @@ test "a saved ledger follows a plain replay through corrections" (
 ) with scenarios {
   set_time_limit(120s)
   with_tool(() => {
-    var plain = model.contests_of(start)
-    expect run_command("rate - --save L", input: model.standings_text(plain)).exit_code == 0
+    var plain = saved(model.contests_of(start))
     for correction in corrections {
-      var wanted = List<PlainContest>(), result = CommandResult {}
       match correction {
-        :correct(sketches) => {
-          contests = model.contests_of(sketches)
-          wanted = model.corrected(plain, contests)
-          result = run_command("correct L -", input: model.standings_text(contests))
-        }
+        :correct(sketches) => check_correct(edit plain, model.contests_of(sketches), anything)
         :disqualify(which, one, other) => {
-          entered = plain.filter(contest => not contest.lines.is_empty())
+          entered = plain.contests.filter(contest => not contest.lines.is_empty())
           if entered.is_empty() { continue }
           contest = entered[which % entered.size]
           names = [one, other].map(n => copy contest.lines[n % contest.lines.size].1)
-          lines = contest.lines.filter(line => not names.has(line.1))
-          wanted = model.corrected(plain, [PlainContest { ..contest, lines }])
-          result = run_command("disqualify L {contest.name} '{names[0]}' '{names[1]}'")
+          check_disqualify(edit plain, contest.name, names)
         }
       }
-
-      (before, after) = (model.replayed(plain), model.replayed(wanted))
-      expect result == CommandResult {
-        stdout: model.changes_text(before, after),
-        stderr: "recomputed {model.affected_count(before, after)} of {wanted.size} contests\n",
-      }
-
-      expect run_command("show L") == CommandResult { stdout: after.ratings_text() }
-      plain = wanted
     }
+  })
+}
+
+test "a correction is refused just when the plain version refuses it, and for the same reason" (
+  start: Sketches,
+  file: Sketches,
+  add: Bool,
+  drop: Bool,
+) with scenarios {
+  with_tool(() => {
+    var plain = saved(model.contests_of(start))
+    check_correct(edit plain, model.contests_of(file), PlainOptions { add, drop })
+  })
+}
+
+test "adding a contest takes --add, and dropping an entrant takes --drop" with scenarios {
+  with_ledger(() => {
+    before = read_file_bytes("L")
+    (misspelled, cut_off) =
+      ("contest 2026-09-12 Senoirs 1\n", "contest 2026-11-14 Final\n1 ada\n2 farah\n")
+    expect run_command("correct L -", input: cut_off + misspelled)
+      == failure(1, "no contest has this name: Senoirs 1 (--add adds it)")
+    expect run_command("correct L - --add", input: cut_off + misspelled)
+      == failure(1, "Final would lose chen (--drop allows it)")
+    expect run_command("correct L -", input: "contest 2026-11-15 Final\n")
+      == failure(1, "Final would lose ada (--drop allows it)")
+    expect run_command("correct L -", input: cut_off + misspelled + "1 a\n2 a\n")
+      == failure(1, "line 4: a student is in this contest twice: a")
+    expect read_file_bytes("L") == before
+
+    expect run_command("correct L - --add --drop", input: cut_off + misspelled).stderr
+      == "recomputed 2 of 6 contests\n"
+    expect run_command("correct L club").exit_code == 0
+    expect run_command("show L").stdout == club_ratings
+  })
+}
+
+test "a refusal names the first student by bytes, even one whom a correction added" with scenarios {
+  with_ledger(() => {
+    final = "contest 2026-11-14 Final\n1 ada\n2 farah\n3 chen\n"
+    expect run_command("correct L -", input: "{final}4 dara\n5 élan\n6 Zed\n").exit_code == 0
+    expect run_command("correct L -", input: final)
+      == failure(1, "Final would lose Zed (--drop allows it)")
+  })
+}
+
+test "a refusal leaves alone a ledger that's due to be written afresh" with scenarios {
+  with_worn_ledger(each(false, true), () => {
+    before = read_file_bytes("L")
+    name = each("Final", "Finale")
+    expect run_command("correct L -", input: "contest 2026-11-14 {name}\n1 zed\n").exit_code == 1
+    expect read_file_bytes("L") == before
   })
 }
 
@@ -216,7 +300,7 @@ fn with_worn_ledger(is_first_release: Bool, scene: fn()) {
       size = ledger_size()
       while ledger_size() <= size * 3 / 2 {
         expect run_command(
-          "correct L -",
+          "correct L - --add",
           input: "contest 2026-01-01 Early {ledger_size()}\n1 ada\n2 x",
         ).exit_code == 0
       }
@@ -310,8 +394,10 @@ test "a corrected ledger that's damaged is refused by every command" (position: 
     var file = read_file_bytes("L") else panic("it was saved")
     file[15 + Int(position) % (file.size - 15)] ^= max(flipped, 1)
     write_file("L", file)
+    write_file("slip", "contest 2026-11-14 Finale\n")
     for command in [
       "show L",
+      "correct L slip",
       "correct L fix",
       "disqualify L Final dara",
       "disqualify L Final zed",

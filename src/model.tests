@@ -116,6 +116,47 @@ pub fn corrected(contests: [PlainContest], corrections: [PlainContest]) -> List<
   contests.filter(known => not corrections.any(other => other.name == known.name)) + corrections
 }
 
+pub data PlainLedger { contests: List<PlainContest> }
+pub data PlainOptions { add: Bool, drop: Bool }
+pub data Refused { message: Text }
+
+pub fn PlainLedger.correct(edit self, file: [PlainContest], options: PlainOptions) {
+  by_name = file.sorted_by(contest => copy contest.name.bytes)
+  for contest in by_name {
+    if not options.add and not @contests.any(known => known.name == contest.name) {
+      fail Refused { message: "no contest has this name: {contest.name} (--add adds it)" }
+    }
+  }
+
+  for contest in by_name {
+    for student in @entrants_of(contest.name) {
+      if not options.drop and not contest.lines.any(line => line.1 == student) {
+        fail Refused { message: "{contest.name} would lose {student} (--drop allows it)" }
+      }
+    }
+  }
+
+  @contests = corrected(@contests, file)
+}
+
+pub fn PlainLedger.disqualify(edit self, name: Str, removed: [Text]) {
+  edit contest = @contests.first_where(known => known.name == name)
+    else fail Refused { message: "no contest has this name: {name}" }
+  for student in removed {
+    if not contest.lines.any(line => line.1 == student) {
+      fail Refused { message: "that contest has no entry for {student}" }
+    }
+  }
+
+  contest.lines.retain(line => not removed.has(line.1))
+}
+
+// They're in the order of their names.
+fn PlainLedger.entrants_of(self, name: Str) -> List<Text> {
+  contest = @contests.first_where(known => known.name == name) else return []
+  contest.lines.map(line => copy line.1).sorted_by(student => copy student.bytes)
+}
+
 // How many contests have new standings, or an entrant with a new incoming rating.
 pub fn affected_count(before: Replayed, after: Replayed) -> Int {
   after.inputs.count((name, inputs) => not (before.inputs.get(name) is some(was) and was == inputs))

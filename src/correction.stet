@@ -6,8 +6,13 @@ part of ledger
 // About how much of the history is read at a time.
 const batch_bytes = 1 << 20
 
-// The list of changed ratings, and how many contests had to be computed.
-pub data Report { changes: List<u8>, computed: Int, contest_count: Int }
+// The list of changed ratings, how many contests had to be computed, and the entries left out.
+pub data Report {
+  changes: List<u8>,
+  computed: Int,
+  contest_count: Int,
+  kept_out: List<KeptOut> = [],
+}
 
 // Where a walk through the steps has got to.
 type Walk {

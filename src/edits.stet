@@ -12,15 +12,20 @@ pub data Allowed { add: Bool, drop: Bool }
 
 // Each contest replaces the one with its name, or is added if there's none.
 pub fn Ledger.correct(edit self, take standings: Standings, allowed: Allowed) -> Report {
-  edits = @correction(standings, allowed) catch Refusal(refusal) {
+  (edits, kept_out) = @correction(standings, allowed) catch Refusal(refusal) {
     @store.check_rest()
     fail refusal
   }
 
-  @apply(edits)
+  Report { ..@apply(edits), kept_out }
 }
 
-fn Ledger.correction(edit self, take standings: Standings, allowed: Allowed) -> List<Edit> {
+fn Ledger.correction(
+  edit self,
+  take standings: Standings,
+  allowed: Allowed,
+) -> (List<Edit>, List<KeptOut>) {
+  kept_out = @catalog.disqualifications.keep_out(edit standings)
   proposals = @proposals(standings)
   if not allowed.add { refuse_additions(proposals) }
   if not allowed.drop { refuse_drops(proposals, @directory) }
@@ -31,7 +36,7 @@ fn Ledger.correction(edit self, take standings: Standings, allowed: Allowed) -> 
     edits.append(edits_for(contest, replaced))
   }
 
-  edits
+  (edits, kept_out)
 }
 
 // One of a correction's contests, with the ledger's numbers for its students.
@@ -84,7 +89,7 @@ fn Proposal.omitted(self) -> List<Student> {
   known.contest.students.filter(student => not listed.has(student))
 }
 
-// Removes the students from a contest.
+// Removes the students from a contest, and keeps them out of it from now on.
 pub fn Ledger.disqualify(edit self, contest_name: Str, student_names: [Text]) -> Report {
   edits = @disqualification(contest_name, student_names) catch Refusal(refusal) {
     @store.check_rest()
@@ -106,6 +111,7 @@ fn Ledger.disqualification(edit self, contest_name: Str, student_names: [Text]) 
     removed.push(student)
   }
 
+  for name in names { @catalog.disqualifications.add(contest_name, name) }
   edits_for(replaced.contest.without(removed), replaced)
 }
 

@@ -45,5 +45,5 @@ fn Contents.into_image(take self) -> List<u8> {
   records =
     parallel.map(@history, packed => packed.unpack(names.size()) else fail Unreadable.damaged)
   _ = take self
-  image_of(records, names)
+  image_of(records, names, Disqualifications.new())
 }

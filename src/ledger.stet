@@ -7,6 +7,7 @@ import parallel
 import time { Date }
 import ./contest { Contest }
 import ./directory { Directory, page_size }
+import ./disqualifications { Disqualifications, KeptOut }
 import ./field { Rating }
 import ./latest { Latest, Standing }
 import ./marks { Marks }
@@ -26,6 +27,7 @@ data Catalog {
   history: List<Slot> = [],  // in date order
   student_count: Size = 0,
   name_pages: List<Part> = [],
+  disqualifications: Disqualifications = Disqualifications.new(),
 
   // The students who were there when the ledger was written whole, and their ratings at that time.
   first_count: Size = 0,
@@ -79,7 +81,8 @@ pub fn Ledger.open_to_change(path: Path) -> Ledger {
   if not ledger.store.is_worn() { return ledger }
   records = ledger.records(List.filled_by(ledger.catalog.history.size, index => index))
   ledger.store.check_rest()
-  image = image_of(records, ledger.directory.names_of(directory.everyone(ledger.directory.size)))
+  names = ledger.directory.names_of(directory.everyone(ledger.directory.size))
+  image = image_of(records, names, ledger.catalog.disqualifications)
   Ledger.replacing((take ledger.store).into_source(), image)
 }
 

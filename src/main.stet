@@ -98,6 +98,12 @@ fn change_ledger<E>(path: Path, change: fn(edit Ledger) -> Report fails E) {
   var ledger = Ledger.open_to_change(path)
   report = change(edit ledger)
   ledger.save(path)
+
+  // These come first, so that they aren't lost with the list.
+  for entry in report.kept_out {
+    Log.line(system.unquoted_line("kept out of {entry.contest}: {entry.student}"))
+  }
+
   io.write_stdout(report.changes) catch cause { fail ListLost { cause } }
   Log.line("recomputed {report.computed} of {report.contest_count} contests")
 }

@@ -4,7 +4,7 @@ import server/scenarios {
   CommandResult, check_all_or_nothing, check_concurrent, start_command, read_file_bytes,
   run_command, write_file,
 }
-import ./model { Few, PlainContest, PlainLedger, PlainOptions, Refused, Sketches }
+import ./model { Few, PlainContest, PlainLedger, PlainOptions, Refused, Sketch, Sketches }
 
 const club: [u8] = embed "../examples/club.txt"
 
@@ -147,25 +147,26 @@ test "a ledger of the first release is shown and corrected as a new one is" with
 }
 
 // Runs a command on the ledger L, makes the same change to the plain one, and compares all that
-// comes of it.
+// comes of it. The change returns what's expected before the count.
 fn check_command(
   edit plain: PlainLedger,
   command: Str,
   input: Str,
-  change: fn(edit PlainLedger) fails Refused,
+  change: fn(edit PlainLedger) -> Text fails Refused,
 ) {
   (file, before) = (read_file_bytes("L"), model.replayed(plain.contests))
   result = run_command(command, input)
-  change(edit plain) catch refused {
+  notices = change(edit plain) catch refused {
     expect result == failure(1, refused.message)
     expect read_file_bytes("L") == file
     return
   }
 
   after = model.replayed(plain.contests)
+  count = model.affected_count(before, after)
   expect result == CommandResult {
     stdout: model.changes_text(before, after),
-    stderr: "recomputed {model.affected_count(before, after)} of {plain.contests.size} contests\n",
+    stderr: "{notices}recomputed {count} of {plain.contests.size} contests\n",
   }
 
   expect run_command("show L") == CommandResult { stdout: after.ratings_text() }
@@ -185,7 +186,10 @@ fn check_correct(edit plain: PlainLedger, file: [PlainContest], options: PlainOp
 
 fn check_disqualify(edit plain: PlainLedger, contest: Str, students: [Text]) {
   command = "disqualify L {contest} {students.map(student => "'{student}'").join(" ")}"
-  check_command(edit plain, command, "", (edit it) => it.disqualify(contest, students))
+  check_command(edit plain, command, "", (edit it) => {
+    it.disqualify(contest, students)
+    ""
+  })
 }
 
 fn saved(contests: [PlainContest]) -> PlainLedger {
@@ -232,6 +236,105 @@ test "a correction is refused just when the plain version refuses it, and for th
   })
 }
 
+// Two contests and three students, so that a step often meets an earlier one's entry. A ledger this
+// small is written afresh every few corrections.
+type Round = c1 | c2
+type Rival = Int where 1 <= it <= 3
+data Listing { round: Round, day: Rival, omitted: List<Rival> where it.size <= 3 }
+type Listings = List<Listing> where 1 <= it.size <= 2
+type Ruling = disqualify(Round, Rival) | correct(Listings, drop: Bool)
+type Rulings = List<Ruling> where 4 <= it.size <= 10
+
+fn listed(listings: [Listing]) -> List<PlainContest> {
+  model.contests_of(listings.map(listing => {
+    rivals: List<Few> = [1, 2, 3]
+    lines = rivals.filter(n => listing.omitted.all(other => other != n))
+    Sketch {
+      name: 1 + Int(listing.round),
+      day: listing.day,
+      lines: lines.map(n => (Few(1 + (n + listing.day) % 3), n)),
+    }
+  }))
+}
+
+test "disqualifications last as they do in the plain version" (rulings: Rulings) with scenarios {
+  set_time_limit(120s)
+  both = listed(Round.all.map(round => Listing { round, day: 2, omitted: [] }).reversed())
+  with_tool(() => {
+    var plain = saved(both)
+    for ruling in rulings {
+      match ruling {
+        :disqualify(round, rival) =>
+          check_disqualify(edit plain, round.name, [model.student_name(rival)])
+        :correct(listings, drop) =>
+          check_correct(edit plain, listed(listings), PlainOptions { add: false, drop })
+      }
+    }
+
+    // This shows all that the ledger remembers.
+    check_correct(edit plain, both, PlainOptions { add: false, drop: false })
+  })
+}
+
+const mallory_kept_out = CommandResult {
+  stderr: "kept out of Seniors 1: mallory\nrecomputed 0 of 5 contests\n",
+}
+
+test "a disqualification outlasts a new date, a voiding and a rewrite" with scenarios {
+  with_ledger(() => {
+    _ = run_command("disqualify L 'Seniors 1' mallory")
+    expect run_command("correct L club") == mallory_kept_out
+    between = each("contest 2026-12-01 Seniors 1\n1 ada\n", "contest 2026-09-12 Seniors 1\n")
+    expect run_command("correct L - --drop", input: between).exit_code == 0
+
+    // Only a rewrite makes the file smaller.
+    var size = 0
+    while ledger_size() > size {
+      size = ledger_size()
+      expect run_command(
+        "correct L -",
+        input: "contest 2026-10-10 Juniors 2\n1 dara\n2 farah\n3 emil\n",
+      ).exit_code == 0
+      expect run_command(
+        "correct L -",
+        input: "contest 2026-10-10 Juniors 2\n1 emil\n2 farah\n3 dara\n",
+      ).exit_code == 0
+    }
+
+    expect run_command("correct L club").stderr.starts_with("kept out of Seniors 1: mallory\n")
+    expect not run_command("show L").stdout.contains("mallory")
+  })
+}
+
+test "an entry that's kept out is named in full, even if the list is lost" with scenarios {
+  name = "m".repeat(2000)
+  with_tool(() => {
+    write_file("fix", "contest 2024-01-06 a \"duel\"\n1 {name}\n2 ann\n3 bob\n")
+    _ = run_command("rate - --save L", input: "contest 2024-01-06 a \"duel\"\n1 {name}\n")
+    _ = run_command("disqualify L 'a \"duel\"' {name}")
+    process = start_command("correct L fix")
+    process.close_output()
+    expect process.wait_for_exit(1m) == 4
+    expect process.stderr()
+      .starts_with("kept out of a \"duel\": {name}\nratings: the ledger is saved")
+  })
+}
+
+// The second release saved this, from the example, and then disqualified mallory.
+const second_club_ledger: [u8] = embed "../examples/club-v2.ledger"
+
+test "a ledger of the second release opens, and remembers only new disqualifications"
+    with scenarios {
+  with_tool(() => {
+    write_file("L", second_club_ledger)
+    expect run_command("show L").stdout.starts_with("ada\t1603\n")
+    expect run_command("correct L club").stderr == "recomputed 3 of 5 contests\n"
+    expect run_command("show L").stdout == club_ratings
+    _ = run_command("disqualify L 'Seniors 1' mallory")
+    expect run_command("correct L club") == mallory_kept_out
+  })
+}
+
 test "adding a contest takes --add, and dropping an entrant takes --drop" with scenarios {
   with_ledger(() => {
     before = read_file_bytes("L")
@@ -275,6 +378,7 @@ test "a refusal leaves alone a ledger that's due to be written afresh" with scen
 table Concurrent | arguments: Str {
   disqualify     | "disqualify L 'Seniors 1' mallory"
   correct        | "correct L fix"
+  rejudge        | "correct L club"
   show           | "show L"
 }
 

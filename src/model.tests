@@ -116,11 +116,14 @@ pub fn corrected(contests: [PlainContest], corrections: [PlainContest]) -> List<
   contests.filter(known => not corrections.any(other => other.name == known.name)) + corrections
 }
 
-pub data PlainLedger { contests: List<PlainContest> }
+// A disqualification is a contest's name and a student.
+pub data PlainLedger { contests: List<PlainContest>, disqualified: List<(Text, Text)> = [] }
+
 pub data PlainOptions { add: Bool, drop: Bool }
 pub data Refused { message: Text }
 
-pub fn PlainLedger.correct(edit self, file: [PlainContest], options: PlainOptions) {
+// Returns the lines about the entries that were kept out.
+pub fn PlainLedger.correct(edit self, file: [PlainContest], options: PlainOptions) -> Text {
   by_name = file.sorted_by(contest => copy contest.name.bytes)
   for contest in by_name {
     if not options.add and not @contests.any(known => known.name == contest.name) {
@@ -129,14 +132,29 @@ pub fn PlainLedger.correct(edit self, file: [PlainContest], options: PlainOption
   }
 
   for contest in by_name {
-    for student in @entrants_of(contest.name) {
+    saved = @contests.first_where(known => known.name == contest.name) else continue
+    for student in entrants_of(saved) {
       if not options.drop and not contest.lines.any(line => line.1 == student) {
         fail Refused { message: "{contest.name} would lose {student} (--drop allows it)" }
       }
     }
   }
 
+  var kept_out = ""
+  for contest in by_name {
+    for student in entrants_of(contest) {
+      if @disqualified.has((contest.name, student)) {
+        kept_out.add("kept out of {contest.name}: {student}\n")
+      }
+    }
+  }
+
   @contests = corrected(@contests, file)
+  for edit contest in @contests {
+    contest.lines.retain(line => not @disqualified.has((contest.name, line.1)))
+  }
+
+  kept_out
 }
 
 pub fn PlainLedger.disqualify(edit self, name: Str, removed: [Text]) {
@@ -149,11 +167,11 @@ pub fn PlainLedger.disqualify(edit self, name: Str, removed: [Text]) {
   }
 
   contest.lines.retain(line => not removed.has(line.1))
+  for student in removed { @disqualified.push((name, student)) }
 }
 
 // They're in the order of their names.
-fn PlainLedger.entrants_of(self, name: Str) -> List<Text> {
-  contest = @contests.first_where(known => known.name == name) else return []
+fn entrants_of(contest: PlainContest) -> List<Text> {
   contest.lines.map(line => copy line.1).sorted_by(student => copy student.bytes)
 }
 

@@ -26,7 +26,11 @@ pub fn rate_and_save(take standings: Standings, path: Path) -> List<List<u8>> {
 }
 
 // A ledger of these records, which are in date order.
-fn image_of(take records: List<Record>, take names: Names) -> List<u8> {
+fn image_of(
+  take records: List<Record>,
+  take names: Names,
+  take disqualifications: Disqualifications,
+) -> List<u8> {
   var contests = List<Contest>(), known = List<Outcome?>()
   for record in take records {
     Record { contest, outcome } = take record
@@ -34,7 +38,7 @@ fn image_of(take records: List<Record>, take names: Names) -> List<u8> {
     known.push(outcome)
   }
 
-  var writer = Writer.new(contests, known, names)
+  var writer = Writer.new(contests, known, names, disqualifications)
   store.build_image(edit writer, Writer.step)
 }
 
@@ -47,6 +51,7 @@ type Writer {
   numbers: List<Student>,
   contest_counts: List<u32>,
   slots: List<Slot>,  // in date order
+  disqualifications: Disqualifications,
   name_pages: List<Part>? = none,
   rated: List<Rated> = [],  // the contests that the next step packs
 }
@@ -55,13 +60,14 @@ fn Writer.of(take standings: Standings) -> Writer {
   Standings { contests, names } = take standings
   var sorted = contests
   sorted.sort_by(contest => order(contest.date, contest.name))
-  Writer.new(sorted, [], names)
+  Writer.new(sorted, [], names, Disqualifications.new())
 }
 
 fn Writer.new(
   take contests: List<Contest>,
   take known: List<Outcome?>,
   take names: Names,
+  take disqualifications: Disqualifications,
 ) -> Writer {
   size = names.size()
   slots =
@@ -86,6 +92,7 @@ fn Writer.new(
     numbers,
     contest_counts,
     slots,
+    disqualifications,
   }
 }
 
@@ -119,6 +126,7 @@ fn Writer.step(edit self, edit draft: Draft) -> Bool {
     history: @slots.take(),
     student_count: @order.size,
     name_pages: @name_pages else [],
+    disqualifications: @disqualifications,
     first_count: @order.size,
     rating_pages: add_all(edit draft, rating_pages),
   }

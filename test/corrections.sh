@@ -47,12 +47,17 @@ for pid in $pids; do wait "$pid"; done
 without_winners 3 9 50 120 $last | "$PROGRAM" rate - --jobs 1 > expected
 "$PROGRAM" show ledger | cmp expected -
 
-# The first standings put everything back, and then have nothing left to change.
-"$PROGRAM" correct ledger standings > listed
-changes expected original | cmp listed -
+# The first standings pardon nobody, and so have nothing to change.
 "$PROGRAM" correct ledger standings > listed 2> summary
 test ! -s listed
-test "$(cat summary)" = "recomputed 0 of $contests contests"
+{
+  for round in 120 $last 3 50 9; do echo "kept out of round $round: $(winner_of $round)"; done
+  echo "recomputed 0 of $contests contests"
+} | cmp summary -
+
+without_winners 3 9 50 120 $last > fixed
+mv fixed standings
+cp expected original
 
 # Prints one round of the standings, or with a second argument the others.
 round() { awk -v n="$1" -v others="${2:-}" '$1 == "contest" { found = $4 == n } found != (others != "")' standings; }

@@ -63,6 +63,7 @@ def correction(contest):
     kind = rng.choice(["disqualify", "disqualify", "nudge", "nudge", "join", "move"])
     if kind == "disqualify" and len(lines) > 2:
         del lines[at]
+        disqualified.add((name, student))
         return (day, name, tuple(lines)), ["disqualify", "ledger", name, student]
     if kind == "move":
         day = rng.randint(1, 28)
@@ -71,22 +72,28 @@ def correction(contest):
         lines = [line for line in lines if line[1] != joiner] + [(place, joiner)]
     else:
         lines[at] = (max(1, lines[at - 1][0] + rng.randint(-1, 1)), student)
+    lines = [line for line in lines if (name, line[1]) not in disqualified]
     return (day, name, tuple(sorted(lines))), ["correct", "ledger", "-"]
 
 
+disqualified = set()
 history = sorted(drawn_contest(number, size) for number, size in enumerate(SIZES))
 run("rate", "-", "--save", "ledger", text=text_of(history))
 old_inputs, old_ratings, partial_count = inputs(history), ratings(history), 0
 for step in range(int(os.environ.get("STEPS", 25))):
     contest, command = correction(history.pop(rng.randrange(len(history))))
     history = sorted(history + [contest])
-    done = run(*command, text=text_of([contest]))
+
+    # The file lists the contest's disqualified students as its winners.
+    cheats = sorted(s for name, s in disqualified if name == contest[1] and command[0] == "correct")
+    done = run(*command, text=text_of([contest]) + "".join(f"1 {s}\n" for s in reversed(cheats)))
+    kept_out = "".join(f"kept out of {contest[1]}: {s}\n" for s in cheats)
 
     new_inputs, new_ratings = inputs(history), ratings(history)
     count = sum(new_inputs[name] != old_inputs[name] for name in new_inputs)
     rows = [(s, old_ratings.get(s, "unrated"), new_ratings.get(s, "unrated")) for s in {*old_ratings, *new_ratings}]
     assert done.stdout == "".join("\t".join(row) + "\n" for row in sorted(rows) if row[1] != row[2]), (step, command)
-    assert done.stderr == f"recomputed {count} of {len(history)} contests\n", (step, command, count, done.stderr)
+    assert done.stderr == f"{kept_out}recomputed {count} of {len(history)} contests\n", (step, command, count, done.stderr)
     assert run("show", "ledger").stdout == listing(tuple(history)), (step, command)
     partial_count += 1 < count < len(history) - history.index(contest)
     old_inputs, old_ratings = new_inputs, new_ratings

@@ -18,6 +18,29 @@ pub fn Disqualifications.add(edit self, contest: Str, student: [u8]) {
   @by_contest.get_or_insert(contest, Set()).add(student)
 }
 
+// Lifts these students' disqualifications from each contest where the standings list them. Returns
+// the students for whom it lifted none.
+pub fn Disqualifications.lift(edit self, standings: Standings, students: [Text]) -> List<Text> {
+  if students.is_empty() { return [] }
+  wanted = Set.of(students.map(student => copy student.bytes))
+  var lifted = Set<List<u8>>()
+  for contest in standings.contests {
+    for student in @among(contest, standings.names) {
+      name = standings.names.name(student)
+      if wanted.has(name) {
+        @remove(contest.name, name)
+        lifted.add(name)
+      }
+    }
+  }
+
+  students.filter(student => not lifted.has(student.bytes))
+}
+
+fn Disqualifications.remove(edit self, contest: Str, student: [u8]) {
+  if edit @by_contest.get(contest) is some(disqualified) { disqualified.swap_remove(student) }
+}
+
 // Takes the disqualified entries out of the standings, and returns them by contest and student.
 pub fn Disqualifications.keep_out(self, edit standings: Standings) -> List<KeptOut> {
   var kept_out = List<KeptOut>()

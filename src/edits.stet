@@ -6,9 +6,10 @@ pub type Refusal =
   | not_an_entrant(Text)
   | would_add(contest: Text)
   | would_drop(contest: Text, student: Text)
+  | nothing_to_reinstate(student: Text)
 
-// What a correction may do that could also be a slip in its standings.
-pub data Allowed { add: Bool, drop: Bool }
+// What a correction may do only if the judge says so.
+pub data Allowed { add: Bool, drop: Bool, reinstate: List<Text> = [] }
 
 // Each contest replaces the one with its name, or is added if there's none.
 pub fn Ledger.correct(edit self, take standings: Standings, allowed: Allowed) -> Report {
@@ -25,10 +26,12 @@ fn Ledger.correction(
   take standings: Standings,
   allowed: Allowed,
 ) -> (List<Edit>, List<KeptOut>) {
+  not_lifted = @catalog.disqualifications.lift(standings, allowed.reinstate)
   kept_out = @catalog.disqualifications.keep_out(edit standings)
   proposals = @proposals(standings)
   if not allowed.add { refuse_additions(proposals) }
   if not allowed.drop { refuse_drops(proposals, @directory) }
+  if not_lifted.min() is some(student) { fail Refusal.nothing_to_reinstate(student) }
 
   var edits = List<Edit>()
   for proposal in take proposals {
@@ -89,7 +92,7 @@ fn Proposal.omitted(self) -> List<Student> {
   known.contest.students.filter(student => not listed.has(student))
 }
 
-// Removes the students from a contest, and keeps them out of it from now on.
+// Removes the students from a contest, and keeps them out of it until they're reinstated.
 pub fn Ledger.disqualify(edit self, contest_name: Str, student_names: [Text]) -> Report {
   edits = @disqualification(contest_name, student_names) catch Refusal(refusal) {
     @store.check_rest()

@@ -26,8 +26,9 @@ data Rate {
 }
 
 data Correct {
-  add: Bool,   // allow contests that the ledger lacks
-  drop: Bool,  // allow standings that omit a contest's entrants
+  add: Bool,              // allow contests that the ledger lacks
+  drop: Bool,             // allow standings that omit a contest's entrants
+  reinstate: List<Text>,  // lift a student's disqualifications where the standings list them
 }
 
 type Names = List<Text> where it.size > 0
@@ -35,7 +36,7 @@ type Jobs = Int where it >= 1
 
 Options is cli.Cli { jobs as "-j --jobs N", command as "COMMAND" }
 Rate is cli.Cli { save as "--save LEDGER" }
-Correct is cli.Cli
+Correct is cli.Cli { reinstate as "--reinstate STUDENT" }
 
 // A ledger was saved, and then the output couldn't be written.
 data ListLost { cause: io.Error }
@@ -62,6 +63,7 @@ fn message_for(refusal: Refusal) -> Text {
     :not_an_entrant(student) => "that contest has no entry for {student}"
     :would_add(contest) => "no contest has this name: {contest} (--add adds it)"
     :would_drop(contest, student) => "{contest} would lose {student} (--drop allows it)"
+    :nothing_to_reinstate(student) => "nothing to reinstate for {student}"
   }
 }
 
@@ -73,7 +75,7 @@ fn run(command: Command) {
     }
     :correct(file, source, options) => {
       corrections = read_standings(source.path())
-      allowed = Allowed { add: options.add, drop: options.drop }
+      allowed = Allowed { add: options.add, drop: options.drop, reinstate: options.reinstate }
       change_ledger(file.path(), (edit ledger) => ledger.correct(corrections, allowed))
     }
     :show(file) => print(ledger.list(file.path()))

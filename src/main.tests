@@ -176,6 +176,7 @@ fn check_correct(edit plain: PlainLedger, file: [PlainContest], options: PlainOp
   var command = "correct L -"
   if options.add { command.add(" --add") }
   if options.drop { command.add(" --drop") }
+  for student in options.reinstate { command.add(" --reinstate '{student}'") }
   check_command(
     edit plain,
     command,
@@ -229,10 +230,12 @@ test "a correction is refused just when the plain version refuses it, and for th
   file: Sketches,
   add: Bool,
   drop: Bool,
+  pardoned: Rivals,
 ) with scenarios {
+  reinstate = pardoned.map(rival => model.student_name(rival))
   with_tool(() => {
     var plain = saved(model.contests_of(start))
-    check_correct(edit plain, model.contests_of(file), PlainOptions { add, drop })
+    check_correct(edit plain, model.contests_of(file), PlainOptions { add, drop, reinstate })
   })
 }
 
@@ -240,9 +243,10 @@ test "a correction is refused just when the plain version refuses it, and for th
 // small is written afresh every few corrections.
 type Round = c1 | c2
 type Rival = Int where 1 <= it <= 3
-data Listing { round: Round, day: Rival, omitted: List<Rival> where it.size <= 3 }
+type Rivals = List<Rival> where it.size <= 3
+data Listing { round: Round, day: Rival, omitted: Rivals }
 type Listings = List<Listing> where 1 <= it.size <= 2
-type Ruling = disqualify(Round, Rival) | correct(Listings, drop: Bool)
+type Ruling = disqualify(Round, Rival) | correct(Listings, drop: Bool) | reinstate(Listings, Rivals)
 type Rulings = List<Ruling> where 4 <= it.size <= 10
 
 fn listed(listings: [Listing]) -> List<PlainContest> {
@@ -268,6 +272,10 @@ test "disqualifications last as they do in the plain version" (rulings: Rulings)
           check_disqualify(edit plain, round.name, [model.student_name(rival)])
         :correct(listings, drop) =>
           check_correct(edit plain, listed(listings), PlainOptions { add: false, drop })
+        :reinstate(listings, rivals) => {
+          reinstate = rivals.map(rival => model.student_name(rival))
+          check_correct(edit plain, listed(listings), PlainOptions { ..anything, reinstate })
+        }
       }
     }
 
@@ -303,6 +311,71 @@ test "a disqualification outlasts a new date, a voiding and a rewrite" with scen
 
     expect run_command("correct L club").stderr.starts_with("kept out of Seniors 1: mallory\n")
     expect not run_command("show L").stdout.contains("mallory")
+  })
+}
+
+test "--reinstate lifts just the disqualifications that the file lists" with scenarios {
+  with_ledger(() => {
+    for entry in ["'Seniors 1' ada mallory", "'Seniors 2' ada", "Final ada chen"] {
+      expect run_command("disqualify L {entry}").exit_code == 0
+    }
+
+    // A refusal lifts none, though it could have lifted one.
+    final = "contest 2026-11-14 Final\n1 ada\n2 farah\n3 chen\n4 dara\n"
+    expect run_command(
+      "correct L - --reinstate zed --reinstate ada --reinstate mallory",
+      input: final,
+    ) == failure(1, "nothing to reinstate for mallory")
+    expect run_command("correct L - --reinstate chen --reinstate chen", input: final).stderr
+      == "kept out of Final: ada\nrecomputed 1 of 5 contests\n"
+    expect run_command("correct L - --reinstate ada", input: final).stderr
+      == "recomputed 1 of 5 contests\n"
+    expect run_command("correct L club").stderr
+      == "kept out of Seniors 1: ada\nkept out of Seniors 1: mallory\nkept out of Seniors 2: ada\n"
+        + "recomputed 0 of 5 contests\n"
+    expect run_command("correct L club --reinstate mallory --reinstate ada").exit_code == 0
+    expect run_command("show L").stdout == club_ratings
+    expect run_command("correct L club") == CommandResult { stderr: "recomputed 0 of 5 contests\n" }
+  })
+}
+
+test "a club's rejudge, its slips and its pardon" with scenarios {
+  rejudged = "contest 2026-09-12 Seniors 1\n1 mallory\n2 ada\n3 brian\n4 chen\n"
+  cut_off = "contest 2026-11-14 Final\n1 ada\n2 farah\n"
+  playoff = "contest 2026-11-21 Playoff\n1 emil\n2 mallory\n"
+  with_ledger(() => {
+    _ = run_command("disqualify L 'Seniors 1' mallory")
+    expect run_command("correct L -", input: rejudged) == CommandResult {
+      stdout: "ada\t1603\t1601\nbrian\t1422\t1445\nchen\t1515\t1496\ndara\t1480\t1479\nfarah\t1534\t1533\n",
+      stderr: "kept out of Seniors 1: mallory\nrecomputed 3 of 5 contests\n",
+    }
+
+    expect run_command("correct L -", input: rejudged.replace("Seniors", "Senoirs") + cut_off)
+      == failure(1, "no contest has this name: Senoirs 1 (--add adds it)")
+    expect run_command("correct L - --reinstate mallory", input: rejudged + cut_off)
+      == failure(1, "Final would lose chen (--drop allows it)")
+    without_her = "contest 2026-09-12 Seniors 1\n1 brian\n2 ada\n3 chen\n"
+    expect run_command("correct L - --reinstate mallory", input: without_her)
+      == failure(1, "nothing to reinstate for mallory")
+    expect run_command(
+      "correct L - --add --drop --reinstate mallory",
+      input: rejudged + cut_off + playoff,
+    )
+      == CommandResult {
+        stdout: "ada\t1601\t1550\nbrian\t1445\t1425\nchen\t1496\t1504\ndara\t1479\t1541\nemil\t1445\t1499\nfarah\t1533\t1472\nmallory\tunrated\t1509\n",
+        stderr: "recomputed 4 of 6 contests\n",
+      }
+  })
+}
+
+test "whatever fails, a disqualification or a pardon is remembered just when it took effect"
+    with scenarios {
+  with_ledger(() => {
+    _ = run_command("disqualify L Final ada")
+    command = each("disqualify L Final dara", "correct L club --reinstate ada")
+
+    // That correction changes nothing, unless an entry is out and isn't remembered.
+    check_all_or_nothing(command, reads: ["correct L club", "show L"])
   })
 }
 
@@ -531,9 +604,12 @@ test "a reader that goes away ends a plain listing quietly" with scenarios {
   })
 }
 
-test "a student whose name looks like an option can be disqualified" with scenarios {
+test "a student whose name looks like an option can be disqualified and reinstated" with scenarios {
   with_tool(() => {
-    _ = run_command("rate - --save L", input: "contest 2024-01-06 duel\n1 -j\n2 bob\n")
+    duel = "contest 2024-01-06 duel\n1 -j\n2 bob\n"
+    _ = run_command("rate - --save L", input: duel)
     expect run_command("disqualify L duel -- -j").stdout == "-j\t1541\tunrated\nbob\t1459\t1500\n"
+    expect run_command("correct L - --reinstate=-j", input: duel).stdout
+      == "-j\tunrated\t1541\nbob\t1500\t1459\n"
   })
 }

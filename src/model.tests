@@ -119,7 +119,7 @@ pub fn corrected(contests: [PlainContest], corrections: [PlainContest]) -> List<
 // A disqualification is a contest's name and a student.
 pub data PlainLedger { contests: List<PlainContest>, disqualified: List<(Text, Text)> = [] }
 
-pub data PlainOptions { add: Bool, drop: Bool }
+pub data PlainOptions { add: Bool, drop: Bool, reinstate: List<Text> = [] }
 pub data Refused { message: Text }
 
 // Returns the lines about the entries that were kept out.
@@ -140,6 +140,18 @@ pub fn PlainLedger.correct(edit self, file: [PlainContest], options: PlainOption
     }
   }
 
+  lifted = @disqualified.filter(((name, student)) => {
+    options.reinstate.has(student)
+      and file.any(contest => contest.name == name and entrants_of(contest).has(student))
+  })
+
+  for student in options.reinstate.sorted_by(student => copy student.bytes) {
+    if not lifted.any(entry => entry.1 == student) {
+      fail Refused { message: "nothing to reinstate for {student}" }
+    }
+  }
+
+  @disqualified.retain(entry => not lifted.has(entry))
   var kept_out = ""
   for contest in by_name {
     for student in entrants_of(contest) {

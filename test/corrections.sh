@@ -55,9 +55,13 @@ test ! -s listed
   echo "recomputed 0 of $contests contests"
 } | cmp summary -
 
-without_winners 3 9 50 120 $last > fixed
-mv fixed standings
-cp expected original
+# Reinstating those five puts everything back, and then there's nothing left to change.
+pardons=$(for round in 3 9 50 120 $last; do echo "--reinstate $(winner_of $round)"; done)
+"$PROGRAM" correct $pardons ledger standings > listed
+changes expected original | cmp listed -
+"$PROGRAM" correct ledger standings > listed 2> summary
+test ! -s listed
+test "$(cat summary)" = "recomputed 0 of $contests contests"
 
 # Prints one round of the standings, or with a second argument the others.
 round() { awk -v n="$1" -v others="${2:-}" '$1 == "contest" { found = $4 == n } found != (others != "")' standings; }

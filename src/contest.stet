@@ -32,6 +32,10 @@ spec fn half_place(entries: [Entry], place: u32) -> Int {
 // The entries may be in any order.
 pub fn Contest.of(name: Str, date: Date, take entries: List<Entry>) -> Contest {
   claim result.has_entries(old entries)
+  claim result.name == name
+  claim every student in result.students {
+    any entry in old entries { entry.student == student }
+  }
 
   if not entries.is_sorted_by(entry => entry.place) { entries.sort_by_int(entry => entry.place) }
   students = entries.map(entry => entry.student)
@@ -73,6 +77,11 @@ pub fn Contest.places(self) -> List<HalfPlaces> {
 
 // The contest as if these students had never entered. Those behind them move up.
 pub fn Contest.without(self, removed: [Student]) -> Contest {
+  claim result.name == @name
+  claim every student: Student {
+    result.students.has(student) == (@students.has(student) and not removed.has(student))
+  }
+
   sorted = removed.sorted()
   kept = @entries().filter(entry => {
     sorted.get(sorted.partition_point(student => student < entry.student)) != entry.student

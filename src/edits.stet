@@ -26,6 +26,24 @@ fn Ledger.correction(
   take standings: Standings,
   allowed: Allowed,
 ) -> (List<Edit>, List<KeptOut>) {
+  // No disqualified entry gets as far as the history.
+  claim before Ledger.proposals(ledger, given) {
+    every contest in given.contests {
+      every student in contest.students {
+        not ledger.catalog.disqualifications.has(contest.name, given.names.name(student))
+      }
+    }
+  }
+
+  // No contest is added, and no entrant is dropped, unless that was allowed.
+  claim before edits_for(contest, replaced) {
+    if replaced is some(known) {
+      allowed.drop or every student in known.contest.students { contest.students.has(student) }
+    } else {
+      allowed.add
+    }
+  }
+
   not_lifted = @catalog.disqualifications.lift(standings, allowed.reinstate)
   kept_out = @catalog.disqualifications.keep_out(edit standings)
   proposals = @proposals(standings)
@@ -67,11 +85,15 @@ fn Ledger.proposals(edit self, take standings: Standings) -> List<Proposal> {
 }
 
 fn refuse_additions(proposals: [Proposal]) {
+  claim succeeds == every proposal in proposals { proposal.replaced is not none }
+
   first = first_by_name(proposals, proposals.map(proposal => proposal.replaced is none)) else return
   fail Refusal.would_add(proposals[first].contest.name)
 }
 
 fn refuse_drops(proposals: [Proposal], students: Directory) {
+  claim succeeds == every proposal in proposals { proposal.keeps_everyone() }
+
   drops = parallel.map(proposals, proposal => not proposal.omitted().is_empty())
   first = first_by_name(proposals, drops) else return
   names = students.names_of(proposals[first].omitted().sorted())
@@ -80,16 +102,29 @@ fn refuse_drops(proposals: [Proposal], students: Directory) {
 
 // Of the proposals that are at fault, the index of the one whose name sorts first.
 fn first_by_name(proposals: [Proposal], is_at_fault: [Bool]) -> Int? {
+  require is_at_fault.size == proposals.size
+  claim (result is none) == every k in 0..proposals.size { not is_at_fault[k] }
+
   at_fault = List.filled_by(proposals.size, k => k).filter(k => is_at_fault[k])
   at_fault.min_by(k => proposals[k].contest.name[..])
 }
 
 // The saved contest's entrants who aren't in the new one.
 fn Proposal.omitted(self) -> List<Student> {
+  claim result.is_empty() == @keeps_everyone()
+
   known = @replaced else return []
   if known.contest.students == @contest.students { return [] }
   listed = Set.of(@contest.students)
   known.contest.students.filter(student => not listed.has(student))
+}
+
+spec fn Proposal.keeps_everyone(self) -> Bool {
+  if @replaced is some(known) {
+    every student in known.contest.students { @contest.students.has(student) }
+  } else {
+    true
+  }
 }
 
 // Removes the students from a contest, and keeps them out of it until they're reinstated.
@@ -103,6 +138,11 @@ pub fn Ledger.disqualify(edit self, contest_name: Str, student_names: [Text]) ->
 }
 
 fn Ledger.disqualification(edit self, contest_name: Str, student_names: [Text]) -> List<Edit> {
+  // Each of the students is remembered.
+  claim if succeeds {
+    every name in student_names { @catalog.disqualifications.has(contest_name, name) }
+  }
+
   index = @catalog.history.find_where(slot => slot.name == contest_name)
     else fail Refusal.unknown_contest(contest_name)
   replaced = @replaced([index]).remove(0)
@@ -114,7 +154,7 @@ fn Ledger.disqualification(edit self, contest_name: Str, student_names: [Text]) 
     removed.push(student)
   }
 
-  for name in names { @catalog.disqualifications.add(contest_name, name) }
+  @catalog.disqualifications.add(contest_name, student_names)
   edits_for(replaced.contest.without(removed), replaced)
 }
 

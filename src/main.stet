@@ -68,6 +68,9 @@ fn message_for(refusal: Refusal) -> Text {
 }
 
 fn run(command: Command) {
+  // A command that's refused saves nothing.
+  claim if fails Refusal(_) or fails BadLine(_) { store.Store.commit never called }
+
   match command {
     :rate(file, options) => rate(file.path(), options.save?.path())
     :disqualify(file, contest, students) => {
@@ -96,6 +99,9 @@ fn rate(standings_path: Path?, ledger_path: Path?) {
 fn change_ledger<E>(path: Path, change: fn(edit Ledger) -> Report fails E) {
   // No change is announced until it has been saved.
   claim before io.write_stdout(_) { store.Store.commit returned _ }
+
+  // Nothing else writes to the ledger.
+  claim never uses files except [files.read, store.open_to_change, store.Store.commit]
 
   var ledger = Ledger.open_to_change(path)
   report = change(edit ledger)

@@ -47,7 +47,7 @@ None.
   instead, so that the link keeps the old contents.
 - `show` waits for a correction that's running, and lists the ratings after it.
 - A ledger from an earlier release can be shown and corrected, and has no disqualifications remembered.
-  A correction saves it in the new layout, which that release can't read.
+  A correction that changes it saves it in the new layout, which that release can't read.
 - Bytes after a ledger's end are taken to be left from an interrupted correction, and are ignored.
 - Only the order of places counts, so 1, 2, 2, 3 and 1, 2, 2, 4 are the same standings, and so is a tie
   that's listed in another order. A place is a whole number from 1 to 4294967295.

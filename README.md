@@ -24,23 +24,42 @@ split among threads. After a correction it replays only what's affected, and lis
 | Command | What it does |
 |-|-|
 | `rate STANDINGS [--save LEDGER]` | Replays every contest, and lists the ratings from the highest down. `--save` also writes a new ledger, which is the file that corrections work on. |
-| `disqualify LEDGER CONTEST STUDENTS...` | Removes those entries, and lists each changed student's old and new rating, by name. |
-| `correct LEDGER STANDINGS` | Does the same for any other correction. Each contest in the file replaces the one with its name, or is added if there's none. The rest stay. |
+| `disqualify LEDGER CONTEST STUDENTS...` | Removes those entries until they're reinstated, and lists each changed student's old and new rating, by name. |
+| `correct LEDGER STANDINGS` | Makes any other correction, and lists the changes in the same way. Each contest in the file replaces the one with its name. The rest stay. |
 | `show LEDGER` | Lists the ledger's ratings. |
 
+`correct` leaves out the entries that you've disqualified, and writes `kept out of CONTEST: STUDENT` to
+standard error for each. It also refuses standings that look like slips, unless you say otherwise:
+
+| Option | What it allows |
+|-|-|
+| `--add` | A contest that the ledger lacks, which is added. |
+| `--drop` | Standings that omit some of a contest's entrants, who are dropped but not disqualified. A contest with no entries is void. |
+| `--reinstate STUDENT` | That student's return to each contest where the file lists them and they were disqualified. It's refused if there's none. It may be repeated. Write `--reinstate=-x` for a name that starts with a dash. |
+
 Lists have a tab between columns, and the count of contests goes to standard error. `--jobs N` limits
-the threads. The exit code is 1 for a mistake in the standings or an unknown contest or entrant, 2 for
+the threads. The exit code is 1 for a mistake in the standings or a correction that's refused, 2 for
 a wrong command line, 3 for a file that can't be read or written, and 4 if a ledger was saved but the
 list couldn't be printed.
 
 STANDINGS is a file like this one, or `-` for standard input. Contests and entries may be in any
-order, and equal places tie.
+order, and equal places tie. Lines end with LF or CR LF.
 
     # A comment
     contest 2026-09-12 Seniors 1
     1 ada
     2 brian
     2 chen
+
+## Take care
+- Contests of one date go by name, byte by byte, so `round-10` goes before `round-9`. Write `round-09`.
+- Restore a backup only while no correction runs. `cp` and `mv` ignore the ledger's lock, so a
+  correction could replace the restored file without warning.
+- A ledger from an earlier release opens with no disqualifications remembered, so standings that list
+  such a student put them back. Disqualify them again after that, and it will last. Earlier releases
+  can't read a ledger that this one has written, and call it damaged.
+- A disqualification goes by the contest's name, so it doesn't follow standings that you add under
+  another name.
 
 ## The formula
 Everyone starts at 1500. Every result is exact in integers, with chances rounded to 2^-24ths.
@@ -89,7 +108,7 @@ aren't proved safe are checked at run time. The lemmas are in src/proofs/.
 - Students who enter with equal ratings and tie get equal changes.
 - An outright winner never loses rating, and someone who is last alone never gains any.
 - Entries with equal places tie, and no others do, whatever their order. Reading the places from the
-  text, and taking out a disqualified entry, are only tested.
+  text, and the others' places once a disqualified entry is taken out, are only tested.
 
 **A correction**
 
@@ -111,6 +130,18 @@ Finding the ledger's contest or student that a name stands for is only tested.
 - A correction prints its list only after the ledger has been saved. That the save has the whole
   correction, and is durable, is only tested.
 
+**Disqualifications and refusals**
+- `disqualify` notes each student that it names under that contest's name. That the note is saved, and
+  outlasts later corrections and rewrites, is only tested.
+- `correct` takes just the noted entries out of the standings before it goes on. It lifts a
+  disqualification just when `--reinstate` names the student and the file lists them in that contest.
+  Turning the remaining entries into the ledger's students is only tested.
+- Without `--add`, `correct` goes on only if it found each of the file's contests in the ledger. Without
+  `--drop`, it goes on only if each still has all of its saved entrants. Those two checks refuse
+  nothing else. Finding the contests, and choosing the name for a message, are only tested.
+- A command that's refused, or has a mistake in its standings, never reaches the save. Opening a ledger
+  aside, a correction can change no file in any other way. That opening it changes nothing is only tested.
+
 **Running contests side by side**
 - The schedule has each contest exactly once, and puts two that share a student in different rounds, in
   the order that it was given. A round's contests are rated from their own entrants' latest ratings.
@@ -123,15 +154,18 @@ Finding the ledger's contest or student that a name stands for is only tested.
   date order (src/model.tests), over generated histories and series of corrections. Some of those ledgers
   have contests that are large enough for patches. After each correction, the saved rounds are checked
   against the entrants.
+- So do the refusals, their order and the `kept out` lines, over generated series of disqualifications,
+  voidings, new dates and reinstatements. A refusal leaves the ledger's bytes as they were.
 - The built program gives the same ratings on any number of threads. After corrections it gives the same
   ratings, list and count as fresh replays (test/series.py). slow/full-size.sh checks the ratings and
   the lists at the size above.
 - A contest unpacks as it was packed, and a large one keeps the bytes that the last release gave it.
 - Small corrections do get patches, and a contest's changes add up to 0, apart from rounding.
-- The parser gives the same contests and mistakes as a plain one, wherever the text is split.
+- The parser gives the same contests and mistakes as a plain one, wherever the text is split. No line
+  is passed over in silence, whether the lines end with LF, CR LF or a CR alone.
 - A ledger is saved whole or not at all through a kill, a power cut or a failing disk, whether it's
   appended to or written afresh. Corrections that run at once are all kept, a ledger that's damaged is
-  refused, and one from the first release still opens.
+  refused, and those from the first two releases still open.
 - A command that has waited for a correction acts on its result.
 - Correcting many small contests at once costs a few replays at most (test/many_contests.py), and no
   corrected contest adds work for every student in the ledger.

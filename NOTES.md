@@ -9,18 +9,25 @@ None.
 2. If I enter with the same rating as you and we tie, we get the same change.
 3. Winning a contest outright never costs me rating, and coming last alone never earns me any.
 4. A contest is recomputed only if its standings or an entrant's incoming rating changed.
-5. A correction lists every rating that it changed, and no others.
+5. A correction lists every rating that it changed, and no others. With `--entries`, it lists every
+   entry's line that it changed, and no others.
 6. A correction is saved whole or not at all, and isn't lost to another that runs at the same time.
 7. Once I disqualify an entry, it counts toward nobody's rating until I reinstate it, whatever
    corrections come between.
 8. A refused correction changes nothing in the ledger.
 9. `correct` never adds a contest or drops an entrant unless I allowed it.
+10. My history adds up. I start at 1500, enter each contest with the rating that I left the last one with,
+    and end on the rating that `show` gives me, whatever corrections were made.
+11. A copy of `results` that I update from `--entries` alone always has exactly the lines that `results`
+    now gives.
+12. Reading the past never changes the ledger.
 
 ## Other rules
 - The formula is the one in README.md, an Elo system much like Codeforces'.
 - Contests of one date go by name, so the order of a file never matters. Names sort byte by byte.
 - "The changed ratings" are the latest ones: a correction lists each student whose latest rating changed.
 - A disqualified entry is removed, as if the student had never entered, and those behind it move up.
+  It still has a line in `history` and `results`, even in a void contest.
 - The ledger remembers a disqualification by contest name and student. It outlasts a new date, standings
   that omit the student, and the contest being voided and filled again. It has no effect in other contests.
 - `correct` leaves out disqualified entries, as if the file hadn't listed them. It writes
@@ -45,9 +52,22 @@ None.
 - `rate --save` refuses to replace a file, since a ledger may hold corrections that the standings lack.
 - A correction changes the ledger's file in place. If the file has another hard link, it's replaced
   instead, so that the link keeps the old contents.
-- `show` waits for a correction that's running, and lists the ratings after it.
-- A ledger from an earlier release can be shown and corrected, and has no disqualifications remembered.
-  A correction that changes it saves it in the new layout, which that release can't read.
+- `show`, `history` and `results` wait for a correction that's running, and list what's there after it.
+  A correction doesn't wait for them to finish printing, and doesn't alter what they print.
+- Those three recompute no contest, report a damaged ledger before any other answer, and end quietly if
+  the reader goes away.
+- `history` refuses a student who has no lines with `no entry has this student: STUDENT`, even one who
+  was dropped. `results` refuses a contest that the ledger lacks with `no contest has this name: CONTEST`.
+  Both exit with 1, and print nothing on standard output.
+- `show --on DATE` counts the contests on that date, and every correction made so far. A date that the
+  standings wouldn't accept is a wrong command line.
+- At 14 million entries, one student's or one contest's lines take well under a second, and listing
+  every line doesn't hold all of that text in memory.
+- `--entries` alters only standard output. Its lines are printed once the correction is saved, and
+  describe that correction alone, even if another is waiting.
+- A ledger from the first two releases can be read and corrected, and has no disqualifications
+  remembered, so an entry that they removed has no line. A correction that changes it saves it in the new
+  layout, which those releases can't read.
 - Bytes after a ledger's end are taken to be left from an interrupted correction, and are ignored.
 - Only the order of places counts, so 1, 2, 2, 3 and 1, 2, 2, 4 are the same standings, and so is a tie
   that's listed in another order. A place is a whole number from 1 to 4294967295.

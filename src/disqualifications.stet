@@ -18,6 +18,11 @@ pub spec fn Disqualifications.has(self, contest: Str, student: [u8]) -> Bool {
   @by_contest.get(contest) is some(disqualified) and disqualified.has(student)
 }
 
+// The names of the students who are disqualified from a contest.
+pub fn Disqualifications.of(self, contest: Str) -> List<List<u8>> {
+  (@by_contest.get(contest) else return []).keys()
+}
+
 pub fn Disqualifications.add(edit self, contest: Str, students: [Text]) {
   claim every name: Text, student: List<u8> {
     @has(name, student)

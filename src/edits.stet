@@ -143,9 +143,7 @@ fn Ledger.disqualification(edit self, contest_name: Str, student_names: [Text]) 
     every name in student_names { @catalog.disqualifications.has(contest_name, name) }
   }
 
-  index = @catalog.history.find_where(slot => slot.name == contest_name)
-    else fail Refusal.unknown_contest(contest_name)
-  replaced = @replaced([index]).remove(0)
+  replaced = @replaced([@index_of(contest_name)]).remove(0)
   names = Set.of(student_names).keys()
   var removed = List<Student>()
   for k, found in @directory.find(Names.of(names)) {

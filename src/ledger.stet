@@ -1,5 +1,5 @@
 // A judge's whole history: its students, its contests and the ratings that came of them.
-part correction, edits, first_release, writing
+part correction, edits, first_release, past, writing
 
 import bytes { Bytes }
 import crc
@@ -10,6 +10,7 @@ import ./directory { Directory, page_size }
 import ./disqualifications { Disqualifications, KeptOut }
 import ./field { Rating }
 import ./latest { Latest, Standing }
+import ./listing { Line, Listing }
 import ./marks { Marks }
 import ./names { Names, Student }
 import ./packed { Packed }
@@ -17,6 +18,7 @@ import ./rating { Outcome }
 import ./replay { Rated, Record, Replay }
 import ./report
 import ./revision { Revision }
+import ./roll { Roll }
 import ./schedule
 import ./sheet { Sheet }
 import ./standings { Standings }
@@ -54,13 +56,24 @@ pub type Ledger {
 pub fn list(path: Path) -> List<List<u8>> {
   source = store.open_to_read(path)
   if source.is_first_release() { return Contents.of(source.read_all()).list() }
+  ledger = Ledger.checked(source)
+  everyone = directory.everyone(ledger.directory.size)
+  names = ledger.directory.names_of(everyone)
+  list_of(names, ledger.directory.order(names), ledger.latest.of(everyone))
+}
+
+// Takes a source that was opened to read, and checks all of it for damage. Corrections can go ahead
+// meanwhile, and don't alter this ledger.
+fn Ledger.checked(take source: Source) -> Ledger {
+  if source.is_first_release() {
+    return Ledger.of(Store.of(:image(Contents.of(source.read_all()).into_image())))
+  }
+
   saved = Store.of(source)
   saved.unlock()
   var ledger = Ledger.of(saved)
   ledger.store.check_rest()
-  everyone = directory.everyone(ledger.directory.size)
-  names = ledger.directory.names_of(everyone)
-  list_of(names, ledger.directory.order(names), ledger.latest.of(everyone))
+  ledger
 }
 
 // Takes all of the students, in the order of their names, and leaves out those who have no rating.
@@ -153,6 +166,11 @@ fn Ledger.records(edit self, indexes: [Int]) -> List<Record> {
     contest = Contest { name: slot.name, date: slot.date, students, ties: sheets[k].ties() }
     Record { contest, outcome: sheets[k].watched_outcome() }
   })
+}
+
+fn Ledger.index_of(self, contest: Str) -> Int {
+  @catalog.history.find_where(slot => slot.name == contest)
+    else fail Refusal.unknown_contest(contest)
 }
 
 // Contests are replayed by date, and those of one date by name.

@@ -47,10 +47,17 @@ fn check_correction(edit plain: Expected, corrections: [PlainContest]) -> Int {
   replayed = model.replayed(contests)
   expect list("L").flatten().utf8_lossy() == replayed.ratings_text()
   expect found.changes.utf8_lossy() == model.changes_text(plain.replayed, replayed)
+  expect results_text() == model.lines_text(replayed.lines)
   expect found.computed == model.affected_count(plain.replayed, replayed)
   check_rounds()
   plain = Expected { contests, replayed }
   found.computed
+}
+
+fn results_text() -> Text {
+  var printed = List<u8>()
+  results("L", none, text => printed.extend(text))
+  printed.utf8_lossy()
 }
 
 fn opened() -> Ledger { Ledger.of(Store.of(store.open_to_read("L"))) }

@@ -19,7 +19,8 @@ type Command =
   | disqualify(ledger: cli.File, contest: Text, students: Names)
   // replace or add contests, and list the changes
   | correct(ledger: cli.File, standings: cli.FileOrDash, Correct)
-  | show(ledger: cli.File)  // list a ledger's ratings
+  | show(ledger: cli.File)                     // list a ledger's ratings
+  | results(ledger: cli.File, contest: Text?)  // list a contest's entries, or every contest's
 
 data Rate {
   save: cli.File?,  // also write a new ledger, for later corrections
@@ -82,6 +83,7 @@ fn run(command: Command) {
       change_ledger(file.path(), (edit ledger) => ledger.correct(corrections, allowed))
     }
     :show(file) => print(ledger.list(file.path()))
+    :results(file, contest) => io.with_stdout(add => ledger.results(file.path(), contest, add))
   }
 }
 

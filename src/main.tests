@@ -63,6 +63,7 @@ test "a damaged ledger of the first release is refused" (position: u16, flipped:
     if flipped == 0 { file.truncate(at) } else { file[at] ^= flipped }
     write_file("L", file)
     expect run_command("show L") == failure(3, "the ledger is damaged")
+    expect run_command("results L Finale") == failure(3, "the ledger is damaged")
     expect run_command("correct L club") == failure(3, "the ledger is damaged")
   })
 }
@@ -170,6 +171,23 @@ fn check_command(
   }
 
   expect run_command("show L") == CommandResult { stdout: after.ratings_text() }
+  expect run_command("results L") == CommandResult { stdout: model.lines_text(plain.lines()) }
+}
+
+// Asks about every contest that the tests draw, whether or not the ledger has it.
+fn check_past(plain: PlainLedger) {
+  (file, lines) = (read_file_bytes("L"), plain.lines())
+  for number in 1..=6 {
+    name = "c{number}"
+    expect run_command("results L {name}")
+      == if plain.contests.any(it => it.name == name) {
+        CommandResult { stdout: model.lines_text(lines.filter(line => line.contest == name)) }
+      } else {
+        failure(1, "no contest has this name: {name}")
+      }
+  }
+
+  expect read_file_bytes("L") == file
 }
 
 fn check_correct(edit plain: PlainLedger, file: [PlainContest], options: PlainOptions) {
@@ -222,6 +240,8 @@ test "a saved ledger follows a plain replay through corrections" (
         }
       }
     }
+
+    check_past(plain)
   })
 }
 
@@ -278,6 +298,8 @@ test "disqualifications last as they do in the plain version" (rulings: Rulings)
         }
       }
     }
+
+    check_past(plain)
 
     // This shows all that the ledger remembers.
     check_correct(edit plain, both, PlainOptions { add: false, drop: false })
@@ -453,6 +475,7 @@ table Concurrent | arguments: Str {
   correct        | "correct L fix"
   rejudge        | "correct L club"
   show           | "show L"
+  results        | "results L"
 }
 
 test "two commands at once act as if one ran after the other" (
@@ -574,6 +597,9 @@ test "a corrected ledger that's damaged is refused by every command" (position: 
     write_file("slip", "contest 2026-11-14 Finale\n")
     for command in [
       "show L",
+      "results L",
+      "results L Final",
+      "results L Finale",
       "correct L slip",
       "correct L fix",
       "disqualify L Final dara",
@@ -598,7 +624,7 @@ test "a correction whose list is lost says that it was saved" with scenarios {
 
 test "a reader that goes away ends a plain listing quietly" with scenarios {
   with_ledger(() => {
-    process = start_command(each("show L", "rate club"))
+    process = start_command(each("show L", "rate club", "results L"))
     process.close_output()
     expect process.wait_for_exit(1m) == 141 and process.stderr() == ""
   })
@@ -611,5 +637,60 @@ test "a student whose name looks like an option can be disqualified and reinstat
     expect run_command("disqualify L duel -- -j").stdout == "-j\t1541\tunrated\nbob\t1459\t1500\n"
     expect run_command("correct L - --reinstate=-j", input: duel).stdout
       == "-j\tunrated\t1541\nbob\t1500\t1459\n"
+  })
+}
+
+// Each of these lines has bars for its tabs.
+fn printed(lines: Str) -> CommandResult { CommandResult { stdout: "{lines.replace("|", "\t")}\n" } }
+
+const term = "contest 2026-09-12 Seniors 1\n10 mallory\n20 chen\n20 brian\n30 ada\n"
+  + "contest 2026-09-12 Juniors 1\n1 dara\n2 emil\n3 Gus\n"
+  + "contest 2026-10-10 Seniors 2\n1 ada\n2 chen\n"
+  + "contest 2026-10-10 Juniors 2\n1 emil\n2 dara\n"
+  + "contest 2026-11-14 Final\n1 ada\n2 emil\n3 mallory\n"
+
+fn with_term(scene: fn()) {
+  with_tool(() => {
+    expect run_command("rate - --save L", input: term).stdout
+      == "ada\t1550\nemil\t1543\ndara\t1507\nmallory\t1501\nbrian\t1500\nchen\t1453\nGus\t1446\n"
+    scene()
+  })
+}
+
+test "`results` lists every entry by contest, place and name" with scenarios {
+  with_term(() => {
+    expect run_command("results L") == printed("""
+      2026-09-12|Juniors 1|dara|1|1500|1554
+      2026-09-12|Juniors 1|emil|2|1500|1500
+      2026-09-12|Juniors 1|Gus|3|1500|1446
+      2026-09-12|Seniors 1|mallory|1|1500|1560
+      2026-09-12|Seniors 1|brian|2|1500|1500
+      2026-09-12|Seniors 1|chen|2|1500|1500
+      2026-09-12|Seniors 1|ada|4|1500|1440
+      2026-10-10|Juniors 2|emil|1|1500|1547
+      2026-10-10|Juniors 2|dara|2|1554|1507
+      2026-10-10|Seniors 2|ada|1|1440|1487
+      2026-10-10|Seniors 2|chen|2|1500|1453
+      2026-11-14|Final|ada|1|1487|1550
+      2026-11-14|Final|emil|2|1547|1543
+      2026-11-14|Final|mallory|3|1560|1501
+      """)
+  })
+}
+
+test "an older ledger's past reads as a new one's does, and stays as it was" with scenarios {
+  (file, command) =
+    (each(first_club_ledger, second_club_ledger), each("results FILE", "results FILE Final"))
+  with_ledger(() => {
+    write_file("old", file)
+
+    // The second release didn't remember that disqualification, so it's as if she was dropped.
+    if file == second_club_ledger {
+      _ = run_command("correct L - --drop", input: club.replace("1 mallory\n", ""))
+    }
+
+    result = run_command(command.replace("FILE", "old"))
+    expect result.exit_code == 0 and result == run_command(command.replace("FILE", "L"))
+    expect read_file_bytes("old") == file
   })
 }

@@ -89,12 +89,12 @@ pub data PlainContest { name: Text, day: Int, lines: List<(Int, Text)> }
 // Everything that a contest's result depends on: each student's rating, and who was ahead or level.
 pub type Inputs = Map<Text, (Int, Int, Int)>
 
-// The latest ratings, and each contest's inputs by its name.
-pub type Replayed { ratings: Map<Text, Int>, inputs: Map<Text, Inputs> }
+// The latest ratings, each contest's inputs by its name, and a line for each entrant.
+pub type Replayed { ratings: Map<Text, Int>, inputs: Map<Text, Inputs>, lines: List<PlainLine> }
 
 // Replays every contest in date order.
 pub fn replayed(contests: [PlainContest]) -> Replayed {
-  var ratings = Map<Text, Int>(), inputs = Map<Text, Inputs>()
+  var ratings = Map<Text, Int>(), inputs = Map<Text, Inputs>(), lines = List<PlainLine>()
   for contest in contests.sorted_by(contest => (contest.day, contest.name[..])) {
     entrants = contest.lines.map(((place, student)) => {
       Entrant { rating: ratings.get(student) else 1500, place }
@@ -106,10 +106,27 @@ pub fn replayed(contests: [PlainContest]) -> Replayed {
       student = contest.lines[i].1
       ratings[student] = after[i]
       used[student] = (entrants[i].rating, ahead, level)
+      lines.push(PlainLine {
+        day: contest.day,
+        contest: contest.name,
+        student,
+        rank: (0, 1 + ahead),
+        ending: "{1 + ahead}\t{entrants[i].rating}\t{after[i]}",
+      })
     }
   }
 
-  Replayed { ratings, inputs }
+  Replayed { ratings, inputs, lines }
+}
+
+// `ending` is the last three columns, and `rank` is where those go in their contest.
+pub data PlainLine { day: Int, contest: Text, student: Text, rank: (Int, Int), ending: Text }
+
+pub fn lines_text(lines: [PlainLine]) -> Text {
+  lines
+    .sorted_by(line => (line.day, copy line.contest.bytes, line.rank, copy line.student.bytes))
+    .map(line => "2024-01-{line.day.zero_pad(2)}\t{line.contest}\t{line.student}\t{line.ending}\n")
+    .join("")
 }
 
 pub fn corrected(contests: [PlainContest], corrections: [PlainContest]) -> List<PlainContest> {
@@ -121,6 +138,17 @@ pub data PlainLedger { contests: List<PlainContest>, disqualified: List<(Text, T
 
 pub data PlainOptions { add: Bool, drop: Bool, reinstate: List<Text> = [] }
 pub data Refused { message: Text }
+
+pub fn PlainLedger.lines(self) -> List<PlainLine> {
+  replayed(@contests).lines + @disqualified.map(((contest, student)) => {
+    day = day_of(@contests, contest)
+    PlainLine { day, contest, student, rank: (1, 0), ending: "disqualified\t-\t-" }
+  })
+}
+
+fn day_of(contests: [PlainContest], name: Str) -> Int {
+  (contests.first_where(contest => contest.name == name) else panic("no contest is removed")).day
+}
 
 // Returns the lines about the entries that were kept out.
 pub fn PlainLedger.correct(edit self, file: [PlainContest], options: PlainOptions) -> Text {
@@ -179,7 +207,7 @@ pub fn PlainLedger.disqualify(edit self, name: Str, removed: [Text]) {
   }
 
   contest.lines.retain(line => not removed.has(line.1))
-  for student in removed { @disqualified.push((name, student)) }
+  for student in removed { @disqualified.push_unique((name, student)) }
 }
 
 // They're in the order of their names.

@@ -191,6 +191,17 @@ pub fn places_at(ties: [u8], indexes: [Size]) -> List<HalfPlaces> {
   places
 }
 
+// Each entrant's place as it's published: 1, plus the number of entrants before their tie.
+pub fn whole_places(ties: [u8], entrants: Size) -> List<u32> {
+  var places = List<u32>.filled(entrants, 0), place: u32 = 1
+  for at in 0..entrants {
+    if (ties[at / 8] >> (at % 8)) & 1 == 0 { place = u32(at + 1) }
+    places[at] = place
+  }
+
+  places
+}
+
 // Where the last tie starts that begins before this byte.
 fn last_start(ties: [u8], end: Size) -> Int {
   proved require end <= ties.size

@@ -1,0 +1,75 @@
+// The lines that show what a contest did to each entry.
+import parallel
+import time { Date }
+import ./field { Rating }
+import ./names { Student }
+import ./rating { Outcome }
+import ./roll { Roll }
+import ./ties
+
+// A thread writes up to this many lines at a time, and this many such pieces are printed at once.
+const lines_per_piece = 2048
+const pieces_at_once = 32
+
+pub type Status = placed(place: u32, before: Rating, after: Rating) | disqualified
+
+pub data Line { student: Student, status: Status }
+
+// Some of a contest's lines, in any order.
+pub data Listing { date: Date, contest: Text, lines: List<Line> }
+
+// Takes the entrants in the order that they finished.
+pub fn placed(students: [Student], tie_bits: [u8], outcome: Outcome) -> List<Line> {
+  (places, changes) = (ties.whole_places(tie_bits, students.size), outcome.changes())
+  List.filled_by(students.size, at => {
+    before = outcome.incoming[at]
+    Line { student: students[at], status: :placed(places[at], before, before + changes[at]) }
+  })
+}
+
+// Passes the text to `print` a little at a time. The contests stay in the order that they're given.
+pub fn write<E>(take listings: List<Listing>, roll: Roll, print: fn([u8]) fails E) {
+  listings.parallel_each((_, edit listing) => listing.sort(roll))
+  var pieces = List<(Int, [Line])>()
+  for k, listing in listings {
+    for lines in listing.lines.chunks(lines_per_piece) { pieces.push((k, lines)) }
+  }
+
+  for group in pieces.chunks(pieces_at_once) {
+    print(parallel.map(group, ((k, lines)) => listings[k].text_of(lines, roll)).flatten())
+  }
+}
+
+// By place and then name, with the disqualified last.
+fn Listing.sort(edit self, roll: Roll) {
+  student_count = roll.names.size()
+  @lines.sort_by_int(line => {
+    group = match line.status {
+      :placed(place, _, _) => Int(place)
+      :disqualified => student_count + 1  // No place is as high.
+    }
+
+    group * student_count + roll.position(line.student)
+  })
+}
+
+fn Listing.text_of(self, lines: [Line], roll: Roll) -> List<u8> {
+  (start, names) = ("{@date}\t{@contest}\t", roll.names.pick(lines.map(line => line.student)))
+  var out = List<u8>()
+  out.reserve(lines.size * (start.size + 32))
+  for k, line in lines {
+    out.extend(start)
+    out.extend(names.name(k))
+    match line.status {
+      :placed(place, before, after) => for number in [Int(place), Int(before), Int(after)] {
+        out.push('\t')
+        out.extend_number(number, 10)
+      }
+      :disqualified => out.extend("\tdisqualified\t-\t-")
+    }
+
+    out.push('\n')
+  }
+
+  out
+}

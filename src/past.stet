@@ -1,0 +1,47 @@
+// Lists what the saved contests did. It only unpacks their sheets, and computes none of them.
+part of ledger
+
+// Prints a contest's lines, or those of every contest.
+pub fn results<E>(path: Path, contest: Text?, print: fn([u8]) fails E) {
+  var ledger = Ledger.checked(store.open_to_read(path))
+  indexes: List<Int> = if contest is some(name) { [ledger.index_of(name)] } else { ledger.all() }
+  roll = Roll.of(ledger.directory)
+  for batch in ledger.batches(indexes) {
+    sheets = ledger.sheets(batch)
+    catalog = ledger.catalog
+    listing.write(
+      parallel.filled_by(batch.size, k => catalog.listing(batch[k], sheets[k], roll)),
+      roll,
+      print,
+    )
+  }
+}
+
+fn Ledger.all(self) -> List<Int> { List.filled_by(@catalog.history.size, index => index) }
+
+// Cuts these contests into runs whose lines take little memory.
+fn Ledger.batches(self, indexes: [Int]) -> List<[Int]> {
+  from indexes
+
+  var batches = List<[Int]>(), rest = indexes
+  while not rest.is_empty() {
+    count = @batch_size(rest.size, k => rest[k..k + 1], batch_bytes)
+    batches.push(rest[..count])
+    rest = rest[count..]
+  }
+
+  batches
+}
+
+// All the lines of the contest at this index, which has that sheet.
+fn Catalog.listing(self, index: Int, saved: Sheet, roll: Roll) -> Listing {
+  slot = @history[index]
+  var lines = listing.placed(saved.entrants(roll.names.size()), saved.ties(), saved.outcome())
+  for name in @disqualifications.of(slot.name) {
+    // A ledger never forgets a name.
+    student = roll.find(name) else fail Unreadable.damaged
+    lines.push(Line { student, status: :disqualified })
+  }
+
+  Listing { date: slot.date, contest: slot.name, lines }
+}

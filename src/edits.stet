@@ -3,6 +3,7 @@ part of ledger
 
 pub type Refusal =
   | unknown_contest(Text)
+  | unknown_student(Text)
   | not_an_entrant(Text)
   | would_add(contest: Text)
   | would_drop(contest: Text, student: Text)

@@ -27,6 +27,11 @@ pub fn placed(students: [Student], tie_bits: [u8], outcome: Outcome) -> List<Lin
   })
 }
 
+// Just this student's part of it.
+pub fn Listing.of(self, student: Student) -> Listing {
+  Listing { date: @date, contest: @contest, lines: @lines.filter(line => line.student == student) }
+}
+
 // Passes the text to `print` a little at a time. The contests stay in the order that they're given.
 pub fn write<E>(take listings: List<Listing>, roll: Roll, print: fn([u8]) fails E) {
   listings.parallel_each((_, edit listing) => listing.sort(roll))

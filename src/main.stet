@@ -20,6 +20,7 @@ type Command =
   // replace or add contests, and list the changes
   | correct(ledger: cli.File, standings: cli.FileOrDash, Correct)
   | show(ledger: cli.File)                     // list a ledger's ratings
+  | history(ledger: cli.File, student: Text)   // list a student's entries
   | results(ledger: cli.File, contest: Text?)  // list a contest's entries, or every contest's
 
 data Rate {
@@ -61,6 +62,7 @@ fn main() -> u8 {
 fn message_for(refusal: Refusal) -> Text {
   match refusal {
     :unknown_contest(contest) => "no contest has this name: {contest}"
+    :unknown_student(student) => "no entry has this student: {student}"
     :not_an_entrant(student) => "that contest has no entry for {student}"
     :would_add(contest) => "no contest has this name: {contest} (--add adds it)"
     :would_drop(contest, student) => "{contest} would lose {student} (--drop allows it)"
@@ -83,6 +85,7 @@ fn run(command: Command) {
       change_ledger(file.path(), (edit ledger) => ledger.correct(corrections, allowed))
     }
     :show(file) => print(ledger.list(file.path()))
+    :history(file, student) => io.with_stdout(add => ledger.history(file.path(), student, add))
     :results(file, contest) => io.with_stdout(add => ledger.results(file.path(), contest, add))
   }
 }

@@ -63,6 +63,7 @@ test "a damaged ledger of the first release is refused" (position: u16, flipped:
     if flipped == 0 { file.truncate(at) } else { file[at] ^= flipped }
     write_file("L", file)
     expect run_command("show L") == failure(3, "the ledger is damaged")
+    expect run_command("history L zed") == failure(3, "the ledger is damaged")
     expect run_command("results L Finale") == failure(3, "the ledger is damaged")
     expect run_command("correct L club") == failure(3, "the ledger is damaged")
   })
@@ -174,7 +175,7 @@ fn check_command(
   expect run_command("results L") == CommandResult { stdout: model.lines_text(plain.lines()) }
 }
 
-// Asks about every contest that the tests draw, whether or not the ledger has it.
+// Asks about every contest and student that the tests draw, whether or not the ledger has them.
 fn check_past(plain: PlainLedger) {
   (file, lines) = (read_file_bytes("L"), plain.lines())
   for number in 1..=6 {
@@ -187,7 +188,39 @@ fn check_past(plain: PlainLedger) {
       }
   }
 
+  for number in 1..=6 {
+    student = model.student_name(number)
+    (own, result) =
+      (lines.filter(it => it.student == student), run_command("history L '{student}'"))
+    expect result
+      == if own.is_empty() {
+        failure(1, "no entry has this student: {student}")
+      } else {
+        CommandResult { stdout: model.lines_text(own) }
+      }
+
+    check_adds_up(student, result.stdout)
+  }
+
   expect read_file_bytes("L") == file
+}
+
+// This needs no model: the history goes from 1500 to the rating that's shown, with no gaps.
+fn check_adds_up(student: Str, history: Str) {
+  var rating: Text? = none
+  for line in history.lines() {
+    [_, _, _, place, before, after] = line.split('\t').list() else panic("it has six columns")
+    if place == "disqualified" { continue }
+    expect before == (rating else "1500")
+    rating = after
+  }
+
+  shown = run_command("show L").stdout
+  expect shown.lines()
+      .filter_map(line => line.strip_prefix("{student}\t"))
+      .map(it => "{it}")
+      .first()
+    == rating
 }
 
 fn check_correct(edit plain: PlainLedger, file: [PlainContest], options: PlainOptions) {
@@ -476,6 +509,7 @@ table Concurrent | arguments: Str {
   rejudge        | "correct L club"
   show           | "show L"
   results        | "results L"
+  history        | "history L dara"
 }
 
 test "two commands at once act as if one ran after the other" (
@@ -597,6 +631,8 @@ test "a corrected ledger that's damaged is refused by every command" (position: 
     write_file("slip", "contest 2026-11-14 Finale\n")
     for command in [
       "show L",
+      "history L ada",
+      "history L zed",
       "results L",
       "results L Final",
       "results L Finale",
@@ -624,7 +660,7 @@ test "a correction whose list is lost says that it was saved" with scenarios {
 
 test "a reader that goes away ends a plain listing quietly" with scenarios {
   with_ledger(() => {
-    process = start_command(each("show L", "rate club", "results L"))
+    process = start_command(each("show L", "rate club", "results L", "history L ada"))
     process.close_output()
     expect process.wait_for_exit(1m) == 141 and process.stderr() == ""
   })
@@ -679,8 +715,10 @@ test "`results` lists every entry by contest, place and name" with scenarios {
 }
 
 test "an older ledger's past reads as a new one's does, and stays as it was" with scenarios {
-  (file, command) =
-    (each(first_club_ledger, second_club_ledger), each("results FILE", "results FILE Final"))
+  (file, command) = (
+    each(first_club_ledger, second_club_ledger),
+    each("results FILE", "results FILE Final", "history FILE ada"),
+  )
   with_ledger(() => {
     write_file("old", file)
 
@@ -692,5 +730,29 @@ test "an older ledger's past reads as a new one's does, and stays as it was" wit
     result = run_command(command.replace("FILE", "old"))
     expect result.exit_code == 0 and result == run_command(command.replace("FILE", "L"))
     expect read_file_bytes("old") == file
+  })
+}
+
+test "a history has a student's disqualifications, even from a void contest" with scenarios {
+  with_term(() => {
+    _ = run_command("disqualify L 'Seniors 1' mallory")
+    expected = printed("""
+      2026-09-12|Seniors 1|mallory|disqualified|-|-
+      2026-11-14|Final|mallory|3|1500|1448
+      """)
+    expect run_command("history L mallory") == expected
+
+    _ = run_command(
+      "correct L - --drop",
+      input: "contest 2026-09-12 Seniors 1\ncontest 2026-11-14 Final",
+    )
+    only_line = printed("2026-09-12|Seniors 1|mallory|disqualified|-|-")
+    expect run_command("history L mallory") == only_line
+    expect run_command("results L 'Seniors 1'") == only_line
+    expect run_command("results L Final") == CommandResult {}
+
+    // He was in just that contest, and was dropped.
+    expect run_command("history L brian") == failure(1, "no entry has this student: brian")
+    expect run_command("history L Ada") == failure(1, "no entry has this student: Ada")
   })
 }

@@ -17,6 +17,25 @@ pub fn results<E>(path: Path, contest: Text?, print: fn([u8]) fails E) {
   }
 }
 
+// Prints a student's lines.
+pub fn history<E>(path: Path, name: Str, print: fn([u8]) fails E) {
+  var ledger = Ledger.checked(store.open_to_read(path)), found = List<Listing>()
+  roll = Roll.of(ledger.directory)
+  student = roll.find(name) else fail Refusal.unknown_student(name)
+  for batch in ledger.batches(ledger.all()) {
+    sheets = ledger.sheets(batch)
+    catalog = ledger.catalog
+    own = parallel.filled_by(
+      batch.size,
+      k => catalog.listing(batch[k], sheets[k], roll).of(student),
+    )
+    found.extend(own.filter(it => not it.lines.is_empty()))
+  }
+
+  if found.is_empty() { fail Refusal.unknown_student(name) }
+  listing.write(found, roll, print)
+}
+
 fn Ledger.all(self) -> List<Int> { List.filled_by(@catalog.history.size, index => index) }
 
 // Cuts these contests into runs whose lines take little memory.

@@ -3,6 +3,7 @@ import cli
 import cores
 import io
 import system
+import time { Date }
 import ./ledger { Allowed, Ledger, Refusal, Report }
 import ./standings { BadLine, Standings }
 import ./store { Unreadable }
@@ -19,7 +20,7 @@ type Command =
   | disqualify(ledger: cli.File, contest: Text, students: Names)
   // replace or add contests, and list the changes
   | correct(ledger: cli.File, standings: cli.FileOrDash, Correct)
-  | show(ledger: cli.File)                     // list a ledger's ratings
+  | show(ledger: cli.File, Show)               // list a ledger's ratings
   | history(ledger: cli.File, student: Text)   // list a student's entries
   | results(ledger: cli.File, contest: Text?)  // list a contest's entries, or every contest's
 
@@ -33,12 +34,17 @@ data Correct {
   reinstate: List<Text>,  // lift a student's disqualifications where the standings list them
 }
 
+data Show {
+  on: Date?,  // leave out the contests after this date
+}
+
 type Names = List<Text> where it.size > 0
 type Jobs = Int where it >= 1
 
 Options is cli.Cli { jobs as "-j --jobs N", command as "COMMAND" }
 Rate is cli.Cli { save as "--save LEDGER" }
 Correct is cli.Cli { reinstate as "--reinstate STUDENT" }
+Show is cli.Cli { on as "--on DATE" }
 
 // A ledger was saved, and then the output couldn't be written.
 data ListLost { cause: io.Error }
@@ -84,7 +90,10 @@ fn run(command: Command) {
       allowed = Allowed { add: options.add, drop: options.drop, reinstate: options.reinstate }
       change_ledger(file.path(), (edit ledger) => ledger.correct(corrections, allowed))
     }
-    :show(file) => print(ledger.list(file.path()))
+    :show(file, options) => match options.on {
+      some(date) => print(ledger.list_on(file.path(), date))
+      none => print(ledger.list(file.path()))
+    }
     :history(file, student) => io.with_stdout(add => ledger.history(file.path(), student, add))
     :results(file, contest) => io.with_stdout(add => ledger.results(file.path(), contest, add))
   }

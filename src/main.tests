@@ -175,7 +175,8 @@ fn check_command(
   expect run_command("results L") == CommandResult { stdout: model.lines_text(plain.lines()) }
 }
 
-// Asks about every contest and student that the tests draw, whether or not the ledger has them.
+// Asks about every contest, student and day that the tests draw, whether or not the ledger has
+// them.
 fn check_past(plain: PlainLedger) {
   (file, lines) = (read_file_bytes("L"), plain.lines())
   for number in 1..=6 {
@@ -200,6 +201,12 @@ fn check_past(plain: PlainLedger) {
       }
 
     check_adds_up(student, result.stdout)
+  }
+
+  for day in 1..=6 {
+    so_far = model.replayed(plain.contests.filter(contest => contest.day <= day))
+    expect run_command("show L --on 2024-01-0{day}")
+      == CommandResult { stdout: so_far.ratings_text() }
   }
 
   expect read_file_bytes("L") == file
@@ -510,6 +517,7 @@ table Concurrent | arguments: Str {
   show           | "show L"
   results        | "results L"
   history        | "history L dara"
+  show_on        | "show L --on 2026-10-10"
 }
 
 test "two commands at once act as if one ran after the other" (
@@ -631,6 +639,7 @@ test "a corrected ledger that's damaged is refused by every command" (position: 
     write_file("slip", "contest 2026-11-14 Finale\n")
     for command in [
       "show L",
+      "show L --on 2000-01-01",
       "history L ada",
       "history L zed",
       "results L",
@@ -660,7 +669,9 @@ test "a correction whose list is lost says that it was saved" with scenarios {
 
 test "a reader that goes away ends a plain listing quietly" with scenarios {
   with_ledger(() => {
-    process = start_command(each("show L", "rate club", "results L", "history L ada"))
+    process = start_command(
+      each("show L", "rate club", "results L", "history L ada", "show L --on 2026-10-10")
+    )
     process.close_output()
     expect process.wait_for_exit(1m) == 141 and process.stderr() == ""
   })
@@ -717,7 +728,7 @@ test "`results` lists every entry by contest, place and name" with scenarios {
 test "an older ledger's past reads as a new one's does, and stays as it was" with scenarios {
   (file, command) = (
     each(first_club_ledger, second_club_ledger),
-    each("results FILE", "results FILE Final", "history FILE ada"),
+    each("results FILE", "results FILE Final", "history FILE ada", "show FILE --on 2026-10-10"),
   )
   with_ledger(() => {
     write_file("old", file)
@@ -754,5 +765,39 @@ test "a history has a student's disqualifications, even from a void contest" wit
     // He was in just that contest, and was dropped.
     expect run_command("history L brian") == failure(1, "no entry has this student: brian")
     expect run_command("history L Ada") == failure(1, "no entry has this student: Ada")
+  })
+}
+
+test "`show --on` takes just the dates that standings do, and a line gives one as it was written"
+    with scenarios {
+  date = each(
+    "2028-02-29",
+    "0000-01-01",
+    "0999-12-31",
+    "9999-12-31",
+    "2026-02-29",
+    "2026-13-01",
+    "2026-1-05",
+    "20260105",
+    "+026-01-05",
+    "12026-01-05",
+    "2026-01-05T00:00:00Z",
+    "today",
+    "",
+  )
+  with_ledger(() => {
+    is_date = run_command("rate - --save M", input: "contest {date} solo\n1 ann\n").exit_code == 0
+    expect run_command("show L --on '{date}'").exit_code == if is_date { 0 } else { 2 }
+    if is_date {
+      expect run_command("results M") == printed("{date}|solo|ann|1|1500|1500")
+    }
+  })
+}
+
+test "nobody has a rating before the first contest, and `show` has those after the last"
+    with scenarios {
+  with_ledger(() => {
+    expect run_command("show L --on 2026-09-11") == CommandResult {}
+    expect run_command("show L --on {each("2026-11-14", "9999-12-31")}").stdout == club_ratings
   })
 }

@@ -36,6 +36,26 @@ pub fn history<E>(path: Path, name: Str, print: fn([u8]) fails E) {
   listing.write(found, roll, print)
 }
 
+// The list of ratings at the end of that day, in parts.
+pub fn list_on(path: Path, date: Date) -> List<List<u8>> {
+  var ledger = Ledger.checked(store.open_to_read(path))
+  indexes = ledger.all().filter(index => ledger.catalog.history[index].date <= date)
+  student_count = ledger.directory.size
+  var standings = List.filled(student_count, Standing {})
+  for batch in ledger.batches(indexes) {
+    for lines in parallel.map(ledger.sheets(batch), saved => placed_in(saved, student_count)) {
+      for line in lines {
+        :placed(_, _, after) = line.status else panic("an entrant has a place")
+        edit standing = standings[line.student]
+        standing = Standing { rating: after, contest_count: standing.contest_count + 1 }
+      }
+    }
+  }
+
+  roll = Roll.of(ledger.directory)
+  list_of(roll.names, roll.order, standings)
+}
+
 fn Ledger.all(self) -> List<Int> { List.filled_by(@catalog.history.size, index => index) }
 
 // Cuts these contests into runs whose lines take little memory.
@@ -55,7 +75,7 @@ fn Ledger.batches(self, indexes: [Int]) -> List<[Int]> {
 // All the lines of the contest at this index, which has that sheet.
 fn Catalog.listing(self, index: Int, saved: Sheet, roll: Roll) -> Listing {
   slot = @history[index]
-  var lines = listing.placed(saved.entrants(roll.names.size()), saved.ties(), saved.outcome())
+  var lines = placed_in(saved, roll.names.size())
   for name in @disqualifications.of(slot.name) {
     // A ledger never forgets a name.
     student = roll.find(name) else fail Unreadable.damaged
@@ -63,4 +83,8 @@ fn Catalog.listing(self, index: Int, saved: Sheet, roll: Roll) -> Listing {
   }
 
   Listing { date: slot.date, contest: slot.name, lines }
+}
+
+fn placed_in(saved: Sheet, student_count: Size) -> List<Line> {
+  listing.placed(saved.entrants(student_count), saved.ties(), saved.outcome())
 }

@@ -71,12 +71,12 @@ fn Ledger.walk_saved(edit self, indexes: [Int], edit walk: Walk) {
     next = rest[..@batch_size(rest.size, k => rest[k], batch_bytes)]
     wanted = next.flat_map(round => copy round)
     (found, revised) = parallel.both_complete(
-      () => @store.read_here(@parts_of(wanted)),
+      () => @store.read_here(@catalog.parts_of(wanted)),
       () => revise_rounds(batch, sheets, edit walk.shifted),
     )
 
     for (index, revision) in take revised { @add_revision(index, revision, edit walk) }
-    (rest, batch, sheets) = (rest[next.size..], next, @sheets_of(wanted, found))
+    (rest, batch, sheets) = (rest[next.size..], next, @catalog.sheets_of(wanted, found))
   }
 
   for k, index in indexes {

@@ -67,8 +67,7 @@ type Proposal { contest: Contest, replaced: Replaced? }
 fn Ledger.proposals(edit self, take standings: Standings) -> List<Proposal> {
   Standings { contests, names } = take standings
   numbers = @enroll(names)
-  history = @catalog.history[..]
-  index_of = Map.of_pairs(List.filled_by(history.size, i => (history[i].name[..], i)))
+  index_of = @catalog.indexes_by_name()
   indexes = contests.map(contest => index_of.get(contest.name))
 
   var known = @replaced(indexes.filter_map(index => index).reversed()), proposals = List<Proposal>()

@@ -1,5 +1,5 @@
 // A judge's whole history: its students, its contests and the ratings that came of them.
-part correction, edits, first_release, past, writing
+part correction, edits, entries, first_release, past, writing
 
 import bytes { Bytes }
 import crc
@@ -133,25 +133,25 @@ pub fn Ledger.save(take self, path: Path) {
 
 // The sheets of the contests at these indexes in the history.
 fn Ledger.sheets(edit self, indexes: [Int]) -> List<Sheet> {
-  @sheets_of(indexes, @store.read(@parts_of(indexes)))
+  @catalog.sheets_of(indexes, @store.read(@catalog.parts_of(indexes)))
 }
 
-fn Ledger.parts_of(self, indexes: [Int]) -> List<Part> {
+fn Catalog.parts_of(self, indexes: [Int]) -> List<Part> {
   var parts = List<Part>()
   for index in indexes {
-    parts.push(@catalog.history[index].sheet)
-    if @catalog.history[index].patch is some(patch) { parts.push(patch) }
+    parts.push(@history[index].sheet)
+    if @history[index].patch is some(patch) { parts.push(patch) }
   }
 
   parts
 }
 
 // Takes the bytes of those parts.
-fn Ledger.sheets_of(self, indexes: [Int], take parts: List<List<u8>>) -> List<Sheet> {
+fn Catalog.sheets_of(self, indexes: [Int], take parts: List<List<u8>>) -> List<Sheet> {
   var at = 0
   indexes.map(index => {
     bytes = parts[at].take()
-    has_patch = @catalog.history[index].patch is not none
+    has_patch = @history[index].patch is not none
     at += 1 + Int(has_patch)
     Sheet.of(bytes, if has_patch { parts[at - 1].take() } else { [] })
   })
@@ -166,6 +166,10 @@ fn Ledger.records(edit self, indexes: [Int]) -> List<Record> {
     contest = Contest { name: slot.name, date: slot.date, students, ties: sheets[k].ties() }
     Record { contest, outcome: sheets[k].watched_outcome() }
   })
+}
+
+fn Catalog.indexes_by_name(self) -> Map<Str, Int> {
+  Map.of_pairs(List.filled_by(@history.size, index => (@history[index].name[..], index)))
 }
 
 fn Ledger.index_of(self, contest: Str) -> Int {

@@ -32,22 +32,27 @@ fn saved(contests: [PlainContest]) -> Expected {
 
 const anything = Allowed { add: true, drop: true }
 
-fn corrected(corrections: [PlainContest]) -> Report {
-  var ledger = Ledger.open_to_change("L")
+// Also returns the lines that --entries would print.
+fn corrected(corrections: [PlainContest]) -> (Report, Text) {
+  var ledger = Ledger.open_to_change("L"), printed = List<u8>()
+  earlier = ledger.snapshot()
   found = ledger.correct(standings_of(corrections), anything)
+  entries = ledger.entries_since(earlier)
   ledger.save("L")
-  found
+  entries.write(text => printed.extend(text))
+  (found, printed.utf8_lossy())
 }
 
 // Corrects the ledger and the plain list of contests, and compares all that comes of it. Returns
 // how many contests were computed.
 fn check_correction(edit plain: Expected, corrections: [PlainContest]) -> Int {
-  found = corrected(corrections)
+  (found, entries) = corrected(corrections)
   contests = model.corrected(plain.contests, corrections)
   replayed = model.replayed(contests)
   expect list("L").flatten().utf8_lossy() == replayed.ratings_text()
   expect found.changes.utf8_lossy() == model.changes_text(plain.replayed, replayed)
   expect results_text() == model.lines_text(replayed.lines)
+  expect entries == model.entries_text(plain.replayed.lines, replayed.lines, contests)
   expect found.computed == model.affected_count(plain.replayed, replayed)
   check_rounds()
   plain = Expected { contests, replayed }

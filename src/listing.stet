@@ -11,7 +11,8 @@ import ./ties
 const lines_per_piece = 2048
 const pieces_at_once = 32
 
-pub type Status = placed(place: u32, before: Rating, after: Rating) | disqualified
+// Only a list of changes has lines that are `dropped`.
+pub type Status = placed(place: u32, before: Rating, after: Rating) | disqualified | dropped
 
 pub data Line { student: Student, status: Status }
 
@@ -32,6 +33,15 @@ pub fn Listing.of(self, student: Student) -> Listing {
   Listing { date: @date, contest: @contest, lines: @lines.filter(line => line.student == student) }
 }
 
+// What turns a copy of the contest's earlier lines into these.
+pub fn Listing.changes_from(self, earlier: Listing) -> Listing {
+  (known, present) = (Set.of(earlier.lines), Set.of(@lines.map(line => line.student)))
+  changed = @lines.filter(line => @date != earlier.date or not known.has(line))
+  gone = earlier.lines.filter(line => not present.has(line.student))
+  lines = changed + gone.map(line => Line { student: line.student, status: :dropped })
+  Listing { date: @date, contest: @contest, lines }
+}
+
 // Passes the text to `print` a little at a time. The contests stay in the order that they're given.
 pub fn write<E>(take listings: List<Listing>, roll: Roll, print: fn([u8]) fails E) {
   listings.parallel_each((_, edit listing) => listing.sort(roll))
@@ -45,13 +55,14 @@ pub fn write<E>(take listings: List<Listing>, roll: Roll, print: fn([u8]) fails 
   }
 }
 
-// By place and then name, with the disqualified last.
+// By place and then name, with the disqualified after those, and the dropped last.
 fn Listing.sort(edit self, roll: Roll) {
   student_count = roll.names.size()
   @lines.sort_by_int(line => {
     group = match line.status {
       :placed(place, _, _) => Int(place)
       :disqualified => student_count + 1  // No place is as high.
+      :dropped => student_count + 2
     }
 
     group * student_count + roll.position(line.student)
@@ -71,6 +82,7 @@ fn Listing.text_of(self, lines: [Line], roll: Roll) -> List<u8> {
         out.extend_number(number, 10)
       }
       :disqualified => out.extend("\tdisqualified\t-\t-")
+      :dropped => out.extend("\tdropped\t-\t-")
     }
 
     out.push('\n')

@@ -17,7 +17,7 @@ data Options {
 type Command =
   | rate(standings: cli.FileOrDash, Rate)  // replay every contest, and list the ratings
   // remove entries, and list the changes
-  | disqualify(ledger: cli.File, contest: Text, students: Names)
+  | disqualify(ledger: cli.File, contest: Text, students: Names, Disqualify)
   // replace or add contests, and list the changes
   | correct(ledger: cli.File, standings: cli.FileOrDash, Correct)
   | show(ledger: cli.File, Show)               // list a ledger's ratings
@@ -28,10 +28,15 @@ data Rate {
   save: cli.File?,  // also write a new ledger, for later corrections
 }
 
+data Disqualify {
+  entries: Bool,  // list the entries' lines that changed, in place of the ratings
+}
+
 data Correct {
   add: Bool,              // allow contests that the ledger lacks
   drop: Bool,             // allow standings that omit a contest's entrants
   reinstate: List<Text>,  // lift a student's disqualifications where the standings list them
+  entries: Bool,          // list the entries' lines that changed, in place of the ratings
 }
 
 data Show {
@@ -43,6 +48,7 @@ type Jobs = Int where it >= 1
 
 Options is cli.Cli { jobs as "-j --jobs N", command as "COMMAND" }
 Rate is cli.Cli { save as "--save LEDGER" }
+Disqualify is cli.Cli
 Correct is cli.Cli { reinstate as "--reinstate STUDENT" }
 Show is cli.Cli { on as "--on DATE" }
 
@@ -82,13 +88,21 @@ fn run(command: Command) {
 
   match command {
     :rate(file, options) => rate(file.path(), options.save?.path())
-    :disqualify(file, contest, students) => {
-      change_ledger(file.path(), (edit ledger) => ledger.disqualify(contest, students))
+    :disqualify(file, contest, students, options) => {
+      change_ledger(
+        file.path(),
+        options.entries,
+        (edit ledger) => ledger.disqualify(contest, students),
+      )
     }
     :correct(file, source, options) => {
       corrections = read_standings(source.path())
       allowed = Allowed { add: options.add, drop: options.drop, reinstate: options.reinstate }
-      change_ledger(file.path(), (edit ledger) => ledger.correct(corrections, allowed))
+      change_ledger(
+        file.path(),
+        options.entries,
+        (edit ledger) => ledger.correct(corrections, allowed),
+      )
     }
     :show(file, options) => match options.on {
       some(date) => print(ledger.list_on(file.path(), date))
@@ -104,13 +118,11 @@ fn rate(standings_path: Path?, ledger_path: Path?) {
   path = ledger_path else return print(ledger.rate(standings))
 
   // An existing ledger may hold corrections that these standings lack, so it's never replaced.
-  for part in ledger.rate_and_save(standings, path) {
-    io.write_stdout(part) catch cause { fail ListLost { cause } }
-  }
+  for part in ledger.rate_and_save(standings, path) { print_saved(part) }
 }
 
 // Other runs wait for their turn at the ledger.
-fn change_ledger<E>(path: Path, change: fn(edit Ledger) -> Report fails E) {
+fn change_ledger<E>(path: Path, lists_entries: Bool, change: fn(edit Ledger) -> Report fails E) {
   // No change is announced until it has been saved.
   claim before io.write_stdout(_) { store.Store.commit returned _ }
 
@@ -118,7 +130,11 @@ fn change_ledger<E>(path: Path, change: fn(edit Ledger) -> Report fails E) {
   claim never uses files except [files.read, store.open_to_change, store.Store.commit]
 
   var ledger = Ledger.open_to_change(path)
+  earlier = if lists_entries { some(ledger.snapshot()) } else { none }
   report = change(edit ledger)
+
+  // These are found before the next correction has its turn.
+  entries = earlier.map(snapshot => ledger.entries_since(snapshot))
   ledger.save(path)
 
   // These come first, so that they aren't lost with the list.
@@ -126,8 +142,17 @@ fn change_ledger<E>(path: Path, change: fn(edit Ledger) -> Report fails E) {
     Log.line(system.unquoted_line("kept out of {entry.contest}: {entry.student}"))
   }
 
-  io.write_stdout(report.changes) catch cause { fail ListLost { cause } }
+  match take entries {
+    some(changed) => changed.write(print_saved)
+    none => print_saved(report.changes)
+  }
+
   Log.line("recomputed {report.computed} of {report.contest_count} contests")
+}
+
+// For a command that has saved a ledger.
+fn print_saved(text: [u8]) {
+  io.write_stdout(text) catch cause { fail ListLost { cause } }
 }
 
 // For a command that saves nothing. A closed pipe, as after `| head`, ends the program quietly.

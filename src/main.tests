@@ -140,6 +140,7 @@ const first_club_ledger: [u8] = embed "../examples/club-v1.ledger"
 
 test "a ledger of the first release is shown and corrected as a new one is" with scenarios {
   command = each("disqualify FILE 'Seniors 1' mallory", "correct FILE fix", "correct FILE club")
+    + each("", " --entries")
   with_ledger(() => {
     write_file("V1", first_club_ledger)
     expect run_command("show V1") == CommandResult { stdout: club_ratings }
@@ -149,7 +150,8 @@ test "a ledger of the first release is shown and corrected as a new one is" with
 }
 
 // Runs a command on the ledger L, makes the same change to the plain one, and compares all that
-// comes of it. The change returns what's expected before the count.
+// comes of it. The change returns what's expected before the count. The command is also run with
+// --entries, on a copy of the ledger.
 fn check_command(
   edit plain: PlainLedger,
   command: Str,
@@ -157,9 +159,13 @@ fn check_command(
   change: fn(edit PlainLedger) -> Text fails Refused,
 ) {
   (file, before) = (read_file_bytes("L"), model.replayed(plain.contests))
+  (old_lines, site) = (plain.lines(), run_command("results L").stdout)
+  write_file("twin", file else panic("it was saved"))
   result = run_command(command, input)
+  with_entries = run_command("{command.replace(" L ", " twin ")} --entries", input)
+  expect read_file_bytes("twin") == read_file_bytes("L")
   notices = change(edit plain) catch refused {
-    expect result == failure(1, refused.message)
+    expect result == failure(1, refused.message) and with_entries == result
     expect read_file_bytes("L") == file
     return
   }
@@ -172,7 +178,23 @@ fn check_command(
   }
 
   expect run_command("show L") == CommandResult { stdout: after.ratings_text() }
-  expect run_command("results L") == CommandResult { stdout: model.lines_text(plain.lines()) }
+  (lines, results) = (plain.lines(), run_command("results L"))
+  expect results == CommandResult { stdout: model.lines_text(lines) }
+  expect with_entries
+    == CommandResult { ..result, stdout: model.entries_text(old_lines, lines, plain.contests) }
+  expect site_from(site + with_entries.stdout) == site_from(results.stdout)
+}
+
+// What a site has for each contest and student, once it has taken in these lines in turn.
+fn site_from(lines: Str) -> Map<(Text, Text), Text> {
+  var site = Map<(Text, Text), Text>()
+  for line in lines.lines() {
+    [_, contest, student, place, _, _] = line.split('\t').list() else panic("it has six columns")
+    key: (Text, Text) = (contest, student)
+    if place == "dropped" { expect site.swap_remove(key) is not none } else { site[key] = line }
+  }
+
+  site
 }
 
 // Asks about every contest, student and day that the tests draw, whether or not the ledger has
@@ -514,6 +536,7 @@ table Concurrent | arguments: Str {
   disqualify     | "disqualify L 'Seniors 1' mallory"
   correct        | "correct L fix"
   rejudge        | "correct L club"
+  entries        | "disqualify L Final dara --entries"
   show           | "show L"
   results        | "results L"
   history        | "history L dara"
@@ -648,6 +671,7 @@ test "a corrected ledger that's damaged is refused by every command" (position: 
       "correct L slip",
       "correct L fix",
       "disqualify L Final dara",
+      "disqualify L Final dara --entries",
       "disqualify L Final zed",
     ] {
       expect run_command(command) == failure(3, "the ledger is damaged")
@@ -659,7 +683,7 @@ test "a corrected ledger that's damaged is refused by every command" (position: 
 
 test "a correction whose list is lost says that it was saved" with scenarios {
   with_ledger(() => {
-    process = start_command("correct L fix")
+    process = start_command(each("correct L fix", "correct L fix --entries"))
     process.close_output()
     expect process.wait_for_exit(1m) == 4
     expect process.stderr().starts_with("ratings: the ledger is saved, but the list was lost")
@@ -799,5 +823,66 @@ test "nobody has a rating before the first contest, and `show` has those after t
   with_ledger(() => {
     expect run_command("show L --on 2026-09-11") == CommandResult {}
     expect run_command("show L --on {each("2026-11-14", "9999-12-31")}").stdout == club_ratings
+  })
+}
+
+test "--entries lists what a disqualification, a drop and a new date did to the past"
+    with scenarios {
+  fix = "contest 2026-09-13 Seniors 1\n20 chen\n20 brian\n30 ada\n10 mallory\n"
+    + "contest 2026-09-12 Juniors 1\n1 dara\n2 emil\n"
+  with_term(() => {
+    disqualified = run_command("disqualify L 'Seniors 1' mallory --entries")
+    expect disqualified.stderr == "recomputed 3 of 5 contests\n"
+    expect CommandResult { ..disqualified, stderr: "" } == printed("""
+      2026-09-12|Seniors 1|brian|1|1500|1527
+      2026-09-12|Seniors 1|chen|1|1500|1527
+      2026-09-12|Seniors 1|ada|3|1500|1446
+      2026-09-12|Seniors 1|mallory|disqualified|-|-
+      2026-10-10|Seniors 2|ada|1|1446|1496
+      2026-10-10|Seniors 2|chen|2|1527|1477
+      2026-11-14|Final|ada|1|1496|1556
+      2026-11-14|Final|emil|2|1547|1539
+      2026-11-14|Final|mallory|3|1500|1448
+      """)
+
+    corrected = run_command("correct L - --drop --entries", input: fix)
+    expect corrected.stderr == "kept out of Seniors 1: mallory\nrecomputed 3 of 5 contests\n"
+    expect CommandResult { ..corrected, stderr: "" } == printed("""
+      2026-09-12|Juniors 1|dara|1|1500|1541
+      2026-09-12|Juniors 1|emil|2|1500|1459
+      2026-09-12|Juniors 1|Gus|dropped|-|-
+      2026-09-13|Seniors 1|brian|1|1500|1527
+      2026-09-13|Seniors 1|chen|1|1500|1527
+      2026-09-13|Seniors 1|ada|3|1500|1446
+      2026-09-13|Seniors 1|mallory|disqualified|-|-
+      2026-10-10|Juniors 2|emil|1|1459|1509
+      2026-10-10|Juniors 2|dara|2|1541|1491
+      2026-11-14|Final|ada|1|1496|1551
+      2026-11-14|Final|emil|2|1509|1507
+      2026-11-14|Final|mallory|3|1500|1447
+      """)
+
+    expect run_command("results L 'Seniors 1'") == printed("""
+      2026-09-13|Seniors 1|brian|1|1500|1527
+      2026-09-13|Seniors 1|chen|1|1500|1527
+      2026-09-13|Seniors 1|ada|3|1500|1446
+      2026-09-13|Seniors 1|mallory|disqualified|-|-
+      """)
+    expect run_command("show L --on 2026-10-10")
+      == printed("brian|1527\nemil|1509\nada|1496\ndara|1491\nchen|1477")
+    expect run_command("history L Gus") == failure(1, "no entry has this student: Gus")
+    expect run_command("correct L - --entries", input: fix).stdout == ""
+  })
+}
+
+test "--entries lists a void contest's disqualifications when its date moves" with scenarios {
+  with_term(() => {
+    _ = run_command("disqualify L Final ada emil mallory")
+    expect run_command("correct L - --entries", input: "contest 2026-11-15 Final").stdout
+      == printed("""
+        2026-11-15|Final|ada|disqualified|-|-
+        2026-11-15|Final|emil|disqualified|-|-
+        2026-11-15|Final|mallory|disqualified|-|-
+        """).stdout
   })
 }

@@ -146,6 +146,20 @@ pub fn PlainLedger.lines(self) -> List<PlainLine> {
   })
 }
 
+// What --entries lists, given the lines before and after a correction, and the contests after it.
+pub fn entries_text(before: [PlainLine], after: [PlainLine], contests: [PlainContest]) -> Text {
+  (known, present) =
+    (Set.of(before), Set.of(after.map(line => (copy line.contest, copy line.student))))
+  var listed = after.filter(line => not known.has(line))
+  for line in before {
+    if present.has((line.contest, line.student)) { continue }
+    day = day_of(contests, line.contest)
+    listed.push(PlainLine { ..line, day, rank: (2, 0), ending: "dropped\t-\t-" })
+  }
+
+  lines_text(listed)
+}
+
 fn day_of(contests: [PlainContest], name: Str) -> Int {
   (contests.first_where(contest => contest.name == name) else panic("no contest is removed")).day
 }

@@ -164,9 +164,9 @@ pub fn Store.unlock(self) {
 
 pub fn Store.root(self) -> Part { @is_checked.size - 1 }
 
+// It may be a part that a change has added.
 pub fn Store.size_of(self, part: Part) -> Int {
-  if part >= @is_checked.size { fail Unreadable.damaged }
-  @starts[part + 1] - @starts[part]
+  @draft.table.sizes.get(part) else fail Unreadable.damaged
 }
 
 // Whether the file should be written afresh. That's so if changes have made it half as large again,
@@ -188,7 +188,18 @@ pub fn Store.read(edit self, parts: [Part]) -> List<List<u8>> {
   in_order_of(parts, found)
 }
 
-// The same, on this thread alone.
+// The same, for parts that may include those that a change has added.
+pub fn Store.read_with_draft(edit self, parts: [Part]) -> List<List<u8>> {
+  first_added = @draft.table.sizes.size - @draft.pending.size
+  var saved = @read(parts.filter(part => part < first_added)), done = 0
+  parts.map(part => {
+    if part >= first_added { return copy @draft.pending[part - first_added] }
+    done += 1
+    saved[done - 1].take()
+  })
+}
+
+// The same as `read`, on this thread alone.
 pub fn Store.read_here(edit self, parts: [Part]) -> List<List<u8>> {
   sorted = @mark_checked(parts)
   in_order_of(parts, @read_job(sorted))

@@ -12,4 +12,5 @@ cd "$work"
 export CONTESTS=2000 STUDENTS=1000000
 "$scripts/threads.sh"
 "$scripts/corrections.sh"
+"$scripts/past.sh"
 echo passed

@@ -551,7 +551,7 @@ test "two commands at once act as if one ran after the other" (
 }
 
 test "whatever fails, a correction is saved whole or not at all" with scenarios {
-  command = each(Concurrent.disqualify, Concurrent.correct).arguments
+  command = each(Concurrent.disqualify, Concurrent.correct, Concurrent.entries).arguments
   with_ledger(() => check_all_or_nothing(command, reads: ["show L"]))
 }
 

@@ -21,6 +21,16 @@ pub data Listing { date: Date, contest: Text, lines: List<Line> }
 
 // Takes the entrants in the order that they finished.
 pub fn placed(students: [Student], tie_bits: [u8], outcome: Outcome) -> List<Line> {
+  // Each entrant has a line, with their own place, and the ratings that the outcome gives them.
+  claim result.size == students.size and every at, line in result {
+    line.student == students[at]
+      and line.status is :placed(place, before, after)
+      and place == 1 + ties.tie_start(tie_bits, at)
+      and outcome.incoming.get(at) == before
+      and outcome.surprises.get(at) is some(surprise)
+      and after == before + outcome.totals.earned(surprise)
+  }
+
   (places, changes) = (ties.whole_places(tie_bits, students.size), outcome.changes())
   List.filled_by(students.size, at => {
     before = outcome.incoming[at]
@@ -35,11 +45,38 @@ pub fn Listing.of(self, student: Student) -> Listing {
 
 // What turns a copy of the contest's earlier lines into these.
 pub fn Listing.changes_from(self, earlier: Listing) -> Listing {
+  claim result.date == @date and result.contest == @contest
+
+  // It has the lines that are new or differ, and one for each student who is gone, and no others.
+  claim every line: Line {
+    result.lines.has(line)
+      == ((@lines.has(line) and not (earlier.date == @date and earlier.lines.has(line)))
+        or (line.status is :dropped and earlier.names(line.student) and not @names(line.student)))
+  }
+
+  // A copy that takes it in ends up with just these lines, under this date.
+  claim if @is_whole() and earlier.is_whole() {
+    every line: Line {
+      is_kept = earlier.lines.has(line) and not result.names(line.student)
+      @lines.has(line) == (is_kept or (result.lines.has(line) and line.status is not :dropped))
+        and if is_kept { earlier.date == @date }
+    }
+  }
+
   (known, present) = (Set.of(earlier.lines), Set.of(@lines.map(line => line.student)))
   changed = @lines.filter(line => @date != earlier.date or not known.has(line))
   gone = earlier.lines.filter(line => not present.has(line.student))
   lines = changed + gone.map(line => Line { student: line.student, status: :dropped })
   Listing { date: @date, contest: @contest, lines }
+}
+
+spec fn Listing.names(self, student: Student) -> Bool {
+  any line in @lines { line.student == student }
+}
+
+// Whether it can be what `results` gives for a contest.
+spec fn Listing.is_whole(self) -> Bool {
+  @lines.all_distinct(line => line.student) and every line in @lines { line.status is not :dropped }
 }
 
 // Passes the text to `print` a little at a time. The contests stay in the order that they're given.

@@ -83,6 +83,23 @@ fn message_for(refusal: Refusal) -> Text {
 }
 
 fn run(command: Command) {
+  // Reading the past, or the ratings, never changes a file.
+  claim if command is :show(_, _) | :history(_, _) | :results(_, _) {
+    io.open_to_write never called
+      and store.Store.commit never called
+      and ledger.rate_and_save never called
+  }
+
+  // Apart from reading and locking, those three are the only ways to a file.
+  claim never uses files except [
+    files.read,
+    io.File.lock,
+    io.File.unlock,
+    io.open_to_write,
+    store.Store.commit,
+    ledger.rate_and_save,
+  ]
+
   // A command that's refused saves nothing.
   claim if fails Refusal(_) or fails BadLine(_) { store.Store.commit never called }
 

@@ -115,6 +115,17 @@ pub proof fn place_counts_rivals(ties: [u8], places: [u32], index: Int) {
   count_of_prefix(places, end, it => it <= own)
 }
 
+// The place that's published is 1, plus the number of entrants who finished ahead.
+pub proof fn whole_place_counts_those_ahead(ties: [u8], places: [u32], index: Int) {
+  require are_of(ties, places), places.is_sorted(), 0 <= index < places.size
+  claim tie_start(ties, index) == places.count(it => it < places[index])
+
+  (start, end, own) = (tie_start(ties, index), next_start(ties, index + 1), places[index])
+  tie_is_a_run(ties, index)
+  prove every i in start..end { places[i] == places[start] }
+  count_of_prefix(places, start, it => it < own)
+}
+
 proof fn count_of_prefix(places: [u32], end: Int, test: fn(u32) -> Bool) {
   require 0 <= end <= places.size, every i in 0..places.size { test(places[i]) == (i < end) }
   claim places.count(test) == end

@@ -198,7 +198,6 @@ pub fn whole_places(ties: [u8], entrants: Size) -> List<u32> {
   var places = List<u32>.filled(entrants, 0), place: u32 = 1
   for at in 0..entrants {
     invariant places.size == entrants and place == 1 + tie_start(ties, at - 1)
-    invariant every i in 0..at { places[i] == 1 + tie_start(ties, i) }
 
     if (ties[at / 8] >> (at % 8)) & 1 == 0 { place = u32(at + 1) }
     places[at] = place

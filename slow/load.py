@@ -1,5 +1,5 @@
 #!/usr/bin/env python3
-"""Times a large judge's load: one full replay, twenty corrections and a listing.
+"""Times a large judge's load: one full replay, twenty corrections, a listing and the past.
 
     slow/load.py FOLDER PROGRAM...
 
@@ -47,7 +47,16 @@ def make_inputs():
         lines = [line if random.random() > 0.03 else line.replace("coder", f"new{k}") for line in contests[n][1:]]
         save(f"added{k}", [f"contest 2026-01-0{k + 1} round {2000 + k}"] + lines)
         runs.append(f"added\tcorrect\tledger\tadded{k}\t--add")
-    save("runs", runs + ["show\tshow\tledger"])
+    runs.append("show\tshow\tledger")
+    winner = contests[9][1].split()[1]
+    runs += [
+        f"history\thistory\tledger\t{winner}",
+        "contest\tresults\tledger\tround 509",
+        "results\tresults\tledger",
+        "on\tshow\tledger\t--on\t2025-01-01",
+        f"entries\tdisqualify\tledger\tround 9\t{winner}\t--entries",
+    ]
+    save("runs", runs)
 
 
 def save(name, lines):

@@ -1,6 +1,7 @@
 # ratings
 Recomputes years of programming contest ratings, with unrelated contests side by side and large ones
-split among threads. After a correction it replays only what's affected, and lists the changes.
+split among threads. After a correction it replays only what's affected, and lists the changes. It
+also shows how each rating came about.
 
 ## Try it
     $ stet build -o tmp/ratings
@@ -26,7 +27,9 @@ split among threads. After a correction it replays only what's affected, and lis
 | `rate STANDINGS [--save LEDGER]` | Replays every contest, and lists the ratings from the highest down. `--save` also writes a new ledger, which is the file that corrections work on. |
 | `disqualify LEDGER CONTEST STUDENTS...` | Removes those entries until they're reinstated, and lists each changed student's old and new rating, by name. |
 | `correct LEDGER STANDINGS` | Makes any other correction, and lists the changes in the same way. Each contest in the file replaces the one with its name. The rest stay. |
-| `show LEDGER` | Lists the ledger's ratings. |
+| `show LEDGER [--on DATE]` | Lists the ledger's ratings, or with `--on`, as if there were no contests after that date. |
+| `history LEDGER STUDENT` | Lists that student's entries. |
+| `results LEDGER [CONTEST]` | Lists that contest's entries, or every contest's. |
 
 `correct` leaves out the entries that you've disqualified, and writes `kept out of CONTEST: STUDENT` to
 standard error for each. It also refuses standings that look like slips, unless you say otherwise:
@@ -38,7 +41,7 @@ standard error for each. It also refuses standings that look like slips, unless 
 | `--reinstate STUDENT` | That student's return to each contest where the file lists them and they were disqualified. It's refused if there's none. It may be repeated. Write `--reinstate=-x` for a name that starts with a dash. |
 
 Lists have a tab between columns, and the count of contests goes to standard error. `--jobs N` limits
-the threads. The exit code is 1 for a mistake in the standings or a correction that's refused, 2 for
+the threads. The exit code is 1 for a mistake in the standings or a command that's refused, 2 for
 a wrong command line, 3 for a file that can't be read or written, and 4 if a ledger was saved but the
 list couldn't be printed.
 
@@ -51,13 +54,35 @@ order, and equal places tie. Lines end with LF or CR LF.
     2 brian
     2 chen
 
+## The past
+An entry's line has the date, the contest, the student, their place, and their rating before and after.
+The place is 1 plus the number of entrants who finished ahead, as in 1, 2, 2, 4.
+
+    $ tmp/ratings results tmp/club.ledger "Seniors 1"
+    2026-09-12	Seniors 1	ada	1	1500	1556
+    2026-09-12	Seniors 1	brian	2	1500	1472
+    2026-09-12	Seniors 1	chen	2	1500	1472
+    2026-09-12	Seniors 1	mallory	disqualified	-	-
+
+Lines go by contest, in the order of replay. Within a contest they go by place and then name, with the
+disqualified after them, by name.
+
+With `--entries`, `disqualify` and `correct` list lines in place of ratings: each one that is new or
+differs in any column, in any contest, as it now stands. An entry that no longer has a line gets one
+with `dropped` for its place, its contest's present date and no ratings. Those come last in their
+contest, by name. So to keep a copy of `results` up to date, go by contest and student: remove the entry
+for a `dropped` line, and add or replace it for any other.
+
 ## Take care
+- Take in the lists from `--entries` in the order that the corrections were saved, so run those one at a
+  time. If a list is lost, as with exit code 4, load the copy from `results` again, since repeating the
+  correction lists nothing. Do the same after you restore a backup.
 - Contests of one date go by name, byte by byte, so `round-10` goes before `round-9`. Write `round-09`.
 - Restore a backup only while no correction runs. `cp` and `mv` ignore the ledger's lock, so a
   correction could replace the restored file without warning.
-- A ledger from an earlier release opens with no disqualifications remembered, so standings that list
-  such a student put them back. Disqualify them again after that, and it will last. Earlier releases
-  can't read a ledger that this one has written, and call it damaged.
+- A ledger from the first two releases opens with no disqualifications remembered, so such an entry has
+  no line, and standings that list the student put them back. Disqualify them again after that, and it
+  will last. Those releases can't read a ledger that this one has written, and call it damaged.
 - A disqualification goes by the contest's name, so it doesn't follow standings that you add under
   another name.
 
@@ -85,9 +110,15 @@ With 2,000 contests, 950,000 students and 14 million entries, on a shared machin
 | `correct`, with an old contest rejudged | 68 ms | 21 MB |
 | `correct`, with a new contest | 20 ms | 21 MB |
 | `show` | 51 ms | 68 MB |
+| `show --on`, with a recent date | 290 ms | 74 MB |
+| `history` | 130 ms | 52 MB |
+| `results`, of one large contest | 36 ms | 46 MB |
+| `results`, of all 690 MB, to a file | 1,200 ms | 66 MB |
+| `disqualify --entries`, in the first years | 410 ms | 61 MB |
 
 slow/load.py makes such standings and times these jobs. The ledger takes 80 MB, and every command
-checks all of it for damage. The speed comes from three things:
+checks all of it for damage. Reading the past from a first release's ledger takes 0.5 s more, and 330 MB,
+until a correction has converted it. The speed comes from three things:
 - Expected places are summed exactly at every 32nd rating, and interpolated between, with a known bound
   on the error. Wherever that leaves a surprise in doubt, it's summed exactly (src/curve.stet).
 - A large contest is saved with a list of the entrants whose surprises were close calls. When a
@@ -142,6 +173,16 @@ Finding the ledger's contest or student that a name stands for is only tested.
 - A command that's refused, or has a mistake in its standings, never reaches the save. Opening a ledger
   aside, a correction can change no file in any other way. That opening it changes nothing is only tested.
 
+**The past**
+- Given a contest's saved entrants, ties and result, each entrant gets one line. It has 1 plus the number
+  of entrants ahead, their saved incoming rating, and that plus their change. Fetching the right contests,
+  adding the disqualified, sorting and printing are only tested, and so is `show --on`.
+- Given a contest's lines before and after a correction, `--entries` has those that are new or differ, a
+  `dropped` one for each student who is gone, and no others. If no student has two lines there, a copy
+  that takes those in ends up with just the new lines. Finding the contests that a correction touched,
+  and their lines before and after, is only tested.
+- `show`, `history` and `results` do nothing to any file but read and lock it.
+
 **Running contests side by side**
 - The schedule has each contest exactly once, and puts two that share a student in different rounds, in
   the order that it was given. A round's contests are rated from their own entrants' latest ratings.
@@ -159,6 +200,11 @@ Finding the ledger's contest or student that a name stands for is only tested.
 - The built program gives the same ratings on any number of threads. After corrections it gives the same
   ratings, list and count as fresh replays (test/series.py). slow/full-size.sh checks the ratings and
   the lists at the size above.
+- `history`, `results`, `show --on` and `--entries` print what the plain replay does, over those generated
+  corrections. `--entries` changes neither the saved bytes, the exit code nor standard error.
+- Each student's history runs from 1500 to the rating that `show` gives, with no gaps. A copy that's
+  updated from `--entries` alone equals `results`. test/past.sh checks both on a large ledger too, and that
+  a stalled reader neither holds up a correction nor sees it.
 - A contest unpacks as it was packed, and a large one keeps the bytes that the last release gave it.
 - Small corrections do get patches, and a contest's changes add up to 0, apart from rounding.
 - The parser gives the same contests and mistakes as a plain one, wherever the text is split. No line

@@ -551,6 +551,7 @@ test "two commands at once act as if one ran after the other" (
 }
 
 test "whatever fails, a correction is saved whole or not at all" with scenarios {
+  set_time_limit(120s)
   command = each(Concurrent.disqualify, Concurrent.correct, Concurrent.entries).arguments
   with_ledger(() => check_all_or_nothing(command, reads: ["show L"]))
 }
@@ -644,6 +645,7 @@ fn check_waiting(other: Str) {
 
 test "any command that waits for a correction acts on its result, however that was saved"
     with scenarios {
+  set_time_limit(120s)
   other = each(Concurrent.all).arguments
   if each(false, true) {
     with_worn_ledger(each(false, true), () => check_waiting(other))

@@ -21,6 +21,9 @@ None.
 11. A copy of `results` that I update from `--entries` alone always has exactly the lines that `results`
     now gives.
 12. Reading the past never changes the ledger.
+13. No two contests ever have the same name.
+14. If I rename a contest and then rename it back, `show`, `history` and `results` print what they did
+    before.
 
 ## Other rules
 - The formula is the one in README.md, an Elo system much like Codeforces'.
@@ -28,8 +31,9 @@ None.
 - "The changed ratings" are the latest ones: a correction lists each student whose latest rating changed.
 - A disqualified entry is removed, as if the student had never entered, and those behind it move up.
   It still has a line in `history` and `results`, even in a void contest.
-- The ledger remembers a disqualification by contest name and student. It outlasts a new date, standings
-  that omit the student, and the contest being voided and filled again. It has no effect in other contests.
+- The ledger remembers a disqualification by contest and student. It outlasts a new date, a new name,
+  standings that omit the student, and the contest being voided and filled again. It has no effect in
+  other contests, even one that takes the old name.
 - `correct` leaves out disqualified entries, as if the file hadn't listed them. It writes
   `kept out of CONTEST: STUDENT` for each to standard error, before the count, by contest and then student.
 - `--reinstate STUDENT` lifts that student's disqualification from each contest where the file lists them,
@@ -44,7 +48,18 @@ None.
   three, it names the first by contest and then student. A damaged ledger is reported before those three.
 - A contest with no entries affects nobody, so `correct --drop` with just its first line voids it. The
   ledger still has that contest, so filling it again needs no `--add`.
-- `disqualify` changes only the ledger, and never a file of standings.
+- `disqualify` and `rename` change only the ledger, and never a file of standings.
+- `rename` is a correction, with the options, the report and the exit codes of `disqualify`. The contest,
+  which may be void, keeps its date and standings, and its old name is free for another.
+- A renamed contest goes by its new name among those of its date, so a rename can change ratings. A new
+  name alone recomputes nothing.
+- A new name that the standings couldn't hold exactly as given is a wrong command line. After that,
+  `rename` reports a damaged ledger, then `no contest has this name: CONTEST`, and then
+  `a contest already has this name: NEW_NAME`, even if that one is void.
+- Giving a contest the name that it has succeeds and lists nothing. Like any correction, it may still
+  write the same contents afresh.
+- `rename --entries` lists each of the contest's lines, even a disqualified one, as `dropped` under the old
+  name and as it now stands under the new one. Each name goes where a contest of that name and date would.
 - There's no `restore` command. A backup may be restored only while no correction runs.
 - A student who is left in no contest is `unrated` in the changes, and isn't in the list of ratings.
 - `disqualify` changes nothing unless every student that it names is in that contest, so it refuses

@@ -43,6 +43,11 @@ const printable = ascii_set_where(c => c is ' '..='~')
 // The contests are in the input's order, and their names differ. So do their students'.
 pub data Standings { contests: List<Contest>, names: Names }
 
+// Whether a `contest` line could hold this name exactly.
+pub fn is_contest_name(name: Str) -> Bool {
+  not name.is_empty() and name.trim() == name and is_name(name)
+}
+
 // Reads standard input if there's no path.
 pub fn read(path: Path?, hash_seed: u64) -> Standings {
   if path is some(file)

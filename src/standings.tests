@@ -223,6 +223,35 @@ test "no line is lost in silence, however the lines end" (
   expect found == parsed(with_lf)
 }
 
+fn check_contest_name(name: Str) {
+  found = parsed("contest 2024-01-01 {name}\n") catch _ { [] }
+  expect is_contest_name(name) == (found == ["2024-01-01 {name}:"])
+}
+
+test "a contest's name is one that's read back exactly" (name: Text) { check_contest_name(name) }
+
+test "so is one with an odd character at its start, in its middle or at its end" {
+  odd = each(
+    "",
+    " ",
+    "\t",
+    "\r",
+    "\n",
+    "\u{b}",
+    "\u{c}",
+    "\u{7f}",
+    "\u{85}",
+    "\u{a0}",
+    "\u{2028}",
+    "\u{202e}",
+    "\u{3000}",
+    "\u{feff}",
+    "#",
+    "é",
+  )
+  check_contest_name(each(odd, "{odd}Cup", "Spring{odd}{odd}Cup", "Cup{odd}"))
+}
+
 test "a repeated student is found among numbers that are far apart" {
   expect first_repeated([9, 4_000_000, 7, 4_000_000, 9]) == 4_000_000
   expect first_repeated([9, 4_000_000, 7]) is none

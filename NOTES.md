@@ -56,8 +56,7 @@ None.
 - A new name that the standings couldn't hold exactly as given is a wrong command line. After that,
   `rename` reports a damaged ledger, then `no contest has this name: CONTEST`, and then
   `a contest already has this name: NEW_NAME`, even if that one is void.
-- Giving a contest the name that it has succeeds and lists nothing. Like any correction, it may still
-  write the same contents afresh.
+- Giving a contest the name that it has succeeds, lists nothing, and only reads the ledger.
 - `rename --entries` lists each of the contest's lines, even a disqualified one, as `dropped` under the old
   name and as it now stands under the new one. Each name goes where a contest of that name and date would.
 - There's no `restore` command. A backup may be restored only while no correction runs.

@@ -33,6 +33,11 @@ pub fn Disqualifications.add(edit self, contest: Str, students: [Text]) {
   @by_contest.get_or_insert(contest, Set()).extend(students.map(student => copy student.bytes))
 }
 
+// Moves a contest's disqualifications to its new name.
+pub fn Disqualifications.rename(edit self, contest: Str, new_name: Str) {
+  if @by_contest.swap_remove(contest) is some(disqualified) { @by_contest[new_name] = disqualified }
+}
+
 // Lifts these students' disqualifications from each contest where the standings list them. Returns
 // the students for whom it lifted none.
 pub fn Disqualifications.lift(edit self, standings: Standings, students: [Text]) -> List<Text> {

@@ -3,6 +3,7 @@ part of ledger
 
 pub type Refusal =
   | unknown_contest(Text)
+  | name_taken(Text)
   | unknown_student(Text)
   | not_an_entrant(Text)
   | would_add(contest: Text)
@@ -156,6 +157,34 @@ fn Ledger.disqualification(edit self, contest_name: Str, student_names: [Text]) 
   edits_for(replaced.contest.without(removed), replaced)
 }
 
+// Gives a contest the name that it has. This only reads, since a ledger that's opened to change may
+// be written afresh even if there's nothing to save.
+pub fn keep_name(path: Path, contest: Str) -> Report {
+  ledger = Ledger.checked(store.open_to_read(path))
+  _ = ledger.index_of(contest)
+  Report { changes: [], computed: 0, contest_count: ledger.catalog.history.size }
+}
+
+// Gives a contest a name that none has. The contests of one date go by name, so that can move it,
+// as a new date does.
+pub fn Ledger.rename(edit self, name: Str, new_name: Str) -> Report {
+  edits = @renaming(name, new_name) catch Refusal(refusal) {
+    @store.check_rest()
+    fail refusal
+  }
+
+  @apply(edits)
+}
+
+fn Ledger.renaming(edit self, name: Str, new_name: Str) -> List<Edit> {
+  index = @index_of(name)
+  if @catalog.history.any(slot => slot.name == new_name) { fail Refusal.name_taken(new_name) }
+
+  replaced = @replaced([index]).remove(0)
+  @catalog.disqualifications.rename(name, new_name)
+  edits_for(Contest { ..replaced.contest, name: new_name }, replaced)
+}
+
 // Returns each name's student, who is added if there's none.
 fn Ledger.enroll(edit self, names: Names) -> List<Student> {
   var added = Names.new(), students = List<Student>()
@@ -189,7 +218,7 @@ fn Ledger.replaced(edit self, indexes: [Int]) -> List<Replaced> {
 type Edit {
   replaced: Replaced? = none,
   contest: Contest? = none,
-  moved_outcome: Outcome? = none,  // the saved one, if the contest has only changed its date
+  moved_outcome: Outcome? = none,  // the saved one, if the contest has only a new date or name
   round: Size = 0,  // It's later than that of any earlier edit that shares a student.
 
   // What the history had at this point before the correction.
@@ -199,7 +228,7 @@ type Edit {
   dropped: List<(Student, i32)> = [],  // its other entrants, and what it did to theirs
 }
 
-// A contest that keeps its date is one edit, or none if its standings are the same.
+// A contest that keeps its date and name is one edit, or none if its standings are the same.
 fn edits_for(take contest: Contest, take replaced: Replaced?) -> List<Edit> {
   // A saved result is dropped just when the standings change.
   claim if old replaced is some(saved) {
@@ -229,13 +258,14 @@ fn edits_for(take contest: Contest, take replaced: Replaced?) -> List<Edit> {
 
   known = take replaced else return [Edit { contest }]
   is_same = known.contest.has_standings_of(contest)
-  if known.contest.date == contest.date {
+  if known.contest.date == contest.date and known.contest.name == contest.name {
     return if is_same { [] } else { [Edit { replaced: known, contest }] }
   }
 
   // A tie stays in its saved order, which is that of the outcome.
   arrival = if is_same {
-    Edit { contest: Contest { ..known.contest, date: contest.date }, moved_outcome: known.outcome }
+    moved = Contest { ..known.contest, date: contest.date, name: contest.name }
+    Edit { contest: moved, moved_outcome: known.outcome }
   } else {
     Edit { contest }
   }

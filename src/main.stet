@@ -20,6 +20,8 @@ type Command =
   | disqualify(ledger: cli.File, contest: Text, students: Names, Disqualify)
   // replace or add contests, and list the changes
   | correct(ledger: cli.File, standings: cli.FileOrDash, Correct)
+  // give a contest a new name, and list the changes
+  | rename(ledger: cli.File, contest: Text, new_name: ContestName)
   | show(ledger: cli.File, Show)               // list a ledger's ratings
   | history(ledger: cli.File, student: Text)   // list a student's entries
   | results(ledger: cli.File, contest: Text?)  // list a contest's entries, or every contest's
@@ -44,6 +46,11 @@ data Show {
 }
 
 type Names = List<Text> where it.size > 0
+
+type ContestName = Text
+  where standings.is_contest_name(it),
+    "can't be empty, have a space at either end, or have a tab or another control character"
+
 type Jobs = Int where it >= 1
 
 Options is cli.Cli { jobs as "-j --jobs N", command as "COMMAND" }
@@ -74,6 +81,7 @@ fn main() -> u8 {
 fn message_for(refusal: Refusal) -> Text {
   match refusal {
     :unknown_contest(contest) => "no contest has this name: {contest}"
+    :name_taken(name) => "a contest already has this name: {name}"
     :unknown_student(student) => "no entry has this student: {student}"
     :not_an_entrant(student) => "that contest has no entry for {student}"
     :would_add(contest) => "no contest has this name: {contest} (--add adds it)"
@@ -121,6 +129,11 @@ fn run(command: Command) {
         (edit ledger) => ledger.correct(corrections, allowed),
       )
     }
+    :rename(file, contest, new_name) => if new_name == contest {
+      log_count(ledger.keep_name(file.path(), contest))
+    } else {
+      change_ledger(file.path(), false, (edit ledger) => ledger.rename(contest, new_name))
+    }
     :show(file, options) => match options.on {
       some(date) => print(ledger.list_on(file.path(), date))
       none => print(ledger.list(file.path()))
@@ -164,6 +177,10 @@ fn change_ledger<E>(path: Path, lists_entries: Bool, change: fn(edit Ledger) -> 
     none => print_saved(report.changes)
   }
 
+  log_count(report)
+}
+
+fn log_count(report: Report) {
   Log.line("recomputed {report.computed} of {report.contest_count} contests")
 }
 

@@ -34,6 +34,16 @@ pub fn Ledger.entries_since(edit self, snapshot: Snapshot) -> Entries {
     }))
   }
 
+  // A renamed contest has no lines left under its old name.
+  present = @catalog.indexes_by_name()
+  for was, slot in earlier.history {
+    if present.has(slot.name) { continue }
+    old_sheet = earlier.sheets_of([was], @store.read(earlier.parts_of([was]))).remove(0)
+    now = Listing { date: slot.date, contest: slot.name, lines: [] }
+    at = listings.partition_point(it => order(it.date, it.contest) < order(slot.date, slot.name))
+    listings.insert(at, now.changes_from(earlier.listing(was, old_sheet, roll)))
+  }
+
   Entries { listings, roll }
 }
 

@@ -21,7 +21,7 @@ type Command =
   // replace or add contests, and list the changes
   | correct(ledger: cli.File, standings: cli.FileOrDash, Correct)
   // give a contest a new name, and list the changes
-  | rename(ledger: cli.File, contest: Text, new_name: ContestName)
+  | rename(ledger: cli.File, contest: Text, new_name: ContestName, Rename)
   | show(ledger: cli.File, Show)               // list a ledger's ratings
   | history(ledger: cli.File, student: Text)   // list a student's entries
   | results(ledger: cli.File, contest: Text?)  // list a contest's entries, or every contest's
@@ -41,6 +41,10 @@ data Correct {
   entries: Bool,          // list the entries' lines that changed, in place of the ratings
 }
 
+data Rename {
+  entries: Bool,  // list the entries' lines that changed, in place of the ratings
+}
+
 data Show {
   on: Date?,  // leave out the contests after this date
 }
@@ -57,6 +61,7 @@ Options is cli.Cli { jobs as "-j --jobs N", command as "COMMAND" }
 Rate is cli.Cli { save as "--save LEDGER" }
 Disqualify is cli.Cli
 Correct is cli.Cli { reinstate as "--reinstate STUDENT" }
+Rename is cli.Cli
 Show is cli.Cli { on as "--on DATE" }
 
 // A ledger was saved, and then the output couldn't be written.
@@ -129,10 +134,10 @@ fn run(command: Command) {
         (edit ledger) => ledger.correct(corrections, allowed),
       )
     }
-    :rename(file, contest, new_name) => if new_name == contest {
+    :rename(file, contest, new_name, options) => if new_name == contest {
       log_count(ledger.keep_name(file.path(), contest))
     } else {
-      change_ledger(file.path(), false, (edit ledger) => ledger.rename(contest, new_name))
+      change_ledger(file.path(), options.entries, (edit ledger) => ledger.rename(contest, new_name))
     }
     :show(file, options) => match options.on {
       some(date) => print(ledger.list_on(file.path(), date))

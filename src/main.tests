@@ -4,7 +4,7 @@ import server/scenarios {
   CommandResult, check_all_or_nothing, check_concurrent, start_command, read_file_bytes,
   run_command, write_file,
 }
-import ./model { Few, PlainContest, PlainLedger, PlainOptions, Refused, Sketch, Sketches }
+import ./model { Few, OldNames, PlainContest, PlainLedger, PlainOptions, Refused, Sketch, Sketches }
 
 const club: [u8] = embed "../examples/club.txt"
 
@@ -157,6 +157,7 @@ fn check_command(
   command: Str,
   input: Str,
   change: fn(edit PlainLedger) -> Text fails Refused,
+  old_names: OldNames = Map(),
 ) {
   (file, before) = (read_file_bytes("L"), model.replayed(plain.contests))
   (old_lines, site) = (plain.lines(), run_command("results L").stdout)
@@ -171,7 +172,7 @@ fn check_command(
   }
 
   after = model.replayed(plain.contests)
-  count = model.affected_count(before, after)
+  count = model.affected_count(before, after, old_names)
   expect result == CommandResult {
     stdout: model.changes_text(before, after),
     stderr: "{notices}recomputed {count} of {plain.contests.size} contests\n",
@@ -273,6 +274,19 @@ fn check_disqualify(edit plain: PlainLedger, contest: Str, students: [Text]) {
   })
 }
 
+fn check_rename(edit plain: PlainLedger, name: Text, new_name: Text) {
+  check_command(
+    edit plain,
+    "rename L {name} {new_name}",
+    "",
+    (edit it) => {
+      it.rename(name, new_name)
+      ""
+    },
+    Map.of_pairs([(new_name, name)]),
+  )
+}
+
 fn saved(contests: [PlainContest]) -> PlainLedger {
   expect run_command("rate - --save L", input: model.standings_text(contests)).exit_code == 0
   PlainLedger { contests }
@@ -280,7 +294,7 @@ fn saved(contests: [PlainContest]) -> PlainLedger {
 
 const anything = PlainOptions { add: true, drop: true }
 
-type Correction = correct(Sketches) | disqualify(contest: Few, Few, Few)
+type Correction = correct(Sketches) | disqualify(contest: Few, Few, Few) | rename(Few, Few)
 type Corrections = List<Correction> where it.size <= 4
 
 test "a saved ledger follows a plain replay through corrections" (
@@ -300,6 +314,7 @@ test "a saved ledger follows a plain replay through corrections" (
           names = [one, other].map(n => copy contest.lines[n % contest.lines.size].1)
           check_disqualify(edit plain, contest.name, names)
         }
+        :rename(from, to) => check_rename(edit plain, "c{from}", "c{to}")
       }
     }
 
@@ -1007,5 +1022,107 @@ test "a new name that changes the order of a day's contests changes the ratings"
     // This one passes only contests that share no student with it.
     expect run_command("rename L Side Aside")
       == CommandResult { stderr: "recomputed 0 of 3 contests\n" }
+  })
+}
+
+test "--entries drops a renamed contest's lines under its old name, and lists them under the new"
+    with scenarios {
+  with_tool(() => {
+    _ = run_command("rate - --save L", input: duels + "3 emil\n")
+    _ = run_command("disqualify L Side emil")
+    expect run_command("rename L Side Aside --entries").stdout
+      == printed("""
+        2026-05-02|Aside|chen|1|1500|1541
+        2026-05-02|Aside|dara|2|1500|1459
+        2026-05-02|Aside|emil|disqualified|-|-
+        2026-05-02|Side|chen|dropped|-|-
+        2026-05-02|Side|dara|dropped|-|-
+        2026-05-02|Side|emil|dropped|-|-
+        """).stdout
+    expect run_command("rename L Heat Tiebreak --entries").stdout
+      == printed("""
+        2026-05-02|Heat|ada|dropped|-|-
+        2026-05-02|Heat|brian|dropped|-|-
+        2026-05-02|Semi|brian|1|1500|1541
+        2026-05-02|Semi|ada|2|1500|1459
+        2026-05-02|Tiebreak|ada|1|1459|1509
+        2026-05-02|Tiebreak|brian|2|1541|1491
+        """).stdout
+    expect run_command("rename L Semi Semi --entries")
+      == CommandResult { stderr: "recomputed 0 of 3 contests\n" }
+  })
+}
+
+// Four names, two days and three students, so that a rename often passes a contest that shares a
+// student, takes a disqualification along, or frees a name that's then used again.
+type Title = Int where 1 <= it <= 4
+data Heat { title: Title, is_late: Bool, omitted: Rivals }
+type Deed = rename(Title, Title) | disqualify(Title, Rival) | correct(Heat, reinstate: Rival?)
+type Deeds = List<Deed> where 4 <= it.size <= 10
+
+fn heats(drawn: [Heat]) -> List<PlainContest> {
+  model.contests_of(drawn.map(heat => {
+    rivals: List<Few> = [1, 2, 3]
+    lines = rivals.filter(n => heat.omitted.all(other => other != n))
+    Sketch {
+      name: heat.title,
+      day: 1 + Int(heat.is_late),
+      lines: lines.map(n => (Few(1 + (n + heat.title) % 3), n)),
+    }
+  }))
+}
+
+fn full_heats(titles: [Title]) -> List<PlainContest> {
+  heats(titles.map(title => Heat { title, is_late: false, omitted: [] }))
+}
+
+fn saved_after(deeds: Deeds) -> PlainLedger {
+  var plain = saved(full_heats([1, 3]))
+  for deed in deeds {
+    match deed {
+      :rename(from, to) => check_rename(edit plain, "c{from}", "c{to}")
+      :disqualify(title, rival) =>
+        check_disqualify(edit plain, "c{title}", [model.student_name(rival)])
+      :correct(heat, pardoned) => {
+        reinstate: List<Text> = if pardoned is some(n) { [model.student_name(n)] } else { [] }
+        check_correct(edit plain, heats([heat]), PlainOptions { ..anything, reinstate })
+      }
+    }
+  }
+
+  plain
+}
+
+test "renames mix with other corrections as they do in the plain version" (deeds: Deeds)
+    with scenarios {
+  set_time_limit(120s)
+  with_tool(() => {
+    var plain = saved_after(deeds)
+    check_past(plain)
+
+    // This shows all that the ledger remembers, under every name.
+    check_correct(edit plain, full_heats([1, 2, 3, 4]), anything)
+  })
+}
+
+fn all_that_is_printed() -> List<CommandResult> {
+  rivals: List<Few> = [1, 2, 3]
+  [run_command("show L"), run_command("show L --on 2024-01-01"), run_command("results L")]
+    + rivals.map(rival => run_command("history L '{model.student_name(rival)}'"))
+}
+
+test "renaming any contest and renaming it back leaves all that's printed as it was" (deeds: Deeds)
+    with scenarios {
+  set_time_limit(120s)
+  with_tool(() => {
+    plain = saved_after(deeds)
+    before = all_that_is_printed()
+    for contest in plain.contests {
+      for other in ["a", "c2b", "z"] {
+        expect run_command("rename L {contest.name} {other}").exit_code == 0
+        expect run_command("rename L {other} {contest.name}").exit_code == 0
+        expect all_that_is_printed() == before
+      }
+    }
   })
 }

@@ -153,7 +153,9 @@ pub fn entries_text(before: [PlainLine], after: [PlainLine], contests: [PlainCon
   var listed = after.filter(line => not known.has(line))
   for line in before {
     if present.has((line.contest, line.student)) { continue }
-    day = day_of(contests, line.contest)
+
+    // A contest that has lost its name has kept its date.
+    day = contests.first_where(contest => contest.name == line.contest)?.day else line.day
     listed.push(PlainLine { ..line, day, rank: (2, 0), ending: "dropped\t-\t-" })
   }
 
@@ -224,14 +226,34 @@ pub fn PlainLedger.disqualify(edit self, name: Str, removed: [Text]) {
   for student in removed { @disqualified.push_unique((name, student)) }
 }
 
+pub fn PlainLedger.rename(edit self, name: Str, new_name: Str) {
+  at = @contests.find_where(known => known.name == name)
+    else fail Refused { message: "no contest has this name: {name}" }
+  for other, contest in @contests {
+    if other != at and contest.name == new_name {
+      fail Refused { message: "a contest already has this name: {new_name}" }
+    }
+  }
+
+  @contests[at].name = new_name
+  for edit entry in @disqualified {
+    if entry.0 == name { entry.0 = new_name }
+  }
+}
+
 // They're in the order of their names.
 fn entrants_of(contest: PlainContest) -> List<Text> {
   contest.lines.map(line => copy line.1).sorted_by(student => copy student.bytes)
 }
 
+// A contest's old name, by its new one.
+pub type OldNames = Map<Text, Text>
+
 // How many contests have new standings, or an entrant with a new incoming rating.
-pub fn affected_count(before: Replayed, after: Replayed) -> Int {
-  after.inputs.count((name, inputs) => not (before.inputs.get(name) is some(was) and was == inputs))
+pub fn affected_count(before: Replayed, after: Replayed, old_names: OldNames = Map()) -> Int {
+  after.inputs.count((name, inputs) => {
+    not (before.inputs.get(old_names.get(name) else name) is some(was) and was == inputs)
+  })
 }
 
 pub fn changes_text(before: Replayed, after: Replayed) -> Text {

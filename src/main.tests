@@ -139,8 +139,12 @@ test "a correction that's refused changes nothing" with scenarios {
 const first_club_ledger: [u8] = embed "../examples/club-v1.ledger"
 
 test "a ledger of the first release is shown and corrected as a new one is" with scenarios {
-  command = each("disqualify FILE 'Seniors 1' mallory", "correct FILE fix", "correct FILE club")
-    + each("", " --entries")
+  command = each(
+    "disqualify FILE 'Seniors 1' mallory",
+    "correct FILE fix",
+    "correct FILE club",
+    "rename FILE 'Seniors 1' Heat",
+  ) + each("", " --entries")
   with_ledger(() => {
     write_file("V1", first_club_ledger)
     expect run_command("show V1") == CommandResult { stdout: club_ratings }
@@ -552,6 +556,8 @@ table Concurrent | arguments: Str {
   correct        | "correct L fix"
   rejudge        | "correct L club"
   entries        | "disqualify L Final dara --entries"
+  rename         | "rename L 'Juniors 2' Autumn --entries"
+  same_name      | "rename L Final Final"
   show           | "show L"
   results        | "results L"
   history        | "history L dara"
@@ -690,6 +696,11 @@ test "a corrected ledger that's damaged is refused by every command" (position: 
       "disqualify L Final dara",
       "disqualify L Final dara --entries",
       "disqualify L Final zed",
+      "rename L Final Finale",
+      "rename L Final Finale --entries",
+      "rename L Final Final",
+      "rename L Finale Final",
+      "rename L Final 'Seniors 1'",
     ] {
       expect run_command(command) == failure(3, "the ledger is damaged")
     }
@@ -705,6 +716,15 @@ test "a correction whose list is lost says that it was saved" with scenarios {
     expect process.wait_for_exit(1m) == 4
     expect process.stderr().starts_with("ratings: the ledger is saved, but the list was lost")
     expect run_command("correct L fix") == CommandResult { stderr: "recomputed 0 of 5 contests\n" }
+  })
+}
+
+test "so does a rename" with scenarios {
+  with_ledger(() => {
+    process = start_command("rename L Final Finale --entries")
+    process.close_output()
+    expect process.wait_for_exit(1m) == 4
+    expect run_command("results L Finale").exit_code == 0
   })
 }
 
@@ -1124,5 +1144,32 @@ test "renaming any contest and renaming it back leaves all that's printed as it 
         expect all_that_is_printed() == before
       }
     }
+  })
+}
+
+test "of two commands at once that want one name, or one contest, each sees what the other did"
+    with scenarios {
+  other = each(
+    "rename L 'Seniors 2' Playoff",
+    "rename L Final Finale",
+    "rename L 'Seniors 2' Final",
+    "correct L playoff --add",
+    "disqualify L Final ada",
+  )
+  with_ledger(() => {
+    write_file("playoff", "contest 2026-11-21 Playoff\n1 emil\n2 mallory\n")
+    (first, second) = each(("rename L Final Playoff", other), (other, "rename L Final Playoff"))
+    check_concurrent(first, second, reads: ["results L"])
+  })
+}
+
+test "whatever fails, a name, its disqualifications and the ratings change together or not at all"
+    with scenarios {
+  set_time_limit(120s)
+  with_tool(() => {
+    _ = run_command("rate - --save L", input: duels)
+    _ = run_command("correct L -", input: "contest 2026-05-02 Heat\n1 ada\n2 brian\n3 emil\n")
+    _ = run_command("disqualify L Heat emil")
+    check_all_or_nothing("rename L Heat Tiebreak", reads: ["results L", "show L"])
   })
 }

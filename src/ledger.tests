@@ -2,7 +2,7 @@ import io
 import random
 import sim
 import system { FakeDisk }
-import ./model { Few, PlainContest, Replayed, Sketch, Sketches }
+import ./model { Few, OldNames, PlainContest, PlainLedger, Replayed, Sketch, Sketches }
 import ./roster { Roster }
 
 with Fs, Disk, FileInfo, FileControl = FakeDisk.new()
@@ -33,10 +33,10 @@ fn saved(contests: [PlainContest]) -> Expected {
 const anything = Allowed { add: true, drop: true }
 
 // Also returns the lines that --entries would print.
-fn corrected(corrections: [PlainContest]) -> (Report, Text) {
+fn corrected<E>(change: fn(edit Ledger) -> Report fails E) -> (Report, Text) {
   var ledger = Ledger.open_to_change("L"), printed = List<u8>()
   earlier = ledger.snapshot()
-  found = ledger.correct(standings_of(corrections), anything)
+  found = change(edit ledger)
   entries = ledger.entries_since(earlier)
   ledger.save("L")
   entries.write(text => printed.extend(text))
@@ -46,14 +46,30 @@ fn corrected(corrections: [PlainContest]) -> (Report, Text) {
 // Corrects the ledger and the plain list of contests, and compares all that comes of it. Returns
 // how many contests were computed.
 fn check_correction(edit plain: Expected, corrections: [PlainContest]) -> Int {
-  (found, entries) = corrected(corrections)
-  contests = model.corrected(plain.contests, corrections)
+  printed = corrected((edit ledger) => ledger.correct(standings_of(corrections), anything))
+  check_result(edit plain, printed, model.corrected(plain.contests, corrections))
+}
+
+fn check_rename(edit plain: Expected, name: Text, new_name: Text) -> Int {
+  printed = corrected((edit ledger) => ledger.rename(name, new_name))
+  var renamed = PlainLedger { contests: plain.contests }
+  renamed.rename(name, new_name)
+  check_result(edit plain, printed, renamed.contests, Map.of_pairs([(new_name, name)]))
+}
+
+fn check_result(
+  edit plain: Expected,
+  printed: (Report, Text),
+  take contests: List<PlainContest>,
+  old_names: OldNames = Map(),
+) -> Int {
+  (found, entries) = printed
   replayed = model.replayed(contests)
   expect list("L").flatten().utf8_lossy() == replayed.ratings_text()
   expect found.changes.utf8_lossy() == model.changes_text(plain.replayed, replayed)
   expect results_text() == model.lines_text(replayed.lines)
   expect entries == model.entries_text(plain.replayed.lines, replayed.lines, contests)
-  expect found.computed == model.affected_count(plain.replayed, replayed)
+  expect found.computed == model.affected_count(plain.replayed, replayed, old_names)
   check_rounds()
   plain = Expected { contests, replayed }
   found.computed
@@ -73,6 +89,7 @@ fn check_rounds() {
   var ledger = opened(), last_round = List.filled(ledger.directory.size, -1)
   history = copy ledger.catalog.history
   expect history.map(slot => order(slot.date, slot.name)).is_sorted()
+  expect Set.of(history.map(slot => slot.name[..])).size == history.size
   for index, sheet in ledger.sheets(List.filled_by(history.size, index => index)) {
     for student in sheet.entrants(last_round.size) {
       expect last_round[student] < history[index].round
@@ -304,4 +321,22 @@ test "so does each kind of correction, to a contest that has a patch and to one 
   tweak = each(Tweak.all)
   counts = check_large_ledger(0, [[(3, :swap_neighbors)], [(3, tweak)], [(4, tweak)], [(3, :undo)]])
   expect counts[0] == 2
+}
+
+test "so does renaming a contest that has a patch, whether or not it passes others of its date" {
+  set_time_limit(120s)
+  var rng = random.new(0)
+  history = large_history(edit rng).map(contest => {
+    PlainContest { ..contest, day: if contest.name == "small 1" { 1 } else { 2 } }
+  })
+
+  var plain = saved(history)
+  _ = check_correction(edit plain, [tweaked(edit rng, :swap_neighbors, history[2], history[2])])
+  expect opened().catalog.history.any(slot => slot.name == "large 1" and slot.patch is not none)
+
+  new_name = each("large 1b", "a", "z")
+  expect (check_rename(edit plain, "large 1", new_name) == 0) == (new_name == "large 1b")
+  _ = check_correction(edit plain, [history[2]])
+  _ = check_rename(edit plain, new_name, "large 1")
+  expect results_text() == model.lines_text(model.replayed(history).lines)
 }

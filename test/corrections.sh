@@ -89,3 +89,18 @@ round 29 | awk 'NR > 1 { $1 = 100000 - $1 } 1' > fix
 check_fix 29
 "$PROGRAM" show ledger | cmp original -
 "$PROGRAM" show backup | cmp backed_up -
+
+# Of three renames to one name at the same time, just one succeeds. Whichever it is, the name puts that
+# round before the other of its date.
+pids=
+for round in 9 39 59; do
+  { ! "$PROGRAM" rename ledger "round $round" open > "listed$round" || echo "$round"; } >> renamed &
+  pids="$pids $!"
+done
+for pid in $pids; do wait "$pid"; done
+test "$(wc -l < renamed)" = 1
+round=$(cat renamed)
+sed "s/ round $round\$/ open/" standings | "$PROGRAM" rate - --jobs 1 > expected
+"$PROGRAM" show ledger | cmp expected -
+test -s "listed$round"
+changes original expected | cmp "listed$round" -

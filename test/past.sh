@@ -72,6 +72,19 @@ test "$(grep -c disqualified first)" = 0
 update_site second
 update_site third
 
+# A new name puts a large round before the other of its date, with its disqualification. The old name
+# puts everything back.
+"$PROGRAM" results past | cksum > before
+"$PROGRAM" rename past "round 9" "open 9" --entries > first
+grep -q "open 9$tab$cheat${tab}disqualified" first
+grep -q "${tab}round 8$tab" first
+update_site first
+"$PROGRAM" rename past "open 9" "round 9" --entries > first
+update_site first
+"$PROGRAM" results past | cksum | cmp before -
+"$PROGRAM" rename past "round 18" "second 18" --entries > first
+update_site first
+
 "$PROGRAM" results past > listed
 sort site > sorted_site
 sort listed | cmp sorted_site -

@@ -26,5 +26,10 @@ diff expected out
 expect_exit 3 "$PROGRAM" rate missing
 expect_text err 'no such file or folder'
 
+# Standings have to be UTF-8, so a contest's new name does too.
+expect_exit 0 "$PROGRAM" rate in --save duels
+expect_exit 2 "$PROGRAM" rename duels duel "$(printf 'caf\351')"
+expect_exit 0 "$PROGRAM" rename duels duel café
+
 expect_exit 0 "$PROGRAM" --help
 expect_text out usage

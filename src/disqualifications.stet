@@ -35,7 +35,18 @@ pub fn Disqualifications.add(edit self, contest: Str, students: [Text]) {
 
 // Moves a contest's disqualifications to its new name.
 pub fn Disqualifications.rename(edit self, contest: Str, new_name: Str) {
-  if @by_contest.swap_remove(contest) is some(disqualified) { @by_contest[new_name] = disqualified }
+  // The new name has just those, the old one has none left, and no other contest's are touched.
+  claim every name: Text, student: List<u8> {
+    @has(name, student)
+      == if name == new_name {
+        (old self).has(contest, student)
+      } else {
+        name != contest and (old self).has(name, student)
+      }
+  }
+
+  disqualified = @by_contest.swap_remove(contest) else Set()
+  @by_contest[new_name] = disqualified
 }
 
 // Lifts these students' disqualifications from each contest where the standings list them. Returns

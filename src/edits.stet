@@ -177,12 +177,52 @@ pub fn Ledger.rename(edit self, name: Str, new_name: Str) -> Report {
 }
 
 fn Ledger.renaming(edit self, name: Str, new_name: Str) -> List<Edit> {
+  // It's refused just when the contest is unknown, or else the new name is taken.
+  claim (fails Refusal(:unknown_contest(_))) == not (old @catalog).has_contest(name)
+  claim (fails Refusal(:name_taken(_)))
+    == ((old @catalog).has_contest(name) and (old @catalog).has_contest(new_name))
+
+  // The contest goes, and comes back with the new name and its own date, standings and result.
+  claim if succeeds {
+    result.size == 2
+      and result[0].replaced is some(saved)
+      and result[0].contest is none
+      and (old @catalog).history.get(saved.index)?.name == name
+      and result[1].contest is some(renamed)
+      and renamed.name == new_name
+      and renamed.date == saved.contest.date
+      and renamed.students == saved.contest.students
+      and renamed.ties == saved.contest.ties
+      and result[1].moved_outcome is some(outcome)
+      and identical(outcome, saved.outcome)
+  }
+
+  // No contest ever gets a name that another has.
+  claim if succeeds {
+    every change in result {
+      if change.contest is some(renamed) { not @catalog.has_contest(renamed.name) }
+    }
+  }
+
+  // Nobody is pardoned by it, or kept out of a later contest that takes the old name.
+  claim if succeeds {
+    every student: List<u8> {
+      @catalog.disqualifications.has(new_name, student)
+          == (old @catalog).disqualifications.has(name, student)
+        and not @catalog.disqualifications.has(name, student)
+    }
+  }
+
   index = @index_of(name)
   if @catalog.history.any(slot => slot.name == new_name) { fail Refusal.name_taken(new_name) }
 
   replaced = @replaced([index]).remove(0)
   @catalog.disqualifications.rename(name, new_name)
   edits_for(Contest { ..replaced.contest, name: new_name }, replaced)
+}
+
+spec fn Catalog.has_contest(self, name: Str) -> Bool {
+  any slot in @history { slot.name == name }
 }
 
 // Returns each name's student, who is added if there's none.
@@ -238,10 +278,13 @@ fn edits_for(take contest: Contest, take replaced: Replaced?) -> List<Edit> {
 
   // No correction is ignored, unless it changes nothing.
   claim if result.is_empty() {
-    old replaced is some(saved) and saved.contest.date == (old contest).date
+    old replaced is some(saved)
+      and saved.contest.date == (old contest).date
+      and saved.contest.name == (old contest).name
   } else {
     result[result.size - 1].contest is some(given)
       and given.date == (old contest).date
+      and given.name == (old contest).name
       and given.is_ranked_like(old contest)
   }
 

@@ -103,6 +103,13 @@ fn run(command: Command) {
       and ledger.rate_and_save never called
   }
 
+  // Nor does giving a contest the name that it has.
+  claim if command is :rename(_, contest, new_name, _) and new_name == contest {
+    io.open_to_write never called
+      and store.Store.commit never called
+      and ledger.rate_and_save never called
+  }
+
   // Apart from reading and locking, those three are the only ways to a file.
   claim never uses files except [
     files.read,

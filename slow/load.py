@@ -1,5 +1,5 @@
 #!/usr/bin/env python3
-"""Times a large judge's load: one full replay, twenty corrections, a listing and the past.
+"""Times a large judge's load: one full replay, twenty corrections, a listing, the past and two renames.
 
     slow/load.py FOLDER PROGRAM...
 
@@ -55,6 +55,8 @@ def make_inputs():
         "results\tresults\tledger",
         "on\tshow\tledger\t--on\t2025-01-01",
         f"entries\tdisqualify\tledger\tround 9\t{winner}\t--entries",
+        "renamed\trename\tledger\tround 19\tround 19b",
+        "reordered\trename\tledger\tround 29\topen 29",
     ]
     save("runs", runs)
 

@@ -27,6 +27,7 @@ also shows how each rating came about.
 | `rate STANDINGS [--save LEDGER]` | Replays every contest, and lists the ratings from the highest down. `--save` also writes a new ledger, which is the file that corrections work on. |
 | `disqualify LEDGER CONTEST STUDENTS...` | Removes those entries until they're reinstated, and lists each changed student's old and new rating, by name. |
 | `correct LEDGER STANDINGS` | Makes any other correction, and lists the changes in the same way. Each contest in the file replaces the one with its name. The rest stay. |
+| `rename LEDGER CONTEST NEW_NAME` | Gives a contest a name that no other has, and lists the changes in the same way. It keeps its date, standings and disqualifications, and the old name is free again. Put `--` before a name that starts with a dash. |
 | `show LEDGER [--on DATE]` | Lists the ledger's ratings, or with `--on`, as if there were no contests after that date. |
 | `history LEDGER STUDENT` | Lists that student's entries. |
 | `results LEDGER [CONTEST]` | Lists that contest's entries, or every contest's. |
@@ -67,24 +68,28 @@ The place is 1 plus the number of entrants who finished ahead, as in 1, 2, 2, 4.
 Lines go by contest, in the order of replay. Within a contest they go by place and then name, with the
 disqualified after them, by name.
 
-With `--entries`, `disqualify` and `correct` list lines in place of ratings: each one that is new or
-differs in any column, in any contest, as it now stands. An entry that no longer has a line gets one
-with `dropped` for its place, its contest's present date and no ratings. Those come last in their
+With `--entries`, `disqualify`, `correct` and `rename` list lines in place of ratings: each one that is
+new or differs in any column, in any contest, as it now stands. An entry that no longer has a line gets
+one with `dropped` for its place, its contest's present date and no ratings. Those come last in their
 contest, by name. So to keep a copy of `results` up to date, go by contest and student: remove the entry
-for a `dropped` line, and add or replace it for any other.
+for a `dropped` line, and add or replace it for any other. A renamed contest's lines are all `dropped`
+under the old name, and new under the new one.
 
 ## Take care
 - Take in the lists from `--entries` in the order that the corrections were saved, so run those one at a
   time. If a list is lost, as with exit code 4, load the copy from `results` again, since repeating the
   correction lists nothing. Do the same after you restore a backup.
 - Contests of one date go by name, byte by byte, so `round-10` goes before `round-9`. Write `round-09`.
+  So a rename can change ratings, if it takes a contest past another of its date that shares a student.
 - Restore a backup only while no correction runs. `cp` and `mv` ignore the ledger's lock, so a
   correction could replace the restored file without warning.
 - A ledger from the first two releases opens with no disqualifications remembered, so such an entry has
   no line, and standings that list the student put them back. Disqualify them again after that, and it
   will last. Those releases can't read a ledger that this one has written, and call it damaged.
-- A disqualification goes by the contest's name, so it doesn't follow standings that you add under
-  another name.
+- A disqualification follows its contest through `rename`, but doesn't follow standings that you add
+  under another name.
+- After a rename, change the name in your files of standings too. `correct` refuses the old name, and
+  with `--add` it would add the contest a second time.
 
 ## The formula
 Everyone starts at 1500. Every result is exact in integers, with chances rounded to 2^-24ths.
@@ -109,6 +114,8 @@ With 2,000 contests, 950,000 students and 14 million entries, on a shared machin
 | `disqualify`, in one of the last contests | 14 ms | 18 MB |
 | `correct`, with an old contest rejudged | 68 ms | 21 MB |
 | `correct`, with a new contest | 20 ms | 21 MB |
+| `rename`, of a large contest in the first years | 42 ms | 26 MB |
+| `rename`, taking such a contest past another of its date | 100 ms | 28 MB |
 | `show` | 51 ms | 68 MB |
 | `show --on`, with a recent date | 290 ms | 74 MB |
 | `history` | 130 ms | 52 MB |
@@ -145,8 +152,8 @@ aren't proved safe are checked at run time. The lemmas are in src/proofs/.
 
 Finding the ledger's contest or student that a name stands for is only tested.
 - A contest that a correction replaces keeps its saved result just when it has the same students at
-  the same places. If its date has moved, it's then computed again just when an incoming rating differs
-  from the saved one.
+  the same places. If it has a new date or name, it's then computed again just when an incoming rating
+  differs from the saved one.
 - Any other saved contest that a correction looks at is computed again just when one of its entrants'
   ratings has shifted. Crediting each shift to its student, and keeping track of the shifts through the
   history, are only tested.
@@ -172,6 +179,15 @@ Finding the ledger's contest or student that a name stands for is only tested.
   nothing else. Finding the contests, and choosing the name for a message, are only tested.
 - A command that's refused, or has a mistake in its standings, never reaches the save. Opening a ledger
   aside, a correction can change no file in any other way. That opening it changes nothing is only tested.
+
+**Renaming**
+- A new name is refused as unknown just when no contest has the old one, and otherwise as taken just
+  when a contest has it. So `rename` never proposes a name that's in use.
+- It proposes the same contest, with the date, standings and result that it read from the ledger. Reading
+  those, putting the contest in its new place in the history, and saving that are only tested.
+- The contest's disqualifications all go to the new name, none stays with the old one, and no other
+  contest's are touched.
+- Giving a contest the name that it has does nothing to any file but read and lock it.
 
 **The past**
 - Given a contest's saved entrants, ties and result, each entrant gets one line. It has 1 plus the number
@@ -200,6 +216,10 @@ Finding the ledger's contest or student that a name stands for is only tested.
 - The built program gives the same ratings on any number of threads. After corrections it gives the same
   ratings, list and count as fresh replays (test/series.py). slow/full-size.sh checks the ratings and
   the lists at the size above.
+- Renames give the plain replay's lists, counts and refusals, among generated disqualifications and
+  corrections, and in contests that have patches. No two contests end up with one name, even when commands
+  run at once. Renaming a contest and renaming it back leaves `show`, `history` and `results` as they were.
+- `rename` accepts just the names that the parser reads back exactly.
 - `history`, `results`, `show --on` and `--entries` print what the plain replay does, over those generated
   corrections. `--entries` changes neither the saved bytes, the exit code nor standard error.
 - Each student's history runs from 1500 to the rating that `show` gives, with no gaps. A copy that's

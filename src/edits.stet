@@ -213,6 +213,14 @@ fn Ledger.renaming(edit self, name: Str, new_name: Str) -> List<Edit> {
     }
   }
 
+  // Every other contest keeps its own disqualifications.
+  claim every other: Text, student: List<u8> {
+    if other != name and other != new_name {
+      @catalog.disqualifications.has(other, student)
+        == (old @catalog).disqualifications.has(other, student)
+    }
+  }
+
   index = @index_of(name)
   if @catalog.history.any(slot => slot.name == new_name) { fail Refusal.name_taken(new_name) }
 

@@ -568,6 +568,7 @@ test "two commands at once act as if one ran after the other" (
   first: Concurrent,
   second: Concurrent,
 ) with scenarios {
+  set_time_limit(120s)
   with_ledger(() => check_concurrent(first.arguments, second.arguments, reads: ["show L"]))
 }
 

@@ -135,6 +135,12 @@ until a correction has converted it. The speed comes from three things:
   next correction writes it afresh, which takes 0.6 s and 300 MB at this size.
 
 ## What's proved
+Each proof covers one step of a command. That the steps together give the ratings of a replay in date
+order is only tested. So are these jobs, which many of the rules below rely on:
+- Passing the command line's names and options to the right step.
+- Finding the ledger's contest or student that a name stands for.
+- Saving a correction whole and durably, and reading back the same results and disqualifications.
+
 The proofs are about calls that return. They don't show that a search ends, and indexes and sums that
 aren't proved safe are checked at run time. The lemmas are in src/proofs/.
 
@@ -149,45 +155,45 @@ aren't proved safe are checked at run time. The lemmas are in src/proofs/.
   text, and the others' places once a disqualified entry is taken out, are only tested.
 
 **A correction**
-
-Finding the ledger's contest or student that a name stands for is only tested.
 - A contest that a correction replaces keeps its saved result just when it has the same students at
   the same places. If it has a new date or name, it's then computed again just when an incoming rating
-  differs from the saved one.
+  differs from the saved one. Working out the ratings that students bring to a replaced, added or renamed
+  contest is only tested.
 - Any other saved contest that a correction looks at is computed again just when one of its entrants'
-  ratings has shifted. Crediting each shift to its student, and keeping track of the shifts through the
-  history, are only tested.
-- Checking only the close calls gives the same surprises and totals as rating the contest afresh, so the
-  rules about ties, winners and last places hold after a patch too. Either way, the shifts that come
-  of it are just the differences in the entrants' changes. The proof of a patch takes the saved list of
-  close calls and the saved totals to be right. They're proved right where they're made and where a
-  patch is folded in, but that they come back from the ledger's bytes unaltered is only tested.
+  ratings has shifted, that is, differs from what it was at that point before the correction. Crediting
+  each shift to its student, and keeping track of the shifts through the history, are only tested.
+- Patching a large contest, by checking only its close calls, gives the same result as rating it afresh.
+  So the rules about ties, winners and last places still hold. Either way, each entrant's rating shifts
+  by just the difference between their old change and their new one. This relies on the saved close
+  calls and totals, which are proved right when they're made.
 - Given each student's old rating and shift, the list of changes has a student once just when their
   rating changed, with the right numbers. Looking up the old ratings and printing the list are only
   tested.
-- A correction prints its list only after the ledger has been saved. That the save has the whole
-  correction, and is durable, is only tested.
+- A correction prints its list only after the ledger has been saved.
 
 **Disqualifications and refusals**
-- `disqualify` notes each student that it names under that contest's name. That the note is saved, and
-  outlasts later corrections and rewrites, is only tested.
+- `disqualify` notes each student that it names under that contest's name. That it takes them out of the
+  contest, and that the note outlasts later corrections, is only tested.
 - `correct` takes just the noted entries out of the standings before it goes on. It lifts a
   disqualification just when `--reinstate` names the student and the file lists them in that contest.
   Turning the remaining entries into the ledger's students is only tested.
 - Without `--add`, `correct` goes on only if it found each of the file's contests in the ledger. Without
   `--drop`, it goes on only if each still has all of its saved entrants. Those two checks refuse
-  nothing else. Finding the contests, and choosing the name for a message, are only tested.
-- A command that's refused, or has a mistake in its standings, never reaches the save. Opening a ledger
-  aside, a correction can change no file in any other way. That opening it changes nothing is only tested.
+  nothing else. Choosing the name for a message is only tested.
+- A correction that's refused, or has a mistake in its standings, is never saved. It touches files only
+  to read them and to open the ledger. That opening the ledger changes nothing is only tested, and so is
+  that `rate --save` never replaces a file.
 
 **Renaming**
-- A new name is refused as unknown just when no contest has the old one, and otherwise as taken just
-  when a contest has it. So `rename` never proposes a name that's in use.
-- It proposes the same contest, with the date, standings and result that it read from the ledger. Reading
-  those, putting the contest in its new place in the history, and saving that are only tested.
+- A change of name is refused as an unknown contest just when none has the old name. Otherwise, it's
+  refused as taken just when a contest has the new one. That the saved ledger never has two contests of
+  one name is only tested.
+- The renamed contest keeps its date and standings. Putting it in its new place in the history is only
+  tested, and so is that renaming it back restores what was printed before.
 - The contest's disqualifications all go to the new name, none stays with the old one, and no other
   contest's are touched.
-- Giving a contest the name that it has does nothing to any file but read and lock it.
+- Giving a contest the name that it has does nothing to any file but read and lock it. What it
+  answers is only tested.
 
 **The past**
 - Given a contest's saved entrants, ties and result, each entrant gets one line. It has 1 plus the number
@@ -200,11 +206,13 @@ Finding the ledger's contest or student that a name stands for is only tested.
 - `show`, `history` and `results` do nothing to any file but read and lock it.
 
 **Running contests side by side**
-- The schedule has each contest exactly once, and puts two that share a student in different rounds, in
-  the order that it was given. A round's contests are rated from their own entrants' latest ratings.
-- If a ledger's saved rounds have that order, so do the rounds that a correction makes of them, and the
-  numbers that it works out for the next correction. Sorting by date, giving the corrected contests their
-  rounds, going through the rounds, and saving those numbers are only tested.
+
+Contests run in rounds, and those of one round run at the same time. Sorting the contests by date
+beforehand, and running the rounds in turn, are only tested.
+- Each contest is in exactly one round. Of two that share a student, the earlier is in an earlier round.
+- In a full replay, a round's contests are rated from their own entrants' latest ratings.
+- If a ledger's saved rounds have that order, a correction keeps it, for its own work and for the next
+  correction. Choosing the rounds for the corrected contests themselves is only tested.
 
 ## What's only tested
 - The ratings, the list of changes and the count of recomputed contests equal those of a plain replay in

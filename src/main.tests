@@ -1174,3 +1174,30 @@ test "whatever fails, a name, its disqualifications and the ratings change toget
     check_all_or_nothing("rename L Heat Tiebreak", reads: ["results L", "show L"])
   })
 }
+
+const with_dash = "contest 2026-03-07 Open\n1 mallory\n2 -h\n3 ada\n4 brian\n"
+  + "contest 2026-05-09 Final\n1 brian\n2 ada\n3 -h\n"
+
+fn with_dash_ledger(scene: fn()) {
+  with_tool(() => {
+    expect run_command("rate - --save L", input: with_dash)
+      == printed("mallory|1563\nbrian|1501\nada|1479\n-h|1457")
+    scene()
+  })
+}
+
+test "a correction refuses a descriptor for its ledger, whatever else is wrong" with scenarios {
+  path = each("/dev/stdin", "/dev/fd/0", "/dev/fd/99")
+  command = each(
+    "disqualify {path} Open mallory",
+    "correct {path} club",
+    "correct {path} L",
+    "correct {path} missing",
+    "rename {path} Open Heat",
+    "rename {path} Open Open",
+  )
+  with_dash_ledger(() => {
+    expect run_command(command)
+      == failure(3, "a correction can't be saved through {path}: give the file's own path")
+  })
+}

@@ -1,0 +1,25 @@
+#!/bin/bash
+# A correction refuses a ledger that's given as an open descriptor, and the other commands read it.
+set -eu
+"$PROGRAM" rate "$(dirname "$0")/../examples/club.txt" --save club.ledger > /dev/null
+"$PROGRAM" disqualify club.ledger "Seniors 1" mallory > /dev/null
+"$PROGRAM" show club.ledger > ratings
+cp club.ledger before
+
+expect_refusal() {
+  code=0
+  "$PROGRAM" "$@" > out 2> err || code=$?
+  cmp before club.ledger
+  test "$code" = 3
+  test ! -s out
+  grep -q "own path" err
+}
+
+# The ledger is due to be written afresh, and the new one wouldn't fit.
+(trap '' XFSZ; ulimit -f 1; expect_refusal disqualify /dev/stdin "Seniors 1" brian < club.ledger)
+
+ln club.ledger backup
+expect_refusal disqualify /dev/fd/3 "Seniors 1" brian 3< club.ledger
+cmp before backup
+
+"$PROGRAM" show /dev/stdin < club.ledger | cmp ratings -

@@ -1,7 +1,9 @@
 // These tests run the real main on a simulated machine.
+import file_details
+import io
 import sim
 import server/scenarios {
-  CommandResult, check_all_or_nothing, check_concurrent, start_command, read_file_bytes,
+  CommandResult, check_all_or_nothing, check_concurrent, main_host, start_command, read_file_bytes,
   run_command, write_file,
 }
 import ./model { Few, OldNames, PlainContest, PlainLedger, PlainOptions, Refused, Sketch, Sketches }
@@ -605,6 +607,41 @@ test "so is one that writes the ledger afresh" with scenarios {
     "show L",
   ]))
 }
+
+// The backup has the earlier one write the ledger afresh, and it may be killed before the new
+// file's name is durable. The ledger is large enough for the later one to append to that.
+test "by any name, a correction outlasts a power cut, wherever the one before it was killed"
+    with scenarios {
+  name = each("L", "links/L", "links/up/L")
+  operation = each(1..=last_operation)
+  crowd = List.filled_by(500, k => "{k + 1} student {k}\n").join("")
+  with_tool(() => {
+    _ = run_command("rate - --save L", input: concat([club, "contest 2026-01-01 Open\n", crowd]))
+    main_host().run_function(() => {
+      file_details.make_hard_link("L", "backup")
+      io.make_folders("links")
+      file_details.make_symlink("../L", "links/L")
+      file_details.make_symlink("..", "links/up")
+      io.sync("links")
+    })
+
+    (_, killed) = sim.pause_at_file_operation(
+      operation,
+      1m,
+      () => run_command("disqualify L Final ada"),
+      caller => sim.kill(caller),
+    )
+
+    if operation == last_operation { expect killed is none }
+    expect run_command("disqualify {name} Final dara").exit_code == 0
+    saved = run_command("results L Final")
+    main_host().edit_disk(disk => disk.restart(0))
+    expect run_command("results L Final") == saved
+  })
+}
+
+// No command of these tests has this many file operations.
+const last_operation = 50
 
 test "a command that waits while the ledger is written afresh finds the new one" with scenarios {
   other = each(Concurrent.disqualify, Concurrent.show).arguments

@@ -11,7 +11,8 @@ None.
 4. A contest is recomputed only if its standings or an entrant's incoming rating changed.
 5. A correction lists every rating that it changed, and no others. With `--entries`, it lists every
    entry's line that it changed, and no others.
-6. A correction is saved whole or not at all, and isn't lost to another that runs at the same time.
+6. However I name my ledger, a correction is saved whole or not at all, isn't lost to another that runs
+   at the same time, and leaves a hard-linked backup with its contents.
 7. Once I disqualify an entry, it counts toward nobody's rating until I reinstate it, whatever
    corrections come between.
 8. A refused correction changes nothing in the ledger.
@@ -66,6 +67,9 @@ None.
 - `rate --save` refuses to replace a file, since a ledger may hold corrections that the standings lack.
 - A correction changes the ledger's file in place. If the file has another hard link, it's replaced
   instead, so that the link keeps the old contents.
+- A correction refuses a LEDGER in /dev, other than in /dev/shm, and a link that leads to a descriptor or
+  that it isn't safe to follow. It exits with 3, and says to give the file's own path. That comes before any
+  mistake but a wrong command line, and holds even for a rename to the same name.
 - `show`, `history` and `results` wait for a correction that's running, and list what's there after it.
   A correction doesn't wait for them to finish printing, and doesn't alter what they print.
 - Those three recompute no contest, report a damaged ledger before any other answer, and end quietly if

@@ -81,6 +81,8 @@ under the old name, and new under the new one.
   correction lists nothing. Do the same after you restore a backup.
 - Contests of one date go by name, byte by byte, so `round-10` goes before `round-9`. Write `round-09`.
   So a rename can change ratings, if it takes a contest past another of its date that shares a student.
+- Give a correction the ledger's own path, or a link to it. It refuses `/dev/stdin` and `/dev/fd/N` with
+  exit code 3, since it may have to replace the file. `show`, `history` and `results` accept those.
 - Restore a backup only while no correction runs. `cp` and `mv` ignore the ledger's lock, so a
   correction could replace the restored file without warning.
 - A ledger from the first two releases opens with no disqualifications remembered, so such an entry has
@@ -240,6 +242,8 @@ beforehand, and running the rounds in turn, are only tested.
 - A ledger is saved whole or not at all through a kill, a power cut or a failing disk, whether it's
   appended to or written afresh. Corrections that run at once are all kept, a ledger that's damaged is
   refused, and those from the first two releases still open.
+- By some 40 names for a ledger, a correction does what it does by the file's own path, or is refused and
+  changes nothing, and a hard-linked backup keeps its bytes (test/paths.py).
 - A command that has waited for a correction acts on its result.
 - Correcting many small contests at once costs a few replays at most (test/many_contests.py), and no
   corrected contest adds work for every student in the ledger.

@@ -6,7 +6,7 @@ import system
 import time { Date }
 import ./ledger { Allowed, Ledger, Refusal, Report }
 import ./standings { BadLine, Standings }
-import ./store { Unreadable }
+import ./store { NotOwnPath, Unreadable }
 
 // Recomputes programming contest ratings.
 data Options {
@@ -75,6 +75,10 @@ fn main() -> u8 {
       BadLine(bad) => report_error(1, "{bad}")
       Refusal(refusal) => report_error(1, message_for(refusal))
       Unreadable(why) => report_error(3, why.message)
+      NotOwnPath(given) => report_error(
+        3,
+        "a correction can't be saved through {given.path}: give the file's own path",
+      )
       ListLost(lost) => report_error(4, "the ledger is saved, but the list was lost: {lost.cause}")
       io.Error(e) => report_error(3, e.unquoted())
     }
@@ -122,6 +126,13 @@ fn run(command: Command) {
 
   // A command that's refused saves nothing.
   claim if fails Refusal(_) or fails BadLine(_) { store.Store.commit never called }
+
+  // No correction, even one that's added later, goes ahead with a descriptor for its ledger.
+  claim before store.open_to_change(path) { store.check_own_path(path) returned _ }
+
+  if command is :disqualify(file, _, _, _) | :correct(file, _, _) | :rename(file, _, _, _) {
+    store.check_own_path(file.path())
+  }
 
   match command {
     :rate(file, options) => rate(file.path(), options.save?.path())

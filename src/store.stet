@@ -60,7 +60,27 @@ pub fn open_to_read(path: Path) -> Source {
   :file(open_locked(path, :read))
 }
 
-// Waits for other changes.
+// The path leads to a file by way of an open descriptor, or of something else in /dev.
+pub data NotOwnPath { path: Text }
+
+// A change may have to replace the file, so it needs the name that the file has in its folder. A
+// descriptor has none, and stays with the old file when another change replaces that.
+pub fn check_own_path(path: Path) {
+  refusal = NotOwnPath { path: path.display() }
+  if is_in_dev(refusal.path) { fail refusal }
+  if io.stat_no_follow(path) is some(Stat { kind: :link, .. }) {
+    // This follows only the links that a save would, and so none that leads to a descriptor.
+    _ = file_details.resolve_link(path) catch io.Error { reason: :denied, .. } { fail refusal }
+  }
+}
+
+// /dev/shm doesn't count, since it's an ordinary folder.
+fn is_in_dev(path: Str) -> Bool {
+  names = path.split('/').filter(name => name != "" and name != ".")
+  path.starts_with("/") and names is ["dev", below, ..] and below != "shm"
+}
+
+// Waits for other changes. The path has to have passed `check_own_path`.
 pub fn open_to_change(path: Path) -> io.File { open_locked(path, :change) }
 
 type Purpose = read | change
@@ -304,7 +324,9 @@ pub fn Store.commit(take self, path: Path) {
       whole.truncate(pending.at)
       pending.write((_, bytes) => whole.extend(bytes))
       whole[..header_size].copy_from(new_header)
-      io.save(path, whole)
+
+      // Where it can't replace the file, this fails, and `io.save` might overwrite it.
+      io.save_with(path, add => add(whole))
     }
     :file(file) => {
       // The last run may have been stopped before its header was whole, or its work durable.
@@ -314,7 +336,7 @@ pub fn Store.commit(take self, path: Path) {
         file.resize(pending.at)
       }
 
-      io.sync_parent(path)
+      io.sync_parent(file_details.resolve_link(path))
       if pending.parts.is_empty() { return file.sync() }
       pending.parts.push(new_header)
       pending.write((at, bytes) => file.write_at(at, bytes))

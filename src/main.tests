@@ -4,7 +4,7 @@ import io
 import sim
 import server/scenarios {
   CommandResult, check_all_or_nothing, check_concurrent, main_host, start_command, read_file_bytes,
-  run_command, write_file,
+  run_command, set_disk_fault, write_file,
 }
 import ./model { Few, OldNames, PlainContest, PlainLedger, PlainOptions, Refused, Sketch, Sketches }
 
@@ -1236,5 +1236,32 @@ test "a correction refuses a descriptor for its ledger, whatever else is wrong" 
   with_dash_ledger(() => {
     expect run_command(command)
       == failure(3, "a correction can't be saved through {path}: give the file's own path")
+  })
+}
+
+fn may_have_been_saved(result: CommandResult) -> Bool {
+  result.exit_code == 4 and result.stdout == "" and result.stderr.contains("may have been saved")
+}
+
+test "a correction whose last sync fails says that it may have been saved" with scenarios {
+  with_ledger(() => {
+    // It syncs the folder, the new parts and then the header.
+    set_disk_fault(:error_after(2))
+    result = run_command("disqualify L 'Seniors 1' mallory --entries")
+    set_disk_fault(:ok)
+    expect run_command("history L mallory").stdout.contains("disqualified")
+    expect may_have_been_saved(result)
+  })
+}
+
+test "a disk that's full at the first write saves nothing, and the exit code is 3" with scenarios {
+  command = each("correct L fix", "correct V1 fix", "rate club --save M")
+  with_ledger(() => {
+    write_file("V1", first_club_ledger)
+    before = ["L", "V1", "M"].map(name => read_file_bytes(name))
+    set_disk_fault(:full)
+    result = run_command(command)
+    expect result.exit_code == 3 and result.stdout == ""
+    expect ["L", "V1", "M"].map(name => read_file_bytes(name)) == before
   })
 }

@@ -127,6 +127,11 @@ fn run(command: Command) {
   // A command that's refused saves nothing.
   claim if fails Refusal(_) or fails BadLine(_) { store.Store.commit never called }
 
+  // Once a ledger is saved, the only failure is the one that says so.
+  claim if fails and not fails ListLost(_) {
+    store.Store.commit never returned _ and ledger.rate_and_save never returned _
+  }
+
   // No correction, even one that's added later, goes ahead with a descriptor for its ledger.
   claim before store.open_to_change(path) { store.check_own_path(path) returned _ }
 

@@ -4,7 +4,7 @@ import io
 import sim
 import server/scenarios {
   CommandResult, check_all_or_nothing, check_concurrent, main_host, start_command, read_file_bytes,
-  run_command, set_disk_fault, write_file,
+  remove_file, run_command, set_disk_fault, write_file,
 }
 import ./model { Few, OldNames, PlainContest, PlainLedger, PlainOptions, Refused, Sketch, Sketches }
 
@@ -1264,4 +1264,57 @@ test "a disk that's full at the first write saves nothing, and the exit code is 
     expect result.exit_code == 3 and result.stdout == ""
     expect ["L", "V1", "M"].map(name => read_file_bytes(name)) == before
   })
+}
+
+// Fails each of the command's calls to the disk in turn, or with `stays_broken`, all from there on.
+// `restore` puts the ledger L back as it was.
+fn check_exit_codes(command: Str, stays_broken: Bool, restore: fn()) {
+  restore()
+  before = run_command("results L")
+  (success, after) = (run_command(command), run_command("results L"))
+  expect success.exit_code == 0 and after != before
+
+  var false_alarms = 0
+  for call in 0..last_operation {
+    restore()
+    failing = [call] + List.filled(if stays_broken { last_operation } else { 0 }, 0)
+    main_host().edit_disk(disk => disk.failing_calls = failing)
+    result = run_command(command)
+    unused = main_host().edit_disk(disk => disk.failing_calls.take())
+    now = run_command("results L")
+    if unused.size == failing.size {
+      // The command has no more calls. Only the one that would have made the change is in doubt.
+      expect result == success and (stays_broken or false_alarms <= 1)
+      return
+    }
+
+    match result.exit_code {
+      0 => expect result.stdout == success.stdout and now == after
+      3 => expect result.stdout == "" and now == before
+      else => {
+        expect may_have_been_saved(result) and (now == before or now == after)
+        if now == before { false_alarms += 1 }
+      }
+    }
+  }
+
+  panic("the command has more calls than that")
+}
+
+fn check_correction_codes(leftover: [u8]) {
+  command = each(Concurrent.entries, Concurrent.correct, Concurrent.rename).arguments
+  file = (read_file_bytes("L") else panic("it was saved")) + leftover
+  check_exit_codes(command, each(false, true), () => write_file("L", file))
+}
+
+test "whichever call fails, exit code 3 means that the ledger reads as before" with scenarios {
+  with_ledger(() => check_correction_codes(each("", "from an interrupted correction")))
+}
+
+test "so it does when the ledger is written afresh" with scenarios {
+  with_worn_ledger(each(false, true), () => check_correction_codes(""))
+}
+
+test "and for `rate --save`, it means that no ledger was made" with scenarios {
+  with_tool(() => check_exit_codes("rate club --save L", each(false, true), () => remove_file("L")))
 }

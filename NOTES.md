@@ -25,6 +25,7 @@ None.
 13. No two contests ever have the same name.
 14. If I rename a contest and then rename it back, `show`, `history` and `results` print what they did
     before.
+15. After exit code 1, 2 or 3, my ledger reads as it did before, and `rate --save` has made none.
 
 ## Other rules
 - The formula is the one in README.md, an Elo system much like Codeforces'.
@@ -70,6 +71,8 @@ None.
 - A correction refuses a LEDGER in /dev, other than in /dev/shm, and a link that leads to a descriptor or
   that it isn't safe to follow. It exits with 3, and says to give the file's own path. That comes before any
   mistake but a wrong command line, and holds even for a rename to the same name.
+- If saving fails once the change may have taken effect, the command exits with 4, says `may have been
+  saved`, and prints no list, count or `kept out` line. A failure that clearly comes earlier exits with 3.
 - `show`, `history` and `results` wait for a correction that's running, and list what's there after it.
   A correction doesn't wait for them to finish printing, and doesn't alter what they print.
 - Those three recompute no contest, report a damaged ledger before any other answer, and end quietly if

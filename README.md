@@ -42,9 +42,14 @@ standard error for each. It also refuses standings that look like slips, unless 
 | `--reinstate STUDENT` | That student's return to each contest where the file lists them and they were disqualified. It's refused if there's none. It may be repeated. Write `--reinstate=-x` for a name that starts with a dash. |
 
 Lists have a tab between columns, and the count of contests goes to standard error. `--jobs N` limits
-the threads. The exit code is 1 for a mistake in the standings or a command that's refused, 2 for
-a wrong command line, 3 for a file that can't be read or written, and 4 if a ledger was saved but the
-list couldn't be printed.
+the threads.
+
+| Exit code | What happened | The ledger |
+|-|-|-|
+| 1 | The standings have a mistake, or the command is refused. | It reads as before, and `rate --save` has made none. |
+| 2 | The command line is wrong. | The same. |
+| 3 | A file can't be read or written. | The same. |
+| 4 | The list couldn't be printed, or saving failed at its last steps and nothing was listed. | It's saved, or `may have been saved`, as the message says. |
 
 STANDINGS is a file like this one, or `-` for standard input. Contests and entries may be in any
 order, and equal places tie. Lines end with LF or CR LF.
@@ -77,8 +82,8 @@ under the old name, and new under the new one.
 
 ## Take care
 - Take in the lists from `--entries` in the order that the corrections were saved, so run those one at a
-  time. If a list is lost, as with exit code 4, load the copy from `results` again, since repeating the
-  correction lists nothing. Do the same after you restore a backup.
+  time. After exit code 4, or if a list is lost in another way, load the copy from `results` again, since
+  repeating a correction that took effect lists nothing. Do the same after you restore a backup.
 - Contests of one date go by name, byte by byte, so `round-10` goes before `round-9`. Write `round-09`.
   So a rename can change ratings, if it takes a contest past another of its date that shares a student.
 - Give a correction the ledger's own path, or a link to it. It refuses `/dev/stdin` and `/dev/fd/N` with
@@ -171,7 +176,8 @@ aren't proved safe are checked at run time. The lemmas are in src/proofs/.
 - Given each student's old rating and shift, the list of changes has a student once just when their
   rating changed, with the right numbers. Looking up the old ratings and printing the list are only
   tested.
-- A correction prints its list only after the ledger has been saved.
+- A correction prints its list only after the ledger has been saved. Once saving has succeeded, the only
+  failure that a command can report is a lost list. The exit code when saving itself fails is only tested.
 
 **Disqualifications and refusals**
 - `disqualify` notes each student that it names under that contest's name. That it takes them out of the
@@ -242,6 +248,7 @@ beforehand, and running the rounds in turn, are only tested.
 - A ledger is saved whole or not at all through a kill, a power cut or a failing disk, whether it's
   appended to or written afresh. Corrections that run at once are all kept, a ledger that's damaged is
   refused, and those from the first two releases still open.
+- Whichever call to the disk fails, exit code 3 leaves the ledger reading as before.
 - By some 40 names for a ledger, a correction does what it does by the file's own path, or is refused and
   changes nothing, and a hard-linked backup keeps its bytes (test/paths.py).
 - A command that has waited for a correction acts on its result.

@@ -6,7 +6,7 @@ import system
 import time { Date }
 import ./ledger { Allowed, Ledger, Refusal, Report }
 import ./standings { BadLine, Standings }
-import ./store { NotOwnPath, Unreadable }
+import ./store { MaybeSaved, NotOwnPath, Unreadable }
 
 // Recomputes programming contest ratings.
 data Options {
@@ -79,6 +79,8 @@ fn main() -> u8 {
         3,
         "a correction can't be saved through {given.path}: give the file's own path",
       )
+      MaybeSaved(save) =>
+        report_error(4, "the ledger may have been saved, but saving it failed: {save.cause}")
       ListLost(lost) => report_error(4, "the ledger is saved, but the list was lost: {lost.cause}")
       io.Error(e) => report_error(3, e.unquoted())
     }

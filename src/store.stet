@@ -35,6 +35,9 @@ pub table Unreadable | message: Str {
   damaged            | "the ledger is damaged"
 }
 
+// Saving failed once the change may have taken effect. After any other failure, it hasn't.
+pub data MaybeSaved { cause: io.Error }
+
 pub type Part = Size
 
 // The parts follow each other with no gaps. The file had `first_count` when it was written whole.
@@ -324,9 +327,7 @@ pub fn Store.commit(take self, path: Path) {
       whole.truncate(pending.at)
       pending.write((_, bytes) => whole.extend(bytes))
       whole[..header_size].copy_from(new_header)
-
-      // Where it can't replace the file, this fails, and `io.save` might overwrite it.
-      io.save_with(path, add => add(whole))
+      replace_file(path, whole)
     }
     :file(file) => {
       // The last run may have been stopped before its header was whole, or its work durable.
@@ -341,11 +342,37 @@ pub fn Store.commit(take self, path: Path) {
       pending.parts.push(new_header)
       pending.write((at, bytes) => file.write_at(at, bytes))
       file.sync()
-      file.write_at(0, new_header)
-      file.sync()
+
+      // Even a part of the header makes the change, since the spare then stands in for it.
+      {
+        file.write_at(0, new_header)
+        file.sync()
+      } catch cause {
+        fail MaybeSaved { cause }
+      }
 
       // The change is saved, and a spare that stays does no harm.
       file.resize(change.written) catch _ {}
     }
   }
+}
+
+fn replace_file(path: Path, contents: [u8]) {
+  before = io.stat(path)
+  var is_written = false
+
+  // Where the file can't be replaced, this fails. `io.save` might overwrite it instead.
+  io.save_with(path, add => {
+    add(contents)
+    is_written = true
+  }) catch cause {
+    if is_written and may_name_new_file(path, before) { fail MaybeSaved { cause } }
+    fail cause
+  }
+}
+
+// A save's failure doesn't say whether it came before the new file got its name, so this looks.
+fn may_name_new_file(path: Path, before: Stat?) -> Bool {
+  now = io.stat(path) catch _ { return true }
+  now is some(file) and not (before is some(was) and file.is_same_file(was))
 }

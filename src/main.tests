@@ -1318,3 +1318,31 @@ test "so it does when the ledger is written afresh" with scenarios {
 test "and for `rate --save`, it means that no ledger was made" with scenarios {
   with_tool(() => check_exit_codes("rate club --save L", each(false, true), () => remove_file("L")))
 }
+
+const misplaced_help = failure(
+  2,
+  "help has to be asked for before the file, and -- goes before names that start with a dash"
+    + " (see --help)",
+)
+
+test "a student named -h is disqualified only after --" with scenarios {
+  with_dash_ledger(() => {
+    for command in ["disqualify L Open mallory -h", "rename L Open --help", "history L -h"] {
+      expect run_command(command) == misplaced_help
+    }
+
+    expect run_command("results L Open") == printed("""
+      2026-03-07|Open|mallory|1|1500|1563
+      2026-03-07|Open|-h|2|1500|1517
+      2026-03-07|Open|ada|3|1500|1479
+      2026-03-07|Open|brian|4|1500|1440
+      """)
+    expect run_command("disqualify L Open -- mallory -h") == CommandResult {
+      ..printed("-h|1457|1446\nada|1479|1531\nbrian|1501|1524\nmallory|1563|unrated"),
+      stderr: "recomputed 2 of 2 contests\n",
+    }
+
+    expect run_command("history L -- -h")
+      == printed("2026-03-07|Open|-h|disqualified|-|-\n2026-05-09|Final|-h|3|1500|1446")
+  })
+}

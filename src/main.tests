@@ -1346,3 +1346,49 @@ test "a student named -h is disqualified only after --" with scenarios {
       == printed("2026-03-07|Open|-h|disqualified|-|-\n2026-05-09|Final|-h|3|1500|1446")
   })
 }
+
+// Each is cut just before the word that names its first file.
+const command_lines: List<(List<Text>, List<Text>)> = [
+  (["rate"], ["club", "--save M"]),
+  (["rate", "--jobs 1"], ["-"]),
+  (["rate"], ["--save M", "club"]),
+  (["rate"], ["--save=M", "club"]),
+  (["-j 1", "disqualify", "--entries"], ["L", "Final", "ada", "chen"]),
+  (["correct", "--reinstate ada"], ["L", "fix", "--add"]),
+  (["rename"], ["L", "--entries", "Final", "Finale"]),
+  (["show", "--on 2026-10-10"], ["L", "-j 1"]),
+  (["history"], ["L", "ada"]),
+  (["results"], ["L", "Final"]),
+]
+
+test "in every command, help is given before the file, and is a wrong command line after it"
+    with scenarios {
+  (start, rest) = each(command_lines)
+  (words, help) = (start + rest, each("-h", "--help"))
+  with_ledger(() => {
+    before = read_file_bytes("L")
+    for at in 0..=words.size {
+      result = run_command("{words[..at].join(" ")} {help} {words[at..].join(" ")}")
+      if at <= start.size {
+        expect result.exit_code == 0 and result.stdout.starts_with("usage: ratings ")
+        expect result.stderr == ""
+      } else {
+        expect result == misplaced_help
+      }
+    }
+
+    expect read_file_bytes("L") == before and read_file_bytes("M") is none
+  })
+}
+
+test "whatever a student's name, a disqualification that exits with 0 has taken them out"
+    with scenarios {
+  name = "{each("-", "--")}{each("h", "hh", "help", "version", "completions", "x", "2", " x")}"
+    + each("", "x", "=x")
+  with_tool(() => {
+    _ = run_command("rate - --save L", input: "contest 2026-03-07 Open\n1 {name}\n2 ada\n")
+    result = run_command("disqualify L Open ada '{name}'")
+    is_out = run_command("history L -- '{name}'").stdout.contains("disqualified")
+    expect result.exit_code == if is_out { 0 } else { 2 }
+  })
+}

@@ -27,10 +27,14 @@ also shows how each rating came about.
 | `rate STANDINGS [--save LEDGER]` | Replays every contest, and lists the ratings from the highest down. `--save` also writes a new ledger, which is the file that corrections work on. |
 | `disqualify LEDGER CONTEST STUDENTS...` | Removes those entries until they're reinstated, and lists each changed student's old and new rating, by name. |
 | `correct LEDGER STANDINGS` | Makes any other correction, and lists the changes in the same way. Each contest in the file replaces the one with its name. The rest stay. |
-| `rename LEDGER CONTEST NEW_NAME` | Gives a contest a name that no other has, and lists the changes in the same way. It keeps its date, standings and disqualifications, and the old name is free again. Put `--` before a name that starts with a dash. |
+| `rename LEDGER CONTEST NEW_NAME` | Gives a contest a name that no other has, and lists the changes in the same way. It keeps its date, standings and disqualifications, and the old name is free again. |
 | `show LEDGER [--on DATE]` | Lists the ledger's ratings, or with `--on`, as if there were no contests after that date. |
 | `history LEDGER STUDENT` | Lists that student's entries. |
 | `results LEDGER [CONTEST]` | Lists that contest's entries, or every contest's. |
+
+In every command, put `--` before names that start with a dash, and after any options, as in
+`disqualify LEDGER Open --entries -- mallory -h`. A script should always do so. To get help, put `-h` or
+`--help` before LEDGER or STANDINGS. After those, it's a wrong command line.
 
 `correct` leaves out the entries that you've disqualified, and writes `kept out of CONTEST: STUDENT` to
 standard error for each. It also refuses standings that look like slips, unless you say otherwise:

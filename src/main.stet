@@ -64,11 +64,17 @@ Correct is cli.Cli { reinstate as "--reinstate STUDENT" }
 Rename is cli.Cli
 Show is cli.Cli { on as "--on DATE" }
 
+const late_help: LogLine =
+  "help has to be asked for before the file, and -- goes before names that start with a dash"
+
 // A ledger was saved, and then the output couldn't be written.
 data ListLost { cause: io.Error }
 
 fn main() -> u8 {
-  options = cli.read<Options>("ratings") catch e { return cli.report(e) }
+  options = cli.read<Options>("ratings", prints_help: false) catch e {
+    return cli.report(if is_late_help(e) { cli.invalid("ratings", late_help) } else { e })
+  }
+
   if options.jobs is some(jobs) { cores.at_most(jobs) }
   run(options.command) catch failure {
     return match failure {
@@ -87,6 +93,17 @@ fn main() -> u8 {
   }
 
   0
+}
+
+// After LEDGER or STANDINGS, -h may have been meant as a name, so it mustn't pass for success.
+fn is_late_help(stop: cli.Error) -> Bool {
+  if stop.reason is not :help { return false }
+  if stop.operand_count > 0 { return true }
+
+  // The ledger of `rate` isn't an operand.
+  words = Env.args()
+  at = words.find_where(word => word == "-h" or word == "--help") else return false
+  words[..at].any(word => word.starts_with("--save"))
 }
 
 fn message_for(refusal: Refusal) -> Text {

@@ -1392,3 +1392,18 @@ test "whatever a student's name, a disqualification that exits with 0 has taken 
     expect result.exit_code == if is_out { 0 } else { 2 }
   })
 }
+
+test "a long wait says only what it's waiting for" with scenarios {
+  command = each("disqualify L 'Seniors 1' mallory", "show L")
+  with_ledger(() => {
+    process = main_host().run_function(() => {
+      _lock = io.lock("L")
+      waiting = start_command(command)
+      expect waiting.wait_for_exit(14s) is none
+      waiting
+    })
+
+    expect process.stderr() == "waiting for another command to finish with L\n"
+    expect process.wait_for_exit(1m) == 0
+  })
+}

@@ -3,8 +3,8 @@ import file_details
 import io
 import sim
 import server/scenarios {
-  CommandResult, check_all_or_nothing, check_concurrent, main_host, start_command, read_file_bytes,
-  remove_file, run_command, set_disk_fault, write_file,
+  CommandResult, HostProcess, check_all_or_nothing, check_concurrent, main_host, start_command,
+  read_file_bytes, remove_file, run_command, set_disk_fault, wait, write_file,
 }
 import ./model { Few, OldNames, PlainContest, PlainLedger, PlainOptions, Refused, Sketch, Sketches }
 
@@ -1405,5 +1405,66 @@ test "a long wait says only what it's waiting for" with scenarios {
 
     expect process.stderr() == "waiting for another command to finish with L\n"
     expect process.wait_for_exit(1m) == 0
+  })
+}
+
+// Takes a command that has just begun to wait, and `pass`, which lets that much time go by.
+fn check_notice(process: HostProcess, path: Str, pass: fn(Duration)) {
+  pass(9s)
+  expect process.stderr() == ""
+  for time in [2s, 2m] {
+    pass(time)
+    expect process.exit_code() is none and process.stdout() == ""
+    expect process.stderr() == "waiting for another command to finish with {path}\n"
+  }
+}
+
+test "any command says once that it's waiting, after 10 s, however often the ledger is replaced"
+    with scenarios {
+  set_time_limit(120s)
+  (command, path) = (each(Concurrent.all).arguments, each("L", "././L"))
+  is_replaced = each(false, true)
+  with_ledger(() => {
+    write_file("twin", read_file_bytes("L") else panic("it was saved"))
+    expected = run_command(command.replace(" L", " twin"))
+    process = main_host().run_function(() => {
+      var lock = io.lock("L")
+      waiting = start_command(command.replace(" L", " {path}"))
+      check_notice(waiting, path, time => {
+        wait(time / 2)
+        if is_replaced {
+          io.copy_file("L", "next")
+          next = io.lock("next")
+          io.rename("next", "L")
+          lock = next
+        }
+
+        wait(time / 2)
+      })
+
+      _ = take lock
+      waiting
+    })
+
+    expect process.wait_for_exit(1m) == 0 and process.stdout() == expected.stdout
+    expect process.stderr()
+      == "waiting for another command to finish with {path}\n{expected.stderr}"
+  })
+}
+
+test "so does `rate --save`, behind another that's saving under that name" with scenarios {
+  with_tool(() => {
+    (first, second) = sim.pause_at_file_operation(
+      12,
+      3h,
+      () => start_command("rate club --save L").wait_for_exit(3h),
+      _ => {
+        process = start_command("rate club --save ./L")
+        check_notice(process, "./L", time => wait(time))
+        process
+      },
+    )
+
+    expect first == 0 and second?.wait_for_exit(1m) == 3
   })
 }

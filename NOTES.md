@@ -80,6 +80,9 @@ None.
   A correction doesn't wait for them to finish printing, and doesn't alter what they print.
 - Those three recompute no contest, report a damaged ledger before any other answer, and end quietly if
   the reader goes away.
+- A command waits for others as long as it takes. After 10 s in all, it writes `waiting for another command
+  to finish with LEDGER` to standard error, once, with the path as given. So does a `rate --save` that
+  waits for another under the same name.
 - `history` refuses a student who has no lines with `no entry has this student: STUDENT`, even one who
   was dropped. `results` refuses a contest that the ledger lacks with `no contest has this name: CONTEST`.
   Both exit with 1, and print nothing on standard output.

@@ -92,6 +92,8 @@ under the old name, and new under the new one.
   So a rename can change ratings, if it takes a contest past another of its date that shares a student.
 - Give a correction the ledger's own path, or a link to it. It refuses `/dev/stdin` and `/dev/fd/N` with
   exit code 3, since it may have to replace the file. `show`, `history` and `results` accept those.
+- Commands take turns at a ledger. One that has waited for 10 s says so on standard error, and goes on
+  waiting. Leave both to finish.
 - Restore a backup only while no correction runs. `cp` and `mv` ignore the ledger's lock, so a
   correction could replace the restored file without warning.
 - A ledger from the first two releases opens with no disqualifications remembered, so such an entry has
@@ -255,6 +257,6 @@ beforehand, and running the rounds in turn, are only tested.
 - Whichever call to the disk fails, exit code 3 leaves the ledger reading as before.
 - By some 40 names for a ledger, a correction does what it does by the file's own path, or is refused and
   changes nothing, and a hard-linked backup keeps its bytes (test/paths.py).
-- A command that has waited for a correction acts on its result.
+- A command that has waited for a correction acts on its result. It says one line after 10 s, and no more.
 - Correcting many small contests at once costs a few replays at most (test/many_contests.py), and no
   corrected contest adds work for every student in the ledger.

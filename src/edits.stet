@@ -159,8 +159,8 @@ fn Ledger.disqualification(edit self, contest_name: Str, student_names: [Text]) 
 
 // Gives a contest the name that it has. This only reads, since a ledger that's opened to change may
 // be written afresh even if there's nothing to save.
-pub fn keep_name(path: Path, contest: Str) -> Report {
-  ledger = Ledger.checked(store.open_to_read(path))
+pub fn keep_name(location: Location, contest: Str) -> Report {
+  ledger = Ledger.checked(store.open_to_read(location))
   _ = ledger.index_of(contest)
   Report { changes: [], computed: 0, contest_count: ledger.catalog.history.size }
 }

@@ -22,7 +22,7 @@ import ./roll { Roll }
 import ./schedule
 import ./sheet { Sheet }
 import ./standings { Standings }
-import ./store { Draft, Part, Sealed, Source, Store, Unreadable }
+import ./store { Draft, Location, Part, Sealed, Source, Store, Unreadable }
 
 // The root of a ledger's store.
 data Catalog {
@@ -53,8 +53,8 @@ pub type Ledger {
 }
 
 // The list of a saved ledger's ratings, in parts.
-pub fn list(path: Path) -> List<List<u8>> {
-  source = store.open_to_read(path)
+pub fn list(location: Location) -> List<List<u8>> {
+  source = store.open_to_read(location)
   if source.is_first_release() { return Contents.of(source.read_all()).list() }
   ledger = Ledger.checked(source)
   everyone = directory.everyone(ledger.directory.size)
@@ -83,8 +83,8 @@ fn list_of(names: Names, take order: List<Student>, standings: [Standing]) -> Li
 }
 
 // Other changes wait until the ledger has been saved or dropped.
-pub fn Ledger.open_to_change(path: Path) -> Ledger {
-  source = Source.file(store.open_to_change(path))
+pub fn Ledger.open_to_change(location: Location) -> Ledger {
+  source = Source.file(store.open_to_change(location))
   if source.is_first_release() {
     image = Contents.of(source.read_all()).into_image()
     return Ledger.replacing(source, image)

@@ -7,6 +7,8 @@ import ./roster { Roster }
 
 with Fs, Disk, FileInfo, FileControl = FakeDisk.new()
 
+fn location() -> Location { Location { path: "L", as_given: "L" } }
+
 fn standings_of(plain: [PlainContest]) -> Standings {
   var roster = Roster.new(0)
   contests = plain.map(contest => {
@@ -23,7 +25,7 @@ data Expected { contests: List<PlainContest>, replayed: Replayed }
 
 // Saves a ledger of these contests as L.
 fn saved(contests: [PlainContest]) -> Expected {
-  listed = rate_and_save(standings_of(contests), "L")
+  listed = rate_and_save(standings_of(contests), location())
   replayed = model.replayed(contests)
   expect listed.flatten().utf8_lossy() == replayed.ratings_text()
   check_rounds()
@@ -34,7 +36,7 @@ const anything = Allowed { add: true, drop: true }
 
 // Also returns the lines that --entries would print.
 fn corrected<E>(change: fn(edit Ledger) -> Report fails E) -> (Report, Text) {
-  var ledger = Ledger.open_to_change("L"), printed = List<u8>()
+  var ledger = Ledger.open_to_change(location()), printed = List<u8>()
   earlier = ledger.snapshot()
   found = change(edit ledger)
   entries = ledger.entries_since(earlier)
@@ -65,7 +67,7 @@ fn check_result(
 ) -> Int {
   (found, entries) = printed
   replayed = model.replayed(contests)
-  expect list("L").flatten().utf8_lossy() == replayed.ratings_text()
+  expect list(location()).flatten().utf8_lossy() == replayed.ratings_text()
   expect found.changes.utf8_lossy() == model.changes_text(plain.replayed, replayed)
   expect results_text() == model.lines_text(replayed.lines)
   expect entries == model.entries_text(plain.replayed.lines, replayed.lines, contests)
@@ -77,11 +79,11 @@ fn check_result(
 
 fn results_text() -> Text {
   var printed = List<u8>()
-  results("L", none, text => printed.extend(text))
+  results(location(), none, text => printed.extend(text))
   printed.utf8_lossy()
 }
 
-fn opened() -> Ledger { Ledger.of(Store.of(store.open_to_read("L"))) }
+fn opened() -> Ledger { Ledger.of(Store.of(store.open_to_read(location()))) }
 
 // The next correction will run a saved round's contests side by side, so each student's contests
 // have to be in rising rounds. A wrong round may not change any rating until much later.
@@ -193,11 +195,11 @@ fn cost_among(bystander_count: Size, fates: Fates) -> Int {
   history =
     List.filled_by(duel_count, numbered_duel) + [PlainContest { name: "crowd", day: 1, lines }]
   io.remove("L")
-  _ = rate_and_save(standings_of(history), "L")
+  _ = rate_and_save(standings_of(history), location())
 
   corrections = List.filled_by(duel_count, number => with_fate(number, fates[number % fates.size]))
   standings = standings_of(corrections)
-  var ledger = Ledger.open_to_change("L")
+  var ledger = Ledger.open_to_change(location())
   sim.bytes_allocated(() => { _ = ledger.correct(standings, anything) })
 }
 

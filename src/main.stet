@@ -6,7 +6,7 @@ import system
 import time { Date }
 import ./ledger { Allowed, Ledger, Refusal, Report }
 import ./standings { BadLine, Standings }
-import ./store { MaybeSaved, NotOwnPath, Unreadable }
+import ./store { Location, MaybeSaved, NotOwnPath, Unreadable }
 
 // Recomputes programming contest ratings.
 data Options {
@@ -152,17 +152,17 @@ fn run(command: Command) {
   }
 
   // No correction, even one that's added later, goes ahead with a descriptor for its ledger.
-  claim before store.open_to_change(path) { store.check_own_path(path) returned _ }
+  claim before store.open_to_change(location) { store.check_own_path(location.path) returned _ }
 
   if command is :disqualify(file, _, _, _) | :correct(file, _, _) | :rename(file, _, _, _) {
     store.check_own_path(file.path())
   }
 
   match command {
-    :rate(file, options) => rate(file.path(), options.save?.path())
+    :rate(file, options) => rate(file.path(), options.save.map(save => location_of(save)))
     :disqualify(file, contest, students, options) => {
       change_ledger(
-        file.path(),
+        location_of(file),
         options.entries,
         (edit ledger) => ledger.disqualify(contest, students),
       )
@@ -171,48 +171,60 @@ fn run(command: Command) {
       corrections = read_standings(source.path())
       allowed = Allowed { add: options.add, drop: options.drop, reinstate: options.reinstate }
       change_ledger(
-        file.path(),
+        location_of(file),
         options.entries,
         (edit ledger) => ledger.correct(corrections, allowed),
       )
     }
     :rename(file, contest, new_name, options) => if new_name == contest {
-      log_count(ledger.keep_name(file.path(), contest))
+      log_count(ledger.keep_name(location_of(file), contest))
     } else {
-      change_ledger(file.path(), options.entries, (edit ledger) => ledger.rename(contest, new_name))
+      change_ledger(
+        location_of(file),
+        options.entries,
+        (edit ledger) => ledger.rename(contest, new_name),
+      )
     }
     :show(file, options) => match options.on {
-      some(date) => print(ledger.list_on(file.path(), date))
-      none => print(ledger.list(file.path()))
+      some(date) => print(ledger.list_on(location_of(file), date))
+      none => print(ledger.list(location_of(file)))
     }
-    :history(file, student) => io.with_stdout(add => ledger.history(file.path(), student, add))
-    :results(file, contest) => io.with_stdout(add => ledger.results(file.path(), contest, add))
+    :history(file, student) =>
+      io.with_stdout(add => ledger.history(location_of(file), student, add))
+    :results(file, contest) =>
+      io.with_stdout(add => ledger.results(location_of(file), contest, add))
   }
 }
 
-fn rate(standings_path: Path?, ledger_path: Path?) {
+fn location_of(file: cli.File) -> Location { Location { path: file.path(), as_given: file.text() } }
+
+fn rate(standings_path: Path?, save_at: Location?) {
   standings = read_standings(standings_path)
-  path = ledger_path else return print(ledger.rate(standings))
+  location = save_at else return print(ledger.rate(standings))
 
   // An existing ledger may hold corrections that these standings lack, so it's never replaced.
-  for part in ledger.rate_and_save(standings, path) { print_saved(part) }
+  for part in ledger.rate_and_save(standings, location) { print_saved(part) }
 }
 
 // Other runs wait for their turn at the ledger.
-fn change_ledger<E>(path: Path, lists_entries: Bool, change: fn(edit Ledger) -> Report fails E) {
+fn change_ledger<E>(
+  location: Location,
+  lists_entries: Bool,
+  change: fn(edit Ledger) -> Report fails E,
+) {
   // No change is announced until it has been saved.
   claim before io.write_stdout(_) { store.Store.commit returned _ }
 
   // Nothing else writes to the ledger.
   claim never uses files except [files.read, store.open_to_change, store.Store.commit]
 
-  var ledger = Ledger.open_to_change(path)
+  var ledger = Ledger.open_to_change(location)
   earlier = if lists_entries { some(ledger.snapshot()) } else { none }
   report = change(edit ledger)
 
   // These are found before the next correction has its turn.
   entries = earlier.map(snapshot => ledger.entries_since(snapshot))
-  ledger.save(path)
+  ledger.save(location.path)
 
   // These come first, so that they aren't lost with the list.
   for entry in report.kept_out {

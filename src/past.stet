@@ -2,8 +2,8 @@
 part of ledger
 
 // Prints a contest's lines, or those of every contest.
-pub fn results<E>(path: Path, contest: Text?, print: fn([u8]) fails E) {
-  var ledger = Ledger.checked(store.open_to_read(path))
+pub fn results<E>(location: Location, contest: Text?, print: fn([u8]) fails E) {
+  var ledger = Ledger.checked(store.open_to_read(location))
   indexes: List<Int> = if contest is some(name) { [ledger.index_of(name)] } else { ledger.all() }
   roll = Roll.of(ledger.directory)
   for batch in ledger.batches(indexes) {
@@ -18,8 +18,8 @@ pub fn results<E>(path: Path, contest: Text?, print: fn([u8]) fails E) {
 }
 
 // Prints a student's lines.
-pub fn history<E>(path: Path, name: Str, print: fn([u8]) fails E) {
-  var ledger = Ledger.checked(store.open_to_read(path)), found = List<Listing>()
+pub fn history<E>(location: Location, name: Str, print: fn([u8]) fails E) {
+  var ledger = Ledger.checked(store.open_to_read(location)), found = List<Listing>()
   roll = Roll.of(ledger.directory)
   student = roll.find(name) else fail Refusal.unknown_student(name)
   for batch in ledger.batches(ledger.all()) {
@@ -37,8 +37,8 @@ pub fn history<E>(path: Path, name: Str, print: fn([u8]) fails E) {
 }
 
 // The list of ratings at the end of that day, in parts.
-pub fn list_on(path: Path, date: Date) -> List<List<u8>> {
-  var ledger = Ledger.checked(store.open_to_read(path))
+pub fn list_on(location: Location, date: Date) -> List<List<u8>> {
+  var ledger = Ledger.checked(store.open_to_read(location))
   indexes = ledger.all().filter(index => ledger.catalog.history[index].date <= date)
   student_count = ledger.directory.size
   var standings = List.filled(student_count, Standing {})

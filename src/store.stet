@@ -56,11 +56,15 @@ pub type Store {
   pub draft: Draft,  // what a change has added
 }
 
+// Where a store is. A Path doesn't keep every spelling, so messages use `as_given`.
+pub data Location { path: Path, as_given: Text }
+
 // Waits for a change that's under way. The caller can `unlock` once it has read the header, since
 // no part is ever altered.
-pub fn open_to_read(path: Path) -> Source {
+pub fn open_to_read(location: Location) -> Source {
+  path = location.path
   if io.stat(path) is not some(Stat { kind: :file, .. }) { return :image(io.read(path)) }
-  :file(open_locked(path, :read))
+  :file(open_locked(location, :read))
 }
 
 // The path leads to a file by way of an open descriptor, or of something else in /dev.
@@ -84,17 +88,46 @@ fn is_in_dev(path: Str) -> Bool {
 }
 
 // Waits for other changes. The path has to have passed `check_own_path`.
-pub fn open_to_change(path: Path) -> io.File { open_locked(path, :change) }
+pub fn open_to_change(location: Location) -> io.File { open_locked(location, :change) }
 
 type Purpose = read | change
 
 // The change that it waits for may replace the file, and then it starts again with the new one.
-fn open_locked(path: Path, purpose: Purpose) -> io.File {
+fn open_locked(location: Location, purpose: Purpose) -> io.File {
+  path = location.path
+  var wait = Wait.new(location)
   loop {
     file = if purpose is :read { io.open(path) } else { io.open_to_write(path, create: false) }
     if file.stat().kind is not :file { fail file.error(:invalid) }
-    file.lock(shared: purpose is :read)
+    wait.for_lock(file, shared: purpose is :read)
     if io.stat(path) is some(named) and named.is_same_file(file.stat()) { return file }
+  }
+}
+
+// A wait for other commands, which is announced once if it's long.
+type Wait { name: Text, announce_at: MonotonicTime? }
+
+fn Wait.new(location: Location) -> Wait {
+  Wait { name: location.as_given, announce_at: Clock.monotonic() + 10s }
+}
+
+fn Wait.announce_if_due(edit self) {
+  if @announce_at is some(time) and Clock.monotonic() >= time {
+    @announce_at = none
+    Log.line(system.unquoted_line("waiting for another command to finish with {@name}"))
+  }
+}
+
+// Each try has a limit, since a lock with none logs advice of its own, to end the run that has it.
+fn Wait.for_lock(edit self, file: io.File, shared: Bool) {
+  loop {
+    limit = if @announce_at is some(time) { max(time - Clock.monotonic(), 0s) } else { 1h }
+    file.lock(wait: limit, shared: shared) catch io.Error { reason: :busy, .. } {
+      @announce_if_due()
+      continue
+    }
+
+    return
   }
 }
 

@@ -2,6 +2,8 @@ import system { FakeDisk }
 
 with Fs, Disk, FileInfo, FileControl = FakeDisk.new()
 
+fn location() -> Location { Location { path: "S", as_given: "S" } }
+
 // Some are large enough to be read by themselves.
 fn part_of(drawn: u8) -> List<u8> {
   List.filled(if drawn % 8 == 0 { 100 * Int(drawn) } else { drawn % 8 - 1 }, drawn)
@@ -9,7 +11,7 @@ fn part_of(drawn: u8) -> List<u8> {
 
 fn save_parts(parts: [List<u8>]) {
   var saved = 0
-  save_new("S", edit saved, (edit count, edit draft) => {
+  save_new(location(), edit saved, (edit count, edit draft) => {
     _ = draft.add(Sealed.of(parts[count]))
     count += 1
     count < parts.size
@@ -17,7 +19,7 @@ fn save_parts(parts: [List<u8>]) {
 }
 
 fn append_part(part: [u8]) -> Part {
-  var store = Store.of(:file(open_to_change("S")))
+  var store = Store.of(:file(open_to_change(location())))
   number = store.draft.add(Sealed.of(part))
   store.commit("S")
   number
@@ -33,7 +35,7 @@ test "parts read back in any order, after any changes" (
   var known = List.filled_by(parts.size, k => (Part(k), copy parts[k]))
   for drawn in later.first_items(4) { known.push((append_part(part_of(drawn)), part_of(drawn))) }
 
-  var store = Store.of(open_to_read("S"))
+  var store = Store.of(open_to_read(location()))
   picked = picks.map(pick => known[Int(pick) % known.size])
   expect store.read(picked.map(it => it.0)) == picked.map(it => copy it.1)
   expect store.root() == known[known.size - 1].0
@@ -74,7 +76,7 @@ test "a header that's torn anywhere is made good by the spare" {
     whole[..header_size],
   ]))
   _ = append_part([6])
-  var store = Store.of(open_to_read("S"))
+  var store = Store.of(open_to_read(location()))
   expect store.read([part, store.root()]) == [[4, 5], [6]]
   store.check_rest()
 }

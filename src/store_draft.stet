@@ -70,8 +70,13 @@ pub fn build_image<S: Owned>(edit state: S, step: fn(edit S, edit Draft) -> Bool
 
 // Saves such a store under a name that has to be free. Each step's parts go to the disk while the
 // next step runs.
-pub fn save_new<S: Owned>(path: Path, edit state: S, step: pure fn(edit S, edit Draft) -> Bool) {
-  var has_begun = false, is_written = false
+pub fn save_new<S: Owned>(
+  location: Location,
+  edit state: S,
+  step: pure fn(edit S, edit Draft) -> Bool,
+) {
+  path = location.path
+  var wait = Wait.new(location), has_begun = false, is_written = false
   loop {
     if io.stat_no_follow(path) is not none { fail io.error(path, :exists) }
     with_new_file(path, file => {
@@ -80,7 +85,11 @@ pub fn save_new<S: Owned>(path: Path, edit state: S, step: pure fn(edit S, edit 
       is_written = true
     }) catch e {
       // Another run is saving under this name, and may yet fail.
-      if e.reason is :busy and not has_begun and tasks.sleep(5ms) is :woke { continue }
+      if e.reason is :busy and not has_begun and tasks.sleep(5ms) is :woke {
+        wait.announce_if_due()
+        continue
+      }
+
       if is_written and e.reason is not :exists and may_name_new_file(path, none) {
         fail MaybeSaved { cause: e }
       }

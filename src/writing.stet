@@ -12,9 +12,9 @@ pub fn rate(take standings: Standings) -> List<List<u8>> {
 }
 
 // The same, and it saves a new ledger.
-pub fn rate_and_save(take standings: Standings, path: Path) -> List<List<u8>> {
+pub fn rate_and_save(take standings: Standings, location: Location) -> List<List<u8>> {
   var job = (Writer.of(standings), List<List<u8>>())
-  store.save_new(path, edit job, (edit state, edit draft) => {
+  store.save_new(location, edit job, (edit state, edit draft) => {
     has_more = state.0.step(edit draft)
 
     // This keeps the cores busy while the last contests go to the disk.

@@ -260,3 +260,5 @@ beforehand, and running the rounds in turn, are only tested.
 - A command that has waited for a correction acts on its result. It says one line after 10 s, and no more.
 - Correcting many small contests at once costs a few replays at most (test/many_contests.py), and no
   corrected contest adds work for every student in the ledger.
+- Disqualifying 60,000 of a contest's 2 million entrants costs about what dropping them does, and so does
+  each command that then meets their disqualifications (test/crowd.py).

@@ -146,10 +146,11 @@ fn Ledger.disqualification(edit self, contest_name: Str, student_names: [Text]) 
 
   replaced = @replaced([@index_of(contest_name)]).remove(0)
   names = Set.of(student_names).keys()
-  var removed = List<Student>()
+  var entrants = Marks.new(@directory.size), removed = List<Student>()
+  for student in replaced.contest.students { entrants.mark(student) }
   for k, found in @directory.find(Names.of(names)) {
     student = found else fail Refusal.not_an_entrant(names[k])
-    if not replaced.contest.students.has(student) { fail Refusal.not_an_entrant(names[k]) }
+    if not entrants.has(student) { fail Refusal.not_an_entrant(names[k]) }
     removed.push(student)
   }
 

@@ -94,7 +94,7 @@ None.
   describe that correction alone, even if another is waiting.
 - A ledger from the first two releases can be read and corrected, and has no disqualifications
   remembered, so an entry that they removed has no line. A correction that changes it saves it in the new
-  layout, which those releases can't read.
+  layout, which those releases can't read, and so may a `correct` that changes nothing.
 - Bytes after a ledger's end are taken to be left from an interrupted correction, and are ignored.
 - Only the order of places counts, so 1, 2, 2, 3 and 1, 2, 2, 4 are the same standings, and so is a tie
   that's listed in another order. A place is a whole number from 1 to 4294967295.

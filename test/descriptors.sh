@@ -3,7 +3,6 @@
 set -eu
 "$PROGRAM" rate "$(dirname "$0")/../examples/club.txt" --save club.ledger > /dev/null
 "$PROGRAM" disqualify club.ledger "Seniors 1" mallory > /dev/null
-"$PROGRAM" show club.ledger > ratings
 cp club.ledger before
 
 expect_refusal() {
@@ -22,4 +21,7 @@ ln club.ledger backup
 expect_refusal disqualify /dev/fd/3 "Seniors 1" brian 3< club.ledger
 cmp before backup
 
-"$PROGRAM" show /dev/stdin < club.ledger | cmp ratings -
+read_all() { "$PROGRAM" show "$1" && "$PROGRAM" history "$1" ada && "$PROGRAM" results "$1"; }
+read_all club.ledger > expected
+read_all /dev/stdin < club.ledger | cmp expected -
+read_all /dev/fd/3 3< club.ledger | cmp expected -

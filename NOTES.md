@@ -50,9 +50,9 @@ None.
   three, it names the first by contest and then student. A damaged ledger is reported before those three.
 - A contest with no entries affects nobody, so `correct --drop` with just its first line voids it. The
   ledger still has that contest, so filling it again needs no `--add`.
-- The first `-h` or `--help` decides whether help is given, and the LEDGER of `--save` counts as one that
-  it can't follow. Where it stands in place of an option's value, as in `--reinstate -h`, the message says
-  how to write such a value, since `--` wouldn't help there.
+- `-h` after `--save LEDGER` is a wrong command line too. If help is asked for twice, the first decides.
+  In place of an option's value, as in `--reinstate -h`, it exits with 2 and says how to write such a value,
+  since `--` wouldn't help there.
 - `disqualify` and `rename` change only the ledger, and never a file of standings.
 - `rename` is a correction, with the options, the report and the exit codes of `disqualify`. The contest,
   which may be void, keeps its date and standings, and its old name is free for another.

@@ -99,7 +99,8 @@ under the old name, and new under the new one.
 - A ledger from the first two releases opens with no disqualifications remembered, so such an entry has
   no line, and standings that list the student put them back. Disqualify them again after that, and it
   will last. Those releases can't read a ledger that this one has written, and call it damaged. Even
-  a `correct` that changes nothing may convert an earlier release's ledger, so keep a copy if you may go back.
+  a `correct` that changes nothing may convert an earlier release's ledger, so keep a copy in case you
+  go back.
 - Standings that were cut short can pass for whole ones, since nothing marks their end. The last contests
   or entries may just be missing, and a last line of `2 bri` enters a new student in place of `brian`.
   `correct` notices only if a contest that it has would lose an entrant, and you haven't given `--drop`.

@@ -151,7 +151,7 @@ fn run(command: Command) {
     store.Store.commit never returned _ and ledger.rate_and_save never returned _
   }
 
-  // No correction, even one that's added later, goes ahead with a descriptor for its ledger.
+  // No correction, even one that's added later, opens its ledger by a path that wasn't checked.
   claim before store.open_to_change(location) { store.check_own_path(location.path) returned _ }
 
   if command is :disqualify(file, _, _, _) | :correct(file, _, _) | :rename(file, _, _, _) {

@@ -8,7 +8,7 @@ import server/scenarios {
 }
 import ./model { Few, OldNames, PlainContest, PlainLedger, PlainOptions, Refused, Sketch, Sketches }
 
-const club: [u8] = embed "../examples/club.txt"
+const club: Str = embed "../examples/club.txt"
 
 fn with_tool(scene: fn()) {
   scenarios.run(main, autostart: false, files: [("club", club)], scene)
@@ -81,9 +81,8 @@ test "a saved ledger shows the same ratings, and isn't overwritten" with scenari
 }
 
 test "a damaged ledger is refused" (position: u16, flipped: u8) with scenarios {
-  with_tool(() => {
-    _ = run_command("rate club --save L")
-    var file = read_file_bytes("L") else panic("it was saved")
+  with_ledger(() => {
+    var file = ledger_bytes()
     at = Int(position) % file.size
     if flipped == 0 { file.truncate(at) } else { file[at] ^= flipped }
     write_file("L", file)
@@ -100,13 +99,20 @@ test "of two runs that save under one name, one waits and is refused" with scena
   with_tool(() => check_concurrent("rate club --save L", "rate - --save L", reads: ["show L"]))
 }
 
-fn with_ledger(scene: fn()) {
+// Standings that a test can start from, and the list of ratings that they give.
+data Sample { standings: Text, ratings: Text }
+
+// Saves the sample as the ledger L. The file `fix` has a correction for the club.
+fn with_ledger(sample: Sample = Sample { standings: club, ratings: club_ratings }, scene: fn()) {
   with_tool(() => {
-    expect run_command("rate club --save L").exit_code == 0
+    expect run_command("rate - --save L", input: sample.standings)
+      == CommandResult { stdout: sample.ratings }
     write_file("fix", "contest 2026-10-10 Juniors 2\n1 dara\n2 farah\n3 emil\n")
     scene()
   })
 }
+
+fn ledger_bytes() -> List<u8> { read_file_bytes("L") else panic("it was saved") }
 
 test "a disqualification lists what changed, and can't be repeated" with scenarios {
   with_ledger(() => {
@@ -165,9 +171,9 @@ fn check_command(
   change: fn(edit PlainLedger) -> Text fails Refused,
   old_names: OldNames = Map(),
 ) {
-  (file, before) = (read_file_bytes("L"), model.replayed(plain.contests))
+  (file, before) = (ledger_bytes(), model.replayed(plain.contests))
   (old_lines, site) = (plain.lines(), run_command("results L").stdout)
-  write_file("twin", file else panic("it was saved"))
+  write_file("twin", file)
   result = run_command(command, input)
   with_entries = run_command("{command.replace(" L ", " twin ")} --entries", input)
   expect read_file_bytes("twin") == read_file_bytes("L")
@@ -402,8 +408,8 @@ test "a disqualification outlasts a new date, a voiding and a rewrite" with scen
 
     // Only a rewrite makes the file smaller.
     var size = 0
-    while ledger_size() > size {
-      size = ledger_size()
+    while ledger_bytes().size > size {
+      size = ledger_bytes().size
       expect run_command(
         "correct L -",
         input: "contest 2026-10-10 Juniors 2\n1 dara\n2 farah\n3 emil\n",
@@ -587,11 +593,11 @@ fn with_worn_ledger(is_first_release: Bool, scene: fn()) {
     if is_first_release {
       write_file("L", first_club_ledger)
     } else {
-      size = ledger_size()
-      while ledger_size() <= size * 3 / 2 {
+      size = ledger_bytes().size
+      while ledger_bytes().size <= size * 3 / 2 {
         expect run_command(
           "correct L - --add",
-          input: "contest 2026-01-01 Early {ledger_size()}\n1 ada\n2 x",
+          input: "contest 2026-01-01 Early {ledger_bytes().size}\n1 ada\n2 x",
         ).exit_code == 0
       }
     }
@@ -599,8 +605,6 @@ fn with_worn_ledger(is_first_release: Bool, scene: fn()) {
     scene()
   })
 }
-
-fn ledger_size() -> Int { (read_file_bytes("L") else panic("it was saved")).size }
 
 test "so is one that writes the ledger afresh" with scenarios {
   with_worn_ledger(each(false, true), () => check_all_or_nothing("correct L fix", reads: [
@@ -673,7 +677,7 @@ test "`show` lists the new ratings after waiting for a correction that writes th
 // Pauses a correction before each of its file operations in turn, and starts the other command.
 // `check_concurrent` would let that one come first even after it had waited.
 fn check_waiting(other: Str) {
-  before = read_file_bytes("L") else panic("it was saved")
+  before = ledger_bytes()
   expect run_command("correct L fix").exit_code == 0
   (afterward, ratings) = (run_command(other), run_command("show L"))
 
@@ -717,7 +721,7 @@ test "a corrected ledger that's damaged is refused by every command" (position: 
     with scenarios {
   with_ledger(() => {
     _ = run_command("disqualify L Final ada")
-    var file = read_file_bytes("L") else panic("it was saved")
+    var file = ledger_bytes()
     file[15 + Int(position) % (file.size - 15)] ^= max(flipped, 1)
     write_file("L", file)
     write_file("slip", "contest 2026-11-14 Finale\n")
@@ -789,22 +793,17 @@ test "a student whose name looks like an option can be disqualified and reinstat
 // Each of these lines has bars for its tabs.
 fn printed(lines: Str) -> CommandResult { CommandResult { stdout: "{lines.replace("|", "\t")}\n" } }
 
-const term = "contest 2026-09-12 Seniors 1\n10 mallory\n20 chen\n20 brian\n30 ada\n"
-  + "contest 2026-09-12 Juniors 1\n1 dara\n2 emil\n3 Gus\n"
-  + "contest 2026-10-10 Seniors 2\n1 ada\n2 chen\n"
-  + "contest 2026-10-10 Juniors 2\n1 emil\n2 dara\n"
-  + "contest 2026-11-14 Final\n1 ada\n2 emil\n3 mallory\n"
-
-fn with_term(scene: fn()) {
-  with_tool(() => {
-    expect run_command("rate - --save L", input: term).stdout
-      == "ada\t1550\nemil\t1543\ndara\t1507\nmallory\t1501\nbrian\t1500\nchen\t1453\nGus\t1446\n"
-    scene()
-  })
+const term = Sample {
+  standings: "contest 2026-09-12 Seniors 1\n10 mallory\n20 chen\n20 brian\n30 ada\n"
+    + "contest 2026-09-12 Juniors 1\n1 dara\n2 emil\n3 Gus\n"
+    + "contest 2026-10-10 Seniors 2\n1 ada\n2 chen\n"
+    + "contest 2026-10-10 Juniors 2\n1 emil\n2 dara\n"
+    + "contest 2026-11-14 Final\n1 ada\n2 emil\n3 mallory\n",
+  ratings: "ada\t1550\nemil\t1543\ndara\t1507\nmallory\t1501\nbrian\t1500\nchen\t1453\nGus\t1446\n",
 }
 
 test "`results` lists every entry by contest, place and name" with scenarios {
-  with_term(() => {
+  with_ledger(term, () => {
     expect run_command("results L") == printed("""
       2026-09-12|Juniors 1|dara|1|1500|1554
       2026-09-12|Juniors 1|emil|2|1500|1500
@@ -844,7 +843,7 @@ test "an older ledger's past reads as a new one's does, and stays as it was" wit
 }
 
 test "a history has a student's disqualifications, even from a void contest" with scenarios {
-  with_term(() => {
+  with_ledger(term, () => {
     _ = run_command("disqualify L 'Seniors 1' mallory")
     expected = printed("""
       2026-09-12|Seniors 1|mallory|disqualified|-|-
@@ -905,7 +904,7 @@ test "--entries lists what a disqualification, a drop and a new date did to the 
     with scenarios {
   fix = "contest 2026-09-13 Seniors 1\n20 chen\n20 brian\n30 ada\n10 mallory\n"
     + "contest 2026-09-12 Juniors 1\n1 dara\n2 emil\n"
-  with_term(() => {
+  with_ledger(term, () => {
     disqualified = run_command("disqualify L 'Seniors 1' mallory --entries")
     expect disqualified.stderr == "recomputed 3 of 5 contests\n"
     expect CommandResult { ..disqualified, stderr: "" } == printed("""
@@ -951,7 +950,7 @@ test "--entries lists what a disqualification, a drop and a new date did to the 
 }
 
 test "--entries lists a void contest's disqualifications when its date moves" with scenarios {
-  with_term(() => {
+  with_ledger(term, () => {
     _ = run_command("disqualify L Final ada emil mallory")
     expect run_command("correct L - --entries", input: "contest 2026-11-15 Final").stdout
       == printed("""
@@ -962,22 +961,17 @@ test "--entries lists a void contest's disqualifications when its date moves" wi
   })
 }
 
-const cups = "contest 2026-01-17 Winter Cup\n1 ada\n2 brian\n3 chen\n"
-  + "contest 2026-04-11 Sprnig Cup\n1 chen\n2 ada\n2 dara\n4 brian\n"
-  + "contest 2026-06-20 Final\n1 dara\n2 chen\n3 ada\n"
-
-fn with_cups(scene: fn()) {
-  with_tool(() => {
-    expect run_command("rate - --save L", input: cups).stdout
-      == "dara\t1557\nchen\t1520\nada\t1484\nbrian\t1440\n"
-    scene()
-  })
+const cups = Sample {
+  standings: "contest 2026-01-17 Winter Cup\n1 ada\n2 brian\n3 chen\n"
+    + "contest 2026-04-11 Sprnig Cup\n1 chen\n2 ada\n2 dara\n4 brian\n"
+    + "contest 2026-06-20 Final\n1 dara\n2 chen\n3 ada\n",
+  ratings: "dara\t1557\nchen\t1520\nada\t1484\nbrian\t1440\n",
 }
 
 const no_cup_recomputed = CommandResult { stderr: "recomputed 0 of 3 contests\n" }
 
 test "a renamed contest is known by its new name alone" with scenarios {
-  with_cups(() => {
+  with_ledger(cups, () => {
     expect run_command("rename L 'Sprnig Cup' 'Spring Cup'") == no_cup_recomputed
     expect run_command("history L ada") == printed("""
       2026-01-17|Winter Cup|ada|1|1500|1554
@@ -995,7 +989,7 @@ test "a renamed contest is known by its new name alone" with scenarios {
       expect run_command(command) == failure(1, "no contest has this name: Sprnig Cup")
     }
 
-    expect run_command("correct L -", input: cups)
+    expect run_command("correct L -", input: cups.standings)
       == failure(1, "no contest has this name: Sprnig Cup (--add adds it)")
     expect run_command("rename L 'Spring Cup' Final")
       == failure(1, "a contest already has this name: Final")
@@ -1020,7 +1014,7 @@ test "giving a contest its own name leaves alone a ledger that's due to be writt
 test "a new name that the standings couldn't hold is a wrong command line, whatever else is wrong"
     with scenarios {
   name = each("", " ", "Spring Cup ", " Spring Cup", "Spring\tCup", "Cup\n1 zed", "Cup\u{202e}")
-  with_cups(() => {
+  with_ledger(cups, () => {
     before = read_file_bytes("L")
     result = run_command("rename {each("L Final", "L Finale", "M Final")} '{name}'")
     expect result.exit_code == 2 and result.stdout == ""
@@ -1030,14 +1024,15 @@ test "a new name that the standings couldn't hold is a wrong command line, whate
 
 test "any other new name can be written in the standings" with scenarios {
   name = each("final", "Final  2", "# 1", "contest", "--entries", "Coupe d’été\u{a0}")
-  with_cups(() => {
+  with_ledger(cups, () => {
     expect run_command("rename L Final -- '{name}'") == no_cup_recomputed
-    expect run_command("correct L -", input: cups.replace("Final", name)) == no_cup_recomputed
+    expect run_command("correct L -", input: cups.standings.replace("Final", name))
+      == no_cup_recomputed
   })
 }
 
 test "a void contest can be renamed, and holds its name against others" with scenarios {
-  with_cups(() => {
+  with_ledger(cups, () => {
     _ = run_command("correct L - --drop", input: "contest 2026-06-20 Final")
     expect run_command("rename L Final Void") == no_cup_recomputed
     expect run_command("results L Void") == CommandResult {}
@@ -1212,15 +1207,10 @@ test "whatever fails, a name, its disqualifications and the ratings change toget
   })
 }
 
-const with_dash = "contest 2026-03-07 Open\n1 mallory\n2 -h\n3 ada\n4 brian\n"
-  + "contest 2026-05-09 Final\n1 brian\n2 ada\n3 -h\n"
-
-fn with_dash_ledger(scene: fn()) {
-  with_tool(() => {
-    expect run_command("rate - --save L", input: with_dash)
-      == printed("mallory|1563\nbrian|1501\nada|1479\n-h|1457")
-    scene()
-  })
+const dashed_name = Sample {
+  standings: "contest 2026-03-07 Open\n1 mallory\n2 -h\n3 ada\n4 brian\n"
+    + "contest 2026-05-09 Final\n1 brian\n2 ada\n3 -h\n",
+  ratings: "mallory\t1563\nbrian\t1501\nada\t1479\n-h\t1457\n",
 }
 
 test "a correction refuses a descriptor for its ledger, whatever else is wrong" with scenarios {
@@ -1233,7 +1223,7 @@ test "a correction refuses a descriptor for its ledger, whatever else is wrong" 
     "rename {path} Open Heat",
     "rename {path} Open Open",
   )
-  with_dash_ledger(() => {
+  with_ledger(dashed_name, () => {
     expect run_command(command)
       == failure(3, "a correction can't be saved through {path}: give the file's own path")
   })
@@ -1303,7 +1293,7 @@ fn check_exit_codes(command: Str, stays_broken: Bool, restore: fn()) {
 
 fn check_correction_codes(leftover: [u8]) {
   command = each(Concurrent.entries, Concurrent.correct, Concurrent.rename).arguments
-  file = (read_file_bytes("L") else panic("it was saved")) + leftover
+  file = ledger_bytes() + leftover
   check_exit_codes(command, each(false, true), () => write_file("L", file))
 }
 
@@ -1326,7 +1316,7 @@ const misplaced_help = failure(
 )
 
 test "a student named -h is disqualified only after --" with scenarios {
-  with_dash_ledger(() => {
+  with_ledger(dashed_name, () => {
     for command in ["disqualify L Open mallory -h", "rename L Open --help", "history L -h"] {
       expect run_command(command) == misplaced_help
     }
@@ -1425,7 +1415,7 @@ test "any command says once that it's waiting, after 10 s, however often the led
   (command, path) = (each(Concurrent.all).arguments, each("L", "././L"))
   is_replaced = each(false, true)
   with_ledger(() => {
-    write_file("twin", read_file_bytes("L") else panic("it was saved"))
+    write_file("twin", ledger_bytes())
     expected = run_command(command.replace(" L", " twin"))
     process = main_host().run_function(() => {
       var lock = io.lock("L")

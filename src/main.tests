@@ -57,11 +57,14 @@ test "standings whose lines end with a CR alone are refused, though they start w
   })
 }
 
+// A file with damage in these first bytes isn't taken for a ledger at all.
+const signature_size = store.signature.size
+
 test "a damaged ledger of the first release is refused" (position: u16, flipped: u8)
     with scenarios {
   with_tool(() => {
     var file = copy first_club_ledger
-    at = 15 + Int(position) % (file.size - 15)
+    at = signature_size + Int(position) % (file.size - signature_size)
     if flipped == 0 { file.truncate(at) } else { file[at] ^= flipped }
     write_file("L", file)
     expect run_command("show L") == failure(3, "the ledger is damaged")
@@ -86,8 +89,8 @@ test "a damaged ledger is refused" (position: u16, flipped: u8) with scenarios {
     at = Int(position) % file.size
     if flipped == 0 { file.truncate(at) } else { file[at] ^= flipped }
     write_file("L", file)
-    expect run_command("show L")
-      == failure(3, if at < 15 { "that file isn't a ledger" } else { "the ledger is damaged" })
+    message = if at < signature_size { "that file isn't a ledger" } else { "the ledger is damaged" }
+    expect run_command("show L") == failure(3, message)
   })
 }
 
@@ -654,16 +657,21 @@ test "a command that waits while the ledger is written afresh finds the new one"
   ]))
 }
 
+// By this file operation, a correction has locked the ledger, and hasn't yet replaced it. Any such
+// operation would do, and the test fails if this stops being one.
+const while_rewriting = 15
+
 test "`show` lists the new ratings after waiting for a correction that writes the ledger afresh"
     with scenarios {
   with_worn_ledger(false, () => {
+    before = ledger_bytes()
     (_, paused) = sim.pause_at_file_operation(
-      15,
+      while_rewriting,
       1m,
       () => run_command("correct L fix"),
       _ => {
         process = start_command("show L")
-        expect process.wait_for_exit(1s) is none
+        expect process.wait_for_exit(1s) is none and ledger_bytes() == before
         process
       },
     )
@@ -722,7 +730,7 @@ test "a corrected ledger that's damaged is refused by every command" (position: 
   with_ledger(() => {
     _ = run_command("disqualify L Final ada")
     var file = ledger_bytes()
-    file[15 + Int(position) % (file.size - 15)] ^= max(flipped, 1)
+    file[signature_size + Int(position) % (file.size - signature_size)] ^= max(flipped, 1)
     write_file("L", file)
     write_file("slip", "contest 2026-11-14 Finale\n")
     for command in [
@@ -1442,13 +1450,18 @@ test "any command says once that it's waiting, after 10 s, however often the led
   })
 }
 
+// By this file operation, `rate --save` has begun the new file, and hasn't yet given it its name.
+// Any such operation would do, and the test fails if this stops being one.
+const while_creating = 12
+
 test "so does `rate --save`, behind another that's saving under that name" with scenarios {
   with_tool(() => {
     (first, second) = sim.pause_at_file_operation(
-      12,
+      while_creating,
       3h,
       () => start_command("rate club --save L").wait_for_exit(3h),
       _ => {
+        expect read_file_bytes("L") is none
         process = start_command("rate club --save ./L")
         check_notice(process, "./L", time => wait(time))
         process

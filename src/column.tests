@@ -23,7 +23,11 @@ test "ratings take the bits that their range needs" {
   expect bytes.size == header_size + 4096 * 10 / 8
 }
 
-test "any bytes are refused, or give that many numbers" (bytes: List<u8>, width: u8, size: u8) {
+test "any bytes are refused as a column, or give as many numbers as were asked for" (
+  bytes: List<u8>,
+  width: u8,
+  size: u8,
+) {
   var at = 0
   padded = concat([[0, 0, 0, 0, width % 40], bytes.repeat(8)])
   expect Column.read(padded, edit at, size) is not some(column) or column.signed().size == size

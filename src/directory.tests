@@ -22,7 +22,7 @@ fn check_directory(size: Size, added: [Int], wanted: [Int]) {
     == sought.map(name => plain.find(name).map(k => Student(k)))
 }
 
-test "it finds and orders names as a plain list does" (
+test "a directory finds and orders names as a plain list does" (
   size: u8,
   added: List<u8>,
   wanted: List<u8>,
@@ -30,6 +30,6 @@ test "it finds and orders names as a plain list does" (
   check_directory(size, added.map(n => Int(n)), wanted.map(n => Int(n)))
 }
 
-test "so does one of several pages" {
+test "a directory of several pages finds and orders names as a plain list does" {
   check_directory(2 * page_size - each(0, 2), [9000, 3, 7, 50], List.filled_by(900, k => 19 * k))
 }

@@ -25,7 +25,7 @@ test "the histogram gives the places that pairwise sums do" (
   expect_pairwise_places(ratings, 2, top, Int(top) - count)
 }
 
-test "a crowded field gives those places too, even at the edges of a rating's reach" {
+test "a crowded field gives the places that pairwise sums do, even at the edges of a rating's reach" {
   ratings = List.filled_by(900, i => Rating(1000 + i * i % 1201))
   (top, bottom) = each((1900, 1200), (-2000, -2020), (-800, -820), (4020, 4000), (5220, 5200))
   expect_pairwise_places(ratings, 400, top, bottom)
@@ -36,7 +36,7 @@ test "equals expect the middle place, and a runaway favorite expects to win" {
   expect Field.of([9000, 1500, -6000]).expected_place(9000) == one_place
 }
 
-test "a field that's too large for 16 bits gives those places too" {
+test "a field that's too large for 16 bits gives the same places together as one at a time" {
   (size, spread) = each((40_000, 1), (131_071, 9), (200_000, 9))
   field = Field.of(List.filled_by(size, i => Rating(1500 + i % spread)))
   expect field.expected_places(1900, 30)

@@ -313,19 +313,19 @@ fn check_large_ledger(seed: u64, steps: [List<(Few, Tweak)>]) -> List<Int> {
 type Tweaks = List<(Few, Tweak)> where 1 <= it.size <= 2
 type Series = List<Tweaks> where 3 <= it.size <= 6
 
-test "so do corrections of a ledger with large contests" (seed: u64, series: Series) {
+test "corrections among large contests give a full replay's ratings" (seed: u64, series: Series) {
   set_time_limit(120s)
   _ = check_large_ledger(seed, series)
 }
 
-test "so does each kind of correction, to a contest that has a patch and to one before it" {
+test "each kind of correction at or before a patched contest gives a full replay's ratings" {
   set_time_limit(120s)
   tweak = each(Tweak.all)
   counts = check_large_ledger(0, [[(3, :swap_neighbors)], [(3, tweak)], [(4, tweak)], [(3, :undo)]])
   expect counts[0] == 2
 }
 
-test "so does renaming a contest that has a patch, whether or not it passes others of its date" {
+test "renaming a patched contest gives a full replay's ratings, whether or not it passes others" {
   set_time_limit(120s)
   var rng = random.new(0)
   history = large_history(edit rng).map(contest => {

@@ -17,7 +17,7 @@ fn with_tool(scene: fn()) {
 const club_ratings =
   "ada\t1574\nmallory\t1564\nfarah\t1531\nchen\t1498\ndara\t1478\nemil\t1445\nbrian\t1408\n"
 
-test "it rates the example" with scenarios {
+test "`rate` lists the example's ratings, from a file or from standard input" with scenarios {
   with_tool(() => {
     expect run_command("rate club") == CommandResult { stdout: club_ratings }
     expect run_command("rate - --jobs 1", input: club) == CommandResult { stdout: club_ratings }
@@ -453,7 +453,8 @@ test "--reinstate lifts just the disqualifications that the file lists" with sce
   })
 }
 
-test "a club's rejudge, its slips and its pardon" with scenarios {
+test "a rejudge keeps a cheat out, its slips are refused, and --reinstate lets her back"
+    with scenarios {
   rejudged = "contest 2026-09-12 Seniors 1\n1 mallory\n2 ada\n3 brian\n4 chen\n"
   cut_off = "contest 2026-11-14 Final\n1 ada\n2 farah\n"
   playoff = "contest 2026-11-21 Playoff\n1 emil\n2 mallory\n"
@@ -609,7 +610,8 @@ fn with_worn_ledger(is_first_release: Bool, scene: fn()) {
   })
 }
 
-test "so is one that writes the ledger afresh" with scenarios {
+test "whatever fails, a correction that writes the ledger afresh is saved whole or not at all"
+    with scenarios {
   with_worn_ledger(each(false, true), () => check_all_or_nothing("correct L fix", reads: [
     "show L",
   ]))
@@ -769,7 +771,7 @@ test "a correction whose list is lost says that it was saved" with scenarios {
   })
 }
 
-test "so does a rename" with scenarios {
+test "a rename whose list is lost exits with 4, and is saved" with scenarios {
   with_ledger(() => {
     process = start_command("rename L Final Finale --entries")
     process.close_output()
@@ -1030,7 +1032,7 @@ test "a new name that the standings couldn't hold is a wrong command line, whate
   })
 }
 
-test "any other new name can be written in the standings" with scenarios {
+test "a new name that `rename` accepts can be written in the standings" with scenarios {
   name = each("final", "Final  2", "# 1", "contest", "--entries", "Coupe d’été\u{a0}")
   with_ledger(cups, () => {
     expect run_command("rename L Final -- '{name}'") == no_cup_recomputed
@@ -1309,11 +1311,13 @@ test "whichever call fails, exit code 3 means that the ledger reads as before" w
   with_ledger(() => check_correction_codes(each("", "from an interrupted correction")))
 }
 
-test "so it does when the ledger is written afresh" with scenarios {
+test "whichever call fails in writing a ledger afresh, exit code 3 means that it reads as before"
+    with scenarios {
   with_worn_ledger(each(false, true), () => check_correction_codes(""))
 }
 
-test "and for `rate --save`, it means that no ledger was made" with scenarios {
+test "whichever call fails in `rate --save`, exit code 3 means that no ledger was made"
+    with scenarios {
   with_tool(() => check_exit_codes("rate club --save L", each(false, true), () => remove_file("L")))
 }
 
@@ -1454,7 +1458,8 @@ test "any command says once that it's waiting, after 10 s, however often the led
 // Any such operation would do, and the test fails if this stops being one.
 const while_creating = 12
 
-test "so does `rate --save`, behind another that's saving under that name" with scenarios {
+test "`rate --save` says once that it's waiting, behind another that's saving under that name"
+    with scenarios {
   with_tool(() => {
     (first, second) = sim.pause_at_file_operation(
       while_creating,

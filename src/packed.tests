@@ -15,7 +15,7 @@ fn packed(contest: Contest, lines: [Line]) -> Packed {
   Packed { name: contest.name, date: contest.date, entries }
 }
 
-test "a rated contest unpacks as it was" (lines: List<Line>) {
+test "a first release's contest unpacks as it was" (lines: List<Line>) {
   entries = lines.map(line => Entry { place: line.place % 4, student: line.student })
   contest = Contest.of("round", day, entries)
   record = packed(contest, lines).unpack(1 << 32) else panic("it's well formed")
@@ -24,7 +24,9 @@ test "a rated contest unpacks as it was" (lines: List<Line>) {
   expect record.outcome.changes() == lines.map(line => Rating(line.outgoing) - line.incoming)
 }
 
-test "any bytes are refused, or give students who exist" (entries: List<u8>) {
+test "any bytes are refused as a first release's contest, or give students who exist" (
+  entries: List<u8>,
+) {
   unpacked = Packed { name: "round", date: day, entries }.unpack(9)
   expect unpacked is not some(record) or record.contest.students.all(student => student < 9)
 }

@@ -37,7 +37,7 @@ test rate {
   [9000, 1500], [2, 4]          => [9000, 1500]
 }
 
-test "it agrees with the plain version" (entries: Entries) {
+test "a contest's new ratings agree with the plain version" (entries: Entries) {
   entrants = entrants_of(entries)
   expect rated(entrants) == model.new_ratings(entrants)
 }

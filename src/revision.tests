@@ -56,11 +56,15 @@ fn small_moves(seed: u64, group_count: Int) -> List<List<(u16, i8)>> {
   })
 }
 
-test "so is a series of patches" (seed: u64, last: List<(u16, i8)>, repacks: Bool) {
+test "a series of patches is the same as rating afresh" (
+  seed: u64,
+  last: List<(u16, i8)>,
+  repacks: Bool,
+) {
   _ = check_revisions(1024 + Int(seed % 1000), seed, small_moves(seed, 5) + [last], repacks)
 }
 
-test "so are those of a contest with several bands" {
+test "patching a contest with several bands is the same as rating afresh" {
   groups = small_moves(1, 6) + [[(1, -90), (5000, 1), (8200, 127)]]
   expect check_revisions(2 * band_size + 20, 7, groups, each(false, true)) >= 6
 }
@@ -78,7 +82,7 @@ fn one_shifted(student: Student, amount: i32) -> Marks {
   shifted
 }
 
-test "a contest with a runaway favorite is patched too" {
+test "a contest with a runaway favorite is patched" {
   (students, tie_bits, before) = sparse_contest()
   bytes = sheet.pack(students, tie_bits, before)
   revision = revise(Sheet.of(bytes, []), one_shifted(500, 1)) else panic("an entrant has shifted")

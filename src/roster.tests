@@ -5,7 +5,7 @@ fn name_of(number: Int) -> Text {
 
 fn find(roster: Roster, name: [u8]) -> Student? { roster.find_probed(name, roster.probe(name)) }
 
-test "it numbers names as a plain list does" (numbers: List<u8>, seed: u64) {
+test "a roster numbers names as a plain list does" (numbers: List<u8>, seed: u64) {
   var roster = Roster.new(seed), plain = List<Text>()
   for number in numbers {
     name = name_of(number)

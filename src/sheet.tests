@@ -47,7 +47,11 @@ test "a rated contest unpacks as it was, with its patch" (
       .filter(it => marks.has(it.0))
 }
 
-test "any bytes are refused, or give students who exist" (drawn: List<Drawn>, at: u16, byte: u8) {
+test "any bytes are refused as a sheet, or give students who exist" (
+  drawn: List<Drawn>,
+  at: u16,
+  byte: u8,
+) {
   (students, tie_bits, outcome) = sheet_of(drawn, false)
   var bytes = pack(students, tie_bits, outcome)
   bytes[Int(at) % bytes.size] = byte

@@ -32,7 +32,7 @@ fn from_stdin(text: Str) -> List<Text> {
 const sample = "# Two rounds\n\ncontest 2024-02-01  Round 2\r\n 2\tZoë K \r\n1 ann\r\n"
   + "contest 2024-01-01 void\ncontest 2024-01-06 r1\n7 bob\n7 ann\n9 contest"
 
-test "it reads the same contests wherever the text is split" {
+test "the parser reads the same contests wherever the text is split" {
   expect parsed(sample, each(1, 2, 3, 100), each(1, 9, 30, 1000)) == [
     "2024-02-01 Round 2: ann=2 Zoë K=4",
     "2024-01-01 void:",
@@ -178,7 +178,11 @@ fn pick(edit rng: random.Rng, usual: [Text], rare: [Text]) -> Text {
   choices[rng.below(choices.size)]
 }
 
-test "it gives the plain version's contests or mistake" (seed: u64, size: u8, piece_size: u16) {
+test "the parser gives the plain version's contests or mistake" (
+  seed: u64,
+  size: u8,
+  piece_size: u16,
+) {
   var rng = random.new(seed), text = if seed % 8 == 0 { "" } else { "contest 2024-01-01 first\n" }
   for _ in 0..size { text.add("{any_line(edit rng)}\n") }
   expected = plainly_parsed(text) catch bad { ["{bad}"] }
@@ -230,7 +234,7 @@ fn check_contest_name(name: Str) {
 
 test "a contest's name is one that's read back exactly" (name: Text) { check_contest_name(name) }
 
-test "so is one with an odd character at its start, in its middle or at its end" {
+test "a contest's name with an odd character anywhere is accepted just when it's read back exactly" {
   odd = each(
     "",
     " ",

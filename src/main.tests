@@ -309,32 +309,91 @@ fn saved(contests: [PlainContest]) -> PlainLedger {
 
 const anything = PlainOptions { add: true, drop: true }
 
-type Correction = correct(Sketches) | disqualify(contest: Few, Few, Few) | rename(Few, Few)
-type Corrections = List<Correction> where it.size <= 4
+// How many contests' names, and how many days, a test has. With few, a correction often meets an
+// earlier one's entry.
+data Season { name_count: Few, day_count: Few }
+
+// It stands for one of a season's names or days. Each count that the tests use divides 12, so all
+// are as likely.
+type Pick = Int where 1 <= it <= 12
+
+fn one_of(count: Few, pick: Pick) -> Few { 1 + (pick - 1) % count }
+fn Season.name(self, pick: Pick) -> Text { "c{one_of(@name_count, pick)}" }
+
+// A heat is a contest among the first three students. `turn` rotates their places.
+type Rival = Int where 1 <= it <= 3
+type Rivals = List<Rival> where it.size <= 3
+data Heat { name: Pick, day: Pick, turn: Rival, omitted: Rivals = [] }
+type Heats = List<Heat> where 1 <= it.size <= 2
+
+fn Season.contests_of(self, heats: [Heat]) -> List<PlainContest> {
+  model.contests_of(heats.map(heat => {
+    rivals: List<Few> = [1, 2, 3]
+    entrants = rivals.filter(n => heat.omitted.all(other => other != n))
+    Sketch {
+      name: one_of(@name_count, heat.name),
+      day: one_of(@day_count, heat.day),
+      lines: entrants.map(n => (Few(1 + (n + heat.turn) % 3), n)),
+    }
+  }))
+}
+
+// Each test draws just some of these kinds, so that those often meet.
+type Correction =
+  | replace(Sketches)                     // with --add and --drop
+  | enter(Heat, reinstate: Rival?)        // the same, and perhaps with --reinstate
+  | reinstate(Heats, Rivals)              // the same, for several at once
+  | rejudge(Heats, drop: Bool)            // without --add
+  | disqualify(Pick, Rival)               // whether or not there's such an entry
+  | disqualify_two(which: Few, Few, Few)  // entries that the ledger has
+  | rename(Pick, Pick)
+
+// Saves the contests as the ledger L, and checks each correction against the plain version.
+fn saved_after(contests: [PlainContest], season: Season, corrections: [Correction]) -> PlainLedger {
+  var plain = saved(contests)
+  for correction in corrections {
+    match correction {
+      :replace(sketches) => check_correct(edit plain, model.contests_of(sketches), anything)
+      :enter(heat, rival) => {
+        rivals: List<Rival> = if rival is some(number) { [number] } else { [] }
+        check_correct(edit plain, season.contests_of([heat]), reinstating(rivals))
+      }
+      :reinstate(heats, rivals) =>
+        check_correct(edit plain, season.contests_of(heats), reinstating(rivals))
+      :rejudge(heats, drop) =>
+        check_correct(edit plain, season.contests_of(heats), PlainOptions { add: false, drop })
+      :disqualify(name, rival) =>
+        check_disqualify(edit plain, season.name(name), [model.student_name(rival)])
+      :disqualify_two(which, one, other) => {
+        entered = plain.contests.filter(contest => not contest.lines.is_empty())
+        if entered.is_empty() { continue }
+        contest = entered[which % entered.size]
+        names = [one, other].map(n => copy contest.lines[n % contest.lines.size].1)
+        check_disqualify(edit plain, contest.name, names)
+      }
+      :rename(from, to) => check_rename(edit plain, season.name(from), season.name(to))
+    }
+  }
+
+  plain
+}
+
+fn reinstating(rivals: [Rival]) -> PlainOptions {
+  PlainOptions { ..anything, reinstate: rivals.map(rival => model.student_name(rival)) }
+}
+
+// As many as the model's sketches have.
+const long_season = Season { name_count: 6, day_count: 6 }
+
+type LongCorrection = Correction where it is :replace(_) | :disqualify_two(_, _, _) | :rename(_, _)
+type LongSeries = List<LongCorrection> where it.size <= 4
 
 test "a saved ledger follows a plain replay through corrections" (
   start: Sketches,
-  corrections: Corrections,
+  corrections: LongSeries,
 ) with scenarios {
   set_time_limit(120s)
-  with_tool(() => {
-    var plain = saved(model.contests_of(start))
-    for correction in corrections {
-      match correction {
-        :correct(sketches) => check_correct(edit plain, model.contests_of(sketches), anything)
-        :disqualify(which, one, other) => {
-          entered = plain.contests.filter(contest => not contest.lines.is_empty())
-          if entered.is_empty() { continue }
-          contest = entered[which % entered.size]
-          names = [one, other].map(n => copy contest.lines[n % contest.lines.size].1)
-          check_disqualify(edit plain, contest.name, names)
-        }
-        :rename(from, to) => check_rename(edit plain, "c{from}", "c{to}")
-      }
-    }
-
-    check_past(plain)
-  })
+  with_tool(() => check_past(saved_after(model.contests_of(start), long_season, corrections)))
 }
 
 test "a correction is refused just when the plain version refuses it, and for the same reason" (
@@ -344,53 +403,31 @@ test "a correction is refused just when the plain version refuses it, and for th
   drop: Bool,
   pardoned: Rivals,
 ) with scenarios {
-  reinstate = pardoned.map(rival => model.student_name(rival))
   with_tool(() => {
     var plain = saved(model.contests_of(start))
-    check_correct(edit plain, model.contests_of(file), PlainOptions { add, drop, reinstate })
+    check_correct(edit plain, model.contests_of(file), PlainOptions {
+      ..reinstating(pardoned),
+      add,
+      drop,
+    })
   })
 }
 
-// Two contests and three students, so that a step often meets an earlier one's entry. A ledger this
-// small is written afresh every few corrections.
-type Round = c1 | c2
-type Rival = Int where 1 <= it <= 3
-type Rivals = List<Rival> where it.size <= 3
-data Listing { round: Round, day: Rival, omitted: Rivals }
-type Listings = List<Listing> where 1 <= it.size <= 2
-type Ruling = disqualify(Round, Rival) | correct(Listings, drop: Bool) | reinstate(Listings, Rivals)
-type Rulings = List<Ruling> where 4 <= it.size <= 10
+// A ledger this small is written afresh every few corrections.
+const pardon_season = Season { name_count: 2, day_count: 3 }
 
-fn listed(listings: [Listing]) -> List<PlainContest> {
-  model.contests_of(listings.map(listing => {
-    rivals: List<Few> = [1, 2, 3]
-    lines = rivals.filter(n => listing.omitted.all(other => other != n))
-    Sketch {
-      name: 1 + Int(listing.round),
-      day: listing.day,
-      lines: lines.map(n => (Few(1 + (n + listing.day) % 3), n)),
-    }
-  }))
-}
+type PardonCorrection = Correction where it is :disqualify(_, _) | :rejudge(_, _) | :reinstate(_, _)
+type PardonSeries = List<PardonCorrection> where 4 <= it.size <= 10
 
-test "disqualifications last as they do in the plain version" (rulings: Rulings) with scenarios {
+test "disqualifications last as they do in the plain version" (corrections: PardonSeries)
+    with scenarios {
   set_time_limit(120s)
-  both = listed(Round.all.map(round => Listing { round, day: 2, omitted: [] }).reversed())
+  both = pardon_season.contests_of([
+    Heat { name: 2, day: 2, turn: 2 },
+    Heat { name: 1, day: 2, turn: 2 },
+  ])
   with_tool(() => {
-    var plain = saved(both)
-    for ruling in rulings {
-      match ruling {
-        :disqualify(round, rival) =>
-          check_disqualify(edit plain, round.name, [model.student_name(rival)])
-        :correct(listings, drop) =>
-          check_correct(edit plain, listed(listings), PlainOptions { add: false, drop })
-        :reinstate(listings, rivals) => {
-          reinstate = rivals.map(rival => model.student_name(rival))
-          check_correct(edit plain, listed(listings), PlainOptions { ..anything, reinstate })
-        }
-      }
-    }
-
+    var plain = saved_after(both, pardon_season, corrections)
     check_past(plain)
 
     // This shows all that the ledger remembers.
@@ -1116,51 +1153,24 @@ test "--entries drops a renamed contest's lines under its old name, and lists th
   })
 }
 
-// Four names, two days and three students, so that a rename often passes a contest that shares a
-// student, takes a disqualification along, or frees a name that's then used again.
-type Title = Int where 1 <= it <= 4
-data Heat { title: Title, is_late: Bool, omitted: Rivals }
-type Deed = rename(Title, Title) | disqualify(Title, Rival) | correct(Heat, reinstate: Rival?)
-type Deeds = List<Deed> where 4 <= it.size <= 10
+// A rename here often passes a contest that shares a student, takes a disqualification along, or
+// frees a name that's then used again.
+const rename_season = Season { name_count: 4, day_count: 2 }
 
-fn heats(drawn: [Heat]) -> List<PlainContest> {
-  model.contests_of(drawn.map(heat => {
-    rivals: List<Few> = [1, 2, 3]
-    lines = rivals.filter(n => heat.omitted.all(other => other != n))
-    Sketch {
-      name: heat.title,
-      day: 1 + Int(heat.is_late),
-      lines: lines.map(n => (Few(1 + (n + heat.title) % 3), n)),
-    }
-  }))
+type RenameCorrection = Correction where it is :rename(_, _) | :disqualify(_, _) | :enter(_, _)
+type RenameSeries = List<RenameCorrection> where 4 <= it.size <= 10
+
+// They're on one day, and each has another winner than the one before.
+fn full_heats(names: [Pick]) -> List<PlainContest> {
+  rename_season.contests_of(names.map(name => Heat { name, day: 1, turn: 1 + (name - 1) % 3 }))
 }
 
-fn full_heats(titles: [Title]) -> List<PlainContest> {
-  heats(titles.map(title => Heat { title, is_late: false, omitted: [] }))
-}
-
-fn saved_after(deeds: Deeds) -> PlainLedger {
-  var plain = saved(full_heats([1, 3]))
-  for deed in deeds {
-    match deed {
-      :rename(from, to) => check_rename(edit plain, "c{from}", "c{to}")
-      :disqualify(title, rival) =>
-        check_disqualify(edit plain, "c{title}", [model.student_name(rival)])
-      :correct(heat, pardoned) => {
-        reinstate: List<Text> = if pardoned is some(n) { [model.student_name(n)] } else { [] }
-        check_correct(edit plain, heats([heat]), PlainOptions { ..anything, reinstate })
-      }
-    }
-  }
-
-  plain
-}
-
-test "renames mix with other corrections as they do in the plain version" (deeds: Deeds)
-    with scenarios {
+test "renames mix with other corrections as they do in the plain version" (
+  corrections: RenameSeries,
+) with scenarios {
   set_time_limit(120s)
   with_tool(() => {
-    var plain = saved_after(deeds)
+    var plain = saved_after(full_heats([1, 3]), rename_season, corrections)
     check_past(plain)
 
     // This shows all that the ledger remembers, under every name.
@@ -1174,11 +1184,12 @@ fn all_that_is_printed() -> List<CommandResult> {
     + rivals.map(rival => run_command("history L '{model.student_name(rival)}'"))
 }
 
-test "renaming any contest and renaming it back leaves all that's printed as it was" (deeds: Deeds)
-    with scenarios {
+test "renaming any contest and renaming it back leaves all that's printed as it was" (
+  corrections: RenameSeries,
+) with scenarios {
   set_time_limit(120s)
   with_tool(() => {
-    plain = saved_after(deeds)
+    plain = saved_after(full_heats([1, 3]), rename_season, corrections)
     before = all_that_is_printed()
     for contest in plain.contests {
       for other in ["a", "c2b", "z"] {

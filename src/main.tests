@@ -3,19 +3,20 @@ import file_details
 import io
 import sim
 import server/scenarios {
-  CommandResult, HostProcess, check_all_or_nothing, check_concurrent, main_host, start_command,
-  read_file_bytes, remove_file, run_command, set_disk_fault, wait, write_file,
+  CommandResult, HostProcess, check_all_or_nothing, check_concurrent, main_host, read_file_bytes,
+  remove_file, run_command, set_disk_fault, start_command, wait, write_file,
 }
 import ./model { Few, OldNames, PlainContest, PlainLedger, PlainOptions, Refused, Sketch, Sketches }
-
-const club: Str = embed "../examples/club.txt"
-
-fn with_tool(scene: fn()) {
-  scenarios.run(main, autostart: false, files: [("club", club)], scene)
+import ./end_to_end/helpers {
+  Concurrent, Sample, club_ratings, failure, first_club_ledger, ledger_bytes, mallory_kept_out,
+  printed, second_club_ledger, with_ledger, with_worn_ledger,
 }
 
-const club_ratings =
-  "ada\t1574\nmallory\t1564\nfarah\t1531\nchen\t1498\ndara\t1478\nemil\t1445\nbrian\t1408\n"
+pub const club: Str = embed "../examples/club.txt"
+
+pub fn with_tool(scene: fn()) {
+  scenarios.run(main, autostart: false, files: [("club", club)], scene)
+}
 
 test "`rate` lists the example's ratings, from a file or from standard input" with scenarios {
   with_tool(() => {
@@ -30,10 +31,6 @@ test "the ratings are those of a plain replay in date order" (sketches: Sketches
     expect run_command("rate -", input: model.standings_text(contests))
       == CommandResult { stdout: model.replayed(contests).ratings_text() }
   })
-}
-
-fn failure(exit_code: Int, message: Str) -> CommandResult {
-  CommandResult { exit_code, stderr: "ratings: {message}\n" }
 }
 
 test "each kind of failure has its exit code" with scenarios {
@@ -57,40 +54,12 @@ test "standings whose lines end with a CR alone are refused, though they start w
   })
 }
 
-// A file with damage in these first bytes isn't taken for a ledger at all.
-const signature_size = store.signature.size
-
-test "a damaged ledger of the first release is refused" (position: u16, flipped: u8)
-    with scenarios {
-  with_tool(() => {
-    var file = copy first_club_ledger
-    at = signature_size + Int(position) % (file.size - signature_size)
-    if flipped == 0 { file.truncate(at) } else { file[at] ^= flipped }
-    write_file("L", file)
-    expect run_command("show L") == failure(3, "the ledger is damaged")
-    expect run_command("history L zed") == failure(3, "the ledger is damaged")
-    expect run_command("results L Finale") == failure(3, "the ledger is damaged")
-    expect run_command("correct L club") == failure(3, "the ledger is damaged")
-  })
-}
-
 test "a saved ledger shows the same ratings, and isn't overwritten" with scenarios {
   with_tool(() => {
     expect run_command("rate club --save L") == CommandResult { stdout: club_ratings }
     expect run_command("rate - --save L") == failure(3, "L: it already exists")
     expect run_command("show L") == CommandResult { stdout: club_ratings }
     expect run_command("show club") == failure(3, "that file isn't a ledger")
-  })
-}
-
-test "a damaged ledger is refused" (position: u16, flipped: u8) with scenarios {
-  with_ledger(() => {
-    var file = ledger_bytes()
-    at = Int(position) % file.size
-    if flipped == 0 { file.truncate(at) } else { file[at] ^= flipped }
-    write_file("L", file)
-    message = if at < signature_size { "that file isn't a ledger" } else { "the ledger is damaged" }
-    expect run_command("show L") == failure(3, message)
   })
 }
 
@@ -101,21 +70,6 @@ test "whatever fails, a new ledger is saved whole or not at all" with scenarios 
 test "of two runs that save under one name, one waits and is refused" with scenarios {
   with_tool(() => check_concurrent("rate club --save L", "rate - --save L", reads: ["show L"]))
 }
-
-// Standings that a test can start from, and the list of ratings that they give.
-data Sample { standings: Text, ratings: Text }
-
-// Saves the sample as the ledger L. The file `fix` has a correction for the club.
-fn with_ledger(sample: Sample = Sample { standings: club, ratings: club_ratings }, scene: fn()) {
-  with_tool(() => {
-    expect run_command("rate - --save L", input: sample.standings)
-      == CommandResult { stdout: sample.ratings }
-    write_file("fix", "contest 2026-10-10 Juniors 2\n1 dara\n2 farah\n3 emil\n")
-    scene()
-  })
-}
-
-fn ledger_bytes() -> List<u8> { read_file_bytes("L") else panic("it was saved") }
 
 test "a disqualification lists what changed, and can't be repeated" with scenarios {
   with_ledger(() => {
@@ -145,9 +99,6 @@ test "a correction that's refused changes nothing" with scenarios {
     expect read_file_bytes("L") == before and read_file_bytes("M") is none
   })
 }
-
-// The first release saved this, from the example.
-const first_club_ledger: [u8] = embed "../examples/club-v1.ledger"
 
 test "a ledger of the first release is shown and corrected as a new one is" with scenarios {
   command = each(
@@ -435,10 +386,6 @@ test "disqualifications last as they do in the plain version" (corrections: Pard
   })
 }
 
-const mallory_kept_out = CommandResult {
-  stderr: "kept out of Seniors 1: mallory\nrecomputed 0 of 5 contests\n",
-}
-
 test "a disqualification outlasts a new date, a voiding and a rewrite" with scenarios {
   with_ledger(() => {
     _ = run_command("disqualify L 'Seniors 1' mallory")
@@ -545,9 +492,6 @@ test "an entry that's kept out is named in full, even if the list is lost" with 
   })
 }
 
-// The second release saved this, from the example, and then disqualified mallory.
-const second_club_ledger: [u8] = embed "../examples/club-v2.ledger"
-
 test "a ledger of the second release opens, and remembers only new disqualifications"
     with scenarios {
   with_tool(() => {
@@ -600,19 +544,6 @@ test "a refusal leaves alone a ledger that's due to be written afresh" with scen
   })
 }
 
-table Concurrent | arguments: Str {
-  disqualify     | "disqualify L 'Seniors 1' mallory"
-  correct        | "correct L fix"
-  rejudge        | "correct L club"
-  entries        | "disqualify L Final dara --entries"
-  rename         | "rename L 'Juniors 2' Autumn --entries"
-  same_name      | "rename L Final Final"
-  show           | "show L"
-  results        | "results L"
-  history        | "history L dara"
-  show_on        | "show L --on 2026-10-10"
-}
-
 test "two commands at once act as if one ran after the other" (
   first: Concurrent,
   second: Concurrent,
@@ -625,26 +556,6 @@ test "whatever fails, a correction is saved whole or not at all" with scenarios 
   set_time_limit(120s)
   command = each(Concurrent.disqualify, Concurrent.correct, Concurrent.entries).arguments
   with_ledger(() => check_all_or_nothing(command, reads: ["show L"]))
-}
-
-// Leaves a ledger that the next correction writes afresh: one of the first release, or one that has
-// grown by half.
-fn with_worn_ledger(is_first_release: Bool, scene: fn()) {
-  with_ledger(() => {
-    if is_first_release {
-      write_file("L", first_club_ledger)
-    } else {
-      size = ledger_bytes().size
-      while ledger_bytes().size <= size * 3 / 2 {
-        expect run_command(
-          "correct L - --add",
-          input: "contest 2026-01-01 Early {ledger_bytes().size}\n1 ada\n2 x",
-        ).exit_code == 0
-      }
-    }
-
-    scene()
-  })
 }
 
 test "whatever fails, a correction that writes the ledger afresh is saved whole or not at all"
@@ -764,40 +675,6 @@ test "any command that waits for a correction acts on its result, however that w
   }
 }
 
-test "a corrected ledger that's damaged is refused by every command" (position: u16, flipped: u8)
-    with scenarios {
-  with_ledger(() => {
-    _ = run_command("disqualify L Final ada")
-    var file = ledger_bytes()
-    file[signature_size + Int(position) % (file.size - signature_size)] ^= max(flipped, 1)
-    write_file("L", file)
-    write_file("slip", "contest 2026-11-14 Finale\n")
-    for command in [
-      "show L",
-      "show L --on 2000-01-01",
-      "history L ada",
-      "history L zed",
-      "results L",
-      "results L Final",
-      "results L Finale",
-      "correct L slip",
-      "correct L fix",
-      "disqualify L Final dara",
-      "disqualify L Final dara --entries",
-      "disqualify L Final zed",
-      "rename L Final Finale",
-      "rename L Final Finale --entries",
-      "rename L Final Final",
-      "rename L Finale Final",
-      "rename L Final 'Seniors 1'",
-    ] {
-      expect run_command(command) == failure(3, "the ledger is damaged")
-    }
-
-    expect read_file_bytes("L") == file
-  })
-}
-
 test "a correction whose list is lost says that it was saved" with scenarios {
   with_ledger(() => {
     process = start_command(each("correct L fix", "correct L fix --entries"))
@@ -836,9 +713,6 @@ test "a student whose name looks like an option can be disqualified and reinstat
       == "-j\tunrated\t1541\nbob\t1500\t1459\n"
   })
 }
-
-// Each of these lines has bars for its tabs.
-fn printed(lines: Str) -> CommandResult { CommandResult { stdout: "{lines.replace("|", "\t")}\n" } }
 
 const term = Sample {
   standings: "contest 2026-09-12 Seniors 1\n10 mallory\n20 chen\n20 brian\n30 ada\n"

@@ -14,6 +14,17 @@ pub const second_club_ledger: [u8] = embed "../../examples/club-v2.ledger"
 // Standings that a test can start from, and the list of ratings that they give.
 pub data Sample { standings: Text, ratings: Text }
 
+// They're all on one day, so their names decide their order.
+pub const duels = "contest 2026-05-02 Heat\n1 ada\n2 brian\n"
+  + "contest 2026-05-02 Semi\n1 brian\n2 ada\n"
+  + "contest 2026-05-02 Side\n1 chen\n2 dara\n"
+
+pub const dashed_name = Sample {
+  standings: "contest 2026-03-07 Open\n1 mallory\n2 -h\n3 ada\n4 brian\n"
+    + "contest 2026-05-09 Final\n1 brian\n2 ada\n3 -h\n",
+  ratings: "mallory\t1563\nbrian\t1501\nada\t1479\n-h\t1457\n",
+}
+
 // Saves the sample as the ledger L. The file `fix` has a correction for the club.
 pub fn with_ledger(
   sample: Sample = Sample { standings: club, ratings: club_ratings },

@@ -1,5 +1,5 @@
 // A judge's whole history: its students, its contests and the ratings that came of them.
-part edits, entries, first_release, past, walk, writing
+part correction, edits, entries, first_release, past, walk, writing
 
 import bytes { Bytes }
 import crc

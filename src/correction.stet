@@ -14,13 +14,22 @@ pub type Refusal =
 // What a correction may do only if the judge says so.
 pub data Allowed { add: Bool, drop: Bool, reinstate: List<Text> = [] }
 
-// Each contest replaces the one with its name, or is added if there's none.
-pub fn Ledger.correct(edit self, take standings: Standings, allowed: Allowed) -> Report {
-  (edits, kept_out) = @correction(standings, allowed) catch Refusal(refusal) {
+// Runs one of the three commands, and reports a damaged ledger ahead of any refusal. A command
+// reads only the parts that it needs. Saving checks the rest, but a refused command never gets that
+// far.
+pub fn Ledger.attempt<E>(
+  edit self,
+  command: fn(edit Ledger) -> Report fails E | Refusal,
+) -> Report {
+  command(edit self) catch Refusal(refusal) {
     @store.check_rest()
     fail refusal
   }
+}
 
+// Each contest replaces the one with its name, or is added if there's none.
+pub fn Ledger.correct(edit self, take standings: Standings, allowed: Allowed) -> Report {
+  (edits, kept_out) = @correction(standings, allowed)
   Report { ..@apply(edits), kept_out }
 }
 
@@ -131,12 +140,7 @@ spec fn Proposal.keeps_everyone(self) -> Bool {
 
 // Removes the students from a contest, and keeps them out of it until they're reinstated.
 pub fn Ledger.disqualify(edit self, contest_name: Str, student_names: [Text]) -> Report {
-  edits = @disqualification(contest_name, student_names) catch Refusal(refusal) {
-    @store.check_rest()
-    fail refusal
-  }
-
-  @apply(edits)
+  @apply(@disqualification(contest_name, student_names))
 }
 
 fn Ledger.disqualification(edit self, contest_name: Str, student_names: [Text]) -> List<Edit> {
@@ -170,12 +174,7 @@ pub fn keep_name(location: Location, contest: Str) -> Report {
 // Gives a contest a name that none has. The contests of one date go by name, so that can move it,
 // as a new date does.
 pub fn Ledger.rename(edit self, name: Str, new_name: Str) -> Report {
-  edits = @renaming(name, new_name) catch Refusal(refusal) {
-    @store.check_rest()
-    fail refusal
-  }
-
-  @apply(edits)
+  @apply(@renaming(name, new_name))
 }
 
 fn Ledger.renaming(edit self, name: Str, new_name: Str) -> List<Edit> {

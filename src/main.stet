@@ -210,7 +210,7 @@ fn rate(standings_path: Path?, save_at: Location?) {
 fn change_ledger<E>(
   location: Location,
   lists_entries: Bool,
-  change: fn(edit Ledger) -> Report fails E,
+  change: fn(edit Ledger) -> Report fails E | Refusal,
 ) {
   // No change is announced until it has been saved.
   claim before io.write_stdout(_) { store.Store.commit returned _ }
@@ -220,7 +220,7 @@ fn change_ledger<E>(
 
   var ledger = Ledger.open_to_change(location)
   earlier = if lists_entries { some(ledger.snapshot()) } else { none }
-  report = change(edit ledger)
+  report = ledger.attempt(change)
 
   // These are found before the next correction has its turn.
   entries = earlier.map(snapshot => ledger.entries_since(snapshot))

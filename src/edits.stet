@@ -190,11 +190,8 @@ fn Edit.rewind(edit self, edit wanted: Marks) {
 
 // Takes saved contests from the latest back.
 fn Ledger.rewind_saved(edit self, indexes: [Int], edit wanted: Marks) {
-  var rest = indexes
-  while not rest.is_empty() {
-    count = @batch_size(rest.size, k => rest[k..k + 1], 4 * batch_bytes)
-    found = parallel.map(@sheets(rest[..count]), saved => saved.incoming_of(wanted))
+  for batch in @batches(indexes, 4 * batch_bytes) {
+    found = parallel.map(@sheets(batch), saved => saved.incoming_of(wanted))
     for (student, incoming) in found.flatten() { wanted.set(student, incoming) }
-    rest = rest[count..]
   }
 }

@@ -24,6 +24,9 @@ import ./sheet { Sheet }
 import ./standings { Standings }
 import ./store { Draft, Location, Part, Sealed, Source, Store, Unreadable }
 
+// About how much of the history is read at a time.
+const batch_bytes = 1 << 20
+
 // The root of a ledger's store.
 data Catalog {
   history: List<Slot> = [],  // in date order
@@ -92,7 +95,7 @@ pub fn Ledger.open_to_change(location: Location) -> Ledger {
 
   var ledger = Ledger.of(Store.of(source))
   if not ledger.store.is_worn() { return ledger }
-  records = ledger.records(List.filled_by(ledger.catalog.history.size, index => index))
+  records = ledger.records(ledger.all())
   ledger.store.check_rest()
   names = ledger.directory.names_of(directory.everyone(ledger.directory.size))
   image = image_of(records, names, ledger.catalog.disqualifications)
@@ -129,6 +132,34 @@ pub fn Ledger.save(take self, path: Path) {
   if changed.draft.has_pending() { _ = changed.draft.add(Sealed.of(bytes.encode(catalog))) }
   changed.commit(path)
   _ = take replaced
+}
+
+// The index of every contest in the history.
+fn Ledger.all(self) -> List<Int> { List.filled_by(@catalog.history.size, index => index) }
+
+// Cuts these contests into batches whose sheets take about that many bytes, to be read in turn.
+fn Ledger.batches(self, indexes: [Int], wanted: Int = batch_bytes) -> List<[Int]> {
+  from indexes
+
+  var batches = List<[Int]>(), rest = indexes
+  while not rest.is_empty() {
+    count = @batch_size(rest.size, k => rest[k..k + 1], wanted)
+    batches.push(rest[..count])
+    rest = rest[count..]
+  }
+
+  batches
+}
+
+// How many of these groups of saved contests it takes to make that many bytes.
+inline fn Ledger.batch_size(self, group_count: Int, group: fn(Int) -> [Int], wanted: Int) -> Int {
+  var size = 0
+  for k in 0..group_count {
+    if size >= wanted { return k }
+    for index in group(k) { size += @store.size_of(@catalog.history[index].sheet) }
+  }
+
+  group_count
 }
 
 // The sheets of the contests at these indexes in the history.

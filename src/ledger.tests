@@ -92,7 +92,7 @@ fn check_rounds() {
   history = copy ledger.catalog.history
   expect history.map(slot => order(slot.date, slot.name)).is_sorted()
   expect Set.of(history.map(slot => slot.name[..])).size == history.size
-  for index, sheet in ledger.sheets(List.filled_by(history.size, index => index)) {
+  for index, sheet in ledger.sheets(ledger.all()) {
     for student in sheet.entrants(last_round.size) {
       expect last_round[student] < history[index].round
       last_round[student] = history[index].round
@@ -302,7 +302,7 @@ fn check_large_ledger(seed: u64, steps: [List<(Few, Tweak)>]) -> List<Int> {
     patch_counts.push(ledger.catalog.history.count(slot => slot.patch is not none))
 
     // A contest that lost its watch would still be right, but could never be patched again.
-    for sheet in ledger.sheets(List.filled_by(ledger.catalog.history.size, index => index)) {
+    for sheet in ledger.sheets(ledger.all()) {
       expect (sheet.watch() is not none) == (sheet.size >= 1024)
     }
   }

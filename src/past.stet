@@ -56,22 +56,6 @@ pub fn list_on(location: Location, date: Date) -> List<List<u8>> {
   list_of(roll.names, roll.order, standings)
 }
 
-fn Ledger.all(self) -> List<Int> { List.filled_by(@catalog.history.size, index => index) }
-
-// Cuts these contests into runs whose lines take little memory.
-fn Ledger.batches(self, indexes: [Int]) -> List<[Int]> {
-  from indexes
-
-  var batches = List<[Int]>(), rest = indexes
-  while not rest.is_empty() {
-    count = @batch_size(rest.size, k => rest[k..k + 1], batch_bytes)
-    batches.push(rest[..count])
-    rest = rest[count..]
-  }
-
-  batches
-}
-
 // All the lines of the contest at this index, which has that sheet.
 fn Catalog.listing(self, index: Int, saved: Sheet, roll: Roll) -> Listing {
   slot = @history[index]

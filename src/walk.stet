@@ -3,9 +3,6 @@
 // entrant is left alone.
 part of ledger
 
-// About how much of the history is read at a time.
-const batch_bytes = 1 << 20
-
 // The list of changed ratings, how many contests had to be computed, and the entries left out.
 pub data Report {
   changes: List<u8>,
@@ -46,17 +43,6 @@ fn Ledger.apply(edit self, take edits: List<Edit>) -> Report {
   @catalog.history = take walk.history
   changes = @shift_ratings(walk.shifted, walk.recounted)
   Report { changes, computed: walk.computed, contest_count: @catalog.history.size }
-}
-
-// How many of these groups of saved contests it takes to make that many bytes.
-inline fn Ledger.batch_size(self, group_count: Int, group: fn(Int) -> [Int], wanted: Int) -> Int {
-  var size = 0
-  for k in 0..group_count {
-    if size >= wanted { return k }
-    for index in group(k) { size += @store.size_of(@catalog.history[index].sheet) }
-  }
-
-  group_count
 }
 
 // Takes a run of saved contests, and revises those that have a shifted entrant.

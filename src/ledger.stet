@@ -11,6 +11,7 @@ import ./disqualifications { Disqualifications, KeptOut }
 import ./field { Rating }
 import ./latest { Latest, Standing }
 import ./listing { Line, Listing }
+import ./locations { Location }
 import ./marks { Marks }
 import ./names { Names, Student }
 import ./packed { Packed }
@@ -22,7 +23,7 @@ import ./roll { Roll }
 import ./schedule
 import ./sheet { Sheet }
 import ./standings { Standings }
-import ./store { Draft, Location, Part, Sealed, Source, Store, Unreadable }
+import ./store { Draft, Part, Sealed, Source, Store, Unreadable }
 
 // About how much of the history is read at a time.
 const batch_bytes = 1 << 20
@@ -125,12 +126,12 @@ fn Ledger.of(take store: Store) -> Ledger {
 }
 
 // Checks the rest of the file for damage, and makes the corrections durable.
-pub fn Ledger.save(take self, path: Path) {
+pub fn Ledger.save(take self, location: Location) {
   Ledger { store, catalog, replaced, .. } = take self
   var changed = store
   changed.check_rest()
   if changed.draft.has_pending() { _ = changed.draft.add(Sealed.of(bytes.encode(catalog))) }
-  changed.commit(path)
+  changed.commit(location)
   _ = take replaced
 }
 

@@ -40,7 +40,7 @@ fn corrected<E>(change: fn(edit Ledger) -> Report fails E) -> (Report, Text) {
   earlier = ledger.snapshot()
   found = change(edit ledger)
   entries = ledger.entries_since(earlier)
-  ledger.save("L")
+  ledger.save(location())
   entries.write(text => printed.extend(text))
   (found, printed.utf8_lossy())
 }

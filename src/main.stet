@@ -5,8 +5,9 @@ import io
 import system
 import time { Date }
 import ./ledger { Allowed, Ledger, Refusal, Report }
+import ./locations { Location, NotOwnPath }
 import ./standings { BadLine, Standings }
-import ./store { Location, MaybeSaved, NotOwnPath, Unreadable }
+import ./store { MaybeSaved, Unreadable }
 
 // Recomputes programming contest ratings.
 data Options {
@@ -152,10 +153,10 @@ fn run(command: Command) {
   }
 
   // No correction, even one that's added later, opens its ledger by a path that wasn't checked.
-  claim before store.open_to_change(location) { store.check_own_path(location.path) returned _ }
+  claim before store.open_to_change(location) { locations.check_own_path(location) returned _ }
 
   if command is :disqualify(file, _, _, _) | :correct(file, _, _) | :rename(file, _, _, _) {
-    store.check_own_path(file.path())
+    locations.check_own_path(location_of(file))
   }
 
   match command {
@@ -224,7 +225,7 @@ fn change_ledger<E>(
 
   // These are found before the next correction has its turn.
   entries = earlier.map(snapshot => ledger.entries_since(snapshot))
-  ledger.save(location.path)
+  ledger.save(location)
 
   // These come first, so that they aren't lost with the list.
   for entry in report.kept_out {

@@ -16,6 +16,7 @@ import io
 import parallel
 import system { Disk, FileId, FsError, Stat }
 import tasks
+import ./locations { Location }
 
 pub const signature = "ratings ledger\n"
 
@@ -56,9 +57,6 @@ pub type Store {
   pub draft: Draft,  // what a change has added
 }
 
-// Where a store is. A Path doesn't keep every spelling, so messages use `as_given`.
-pub data Location { path: Path, as_given: Text }
-
 // Waits for a change that's under way. The caller can `unlock` once it has read the header, since
 // no part is ever altered.
 pub fn open_to_read(location: Location) -> Source {
@@ -67,27 +65,7 @@ pub fn open_to_read(location: Location) -> Source {
   :file(open_locked(location, :read))
 }
 
-// The path leads to a file by way of an open descriptor, or of something else in /dev.
-pub data NotOwnPath { path: Text }
-
-// A change may have to replace the file, so it needs the name that the file has in its folder. A
-// descriptor has none, and stays with the old file when another change replaces that.
-pub fn check_own_path(path: Path) {
-  refusal = NotOwnPath { path: path.display() }
-  if is_in_dev(refusal.path) { fail refusal }
-  if io.stat_no_follow(path) is some(Stat { kind: :link, .. }) {
-    // This follows only the links that a save would, and so none that leads to a descriptor.
-    _ = file_details.resolve_link(path) catch io.Error { reason: :denied, .. } { fail refusal }
-  }
-}
-
-// /dev/shm doesn't count, since it's an ordinary folder.
-fn is_in_dev(path: Str) -> Bool {
-  names = path.split('/').filter(name => name != "" and name != ".")
-  path.starts_with("/") and names is ["dev", below, ..] and below != "shm"
-}
-
-// Waits for other changes. The path has to have passed `check_own_path`.
+// Waits for other changes. The location has to have passed `locations.check_own_path`.
 pub fn open_to_change(location: Location) -> io.File { open_locked(location, :change) }
 
 type Purpose = read | change
@@ -349,7 +327,7 @@ fn Store.read_job(self, parts: [Part]) -> List<List<u8>> {
 
 // Makes the store durable, with the parts that were added, of which the last is the new root.
 // The caller has to hold the file that `open_to_change` returned.
-pub fn Store.commit(take self, path: Path) {
+pub fn Store.commit(take self, location: Location) {
   Store { source, header, draft, .. } = take self
   var change = draft, new_header = header
   if change.has_pending() { new_header = change.finish() }
@@ -360,7 +338,7 @@ pub fn Store.commit(take self, path: Path) {
       whole.truncate(pending.at)
       pending.write((_, bytes) => whole.extend(bytes))
       whole[..header_size].copy_from(new_header)
-      replace_file(path, whole)
+      replace_file(location.path, whole)
     }
     :file(file) => {
       // The last run may have been stopped before its header was whole, or its work durable.
@@ -370,7 +348,7 @@ pub fn Store.commit(take self, path: Path) {
         file.resize(pending.at)
       }
 
-      io.sync_parent(file_details.resolve_link(path))
+      io.sync_parent(file_details.resolve_link(location.path))
       if pending.parts.is_empty() { return file.sync() }
       pending.parts.push(new_header)
       pending.write((at, bytes) => file.write_at(at, bytes))

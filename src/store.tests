@@ -21,7 +21,7 @@ fn save_parts(parts: [List<u8>]) {
 fn append_part(part: [u8]) -> Part {
   var store = Store.of(:file(open_to_change(location())))
   number = store.draft.add(Sealed.of(part))
-  store.commit("S")
+  store.commit(location())
   number
 }
 

@@ -17,6 +17,7 @@ import parallel
 import system { Disk, FileId, FsError, Stat }
 import tasks
 import ./locations { Location }
+import ./waiting { Wait }
 
 pub const signature = "ratings ledger\n"
 
@@ -79,33 +80,6 @@ fn open_locked(location: Location, purpose: Purpose) -> io.File {
     if file.stat().kind is not :file { fail file.error(:invalid) }
     wait.for_lock(file, shared: purpose is :read)
     if io.stat(path) is some(named) and named.is_same_file(file.stat()) { return file }
-  }
-}
-
-// A wait for other commands, which is announced once if it's long.
-type Wait { name: Text, announce_at: MonotonicTime? }
-
-fn Wait.new(location: Location) -> Wait {
-  Wait { name: location.as_given, announce_at: Clock.monotonic() + 10s }
-}
-
-fn Wait.announce_if_due(edit self) {
-  if @announce_at is some(time) and Clock.monotonic() >= time {
-    @announce_at = none
-    Log.line(system.unquoted_line("waiting for another command to finish with {@name}"))
-  }
-}
-
-// Each try has a limit, since a lock with none logs advice of its own, to end the run that has it.
-fn Wait.for_lock(edit self, file: io.File, shared: Bool) {
-  loop {
-    limit = if @announce_at is some(time) { max(time - Clock.monotonic(), 0s) } else { 1h }
-    file.lock(wait: limit, shared: shared) catch io.Error { reason: :busy, .. } {
-      @announce_if_due()
-      continue
-    }
-
-    return
   }
 }
 

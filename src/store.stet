@@ -5,7 +5,10 @@
 // new header, and syncs them. Only then does it overwrite the header, and the spare stands in for
 // that if it's torn. So a change happens whole or not at all. Whatever follows the table is left
 // from one that was interrupted.
-part store_draft
+//
+// This file opens and reads a store. src/store_draft.stet adds parts to one, and
+// src/store_saving.stet writes them to the disk.
+part store_draft, store_saving
 
 import bytes { Bytes }
 import cores
@@ -36,9 +39,6 @@ pub table Unreadable | message: Str {
   not_a_ledger       | "that file isn't a ledger"
   damaged            | "the ledger is damaged"
 }
-
-// Saving failed once the change may have taken effect. After any other failure, it hasn't.
-pub data MaybeSaved { cause: io.Error }
 
 pub type Part = Size
 
@@ -297,67 +297,4 @@ fn Store.read_job(self, parts: [Part]) -> List<List<u8>> {
   }
 
   found
-}
-
-// Makes the store durable, with the parts that were added, of which the last is the new root.
-// The caller has to hold the file that `open_to_change` returned.
-pub fn Store.commit(take self, location: Location) {
-  Store { source, header, draft, .. } = take self
-  var change = draft, new_header = header
-  if change.has_pending() { new_header = change.finish() }
-  var pending = change.take_pending()
-  match take source {
-    :image(image) => {
-      var whole = image
-      whole.truncate(pending.at)
-      pending.write((_, bytes) => whole.extend(bytes))
-      whole[..header_size].copy_from(new_header)
-      replace_file(location.path, whole)
-    }
-    :file(file) => {
-      // The last run may have been stopped before its header was whole, or its work durable.
-      if file.size() > pending.at {
-        file.write_at(0, header)
-        file.sync()
-        file.resize(pending.at)
-      }
-
-      io.sync_parent(file_details.resolve_link(location.path))
-      if pending.parts.is_empty() { return file.sync() }
-      pending.parts.push(new_header)
-      pending.write((at, bytes) => file.write_at(at, bytes))
-      file.sync()
-
-      // Even a part of the header makes the change, since the spare then stands in for it.
-      {
-        file.write_at(0, new_header)
-        file.sync()
-      } catch cause {
-        fail MaybeSaved { cause }
-      }
-
-      // The change is saved, and a spare that stays does no harm.
-      file.resize(change.written) catch _ {}
-    }
-  }
-}
-
-fn replace_file(path: Path, contents: [u8]) {
-  before = io.stat(path)
-  var is_written = false
-
-  // Where the file can't be replaced, this fails. `io.save` might overwrite it instead.
-  io.save_with(path, add => {
-    add(contents)
-    is_written = true
-  }) catch cause {
-    if is_written and may_name_new_file(path, before) { fail MaybeSaved { cause } }
-    fail cause
-  }
-}
-
-// A save's failure doesn't say whether it came before the new file got its name, so this looks.
-fn may_name_new_file(path: Path, before: Stat?) -> Bool {
-  now = io.stat(path) catch _ { return true }
-  now is some(file) and not (before is some(was) and file.is_same_file(was))
 }

@@ -1,4 +1,4 @@
-// Adding parts to a store, and writing a new one.
+// Adding parts to a store, and building a new one in memory.
 part of store
 
 // Small parts are gathered into writes of about this size.
@@ -66,69 +66,4 @@ pub fn build_image<S: Owned>(edit state: S, step: fn(edit S, edit Draft) -> Bool
   draft.take_pending().write((_, bytes) => image.extend(bytes))
   image[..header_size].copy_from(header)
   image
-}
-
-// Saves such a store under a name that has to be free. Each step's parts go to the disk while the
-// next step runs.
-pub fn save_new<S: Owned>(
-  location: Location,
-  edit state: S,
-  step: pure fn(edit S, edit Draft) -> Bool,
-) {
-  path = location.path
-  var wait = Wait.new(location), has_begun = false, is_written = false
-  loop {
-    if io.stat_no_follow(path) is not none { fail io.error(path, :exists) }
-    with_new_file(path, file => {
-      has_begun = true
-      write_steps(file, edit state, step)
-      is_written = true
-    }) catch e {
-      // Another run is saving under this name, and may yet fail.
-      if e.reason is :busy and not has_begun and tasks.sleep(5ms) is :woke {
-        wait.announce_if_due()
-        continue
-      }
-
-      if is_written and e.reason is not :exists and may_name_new_file(path, none) {
-        fail MaybeSaved { cause: e }
-      }
-
-      fail e
-    }
-
-    return
-  }
-}
-
-fn with_new_file(path: Path, fill: fn(FileId) fails FsError) {
-  options = file_changes.SaveOptions { mode: 0o666, overwrite: :nothing }
-  file_details.with_parent(path, (folder, name) => {
-    file_changes.with_uncommitted_file_in(folder, name, options, new => {
-      fill(new.file)
-      new.commit()
-    })
-  })
-}
-
-fn write_steps<S: Owned>(file: FileId, edit state: S, step: pure fn(edit S, edit Draft) -> Bool) {
-  var draft = Draft {}, has_more = step(edit state, edit draft)
-  while has_more {
-    pending = draft.take_pending()
-    (_, has_more) = parallel.both_complete(
-      () => {
-        pending.write((at, bytes) => write_to(file, at, bytes))
-        if Disk.sync(file, false) is :failed(reason) { fail reason }
-      },
-      () => step(edit state, edit draft),
-    )
-  }
-
-  header = draft.finish()
-  draft.take_pending().write((at, bytes) => write_to(file, at, bytes))
-  write_to(file, 0, header)
-}
-
-fn write_to(file: FileId, at: Int, bytes: [u8]) {
-  if Disk.write_at(file, at, bytes) is :failed(reason) { fail reason }
 }

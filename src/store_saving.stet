@@ -1,0 +1,133 @@
+// Putting a store on the disk, by appending to its file, replacing that, or creating one.
+part of store
+
+// Saving failed once the change may have taken effect. After any other failure, it hasn't.
+pub data MaybeSaved { cause: io.Error }
+
+// Makes the store durable, with the parts that were added, of which the last is the new root.
+// The caller has to hold the file that `open_to_change` returned.
+pub fn Store.commit(take self, location: Location) {
+  Store { source, header, draft, .. } = take self
+  var change = draft, new_header = header
+  if change.has_pending() { new_header = change.finish() }
+  var pending = change.take_pending()
+  match take source {
+    :image(image) => {
+      var whole = image
+      whole.truncate(pending.at)
+      pending.write((_, bytes) => whole.extend(bytes))
+      whole[..header_size].copy_from(new_header)
+      replace_file(location.path, whole)
+    }
+    :file(file) => {
+      // The last run may have been stopped before its header was whole, or its work durable.
+      if file.size() > pending.at {
+        file.write_at(0, header)
+        file.sync()
+        file.resize(pending.at)
+      }
+
+      io.sync_parent(file_details.resolve_link(location.path))
+      if pending.parts.is_empty() { return file.sync() }
+      pending.parts.push(new_header)
+      pending.write((at, bytes) => file.write_at(at, bytes))
+      file.sync()
+
+      // Even a part of the header makes the change, since the spare then stands in for it.
+      {
+        file.write_at(0, new_header)
+        file.sync()
+      } catch cause {
+        fail MaybeSaved { cause }
+      }
+
+      // The change is saved, and a spare that stays does no harm.
+      file.resize(change.written) catch _ {}
+    }
+  }
+}
+
+fn replace_file(path: Path, contents: [u8]) {
+  before = io.stat(path)
+  var is_written = false
+
+  // Where the file can't be replaced, this fails. `io.save` might overwrite it instead.
+  io.save_with(path, add => {
+    add(contents)
+    is_written = true
+  }) catch cause {
+    if is_written and may_name_new_file(path, before) { fail MaybeSaved { cause } }
+    fail cause
+  }
+}
+
+// A save's failure doesn't say whether it came before the new file got its name, so this looks.
+fn may_name_new_file(path: Path, before: Stat?) -> Bool {
+  now = io.stat(path) catch _ { return true }
+  now is some(file) and not (before is some(was) and file.is_same_file(was))
+}
+
+// Saves a new store under a name that has to be free. `step` is as for `build_image`, and each
+// one's parts go to the disk while the next runs.
+pub fn save_new<S: Owned>(
+  location: Location,
+  edit state: S,
+  step: pure fn(edit S, edit Draft) -> Bool,
+) {
+  path = location.path
+  var wait = Wait.new(location), has_begun = false, is_written = false
+  loop {
+    if io.stat_no_follow(path) is not none { fail io.error(path, :exists) }
+    with_new_file(path, file => {
+      has_begun = true
+      write_steps(file, edit state, step)
+      is_written = true
+    }) catch e {
+      // Another run is saving under this name, and may yet fail.
+      if e.reason is :busy and not has_begun and tasks.sleep(5ms) is :woke {
+        wait.announce_if_due()
+        continue
+      }
+
+      if is_written and e.reason is not :exists and may_name_new_file(path, none) {
+        fail MaybeSaved { cause: e }
+      }
+
+      fail e
+    }
+
+    return
+  }
+}
+
+fn with_new_file(path: Path, fill: fn(FileId) fails FsError) {
+  options = file_changes.SaveOptions { mode: 0o666, overwrite: :nothing }
+  file_details.with_parent(path, (folder, name) => {
+    file_changes.with_uncommitted_file_in(folder, name, options, new => {
+      fill(new.file)
+      new.commit()
+    })
+  })
+}
+
+fn write_steps<S: Owned>(file: FileId, edit state: S, step: pure fn(edit S, edit Draft) -> Bool) {
+  var draft = Draft {}, has_more = step(edit state, edit draft)
+  while has_more {
+    pending = draft.take_pending()
+    (_, has_more) = parallel.both_complete(
+      () => {
+        pending.write((at, bytes) => write_to(file, at, bytes))
+        if Disk.sync(file, false) is :failed(reason) { fail reason }
+      },
+      () => step(edit state, edit draft),
+    )
+  }
+
+  header = draft.finish()
+  draft.take_pending().write((at, bytes) => write_to(file, at, bytes))
+  write_to(file, 0, header)
+}
+
+fn write_to(file: FileId, at: Int, bytes: [u8]) {
+  if Disk.write_at(file, at, bytes) is :failed(reason) { fail reason }
+}

@@ -4,6 +4,39 @@ part of store
 // Saving failed once the change may have taken effect. After any other failure, it hasn't.
 pub data MaybeSaved { cause: io.Error }
 
+// How far a save has got.
+type Stage =
+  | preparing         // Nothing that it has written is part of the store yet.
+  | writing_header    // It has appended its parts, and is making the header point to them.
+  | replacing(Stat?)  // It has written a whole file, which is to take that one's name.
+  | creating          // It has written a whole file, which is to take a free name.
+
+// Runs a save, which keeps its stage up to date. This is the only place that fails with MaybeSaved.
+fn in_stages(location: Location, save: fn(edit Stage) fails io.Error) {
+  var stage = Stage.preparing
+  save(edit stage) catch cause {
+    may_be_saved = match stage {
+      :preparing => false
+
+      // Even a part of the header makes the change, since the spare then stands in for it.
+      :writing_header => true
+      :replacing(before) => may_name_new_file(location, before)
+
+      // If the name was taken, the file that has it is another run's.
+      :creating => cause.reason is not :exists and may_name_new_file(location, none)
+    }
+
+    if may_be_saved { fail MaybeSaved { cause } }
+    fail cause
+  }
+}
+
+// A failure doesn't say whether it came before the new file got its name, so this looks.
+fn may_name_new_file(location: Location, before: Stat?) -> Bool {
+  now = io.stat(location.path) catch _ { return true }
+  now is some(file) and not (before is some(was) and file.is_same_file(was))
+}
+
 // Makes the store durable, with the parts that were added, of which the last is the new root.
 // The caller has to hold the file that `open_to_change` returned.
 pub fn Store.commit(take self, location: Location) {
@@ -17,9 +50,9 @@ pub fn Store.commit(take self, location: Location) {
       whole.truncate(pending.at)
       pending.write((_, bytes) => whole.extend(bytes))
       whole[..header_size].copy_from(new_header)
-      replace_file(location.path, whole)
+      replace_file(location, whole)
     }
-    :file(file) => {
+    :file(file) => in_stages(location, (edit stage) => {
       // The last run may have been stopped before its header was whole, or its work durable.
       if file.size() > pending.at {
         file.write_at(0, header)
@@ -33,38 +66,24 @@ pub fn Store.commit(take self, location: Location) {
       pending.write((at, bytes) => file.write_at(at, bytes))
       file.sync()
 
-      // Even a part of the header makes the change, since the spare then stands in for it.
-      {
-        file.write_at(0, new_header)
-        file.sync()
-      } catch cause {
-        fail MaybeSaved { cause }
-      }
+      stage = :writing_header
+      file.write_at(0, new_header)
+      file.sync()
 
       // The change is saved, and a spare that stays does no harm.
       file.resize(change.written) catch _ {}
-    }
+    })
   }
 }
 
-fn replace_file(path: Path, contents: [u8]) {
-  before = io.stat(path)
-  var is_written = false
+fn replace_file(location: Location, contents: [u8]) {
+  before = io.stat(location.path)
 
   // Where the file can't be replaced, this fails. `io.save` might overwrite it instead.
-  io.save_with(path, add => {
+  in_stages(location, (edit stage) => io.save_with(location.path, add => {
     add(contents)
-    is_written = true
-  }) catch cause {
-    if is_written and may_name_new_file(path, before) { fail MaybeSaved { cause } }
-    fail cause
-  }
-}
-
-// A save's failure doesn't say whether it came before the new file got its name, so this looks.
-fn may_name_new_file(path: Path, before: Stat?) -> Bool {
-  now = io.stat(path) catch _ { return true }
-  now is some(file) and not (before is some(was) and file.is_same_file(was))
+    stage = :replacing(before)
+  }))
 }
 
 // Saves a new store under a name that has to be free. `step` is as for `build_image`, and each
@@ -75,22 +94,18 @@ pub fn save_new<S: Owned>(
   step: pure fn(edit S, edit Draft) -> Bool,
 ) {
   path = location.path
-  var wait = Wait.new(location), has_begun = false, is_written = false
+  var wait = Wait.new(location), has_begun = false
   loop {
     if io.stat_no_follow(path) is not none { fail io.error(path, :exists) }
-    with_new_file(path, file => {
+    in_stages(location, (edit stage) => with_new_file(path, file => {
       has_begun = true
       write_steps(file, edit state, step)
-      is_written = true
-    }) catch e {
+      stage = :creating
+    })) catch io.Error(e) {
       // Another run is saving under this name, and may yet fail.
       if e.reason is :busy and not has_begun and tasks.sleep(5ms) is :woke {
         wait.announce_if_due()
         continue
-      }
-
-      if is_written and e.reason is not :exists and may_name_new_file(path, none) {
-        fail MaybeSaved { cause: e }
       }
 
       fail e

@@ -1,25 +1,40 @@
-// Reads a ledger of the first release: a signature, the contents in Stet's binary format, and a
-// CRC-32C of both.
-part of ledger
+// Reads a ledger of the first release: a signature, a LedgerV1 in Stet's binary format, and a
+// CRC-32C of both. Nothing writes this layout any more.
+import bytes { Bytes }
+import crc
+import leb128
+import parallel
+import time { Date }
+import ./contest { Contest, Entry }
+import ./field { Rating }
+import ./latest { Standing }
+import ./names { Names, Student }
+import ./rating { Outcome, Totals }
+import ./replay { Record }
+import ./store { Unreadable }
 
-data Contents { names: List<u8>, history: List<Packed>, latest: Ratings }
+// Each name is followed by a newline.
+pub type LedgerV1 { names: List<u8>, history: List<ContestV1>, latest: RatingsV1 }
+
+// Each entry is three varints: twice the student's number, plus 1 if they tied with the one before,
+// then their incoming rating, and then its change.
+data ContestV1 { name: Text, date: Date, entries: List<u8> }
 
 // Every student's rating, and how many contests it comes from.
-pub type Ratings { values: List<Rating> = [], contest_counts: List<u32> = [] }
+type RatingsV1 { values: List<Rating> = [], contest_counts: List<u32> = [] }
   where values.size == contest_counts.size
 
-Contents is Bytes { is_saved = true }
-Ratings is Bytes
+LedgerV1 is Bytes { is_saved = true }
+RatingsV1 is Bytes
 
-fn Contents.of(file: [u8]) -> Contents {
+pub fn LedgerV1.of(file: [u8]) -> LedgerV1 {
   end = file.size - 4
   encoded = file.slice(store.signature.size, end) else fail Unreadable.damaged
   if file.le32(end) != crc.crc32c(0, file[..end]) { fail Unreadable.damaged }
-  bytes.try_decode<Contents>(encoded) else fail Unreadable.damaged
+  bytes.try_decode<LedgerV1>(encoded) else fail Unreadable.damaged
 }
 
-// Each name is followed by a newline.
-fn Contents.student_names(self) -> Names {
+pub fn LedgerV1.student_names(self) -> Names {
   var names = Names.new(), rest = @names[..]
   while rest.cut('\n') is (name, some(after)) {
     names.push(name)
@@ -29,21 +44,43 @@ fn Contents.student_names(self) -> Names {
   names
 }
 
-fn Contents.list(self) -> List<List<u8>> {
-  names = @student_names()
-  if names.size() != @latest.values.size { fail Unreadable.damaged }
-  standings = List.filled_by(names.size(), k => Standing {
+pub fn LedgerV1.latest_ratings(self, student_count: Size) -> List<Standing> {
+  if student_count != @latest.values.size { fail Unreadable.damaged }
+  List.filled_by(student_count, k => Standing {
     rating: @latest.values[k],
     contest_count: @latest.contest_counts[k],
   })
-
-  list_of(names, names.order(), standings)
 }
 
-fn Contents.into_image(take self) -> List<u8> {
-  names = @student_names()
-  records =
-    parallel.map(@history, packed => packed.unpack(names.size()) else fail Unreadable.damaged)
-  _ = take self
-  image_of(records, names, Disqualifications.new())
+// The contests are in date order.
+pub fn LedgerV1.into_records(take self, student_count: Size) -> List<Record> {
+  parallel.map(@history, saved => saved.unpack(student_count) else fail Unreadable.damaged)
+}
+
+// Returns none if the bytes are malformed, or name a student who isn't among that many.
+fn ContestV1.unpack(self, student_count: Int) -> Record? {
+  var entries = List<Entry>(), at = 0, place: u32 = 0
+
+  // Surprises weren't saved. These stand-ins give the same changes, and a correction that reaches
+  // the contest takes them for wrong guesses.
+  var outcome = Outcome { incoming: [], surprises: [], totals: Totals { good: 1, bad: 1 } }
+  while at < @entries.size {
+    word = try leb128.read(@entries, edit at)
+    student = try Student.of(word >> 1)
+    if student >= student_count { return none }
+    place += u32(1 - (word & 1))
+    entries.push(Entry { place, student })
+
+    incoming = try read_rating(@entries, edit at)
+    change = try read_rating(@entries, edit at)
+    _ = try incoming.checked_add(change)
+    outcome.incoming.push(incoming)
+    outcome.surprises.push(try change.checked_mul(2))
+  }
+
+  Record { contest: Contest.of(@name, @date, entries), outcome }
+}
+
+inline fn read_rating(bytes: [u8], edit at: Int) -> Rating? {
+  Rating.of(leb128.from_zigzag(try leb128.read(bytes, edit at)))
 }

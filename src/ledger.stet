@@ -1,20 +1,19 @@
 // A judge's whole history: its students, its contests and the ratings that came of them.
-part correction, edits, entries, first_release, past, walk, writing
+part correction, edits, entries, past, walk, writing
 
 import bytes { Bytes }
-import crc
 import parallel
 import time { Date }
 import ./contest { Contest }
 import ./directory { Directory, page_size }
 import ./disqualifications { Disqualifications, KeptOut }
 import ./field { Rating }
+import ./first_release { LedgerV1 }
 import ./latest { Latest, Standing }
 import ./listing { Line, Listing }
 import ./locations { Location }
 import ./marks { Marks }
 import ./names { Names, Student }
-import ./packed { Packed }
 import ./rating { Outcome }
 import ./replay { Rated, Record, Replay }
 import ./report
@@ -59,7 +58,12 @@ pub type Ledger {
 // The list of a saved ledger's ratings, in parts.
 pub fn list(location: Location) -> List<List<u8>> {
   source = store.open_to_read(location)
-  if source.is_first_release() { return Contents.of(source.read_all()).list() }
+  if source.is_first_release() {
+    saved = LedgerV1.of(source.read_all())
+    names = saved.student_names()
+    return list_of(names, names.order(), saved.latest_ratings(names.size()))
+  }
+
   ledger = Ledger.checked(source)
   everyone = directory.everyone(ledger.directory.size)
   names = ledger.directory.names_of(everyone)
@@ -69,9 +73,7 @@ pub fn list(location: Location) -> List<List<u8>> {
 // Takes a source that was opened to read, and checks all of it for damage. Corrections can go ahead
 // meanwhile, and don't alter this ledger.
 fn Ledger.checked(take source: Source) -> Ledger {
-  if source.is_first_release() {
-    return Ledger.of(Store.of(:image(Contents.of(source.read_all()).into_image())))
-  }
+  if source.is_first_release() { return Ledger.of(Store.of(:image(converted(source)))) }
 
   saved = Store.of(source)
   saved.unlock()
@@ -90,7 +92,7 @@ fn list_of(names: Names, take order: List<Student>, standings: [Standing]) -> Li
 pub fn Ledger.open_to_change(location: Location) -> Ledger {
   source = Source.file(store.open_to_change(location))
   if source.is_first_release() {
-    image = Contents.of(source.read_all()).into_image()
+    image = converted(source)
     return Ledger.replacing(source, image)
   }
 
@@ -101,6 +103,13 @@ pub fn Ledger.open_to_change(location: Location) -> Ledger {
   names = ledger.directory.names_of(directory.everyone(ledger.directory.size))
   image = image_of(records, names, ledger.catalog.disqualifications)
   Ledger.replacing((take ledger.store).into_source(), image)
+}
+
+// A ledger of the first release, as this one would have written it.
+fn converted(source: Source) -> List<u8> {
+  saved = LedgerV1.of(source.read_all())
+  names = saved.student_names()
+  image_of(saved.into_records(names.size()), names, Disqualifications.new())
 }
 
 fn Ledger.replacing(take source: Source, take image: List<u8>) -> Ledger {

@@ -1,9 +1,9 @@
 const day = Date { year: 2024, month: 1, day: 6 }
 
-data Line { place: u8, student: Student, incoming: i16, outgoing: i16 }
+data Drawn { place: u8, student: Student, incoming: i16, outgoing: i16 }
 
 // What the first release wrote.
-fn packed(contest: Contest, lines: [Line]) -> Packed {
+fn packed(contest: Contest, lines: [Drawn]) -> ContestV1 {
   var entries = List<u8>()
   places = contest.places()
   for i, student in contest.students {
@@ -12,10 +12,10 @@ fn packed(contest: Contest, lines: [Line]) -> Packed {
     leb128.put_zigzag(edit entries, Int(lines[i].outgoing) - lines[i].incoming)
   }
 
-  Packed { name: contest.name, date: contest.date, entries }
+  ContestV1 { name: contest.name, date: contest.date, entries }
 }
 
-test "a first release's contest unpacks as it was" (lines: List<Line>) {
+test "a first release's contest unpacks as it was" (lines: List<Drawn>) {
   entries = lines.map(line => Entry { place: line.place % 4, student: line.student })
   contest = Contest.of("round", day, entries)
   record = packed(contest, lines).unpack(1 << 32) else panic("it's well formed")
@@ -27,12 +27,12 @@ test "a first release's contest unpacks as it was" (lines: List<Line>) {
 test "any bytes are refused as a first release's contest, or give students who exist" (
   entries: List<u8>,
 ) {
-  unpacked = Packed { name: "round", date: day, entries }.unpack(9)
+  unpacked = ContestV1 { name: "round", date: day, entries }.unpack(9)
   expect unpacked is not some(record) or record.contest.students.all(student => student < 9)
 }
 
 fn is_accepted(entries: [u8]) -> Bool {
-  Packed { name: "round", date: day, entries }.unpack(9) is not none
+  ContestV1 { name: "round", date: day, entries }.unpack(9) is not none
 }
 
 test is_accepted {

@@ -1,5 +1,5 @@
 // A judge's whole history: its students, its contests and the ratings that came of them.
-part correction, edits, entries, past, walk, writing
+part correction, edits, entries, opening, past, walk, writing
 
 import bytes { Bytes }
 import parallel
@@ -46,18 +46,14 @@ Catalog is Bytes { is_saved = true }
 data Slot { name: Text, date: Date, round: Size, sheet: Part, patch: Part? = none }
 
 // The contests' sheets are read only as a correction reaches them.
-pub type Ledger {
-  store: Store,
-  catalog: Catalog,
-  directory: Directory,
-  latest: Latest,
-  // the file that a rewritten store will replace, which is kept for its lock
-  replaced: Source? = none,
-}
+pub type Ledger { store: Store, catalog: Catalog, directory: Directory, latest: Latest }
 
 // The list of a saved ledger's ratings, in parts.
 pub fn list(location: Location) -> List<List<u8>> {
   source = store.open_to_read(location)
+
+  // The first release saved the latest ratings by themselves. Converting its whole history, just
+  // to list those, would take several times the time and memory.
   if source.is_first_release() {
     saved = LedgerV1.of(source.read_all())
     names = saved.student_names()
@@ -70,78 +66,19 @@ pub fn list(location: Location) -> List<List<u8>> {
   list_of(names, ledger.directory.order(names), ledger.latest.of(everyone))
 }
 
-// Takes a source that was opened to read, and checks all of it for damage. Corrections can go ahead
-// meanwhile, and don't alter this ledger.
-fn Ledger.checked(take source: Source) -> Ledger {
-  if source.is_first_release() { return Ledger.of(Store.of(:image(converted(source)))) }
-
-  saved = Store.of(source)
-  saved.unlock()
-  var ledger = Ledger.of(saved)
-  ledger.store.check_rest()
-  ledger
-}
-
 // Takes all of the students, in the order of their names, and leaves out those who have no rating.
 fn list_of(names: Names, take order: List<Student>, standings: [Standing]) -> List<List<u8>> {
   order.retain(student => standings[student].shown() is not none)
   report.ratings(names, order, standings.map(standing => standing.rating))
 }
 
-// Other changes wait until the ledger has been saved or dropped.
-pub fn Ledger.open_to_change(location: Location) -> Ledger {
-  source = Source.file(store.open_to_change(location))
-  if source.is_first_release() {
-    image = converted(source)
-    return Ledger.replacing(source, image)
-  }
-
-  var ledger = Ledger.of(Store.of(source))
-  if not ledger.store.is_worn() { return ledger }
-  records = ledger.records(ledger.all())
-  ledger.store.check_rest()
-  names = ledger.directory.names_of(directory.everyone(ledger.directory.size))
-  image = image_of(records, names, ledger.catalog.disqualifications)
-  Ledger.replacing((take ledger.store).into_source(), image)
-}
-
-// A ledger of the first release, as this one would have written it.
-fn converted(source: Source) -> List<u8> {
-  saved = LedgerV1.of(source.read_all())
-  names = saved.student_names()
-  image_of(saved.into_records(names.size()), names, Disqualifications.new())
-}
-
-fn Ledger.replacing(take source: Source, take image: List<u8>) -> Ledger {
-  var ledger = Ledger.of(Store.of(:image(image)))
-  ledger.replaced = source
-  ledger
-}
-
-fn Ledger.of(take store: Store) -> Ledger {
-  catalog = bytes.try_decode<Catalog>(store.read([store.root()])[0]) else fail Unreadable.damaged
-  (size, sorted_count) = (catalog.student_count, catalog.first_count)
-  if sorted_count > size
-      or catalog.name_pages.size != size.ceil_div(page_size)
-      or catalog.rating_pages.size != sorted_count.ceil_div(page_size) {
-    fail Unreadable.damaged
-  }
-
-  var pages = store.read(catalog.name_pages + catalog.rating_pages + catalog.rating_patches)
-  var rating_pages = pages.split_off(catalog.name_pages.size)
-  patches = rating_pages.split_off(catalog.rating_pages.size)
-  latest = Latest { paged_count: sorted_count, pages: rating_pages, patches }
-  Ledger { store, catalog, directory: Directory { size, sorted_count, pages }, latest }
-}
-
 // Checks the rest of the file for damage, and makes the corrections durable.
 pub fn Ledger.save(take self, location: Location) {
-  Ledger { store, catalog, replaced, .. } = take self
+  Ledger { store, catalog, .. } = take self
   var changed = store
   changed.check_rest()
   if changed.draft.has_pending() { _ = changed.draft.add(Sealed.of(bytes.encode(catalog))) }
   changed.commit(location)
-  _ = take replaced
 }
 
 // The index of every contest in the history.

@@ -342,3 +342,26 @@ test "renaming a patched contest gives a full replay's ratings, whether or not i
   _ = check_rename(edit plain, new_name, "large 1")
   expect results_text() == model.lines_text(model.replayed(history).lines)
 }
+
+const first_club_ledger: [u8] = embed "../examples/club-v1.ledger"
+
+fn is_locked() -> Bool {
+  _lock = io.lock("L", wait: 0s) catch io.Error { reason: :busy, .. } { return true }
+  false
+}
+
+test "an open ledger of any release holds up other commands just when it's open to change" {
+  if each(false, true) {
+    io.save("L", first_club_ledger)
+  } else {
+    _ = saved([duel("a", 1, "p", "q")])
+  }
+
+  reading = Ledger.checked(store.open_to_read(location()))
+  expect not is_locked()
+  changing = Ledger.open_to_change(location())
+  expect is_locked()
+  changing.save(location())
+  expect not is_locked()
+  _ = take reading
+}

@@ -56,6 +56,9 @@ pub type Store {
   is_checked: List<Bool>,
   header: List<u8>,
   pub draft: Draft,  // what a change has added
+
+  // The file that a store in memory will replace, which is kept for its lock.
+  replaced: Source? = none,
 }
 
 // Waits for a change that's under way. The caller can `unlock` once it has read the header, since
@@ -141,6 +144,14 @@ pub fn Store.of(take source: Source) -> Store {
   Store { source, starts, is_checked: List.filled(count, false), header, draft }
 }
 
+// Takes an image that was just built from that source, and so can be neither damaged nor worn.
+pub fn Store.replacing(take source: Source, take image: List<u8>) -> Store {
+  var store = Store.of(:image(image))
+  store.is_checked.fill(true)
+  store.replaced = source
+  store
+}
+
 fn Source.header(self) -> List<u8> {
   header = @read(0, header_size)
   if is_header(header) { return header }
@@ -166,8 +177,9 @@ fn header_for(table_start: u64, table_size: u64, table_checksum: u32) -> List<u8
 pub fn Store.into_source(take self) -> Source { take @source }
 
 // Lets changes go ahead, for a store that was opened to read.
-pub fn Store.unlock(self) {
+pub fn Store.unlock(edit self) {
   if @source is :file(file) { file.unlock() }
+  @replaced = none
 }
 
 pub fn Store.root(self) -> Part { @is_checked.size - 1 }
@@ -180,6 +192,7 @@ pub fn Store.size_of(self, part: Part) -> Int {
 // Whether the file should be written afresh. That's so if changes have made it half as large again,
 // or if it has another name, as a backup may, that's expected to keep the old contents.
 pub fn Store.is_worn(self) -> Bool {
+  if @replaced is not none { return false }
   first_size = @starts[@draft.table.first_count]
   @draft.written > first_size + first_size / 2
     or (@source is :file(file) and file_details.metadata_of(file).links > 1)

@@ -38,9 +38,9 @@ fn may_name_new_file(location: Location, before: Stat?) -> Bool {
 }
 
 // Makes the store durable, with the parts that were added, of which the last is the new root.
-// The caller has to hold the file that `open_to_change` returned.
+// Its source, or the one that it replaces, has to be the file that `open_to_change` returned.
 pub fn Store.commit(take self, location: Location) {
-  Store { source, header, draft, .. } = take self
+  Store { source, header, draft, replaced, .. } = take self
   var change = draft, new_header = header
   if change.has_pending() { new_header = change.finish() }
   var pending = change.take_pending()
@@ -51,6 +51,9 @@ pub fn Store.commit(take self, location: Location) {
       pending.write((_, bytes) => whole.extend(bytes))
       whole[..header_size].copy_from(new_header)
       replace_file(location, whole)
+
+      // Other commands have to wait until now.
+      _ = take replaced
     }
     :file(file) => in_stages(location, (edit stage) => {
       // The last run may have been stopped before its header was whole, or its work durable.

@@ -1,9 +1,9 @@
 const day = Date { year: 2024, month: 1, day: 6 }
 
-data Drawn { place: u8, student: Student, incoming: i16, outgoing: i16 }
+data DrawnEntry { place: u8, student: Student, incoming: i16, outgoing: i16 }
 
 // What the first release wrote.
-fn packed(contest: Contest, lines: [Drawn]) -> ContestV1 {
+fn packed(contest: Contest, lines: [DrawnEntry]) -> ContestV1 {
   var entries = List<u8>()
   places = contest.places()
   for i, student in contest.students {
@@ -15,7 +15,7 @@ fn packed(contest: Contest, lines: [Drawn]) -> ContestV1 {
   ContestV1 { name: contest.name, date: contest.date, entries }
 }
 
-test "a first release's contest unpacks as it was" (lines: List<Drawn>) {
+test "a first release's contest unpacks as it was" (lines: List<DrawnEntry>) {
   entries = lines.map(line => Entry { place: line.place % 4, student: line.student })
   contest = Contest.of("round", day, entries)
   record = packed(contest, lines).unpack(1 << 32) else panic("it's well formed")

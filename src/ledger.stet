@@ -10,7 +10,7 @@ import ./disqualifications { Disqualifications, KeptOut }
 import ./field { Rating }
 import ./first_release { LedgerV1 }
 import ./latest { Latest, Standing }
-import ./listing { Line, Listing }
+import ./listing { EntryLine, Listing }
 import ./locations { Location }
 import ./marks { Marks }
 import ./names { Names, Student }

@@ -14,13 +14,13 @@ const pieces_at_once = 32
 // Only a list of changes has lines that are `dropped`.
 pub type Status = placed(place: u32, before: Rating, after: Rating) | disqualified | dropped
 
-pub data Line { student: Student, status: Status }
+pub data EntryLine { student: Student, status: Status }
 
 // Some of a contest's lines, in any order.
-pub data Listing { date: Date, contest: Text, lines: List<Line> }
+pub data Listing { date: Date, contest: Text, lines: List<EntryLine> }
 
 // Takes the entrants in the order that they finished.
-pub fn placed(students: [Student], tie_bits: [u8], outcome: Outcome) -> List<Line> {
+pub fn placed(students: [Student], tie_bits: [u8], outcome: Outcome) -> List<EntryLine> {
   // Each entrant has a line, with their own place, and the ratings that the outcome gives them.
   claim result.size == students.size and every at, line in result {
     line.student == students[at]
@@ -34,7 +34,7 @@ pub fn placed(students: [Student], tie_bits: [u8], outcome: Outcome) -> List<Lin
   (places, changes) = (ties.whole_places(tie_bits, students.size), outcome.changes())
   List.filled_by(students.size, at => {
     before = outcome.incoming[at]
-    Line { student: students[at], status: :placed(places[at], before, before + changes[at]) }
+    EntryLine { student: students[at], status: :placed(places[at], before, before + changes[at]) }
   })
 }
 
@@ -48,7 +48,7 @@ pub fn Listing.changes_from(self, earlier: Listing) -> Listing {
   claim result.date == @date and result.contest == @contest
 
   // It has the lines that are new or differ, and one for each student who is gone, and no others.
-  claim every line: Line {
+  claim every line: EntryLine {
     result.lines.has(line)
       == ((@lines.has(line) and not (earlier.date == @date and earlier.lines.has(line)))
         or (line.status is :dropped and earlier.names(line.student) and not @names(line.student)))
@@ -56,7 +56,7 @@ pub fn Listing.changes_from(self, earlier: Listing) -> Listing {
 
   // A copy that takes it in ends up with just these lines, under this date.
   claim if @is_whole() and earlier.is_whole() {
-    every line: Line {
+    every line: EntryLine {
       is_kept = earlier.lines.has(line) and not result.names(line.student)
       @lines.has(line) == (is_kept or (result.lines.has(line) and line.status is not :dropped))
         and if is_kept { earlier.date == @date }
@@ -66,7 +66,7 @@ pub fn Listing.changes_from(self, earlier: Listing) -> Listing {
   (known, present) = (Set.of(earlier.lines), Set.of(@lines.map(line => line.student)))
   changed = @lines.filter(line => @date != earlier.date or not known.has(line))
   gone = earlier.lines.filter(line => not present.has(line.student))
-  lines = changed + gone.map(line => Line { student: line.student, status: :dropped })
+  lines = changed + gone.map(line => EntryLine { student: line.student, status: :dropped })
   Listing { date: @date, contest: @contest, lines }
 }
 
@@ -82,7 +82,7 @@ spec fn Listing.is_whole(self) -> Bool {
 // Passes the text to `print` a little at a time. The contests stay in the order that they're given.
 pub fn write<E>(take listings: List<Listing>, roll: Roll, print: fn([u8]) fails E) {
   listings.parallel_each((_, edit listing) => listing.sort(roll))
-  var pieces = List<(Int, [Line])>()
+  var pieces = List<(Int, [EntryLine])>()
   for k, listing in listings {
     for lines in listing.lines.chunks(lines_per_piece) { pieces.push((k, lines)) }
   }
@@ -106,7 +106,7 @@ fn Listing.sort(edit self, roll: Roll) {
   })
 }
 
-fn Listing.text_of(self, lines: [Line], roll: Roll) -> List<u8> {
+fn Listing.text_of(self, lines: [EntryLine], roll: Roll) -> List<u8> {
   (start, names) = ("{@date}\t{@contest}\t", roll.names.pick(lines.map(line => line.student)))
   var out = List<u8>()
   out.reserve(lines.size * (start.size + 32))

@@ -18,7 +18,7 @@ data Options {
 type Command =
   | rate(standings: cli.FileOrDash, Rate)  // replay every contest, and list the ratings
   // remove entries, and list the changes
-  | disqualify(ledger: cli.File, contest: Text, students: Names, Disqualify)
+  | disqualify(ledger: cli.File, contest: Text, students: StudentNames, Disqualify)
   // replace or add contests, and list the changes
   | correct(ledger: cli.File, standings: cli.FileOrDash, Correct)
   // give a contest a new name, and list the changes
@@ -50,7 +50,7 @@ data Show {
   on: Date?,  // leave out the contests after this date
 }
 
-type Names = List<Text> where it.size > 0
+type StudentNames = List<Text> where it.size > 0
 
 type ContestName = Text
   where standings.is_contest_name(it),

@@ -63,12 +63,12 @@ fn Catalog.listing(self, index: Int, saved: Sheet, roll: Roll) -> Listing {
   for name in @disqualifications.of(slot.name) {
     // A ledger never forgets a name.
     student = roll.find(name) else fail Unreadable.damaged
-    lines.push(Line { student, status: :disqualified })
+    lines.push(EntryLine { student, status: :disqualified })
   }
 
   Listing { date: slot.date, contest: slot.name, lines }
 }
 
-fn placed_in(saved: Sheet, student_count: Size) -> List<Line> {
+fn placed_in(saved: Sheet, student_count: Size) -> List<EntryLine> {
   listing.placed(saved.entrants(student_count), saved.ties(), saved.outcome())
 }

@@ -156,7 +156,7 @@ fn field_of(incoming: [Rating]) -> Field {
   Field.join(parts)
 }
 
-data Band { fragile: List<Fragile>, totals: Totals }
+data BandSurvey { fragile: List<Fragile>, totals: Totals }
 
 // Fills in the surprises of the entrants from `start` on.
 fn survey_band(
@@ -166,7 +166,7 @@ fn survey_band(
   tie_bits: [u8],
   start: Size,
   edit surprises: [Surprise],
-) -> Band {
+) -> BandSurvey {
   proved require curve.has_guide(guide) and curve.field.entrants == incoming
   proved require ties.fit(tie_bits, incoming.size)
   claim result.is_for(curve, incoming, tie_bits, start, surprises)
@@ -177,7 +177,7 @@ fn survey_band(
     ties.tie_ends_in_time(tie_bits, incoming.size, start + i)
   }
 
-  Band {
+  BandSurvey {
     fragile: curve.survey(guide, start, own, places, edit surprises),
     totals: Totals.of(surprises),
   }

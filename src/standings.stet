@@ -95,17 +95,17 @@ fn read_file(file: io.File, hash_seed: u64) -> Standings {
 data Header { line: Int, name: Text, date: Date }
 
 // Some of the entries of one of the parser's pieces.
-data Run { piece: Int, start: Int, end: Int }
+data Span { piece: Int, start: Int, end: Int }
 
 // A contest whose entries are still in pieces.
-data Draft { header: Header, runs: List<Run> = [] }
+data OpenContest { header: Header, spans: List<Span> = [] }
 
 type Parser {
   roster: Roster,
   partial_line: List<u8> = [],
   line_count: Int = 0,
   pieces: List<Piece> = [],
-  drafts: List<Draft> = [],
+  open_contests: List<OpenContest> = [],
   contests: List<Contest> = [],
   contest_names: Set<Text> = Set(),
   repeat: BadLine? = none,  // A mistake in any line is reported before a repeated student is.
@@ -119,7 +119,7 @@ fn Parser.add_text(edit self, text: [u8], piece_size: Size) {
 // here, in order, so their numbers don't depend on timing.
 fn Parser.add(edit self, take pieces: List<Piece>) {
   // The last contest may go on in these pieces.
-  (first, ended) = (@pieces.size, max(@drafts.size - 1, 0))
+  (first, ended) = (@pieces.size, max(@open_contests.size - 1, 0))
   for piece in take pieces {
     @partial_line.extend(piece.before)
     if piece.before.ends_with("\n") {
@@ -133,7 +133,7 @@ fn Parser.add(edit self, take pieces: List<Piece>) {
 }
 
 // Enrolls the strangers of the pieces from `first` on. Meanwhile, other threads make contests of
-// that many drafts, which have to end before those pieces.
+// that many open contests, which have to end before those pieces.
 fn Parser.enroll_and_close(edit self, first: Size, ended: Size) {
   strangers = Names.join(
     List.filled_by(
@@ -141,10 +141,10 @@ fn Parser.enroll_and_close(edit self, first: Size, ended: Size) {
       k => replace(edit @pieces[first + k].stranger_names, Names.new()),
     )
   )
-  (drafts, pieces) = (@drafts[..ended], @pieces[..])
+  (open_contests, pieces) = (@open_contests[..ended], @pieces[..])
   (students, closed) = parallel.both_complete(
     () => @roster.enroll(strangers),
-    () => parallel.map(drafts, draft => draft.close(pieces)),
+    () => parallel.map(open_contests, contest => contest.close(pieces)),
   )
 
   var starts: List<Int> = [0]
@@ -157,17 +157,17 @@ fn Parser.enroll_and_close(edit self, first: Size, ended: Size) {
     @contests.push(contest)
     if @repeat is none and repeated is some(student) {
       name = @roster.names.name(student).utf8_lossy()
-      @repeat = BadLine { line: @drafts[k].header.line, mistake: :repeated_student, name }
+      @repeat = BadLine { line: @open_contests[k].header.line, mistake: :repeated_student, name }
     }
   }
 
-  @drafts.remove_range(0, ended)
-  done =
-    @drafts.first_where(draft => not draft.runs.is_empty())?.runs.first()?.piece else @pieces.size
+  @open_contests.remove_range(0, ended)
+  done = @open_contests.first_where(contest => not contest.spans.is_empty())?.spans.first()?.piece
+    else @pieces.size
   if done == 0 { return }
   @pieces.remove_range(0, done)
-  for edit draft in @drafts {
-    for edit run in draft.runs { run.piece -= done }
+  for edit contest in @open_contests {
+    for edit span in contest.spans { span.piece -= done }
   }
 }
 
@@ -188,38 +188,38 @@ fn Parser.add_piece(edit self, take piece: Piece) {
   var done = 0
   for (start, header) in piece.headers {
     if header.line > bad_line { break }
-    @add_run(done, start)
+    @add_span(done, start)
     done = start
     line = @line_count + header.line
     if not @contest_names.add(header.name) {
       fail BadLine { line, mistake: :repeated_contest, name: header.name }
     }
 
-    @drafts.push(Draft { header: Header { ..header, line } })
+    @open_contests.push(OpenContest { header: Header { ..header, line } })
   }
 
   if piece.mistake is some(bad) { fail BadLine { ..bad, line: @line_count + bad.line } }
-  @add_run(done, piece.students.size)
+  @add_span(done, piece.students.size)
   @line_count += piece.line_count
   @pieces.push(piece)
 }
 
 // Gives the latest contest these entries of the piece that's about to be added.
-fn Parser.add_run(edit self, start: Int, end: Int) {
+fn Parser.add_span(edit self, start: Int, end: Int) {
   if start < end {
-    @drafts[@drafts.size - 1].runs.push(Run { piece: @pieces.size, start, end })
+    @open_contests[@open_contests.size - 1].spans.push(Span { piece: @pieces.size, start, end })
   }
 }
 
 // Returns the contest, and the first student who is in it twice.
-fn Draft.close(self, pieces: [Piece]) -> (Contest, Student?) {
+fn OpenContest.close(self, pieces: [Piece]) -> (Contest, Student?) {
   var places = List<u32>(), students = List<Student>()
-  size = @runs.sum(run => run.end - run.start)
+  size = @spans.sum(span => span.end - span.start)
   places.reserve_exact(size)
   students.reserve_exact(size)
-  for run in @runs {
-    places.extend(pieces[run.piece].places[run.start..run.end])
-    students.extend(pieces[run.piece].students[run.start..run.end])
+  for span in @spans {
+    places.extend(pieces[span.piece].places[span.start..span.end])
+    students.extend(pieces[span.piece].students[span.start..span.end])
   }
 
   repeated = first_repeated(students)
@@ -228,7 +228,7 @@ fn Draft.close(self, pieces: [Piece]) -> (Contest, Student?) {
 
 fn Parser.finish(take self) -> Standings {
   if not @partial_line.is_empty() { @add([Piece { before: ['\n'] }]) }
-  @enroll_and_close(@pieces.size, @drafts.size)
+  @enroll_and_close(@pieces.size, @open_contests.size)
   if @repeat is some(bad) { fail bad }
   Standings { contests: take @contests, names: (take @roster).into_names() }
 }

@@ -1,7 +1,7 @@
 // How the bands of a large contest add up to the whole.
 part of rating
 
-spec fn Band.is_for(
+spec fn BandSurvey.is_for(
   self,
   curve: Curve,
   incoming: [Rating],
@@ -54,7 +54,7 @@ proof fn parts_cover(parts: [Field], count: Int, incoming: [Rating]) {
 }
 
 proof fn bands_add_up(
-  bands: [Band],
+  bands: [BandSurvey],
   count: Int,
   curve: Curve,
   incoming: [Rating],

@@ -162,8 +162,8 @@ fn Ledger.rewind(edit self, steps: [Step], edit edits: [Edit]) {
 
   // A student who is in no contest yet has never had another rating.
   wanted.reserve(students.size)
-  for k, standing in @latest.of(students) {
-    if standing.shown() is some(value) { wanted.set(students[k], value) }
+  for k, own in @latest.of(students) {
+    if own.shown() is some(value) { wanted.set(students[k], value) }
   }
 
   if wanted.count == 0 { return }

@@ -7,7 +7,7 @@ import parallel
 import time { Date }
 import ./contest { Contest, Entry }
 import ./field { Rating }
-import ./latest { Standing }
+import ./latest { StudentRating }
 import ./names { Names, Student }
 import ./rating { Outcome, Totals }
 import ./replay { Record }
@@ -44,9 +44,9 @@ pub fn LedgerV1.student_names(self) -> Names {
   names
 }
 
-pub fn LedgerV1.latest_ratings(self, student_count: Size) -> List<Standing> {
+pub fn LedgerV1.latest_ratings(self, student_count: Size) -> List<StudentRating> {
   if student_count != @latest.values.size { fail Unreadable.damaged }
-  List.filled_by(student_count, k => Standing {
+  List.filled_by(student_count, k => StudentRating {
     rating: @latest.values[k],
     contest_count: @latest.contest_counts[k],
   })

@@ -9,10 +9,10 @@ import ./store { Unreadable }
 const line_size = 12
 
 // A rating, and how many contests it comes from.
-pub data Standing { rating: Rating = rating.newcomer, contest_count: u32 = 0 }
+pub data StudentRating { rating: Rating = rating.newcomer, contest_count: u32 = 0 }
 
 // A student who is in no contest has no rating.
-pub fn Standing.shown(self) -> Rating? {
+pub fn StudentRating.shown(self) -> Rating? {
   if @contest_count > 0 { @rating } else { none }
 }
 
@@ -29,15 +29,15 @@ pub fn pack_page(ratings: [Rating], contest_counts: [u32]) -> List<u8> {
 }
 
 // A patch's lines go in the order of the students' numbers.
-pub fn add_line(edit patch: List<u8>, student: Student, standing: Standing) {
+pub fn add_line(edit patch: List<u8>, student: Student, now: StudentRating) {
   patch.put_le32(student)
-  patch.put_le32(u32.wrap(standing.rating))
-  patch.put_le32(standing.contest_count)
+  patch.put_le32(u32.wrap(now.rating))
+  patch.put_le32(now.contest_count)
 }
 
 // Takes students whose numbers rise.
-pub fn Latest.of(self, students: [Student]) -> List<Standing> {
-  var found = List.filled(students.size, Standing {})
+pub fn Latest.of(self, students: [Student]) -> List<StudentRating> {
+  var found = List.filled(students.size, StudentRating {})
   found.parallel_chunks(page_size, (start, edit part) => {
     own = students[start..start + part.size]
     @read_pages(own, edit part)
@@ -47,7 +47,7 @@ pub fn Latest.of(self, students: [Student]) -> List<Standing> {
   found
 }
 
-fn Latest.read_pages(self, students: [Student], edit found: [Standing]) {
+fn Latest.read_pages(self, students: [Student], edit found: [StudentRating]) {
   var k = 0
   while k < students.size and students[k] < @paged_count {
     first = Int(students[k]) / page_size * page_size
@@ -58,7 +58,10 @@ fn Latest.read_pages(self, students: [Student], edit found: [Standing]) {
     if students.get(k + size - 1) == Student(first + size - 1) {
       (all_ratings, all_counts) = (ratings.signed(), counts.unsigned())
       for index in 0..size {
-        found[k + index] = Standing { rating: all_ratings[index], contest_count: all_counts[index] }
+        found[k + index] = StudentRating {
+          rating: all_ratings[index],
+          contest_count: all_counts[index],
+        }
       }
 
       k += size
@@ -66,7 +69,7 @@ fn Latest.read_pages(self, students: [Student], edit found: [Standing]) {
 
     while k < students.size and students[k] < first + size {
       index = Int(students[k]) - first
-      found[k] = Standing {
+      found[k] = StudentRating {
         rating: i32.wrap(ratings.bits_at(index)),
         contest_count: counts.bits_at(index),
       }
@@ -77,7 +80,7 @@ fn Latest.read_pages(self, students: [Student], edit found: [Standing]) {
 }
 
 // Either list may be far longer than the other, so it gallops through both.
-fn apply(patch: [u8], students: [Student], edit found: [Standing]) {
+fn apply(patch: [u8], students: [Student], edit found: [StudentRating]) {
   line_count = patch.size / line_size
   var line = 0, k = 0
   while line < line_count and k < students.size {
@@ -89,7 +92,7 @@ fn apply(patch: [u8], students: [Student], edit found: [Standing]) {
       k = directory.gallop(k, students.size, other => students[other] >= patched)
     } else {
       bytes = patch.chunk(line, line_size)
-      found[k] = Standing {
+      found[k] = StudentRating {
         rating: i32.wrap(bytes.load_le32(4)),
         contest_count: bytes.load_le32(8),
       }

@@ -6,16 +6,19 @@ test "a student stands as the newest patch that has them says, or else as their 
 ) {
   step = if is_large { 20 } else { 1 }
   paged_count = step * Int(paged)
-  var plain =
-    List.filled_by(paged_count, k => Standing { rating: Rating(k % 77), contest_count: u32(k % 5) })
+  var plain = List.filled_by(paged_count, k => StudentRating {
+    rating: Rating(k % 77),
+    contest_count: u32(k % 5),
+  })
+
   pages = plain.chunks(page_size)
     .map(page => pack_page(page.map(it => it.rating), page.map(it => it.contest_count)))
   var latest = Latest { paged_count, pages, patches: [] }
-  plain.grow_to(256 * step, Standing {})
+  plain.grow_to(256 * step, StudentRating {})
   for lines in patches {
     var patch = List<u8>()
     for (number, value) in Map.of_pairs(lines).entry_list().map(it => (it.key, it.value)).sorted() {
-      plain[step * number] = Standing { rating: value, contest_count: number }
+      plain[step * number] = StudentRating { rating: value, contest_count: number }
       add_line(edit patch, Student(step * number), plain[step * number])
     }
 

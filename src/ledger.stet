@@ -9,7 +9,7 @@ import ./directory { Directory, page_size }
 import ./disqualifications { Disqualifications, KeptOut }
 import ./field { Rating }
 import ./first_release { LedgerV1 }
-import ./latest { Latest, Standing }
+import ./latest { Latest, StudentRating }
 import ./listing { EntryLine, Listing }
 import ./locations { Location }
 import ./marks { Marks }
@@ -67,9 +67,9 @@ pub fn list(location: Location) -> List<List<u8>> {
 }
 
 // Takes all of the students, in the order of their names, and leaves out those who have no rating.
-fn list_of(names: Names, take order: List<Student>, standings: [Standing]) -> List<List<u8>> {
-  order.retain(student => standings[student].shown() is not none)
-  report.ratings(names, order, standings.map(standing => standing.rating))
+fn list_of(names: Names, take order: List<Student>, ratings: [StudentRating]) -> List<List<u8>> {
+  order.retain(student => ratings[student].shown() is not none)
+  report.ratings(names, order, ratings.map(own => own.rating))
 }
 
 // Checks the rest of the file for damage, and makes the corrections durable.

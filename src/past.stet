@@ -41,19 +41,19 @@ pub fn list_on(location: Location, date: Date) -> List<List<u8>> {
   var ledger = Ledger.checked(store.open_to_read(location))
   indexes = ledger.all().filter(index => ledger.catalog.history[index].date <= date)
   student_count = ledger.directory.size
-  var standings = List.filled(student_count, Standing {})
+  var ratings = List.filled(student_count, StudentRating {})
   for batch in ledger.batches(indexes) {
     for lines in parallel.map(ledger.sheets(batch), saved => placed_in(saved, student_count)) {
       for line in lines {
         :placed(_, _, after) = line.status else panic("an entrant has a place")
-        edit standing = standings[line.student]
-        standing = Standing { rating: after, contest_count: standing.contest_count + 1 }
+        edit own = ratings[line.student]
+        own = StudentRating { rating: after, contest_count: own.contest_count + 1 }
       }
     }
   }
 
   roll = Roll.of(ledger.directory)
-  list_of(roll.names, roll.order, standings)
+  list_of(roll.names, roll.order, ratings)
 }
 
 // All the lines of the contest at this index, which has that sheet.

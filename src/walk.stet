@@ -193,7 +193,12 @@ fn Ledger.shift_ratings(edit self, shifted: Marks, recounted: Marks) -> List<u8>
 data Update { patch: List<u8> = [], listed: List<Student> = [], changes: List<report.Change> = [] }
 
 // Takes the marked students, and how they stood before the correction.
-fn update_of(students: [Student], before: [Standing], shifted: Marks, recounted: Marks) -> Update {
+fn update_of(
+  students: [Student],
+  before: [StudentRating],
+  shifted: Marks,
+  recounted: Marks,
+) -> Update {
   require before.size == students.size
   proved require students.all_distinct(student => student)
 
@@ -212,7 +217,7 @@ fn update_of(students: [Student], before: [Standing], shifted: Marks, recounted:
     invariant update.lists_changes(students, before, shifted, recounted, k)
 
     count = u32.of(was.contest_count + Int(recounted.of(students[k]))) else fail Unreadable.damaged
-    now = Standing { rating: was.rating + shifted.of(students[k]), contest_count: count }
+    now = StudentRating { rating: was.rating + shifted.of(students[k]), contest_count: count }
     latest.add_line(edit update.patch, students[k], now)
     if was.shown() != now.shown() {
       update.listed.push(students[k])
@@ -227,7 +232,7 @@ fn update_of(students: [Student], before: [Standing], shifted: Marks, recounted:
 spec fn Update.lists_changes(
   self,
   students: [Student],
-  before: [Standing],
+  before: [StudentRating],
   shifted: Marks,
   recounted: Marks,
   count: Int,

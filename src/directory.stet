@@ -1,6 +1,8 @@
-// A ledger's students. They're numbered in the order of their names whenever the ledger is written
-// whole, so a name is found with no hash table, and a list needs no sorting. Those whom corrections
-// have added since come after the rest, in any order.
+// A ledger's students, as it saves them. src/names.stet compares this with a Roster and a Roll.
+//
+// They're numbered in the order of their names whenever the ledger is written whole, so a name is
+// found with no hash table, and a list needs no sorting. Those whom corrections have added since
+// come after the rest, in any order.
 import parallel
 import ./column { Column }
 import ./names { Names, Student }

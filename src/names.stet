@@ -1,4 +1,10 @@
 // Students' names, by number. Most fit in a cell of 16 bytes, which one trip to memory fetches.
+//
+// Three other types keep students' names, each for its own job:
+// - A Roster numbers the names in a file of standings, by a hash table, while the file is read.
+// - A Directory is how a ledger saves its students, in packed pages. It's quick to open, and a
+//   correction unpacks only the pages that it needs.
+// - A Roll is a whole Directory, unpacked and in order, for listing the past.
 import parallel
 import sorted/numbers
 

@@ -1,4 +1,5 @@
-// All of a ledger's students, unpacked for lists that name many of them.
+// All of a ledger's students, unpacked from its Directory for lists that name many of them. A Roll
+// is never changed or saved.
 import ./directory { Directory }
 import ./names { Names, Student }
 

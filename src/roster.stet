@@ -1,4 +1,5 @@
-// Gives each student a number, so that the rest of the program can index lists by it.
+// Gives each student in a file of standings a number, so that the rest of the program can index
+// lists by it. A Roster lasts only while the file is read, and a ledger has a Directory instead.
 import xxh
 import ./names { Cell, Names, Student, no_cell }
 

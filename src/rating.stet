@@ -18,6 +18,9 @@ const least_for_curve = 10
 const least_for_survey = 128
 const least_for_watch = 1024
 
+// In a smaller contest, each change is worked out by itself, and not looked up in a table of them.
+const least_for_table = 128
+
 // What a contest did to its entrants, in the order of its standings.
 pub data Outcome {
   incoming: List<Rating>,
@@ -380,7 +383,7 @@ pub fn Outcome.changes(self) -> List<i32> {
 
 // Visits each entrant's index, and how far their rating moves.
 pub inline fn Outcome.each_change(self, visit: fn(Int, i32)) {
-  if @surprises.size < least_for_survey {
+  if @surprises.size < least_for_table {
     for at, surprise in @surprises { visit(at, i32(@totals.change(surprise))) }
     return
   }

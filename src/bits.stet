@@ -16,15 +16,6 @@ pub proof fn of_byte(bytes: [u8], at: Int) {
   }
 }
 
-pub proof fn of_word(bytes: [u8], at: Int) {
-  require 0 <= at, at + 8 <= bytes.size
-  claim every index in 8 * at..8 * at + 64 {
-    is_set(bytes, index) == has_bit(bytes.load_le64(at), index - 8 * at)
-  }
-
-  prove every k in 0..64 { is_set(bytes, 8 * at + k) == has_bit(bytes.load_le64(at), k) }
-}
-
 // After a store of 16 bits at byte `at`.
 pub proof fn of_store(before: [u8], after: [u8], at: Int, mask: u16) {
   require 0 <= at, at + 2 <= before.size, after.size == before.size
@@ -48,18 +39,6 @@ pub proof fn take_lowest(word: u64) {
   claim word.trailing_zeros() < 64 and has_bit(word, word.trailing_zeros())
   claim every k in 0..64 {
     if has_bit(word, k) { k >= word.trailing_zeros() }
-  }
-
-  claim every k in 0..64 {
-    has_bit(word & (word - 1), k) == (has_bit(word, k) and k != word.trailing_zeros())
-  }
-}
-
-pub proof fn take_lowest_of_16(word: u16) {
-  require word != 0
-  claim word.trailing_zeros() < 16 and has_bit(word, word.trailing_zeros())
-  claim every k in 0..64 {
-    if has_bit(word, k) { word.trailing_zeros() <= k < 16 }
   }
 
   claim every k in 0..64 {

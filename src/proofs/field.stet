@@ -203,10 +203,6 @@ pub proof fn place_falls(entrants: [Rating], rating: Int, higher: Int) {
   claim place_among(entrants, higher) <= place_among(entrants, rating)
 }
 
-pub proof fn place_is_bounded(entrants: [Rating], rating: Int) {
-  claim one_place / 2 <= place_among(entrants, rating) <= one_place / 2 + entrants.size * one_place
-}
-
 // An entrant expects a real place, and with one more point would expect a better one.
 pub proof fn own_place(entrants: [Rating], index: Int) {
   require 0 <= index < entrants.size

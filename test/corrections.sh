@@ -2,14 +2,10 @@
 # Corrects a large ledger with the built program, and compares it with one-thread replays of
 # standings that awk has edited.
 set -eu
-here=$(dirname "$0")
+. "$(dirname "$0")/helpers.sh"
 export LC_ALL=C
-contests=${CONTESTS:-200}
 
-awk -v contests="$contests" -v students="${STUDENTS:-100000}" -v largest=30000 \
-  -f "$here/standings.awk" > standings
-
-winner_of() { awk -v n="$1" '$1 == "contest" { found = $4 == n; next } found { print $2; exit }' standings; }
+make_standings
 
 # Prints the standings without the winners of these rounds.
 without_winners() {
@@ -63,13 +59,13 @@ changes expected original | cmp listed -
 test ! -s listed
 test "$(cat summary)" = "recomputed 0 of $contests contests"
 
-# Prints one round of the standings, or with a second argument the others.
-round() { awk -v n="$1" -v others="${2:-}" '$1 == "contest" { found = $4 == n } found != (others != "")' standings; }
+# Prints the standings without this round.
+without_round() { awk -v n="$1" '$1 == "contest" { found = $4 == n } !found' standings; }
 
 # Replaces a round with the one in the file `fix`, and compares the list with that of fresh replays.
 check_fix() {
   "$PROGRAM" correct ledger fix > listed
-  round "$1" others | cat - fix > fixed
+  without_round "$1" | cat - fix > fixed
   mv fixed standings
   mv original before
   "$PROGRAM" rate standings --jobs 1 > original

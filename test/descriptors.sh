@@ -1,17 +1,17 @@
 #!/bin/bash
 # A correction refuses a ledger that's given as an open descriptor, and the other commands read it.
 set -eu
+. "$(dirname "$0")/helpers.sh"
+
 "$PROGRAM" rate "$(dirname "$0")/../examples/club.txt" --save club.ledger > /dev/null
 "$PROGRAM" disqualify club.ledger "Seniors 1" mallory > /dev/null
 cp club.ledger before
 
 expect_refusal() {
-  code=0
-  "$PROGRAM" "$@" > out 2> err || code=$?
+  expect_exit 3 "$PROGRAM" "$@"
   cmp before club.ledger
-  test "$code" = 3
   test ! -s out
-  grep -q "own path" err
+  expect_text err "own path"
 }
 
 # The ledger is due to be written afresh, and the new one wouldn't fit.

@@ -2,17 +2,12 @@
 # Keeps a site's copy of a large ledger's results up to date with the built program, while readers
 # stall, and checks the past against one-thread replays.
 set -eu
-here=$(dirname "$0")
+. "$(dirname "$0")/helpers.sh"
 export LC_ALL=C
-contests=${CONTESTS:-200}
 tab=$(printf '\t')
 
-awk -v contests="$contests" -v students="${STUDENTS:-100000}" -v largest=30000 \
-  -f "$here/standings.awk" > history.txt
-"$PROGRAM" rate history.txt --save past > /dev/null
-
-round() { awk -v n="$1" '$1 == "contest" { if (found) exit; found = $4 == n } found' history.txt; }
-winner_of() { round "$1" | awk 'NR == 2 { print $2 }'; }
+make_standings
+"$PROGRAM" rate standings --save past > /dev/null
 
 # Takes in a file from --entries, which mustn't have a line that the site has already.
 update_site() {
@@ -43,10 +38,10 @@ resume() {
 # The lines are in order, and there's one for each entry.
 "$PROGRAM" results past > site
 sort -c -t "$tab" -k1,1 -k2,2 -k4,4n -k3,3 site
-test "$(wc -l < site)" = "$(grep -cv '^contest' history.txt)"
+test "$(wc -l < site)" = "$(grep -cv '^contest' standings)"
 
 # A past date has the ratings of the standings up to it.
-awk '$1 == "contest" && $2 > "2015-06-10" { exit } 1' history.txt | "$PROGRAM" rate - --jobs 1 > expected
+awk '$1 == "contest" && $2 > "2015-06-10" { exit } 1' standings | "$PROGRAM" rate - --jobs 1 > expected
 "$PROGRAM" show past --on 2015-06-10 | cmp expected -
 
 # Corrections neither wait for a stalled listing nor alter it. The link has the second one write the

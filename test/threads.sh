@@ -2,11 +2,9 @@
 # The tests in src/ run on one thread. This checks the built program's real threads, on standings
 # with unrelated contests and with contests that are large enough to split.
 set -eu
-here=$(dirname "$0")
+. "$(dirname "$0")/helpers.sh"
 
-awk -v contests="${CONTESTS:-200}" -v students="${STUDENTS:-100000}" -v largest=30000 \
-  -f "$here/standings.awk" > standings
-
+make_standings
 "$PROGRAM" rate standings --jobs 1 > expected
 test "$(wc -l < expected)" = "$(awk '$1 != "contest" && !seen[$2]++' standings | wc -l)"
 for jobs in 2 3 64; do

@@ -1,27 +1,12 @@
 #!/usr/bin/env python3
 """Disqualifies 60,000 scattered students of one contest's 2 million. Every command that names them, or
 meets their disqualifications, has to take not many times the processor time of dropping them."""
-import os
 import random
-import resource
 import shutil
-import subprocess
+
+from helpers import run_timed
 
 STUDENTS, CROWD = 2_000_000, 60_000
-
-
-def processor_seconds():
-    usage = resource.getrusage(resource.RUSAGE_CHILDREN)
-    return usage.ru_utime + usage.ru_stime
-
-
-def run(*arguments, text="", code=0):
-    """Returns the finished process, and the processor's seconds."""
-    before = processor_seconds()
-    command = [os.environ["PROGRAM"], "--jobs", "1", *arguments]
-    done = subprocess.run(command, input=text, text=True, capture_output=True)
-    assert done.returncode == code, (arguments[:4], done.stderr[-500:])
-    return done, processor_seconds() - before
 
 
 def standings(without):
@@ -32,15 +17,15 @@ random.seed(1)
 crowd = random.sample(range(STUDENTS), CROWD)
 names = [f"s{s}" for s in crowd]
 everyone = standings(without=())
-run("rate", "-", "--save", "saved", text=everyone)
+run_timed("rate", "-", "--save", "saved", text=everyone)
 
 shutil.copy("saved", "dropped")
-dropped, drop_seconds = run("correct", "dropped", "-", "--drop", text=standings(without=set(crowd)))
+dropped, drop_seconds = run_timed("correct", "dropped", "-", "--drop", text=standings(without=set(crowd)))
 too_slow = []
 
 
 def run_quickly(*arguments, **options):
-    done, seconds = run(*arguments, **options)
+    done, seconds = run_timed(*arguments, **options)
     if seconds >= 4 * drop_seconds:
         too_slow.append(f"{' '.join(arguments[:4])} took {seconds:.1f} s")
     return done

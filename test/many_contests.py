@@ -1,20 +1,9 @@
 #!/usr/bin/env python3
 """Corrects 100,000 of a ledger's 150,000 duels at once, on a judge with a million students. That has
 to give a fresh replay's ratings, in not many times its processor time."""
-import os
-import resource
-import subprocess
+from helpers import run_timed
 
 STUDENTS, DUELS = 1_000_000, 150_000
-
-
-def run(*arguments, text=""):
-    """Returns the output, and the processor's seconds."""
-    before = resource.getrusage(resource.RUSAGE_CHILDREN).ru_utime
-    command = [os.environ["PROGRAM"], "--jobs", "1", *arguments]
-    done = subprocess.run(command, input=text, text=True, capture_output=True)
-    assert done.returncode == 0, (arguments, done.stderr)
-    return done.stdout, resource.getrusage(resource.RUSAGE_CHILDREN).ru_utime - before
 
 
 def duel(number, is_reversed):
@@ -23,10 +12,10 @@ def duel(number, is_reversed):
 
 
 opening = "contest 2024-01-01 opening\n" + "".join(f"{1 + s % 1000} s{s}\n" for s in range(STUDENTS))
-run("rate", "-", "--save", "ledger", text=opening + "".join(duel(n, False) for n in range(DUELS)))
+run_timed("rate", "-", "--save", "ledger", text=opening + "".join(duel(n, False) for n in range(DUELS)))
 
 corrected = "".join(duel(n, n % 3 > 0) for n in range(DUELS))
-expected, replay_seconds = run("rate", "-", "--save", "fresh", text=opening + corrected)
-_, seconds = run("correct", "ledger", "-", text=corrected)
-assert run("show", "ledger")[0] == expected
+fresh, replay_seconds = run_timed("rate", "-", "--save", "fresh", text=opening + corrected)
+_, seconds = run_timed("correct", "ledger", "-", text=corrected)
+assert run_timed("show", "ledger")[0].stdout == fresh.stdout
 assert seconds < 8 * replay_seconds, f"the correction took {seconds:.1f} s, and a replay {replay_seconds:.1f} s"

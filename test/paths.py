@@ -8,8 +8,9 @@ import subprocess
 import tempfile
 from pathlib import Path
 
+from helpers import PROGRAM, run
+
 EXAMPLES = Path(__file__).resolve().parent.parent / "examples"
-PROGRAM = os.environ["PROGRAM"]
 
 # The command has the ledger as descriptors 0 and 3, and its folder as 4.
 OWN_NAMES = ["L", "./L", "sub/../L", "{here}/L", "{here}/./L", "sub/link", "chain", "sub/up/L"]
@@ -34,7 +35,7 @@ DISKS = {"roomy": ":", "full": "trap '' XFSZ; ulimit -f 1"}
 
 
 def results(name):
-    return subprocess.run([PROGRAM, "results", name], capture_output=True, check=True).stdout
+    return run("results", name).stdout
 
 
 def correct(name, ledger, correction, disk):
@@ -71,7 +72,7 @@ def set_up():
     for link, target in LINKS.items():
         os.symlink(target, link)
     Path("fix").write_text("contest 2026-10-10 Juniors 2\n1 dara\n2 farah\n3 emil\n")
-    subprocess.run([PROGRAM, "rate", EXAMPLES / "club.txt", "--save", "saved"], capture_output=True, check=True)
+    run("rate", EXAMPLES / "club.txt", "--save", "saved")
 
 
 set_up()

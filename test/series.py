@@ -8,17 +8,12 @@ import bisect
 import functools
 import os
 import random
-import subprocess
+
+from helpers import run
 
 STUDENTS = 12_000
 SIZES = [3, 9000, 1024, 5, 4097, 200, 2000, 4, 1500, 8192, 1023, 6000]
 rng = random.Random(int(os.environ.get("SEED", 1)))
-
-
-def run(*arguments, text=""):
-    done = subprocess.run([os.environ["PROGRAM"], *arguments], input=text, text=True, capture_output=True)
-    assert done.returncode == 0, (arguments, done.stderr)
-    return done
 
 
 # A contest is a day, a name and lines, and a line is a place and a student. The odd contests are

@@ -1,10 +1,26 @@
 # ratings
-Recomputes years of programming contest ratings, with unrelated contests side by side and large ones
-split among threads. After a correction it replays only what's affected, and lists the changes. It
-also shows how each rating came about.
+This command is for the judge of an online programming contest. It reads the standings of years of
+contests, and works out every student's rating. When you later disqualify an entry or correct an old
+contest, it recomputes only the contests that are affected, and lists the ratings that changed. It can
+also show how each rating came about. It runs unrelated contests side by side, and splits large ones
+among threads.
 
 ## Try it
-    $ stet build -o tmp/ratings
+The program reads a text file of standings. This is the first of the five contests in examples/club.txt:
+
+    contest 2026-09-12 Seniors 1
+    1 mallory
+    2 ada
+    3 brian
+    3 chen
+
+A contest starts with a line that gives its date and its name. Each line after that is an *entry*, with
+a place and a student, and equal places tie. Contests and entries may be in any order. A line that
+starts with `#` is a comment, and lines end with LF or CR LF.
+
+Build the program with `stet build -o tmp/ratings`, from this folder. Then rate the club's contests, and
+save them in a *ledger*, which is the file that corrections work on:
+
     $ tmp/ratings rate examples/club.txt --save tmp/club.ledger
     ada	1574
     mallory	1564
@@ -13,6 +29,11 @@ also shows how each rating came about.
     dara	1478
     emil	1445
     brian	1408
+
+Now suppose that mallory cheated in that first contest. Disqualifying her lists each student whose
+latest rating has changed, with the old rating and the new one. She is left in no contest, so she is
+`unrated`.
+
     $ tmp/ratings disqualify tmp/club.ledger "Seniors 1" mallory
     ada	1574	1603
     brian	1408	1422
@@ -22,15 +43,21 @@ also shows how each rating came about.
     mallory	1564	unrated
     recomputed 3 of 5 contests
 
+`--save` never replaces a file, so remove tmp/club.ledger before you run the example again.
+
+## Commands
 | Command | What it does |
 |-|-|
-| `rate STANDINGS [--save LEDGER]` | Replays every contest, and lists the ratings from the highest down. `--save` also writes a new ledger, which is the file that corrections work on. |
+| `rate STANDINGS [--save LEDGER]` | Replays every contest, and lists the ratings from the highest down. `--save` also writes a new ledger. |
 | `disqualify LEDGER CONTEST STUDENTS...` | Removes those entries until they're reinstated, and lists each changed student's old and new rating, by name. |
 | `correct LEDGER STANDINGS` | Makes any other correction, and lists the changes in the same way. Each contest in the file replaces the one with its name. The rest stay. |
 | `rename LEDGER CONTEST NEW_NAME` | Gives a contest a name that no other has, and lists the changes in the same way. It keeps its date, standings and disqualifications, and the old name is free again. |
 | `show LEDGER [--on DATE]` | Lists the ledger's ratings, or with `--on`, as if there were no contests after that date. |
 | `history LEDGER STUDENT` | Lists that student's entries. |
 | `results LEDGER [CONTEST]` | Lists that contest's entries, or every contest's. |
+
+STANDINGS is a file of standings, or `-` for standard input. Lists have a tab between columns, and the
+count of contests goes to standard error. `--jobs N` limits the threads.
 
 In every command, put `--` before names that start with a dash, and after any options, as in
 `disqualify LEDGER Open --entries -- mallory -h`. A script should always do so. To get help, put `-h` or
@@ -45,8 +72,7 @@ standard error for each. It also refuses standings that look like slips, unless 
 | `--drop` | Standings that omit some of a contest's entrants, who are dropped but not disqualified. A contest with no entries is void. |
 | `--reinstate STUDENT` | That student's return to each contest where the file lists them and they were disqualified. It's refused if there's none. It may be repeated. Write `--reinstate=-x` for a name that starts with a dash. |
 
-Lists have a tab between columns, and the count of contests goes to standard error. `--jobs N` limits
-the threads.
+A command that fails says why on standard error, and exits with one of these codes:
 
 | Exit code | What happened | The ledger |
 |-|-|-|
@@ -54,15 +80,6 @@ the threads.
 | 2 | The command line is wrong. | The same. |
 | 3 | A file can't be read or written. | The same. |
 | 4 | The list couldn't be printed, or saving failed at its last steps and nothing was listed. | It's saved, or `may have been saved`, as the message says. |
-
-STANDINGS is a file like this one, or `-` for standard input. Contests and entries may be in any
-order, and equal places tie. Lines end with LF or CR LF.
-
-    # A comment
-    contest 2026-09-12 Seniors 1
-    1 ada
-    2 brian
-    2 chen
 
 ## The past
 An entry's line has the date, the contest, the student, their place, and their rating before and after.
@@ -110,7 +127,8 @@ under the old name, and new under the new one.
   with `--add` it would add the contest a second time.
 
 ## The formula
-Everyone starts at 1500. Every result is exact in integers, with chances rounded to 2^-24ths.
+This is an Elo system, much like Codeforces'. Everyone starts at 1500. Every result is exact in integers,
+with chances rounded to 2^-24ths.
 1. A student who leads by d points finishes ahead with a chance of 1 / (1 + 10^(-d / 400)).
 2. A rating's *expected place* is 1/2, plus each entrant's chance of beating that rating.
 3. A student's *target* is the geometric mean of their expected place and their real one. A tie shares
@@ -146,124 +164,78 @@ checks all of it for damage. Reading the past from a first release's ledger take
 until a correction has converted it. The speed comes from three things:
 - Expected places are summed exactly at every 32nd rating, and interpolated between, with a known bound
   on the error. Wherever that leaves a surprise in doubt, it's summed exactly (src/curve.stet).
-- A large contest is saved with a list of the entrants whose surprises were close calls. When a
-  correction hardly moves its curve, only they and those whose ratings changed are checked again
-  (src/patching.stet).
+- A large contest is saved with a list of the entrants whose surprises could most easily change. When a
+  correction hardly moves the expected places, only they and those whose ratings changed are checked
+  again (src/patching.stet).
 - A correction appends what it changed to the ledger (src/store.stet). Once that has grown by half, the
   next correction writes it afresh, which takes 0.6 s and 300 MB at this size.
 
-## What's proved
-Each proof covers one step of a command. That the steps together give the ratings of a replay in date
-order is only tested. So are these jobs, which many of the rules below rely on:
-- Passing the command line's names and options to the right step.
-- Finding the ledger's contest or student that a name stands for.
-- Saving a correction whole and durably, and reading back the same results and disqualifications.
+## What's proved and what's only tested
+The compiler checks a proof for every possible input, while a test tries only some. These are the rules
+that must always hold. NOTES.md gives them in full, under the same numbers.
 
-The proofs are about calls that return. They don't show that a search ends, and indexes and sums that
-aren't proved safe are checked at run time. The lemmas are in src/proofs/.
+| | Rule | How far it's proved |
+|-:|-|-|
+| 1 | Ratings are those of a replay in date order on one thread. | Partly proved |
+| 2 | Students who enter with equal ratings and tie get equal changes. | Proved for rating a contest |
+| 3 | Winning outright never costs rating, and coming last alone never earns any. | Proved for rating a contest |
+| 4 | A contest is recomputed only if its standings or an incoming rating changed. | Partly proved |
+| 5 | A correction lists all that it changed, and nothing else. | Partly proved |
+| 6 | A correction is saved whole or not at all, isn't lost, and spares a hard-linked backup. | Only tested |
+| 7 | A disqualified entry stays out until it's reinstated. | Partly proved |
+| 8 | A refusal, or exit code 1, 2 or 3, leaves the ledger as it was. | Partly proved |
+| 9 | `correct` adds a contest or drops an entrant only if you allow it. | Partly proved |
+| 10 | A student's history adds up to their rating. | Only tested |
+| 11 | Reading the past never changes the ledger. | Proved |
+| 12 | No two contests have the same name. | Partly proved |
+| 13 | Renaming a contest and renaming it back restores all that's printed. | Only tested |
 
-**Rating one contest**
-- Every surprise and change is the one that the formula gives, for any ratings and ties. That covers
-  the histograms, the interpolation's error bound, the vector code and the split among threads, so no
-  wrapping sum there changes a result. The build checks that bound for every lead. That the table of
-  chances is step 1 of the formula is only tested, at every lead.
-- Students who enter with equal ratings and tie get equal changes.
-- An outright winner never loses rating, and someone who is last alone never gains any.
-- Entries with equal places tie, and no others do, whatever their order. Reading the places from the
-  text, and the others' places once a disqualified entry is taken out, are only tested.
+### What's proved
+Each proof covers one step of a command, given the right input. It doesn't show that the step ends, and
+indexes and sums that aren't proved safe are checked at run time.
 
-**A correction**
-- A contest that a correction replaces keeps its saved result just when it has the same students at
-  the same places. If it has a new date or name, it's then computed again just when an incoming rating
-  differs from the saved one. Working out the ratings that students bring to a replaced, added or renamed
-  contest is only tested.
-- Any other saved contest that a correction looks at is computed again just when one of its entrants'
-  ratings has shifted, that is, differs from what it was at that point before the correction. Crediting
-  each shift to its student, and keeping track of the shifts through the history, are only tested.
-- Patching a large contest, by checking only its close calls, gives the same result as rating it afresh.
-  So the rules about ties, winners and last places still hold. Either way, each entrant's rating shifts
-  by just the difference between their old change and their new one. This relies on the saved close
-  calls and totals, which are proved right when they're made.
-- Given each student's old rating and shift, the list of changes has a student once just when their
-  rating changed, with the right numbers. Looking up the old ratings and printing the list are only
-  tested.
-- A correction prints its list only after the ledger has been saved. Once saving has succeeded, the only
-  failure that a command can report is a lost list. The exit code when saving itself fails is only tested.
+- **Rule 1.** Given the table of chances, each contest's changes are exactly the formula's, with every
+  shortcut for speed and however it's split among threads. A full replay's plan has each contest once,
+  after the earlier ones that share a student, and rates it from its entrants' latest ratings. If a
+  ledger's saved plan has that order, a correction keeps it.
+- **Rules 2 and 3.** These hold for any ratings and ties, whether a contest is rated afresh or a
+  correction checks just some of its entrants again. Entries tie just when their places are equal.
+- **Rule 4.** A corrected contest keeps its saved result just when it has the same students at the same
+  places. Given the incoming ratings, a saved result that a correction looks at is recomputed just when
+  one of them has changed.
+- **Rule 5.** Given the old and new ratings, a student is listed, once, just when theirs changed. Given a
+  contest's old and new lines, `--entries` has just those that are new, changed or dropped.
+- **Rule 7.** `disqualify` remembers each student that it names, and `rename` moves those to the new name.
+  `correct` leaves out just the remembered entries, and forgets one just when the file lists it and
+  `--reinstate` names its student.
+- **Rule 8.** A correction that's refused, or has a mistake in its standings, is never saved. Once saving
+  has succeeded, the only failure is a lost list, and no list is printed before then.
+- **Rule 9.** `correct` goes on only if it found each contest in the ledger and none loses an entrant,
+  unless `--add` or `--drop` allows it. Those two checks refuse nothing else.
+- **Rule 11.** `show`, `history` and `results` do nothing to any file but read and lock it.
+- **Rule 12.** A change of name is refused as unknown just when no contest has the old name, and otherwise
+  as taken just when one has the new name. The renamed contest keeps its date and standings.
 
-**Disqualifications and refusals**
-- `disqualify` notes each student that it names under that contest's name. That it takes them out of the
-  contest, and that the note outlasts later corrections, is only tested.
-- `correct` takes just the noted entries out of the standings before it goes on. It lifts a
-  disqualification just when `--reinstate` names the student and the file lists them in that contest.
-  Turning the remaining entries into the ledger's students is only tested.
-- Without `--add`, `correct` goes on only if it found each of the file's contests in the ledger. Without
-  `--drop`, it goes on only if each still has all of its saved entrants. Those two checks refuse
-  nothing else. Choosing the name for a message is only tested.
-- A correction that's refused, or has a mistake in its standings, is never saved. It touches files only
-  to read them and to open the ledger. That opening the ledger changes nothing is only tested, and so is
-  that `rate --save` never replaces a file.
+### What's only tested
+That the steps together keep the rules is only tested. So are these jobs, which most of the rules rely on:
+reading the command line and the standings, finding the contest or student that a name stands for, saving
+a ledger and reading it back, and sorting and printing the lists. The rest belong to particular rules:
 
-**Renaming**
-- A change of name is refused as an unknown contest just when none has the old name. Otherwise, it's
-  refused as taken just when a contest has the new one. That the saved ledger never has two contests of
-  one name is only tested.
-- The renamed contest keeps its date and standings. Putting it in its new place in the history is only
-  tested, and so is that renaming it back restores what was printed before.
-- The contest's disqualifications all go to the new name, none stays with the old one, and no other
-  contest's are touched.
-- Giving a contest the name that it has does nothing to any file but read and lock it. What it
-  answers is only tested.
+- **Rule 1.** The table of chances is step 1 of the formula. Contests are sorted by date and run as
+  planned, and a corrected or renamed contest gets the right place in that plan.
+- **Rules 1, 4 and 5.** A correction works out the right incoming ratings, as it follows each change
+  through the history. It finds the right old ratings, and the right contests and lines for `--entries`.
+- **Rule 7.** `disqualify` takes the entry out and moves the others up, and later corrections don't make the
+  ledger forget it. `correct` enters the remaining students correctly.
+- **Rule 8.** Opening a ledger changes nothing, `rate --save` never replaces a file, and a failure to save
+  gets the right exit code.
+- **Rule 12.** The saved ledger never has two contests of one name, even when commands run at once.
+- **Rules 6, 10 and 13** are only tested. So are `show --on`, the refusal of a damaged ledger, and the
+  opening of an earlier release's ledger.
 
-**The past**
-- Given a contest's saved entrants, ties and result, each entrant gets one line. It has 1 plus the number
-  of entrants ahead, their saved incoming rating, and that plus their change. Fetching the right contests,
-  adding the disqualified, sorting and printing are only tested, and so is `show --on`.
-- Given a contest's lines before and after a correction, `--entries` has those that are new or differ, a
-  `dropped` one for each student who is gone, and no others. If no student has two lines there, a copy
-  that takes those in ends up with just the new lines. Finding the contests that a correction touched,
-  and their lines before and after, is only tested.
-- `show`, `history` and `results` do nothing to any file but read and lock it.
+The tests compare the program with a slow, plain version (src/model.tests), over generated histories and
+series of corrections. Those in src/end_to_end run whole commands on a simulated machine, with kills, power
+cuts, failing disks and commands that run at once. The scripts in test/ try the built program on real
+threads and large ledgers, and slow/full-size.sh does so at the size above.
 
-**Running contests side by side**
-
-Contests run in rounds, and those of one round run at the same time. Sorting the contests by date
-beforehand, and running the rounds in turn, are only tested.
-- Each contest is in exactly one round. Of two that share a student, the earlier is in an earlier round.
-- In a full replay, a round's contests are rated from their own entrants' latest ratings.
-- If a ledger's saved rounds have that order, a correction keeps it, for its own work and for the next
-  correction. Choosing the rounds for the corrected contests themselves is only tested.
-
-## What's only tested
-- The ratings, the list of changes and the count of recomputed contests equal those of a plain replay in
-  date order (src/model.tests), over generated histories and series of corrections. Some of those ledgers
-  have contests that are large enough for patches. After each correction, the saved rounds are checked
-  against the entrants.
-- So do the refusals, their order and the `kept out` lines, over generated series of disqualifications,
-  voidings, new dates and reinstatements. A refusal leaves the ledger's bytes as they were.
-- The built program gives the same ratings on any number of threads. After corrections it gives the same
-  ratings, list and count as fresh replays (test/series.py). slow/full-size.sh checks the ratings and
-  the lists at the size above.
-- Renames give the plain replay's lists, counts and refusals, among generated disqualifications and
-  corrections, and in contests that have patches. No two contests end up with one name, even when commands
-  run at once. Renaming a contest and renaming it back leaves `show`, `history` and `results` as they were.
-- `rename` accepts just the names that the parser reads back exactly.
-- `history`, `results`, `show --on` and `--entries` print what the plain replay does, over those generated
-  corrections. `--entries` changes neither the saved bytes, the exit code nor standard error.
-- Each student's history runs from 1500 to the rating that `show` gives, with no gaps. A copy that's
-  updated from `--entries` alone equals `results`. test/past.sh checks both on a large ledger too, and that
-  a stalled reader neither holds up a correction nor sees it.
-- A contest unpacks as it was packed, and a large one keeps the bytes that the last release gave it.
-- Small corrections do get patches, and a contest's changes add up to 0, apart from rounding.
-- The parser gives the same contests and mistakes as a plain one, wherever the text is split. No line
-  is passed over in silence, whether the lines end with LF, CR LF or a CR alone.
-- A ledger is saved whole or not at all through a kill, a power cut or a failing disk, whether it's
-  appended to or written afresh. Corrections that run at once are all kept, a ledger that's damaged is
-  refused, and those from the first two releases still open.
-- Whichever call to the disk fails, exit code 3 leaves the ledger reading as before.
-- By some 40 names for a ledger, a correction does what it does by the file's own path, or is refused and
-  changes nothing, and a hard-linked backup keeps its bytes (test/paths.py).
-- A command that has waited for a correction acts on its result. It says one line after 10 s, and no more.
-- Correcting many small contests at once costs a few replays at most (test/many_contests.py), and no
-  corrected contest adds work for every student in the ledger.
-- Disqualifying 60,000 of a contest's 2 million entrants costs about what dropping them does, and so does
-  each command that then meets their disqualifications (test/crowd.py).
+To check it all, run `stet prove --thorough`, and then `stet test --thorough --scripts`.
